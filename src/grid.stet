@@ -1,0 +1,50 @@
+// How the estate is divided into cells, and the cells into square tiles. Both are counted from the
+// map's origin, so a point's cell doesn't depend on what else is in the scan.
+
+// A million kilometers, which leaves room for any map projection's false origin.
+pub const max_coordinate_mm = 1_000_000_000_000
+
+// Heights are stored in 16 bits.
+pub const max_height_cm = 60_000
+
+// A cell's position in its tile is stored in 16 bits.
+pub const max_tile_side = 256
+
+// Millimeters east or north of the origin.
+pub type Coordinate = Int where -max_coordinate_mm <= it <= max_coordinate_mm
+
+// Centimeters above the ground.
+pub type Height = u16 where it <= max_height_cm
+
+pub data Point { x: Coordinate, y: Coordinate, height: Height }
+
+pub type CellSize = Int where 1 <= it <= max_coordinate_mm
+
+pub type TileSide = Int where 1 <= it <= max_tile_side and it.is_power_of_two()
+
+pub data Grid { cell_mm: CellSize, tile_side: TileSide }
+
+// Rows run from south to north, and columns from west to east.
+pub data Tile { row: Int, column: Int }
+
+pub Tile is Ordered
+
+// All that's kept of a point once its tile is known. A tile's cells are numbered row by row.
+pub data Sample { cell: u16, height: Height }
+
+pub inline fn Grid.locate(self, point: Point) -> (Tile, Sample) {
+  row = point.y.floor_div(@cell_mm)
+  column = point.x.floor_div(@cell_mm)
+  shift = u64(@tile_side).trailing_zeros()
+  mask = @tile_side - 1
+  cell = (row & mask) * @tile_side + (column & mask)
+  (
+    Tile { row: row >> shift, column: column >> shift },
+    Sample { cell: u16(cell), height: point.height },
+  )
+}
+
+pub fn Grid.cells_per_tile(self) -> Size { @tile_side * @tile_side }
+
+// Returns the coordinate of the middle of a row or a column of cells.
+pub fn Grid.center_mm(self, row_or_column: Int) -> Int { row_or_column * @cell_mm + @cell_mm / 2 }
