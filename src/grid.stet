@@ -48,3 +48,11 @@ pub fn Grid.cells_per_tile(self) -> Size { @tile_side * @tile_side }
 
 // Returns the coordinate of the middle of a row or a column of cells.
 pub fn Grid.center_mm(self, row_or_column: Int) -> Int { row_or_column * @cell_mm + @cell_mm / 2 }
+
+// One of the nine tiles in a block of three by three, which are numbered row by row. A tile's
+// "neighbors" are that whole block, so they include the tile itself.
+pub type Direction = Int where 0 <= it < 9
+
+pub fn Tile.neighbor(self, direction: Direction) -> Tile {
+  Tile { row: @row + direction / 3 - 1, column: @column + direction % 3 - 1 }
+}

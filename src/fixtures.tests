@@ -1,0 +1,40 @@
+// Inputs that several modules' tests share.
+import random
+import ./grid { Point }
+import ./model { Canopy }
+import ./raster { Window }
+
+// Heights are multiples of `step_cm`. With few of them, there are many ties.
+pub table Relief | steps: Int | step_cm: Int {
+  flat           | 1          | 500
+  terraced       | 3          | 150
+  rough          | 3000       | 1
+  extreme        | 2          | 30_000
+}
+
+// Returns points in no order, in a square around the origin that's `2 * reach_m` meters across.
+pub fn scatter(seed: u64, count: Size, reach_m: Int, relief: Relief) -> List<Point> {
+  var rng = random.new(seed)
+  List.filled_by(count, _ => Point {
+    x: rng.between(-4 * reach_m, 4 * reach_m - 1) * 250,
+    y: rng.between(-4 * reach_m, 4 * reach_m - 1) * 250,
+    height: u16(rng.between(1, relief.steps) * relief.step_cm),
+  })
+}
+
+// Returns the window around the tile at the origin.
+pub fn window_of(canopy: Canopy, side: Int, margin: Int) -> Window {
+  var window = Window(side, margin)
+  for direction in 0..9 {
+    tile = grid.Tile { row: 0, column: 0 }.neighbor(direction)
+    levels = List.filled_by(side * side, cell => {
+      place = (tile.row * side + cell / side, tile.column * side + cell % side)
+      if canopy.get(place) is some(height) { raster.level_of(u16(height)) } else { raster.empty }
+    })
+
+    (from, to) = window.cells_needed(direction)
+    window.paste(direction, levels[from..to])
+  }
+
+  window
+}

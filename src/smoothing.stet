@@ -1,0 +1,77 @@
+// Smooths the canopy, so that a crown has one peak and not one for each branch.
+import ./raster { Level, Window, empty }
+
+// The weights add up to (radius + 1)^4, and a weighted sum of levels has to fit in 32 bits.
+pub const max_radius = 15
+
+// Returns the smoothed raster of the window's middle tile, using its margin as the radius.
+//
+// Each cell becomes the mean of the square around it, rounded down, with weights that fall off
+// linearly along both axes. Empty cells stay empty and are left out of the mean, so a gap in the
+// scan neither grows a tree nor pulls down those beside it.
+pub simd fn smooth(canopy: Window) -> List<Level> {
+  require canopy.margin <= max_radius
+
+  side = canopy.side
+  radius = canopy.margin
+  var smoothed = List.filled(side * side, empty)
+  var by_column = Sums(canopy.width()), by_square = Sums(side)
+  for row in 0..side {
+    by_column.clear()
+    for step in -radius..=radius {
+      by_column.add_levels(canopy.row(row + step), weight(radius, step))
+    }
+
+    by_square.clear()
+    for step in -radius..=radius {
+      by_square.add_sums(by_column, radius + step, weight(radius, step))
+    }
+
+    by_square.write_means(canopy.row(row)[radius..radius + side], edit smoothed.chunk(row, side))
+  }
+
+  smoothed
+}
+
+fn weight(radius: Int, step: Int) -> u32 { u32(radius + 1 - step.abs()) }
+
+// Weighted sums for a row of cells. `max_radius` keeps them from overflowing, and the wrapping
+// operators below are only there to let the loops use vectors.
+type Sums { levels: List<u32>, weights: List<u32> }
+
+fn Sums.new(size: Size) -> Sums {
+  Sums { levels: List.filled(size, 0), weights: List.filled(size, 0) }
+}
+
+inline fn Sums.clear(edit self) {
+  @levels.fill(0)
+  @weights.fill(0)
+}
+
+inline fn Sums.add_levels(edit self, row: [Level], factor: u32) {
+  require @levels.size == row.size, @weights.size == row.size
+
+  for i, level in row {
+    @levels[i] +%= factor *% u32(level)
+    @weights[i] +%= if level == empty { 0 } else { factor }
+  }
+}
+
+inline fn Sums.add_sums(edit self, other: Sums, from: Size, factor: u32) {
+  add_multiples(edit @levels, other.levels[from..], factor)
+  add_multiples(edit @weights, other.weights[from..], factor)
+}
+
+inline fn add_multiples(edit totals: [u32], terms: [u32], factor: u32) {
+  require totals.size <= terms.size
+
+  for i in 0..totals.size { totals[i] +%= factor *% terms[i] }
+}
+
+inline fn Sums.write_means(self, canopy: [Level], edit means: [Level]) {
+  require @levels.size == canopy.size, @weights.size == canopy.size, means.size == canopy.size
+
+  for i, level in canopy {
+    means[i] = if level == empty { empty } else { u16(@levels[i] / @weights[i]) }
+  }
+}

@@ -1,0 +1,22 @@
+import ./fixtures { Relief, scatter, window_of }
+import ./grid
+import ./model
+
+fn expect_as_model(canopy: model.Canopy, side: Int, radius: Int) {
+  expected = model.smoothed(canopy, radius)
+  for cell, level in smooth(window_of(canopy, side, radius)) {
+    height = if level == empty { none } else { some(Int(raster.height_of(level))) }
+    expect height == expected.get((cell / side, cell % side))
+  }
+}
+
+test "a tile is smoothed as the whole estate would be" (seed: u64, count: u8, relief: Relief) {
+  expect_as_model(model.canopy_of(scatter(seed, count, 8, relief), 1000), 4, each(0, 1, 2, 4))
+}
+
+test "the tallest canopy doesn't overflow the widest smoothing" {
+  tallest = raster.level_of(grid.max_height_cm)
+  var canopy = Window(16, max_radius)
+  for direction in 0..9 { canopy.paste(direction, List.filled(16 * 16, tallest)) }
+  expect smooth(canopy).all(level => level == tallest)
+}
