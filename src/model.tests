@@ -33,3 +33,33 @@ pub fn smoothed(canopy: Canopy, radius: Int) -> Canopy {
 
   means
 }
+
+pub data Rules { smoothing: Int, radius: Int, min_height_cm: Int }
+
+// Returns each tree's row, column and height, in that order.
+pub fn trees(canopy: Canopy, rules: Rules) -> List<(Int, Int, Int)> {
+  means = smoothed(canopy, rules.smoothing)
+  var found = List<(Int, Int, Int)>()
+  for (row, column), _ in means {
+    circle = cells_near(means, row, column, rules.radius)
+      .filter(((r, c)) => (r - row).pow(2) + (c - column).pow(2) <= rules.radius.pow(2))
+    if circle.min_by(cell => (-means[cell], cell)) != (row, column) { continue }
+    heights = cells_near(canopy, row, column, rules.smoothing).map(cell => canopy[cell])
+    if heights.max() is some(height) and height >= rules.min_height_cm {
+      found.push((row, column, height))
+    }
+  }
+
+  found.sorted()
+}
+
+fn cells_near(canopy: Canopy, row: Int, column: Int, reach: Int) -> List<(Int, Int)> {
+  var cells = List<(Int, Int)>()
+  for r in row - reach..=row + reach {
+    for c in column - reach..=column + reach {
+      if canopy.has((r, c)) { cells.push((r, c)) }
+    }
+  }
+
+  cells
+}

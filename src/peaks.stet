@@ -1,0 +1,67 @@
+// Finds the treetops in one tile. A tile only reports tops in its own cells, and sees the same
+// surroundings as its neighbors do, so a crown that spans a border is reported by just one of them.
+import ./grid { Height, Tile }
+import ./raster { Level, Window, empty }
+
+// The row and the column count cells from the map's origin.
+pub data Tree { row: Int, column: Int, height: Height }
+
+pub Tree is Ordered
+
+// Passes each of the tile's trees to `found`. A top is the highest cell of `smoothed` in a circle
+// whose radius is that window's margin. Smoothing lowers it, so its height is taken from `canopy`.
+pub fn each_tree<E>(
+  tile: Tile,
+  canopy: Window,
+  smoothed: Window,
+  min_height: Height,
+  found: fn(Tree) fails E,
+) fails E {
+  require canopy.side == smoothed.side, smoothed.margin >= 1
+
+  side = smoothed.side
+  for row in 0..side {
+    for column in 0..side {
+      if smoothed.at(row, column) == empty or not is_peak(smoothed, row, column) { continue }
+      height = raster.height_of(tallest_near(canopy, row, column))
+      if height < min_height { continue }
+      found(Tree { row: tile.row * side + row, column: tile.column * side + column, height })
+    }
+  }
+}
+
+fn is_peak(smoothed: Window, row: Int, column: Int) -> Bool {
+  radius = smoothed.margin
+  level = smoothed.at(row, column)
+  for north in -radius..=radius {
+    for east in -radius..=radius {
+      if north * north + east * east > radius * radius { continue }
+      if yields_to(level, smoothed.at(row + north, column + east), north, east) { return false }
+    }
+  }
+
+  true
+}
+
+// A tie goes to the cell that's further south, and then further west. That doesn't depend on which
+// tile is asking, so a flat top across a border is neither lost nor counted twice.
+fn yields_to(level: Level, rival: Level, north: Int, east: Int) -> Bool {
+  rival > level or (rival == level and (north < 0 or (north == 0 and east < 0)))
+}
+
+fn tallest_near(canopy: Window, row: Int, column: Int) -> Level {
+  var tallest = empty
+  for north in -canopy.margin..=canopy.margin {
+    for east in -canopy.margin..=canopy.margin {
+      tallest = max(tallest, canopy.at(row + north, column + east))
+    }
+  }
+
+  tallest
+}
+
+pub proof fn exactly_one_of_two_cells_yields(first: Level, second: Level, north: i32, east: i32) {
+  require north != 0 or east != 0
+
+  claim yields_to(first, second, north, east) != yields_to(second, first, -north, -east)
+}

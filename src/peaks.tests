@@ -1,0 +1,50 @@
+import ./fixtures { Relief, scatter, window_of }
+import ./model { Canopy, Rules }
+
+fn trees_in_first_tile(canopy: Canopy, rules: Rules) -> List<(Int, Int, Int)> {
+  var trees = List<(Int, Int, Int)>()
+  each_tree(
+    Tile { row: 0, column: 0 },
+    window_of(canopy, 4, rules.smoothing),
+    window_of(model.smoothed(canopy, rules.smoothing), 4, rules.radius),
+    u16(rules.min_height_cm),
+    tree => trees.push((tree.row, tree.column, Int(tree.height))),
+  )
+
+  trees
+}
+
+test "a tile has just its share of the whole estate's trees" (
+  seed: u64,
+  count: u8,
+  relief: Relief,
+) {
+  rules = Rules { smoothing: each(0, 1, 3), radius: each(1, 2, 4), min_height_cm: 300 }
+  canopy = model.canopy_of(scatter(seed, count, 7, relief), 1000)
+  expect trees_in_first_tile(canopy, rules)
+    == model.trees(canopy, rules).filter(((row, column, _)) => 0 <= row < 4 and 0 <= column < 4)
+}
+
+test "a flat top across a border goes to the tile on its south or west" {
+  rules = Rules { smoothing: 0, radius: 1, min_height_cm: 200 }
+  for (inside, outside, is_kept) in [
+    ((1, 3), (1, 4), true),
+    ((3, 1), (4, 1), true),
+    ((1, 0), (1, -1), false),
+    ((0, 1), (-1, 1), false),
+  ] {
+    canopy: Canopy = Map.of_pairs([(inside, 900), (outside, 900)])
+    expect trees_in_first_tile(canopy, rules).size == Int(is_kept)
+  }
+}
+
+test "a pulse that passes through the top of a crown doesn't shorten the tree" {
+  var canopy = Canopy()
+  for cell in 0..25 { canopy[(cell / 5, cell % 5)] = 0 }
+  for cell in 0..9 {
+    canopy[(1 + cell / 3, 1 + cell % 3)] = if cell == 4 { 0 } else { 2000 }
+  }
+
+  expect trees_in_first_tile(canopy, Rules { smoothing: 1, radius: 2, min_height_cm: 200 })
+    == [(2, 2, 2000)]
+}
