@@ -18,6 +18,22 @@ pub type Height = u16 where it <= max_height_cm
 
 pub data Point { x: Coordinate, y: Coordinate, height: Height }
 
+// Rounds to the nearest millimeter, and the height from there to the nearest centimeter. A height
+// below zero is noise in the ground's level, and counts as ground. Returns none if a number is out
+// of range.
+pub inline fn Point.from_meters(x: F64, y: F64, height: F64) -> Point? {
+  height_mm = try millimeters(height, 10 * max_height_cm)
+  Point {
+    x: try millimeters(x, max_coordinate_mm),
+    y: try millimeters(y, max_coordinate_mm),
+    height: u16((max(height_mm, 0) + 5) / 10),
+  }
+}
+
+inline fn millimeters(meters: F64, limit: Size) -> Int? {
+  (meters * 1000.0).round_half_even().to_int(-limit, limit)
+}
+
 pub type CellSize = Int where 1 <= it <= max_coordinate_mm
 
 pub type TileSide = Int where 1 <= it <= max_tile_side and it.is_power_of_two()
