@@ -4,17 +4,22 @@ pub table Flaw | message: LogLine {
   not_a_point  | "expected three numbers: x, y and a height"
   out_of_range | "a height is over 600 m from the ground, or a coordinate is beyond 1e9 m"
   long_line    | "the line is longer than 4,096 bytes"
+  bad_header   | "the LAS header is damaged, or isn't for a version from 1.0 to 1.4"
+  compressed   | "it's compressed (LAZ), and has to be converted to LAS first"
+  wrong_count  | "it doesn't have the number of points that its header says"
 }
 
-// Lines count from 1.
-pub type Place = line(Int)
+// Lines and points count from 1.
+pub type Place = whole_file | line(Int) | point(Int)
 
-pub data Damage { place: Place, flaw: Flaw }
+pub data Damage { place: Place = :whole_file, flaw: Flaw }
 
 pub Damage is Shown {
   fn text(self) -> LogLine {
     match @place {
+      :whole_file => @flaw.message
       :line(number) => "line {number}: {@flaw.message}"
+      :point(number) => "point {number}: {@flaw.message}"
     }
   }
 }

@@ -7,6 +7,9 @@ import ./grid { Point }
 // break.
 const max_line_bytes = 4096
 
+// That's "0 0 0" and its line break.
+pub const min_line_bytes = 6
+
 const blank = ascii_set(" \t")
 const separators = ascii_set(" \t,")
 const byte_order_mark: [u8; 3] = [0xef, 0xbb, 0xbf]

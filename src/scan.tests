@@ -1,0 +1,103 @@
+import system { FakeDisk }
+
+with Fs, Disk, FileInfo, FileControl = FakeDisk.new()
+
+fn read_in_pieces(contents: [u8], piece: Int = 1000) -> List<Point> {
+  Fs.files["scan"] = copy contents
+  file = io.open("scan")
+  scan = Scan(file)
+  var points = List<Point>()
+  for from in scan.start..scan.end by piece {
+    scan.each_point(from, min(from + piece, scan.end), point => points.push(point))
+  }
+
+  points
+}
+
+// Lays out a LAS file by hand, with a gap after the header. Each of `marks` is bytes 15 and 16 of a
+// record, and record number n is n meters east of the first.
+fn las_file(minor: u8, format: u8, record_bytes: u16, marks: [(u8, u8)]) -> List<u8> {
+  var bytes = List.filled(400, u8(0))
+  bytes[..4].copy_from("LASF")
+  bytes[24] = 1
+  bytes[25] = minor
+  bytes.store_le32(96, 400)
+  bytes[104] = format
+  bytes.store_le16(105, record_bytes)
+  bytes.store_le32(if minor == 4 { 247 } else { 107 }, u32(marks.size))
+  for index, number in [0.01, 0.001, 0.1, 500_000.0, 6_700_000.0, 1.0] {
+    bytes.store_le64(131 + 8 * index, number.bits())
+  }
+
+  for index, (flags, class) in marks {
+    for stored in [100 * index, -1500, 204] { bytes.put_le32(u32.wrap(stored)) }
+    bytes.extend([0, 0, 0, flags, class])
+    bytes.grow_by(record_bytes - 17, 0)
+  }
+
+  bytes
+}
+
+fn point_number(index: Int) -> Point {
+  Point { x: 500_000_000 + 1000 * index, y: 6_699_998_500, height: 2140 }
+}
+
+test "each record is read once, wherever the file is cut" {
+  (minor, format, size) = each((0, 0, 20), (2, 3, 34), (3, 1, 31), (4, 6, 30))
+  bytes = las_file(u8(minor), u8(format), u16(size), [(0, 0), (0, 0), (0, 0)])
+  expect read_in_pieces(bytes, each(1, 19, 20, 21, 1000)) == [0, 1, 2].map(point_number)
+}
+
+test "noise and withheld points are left out" {
+  old_layout = las_file(2, 1, 28, [(7, 0), (5, 7), (0x85, 0), (0x40 + 18, 0), (0x24, 0)])
+  new_layout = las_file(4, 6, 30, [(0, 7), (0x80, 5), (0x04, 5), (0, 18), (0, 32 + 7)])
+  expect read_in_pieces(each(old_layout, new_layout)) == [1, 4].map(point_number)
+}
+
+test "a section after the points isn't read as points" {
+  var bytes = las_file(4, 6, 30, [(0, 0)])
+  bytes.store_le64(each(227, 235), u64(bytes.size))
+  bytes.grow_by(90, 1)
+  expect read_in_pieces(bytes) == [point_number(0)]
+}
+
+test "a LAS file that's cut short anywhere is refused" {
+  bytes = las_file(each(2, 3, 4), 0, 20, [(0, 0), (0, 0)])
+  for size in 4..bytes.size { expect read_in_pieces(bytes[..size]) fails Damage { .. } }
+}
+
+fn read_with_byte(at: Int, value: u8) -> List<Point> {
+  var bytes = las_file(2, 0, 20, [(0, 0), (0, 0)])
+  bytes[at] = value
+  read_in_pieces(bytes)
+}
+
+test "a header that can't be used says why" {
+  expect read_with_byte(25, 5) fails Damage { flaw: :bad_header, .. }
+  expect read_with_byte(104, 11) fails Damage { flaw: :bad_header, .. }
+  expect read_with_byte(105, 19) fails Damage { flaw: :bad_header, .. }
+  expect read_with_byte(104, 0x81) fails Damage { flaw: :compressed, .. }
+  expect read_with_byte(107, each(0, 1, 3)) fails Damage { flaw: :wrong_count, .. }
+}
+
+test "a point that's out of range is reported by its number" {
+  var bytes = las_file(2, 0, 20, [(0, 0), (0, 0)])
+  bytes.store_le32(428, 10_000)
+  expect read_in_pieces(bytes, each(20, 40)) fails Damage { place: :point(2), flaw: :out_of_range }
+}
+
+test "no damaged byte causes a panic or adds a point" {
+  bytes = las_file(each(2, 4), 0, 20, [(0, 0), (0, 0)])
+  value: u8 = each(0, 1, 0x7f, 0xff)
+  for at in 0..bytes.size {
+    var damaged = copy bytes
+    damaged[at] = value
+    points = read_in_pieces(damaged) catch Damage(_) { continue }
+    expect points.size <= 2
+  }
+}
+
+test "any other file is read as text" {
+  expect read_in_pieces("500000 6699998.5 21.4") == [point_number(0)]
+  expect read_in_pieces("") == []
+}
