@@ -38,3 +38,7 @@ pub fn window_of(canopy: Canopy, side: Int, margin: Int) -> Window {
 
   window
 }
+
+pub fn as_text(points: [Point]) -> Text {
+  points.map(point => "{point.x}e-3 {point.y}e-3 {point.height}e-2\n").join("")
+}

@@ -1,0 +1,40 @@
+import io
+import system { FakeDisk }
+import ./damage { Damage }
+import ./fixtures
+
+with Fs, Disk, FileInfo, FileControl = FakeDisk.new()
+
+fn count_text(text: Str, workers: Int, tiles: Int) -> Census {
+  Fs.files["scan"] = copy text.bytes
+  file = io.open("scan")
+  count_points(
+    Scan(file),
+    Grid { cell_mm: 500, tile_side: 4 },
+    Limits { workers, tiles_per_worker: 3, tiles },
+  )
+}
+
+test "each point is counted once, in its own tile" (seed: u64, count: u8) {
+  points = fixtures.scatter(seed, count, 4, :flat)
+  var expected = Map<Tile, Int>()
+  for point in points {
+    expected.increment(Tile { row: point.y.floor_div(2000), column: point.x.floor_div(2000) })
+  }
+
+  found = count_text(fixtures.as_text(points), each(1, 3), 16)
+  expect found.counts == expected and found.counts.keys().is_sorted()
+}
+
+test "only tiles with points count toward the limit, however far apart they are" {
+  text = "0 0 1\n1e9 1e9 1\n-1e9 0 1\n0 1 1\n"
+  expect count_text(text, 2, 3).tile_count() == 3
+  expect count_text(text, 2, 2) fails TooManyTiles { limit: 2 }
+}
+
+test "the first bad line is the one that's reported" {
+  expect count_text("1 1 1\n1 1 1\nbad\nbad\nbad\nbad\nbad\nbad\n", each(1..5), 9) fails Damage {
+    place: :line(3),
+    ..,
+  }
+}
