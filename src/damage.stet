@@ -7,6 +7,7 @@ pub table Flaw | message: LogLine {
   bad_header   | "the LAS header is damaged, or isn't for a version from 1.0 to 1.4"
   compressed   | "it's compressed (LAZ), and has to be converted to LAS first"
   wrong_count  | "it doesn't have the number of points that its header says"
+  changed      | "the scan changed between the two passes"
 }
 
 // Lines and points count from 1.
