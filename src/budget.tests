@@ -1,0 +1,20 @@
+test "the least memory that it asks for is enough, and a byte less isn't" {
+  side = each(1, 16, 256)
+  needed = Budget(0, 4, side).workers catch TooLittleMemory(refusal) { refusal.needed }
+  expect Budget(needed, 4, side).workers == 1
+  expect Budget(needed - 1, 4, side) fails TooLittleMemory { .. }
+}
+
+test "every part has some room, even with the most tiles that are allowed" (
+  extra: u32,
+  threads: u8,
+) {
+  budget = Budget((12 << 20) + Int(extra), Int(threads) + 1, each(1, 16, 256))
+  shares = budget.shares(each(0, 1, budget.census_limits().tiles), each(0, 1 << 40))
+  expect shares.blocks > 0 and shares.run_trees > 0 and shares.batch_points >= min_batch_points
+}
+
+test "a small scan takes little of a huge limit" {
+  shares = Budget(1 << 50, 4, 256).shares(3, 5000)
+  expect shares.workers == 4 and shares.rasters == 6 and shares.blocks == 8
+}
