@@ -30,6 +30,9 @@ pub type SamplePool {
   stacks: List<Stack>,
   next_to_spill: TileId = 0,
   pub readonly spilled_bytes: Int = 0,
+
+  // After a failed write some chains lead nowhere, and the other workers mustn't follow them.
+  write_failure: io.Error? = none,
 }
 
 pub fn SamplePool.new(tiles: Size, blocks: Block, block_samples: Int) -> SamplePool {
@@ -89,6 +92,7 @@ pub fn SamplePool.take_portion(edit self, tile: TileId, edit packed: List<u8>) -
 
 // Returns the start of the tile's chain, which can't grow once the tile has nothing in memory.
 pub fn SamplePool.spilled(self, tile: TileId) -> Extent {
+  if @write_failure is some(failure) { fail failure }
   stack = @stacks[tile]
   if stack.count > 0 {
     panic("a tile's chain is only read after its samples have been taken")
@@ -143,7 +147,11 @@ fn SamplePool.add_extent(edit self, tile: TileId, edit pending: List<u8>) {
 }
 
 fn SamplePool.flush(edit self, edit pending: List<u8>, spill: io.File) {
-  spill.write_at(@spilled_bytes, pending)
+  spill.write_at(@spilled_bytes, pending) catch failure {
+    @write_failure = failure
+    fail failure
+  }
+
   @spilled_bytes += pending.size
   pending.clear()
 }

@@ -58,3 +58,13 @@ test "a dense tile is spilled and read back in portions" {
   pool.spilled(0).each_portion(spill, portion => sizes.push(portion.size))
   expect sizes == [32 << 10, 64 << 10, 64 << 10]
 }
+
+test "no chain is handed out after a spill has failed" {
+  spill = io.open_to_write("spill")
+  packed = pack([Sample { cell: 1, height: 2 }])
+  var pool = SamplePool(2, 1, 1)
+  pool.add(0, packed, spill)
+  Fs.free_bytes = 0
+  expect pool.add(1, packed, spill) fails io.Error { reason: :full, .. }
+  expect pool.spilled(0) fails io.Error { reason: :full, .. }
+}
