@@ -1,0 +1,129 @@
+// The second pass. Every worker takes whichever job is ready: binning a batch of the scan, or
+// gridding, smoothing or searching a tile.
+import cores
+import file_changes
+import io
+import ./binning { Batch }
+import ./board { Board, Statistics }
+import ./budget { Shares }
+import ./census { Census }
+import ./grid { Grid, Height }
+import ./peaks { Tree }
+import ./raster { Level, Margin }
+import ./raster_store { RasterStore }
+import ./sample_pool { SamplePool }
+import ./scan { Scan }
+import ./schedule { TileId }
+import ./smoothing
+import ./tree_sorter { TreeSorter }
+
+// A worker hands over its trees this many at a time.
+const trees_per_handover = 1024
+
+// The two radii count cells.
+pub data Method { layout: Grid, smoothing_radius: Margin, peak_radius: Margin, min_height: Height }
+
+// The trees have a lock of their own, so that sorting a run doesn't hold up the board.
+port Trees {
+  add(trees: [Tree]) fails io.Error
+}
+
+locked type Collector { sorter: TreeSorter }
+
+Collector is Trees {
+  fn add(edit self, trees: [Tree]) fails io.Error { @sorter.add(trees) }
+}
+
+// What every worker reads, and none of them changes.
+type Context {
+  scan: Scan,
+  tiles: read Census,
+  method: Method,
+  batch_points: Int,
+  sample_spill: read io.File,
+}
+
+// The spill files have no names, so they vanish however the program ends.
+pub fn find_trees(
+  scan: Scan,
+  tiles: Census,
+  method: Method,
+  shares: Shares,
+  spill_folder: Path,
+) -> (TreeSorter, Statistics) {
+  sample_spill = file_changes.create_unnamed(spill_folder)
+  raster_spill = file_changes.create_unnamed(spill_folder)
+  tree_spill = file_changes.create_unnamed(spill_folder)
+  context = Context { scan, tiles, method, batch_points: shares.batch_points, sample_spill }
+  state = board.State(
+    tiles.schedule(),
+    SamplePool(tiles.tile_count(), shares.blocks, shares.block_samples),
+    RasterStore(tiles.tile_count(), method.layout.tile_side, shares.rasters, raster_spill),
+    batches: (scan.end - scan.start).ceil_div(context.batch_bytes()),
+  )
+
+  var collector = Collector { sorter: TreeSorter(shares.run_trees, tree_spill) }
+  statistics = with Board = take state, Trees = edit collector {
+    cores.each(shares.workers, _ => context.work())
+    Board.close()
+  }
+
+  (take collector.sorter, statistics)
+}
+
+fn Context.batch_bytes(self) -> Int { @batch_points * @scan.min_point_bytes() }
+
+// If another worker fails, the wait is canceled, which also ends the loop.
+fn Context.work(self) {
+  var batch = Batch(@tiles.tile_count(), @batch_points)
+  while board.job_available.wait_for_item(() => Board.take_job()) is :ok(job) {
+    match job {
+      :bin(number) => @bin(number, edit batch)
+      :grid(tile) => @grid(tile)
+      :smooth(tile) => @smooth(tile)
+      :search(tile) => @search(tile)
+      :stop => return
+    }
+  }
+}
+
+fn Context.bin(self, number: Int, edit batch: Batch) {
+  from = @scan.start + number * @batch_bytes()
+  batch.load(@scan, from, min(from + @batch_bytes(), @scan.end), @method.layout, @tiles)
+  Board.finish_binning(batch, @sample_spill)
+}
+
+fn Context.grid(self, tile: TileId) {
+  var canopy = List.filled(@method.layout.cells_per_tile(), raster.empty), packed = List<u8>()
+  while Board.take_portion(tile, edit packed) {
+    keep_highest(edit canopy, packed)
+    packed.clear()
+  }
+
+  Board.spilled(tile).each_portion(@sample_spill, portion => keep_highest(edit canopy, portion))
+  Board.finish_gridding(tile, canopy)
+}
+
+fn keep_highest(edit canopy: [Level], packed: [u8]) {
+  sample_pool.each_sample(packed, sample => {
+    canopy[sample.cell] = max(canopy[sample.cell], raster.level_of(sample.height))
+  })
+}
+
+fn Context.smooth(self, tile: TileId) {
+  canopy = Board.window(tile, :canopy, @method.smoothing_radius)
+  Board.finish_smoothing(tile, smoothing.smooth(canopy))
+}
+
+fn Context.search(self, tile: TileId) {
+  canopy = Board.window(tile, :canopy, @method.smoothing_radius)
+  smoothed = Board.window(tile, :smoothed, @method.peak_radius)
+  var found = List<Tree>()
+  peaks.each_tree(@tiles.tile(tile), canopy, smoothed, @method.min_height, tree => {
+    found.push(tree)
+    if found.size == trees_per_handover { Trees.add(found.take()) }
+  })
+
+  Trees.add(found)
+  Board.finish_search(tile)
+}

@@ -1,0 +1,124 @@
+import system { FakeDisk }
+import ./fixtures { Relief, scatter }
+import ./grid { Point }
+import ./model { Rules }
+
+with Fs, Disk, FileInfo, FileControl = FakeDisk.new()
+
+const roomy = Shares {
+  workers: 1,
+  batch_points: 60,
+  blocks: 999,
+  block_samples: 4,
+  rasters: 999,
+  run_trees: 999,
+}
+
+// With these, samples, rasters and trees are all spilled.
+const cramped = Shares {
+  workers: 3,
+  batch_points: 20,
+  blocks: 3,
+  block_samples: 2,
+  rasters: 2,
+  run_trees: 2,
+}
+
+const usual = Rules { smoothing: 1, radius: 2, min_height_cm: 200 }
+
+// Cells are a meter wide.
+fn run(
+  points: [Point],
+  tile_side: Int,
+  rules: Rules,
+  shares: Shares,
+) -> (List<(Int, Int, Int)>, Statistics) {
+  Fs.files["scan"] = fixtures.as_text(points).into_bytes()
+  file = io.open("scan")
+  scan = Scan(file)
+  layout = Grid { cell_mm: 1000, tile_side }
+  method = Method {
+    layout,
+    smoothing_radius: rules.smoothing,
+    peak_radius: rules.radius,
+    min_height: u16(rules.min_height_cm),
+  }
+
+  limits = census.Limits { workers: shares.workers, tiles_per_worker: 9, tiles: 9999 }
+  (sorter, statistics) =
+    find_trees(scan, census.count_points(scan, layout, limits), method, shares, ".")
+  var trees = List<(Int, Int, Int)>()
+  sorter.each_in_order(tree => trees.push((tree.row, tree.column, Int(tree.height))))
+  (trees, statistics)
+}
+
+fn all_at_once(points: [Point], rules: Rules) -> List<(Int, Int, Int)> {
+  model.trees(model.canopy_of(points, 1000), rules)
+}
+
+table Tiling     | side: Int | smoothing: Int | radius: Int {
+  single_cells   | 1         | 1              | 1
+  widest_margins | 2         | 2              | 2
+  unsmoothed     | 4         | 0              | 1
+  ordinary       | 4         | 1              | 3
+  large          | 16        | 2              | 1
+}
+
+test "the list matches processing the whole estate at once" (
+  seed: u64,
+  count: u8,
+  relief: Relief,
+  tiling: Tiling,
+) {
+  points = scatter(seed, count, 7, relief)
+  rules = Rules { smoothing: tiling.smoothing, radius: tiling.radius, min_height_cm: 300 }
+  expect run(points, tiling.side, rules, each(roomy, cramped)).0 == all_at_once(points, rules)
+}
+
+test "a flat-topped tree is listed once, wherever it stands among the borders" {
+  (row, column) = (each(-2..2), each(-2..2))
+
+  // The crown is six cells wide, and its four middle cells tie.
+  crown = List.filled_by(36, cell => {
+    (north, east) = (cell / 6 - 2, cell % 6 - 2)
+    drop = (2 * north - 1).abs() + (2 * east - 1).abs()
+    Point { x: (column + east) * 1000, y: (row + north) * 1000, height: u16(2200 - 100 * drop) }
+  })
+
+  expect run(crown, 4, usual, cramped).0 == [(row, column, 2000)]
+}
+
+test "a scan in the order it was flown is finished as it's read, with few tiles held" {
+  strip = List.filled_by(400, cell => Point {
+    x: cell / 2 * 1000,
+    y: cell % 2 * 1000,
+    height: u16(cell * 37 % 900),
+  })
+
+  (trees, statistics) =
+    run(strip, 2, usual, Shares { ..roomy, batch_points: 10, blocks: 3, rasters: 12 })
+  expect trees == all_at_once(strip, usual)
+  expect statistics.searched_early >= 96
+  expect statistics.spilled_sample_bytes == 0 and statistics.spilled_raster_bytes == 0
+}
+
+test "a shuffled scan is spilled, and gives the same list" {
+  points = scatter(1, 600, 8, :rough)
+  (trees, statistics) = run(points, 4, usual, cramped)
+  expect trees == all_at_once(points, usual) and trees.size > cramped.run_trees
+  expect statistics.spilled_sample_bytes > 0 and statistics.spilled_raster_bytes > 0
+}
+
+test "a tile can have more trees than are handed over at once" {
+  count = trees_per_handover + 9
+  points =
+    List.filled_by(count, tree => Point { x: tree % 40 * 2000, y: tree / 40 * 2000, height: 900 })
+  expect run(points, 128, Rules { ..usual, radius: 1 }, roomy).0.size == count
+}
+
+test "the list is the same however the workers take turns" {
+  points = scatter(2, 40, 3, :terraced)
+  simulate(only: [], () => {
+    expect run(points, 2, usual, cramped).0 == all_at_once(points, usual)
+  })
+}
