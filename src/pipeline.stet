@@ -15,7 +15,7 @@ import ./sample_pool { SamplePool }
 import ./scan { Scan }
 import ./schedule { TileId }
 import ./smoothing
-import ./tree_sorter { TreeSorter }
+import ./tree_sorter { TreeList, TreeSorter }
 
 // A worker hands over its trees this many at a time.
 const trees_per_handover = 1024
@@ -50,7 +50,7 @@ pub fn find_trees(
   method: Method,
   shares: Shares,
   spill_folder: Path,
-) -> (TreeSorter, Statistics) {
+) -> (TreeList, Statistics) {
   sample_spill = file_changes.create_unnamed(spill_folder)
   raster_spill = file_changes.create_unnamed(spill_folder)
   tree_spill = file_changes.create_unnamed(spill_folder)
@@ -68,7 +68,7 @@ pub fn find_trees(
     Board.close()
   }
 
-  (take collector.sorter, statistics)
+  ((take collector.sorter).finish(), statistics)
 }
 
 fn Context.batch_bytes(self) -> Int { @batch_points * @scan.min_point_bytes() }

@@ -45,10 +45,10 @@ fn run(
   }
 
   limits = census.Limits { workers: shares.workers, tiles_per_worker: 9, tiles: 9999 }
-  (sorter, statistics) =
+  (list, statistics) =
     find_trees(scan, census.count_points(scan, layout, limits), method, shares, ".")
   var trees = List<(Int, Int, Int)>()
-  sorter.each_in_order(tree => trees.push((tree.row, tree.column, Int(tree.height))))
+  list.each(tree => trees.push((tree.row, tree.column, Int(tree.height))))
   (trees, statistics)
 }
 

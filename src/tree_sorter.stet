@@ -10,7 +10,7 @@ const fan_in = 64
 
 // The spill file is a row of records. It has sorted runs of `run_size` trees, and a shorter last
 // one.
-pub type TreeSorter { run_size: Int, unsorted: List<Tree> = [], spill: io.File, spilled: Int = 0 }
+pub type TreeSorter { run_size: Int, in_memory: List<Tree> = [], spill: io.File, spilled: Int = 0 }
 
 pub fn TreeSorter.new(run_size: Int, take spill: io.File) -> TreeSorter {
   require run_size > 0
@@ -18,37 +18,47 @@ pub fn TreeSorter.new(run_size: Int, take spill: io.File) -> TreeSorter {
   TreeSorter { run_size, spill }
 }
 
-pub fn TreeSorter.count(self) -> Int { @spilled + @unsorted.size }
-
 pub fn TreeSorter.add(edit self, trees: [Tree]) fails io.Error {
   for tree in trees {
-    if @unsorted.size == @run_size { @spill_run() }
-    @unsorted.push(tree)
+    if @in_memory.size == @run_size { @spill_run() }
+    @in_memory.push(tree)
   }
 }
 
-pub fn TreeSorter.each_in_order<E>(take self, visit: fn(Tree) fails E | io.Error)
-    fails E | io.Error {
+// Does all of the sorting except for the last merge, which happens as the list is read.
+pub fn TreeSorter.finish(take self) -> TreeList {
   if @spilled == 0 {
-    @unsorted.sort()
-    for tree in @unsorted { visit(tree) }
-    return
+    @in_memory.sort()
+    return TreeList { sorter: self, runs: none }
   }
 
   @spill_run()
-  @unsorted = []
+  @in_memory = []
   var runs = Runs { start: 0, end: @spilled, size: @run_size }
   while runs.size * fan_in < @spilled { runs = @lengthen(runs) }
-  @merge(runs, visit)
+  TreeList { sorter: self, runs }
+}
+
+// It has no runs if all of the trees fit in memory.
+pub type TreeList { sorter: TreeSorter, runs: Runs? }
+
+pub fn TreeList.count(self) -> Int { @sorter.spilled + @sorter.in_memory.size }
+
+pub fn TreeList.each<E>(self, visit: fn(Tree) fails E | io.Error) fails E | io.Error {
+  if @runs is some(runs) {
+    @sorter.merge(runs, visit)
+  } else {
+    for tree in @sorter.in_memory { visit(tree) }
+  }
 }
 
 fn TreeSorter.spill_run(edit self) {
-  @unsorted.sort()
+  @in_memory.sort()
   var writer = Writer { position: @spilled, capacity: @buffer_size() }
-  for tree in @unsorted { writer.add(tree, @spill) }
+  for tree in @in_memory { writer.add(tree, @spill) }
   writer.flush(@spill)
-  @spilled += @unsorted.size
-  @unsorted.clear()
+  @spilled += @in_memory.size
+  @in_memory.clear()
 }
 
 // A merge's buffers together hold about as many trees as one run.

@@ -6,8 +6,9 @@ with Fs, Disk, FileInfo, FileControl = FakeDisk.new()
 fn sort_in_runs(trees: [Tree], run_size: Int) -> List<Tree> {
   var sorter = TreeSorter(run_size, io.open_to_write("spill")), sorted = List<Tree>()
   for group in trees.chunks(3) { sorter.add(group) }
-  expect sorter.count() == trees.size
-  sorter.each_in_order(tree => sorted.push(tree))
+  list = sorter.finish()
+  expect list.count() == trees.size
+  list.each(tree => sorted.push(tree))
   sorted
 }
 
