@@ -1,4 +1,5 @@
-// Reads LAS, the usual format for aerial laser scans: versions 1.0 to 1.4, without compression.
+// Reads and writes LAS, the usual format for aerial laser scans: versions 1.0 to 1.4, without
+// compression.
 import io
 import ./damage { Damage }
 import ./grid { Point }
@@ -13,12 +14,15 @@ pub const max_header_bytes = header_bytes[4]
 
 // Where the header's fields are.
 const version_at = 24
+const header_bytes_at = 94
 const points_start_at = 96
 const format_at = 104
 const record_bytes_at = 105
 const short_count_at = 107
+const first_returns_at = 111
 const scales_at = 131
 const offsets_at = 155
+const bounds_at = 179
 const waveforms_start_at = 227
 const extended_records_start_at = 235
 const long_count_at = 247
@@ -127,4 +131,42 @@ inline fn Header.is_rejected(self, record: [u8]) -> Bool {
   }
 
   withheld != 0 or class == low_noise_class or class == high_noise_class
+}
+
+// Begins a file of version 1.2 whose points lie between `low` and `high`. They're stored as
+// millimeters from `low`.
+pub fn new_header(count: u32, low: Point, high: Point) -> List<u8> {
+  var bytes = List.filled(header_bytes[2], u8(0))
+  bytes[..signature.size].copy_from(signature)
+  bytes[version_at..version_at + 2].copy_from([1, 2])
+  bytes.store_le16(header_bytes_at, u16(bytes.size))
+  bytes.store_le32(points_start_at, u32(bytes.size))
+  bytes.store_le16(record_bytes_at, u16(min_record_bytes[0]))
+  bytes.store_le32(short_count_at, count)
+  bytes.store_le32(first_returns_at, count)
+  store_meters(edit bytes[scales_at..], [1, 1, 1])
+  store_meters(edit bytes[offsets_at..], [low.x, low.y, 0])
+  store_meters(edit bytes[bounds_at..], [
+    high.x,
+    low.x,
+    high.y,
+    low.y,
+    10 * Int(high.height),
+    10 * Int(low.height),
+  ])
+  bytes
+}
+
+fn store_meters(edit bytes: [u8], millimeters: [Int]) {
+  for index, length in millimeters { bytes.store_le64(8 * index, (F64(length) / 1000.0).bits()) }
+}
+
+// `low` is the one that `new_header` was given.
+pub fn new_record(point: Point, low: Point) -> [u8; 20] {
+  var record = [u8(0); 20]
+  record.store_le32(0, u32(i32(point.x - low.x)))
+  record.store_le32(4, u32(i32(point.y - low.y)))
+  record.store_le32(8, 10 * u32(point.height))
+  record[14] = 0b001_001  // It's return 1 of 1.
+  record
 }

@@ -9,6 +9,7 @@ import ./census { Census, TooManyTiles }
 import ./damage { Damage }
 import ./grid { Grid }
 import ./pipeline { Method }
+import ./plantation
 import ./scan { Scan }
 import ./smoothing
 import ./tree_sorter { TreeList }
@@ -19,6 +20,7 @@ const exit_bad_options = 2
 // Finds the treetops in an unsorted aerial scan, within a memory limit.
 type Command =
   | find(scan: cli.File, Find)  // list the trees in a LAS file, or in lines of "x y height"
+  | plant(Plant)                // make up a scan of a pine estate with a lake, as LAS
 
 Command is cli.Cli
 
@@ -29,8 +31,8 @@ data Find {
   threads: Threads?,  // the most workers to run, in place of one for each core
   cell: CellWidth = 0.5,  // the width of a cell
   tile: TileWidth = 256,  // the width of a tile
-  smooth: SmoothingRadius = 2,  // the radius of the smoothing
-  radius: PeakRadius = 3,  // a treetop is the highest place within this distance
+  smooth: SmoothingRadius = 1,  // the radius of the smoothing
+  radius: PeakRadius = 2,  // a treetop is the highest place within this distance
   min_height: TreeHeight = 2,  // leave out shorter trees
   stats: Bool,  // report on the run, to standard error
 } where max(smooth, radius) <= tile, "--smooth and --radius can't be more than --tile"
@@ -46,6 +48,15 @@ Find is cli.Cli {
   radius as "--radius CELLS",
   min_height as "--min-height METERS"
 }
+
+data Plant {
+  out: cli.File,  // where to save the scan
+  // the estate is a square this wide, with 16 points to a square meter
+  width: plantation.Width = 1000,
+  shuffled: Bool,  // scatter the points, in place of writing them in the order they were flown
+}
+
+Plant is cli.Cli { out as "-o --out FILE", width as "--width METERS" }
 
 type Meters = Decimal(3)
 
@@ -133,6 +144,9 @@ fn report(tiles: Census, trees: Int, workers: Int, statistics: Statistics) {
 fn run() {
   match cli.read<Command>("treetops") {
     :find(file, options) => find(file.path(), options)
+    :plant(options) => io.save_or_print(options.out.path(), add => {
+      plantation.write_scan(options.width, options.shuffled, add)
+    })
   }
 }
 

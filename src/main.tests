@@ -51,6 +51,15 @@ test "it can save the list and report on the run" with scenarios {
   })
 }
 
+test "a made-up estate gives the same list in either order" with scenarios {
+  with_tool(() => {
+    expect run_command("plant -o flown --width 12") == CommandResult {}
+    expect run_command("plant -o shuffled --width 12 --shuffled") == CommandResult {}
+    result = run_command("find flown --tile 8")
+    expect result.stdout.lines().size > 12 and run_command("find shuffled --tile 8") == result
+  })
+}
+
 test "a scan that can't be read gives no list" with scenarios {
   with_tool(() => {
     expect run_command("find bad")
@@ -63,7 +72,7 @@ test "options that can't work are refused" with scenarios {
   with_tool(() => {
     expect run_command("find grove -m 1M") == refusal(2, "--memory has to be at least 12M")
     for options in [
-      "-o ./grove", "-m lots", "--tile 100", "--tile 2", "--cell 0", "--smooth 16", "--radius 0",
+      "-o ./grove", "-m lots", "--tile 100", "--tile 1", "--cell 0", "--smooth 16", "--radius 0",
       "-j 0", "--min-height 601",
     ] {
       result = run_command("find grove {options}")
