@@ -3,25 +3,28 @@ import cores
 import ./grid { Grid, Tile }
 import ./scan { Scan }
 import ./schedule { Neighbors, Schedule, TileId }
+import ./tile_counts { TileCounts }
 
-// A tile's id is its position in `counts`, which is in order from south to north.
-pub type Census { counts: Map<Tile, Int> }
+// A tile's id is its position in `sorted`, which is in order from south to north.
+pub type Census { sorted: TileCounts }
 
 pub fn Census.new(take counts: Map<Tile, Int>) -> Census {
-  Census { counts: Map.of_pairs(counts.into_list().sorted()) }
+  var sorted = TileCounts()
+  for (tile, count) in counts.into_list().sorted() { sorted.add(tile, count) }
+  Census { sorted }
 }
 
-pub fn Census.tile_count(self) -> Size { @counts.size }
+pub fn Census.tile_count(self) -> Size { @sorted.tiles.size }
 
-pub fn Census.point_count(self) -> Int { @counts.values().sum() }
+pub fn Census.point_count(self) -> Int { @sorted.counts.sum() }
 
 // Returns none for an empty tile.
-pub fn Census.id_of(self, tile: Tile) -> TileId? { u32(try @counts.position(tile)) }
+pub inline fn Census.id_of(self, tile: Tile) -> TileId? { @sorted.position(tile) }
 
-pub fn Census.tile(self, id: TileId) -> Tile { @counts.key_at(id) }
+pub fn Census.tile(self, id: TileId) -> Tile { @sorted.tiles[id] }
 
 pub fn Census.schedule(self) -> Schedule {
-  Schedule(@counts.values(), @counts.map((tile, _) => @neighbors_of(tile)))
+  Schedule(@sorted.counts, @sorted.tiles.map(tile => @neighbors_of(tile)))
 }
 
 fn Census.neighbors_of(self, tile: Tile) -> Neighbors {
@@ -57,12 +60,12 @@ pub fn count_points(scan: Scan, layout: Grid, limits: Limits) -> Census {
 }
 
 fn count_part(scan: Scan, from: Int, to: Int, layout: Grid, max_tiles: Int) {
-  var counts = Map<Tile, Int>()
+  var counts = TileCounts()
   scan.each_point(from, to, point => {
-    counts.increment(layout.locate(point).0)
-    if counts.size == max_tiles {
+    counts.add(layout.locate(point).0, 1)
+    if counts.tiles.size == max_tiles {
       Totals.add(counts)
-      counts.clear()
+      counts = TileCounts()
     }
   })
 
@@ -73,13 +76,13 @@ type Tally { max_tiles: Int, counts: Map<Tile, Int> = Map() }
 
 locked port Totals = Tally { add, take_counts }
 
-fn Tally.add(edit self, counts: Map<Tile, Int>) fails TooManyTiles {
-  for tile, count in counts {
+fn Tally.add(edit self, part: TileCounts) fails TooManyTiles {
+  for position, tile in part.tiles {
     if @counts.size == @max_tiles and not @counts.has(tile) {
       fail TooManyTiles { limit: @max_tiles }
     }
 
-    @counts.get_or_insert(tile, 0) += count
+    @counts.get_or_insert(tile, 0) += part.counts[position]
   }
 }
 

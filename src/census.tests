@@ -23,7 +23,8 @@ test "each point is counted once, in its own tile" (seed: u64, count: u8) {
   }
 
   found = count_text(fixtures.as_text(points), each(1, 3), 16)
-  expect found.counts == expected and found.counts.keys().is_sorted()
+  expect found.sorted.tiles == expected.keys().sorted()
+  expect found.sorted.counts == found.sorted.tiles.map(tile => expected[tile])
 }
 
 test "only tiles with points count toward the limit, however far apart they are" {
