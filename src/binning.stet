@@ -36,8 +36,7 @@ pub fn Batch.samples(self, bin: Bin) -> [u8] {
 pub fn Batch.load(edit self, scan: Scan, from: Int, to: Int, layout: Grid, tiles: Census) {
   @in_scan_order.clear()
   @places.fill(0)
-  scan.each_point(from, to, point => {
-    (tile, sample) = layout.locate(point)
+  scan.each_sample(from, to, layout, (tile, sample) => {
     id = tiles.id_of(tile) else fail Damage { flaw: :changed }
     @in_scan_order.push((id, sample))
     @places[id] += 1

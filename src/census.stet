@@ -61,8 +61,8 @@ pub fn count_points(scan: Scan, layout: Grid, limits: Limits) -> Census {
 
 fn count_part(scan: Scan, from: Int, to: Int, layout: Grid, max_tiles: Int) {
   var counts = TileCounts()
-  scan.each_point(from, to, point => {
-    counts.add(layout.locate(point).0, 1)
+  scan.each_sample(from, to, layout, (tile, _) => {
+    counts.add(tile, 1)
     if counts.tiles.size == max_tiles {
       Totals.add(counts)
       counts = TileCounts()

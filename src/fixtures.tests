@@ -1,6 +1,6 @@
 // Inputs that several modules' tests share.
 import random
-import ./grid { Point }
+import ./grid { Point, Reading }
 import ./model { Canopy }
 import ./raster { Window }
 
@@ -37,6 +37,16 @@ pub fn window_of(canopy: Canopy, side: Int, margin: Int) -> Window {
   }
 
   window
+}
+
+// Rounds as README.md says that the program does.
+pub fn rounded(reading: Reading) -> Point {
+  height_mm = max(millimeters(reading.height), 0)
+  Point { x: millimeters(reading.x), y: millimeters(reading.y), height: u16((height_mm + 5) / 10) }
+}
+
+fn millimeters(meters: F64) -> Int {
+  (meters * 1000.0).round_half_even().to_int() else panic("a reading is in range")
 }
 
 pub fn as_text(points: [Point]) -> Text {

@@ -18,20 +18,16 @@ pub type Height = u16 where it <= max_height_cm
 
 pub data Point { x: Coordinate, y: Coordinate, height: Height }
 
-// Rounds to the nearest millimeter, and the height from there to the nearest centimeter. A height
-// below zero is noise in the ground's level, and counts as ground. Returns none if a number is out
-// of range.
-pub inline fn Point.from_meters(x: F64, y: F64, height: F64) -> Point? {
-  height_mm = try millimeters(height, 10 * max_height_cm)
-  Point {
-    x: try millimeters(x, max_coordinate_mm),
-    y: try millimeters(y, max_coordinate_mm),
-    height: u16((max(height_mm, 0) + 5) / 10),
-  }
-}
+// A point as the scan gives it, in meters.
+pub type Reading { pub readonly x: F64, pub readonly y: F64, pub readonly height: F64 }
 
-inline fn millimeters(meters: F64, limit: Size) -> Int? {
-  (meters * 1000.0).round_half_even().to_int(-limit, limit)
+// Returns none if a number is out of range.
+pub inline fn Reading.of(x: F64, y: F64, height: F64) -> Reading? {
+  max_coordinate = F64(max_coordinate_mm / 1000)
+  is_in_range = x.abs() <= max_coordinate
+    and y.abs() <= max_coordinate
+    and height.abs() <= F64(max_height_cm / 100)
+  if is_in_range { Reading { x, y, height } } else { none }
 }
 
 pub type CellSize = Int where 1 <= it <= max_coordinate_mm
@@ -47,18 +43,6 @@ pub Tile is Ordered
 
 // All that's kept of a point once its tile is known. A tile's cells are numbered row by row.
 pub data Sample { cell: u16, height: Height }
-
-pub inline fn Grid.locate(self, point: Point) -> (Tile, Sample) {
-  row = point.y.floor_div(@cell_mm)
-  column = point.x.floor_div(@cell_mm)
-  shift = u64(@tile_side).trailing_zeros()
-  mask = @tile_side - 1
-  cell = (row & mask) * @tile_side + (column & mask)
-  (
-    Tile { row: row >> shift, column: column >> shift },
-    Sample { cell: u16(cell), height: point.height },
-  )
-}
 
 pub fn Grid.cells_per_tile(self) -> Size { @tile_side * @tile_side }
 

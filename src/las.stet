@@ -2,7 +2,7 @@
 // compression.
 import io
 import ./damage { Damage }
-import ./grid { Point }
+import ./grid { Point, Reading }
 
 pub const signature = "LASF"
 
@@ -97,7 +97,7 @@ pub inline fn Header.each_point<E>(
   from: Int,
   to: Int,
   edit buffer: List<u8>,
-  visit: fn(Point) fails E | Damage | io.Error,
+  visit: fn(Reading) fails E | Damage | io.Error,
 ) fails E | Damage | io.Error {
   require @start <= from <= to <= @end
 
@@ -112,7 +112,7 @@ pub inline fn Header.each_point<E>(
   for index in 0..count {
     record = buffer[index * @record_bytes..][..min_record_bytes[0]]
     if @is_rejected(record) { continue }
-    point = Point.from_meters(
+    point = Reading.of(
       @axes[0].meters(record.load_le32(0)),
       @axes[1].meters(record.load_le32(4)),
       @axes[2].meters(record.load_le32(8)),

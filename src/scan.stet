@@ -1,8 +1,9 @@
 // An open scan in either format, which several threads can read at once.
 import io
 import ./damage { Damage }
-import ./grid { Point }
+import ./grid { Grid, Reading, Sample, Tile }
 import ./las
+import ./locator { Locator }
 import ./xyz
 
 // The size of one read, which is small enough to stay in the processor's cache.
@@ -32,12 +33,28 @@ pub fn Scan.min_point_bytes(self) -> Int {
   }
 }
 
-// Visits each point that begins in the bytes `from..to`.
-pub inline fn Scan.each_point<E>(
+// Visits each point that begins in the bytes `from..to`, with its tile.
+pub inline fn Scan.each_sample<E>(
   self,
   from: Int,
   to: Int,
-  visit: fn(Point) fails E | Damage | io.Error,
+  layout: Grid,
+  visit: fn(Tile, Sample) fails E | Damage | io.Error,
+) fails E | Damage | io.Error {
+  var block = Locator(layout)
+  @each_point(from, to, point => {
+    block.add(point)
+    if block.is_full() { block.flush(visit) }
+  })
+
+  block.flush(visit)
+}
+
+inline fn Scan.each_point<E>(
+  self,
+  from: Int,
+  to: Int,
+  visit: fn(Reading) fails E | Damage | io.Error,
 ) fails E | Damage | io.Error {
   var buffer = List<u8>()
   for piece_start in from..to by piece_bytes {

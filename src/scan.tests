@@ -1,4 +1,6 @@
 import system { FakeDisk }
+import ./fixtures { rounded }
+import ./grid { Point }
 
 with Fs, Disk, FileInfo, FileControl = FakeDisk.new()
 
@@ -8,7 +10,7 @@ fn read_in_pieces(contents: [u8], piece: Int = 1000) -> List<Point> {
   scan = Scan(file)
   var points = List<Point>()
   for from in scan.start..scan.end by piece {
-    scan.each_point(from, min(from + piece, scan.end), point => points.push(point))
+    scan.each_point(from, min(from + piece, scan.end), point => points.push(rounded(point)))
   }
 
   points

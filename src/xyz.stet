@@ -1,7 +1,7 @@
 // Reads a text scan, which has a line such as "512000.25 6710000.5 21.4" for each point.
 import io
 import ./damage { Damage, Flaw }
-import ./grid { Point }
+import ./grid { Reading }
 
 // Without a limit, one line could need more memory than the user allows. It includes the line
 // break.
@@ -21,7 +21,7 @@ pub inline fn each_point<E>(
   from: Int,
   to: Int,
   edit buffer: List<u8>,
-  visit: fn(Point) fails E | Damage | io.Error,
+  visit: fn(Reading) fails E | Damage | io.Error,
 ) fails E | Damage | io.Error {
   // The byte before the range says whether a line begins at its very start.
   start = max(from - 1, 0)
@@ -51,14 +51,14 @@ fn line_number(file: io.File, offset: Size) -> Int {
 }
 
 // Returns none for a blank line, a comment, or a first line that names the columns.
-fn parse_line(line: [u8], is_first: Bool = false) -> Point? fails Flaw {
+fn parse_line(line: [u8], is_first: Bool = false) -> Reading? fails Flaw {
   if line.size >= max_line_bytes { fail :long_line }
   text = (if is_first { line.strip_prefix(byte_order_mark) else line } else { line }).trim()
   if text.is_empty() or text[0] == '#' { return none }
   if is_first and not text.any(byte => byte.is_digit()) { return none }
 
   [x, y, height] = parse_numbers(text) else fail :not_a_point
-  Point.from_meters(x, y, height) else fail :out_of_range
+  Reading.of(x, y, height) else fail :out_of_range
 }
 
 // A line has commas between all of its numbers or none of them, so that decimal commas, as in

@@ -1,4 +1,6 @@
 import system { FakeDisk }
+import ./fixtures { rounded }
+import ./grid { Point }
 
 with Fs, Disk, FileInfo, FileControl = FakeDisk.new()
 
@@ -7,7 +9,13 @@ fn read_in_pieces(text: [u8], piece: Int) -> List<Point> {
   file = io.open("scan")
   var points = List<Point>(), buffer = List<u8>()
   for from in 0..text.size by piece {
-    each_point(file, from, min(from + piece, text.size), edit buffer, point => points.push(point))
+    each_point(
+      file,
+      from,
+      min(from + piece, text.size),
+      edit buffer,
+      point => points.push(rounded(point)),
+    )
   }
 
   points
@@ -16,7 +24,7 @@ fn read_in_pieces(text: [u8], piece: Int) -> List<Point> {
 test "the ways to write a point" {
   line =
     each("1.5 -2 10.345", " 1.5\t-2  10.35 7 pine\r", "1.5,-2,10.354,", "15e-1 , -2.0004, +10.35")
-  expect parse_line(line) == Point { x: 1500, y: -2000, height: 1035 }
+  expect parse_line(line).map(rounded) == Point { x: 1500, y: -2000, height: 1035 }
 }
 
 test "a line that's almost a point is refused" {
@@ -35,8 +43,9 @@ test "a line that's almost a point is refused" {
 }
 
 test "the ends of the ranges" {
-  expect parse_line("1e9 -1e9 600") == Point { x: 10.pow(12), y: -(10.pow(12)), height: 60_000 }
-  expect parse_line("0 0 -0.4") == Point { x: 0, y: 0, height: 0 }
+  expect parse_line("1e9 -1e9 600").map(rounded)
+    == Point { x: 10.pow(12), y: -(10.pow(12)), height: 60_000 }
+  expect parse_line("0 0 -0.4").map(rounded) == Point { x: 0, y: 0, height: 0 }
   expect parse_line(
     each("0 0 600.01", "0 0 -9999", "1000000000.01 0 1", "0 1e300 1")
   ) fails :out_of_range
