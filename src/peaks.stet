@@ -20,13 +20,30 @@ pub fn each_tree<E>(
   require canopy.side == smoothed.side, smoothed.margin >= 1
 
   side = smoothed.side
+  var candidates = List.filled(side, false)
   for row in 0..side {
-    for column in 0..side {
-      if smoothed.at(row, column) == empty or not is_peak(smoothed, row, column) { continue }
+    mark_candidates(smoothed, row, edit candidates)
+    for column, is_candidate in candidates {
+      if not (is_candidate and is_peak(smoothed, row, column)) { continue }
       height = raster.height_of(tallest_near(canopy, row, column))
       if height < min_height { continue }
       found(Tree { row: tile.row * side + row, column: tile.column * side + column, height })
     }
+  }
+}
+
+// Marks the cells of a row that don't yield to any of the four beside them. That rules out most
+// cells, and all the empty ones, without a branch.
+simd fn mark_candidates(smoothed: Window, row: Int, edit candidates: [Bool]) {
+  size = candidates.size
+  first = smoothed.margin
+  south = smoothed.row(row - 1)[first..][..size]
+  west = smoothed.row(row)[first - 1..][..size]
+  here = smoothed.row(row)[first..][..size]
+  east = smoothed.row(row)[first + 1..][..size]
+  north = smoothed.row(row + 1)[first..][..size]
+  for i, level in here {
+    candidates[i] = (level > max(south[i], west[i])) & (level >= max(east[i], north[i]))
   }
 }
 
