@@ -33,13 +33,20 @@ pub inline fn each_point<E>(
   text = buffer[..size]
   var at = if from == 0 { 0 } else { text.find_or_end('\n') + 1 }
   while at < to - start {
-    line = text[at..at + text[at..].find_or_end('\n')]
-    parsed = parse_line(line, is_first: start + at == 0) catch flaw {
-      fail Damage { place: :line(line_number(file, start + at)), flaw }
+    line_start = at
+    line_size = text[at..].find_or_end('\n')
+    at += line_size + 1
+    if quick_line(text[line_start..], line_size) is some(point) {
+      visit(point)
+      continue
+    }
+
+    offset = start + line_start
+    parsed = parse_line(text[line_start..][..line_size], is_first: offset == 0) catch flaw {
+      fail Damage { place: :line(line_number(file, offset)), flaw }
     }
 
     if parsed is some(point) { visit(point) }
-    at += line.size + 1
   }
 }
 
@@ -77,4 +84,47 @@ fn parse_numbers(text: [u8]) -> [F64; 3]? {
   }
 
   numbers
+}
+
+// This is more than `quick_line` ever looks at.
+const quick_bytes = 64
+
+// With at most seven digits on each side of the point, a float holds all of them exactly.
+const powers_of_ten = [1, 10, 100, 1000, 10_000, 100_000, 1_000_000, 10_000_000]
+
+// A fast path for a line that's just three plain decimals, with one separator between them. The
+// line is the first `size` bytes of `text`. Returns none to leave it to `parse_line`.
+inline fn quick_line(text: [u8], size: Int) -> Reading? {
+  line = try text.slice(0, quick_bytes)
+  (x, x_end) = try quick_decimal(line, 0)
+  (y, y_end) = try quick_decimal(line, x_end + 1)
+  (height, end) = try quick_decimal(line, y_end + 1)
+  is_separated = separators.has(line[x_end]) and line[y_end] == line[x_end]
+  if not is_separated or end + Int(line[end] == '\r') != size { return none }
+  Reading.of(x, y, height)
+}
+
+// Returns the number and where it ends.
+inline fn quick_decimal(line: [u8], start: Int) -> (F64, Int)? {
+  is_negative = line[start] == '-'
+  (whole, whole_digits) = try quick_digits(line, start + Int(is_negative))
+  point = start + Int(is_negative) + whole_digits
+  has_point = line[point] == '.'
+  (fraction, places) = if has_point { try quick_digits(line, point + 1) } else { (0, 0) }
+  size = F64(whole * powers_of_ten[places] + fraction) / F64(powers_of_ten[places])
+  (if is_negative { -size } else { size }, point + Int(has_point) + places)
+}
+
+// Reads one to seven digits with a single load, and returns their value and how many there were.
+inline fn quick_digits(line: [u8], start: Int) -> (Int, Int)? {
+  values = line.load_le64(start) ^ 0x3030_3030_3030_3030
+  above_nine = ((values +% 0x7676_7676_7676_7676) | values) & 0x8080_8080_8080_8080
+  count = above_nine.trailing_zeros() / 8
+  if not 1 <= count <= 7 { return none }
+
+  // Pad them to eight with leading zeros, and join them into pairs, fours and then one number.
+  digits = values <<% (64 - 8 * count)
+  pairs = ((digits *% 10) +% (digits >> 8)) & 0x00ff_00ff_00ff_00ff
+  fours = ((pairs *% 100) +% (pairs >> 16)) & 0x0000_ffff_0000_ffff
+  (Int(u32.wrap((fours *% 10_000) +% (fours >> 32))), count)
 }

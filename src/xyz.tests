@@ -69,3 +69,28 @@ test "a bad line is reported by its number" {
     flaw: :long_line,
   }
 }
+
+fn padded(line: [u8]) -> List<u8> { concat([line, "\n".repeat(quick_bytes)]) }
+
+test "the fast path reads plain decimals as the general parser does" (x: i32, y: u32, height: u16) {
+  gap = each(" ", "\t", ",")
+  numbers = [
+    "{x / 1000}.{y % 10_000_000}",
+    "{y / 1000}",
+    "{height % 600}.{Int(height).zero_pad(5)}",
+  ]
+  line = "{numbers.join(gap)}{each("", "\r")}"
+  expect parse_line(line) is some(point) and quick_line(padded(line), line.size) == point
+}
+
+test "with any one byte changed, the fast path declines a line or agrees about it" {
+  sample = each("-512000.25 6710000 21.4", "-1234567.1234567,-1234567.1234567,-0000067.1234567\r")
+  for at in 0..sample.size {
+    for byte in 0..256 {
+      var text = padded(sample)
+      text[at] = u8(byte)
+      size = text.find_or_end('\n')
+      if quick_line(text, size) is some(point) { expect parse_line(text[..size]) == point }
+    }
+  }
+}
