@@ -62,9 +62,14 @@ fn State.take_job(edit self) -> Job? {
   } else if @next_batch < @batches {
     :bin(replace(edit @next_batch, @next_batch + 1))
   } else {
-    return if @jobs_in_progress == 0 { :stop } else { none }
+    if @jobs_in_progress > 0 { return none }
+    job_available.wake_all()
+    return :stop
   }
 
+  // A worker that releases jobs comes straight here to take one. Each taker then wakes the next,
+  // which is cheaper than waking every idle worker for each job.
+  if @to_search.size + @to_smooth.size + @to_grid.size > 0 { job_available.wake_one() }
   @jobs_in_progress += 1
   job
 }
@@ -87,30 +92,25 @@ fn State.finish_binning(edit self, batch: Batch, spill: io.File) fails io.Error 
     if @schedule.receive(bin.tile, count) { @to_grid.push_back(bin.tile) }
   }
 
-  @end_job()
+  @jobs_in_progress -= 1
 }
 
 fn State.finish_gridding(edit self, tile: TileId, canopy: [Level]) fails io.Error {
   @rasters.put(tile, :canopy, canopy)
   for ready in @schedule.finish_gridding(tile) { @to_smooth.push_back(ready) }
-  @end_job()
+  @jobs_in_progress -= 1
 }
 
 fn State.finish_smoothing(edit self, tile: TileId, smoothed: [Level]) fails io.Error {
   @rasters.put(tile, :smoothed, smoothed)
   for ready in @schedule.finish_smoothing(tile) { @to_search.push_back(ready) }
-  @end_job()
+  @jobs_in_progress -= 1
 }
 
 fn State.finish_search(edit self, tile: TileId) {
   for unused in @schedule.finish_search(tile) { @rasters.release(unused) }
   if @next_batch < @batches { @searched_early += 1 }
-  @end_job()
-}
-
-fn State.end_job(edit self) {
   @jobs_in_progress -= 1
-  job_available.wake_all()
 }
 
 pub data Statistics {
