@@ -28,7 +28,7 @@ data Find {
   out: cli.File?,  // save the list here, and don't print it
   memory: MemorySize = MemorySize { bytes: 256 << 20 },  // the most memory to use
   spill: cli.File?,  // the folder for what doesn't fit, in place of $TMPDIR or /tmp
-  threads: Threads?,  // the most workers to run, in place of one for each core
+  threads: Threads?,  // use no more cores than this
   cell: CellWidth = 0.5,  // the width of a cell
   tile: TileWidth = 256,  // the width of a tile
   smooth: SmoothingRadius = 1,  // the radius of the smoothing
@@ -103,8 +103,9 @@ fn find(path: Path, options: Find) {
     fail cli.invalid("treetops", "--out would overwrite the scan")
   }
 
+  if options.threads is some(most) { cores.at_most(most) }
   method = options.method()
-  memory = Budget(options.memory.bytes, options.threads else cores.count(), options.tile)
+  memory = Budget(options.memory.bytes, cores.count(), options.tile)
   spill_folder = options.spill?.path() else io.temp_folder()
   file = io.open(path)
   trees = file.fail_if_changed(() => {

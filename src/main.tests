@@ -15,7 +15,7 @@ const listed = "x,y,height\n-20.250,-0.250,17.25\n127.750,10.250,21.40\n"
 
 fn with_tool(scene: fn()) {
   files: [(Str, [u8]); 3] = [("grove", grove), ("empty", ""), ("bad", "1 2 3\n4 5\n")]
-  scenarios.run(main, autostart: false, files: files, scene)
+  scenarios.run(main, autostart: false, settings: ["STET_CORES=3"], files: files, scene)
 }
 
 fn refusal(exit_code: u8, message: Str) -> CommandResult {
@@ -45,8 +45,8 @@ test "the options that say what a tree is" with scenarios {
 
 test "it can save the list and report on the run" with scenarios {
   with_tool(() => {
-    result = run_command("find grove -o trees.csv --stats")
-    expect result.stdout == "" and result.stderr.starts_with("points: 6\ntrees: 2\n")
+    result = run_command("find grove -o trees.csv --stats -j 2")
+    expect result.stdout == "" and result.stderr.starts_with("points: 6\ntrees: 2\nworkers: 2\n")
     expect read_file("trees.csv") == listed
   })
 }
