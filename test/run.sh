@@ -12,3 +12,15 @@ code=0
 cat grove.xyz | "$PROGRAM" find /dev/stdin > out 2> err || code=$?
 test "$code" = 1
 test ! -s out
+
+# Real threads give one list, whatever the order of the points and the size of the tiles.
+"$PROGRAM" plant -o flown.las --width 300
+"$PROGRAM" plant -o shuffled.las --width 300 --shuffled
+"$PROGRAM" find flown.las -j 1 > expected
+test "$(wc -l < expected)" -gt 4000
+for scan in flown.las shuffled.las; do
+  for tile in 4 16 256; do
+    STET_CORES=8 "$PROGRAM" find "$scan" --tile "$tile" -o out
+    cmp expected out
+  done
+done

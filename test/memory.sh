@@ -1,0 +1,42 @@
+#!/bin/sh
+# Runs the built program on scans that are far larger than its memory limit. Each kind of scan
+# strains another part of the budget. The peak has to stay within the limit, and the list has to be
+# the one that plenty of memory gives.
+set -eu
+
+if ! /usr/bin/time -f %M true 2> /dev/null; then
+  echo "GNU time is needed to measure memory" > "$SKIP_FILE"
+  exit 0
+fi
+
+# Usage: check MEGABYTES CORES SCAN [OPTION...]
+check() {
+  megabytes=$1
+  cores=$2
+  shift 2
+  "$PROGRAM" find "$@" -m 1G -j 1 > expected
+  STET_CORES=$cores /usr/bin/time -f %M -o peak \
+    "$PROGRAM" find "$@" -m "${megabytes}M" --spill spill > actual
+  cmp expected actual
+  test "$(wc -l < actual)" -gt 1
+  test -z "$(ls -A spill)"
+  echo "$*: a peak of $(cat peak)K with a limit of ${megabytes}M"
+  test "$(cat peak)" -le $((megabytes * 1024))
+}
+
+mkdir spill
+"$PROGRAM" plant -o estate.las --shuffled  # 14 million points, in 280 MB
+
+check 12 4 estate.las
+check 32 16 estate.las --tile 32                           # many workers
+check 12 4 estate.las --cell 50                            # every point in one tile
+check 12 4 estate.las --cell 0.25 --smooth 0 --radius 1    # half a million trees
+check 36 4 estate.las --smooth 15 --radius 256             # the largest windows
+
+# This has as many tiles as the limit allows, which the program says when it's given more.
+if STET_CORES=4 "$PROGRAM" find estate.las -m 32M --tile 2 2> refusal; then exit 1; fi
+tiles=$(sed 's/.* the \([0-9]*\) tiles .*/\1/' refusal)
+awk -v tiles="$tiles" 'BEGIN {
+  for (i = 0; i < 100 * tiles; i++) print (i % tiles) % 150 + 0.3, int((i % tiles) / 150) + 0.3, i % 97
+}' > crowded.xyz
+check 32 4 crowded.xyz --tile 2
