@@ -39,10 +39,21 @@ pub type Budget {
   // What the workers leave for the tiles and their contents.
   shared_bytes: Int,
 }
+  claim @workers > 0 and @shared_bytes > 0
 
 // The workers get at most half of the memory, so a low limit may mean fewer of them than `threads`.
 pub fn Budget.new(limit: Size, threads: Int, tile_side: TileSide) -> Budget {
   require threads > 0
+
+  claim if limit >= 12 << 20 { succeeds }
+  claim if succeeds {
+    1 <= result.workers <= threads
+      and result.tile_side == tile_side
+      and runtime_bytes
+          + result.workers * worker_bytes(tile_side, result.batch_points)
+          + result.shared_bytes
+        == limit
+  }
 
   smallest_worker = worker_bytes(tile_side, min_batch_points)
   needed = runtime_bytes + 2 * smallest_worker
@@ -89,6 +100,13 @@ pub data Shares {
 // tiles the rest. None gets more than it could use, so a generous limit costs nothing.
 pub fn Budget.shares(self, tiles: Size, points: Size) -> Shares {
   require tiles <= @census_limits().tiles
+
+  claim result.workers == @workers and result.batch_points == @batch_points
+  claim tiles * @bytes_per_tile()
+      + result.run_trees * tree_bytes
+      + result.rasters * raster_bytes(@tile_side)
+      + result.blocks * block_bytes(result.block_samples)
+    <= @shared_bytes
 
   free = @shared_bytes - tiles * @bytes_per_tile()
   run_trees = min(free / 8 / tree_bytes, max_run_trees)
