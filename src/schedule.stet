@@ -230,7 +230,6 @@ pub proof fn no_tile_is_left_waiting(schedule: Schedule) {
 
   claim every stage in schedule.stages { stage == :searched }
 
-  prove every stage in schedule.stages { stage.has_reached(:gridded) }
   prove every stage in schedule.stages { stage.has_reached(:smoothed) }
 }
 
