@@ -122,3 +122,16 @@ test "the list is the same however the workers take turns" {
     expect run(points, 2, usual, cramped).0 == all_at_once(points, usual)
   })
 }
+
+test "whichever write to a spill file fails, there's an error and no list" {
+  points = scatter(2, 40, 3, :terraced)
+  rules = Rules { smoothing: 0, radius: 1, min_height_cm: 0 }
+  Fs.failing_changes = [each(0..60)]
+  (trees, _) = run(points, 2, rules, cramped) catch io.Error(failure) {
+    expect failure.reason == :other
+    return
+  }
+
+  // The run ended before the failure was due.
+  expect trees == all_at_once(points, rules)
+}
