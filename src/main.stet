@@ -104,30 +104,34 @@ fn find(path: Path, options: Find) {
   }
 
   if options.threads is some(most) { cores.at_most(most) }
+
+  // The output is opened first, so that a mistake in its name doesn't waste a long run.
+  io.save_or_print(options.out?.path(), add => {
+    write_list(run_both_passes(path, options), options.method().layout, add)
+  })
+}
+
+fn run_both_passes(path: Path, options: Find) -> TreeList {
   method = options.method()
   memory = Budget(options.memory.bytes, cores.count(), options.tile)
   spill_folder = options.spill?.path() else io.temp_folder()
   file = io.open(path)
-  trees = file.fail_if_changed(() => {
+  file.fail_if_changed(() => {
     input = Scan(file)
     tiles = census.count_points(input, method.layout, memory.census_limits())
     shares = memory.shares(tiles.tile_count(), tiles.point_count())
-    (found, statistics) = pipeline.find_trees(input, tiles, method, shares, spill_folder)
-    if options.stats { report(tiles, found.count(), memory.workers, statistics) }
-    found
+    (trees, statistics) = pipeline.find_trees(input, tiles, method, shares, spill_folder)
+    if options.stats { report(tiles, trees.count(), memory.workers, statistics) }
+    trees
   })
-
-  write_list(trees, method.layout, options.out?.path())
 }
 
-fn write_list(take trees: TreeList, layout: Grid, out: Path?) {
-  io.save_or_print(out, add => {
-    add("x,y,height\n")
-    trees.each(tree => {
-      x = Meters.units(layout.center_mm(tree.column))
-      y = Meters.units(layout.center_mm(tree.row))
-      add("{x},{y},{TreeHeight.units(tree.height)}\n")
-    })
+fn write_list(trees: TreeList, layout: Grid, add: fn([u8]) fails io.Error) {
+  add("x,y,height\n")
+  trees.each(tree => {
+    x = Meters.units(layout.center_mm(tree.column))
+    y = Meters.units(layout.center_mm(tree.row))
+    add("{x},{y},{TreeHeight.units(tree.height)}\n")
   })
 }
 

@@ -68,6 +68,13 @@ test "a scan that can't be read gives no list" with scenarios {
   })
 }
 
+test "an output that can't be written is reported before the scan is read" with scenarios {
+  with_tool(() => {
+    expect run_command("find bad -o lost/trees.csv")
+      == refusal(1, "\"lost/trees.csv\": no such file or folder")
+  })
+}
+
 test "options that can't work are refused" with scenarios {
   with_tool(() => {
     expect run_command("find grove -m 1M") == refusal(2, "--memory has to be at least 12M")
