@@ -32,6 +32,7 @@ pub type Schedule {
     and @missing.size == @neighbors.size
     and @references.size == @neighbors.size
   claim are_mutual(@neighbors)
+  claim every method { @neighbors == old @neighbors }
 
   // A tile is sealed exactly when all of its points have arrived.
   claim every tile, stage in @stages { (stage == :filling) == (@missing[tile] > 0) }
