@@ -1,9 +1,9 @@
 # Notes
 
 ## Open questions
-- **Are the scan's heights measured from the ground?** The spec says "height scan", so they're taken to be. A scan of elevations above sea level has to have its ground subtracted first.
-- **What format is the scan in?** The spec doesn't say. Uncompressed LAS and `x y height` text are read.
-- **What is a treetop?** The spec doesn't say. It's taken to be a local maximum of the smoothed canopy, within a fixed radius.
+- **Are the scan's heights measured from the ground?** The spec says "height scan", so they're taken to be. A scan of elevations above sea level has to have its ground subtracted first. One that's over 600 m is refused, but a lower one would give wrong heights.
+- **What format is the scan in?** The spec doesn't say. Uncompressed LAS and `x y height` text are read, and LAZ is refused. Units are taken to be meters, whatever a LAS file's projection says.
+- **What is a treetop?** The spec doesn't say. It's taken to be a local maximum of the smoothed canopy, within a fixed radius. The defaults were chosen on a made-up estate, and not a real one.
 
 ## Rules that must always hold
 1. I get the same tree list as if the whole estate had been processed at once, whatever the order of the points, the tile size, the number of threads or the memory limit.
@@ -12,4 +12,18 @@
 4. No tile is freed while it's still needed, and every tile is freed afterward.
 5. Empty tiles never hold anything up.
 6. The command stays within its memory limit, or tells me that it can't.
-7. A damaged scan, a scan that changes or a failing disk gives me an error, and never a list that looks complete but isn't.
+7. A malformed scan, a scan that changes or a failing disk gives me an error, and never a list that passes for complete.
+
+## Other rules
+- Positions and heights are rounded to the millimeter, and heights from there to the centimeter. A height below zero counts as ground.
+- A point more than 600 m above or below the ground, or more than 1e9 m along either axis, fails the run.
+- Cells are counted from the map's origin. A point on a cell's border belongs to the cell to its north or east.
+- Smoothing weights fall off linearly along each axis, and the mean is rounded down to the centimeter.
+- A crown that's cut by the edge of the scan is listed at its highest scanned part.
+- `--smooth` is at most 15, and neither it nor `--radius` can be more than `--tile`.
+- LAS points that are withheld, or classed as noise (7 or 18), are left out. A file with more or fewer records than its header says is refused.
+- In text, numbers are separated by blanks or by commas, but not both ways in one line. Further columns, blank lines, lines that begin with `#` and a first line with no digits are ignored. A line can have 4,096 bytes.
+- Text has no count of its points, so a text scan that was cut short is only noticed if its last line is malformed.
+- Each tile with points takes about half a kilobyte that can't be spilled. A scan with more tiles than fit is refused: about 6,000 at 12M, and 330,000 at 256M.
+- A low memory limit means fewer workers. K, M and G are powers of 1,024.
+- Nothing is listed until the whole scan has been processed. The spill folder has to be writable even if nothing is spilled.
