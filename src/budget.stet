@@ -4,14 +4,17 @@ import ./census
 import ./grid { TileSide }
 import ./raster_store { level_bytes }
 import ./sample_pool { sample_bytes }
+import ./tree_list
 
-// These four are allowances with some room to spare, which test/memory.sh checks. They're for the
-// program's code and runtime, a worker's stack and file buffers, a tile's entries in every table
-// and queue, and a tree while it's being sorted.
+// These three are allowances with some room to spare, which test/memory.sh checks. They're for the
+// program's code and runtime, a worker's stack and file buffers, and a tile's entries in every
+// table and queue.
 const runtime_bytes = 4 << 20
 const thread_bytes = 1 << 20
 const tile_bytes = 512
-const tree_bytes = 96
+
+// The list's buffer can have spare capacity, and there's another for reading it back.
+const tree_bytes = 3 * tree_list.tree_bytes
 
 // A point in a batch is held in scan order and again in its bin, and may have that bin to itself.
 const batch_point_bytes = 24
@@ -21,8 +24,8 @@ const max_batch_points = 256 << 10
 // A block's link, and its place in the free list.
 const block_overhead_bytes = 8
 
-// Longer runs would keep other workers waiting while they're sorted.
-const max_run_trees = 64 << 10
+// Holding more trees than this is no faster than spilling them.
+const max_trees = 64 << 10
 
 pub data TooLittleMemory { needed: Int }
 
@@ -93,7 +96,7 @@ pub data Shares {
   blocks: u32,
   block_samples: Int,
   rasters: u32,
-  run_trees: Int,
+  trees: Int,
 }
 
 // After the bookkeeping, trees get up to an eighth, rasters up to three eighths, and unfinished
@@ -103,15 +106,15 @@ pub fn Budget.shares(self, tiles: Size, points: Size) -> Shares {
 
   claim result.workers == @workers and result.batch_points == @batch_points
   claim tiles * @bytes_per_tile()
-      + result.run_trees * tree_bytes
+      + result.trees * tree_bytes
       + result.rasters * raster_bytes(@tile_side)
       + result.blocks * block_bytes(result.block_samples)
     <= @shared_bytes
 
   free = @shared_bytes - tiles * @bytes_per_tile()
-  run_trees = min(free / 8 / tree_bytes, max_run_trees)
+  trees = min(free / 8 / tree_bytes, max_trees)
   rasters = min(3 * free / 8 / raster_bytes(@tile_side), 2 * tiles)
-  pool_bytes = free - run_trees * tree_bytes - rasters * raster_bytes(@tile_side)
+  pool_bytes = free - trees * tree_bytes - rasters * raster_bytes(@tile_side)
 
   // Every tile may have a partly filled block, so there should be several blocks for each.
   block_samples = (pool_bytes / sample_bytes / (8 * tiles + 1)).clamp(16, 1024)
@@ -122,7 +125,7 @@ pub fn Budget.shares(self, tiles: Size, points: Size) -> Shares {
     blocks: u32(min(blocks, u32.max_value())),
     block_samples,
     rasters: u32(rasters),
-    run_trees,
+    trees,
   }
 }
 

@@ -11,7 +11,7 @@ test "every part has some room, even with the most tiles that are allowed" (
 ) {
   budget = Budget((12 << 20) + Int(extra), Int(threads) + 1, each(1, 16, 256))
   shares = budget.shares(each(0, 1, budget.census_limits().tiles), each(0, 1 << 40))
-  expect shares.blocks > 0 and shares.run_trees > 0 and shares.batch_points >= min_batch_points
+  expect shares.blocks > 0 and shares.trees > 0 and shares.batch_points >= min_batch_points
 }
 
 test "a small scan takes little of a huge limit" {

@@ -12,7 +12,8 @@ import ./pipeline { Method }
 import ./plantation
 import ./scan { Scan }
 import ./smoothing
-import ./tree_sorter { TreeList }
+import ./report { Report }
+import ./tree_list { TreeList }
 
 const exit_failed = 1
 const exit_bad_options = 2
@@ -107,11 +108,12 @@ fn find(path: Path, options: Find) {
 
   // The output is opened first, so that a mistake in its name doesn't waste a long run.
   io.save_or_print(options.out?.path(), add => {
-    write_list(run_both_passes(path, options), options.method().layout, add)
+    (tiles, trees) = run_both_passes(path, options)
+    write_list(tiles, trees, options.method().layout, add)
   })
 }
 
-fn run_both_passes(path: Path, options: Find) -> TreeList {
+fn run_both_passes(path: Path, options: Find) -> (Census, TreeList) {
   method = options.method()
   memory = Budget(options.memory.bytes, cores.count(), options.tile)
   spill_folder = options.spill?.path() else io.temp_folder()
@@ -121,21 +123,21 @@ fn run_both_passes(path: Path, options: Find) -> TreeList {
     tiles = census.count_points(input, method.layout, memory.census_limits())
     shares = memory.shares(tiles.tile_count(), tiles.point_count())
     (trees, statistics) = pipeline.find_trees(input, tiles, method, shares, spill_folder)
-    if options.stats { report(tiles, trees.count(), memory.workers, statistics) }
-    trees
+    if options.stats {
+      log_statistics(tiles, trees.count(), memory.workers, statistics)
+    }
+
+    (tiles, trees)
   })
 }
 
-fn write_list(trees: TreeList, layout: Grid, add: fn([u8]) fails io.Error) {
-  add("x,y,height\n")
-  trees.each(tree => {
-    x = Meters.units(layout.center_mm(tree.column))
-    y = Meters.units(layout.center_mm(tree.row))
-    add("{x},{y},{TreeHeight.units(tree.height)}\n")
-  })
+fn write_list(tiles: Census, trees: TreeList, layout: Grid, add: fn([u8]) fails io.Error) {
+  var csv = Report(layout)
+  trees.each(tiles, layout.tile_side, tree => csv.add(tree, add))
+  csv.flush(add)
 }
 
-fn report(tiles: Census, trees: Int, workers: Int, statistics: Statistics) {
+fn log_statistics(tiles: Census, trees: Int, workers: Int, statistics: Statistics) {
   Log.line("points: {tiles.point_count()}")
   Log.line("trees: {trees}")
   Log.line("workers: {workers}")

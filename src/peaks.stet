@@ -1,22 +1,12 @@
 // Finds the treetops in one tile. A tile only reports tops in its own cells, and sees the same
 // surroundings as its neighbors do, so a crown that spans a border is reported by just one of them.
-import ./grid { Height, Tile }
+import ./grid { Height, Sample }
 import ./raster { Level, Window, empty }
-
-// The row and the column count cells from the map's origin.
-pub data Tree { row: Int, column: Int, height: Height }
-
-pub Tree is Ordered
 
 // Passes each of the tile's trees to `found`. A top is the highest cell of `smoothed` in a circle
 // whose radius is that window's margin. Smoothing lowers it, so its height is taken from `canopy`.
-pub fn each_tree<E>(
-  tile: Tile,
-  canopy: Window,
-  smoothed: Window,
-  min_height: Height,
-  found: fn(Tree) fails E,
-) fails E {
+pub fn each_tree<E>(canopy: Window, smoothed: Window, min_height: Height, found: fn(Sample) fails E)
+    fails E {
   require canopy.side == smoothed.side, smoothed.margin >= 1
 
   side = smoothed.side
@@ -27,7 +17,7 @@ pub fn each_tree<E>(
       if not (is_candidate and is_peak(smoothed, row, column)) { continue }
       height = raster.height_of(tallest_near(canopy, row, column))
       if height < min_height { continue }
-      found(Tree { row: tile.row * side + row, column: tile.column * side + column, height })
+      found(Sample { cell: u16(row * side + column), height })
     }
   }
 }

@@ -4,11 +4,10 @@ import ./model { Canopy, Rules }
 fn trees_in_first_tile(canopy: Canopy, rules: Rules) -> List<(Int, Int, Int)> {
   var trees = List<(Int, Int, Int)>()
   each_tree(
-    Tile { row: 0, column: 0 },
     window_of(canopy, 4, rules.smoothing),
     window_of(model.smoothed(canopy, rules.smoothing), 4, rules.radius),
     u16(rules.min_height_cm),
-    tree => trees.push((tree.row, tree.column, Int(tree.height))),
+    top => trees.push((Int(top.cell) / 4, Int(top.cell) % 4, Int(top.height))),
   )
 
   trees

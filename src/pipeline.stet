@@ -7,31 +7,28 @@ import ./binning { Batch }
 import ./board { Board, Statistics }
 import ./budget { Shares }
 import ./census { Census }
-import ./grid { Grid, Height }
-import ./peaks { Tree }
+import ./grid { Grid, Height, Sample }
+import ./peaks
 import ./raster { Level, Margin }
 import ./raster_store { RasterStore }
 import ./sample_pool { SamplePool }
 import ./scan { Scan }
 import ./schedule { TileId }
 import ./smoothing
-import ./tree_sorter { TreeList, TreeSorter }
-
-// A worker hands over its trees this many at a time.
-const trees_per_handover = 1024
+import ./tree_list { TreeList }
 
 // The two radii count cells.
 pub data Method { layout: Grid, smoothing_radius: Margin, peak_radius: Margin, min_height: Height }
 
-// The trees have a lock of their own, so that sorting a run doesn't hold up the board.
+// The trees have a lock of their own, so that spilling them doesn't hold up the board.
 port Trees {
-  add(trees: [Tree]) fails io.Error
+  add(tile: TileId, tops: [Sample]) fails io.Error
 }
 
-locked type Collector { sorter: TreeSorter }
+locked type Collector { list: TreeList }
 
 Collector is Trees {
-  fn add(edit self, trees: [Tree]) fails io.Error { @sorter.add(trees) }
+  fn add(edit self, tile: TileId, tops: [Sample]) fails io.Error { @list.add(tile, tops) }
 }
 
 // What every worker reads, and none of them changes.
@@ -62,13 +59,13 @@ pub fn find_trees(
     batches: (scan.end - scan.start).ceil_div(context.batch_bytes()),
   )
 
-  var collector = Collector { sorter: TreeSorter(shares.run_trees, tree_spill) }
+  var collector = Collector { list: TreeList(tiles.tile_count(), shares.trees, tree_spill) }
   statistics = with Board = take state, Trees = edit collector {
     cores.each(shares.workers, _ => context.work())
     Board.close()
   }
 
-  ((take collector.sorter).finish(), statistics)
+  (take collector.list, statistics)
 }
 
 fn Context.batch_bytes(self) -> Int { @batch_points * @scan.min_point_bytes() }
@@ -118,12 +115,8 @@ fn Context.smooth(self, tile: TileId) {
 fn Context.search(self, tile: TileId) {
   canopy = Board.window(tile, :canopy, @method.smoothing_radius)
   smoothed = Board.window(tile, :smoothed, @method.peak_radius)
-  var found = List<Tree>()
-  peaks.each_tree(@tiles.tile(tile), canopy, smoothed, @method.min_height, tree => {
-    found.push(tree)
-    if found.size == trees_per_handover { Trees.add(found.take()) }
-  })
-
-  Trees.add(found)
+  var tops = List<Sample>()
+  peaks.each_tree(canopy, smoothed, @method.min_height, top => tops.push(top))
+  Trees.add(tile, tops)
   Board.finish_search(tile)
 }

@@ -11,7 +11,7 @@ const roomy = Shares {
   blocks: 999,
   block_samples: 4,
   rasters: 999,
-  run_trees: 999,
+  trees: 999,
 }
 
 // With these, samples, rasters and trees are all spilled.
@@ -21,7 +21,7 @@ const cramped = Shares {
   blocks: 3,
   block_samples: 2,
   rasters: 2,
-  run_trees: 2,
+  trees: 2,
 }
 
 const usual = Rules { smoothing: 1, radius: 2, min_height_cm: 200 }
@@ -45,10 +45,10 @@ fn run(
   }
 
   limits = census.Limits { workers: shares.workers, tiles_per_worker: 9, tiles: 9999 }
-  (list, statistics) =
-    find_trees(scan, census.count_points(scan, layout, limits), method, shares, ".")
+  tiles = census.count_points(scan, layout, limits)
+  (list, statistics) = find_trees(scan, tiles, method, shares, ".")
   var trees = List<(Int, Int, Int)>()
-  list.each(tree => trees.push((tree.row, tree.column, Int(tree.height))))
+  list.each(tiles, tile_side, tree => trees.push((tree.row, tree.column, Int(tree.height))))
   (trees, statistics)
 }
 
@@ -105,12 +105,12 @@ test "a scan in the order it was flown is finished as it's read, with few tiles 
 test "a shuffled scan is spilled, and gives the same list" {
   points = scatter(1, 600, 8, :rough)
   (trees, statistics) = run(points, 4, usual, cramped)
-  expect trees == all_at_once(points, usual) and trees.size > cramped.run_trees
+  expect trees == all_at_once(points, usual) and trees.size > cramped.trees
   expect statistics.spilled_sample_bytes > 0 and statistics.spilled_raster_bytes > 0
 }
 
-test "a tile can have more trees than are handed over at once" {
-  count = trees_per_handover + 9
+test "a tile can have more trees than the list holds in memory" {
+  count = roomy.trees + 34
   points =
     List.filled_by(count, tree => Point { x: tree % 40 * 2000, y: tree / 40 * 2000, height: 900 })
   expect run(points, 128, Rules { ..usual, radius: 1 }, roomy).0.size == count

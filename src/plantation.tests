@@ -31,13 +31,14 @@ test "the trees that are found are the ones that were planted" {
   tiles = census.count_points(Scan(file), layout, memory.census_limits())
   shares = memory.shares(tiles.tile_count(), tiles.point_count())
   var found = List<Point>()
-  pipeline.find_trees(Scan(file), tiles, method, shares, ".").0.each(tree => {
-    found.push(Point {
-      x: layout.center_mm(tree.column),
-      y: layout.center_mm(tree.row),
-      height: tree.height,
+  pipeline.find_trees(Scan(file), tiles, method, shares, ".").0
+    .each(tiles, layout.tile_side, tree => {
+      found.push(Point {
+        x: layout.center_mm(tree.column),
+        y: layout.center_mm(tree.row),
+        height: tree.height,
+      })
     })
-  })
 
   expect found.size <= 16 * 16
   for row in 1..15 {
