@@ -2,9 +2,10 @@
 // own, so that all it has to do under the lock is copy one run of samples for each tile.
 import ./census { Census }
 import ./damage { Damage }
-import ./grid { Grid, Sample }
+import ./grid { Sample }
+import ./locator { Frame, Locator }
 import ./sample_pool { sample_bytes }
-import ./scan { Scan }
+import ./scan { Reader, Scan }
 import ./schedule { TileId }
 
 // The samples `start..end` of a batch.
@@ -33,13 +34,23 @@ pub fn Batch.samples(self, bin: Bin) -> [u8] {
 }
 
 // Replaces the batch with the points in the scan's bytes `from..to`.
-pub fn Batch.load(edit self, scan: Scan, from: Int, to: Int, layout: Grid, tiles: Census) {
+pub fn Batch.load(edit self, scan: Scan, from: Int, to: Int, frame: Frame, tiles: Census) {
   @in_scan_order.clear()
   @places.fill(0)
-  scan.each_sample(from, to, layout, (tile, sample) => {
-    id = tiles.id_of(tile) else fail Damage { flaw: :changed }
-    @in_scan_order.push((id, sample))
-    @places[id] += 1
+  var reader = Reader(frame.center), found = Locator(frame)
+  ids = tiles.ids_by_key(frame, otherwise: u32.max_value())
+  scan.each_block(from, to, edit reader, points => {
+    found.find_cells(points)
+    for place, key in found.keys[..found.size] {
+      if key == frame.no_tile() { continue }
+      if ids[key] == u32.max_value() { fail Damage { flaw: :changed } }
+      word = found.samples[place]
+      @add(ids[key], Sample { cell: u16.wrap(word), height: u16(word >> 16) })
+    }
+
+    for (tile, sample) in found.strays {
+      @add(tiles.id_of(tile) else fail Damage { flaw: :changed }, sample)
+    }
   })
 
   @lay_out_bins()
@@ -48,6 +59,11 @@ pub fn Batch.load(edit self, scan: Scan, from: Int, to: Int, layout: Grid, tiles
     sample_pool.store_sample(edit @packed, @places[tile], sample)
     @places[tile] += 1
   }
+}
+
+inline fn Batch.add(edit self, tile: TileId, sample: Sample) {
+  @in_scan_order.push((tile, sample))
+  @places[tile] += 1
 }
 
 fn Batch.lay_out_bins(edit self) {

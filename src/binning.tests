@@ -1,6 +1,7 @@
 import io
 import system { FakeDisk }
-import ./grid { Tile }
+import ./fixtures { frame_of }
+import ./grid { Grid, Tile }
 
 with Fs, Disk, FileInfo, FileControl = FakeDisk.new()
 
@@ -9,7 +10,7 @@ fn Batch.load_text(edit self, text: Str) -> List<(TileId, List<u16>)> {
   Fs.files["scan"] = copy text.bytes
   file = io.open("scan")
   tiles = Census(Map.of([0, 1, 2], column => (Tile { row: 0, column }, 9)))
-  @load(Scan(file), 0, text.size, Grid { cell_mm: 500, tile_side: 2 }, tiles)
+  @load(Scan(file), 0, text.size, frame_of(Grid { cell_mm: 500, tile_side: 2 }), tiles)
   @bins.map(bin => {
     var heights = List<u16>()
     sample_pool.each_sample(@samples(bin), sample => heights.push(sample.height))
@@ -26,5 +27,5 @@ test "a batch has a bin for each tile that it touches, and nothing from the batc
 
 test "a point in a tile that the first pass found empty is refused" {
   var batch = Batch(3, 4)
-  expect batch.load_text("3 0 1") fails Damage { flaw: :changed, .. }
+  expect batch.load_text(each("3 0 1", "0 1 1")) fails Damage { flaw: :changed, .. }
 }

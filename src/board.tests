@@ -1,5 +1,6 @@
 import system { FakeDisk }
 import ./census { Census }
+import ./fixtures { frame_of }
 import ./grid { Grid, Tile }
 import ./scan { Scan }
 
@@ -23,7 +24,7 @@ fn State.deliver(edit self, text: Str) {
   Fs.files["scan"] = copy text.bytes
   file = io.open("scan")
   var batch = Batch(2, 4)
-  batch.load(Scan(file), 0, text.size, Grid { cell_mm: 1000, tile_side: 1 }, islands())
+  batch.load(Scan(file), 0, text.size, frame_of(Grid { cell_mm: 1000, tile_side: 1 }), islands())
   @finish_binning(batch, io.open_to_write("samples"))
 }
 

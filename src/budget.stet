@@ -2,6 +2,7 @@
 // share, by spilling if it has to, so nothing is measured or negotiated while the workers run.
 import ./census
 import ./grid { TileSide }
+import ./locator { FrameSide }
 import ./raster_store { level_bytes }
 import ./sample_pool { sample_bytes }
 import ./tree_list
@@ -80,10 +81,17 @@ fn raster_bytes(tile_side: TileSide) -> Int { tile_side * tile_side * level_byte
 // Each worker's batch has a count for every tile.
 fn Budget.bytes_per_tile(self) -> Int { tile_bytes + 4 * @workers }
 
+// In the first pass, each worker has a count for every tile in the frame. A tiny scan is done
+// sooner with a small one.
+pub fn Budget.frame_side(self, scan_bytes: Size) -> FrameSide {
+  min(min(@batch_points, scan_bytes).isqrt(), locator.max_frame_side)
+}
+
 // Bookkeeping can't be spilled, and may take up to three quarters of the shared memory.
 pub fn Budget.census_limits(self) -> census.Limits {
   census.Limits {
     workers: @workers,
+    part_bytes: 2 << 20,
     tiles_per_worker: @batch_points / 8,
     tiles: 3 * @shared_bytes / 4 / @bytes_per_tile(),
   }

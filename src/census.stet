@@ -1,17 +1,21 @@
 // What the first pass finds: the tiles that have points, and how many each of them has.
 import cores
-import ./grid { Grid, Tile }
-import ./scan { Scan }
+import masks
+import ./block { lanes }
+import ./damage { Damage }
+import ./grid { Height, Tile }
+import ./locator { Frame, Key, Locator }
+import ./scan { Reader, Scan }
 import ./schedule { Neighbors, Schedule, TileId }
 import ./tile_counts { TileCounts }
 
 // A tile's id is its position in `sorted`, which is in order from south to north.
-pub type Census { sorted: TileCounts }
+pub type Census { sorted: TileCounts, pub readonly tallest: Height }
 
-pub fn Census.new(take counts: Map<Tile, Int>) -> Census {
+pub fn Census.new(take counts: Map<Tile, Int>, tallest: Height = grid.max_height_cm) -> Census {
   var sorted = TileCounts()
   for (tile, count) in counts.into_list().sorted() { sorted.add(tile, count) }
-  Census { sorted }
+  Census { sorted, tallest }
 }
 
 pub fn Census.tile_count(self) -> Size { @sorted.tiles.size }
@@ -22,6 +26,16 @@ pub fn Census.point_count(self) -> Int { @sorted.counts.sum() }
 pub inline fn Census.id_of(self, tile: Tile) -> TileId? { @sorted.position(tile) }
 
 pub fn Census.tile(self, id: TileId) -> Tile { @sorted.tiles[id] }
+
+// Returns a table with the id for each of the frame's keys, or `otherwise`.
+pub fn Census.ids_by_key(self, frame: Frame, otherwise: TileId) -> List<TileId> {
+  var ids = List.filled(frame.no_tile() + 1, otherwise)
+  for id, tile in @sorted.tiles {
+    if frame.key(tile) is some(key) { ids[key] = u32(id) }
+  }
+
+  ids
+}
 
 pub fn Census.schedule(self) -> Schedule {
   Schedule(@sorted.counts, @sorted.tiles.map(tile => @neighbors_of(tile)))
@@ -42,41 +56,84 @@ pub TooManyTiles is Shown {
   }
 }
 
-// Each worker counts one part of the scan, and adds its counts to the totals whenever they cover
-// `tiles_per_worker` tiles.
-pub data Limits { workers: Int, tiles_per_worker: Int, tiles: Int }
+// Workers take `part_bytes` of the scan at a time. Each adds its counts to the totals at the end,
+// or when its strays cover `tiles_per_worker` tiles.
+pub data Limits { workers: Int, part_bytes: Int, tiles_per_worker: Int, tiles: Int }
 
 // The first pass.
-pub fn count_points(scan: Scan, layout: Grid, limits: Limits) -> Census {
-  part_bytes = (scan.end - scan.start).ceil_div(limits.workers)
-  starts = List.filled_by(limits.workers, part => min(scan.start + part * part_bytes, scan.end))
-  with Totals = Tally { max_tiles: limits.tiles } {
-    _ = cores.map(starts, from => {
-      count_part(scan, from, min(from + part_bytes, scan.end), layout, limits.tiles_per_worker)
-    })
-
-    Census(Totals.take_counts())
+pub fn count_points(scan: Scan, frame: Frame, limits: Limits) -> Census {
+  parts = (scan.end - scan.start).ceil_div(limits.part_bytes)
+  with Totals = Tally { parts, max_tiles: limits.tiles } {
+    cores.each(parts.clamp(1, limits.workers), _ => count_parts(scan, frame, limits))
+    Totals.finish()
   }
 }
 
-fn count_part(scan: Scan, from: Int, to: Int, layout: Grid, max_tiles: Int) {
-  var counts = TileCounts()
-  scan.each_sample(from, to, layout, (tile, _) => {
-    counts.add(tile, 1)
-    if counts.tiles.size == max_tiles {
-      Totals.add(counts)
-      counts = TileCounts()
+fn count_parts(scan: Scan, frame: Frame, limits: Limits) {
+  var reader = Reader(frame.center), places = Locator(frame)
+  var by_key = List.filled(frame.no_tile() + 1, 0), by_tile = TileCounts()
+  while Totals.take_part() is some(part) {
+    from = scan.start + part * limits.part_bytes
+    scan.each_block(from, min(from + limits.part_bytes, scan.end), edit reader, points => {
+      places.find_tiles(points)
+      count_keys(places.keys[..places.size], edit by_key)
+      for (tile, _) in places.strays { add_count(edit by_tile, tile, 1, limits) }
+    }) catch Damage(damage) {
+      Totals.report(part, damage)
     }
-  })
+  }
 
-  Totals.add(counts)
+  for key, count in by_key[..frame.no_tile()] {
+    if count > 0 { add_count(edit by_tile, frame.tile(u32(key)), count, limits) }
+  }
+
+  Totals.add(by_tile)
+  Totals.add_height(places.tallest)
 }
 
-type Tally { max_tiles: Int, counts: Map<Tile, Int> = Map() }
+// In the order of a flight, a whole row of points is usually in one tile.
+simd fn count_keys(keys: [Key], edit counts: [Int]) {
+  for at in 0..keys.size / lanes {
+    row = keys[at * lanes..][..lanes]
+    if masks.bitmask_x16(k => row[k] != row[0]) == 0 {
+      counts[row[0]] += lanes
+    } else {
+      for key in row { counts[key] += 1 }
+    }
+  }
 
-locked port Totals = Tally { add, take_counts }
+  for key in keys.last_items(keys.size % lanes) { counts[key] += 1 }
+}
+
+inline fn add_count(edit counts: TileCounts, tile: Tile, count: Int, limits: Limits) {
+  counts.add(tile, count)
+  if counts.tiles.size == limits.tiles_per_worker { Totals.add(replace(edit counts, TileCounts())) }
+}
+
+type Tally {
+  parts: Int,
+  next_part: Int = 0,
+  max_tiles: Int,
+  counts: Map<Tile, Int> = Map(),
+  tallest: Height = 0,
+  damage: (Int, Damage)? = none,
+}
+
+locked port Totals = Tally { take_part, report, add, add_height, finish }
+
+fn Tally.take_part(edit self) -> Int? {
+  if @next_part == @parts or @damage is not none { return none }
+  replace(edit @next_part, @next_part + 1)
+}
+
+// The parts before this one are all finished too, so the damage that's kept is the scan's first.
+fn Tally.report(edit self, part: Int, damage: Damage) {
+  if @damage is some((earlier, _)) and earlier < part { return }
+  @damage = (part, damage)
+}
 
 fn Tally.add(edit self, part: TileCounts) fails TooManyTiles {
+  if @damage is not none { return }
   for position, tile in part.tiles {
     if @counts.size == @max_tiles and not @counts.has(tile) {
       fail TooManyTiles { limit: @max_tiles }
@@ -86,4 +143,9 @@ fn Tally.add(edit self, part: TileCounts) fails TooManyTiles {
   }
 }
 
-fn Tally.take_counts(edit self) -> Map<Tile, Int> { replace(edit @counts, Map()) }
+fn Tally.add_height(edit self, height: Height) { @tallest = max(@tallest, height) }
+
+fn Tally.finish(edit self) -> Census fails Damage {
+  if @damage is some((_, damage)) { fail damage }
+  Census(replace(edit @counts, Map()), @tallest)
+}

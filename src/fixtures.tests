@@ -1,6 +1,7 @@
 // Inputs that several modules' tests share.
 import random
-import ./grid { Point, Reading }
+import ./grid { Grid, Point, Reading }
+import ./locator { Frame, FrameSide }
 import ./model { Canopy }
 import ./raster { Window }
 
@@ -38,6 +39,11 @@ pub fn window_of(canopy: Canopy, side: Int, margin: Int) -> Window {
 
   window
 }
+
+pub const origin = Point { x: 0, y: 0, height: 0 }
+
+// By default it's so narrow that most tests have both points inside it and strays.
+pub fn frame_of(layout: Grid, side: FrameSide = 3) -> Frame { Frame(layout, origin, side) }
 
 // Rounds as README.md says that the program does.
 pub fn rounded(reading: Reading) -> Point {

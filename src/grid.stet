@@ -30,6 +30,17 @@ pub inline fn Reading.of(x: F64, y: F64, height: F64) -> Reading? {
   if is_in_range { Reading { x, y, height } } else { none }
 }
 
+// Lengths are rounded to the nearest millimeter, and heights from there to the nearest centimeter.
+// A height below zero is noise in the ground's level, and counts as ground.
+pub fn Reading.point(self) -> Point {
+  height = u16((max(millimeters(@height), 0) + 5) / 10)
+  Point { x: millimeters(@x), y: millimeters(@y), height }
+}
+
+fn millimeters(meters: F64) -> Int {
+  (meters * 1000.0).round_half_even().to_int() else panic("a reading is in range")
+}
+
 pub type CellSize = Int where 1 <= it <= max_coordinate_mm
 
 pub type TileSide = Int where 1 <= it <= max_tile_side and it.is_power_of_two()
@@ -45,6 +56,16 @@ pub Tile is Ordered
 pub data Sample { cell: u16, height: Height }
 
 pub fn Grid.cells_per_tile(self) -> Size { @tile_side * @tile_side }
+
+pub fn Grid.locate(self, point: Point) -> (Tile, Sample) {
+  (row, column) = (point.y.floor_div(@cell_mm), point.x.floor_div(@cell_mm))
+  shift = u64(@tile_side).trailing_zeros()
+  cell = (row & (@tile_side - 1)) * @tile_side + (column & (@tile_side - 1))
+  (
+    Tile { row: row >> shift, column: column >> shift },
+    Sample { cell: u16(cell), height: point.height },
+  )
+}
 
 // Returns the coordinate of the middle of a row or a column of cells.
 pub fn Grid.center_mm(self, row_or_column: Int) -> Int { row_or_column * @cell_mm + @cell_mm / 2 }

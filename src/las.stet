@@ -1,6 +1,9 @@
 // Reads and writes LAS, the usual format for aerial laser scans: versions 1.0 to 1.4, without
 // compression.
+import arrays
 import io
+import masks
+import ./block { Block, Row, block_points, depth_mm, lanes, square_mm }
 import ./damage { Damage }
 import ./grid { Point, Reading }
 
@@ -33,11 +36,13 @@ const high_noise_class = 18
 // Turns a record's integer into meters.
 data Axis { scale: F64, offset: F64 }
 
+type RecordBytes = Int where min_record_bytes[0] <= it <= u16.max_value()
+
 pub type Header {
   // The range of the file that has the points' records.
   pub readonly start: Int,
   pub readonly end: Int,
-  pub readonly record_bytes: Int,
+  pub readonly record_bytes: RecordBytes,
   format: u8,
   axes: [Axis; 3],
 }
@@ -90,40 +95,191 @@ fn end_of_points(bytes: [u8], minor: u8, file_size: Size) -> Int {
   Int(end)
 }
 
-// Visits the point of each record that begins in the bytes `from..to`, unless it's marked as bad.
-pub inline fn Header.each_point<E>(
+// Visits the points of the records that begin in the bytes `from..to`, a block at a time. It reads
+// about `piece_bytes` at once.
+pub inline fn Header.each_block<E>(
   self,
   file: io.File,
   from: Int,
   to: Int,
+  piece_bytes: Int,
   edit buffer: List<u8>,
-  visit: fn(Reading) fails E | Damage | io.Error,
+  edit points: Block,
+  visit: fn(Block) fails E | Damage | io.Error,
 ) fails E | Damage | io.Error {
   require @start <= from <= to <= @end
 
-  first = (from - @start).ceil_div(@record_bytes)
-  count = (to - @start).ceil_div(@record_bytes) - first
-  size = count * @record_bytes
-  buffer.grow_to(size, 0)
-  if file.read_at(@start + first * @record_bytes, edit buffer[..size]) < size {
-    fail file.error(:changed)
-  }
+  rulers = @rulers(points)
+  per_piece = max((piece_bytes / @record_bytes).round_down(lanes), 1)
+  end = (to - @start).ceil_div(@record_bytes)
+  for first in (from - @start).ceil_div(@record_bytes)..end by per_piece {
+    size = min(per_piece, end - first) * @record_bytes
+    buffer.grow_to(size, 0)
+    if file.read_at(@start + first * @record_bytes, edit buffer[..size]) < size {
+      fail file.error(:changed)
+    }
 
-  for index in 0..count {
-    record = buffer[index * @record_bytes..][..min_record_bytes[0]]
-    if @is_rejected(record) { continue }
-    point = Reading.of(
-      @axes[0].meters(record.load_le32(0)),
-      @axes[1].meters(record.load_le32(4)),
-      @axes[2].meters(record.load_le32(8)),
-    ) else fail Damage { place: :point(first + index + 1), flaw: :out_of_range }
-
-    visit(point)
+    var number = first + 1
+    for records in buffer[..size].chunks(block_points * @record_bytes) {
+      @decode(records, number, rulers, edit points)
+      visit(points)
+      number += block_points
+    }
   }
 }
 
+// `number` is that of the first record. Vectors read the ordinary ones, and leave any that's in
+// doubt to `read_point`.
+simd fn Header.decode(self, records: [u8], number: Int, rulers: Rulers, edit points: Block)
+    fails Damage {
+  count = records.size / @record_bytes
+  points.begin(count)
+  var doubts = [u16.max_value(); block_points / lanes]
+  if rulers.steps is some(steps) {
+    @decode_rows(records, edit points, edit doubts, (axis, stored) => steps[axis].measure(stored))
+  } else {
+    @decode_rows(records, edit points, edit doubts, (axis, stored) => {
+      rulers.ranges[axis].measure(@axes[axis].meters(stored))
+    })
+  }
+
+  for row in 0..count.ceil_div(lanes) {
+    var left = u64(doubts[row])
+    while left != 0 {
+      place = row * lanes + masks.first_set_bit(left)
+      if place >= count { break }
+      points.set(place, @read_point(records[place * @record_bytes..], number + place))
+      left = masks.clear_first_set_bit(left)
+    }
+  }
+}
+
+// `measure` returns a stored number in a block's terms, and whether it's out of range.
+inline fn Header.decode_rows(
+  self,
+  records: [u8],
+  edit points: Block,
+  edit doubts: [u16; block_points / lanes],
+  measure: fn(Int, u32) -> (u32, Bool),
+) {
+  stride = @record_bytes
+  for row in 0..min(records.size / (lanes * stride), doubts.size) {
+    group = records[row * lanes * stride..][..lanes * stride]
+    [xs, ys, zs, flags] = load_fields(group, stride, 0)
+    rejected = if @format < 6 {
+      masks.bitmask_x16(k => is_marked_bad((flags[k] >> 24) & 0x1f, flags[k] & (0x80 << 24)))
+    } else {
+      classes = load_fields(group, stride, 4)[3]
+      masks.bitmask_x16(k => is_marked_bad(classes[k] & 0xff, flags[k] & (0x04 << 24)))
+    }
+
+    for k in 0..lanes { points.easts[row * lanes + k] = measure(0, xs[k]).0 }
+    for k in 0..lanes { points.norths[row * lanes + k] = measure(1, ys[k]).0 }
+    for k in 0..lanes { points.heights[row * lanes + k] = measure(2, zs[k]).0 }
+    doubts[row] = rejected
+      | masks.bitmask_x16(k => measure(0, xs[k]).1 | measure(1, ys[k]).1 | measure(2, zs[k]).1)
+  }
+}
+
+// Returns the four words that begin `offset` bytes into each record, with a row for each word.
+inline fn load_fields(group: [u8], stride: RecordBytes, offset: Int) -> [Row; 4] {
+  require group.size == lanes * stride, 0 <= offset <= 4
+
+  var loaded = [[u32(0); lanes]; 4], fields = [[u32(0); lanes]; 4]
+  for j in 0..4 {
+    for k in 0..lanes {
+      loaded[j][k] = group.load_le32((k / 4 * 4 + j) * stride + offset + k % 4 * 4)
+    }
+  }
+
+  for j in 0..4 {
+    for k in 0..lanes { fields[j][k] = loaded[k % 4][k / 4 * 4 + j] }
+  }
+
+  fields
+}
+
+inline fn is_marked_bad(class: u32, withheld: u32) -> Bool {
+  (withheld != 0) | (class == low_noise_class) | (class == high_noise_class)
+}
+
+// How the three axes are turned into a block's numbers. There are `steps` if each axis counts in
+// whole millimeters, as nearly all do, and then it takes no floats.
+data Rulers { ranges: [Range; 3], steps: [Steps; 3]? }
+
+fn Header.rulers(self, points: Block) -> Rulers {
+  ranges = [
+    Range(points.west, square_mm, grid.max_coordinate_mm),
+    Range(points.south, square_mm, grid.max_coordinate_mm),
+    Range(-depth_mm, 2 * depth_mm, depth_mm),
+  ]
+
+  steps = match arrays.map([0, 1, 2], axis => @axes[axis].steps(ranges[axis])) {
+    [some(x), some(y), some(z)] => some([x, y, z])
+    else => none
+  }
+
+  Rulers { ranges, steps }
+}
+
+// The millimeters `low..=high` are stored as their distance from `origin`.
+data Range { origin: Int, low: Int, high: Int }
+
+// It leaves out `limit` itself, since a length that rounds to that may be beyond it.
+fn Range.new(origin: Int, size: Int, limit: Int) -> Range {
+  Range { origin, low: max(origin, 1 - limit), high: min(origin + size, limit) - 1 }
+}
+
+inline fn Range.measure(self, meters: F64) -> (u32, Bool) {
+  length = (meters * 1000.0).round_half_even()
+
+  // At this size, a float's bits count in ones.
+  distance = u32.wrap((length - F64(@origin) + F64(1 << 52)).bits())
+  (distance, not ((length >= F64(@low)) & (length <= F64(@high))))
+}
+
+// The stored numbers from `first` to `first + last_step` are in range, and `step_mm` apart.
+data Steps { first: u32, last_step: u32, step_mm: u32, first_distance: u32 }
+
+// Returns none unless integers give just what rounding the floats would, for every stored number.
+fn Axis.steps(self, range: Range) -> Steps? {
+  step_mm = try (@scale * 1000.0).round().to_int(1, 1000)
+  offset_mm = try (@offset * 1000.0).round().to_int(-grid.max_coordinate_mm, grid.max_coordinate_mm)
+
+  // The floats' own errors add less than 0.002 mm to this.
+  drift = (@scale * 1000.0 - F64(step_mm)).abs() * F64(1 << 31)
+    + (@offset * 1000.0 - F64(offset_mm)).abs()
+  first = max(-((offset_mm - range.low).floor_div(step_mm)), i32.min_value())
+  last = min((range.high - offset_mm).floor_div(step_mm), i32.max_value())
+  if drift > 0.49 or first > last { return none }
+
+  Steps {
+    first: u32.wrap(first),
+    last_step: u32(last - first),
+    step_mm: u32(step_mm),
+    first_distance: u32(first * step_mm + offset_mm - range.origin),
+  }
+}
+
+inline fn Steps.measure(self, stored: u32) -> (u32, Bool) {
+  count = stored -% @first
+  (count *% @step_mm +% @first_distance, count > @last_step)
+}
+
+// The plain way to read a record. Returns none if it's marked as bad.
+fn Header.read_point(self, record: [u8], number: Int) -> Point? fails Damage {
+  if @is_rejected(record) { return none }
+  reading = Reading.of(
+    @axes[0].meters(record.load_le32(0)),
+    @axes[1].meters(record.load_le32(4)),
+    @axes[2].meters(record.load_le32(8)),
+  ) else fail Damage { place: :point(number), flaw: :out_of_range }
+
+  reading.point()
+}
+
 // Whether the surveyor withheld the point, or classed it as noise, such as a bird or a cloud.
-inline fn Header.is_rejected(self, record: [u8]) -> Bool {
+fn Header.is_rejected(self, record: [u8]) -> Bool {
   (class, withheld) = if @format < 6 {
     (record[15] & 0x1f, record[15] & 0x80)
   } else {

@@ -1,70 +1,133 @@
-// Works out which tile and cell each point is in, for a block of points at a time and with vectors.
-// The tests have the same rule in plain integers.
-import ./grid { Grid, Reading, Sample, Tile }
+// Works out which tile and cell each point of a block is in, with vectors.
+//
+// The tiles around the middle of the scan are in a square frame, and each has a key by which it can
+// be looked up in a plain table. A point outside the frame is a stray, and takes a slower way.
+import masks
+import ./block { Block, BlockSize, absent, block_points, lanes, square_mm }
+import ./grid { Grid, Height, Point, Sample, Tile }
 
-const block_points = 256
+// At this width, the rows of a table fall in different sets of the processor's cache.
+pub const max_frame_side = 248
 
+pub type FrameSide = Int where 0 <= it <= max_frame_side
+
+// A tile's position in the frame, row by row.
+pub type Key = u32
+
+pub type Frame {
+  pub readonly layout: Grid,
+  pub readonly center: Point,
+  corner: Tile,
+  side: FrameSide,
+}
+
+// The frame is narrower than `side` if it wouldn't fit in a block's square.
+pub fn Frame.new(layout: Grid, center: Point, side: FrameSide) -> Frame {
+  fitted = min(side, square_mm / 2 / (layout.cell_mm * layout.tile_side))
+  (middle, _) = layout.locate(center)
+  corner = Tile { row: middle.row - fitted / 2, column: middle.column - fitted / 2 }
+  Frame { layout, center, corner, side: fitted }
+}
+
+// The key of a place that's absent or has a stray. It comes after all the tiles' keys.
+pub fn Frame.no_tile(self) -> Key { u32(@side * @side) }
+
+pub fn Frame.tile(self, key: Key) -> Tile {
+  require key < @no_tile()
+
+  Tile { row: @corner.row + key / @side, column: @corner.column + key % @side }
+}
+
+pub fn Frame.key(self, tile: Tile) -> Key? {
+  (row, column) = (tile.row - @corner.row, tile.column - @corner.column)
+  if 0 <= row < @side and 0 <= column < @side { u32(row * @side + column) } else { none }
+}
+
+// Where the points of the latest block are.
 pub type Locator {
-  layout: Grid,
-  size: Size = 0,
+  frame: Frame,
+  by_cell: Divisor,
+  pub readonly size: BlockSize = 0,
+  pub readonly keys: [Key; block_points] = [0; block_points],
 
-  // The readings that have been added.
-  xs: [F64; block_points] = [0.0; block_points],
-  ys: [F64; block_points] = [0.0; block_points],
-  heights: [F64; block_points] = [0.0; block_points],
+  // Each is a cell in its low half, and a height in its high half.
+  pub readonly samples: [u32; block_points] = [0; block_points],
+  pub readonly strays: List<(Tile, Sample)> = [],
 
-  // Their cells, counted from the origin, and their heights in centimeters.
-  rows: [Int; block_points] = [0; block_points],
-  columns: [Int; block_points] = [0; block_points],
-  heights_cm: [Int; block_points] = [0; block_points],
-} where size <= block_points
-
-pub fn Locator.new(layout: Grid) -> Locator { Locator { layout } }
-
-pub inline fn Locator.is_full(self) -> Bool { @size == block_points }
-
-pub inline fn Locator.add(edit self, reading: Reading) {
-  require not @is_full()
-
-  @xs[@size] = reading.x
-  @ys[@size] = reading.y
-  @heights[@size] = reading.height
-  @size += 1
+  // The height of the tallest point in any block so far.
+  pub readonly tallest: Height = 0,
 }
 
-// Visits the points that have been added since the last flush.
-pub inline fn Locator.flush<E>(edit self, visit: fn(Tile, Sample) fails E) fails E {
-  @find_cells()
-  side = @layout.tile_side
-  shift = u64(side).trailing_zeros()
-  for i in 0..replace(edit @size, 0) {
-    (row, column) = (@rows[i], @columns[i])
-    cell = (row & (side - 1)) * side + (column & (side - 1))
-    visit(
-      Tile { row: row >> shift, column: column >> shift },
-      Sample { cell: u16(cell), height: u16(@heights_cm[i]) },
-    )
+pub fn Locator.new(frame: Frame) -> Locator {
+  Locator { frame, by_cell: Divisor(min(frame.layout.cell_mm, square_mm)) }
+}
+
+// Leaves `samples` as they were, since the first pass has no use for them.
+pub simd fn Locator.find_tiles(edit self, points: Block) { @locate(points, wants_samples: false) }
+
+pub simd fn Locator.find_cells(edit self, points: Block) { @locate(points, wants_samples: true) }
+
+// A lane outside the frame may wrap, and what it computes isn't used.
+inline fn Locator.locate(edit self, points: Block, wants_samples: Bool) {
+  Frame { layout, corner, side, .. } = @frame
+  tile_mm = layout.cell_mm * layout.tile_side
+  west = u32.wrap(corner.column * tile_mm - points.west)
+  south = u32.wrap(corner.row * tile_mm - points.south)
+  (width, no_tile, by_cell) = (u32(side * tile_mm), @frame.no_tile(), @by_cell)
+  (shift, within) = (u32(layout.tile_side).trailing_zeros() & 15, u32(layout.tile_side - 1))
+
+  var highest = [u32(0); lanes], strays: u16 = 0
+  for row in 0..points.size.ceil_div(lanes) {
+    var keys = [u32(0); lanes], samples = [u32(0); lanes]
+    at = row * lanes
+    for k in 0..lanes {
+      (east, north) = (points.easts[at + k] -% west, points.norths[at + k] -% south)
+      (x, y) = (by_cell.divide(east), by_cell.divide(north))
+      key = (y >> shift) *% u32(side) +% (x >> shift)
+      keys[k] = if max(east, north) < width { key } else { no_tile }
+      height = if points.easts[at + k] == absent { 0 } else { points.heights[at + k] }
+      highest[k] = max(highest[k], height)
+      samples[k] = (block.centimeters(height) <<% 16) | ((y & within) <<% shift) | (x & within)
+    }
+
+    strays |= masks.bitmask_x16(k => (keys[k] == no_tile) & (points.easts[at + k] != absent))
+    for k in 0..lanes { @keys[at + k] = keys[k] }
+    if wants_samples {
+      for k in 0..lanes { @samples[at + k] = samples[k] }
+    }
+  }
+
+  var top: u32 = 0
+  for height in highest { top = max(top, height) }
+  @tallest = max(@tallest, u16(block.centimeters(top)))
+  @size = points.size
+  @strays.clear()
+  if strays != 0 or not points.far.is_empty() { @find_strays(points) }
+}
+
+fn Locator.find_strays(edit self, points: Block) {
+  for place in 0..points.size {
+    if @keys[place] == @frame.no_tile() and points.get(place) is some(point) {
+      @strays.push(@frame.layout.locate(point))
+    }
+  }
+
+  for point in points.far {
+    @strays.push(@frame.layout.locate(point))
+    @tallest = max(@tallest, point.height)
   }
 }
 
-// Lengths are rounded to the nearest millimeter, and heights from there to the nearest centimeter.
-// A height below zero is noise in the ground's level, and counts as ground.
-simd fn Locator.find_cells(edit self) {
-  per_cell = 1.0 / F64(@layout.cell_mm)
-  for i in 0..block_points {
-    @rows[i] = floor_quotient(millimeters(@ys[i]), per_cell)
-    @columns[i] = floor_quotient(millimeters(@xs[i]), per_cell)
-    height = if @heights[i] > 0.0 { @heights[i] } else { 0.0 }
-    @heights_cm[i] = floor_quotient(millimeters(height) + 5.0, 0.1)
-  }
+// Divides numbers below 2^29 exactly, by multiplying (Granlund and Montgomery, 1994).
+type Divisor { multiplier: u32, shift: Int } where 0 <= shift <= 30
+
+fn Divisor.new(divisor: Int) -> Divisor {
+  require 1 <= divisor <= square_mm
+
+  shift = (divisor - 1).bit_width()
+  Divisor { multiplier: u32((1 << (30 + shift)).ceil_div(divisor)), shift }
 }
 
-inline fn millimeters(meters: F64) -> F64 { (meters * 1000.0).round_half_even() }
-
-// Divides a whole number below 2^40 by another, given the other's reciprocal. It's exact, because
-// the added half keeps the quotient much further from a whole number than rounding can move it.
-inline fn floor_quotient(whole: F64, reciprocal: F64) -> Int {
-  // AVX2 can't convert floats to 64-bit integers. At this size, a float's bits count in ones.
-  shifter = F64(3 << 51)
-  Int.wrap((((whole + 0.5) * reciprocal).floor() + shifter).bits() -% shifter.bits())
+inline fn Divisor.divide(self, number: u32) -> u32 {
+  u32((u64(number <<% 2) * u64(@multiplier)) >> 32) >> @shift
 }

@@ -1,5 +1,5 @@
 import ./fixtures { rounded }
-import ./grid { CellSize, Coordinate, Point }
+import ./grid { CellSize, Coordinate, Reading }
 
 fn plain(layout: Grid, point: Point) -> (Tile, Sample) {
   side = layout.tile_side
@@ -11,14 +11,42 @@ fn plain(layout: Grid, point: Point) -> (Tile, Sample) {
   )
 }
 
-fn fast(layout: Grid, readings: [Reading]) -> List<(Tile, Sample)> {
-  var block = Locator(layout), found = List<(Tile, Sample)>()
+// The frame is around the first reading.
+fn fast(
+  layout: Grid,
+  readings: [Reading],
+  side: FrameSide = max_frame_side,
+) -> List<(Tile, Sample)> {
+  center = (readings.first() else return []).point()
+  frame = Frame(layout, center, side)
+  var points = Block(center), places = Locator(frame), found = List<(Tile, Sample)>()
   for group in readings.chunks(block_points) {
-    for reading in group { block.add(reading) }
-    block.flush((tile, sample) => found.push((tile, sample)))
+    points.begin(group.size)
+    for place, reading in group { points.set(place, reading.point()) }
+    places.find_tiles(points)
+    keys = places.keys
+    places.find_cells(points)
+    expect places.keys == keys
+    for place, key in keys[..places.size] {
+      if key == frame.no_tile() { continue }
+      word = places.samples[place]
+      found.push((frame.tile(key), Sample { cell: u16.wrap(word), height: u16(word >> 16) }))
+    }
+
+    found.extend(places.strays)
   }
 
-  found
+  expect places.tallest == readings.map(reading => rounded(reading).height).max()
+  in_order(found)
+}
+
+fn in_order(found: [(Tile, Sample)]) -> List<(Tile, Sample)> {
+  found.sorted_by(((tile, sample)) => (tile, sample.cell, sample.height))
+}
+
+fn expect_as_plain(layout: Grid, readings: [Reading], side: FrameSide = max_frame_side) {
+  expect fast(layout, readings, side)
+    == in_order(readings.map(reading => plain(layout, rounded(reading))))
 }
 
 fn reading_at(x_mm: Int, y_mm: Int, height: F64 = 0.0) -> Reading? {
@@ -65,5 +93,31 @@ test "it agrees with the plain version on both sides of a cell's border" (
     }
   }
 
-  expect fast(layout, readings) == readings.map(reading => plain(layout, rounded(reading)))
+  expect_as_plain(layout, readings)
+}
+
+test "it agrees with the plain version in the frame, beside it and beyond the block's square" {
+  layout = Grid { cell_mm: each(1, 7, 500, 9001, 1 << 21, 1 << 29), tile_side: each(1, 256) }
+  tile_mm = layout.cell_mm * layout.tile_side
+  var readings = List<Reading>()
+  for tiles in [0, 1, 2, 123, 124, 125] {
+    for at in [tiles * tile_mm, -tiles * tile_mm, square_mm / 2, -square_mm / 2] {
+      for near in at - 1..=at + 1 {
+        readings.extend(
+          [(near, 0), (0, near), (near, near)].filter_map(((x, y)) => reading_at(x, y, 9.5))
+        )
+      }
+    }
+  }
+
+  expect_as_plain(layout, readings[3..], each(0, 1, 3, max_frame_side))
+}
+
+test "a Divisor is exact on both sides of a multiple" (drawn: u32, near: u32) {
+  divisor = ((Int(drawn) % square_mm) >> each(0, 10, 20)) + 1
+  for multiple in [Int(near) % (1 << 29), (1 << 29) - 1].map(n => n.round_down(divisor)) {
+    for number in max(multiple - 1, 0)..=multiple {
+      expect Divisor(divisor).divide(u32(number)) == number / divisor
+    }
+  }
 }

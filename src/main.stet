@@ -8,6 +8,7 @@ import ./budget { Budget, TooLittleMemory }
 import ./census { Census, TooManyTiles }
 import ./damage { Damage }
 import ./grid { Grid }
+import ./locator { Frame }
 import ./pipeline { Method }
 import ./plantation
 import ./scan { Scan }
@@ -120,9 +121,10 @@ fn run_both_passes(path: Path, options: Find) -> (Census, TreeList) {
   file = io.open(path)
   file.fail_if_changed(() => {
     input = Scan(file)
-    tiles = census.count_points(input, method.layout, memory.census_limits())
+    frame = Frame(method.layout, input.center(), memory.frame_side(input.end - input.start))
+    tiles = census.count_points(input, frame, memory.census_limits())
     shares = memory.shares(tiles.tile_count(), tiles.point_count())
-    (trees, statistics) = pipeline.find_trees(input, tiles, method, shares, spill_folder)
+    (trees, statistics) = pipeline.find_trees(input, frame, tiles, method, shares, spill_folder)
     if options.stats {
       log_statistics(tiles, trees.count(), memory.workers, statistics)
     }

@@ -8,6 +8,7 @@ import ./board { Board, Statistics }
 import ./budget { Shares }
 import ./census { Census }
 import ./grid { Grid, Height, Sample }
+import ./locator { Frame }
 import ./peaks
 import ./raster { Level, Margin }
 import ./raster_store { RasterStore }
@@ -34,6 +35,7 @@ Collector is Trees {
 // What every worker reads, and none of them changes.
 type Context {
   scan: Scan,
+  frame: Frame,
   tiles: read Census,
   method: Method,
   batch_points: Int,
@@ -43,6 +45,7 @@ type Context {
 // The spill files have no names, so they vanish however the program ends.
 pub fn find_trees(
   scan: Scan,
+  frame: Frame,
   tiles: Census,
   method: Method,
   shares: Shares,
@@ -51,7 +54,7 @@ pub fn find_trees(
   sample_spill = file_changes.create_unnamed(spill_folder)
   raster_spill = file_changes.create_unnamed(spill_folder)
   tree_spill = file_changes.create_unnamed(spill_folder)
-  context = Context { scan, tiles, method, batch_points: shares.batch_points, sample_spill }
+  context = Context { scan, frame, tiles, method, batch_points: shares.batch_points, sample_spill }
   state = board.State(
     tiles.schedule(),
     SamplePool(tiles.tile_count(), shares.blocks, shares.block_samples),
@@ -86,7 +89,7 @@ fn Context.work(self) {
 
 fn Context.bin(self, number: Int, edit batch: Batch) {
   from = @scan.start + number * @batch_bytes()
-  batch.load(@scan, from, min(from + @batch_bytes(), @scan.end), @method.layout, @tiles)
+  batch.load(@scan, from, min(from + @batch_bytes(), @scan.end), @frame, @tiles)
   Board.finish_binning(batch, @sample_spill)
 }
 

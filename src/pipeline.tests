@@ -44,9 +44,16 @@ fn run(
     min_height: u16(rules.min_height_cm),
   }
 
-  limits = census.Limits { workers: shares.workers, tiles_per_worker: 9, tiles: 9999 }
-  tiles = census.count_points(scan, layout, limits)
-  (list, statistics) = find_trees(scan, tiles, method, shares, ".")
+  limits = census.Limits {
+    workers: shares.workers,
+    part_bytes: 999,
+    tiles_per_worker: 9,
+    tiles: 9999,
+  }
+
+  frame = fixtures.frame_of(layout)
+  tiles = census.count_points(scan, frame, limits)
+  (list, statistics) = find_trees(scan, frame, tiles, method, shares, ".")
   var trees = List<(Int, Int, Int)>()
   list.each(tiles, tile_side, tree => trees.push((tree.row, tree.column, Int(tree.height))))
   (trees, statistics)

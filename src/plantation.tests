@@ -1,6 +1,7 @@
 import system { FakeDisk }
 import ./budget { Budget }
 import ./census
+import ./locator { Frame }
 import ./pipeline { Method }
 import ./scan { Scan }
 
@@ -28,10 +29,11 @@ test "the trees that are found are the ones that were planted" {
   layout = grid.Grid { cell_mm: 500, tile_side: 16 }
   method = Method { layout, smoothing_radius: 1, peak_radius: 2, min_height: 200 }
   memory = Budget(16 << 20, 2, layout.tile_side)
-  tiles = census.count_points(Scan(file), layout, memory.census_limits())
+  frame = Frame(layout, Scan(file).center(), 20)
+  tiles = census.count_points(Scan(file), frame, memory.census_limits())
   shares = memory.shares(tiles.tile_count(), tiles.point_count())
   var found = List<Point>()
-  pipeline.find_trees(Scan(file), tiles, method, shares, ".").0
+  pipeline.find_trees(Scan(file), frame, tiles, method, shares, ".").0
     .each(tiles, layout.tile_side, tree => {
       found.push(Point {
         x: layout.center_mm(tree.column),

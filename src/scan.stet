@@ -1,13 +1,16 @@
 // An open scan in either format, which several threads can read at once.
 import io
+import ./block { Block, block_points }
 import ./damage { Damage }
-import ./grid { Grid, Reading, Sample, Tile }
+import ./grid { Point }
 import ./las
-import ./locator { Locator }
 import ./xyz
 
 // The size of one read, which is small enough to stay in the processor's cache.
 const piece_bytes = 128 << 10
+
+const probes = 15
+const probe_bytes = 256
 
 type Format = text | las(las.Header)
 
@@ -33,35 +36,55 @@ pub fn Scan.min_point_bytes(self) -> Int {
   }
 }
 
-// Visits each point that begins in the bytes `from..to`, with its tile.
-pub inline fn Scan.each_sample<E>(
-  self,
-  from: Int,
-  to: Int,
-  layout: Grid,
-  visit: fn(Tile, Sample) fails E | Damage | io.Error,
-) fails E | Damage | io.Error {
-  var block = Locator(layout)
-  @each_point(from, to, point => {
-    block.add(point)
-    if block.is_full() { block.flush(visit) }
-  })
+// Returns a place that's near most of the points, judging by a few from all through the file.
+pub fn Scan.center(self) -> Point fails io.Error {
+  var reader = Reader(Point { x: 0, y: 0, height: 0 }), seen = List<Point>()
+  for from in @start..@end by max((@end - @start).ceil_div(probes), probe_bytes) {
+    to = min(from + max(probe_bytes, @min_point_bytes()), @end)
 
-  block.flush(visit)
+    // The first pass reports any damage, and begins with the earliest.
+    @each_block(
+      from,
+      to,
+      edit reader,
+      points => seen.extend(points.points().first_items(1)),
+    ) catch Damage(_) {
+      break
+    }
+  }
+
+  Point { x: median(seen.map(point => point.x)), y: median(seen.map(point => point.y)), height: 0 }
 }
 
-inline fn Scan.each_point<E>(
+fn median(numbers: [Int]) -> Int {
+  if numbers.is_empty() { 0 } else { numbers.sorted()[numbers.size / 2] }
+}
+
+// A worker reuses these buffers from one read to the next.
+pub type Reader { buffer: List<u8> = [], points: Block }
+
+pub fn Reader.new(center: Point) -> Reader { Reader { points: Block(center) } }
+
+// Visits the points that begin in the bytes `from..to`, a block at a time.
+pub inline fn Scan.each_block<E>(
   self,
   from: Int,
   to: Int,
-  visit: fn(Reading) fails E | Damage | io.Error,
+  edit reader: Reader,
+  visit: fn(Block) fails E | Damage | io.Error,
 ) fails E | Damage | io.Error {
-  var buffer = List<u8>()
-  for piece_start in from..to by piece_bytes {
-    piece_end = min(piece_start + piece_bytes, to)
-    match @format {
-      :text => xyz.each_point(@file, piece_start, piece_end, edit buffer, visit)
-      :las(header) => header.each_point(@file, piece_start, piece_end, edit buffer, visit)
+  match @format {
+    :las(header) =>
+      header.each_block(@file, from, to, piece_bytes, edit reader.buffer, edit reader.points, visit)
+    :text => for start in from..to by piece_bytes {
+      var found = List<Point>()
+      end = min(start + piece_bytes, to)
+      xyz.each_point(@file, start, end, edit reader.buffer, reading => found.push(reading.point()))
+      for group in found.chunks(block_points) {
+        reader.points.begin(group.size)
+        for place, point in group { reader.points.set(place, point) }
+        visit(reader.points)
+      }
     }
   }
 }

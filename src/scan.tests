@@ -1,6 +1,4 @@
 import system { FakeDisk }
-import ./fixtures { rounded }
-import ./grid { Point }
 
 with Fs, Disk, FileInfo, FileControl = FakeDisk.new()
 
@@ -8,9 +6,14 @@ fn read_in_pieces(contents: [u8], piece: Int = 1000) -> List<Point> {
   Fs.files["scan"] = copy contents
   file = io.open("scan")
   scan = Scan(file)
-  var points = List<Point>()
+  var reader = Reader(scan.center()), points = List<Point>()
   for from in scan.start..scan.end by piece {
-    scan.each_point(from, min(from + piece, scan.end), point => points.push(rounded(point)))
+    scan.each_block(
+      from,
+      min(from + piece, scan.end),
+      edit reader,
+      found => points.append(found.points()),
+    )
   }
 
   points
@@ -102,4 +105,10 @@ test "no damaged byte causes a panic or adds a point" {
 test "any other file is read as text" {
   expect read_in_pieces("500000 6699998.5 21.4") == [point_number(0)]
   expect read_in_pieces("") == []
+}
+
+test "a few wild points don't move the center away from the rest" {
+  Fs.files["scan"] = concat(["0 0 1\n", "500000 6700000 1\n".repeat(99), "-9e8 9e8 1\n".repeat(30)])
+  file = io.open("scan")
+  expect Scan(file).center() == Point { x: 500_000_000, y: 6_700_000_000, height: 0 }
 }

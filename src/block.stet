@@ -1,0 +1,66 @@
+// A few hundred of the scan's points, laid out for vectors. Both formats are read into this.
+//
+// To fit in 32 bits, a position is kept in millimeters from the corner of a square that's about
+// 1,000 km wide. The rare point outside that square is listed by itself.
+import ./grid { Point }
+
+pub const block_points = 512
+pub const lanes = 16
+
+pub const square_mm = 1 << 30
+
+// Heights are counted from this far below the ground, so that none is negative.
+pub const depth_mm = 10 * grid.max_height_cm
+
+// The `easts` of a place that has no point in it.
+pub const absent = u32.max_value()
+
+// One number for each of `lanes` points.
+pub type Row = [u32; lanes]
+
+pub type BlockSize = Int where 0 <= it <= block_points
+
+pub data Block {
+  west: Int,
+  south: Int,
+  size: BlockSize = 0,
+  easts: [u32; block_points] = [absent; block_points],
+  norths: [u32; block_points] = [0; block_points],
+  heights: [u32; block_points] = [0; block_points],
+  far: List<Point> = [],
+}
+
+pub fn Block.new(center: Point) -> Block {
+  Block { west: center.x - square_mm / 2, south: center.y - square_mm / 2 }
+}
+
+// The caller then has to fill each place. The rest of the last row is absent.
+pub fn Block.begin(edit self, size: BlockSize) {
+  @size = size
+  @easts[size..size.round_up(lanes)].fill(absent)
+  @far.clear()
+}
+
+pub fn Block.set(edit self, place: Int, found: Point?) {
+  @easts[place] = absent
+  point = found else return
+  (east, north) = (point.x - @west, point.y - @south)
+  if not (0 <= east < square_mm and 0 <= north < square_mm) { return @far.push(point) }
+
+  @easts[place] = u32(east)
+  @norths[place] = u32(north)
+  @heights[place] = u32(depth_mm + 10 * Int(point.height))
+}
+
+pub fn Block.get(self, place: Int) -> Point? {
+  if @easts[place] == absent { return none }
+  height = u16(centimeters(@heights[place]))
+  Point { x: @west + @easts[place], y: @south + @norths[place], height }
+}
+
+pub fn Block.points(self) -> List<Point> {
+  List.filled_by(@size, place => place).filter_map(place => @get(place)) + @far
+}
+
+// Rounds one of `heights` as `Reading.point` does. Its subtraction can't wrap.
+pub inline fn centimeters(height: u32) -> u32 { (max(height, depth_mm) -% (depth_mm - 5)) / 10 }

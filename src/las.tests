@@ -1,0 +1,79 @@
+import random
+import ./fixtures { origin }
+
+fn in_order(points: [Point]) -> List<Point> {
+  points.sorted_by(point => (point.x, point.y, point.height))
+}
+
+// Returns the points, or else the damage.
+fn Header.plain(self, records: [u8]) -> (List<Point>, Damage?) {
+  var points = List<Point>()
+  for index in 0..records.size / @record_bytes {
+    found = @read_point(records[index * @record_bytes..], index + 1) catch damage {
+      return ([], damage)
+    }
+
+    if found is some(point) { points.push(point) }
+  }
+
+  (in_order(points), none)
+}
+
+fn Header.fast(self, records: [u8], center: Point) -> (List<Point>, Damage?) {
+  var points = Block(center)
+  @decode(records, 1, @rulers(points), edit points) catch damage { return ([], damage) }
+  (in_order(points.points()), none)
+}
+
+fn header_of(format: u8, record_bytes: RecordBytes, across: Axis, up: Axis) -> Header {
+  Header { start: 0, end: 0, record_bytes, format, axes: [across, across, up] }
+}
+
+// Each record's other bytes are `filler`.
+fn Header.records(self, stored: [[Int; 3]], filler: fn() -> u8) -> List<u8> {
+  var bytes = List<u8>()
+  for numbers in stored {
+    for number in numbers { bytes.put_le32(u32.wrap(number)) }
+    bytes.append(List.filled_by(@record_bytes - 12, _ => filler()))
+  }
+
+  bytes
+}
+
+const scales = [0.001, 0.01, 0.1, 0.00025, 0.0001, 0.0010000001, -0.01]
+
+test "vectors read records as the plain way does" (seed: u64, count: u8) {
+  var rng = random.new(seed)
+  offset = [0.0, 512_000.0, -6_710_000.1234, 0.0005, 0.00048][rng.below(5)]
+  across = Axis { scale: scales[rng.below(scales.size)], offset }
+  up = Axis { scale: scales[rng.below(scales.size)], offset: -0.25 }
+  format = u8(rng.below(min_record_bytes.size))
+  header = header_of(format, min_record_bytes[format] + rng.below(3), across, up)
+  spread = 1 << rng.between(1, 31)
+  stored = List.filled_by(count, _ => {
+    [rng.between(-spread, spread), rng.between(-spread, spread), rng.between(-5000, 5000)]
+  })
+
+  records = header.records(stored, () => [u8(0), 1, 2, 7, 18, u8(rng.below(256))][rng.below(6)])
+  (expected, _) = header.plain(records)
+  expect header.fast(records, copy (expected.last() else origin)) == (expected, none)
+}
+
+test "they agree at the ends of every range" {
+  (scale, per_meter) = each((0.001, 1000), (0.01, 100), (0.0001, 10_000))
+  (sign, step) = (each(1, -1), each(-1, 0, 1))
+  center = Point { x: sign * grid.max_coordinate_mm, y: sign * grid.max_coordinate_mm, height: 0 }
+  header = header_of(0, 20, Axis { scale, offset: F64(sign) * 1e9 }, Axis { scale, offset: 0.0 })
+  edge = -sign * square_mm / 2 * per_meter / 1000 + step
+  for odd in [[step, 0, 0], [0, step, 0], [0, 0, sign * 600 * per_meter + step], [edge, edge, 0]] {
+    stored = List.filled_by(2 * lanes, place => if place == 21 { odd } else { [-sign, -sign, 9] })
+    records = header.records(stored, () => 0)
+    expect header.fast(records, center) == header.plain(records)
+  }
+}
+
+test "the usual scales take no floats" {
+  axis = Axis { scale: each(0.001, 0.01), offset: each(0.0, 512_000.123) }
+  expect header_of(0, 20, axis, Axis { ..axis, offset: 0.0 }).rulers(Block(origin)).steps
+    is not none
+}
