@@ -2,6 +2,7 @@
 //
 // To fit in 32 bits, a position is kept in millimeters from the corner of a square that's about
 // 1,000 km wide. The rare point outside that square is listed by itself.
+import masks
 import ./grid { Point }
 
 pub const block_points = 512
@@ -60,6 +61,25 @@ pub fn Block.get(self, place: Int) -> Point? {
 
 pub fn Block.points(self) -> List<Point> {
   List.filled_by(@size, place => place).filter_map(place => @get(place)) + @far
+}
+
+// A bit for each place that vectors couldn't fill. It starts with every place in doubt.
+pub data Doubts { rows: [u16; block_points / lanes] }
+
+pub fn Doubts.new() -> Doubts { Doubts { rows: [u16.max_value(); block_points / lanes] } }
+
+// Fills the places that are in doubt, in order, with what `read_plainly` finds in them.
+pub inline fn Block.settle<E>(edit self, doubts: Doubts, read_plainly: fn(Int) -> Point? fails E)
+    fails E {
+  if @size == block_points and masks.bitmask_x32(row => doubts.rows[row] != 0) == 0 { return }
+  for row in 0..@size.ceil_div(lanes) {
+    var left = u64(doubts.rows[row])
+    while left != 0 and row * lanes + masks.first_set_bit(left) < @size {
+      place = row * lanes + masks.first_set_bit(left)
+      @set(place, read_plainly(place))
+      left = masks.clear_first_set_bit(left)
+    }
+  }
 }
 
 // Rounds one of `heights` as `Reading.point` does. Its subtraction can't wrap.

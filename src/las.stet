@@ -3,7 +3,7 @@
 import arrays
 import io
 import masks
-import ./block { Block, Row, block_points, depth_mm, lanes, square_mm }
+import ./block { Block, Doubts, Row, block_points, depth_mm, lanes, square_mm }
 import ./damage { Damage }
 import ./grid { Point, Reading }
 
@@ -134,7 +134,7 @@ simd fn Header.decode(self, records: [u8], number: Int, rulers: Rulers, edit poi
     fails Damage {
   count = records.size / @record_bytes
   points.begin(count)
-  var doubts = [u16.max_value(); block_points / lanes]
+  var doubts = Doubts()
   if rulers.steps is some(steps) {
     @decode_rows(records, edit points, edit doubts, (axis, stored) => steps[axis].measure(stored))
   } else {
@@ -143,15 +143,7 @@ simd fn Header.decode(self, records: [u8], number: Int, rulers: Rulers, edit poi
     })
   }
 
-  for row in 0..count.ceil_div(lanes) {
-    var left = u64(doubts[row])
-    while left != 0 {
-      place = row * lanes + masks.first_set_bit(left)
-      if place >= count { break }
-      points.set(place, @read_point(records[place * @record_bytes..], number + place))
-      left = masks.clear_first_set_bit(left)
-    }
-  }
+  points.settle(doubts, place => @read_point(records[place * @record_bytes..], number + place))
 }
 
 // `measure` returns a stored number in a block's terms, and whether it's out of range.
@@ -159,11 +151,11 @@ inline fn Header.decode_rows(
   self,
   records: [u8],
   edit points: Block,
-  edit doubts: [u16; block_points / lanes],
+  edit doubts: Doubts,
   measure: fn(Int, u32) -> (u32, Bool),
 ) {
   stride = @record_bytes
-  for row in 0..min(records.size / (lanes * stride), doubts.size) {
+  for row in 0..min(records.size / (lanes * stride), doubts.rows.size) {
     group = records[row * lanes * stride..][..lanes * stride]
     [xs, ys, zs, flags] = load_fields(group, stride, 0)
     rejected = if @format < 6 {
@@ -176,7 +168,7 @@ inline fn Header.decode_rows(
     for k in 0..lanes { points.easts[row * lanes + k] = measure(0, xs[k]).0 }
     for k in 0..lanes { points.norths[row * lanes + k] = measure(1, ys[k]).0 }
     for k in 0..lanes { points.heights[row * lanes + k] = measure(2, zs[k]).0 }
-    doubts[row] = rejected
+    doubts.rows[row] = rejected
       | masks.bitmask_x16(k => measure(0, xs[k]).1 | measure(1, ys[k]).1 | measure(2, zs[k]).1)
   }
 }

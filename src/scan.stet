@@ -1,6 +1,6 @@
 // An open scan in either format, which several threads can read at once.
 import io
-import ./block { Block, block_points }
+import ./block { Block }
 import ./damage { Damage }
 import ./grid { Point }
 import ./las
@@ -61,7 +61,7 @@ fn median(numbers: [Int]) -> Int {
 }
 
 // A worker reuses these buffers from one read to the next.
-pub type Reader { buffer: List<u8> = [], points: Block }
+pub type Reader { buffer: List<u8> = [], lines: xyz.Lines = xyz.Lines(), points: Block }
 
 pub fn Reader.new(center: Point) -> Reader { Reader { points: Block(center) } }
 
@@ -77,14 +77,8 @@ pub inline fn Scan.each_block<E>(
     :las(header) =>
       header.each_block(@file, from, to, piece_bytes, edit reader.buffer, edit reader.points, visit)
     :text => for start in from..to by piece_bytes {
-      var found = List<Point>()
       end = min(start + piece_bytes, to)
-      xyz.each_point(@file, start, end, edit reader.buffer, reading => found.push(reading.point()))
-      for group in found.chunks(block_points) {
-        reader.points.begin(group.size)
-        for place, point in group { reader.points.set(place, point) }
-        visit(reader.points)
-      }
+      reader.lines.each_block(@file, start, end, edit reader.buffer, edit reader.points, visit)
     }
   }
 }

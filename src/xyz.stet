@@ -1,7 +1,10 @@
 // Reads a text scan, which has a line such as "512000.25 6710000.5 21.4" for each point.
 import io
+import masks
+import ./block { Block, block_points }
 import ./damage { Damage, Flaw }
-import ./grid { Reading }
+import ./grid { Point, Reading }
+import ./shapes { Shapes, blank, shape_bytes }
 
 // Without a limit, one line could need more memory than the user allows. It includes the line
 // break.
@@ -10,44 +13,98 @@ const max_line_bytes = 4096
 // That's "0 0 0" and its line break.
 pub const min_line_bytes = 6
 
-const blank = ascii_set(" \t")
 const separators = ascii_set(" \t,")
 const byte_order_mark: [u8; 3] = [0xef, 0xbb, 0xbf]
 
-// Visits the point of each line that begins in the bytes `from..to`, so ranges that are cut
-// anywhere still share out the lines.
-pub inline fn each_point<E>(
+// Line breaks are looked for in this many bytes at once.
+const stride = 64
+
+// A worker reuses these from one piece of the scan to the next.
+pub type Lines {
+  shapes: Shapes = Shapes(),
+  starts: [u32; block_points + stride + 1] = [0; block_points + stride + 1],
+}
+
+pub fn Lines.new() -> Lines { Lines {} }
+
+// Visits the points of the lines that begin in the bytes `from..to`, a block at a time. So ranges
+// that are cut anywhere still share out the lines.
+pub inline fn Lines.each_block<E>(
+  edit self,
   file: io.File,
   from: Int,
   to: Int,
   edit buffer: List<u8>,
-  visit: fn(Reading) fails E | Damage | io.Error,
+  edit points: Block,
+  visit: fn(Block) fails E | Damage | io.Error,
 ) fails E | Damage | io.Error {
   // The byte before the range says whether a line begins at its very start.
   start = max(from - 1, 0)
-  wanted = to - start + max_line_bytes
-  buffer.grow_to(wanted, 0)
-  size = file.read_at(start, edit buffer[..wanted])
-  if size < to - start { fail file.error(:changed) }
-
-  text = buffer[..size]
+  end = read_whole_lines(file, start, to - start, edit buffer)
+  text = buffer[..end + stride + shape_bytes]
   var at = if from == 0 { 0 } else { text.find_or_end('\n') + 1 }
-  while at < to - start {
-    line_start = at
-    line_size = text[at..].find_or_end('\n')
-    at += line_size + 1
-    if quick_line(text[line_start..], line_size) is some(point) {
-      visit(point)
-      continue
-    }
+  while at < end {
+    count = find_starts(text[..end + stride], at, edit @starts)
+    starts = @starts[..count + 1]
+    doubts = @shapes.read_lines(text, starts, max_line_bytes, edit points)
+    points.settle(doubts, line => {
+      read_point(file, start + starts[line], text[starts[line]..starts[line + 1] - 1])
+    })
 
-    offset = start + line_start
-    parsed = parse_line(text[line_start..][..line_size], is_first: offset == 0) catch flaw {
-      fail Damage { place: :line(line_number(file, offset)), flaw }
-    }
-
-    if parsed is some(point) { visit(point) }
+    visit(points)
+    at = starts[count]
   }
+}
+
+// Reads `size` bytes and the rest of the last line, and returns how many that makes. They always
+// end with a line break, and are followed by zeros.
+fn read_whole_lines(file: io.File, start: Int, size: Int, edit buffer: List<u8>) -> Int {
+  buffer.grow_to(size + max_line_bytes + 1 + stride + shape_bytes, 0)
+  var got = file.read_at(start, edit buffer[..size + shape_bytes])
+  if got < size { fail file.error(:changed) }
+  if not buffer[size - 1..got].has('\n') {
+    got += file.read_at(start + got, edit buffer[got..size + max_line_bytes])
+  }
+
+  last_break = size - 1 + buffer[size - 1..got].find_or_end('\n')
+  buffer[last_break] = '\n'
+  buffer[last_break + 1..][..stride + shape_bytes].fill(0)
+  last_break + 1
+}
+
+// Lists where the lines begin, from the one at `first`, and returns how many go in the next block.
+simd fn find_starts(text: [u8], first: Size, edit starts: [u32; block_points + stride + 1]) -> Int {
+  require text.size <= u32.max_value()
+
+  starts[0] = u32(first)
+  var count: Size = 0, at = first
+  while count < block_points and at + stride <= text.size {
+    var breaks = masks.bitmask_x64(k => text[at + k] == '\n')
+    found = breaks.count_ones()
+
+    // Most lines are long enough for three to do, and writing spare ones saves a branch.
+    for k in 1..=3 { starts[count + k] = next_start(at, edit breaks) }
+    for k in 4..=found { starts[count + k] = next_start(at, edit breaks) }
+    count += found
+    at += stride
+  }
+
+  min(count, block_points)
+}
+
+inline fn next_start(at: Size, edit breaks: u64) -> u32 {
+  start = u32.wrap(at + 1 + masks.first_set_bit(breaks))
+  breaks = masks.clear_first_set_bit(breaks)
+  start
+}
+
+// The plain way to read the line that begins at `offset`.
+fn read_point(file: io.File, offset: Size, line: [u8]) -> Point? {
+  reading = parse_line(line, is_first: offset == 0) catch flaw {
+    fail Damage { place: :line(line_number(file, offset)), flaw }
+  }
+
+  reading.map(Reading.point)
 }
 
 // Threads start in the middle of the file, so lines are only counted when there's one to report.
@@ -84,47 +141,4 @@ fn parse_numbers(text: [u8]) -> [F64; 3]? {
   }
 
   numbers
-}
-
-// This is more than `quick_line` ever looks at.
-const quick_bytes = 64
-
-// With at most seven digits on each side of the point, a float holds all of them exactly.
-const powers_of_ten = [1, 10, 100, 1000, 10_000, 100_000, 1_000_000, 10_000_000]
-
-// A fast path for a line that's just three plain decimals, with one separator between them. The
-// line is the first `size` bytes of `text`. Returns none to leave it to `parse_line`.
-inline fn quick_line(text: [u8], size: Int) -> Reading? {
-  line = try text.slice(0, quick_bytes)
-  (x, x_end) = try quick_decimal(line, 0)
-  (y, y_end) = try quick_decimal(line, x_end + 1)
-  (height, end) = try quick_decimal(line, y_end + 1)
-  is_separated = separators.has(line[x_end]) and line[y_end] == line[x_end]
-  if not is_separated or end + Int(line[end] == '\r') != size { return none }
-  Reading.of(x, y, height)
-}
-
-// Returns the number and where it ends.
-inline fn quick_decimal(line: [u8], start: Int) -> (F64, Int)? {
-  is_negative = line[start] == '-'
-  (whole, whole_digits) = try quick_digits(line, start + Int(is_negative))
-  point = start + Int(is_negative) + whole_digits
-  has_point = line[point] == '.'
-  (fraction, places) = if has_point { try quick_digits(line, point + 1) } else { (0, 0) }
-  size = F64(whole * powers_of_ten[places] + fraction) / F64(powers_of_ten[places])
-  (if is_negative { -size } else { size }, point + Int(has_point) + places)
-}
-
-// Reads one to seven digits with a single load, and returns their value and how many there were.
-inline fn quick_digits(line: [u8], start: Int) -> (Int, Int)? {
-  values = line.load_le64(start) ^ 0x3030_3030_3030_3030
-  above_nine = ((values +% 0x7676_7676_7676_7676) | values) & 0x8080_8080_8080_8080
-  count = above_nine.trailing_zeros() / 8
-  if not 1 <= count <= 7 { return none }
-
-  // Pad them to eight with leading zeros, and join them into pairs, fours and then one number.
-  digits = values <<% (64 - 8 * count)
-  pairs = ((digits *% 10) +% (digits >> 8)) & 0x00ff_00ff_00ff_00ff
-  fours = ((pairs *% 100) +% (pairs >> 16)) & 0x0000_ffff_0000_ffff
-  (Int(u32.wrap((fours *% 10_000) +% (fours >> 32))), count)
 }

@@ -1,21 +1,16 @@
+import random
 import system { FakeDisk }
-import ./fixtures { rounded }
-import ./grid { Point }
+import ./fixtures { origin, rounded }
 
 with Fs, Disk, FileInfo, FileControl = FakeDisk.new()
 
 fn read_in_pieces(text: [u8], piece: Int) -> List<Point> {
   Fs.files["scan"] = copy text
   file = io.open("scan")
-  var points = List<Point>(), buffer = List<u8>()
+  var points = List<Point>(), buffer = List<u8>(), lines = Lines(), found = Block(origin)
   for from in 0..text.size by piece {
-    each_point(
-      file,
-      from,
-      min(from + piece, text.size),
-      edit buffer,
-      point => points.push(rounded(point)),
-    )
+    to = min(from + piece, text.size)
+    lines.each_block(file, from, to, edit buffer, edit found, full => points.append(full.points()))
   }
 
   points
@@ -70,27 +65,85 @@ test "a bad line is reported by its number" {
   }
 }
 
-fn padded(line: [u8]) -> List<u8> { concat([line, "\n".repeat(quick_bytes)]) }
+test "a long line is refused even if it begins like the others" {
+  usual = "1 1 1 7\n".repeat(20)
+  expect read_in_pieces("{usual}2 2 2 {"7".repeat(4089)}\n{usual}", 9999).size == 41
+  expect read_in_pieces("{usual}2 2 2 {"7".repeat(4090)}\n{usual}", 9999) fails Damage {
+    place: :line(21),
+    flaw: :long_line,
+  }
+}
+
+test "a piece can have more lines than a block, however short they are" {
+  text = List.filled_by(1100, x => "{x} 0 1\n{"\n".repeat(x % 500 / 499 * 700)}").join("")
+  expect read_in_pieces(text, each(3001, 99_999)).map(point => point.x)
+    == List.filled_by(1100, x => 1000 * x)
+}
+
+// Returns what the fast path makes of the line, or none if it declines it. The line comes in the
+// middle of a row of `others`.
+fn Shapes.quick_line(edit self, line: [u8], others: Str, center: Point) -> Point? {
+  text = concat(["{others}\n".repeat(9), line, "\n{others}".repeat(7), [0; stride + shape_bytes]])
+  var starts = [u32(0); block_points + stride + 1], points = Block(center)
+  count = find_starts(text, 0, edit starts)
+  doubts = @read_lines(text, starts[..count + 1], max_line_bytes, edit points)
+  if doubts.rows[0] & (1 << 9) == 0 { points.get(9) } else { none }
+}
 
 test "the fast path reads plain decimals as the general parser does" (x: i32, y: u32, height: u16) {
-  gap = each(" ", "\t", ",")
+  gap = each(" ", "\t", ",", " , ")
   numbers = [
-    "{x / 1000}.{y % 10_000_000}",
+    "{x / 1000}.{y % 1000}{y % 5}{y / 1000 % 1000}",
     "{y / 1000}",
-    "{height % 600}.{Int(height).zero_pad(5)}",
+    "{height % 600}.{Int(height % 1000).zero_pad(3)}",
   ]
-  line = "{numbers.join(gap)}{each("", "\r")}"
-  expect parse_line(line) is some(point) and quick_line(padded(line), line.size) == point
+  line = "{numbers.join(gap)}{each("", "\r", "{gap}77")}"
+  point = rounded(parse_line(line) else panic("it isn't blank"))
+  var known = Shapes()
+  quick = known.quick_line(line, "1 2 3", point)
+  is_tie = "{numbers[0].cut('.').1 else ""}00"[3..].starts_with("50")
+  expect quick == if is_tie { none } else { some(point) }
 }
 
 test "with any one byte changed, the fast path declines a line or agrees about it" {
-  sample = each("-512000.25 6710000 21.4", "-1234567.1234567,-1234567.1234567,-0000067.1234567\r")
+  set_time_limit(120s)
+  sample = each(
+    "-512000.25 6710000 21.4",
+    "-1234567.1234567,-1234567.1234567,-567.1234567\r",
+    " 0.0015\t-0.0024 599.9996 7",
+  )
+
+  center = rounded(parse_line(sample) else panic("it isn't blank"))
+  var known = Shapes()
   for at in 0..sample.size {
     for byte in 0..256 {
-      var text = padded(sample)
-      text[at] = u8(byte)
-      size = text.find_or_end('\n')
-      if quick_line(text, size) is some(point) { expect parse_line(text[..size]) == point }
+      var line = copy sample.bytes
+      line[at] = u8(byte)
+      if known.quick_line(line, sample, center) is some(point) {
+        expect parse_line(line.cut('\n').0).map(rounded) == point
+      }
     }
   }
+}
+
+fn any_number(edit rng: random.Rng, most: Int) -> Text {
+  sign = ["", "", "", "-", "-", "+"][rng.below(6)]
+  whole = [rng.below(most), rng.below(most) % 10, most - 1][rng.below(3)]
+  decimals =
+    List.filled_by(rng.below(9), _ => ["0", "0", "4", "5", "9", "{rng.below(10)}"][rng.below(6)])
+  "{sign}{whole}{if decimals.is_empty() { "" } else { "." }}{decimals.join("")}"
+}
+
+test "a mixture of shapes is read as the general parser reads it" (seed: u64, count: u8) {
+  var rng = random.new(seed)
+  reach = [1000, 538_000, 20_000_000][rng.below(3)]
+  lines = List.filled_by(count, _ => {
+    gap = [" ", " ", ",", " \t"][rng.below(4)]
+    tail = ["", "", "\r", " ", "{gap}-3{gap}pine"][rng.below(5)]
+    [reach, reach, 600].map(most => any_number(edit rng, most)).join(gap) + tail
+  })
+
+  expected = lines.filter_map(line => parse_line(line).map(rounded))
+  found = read_in_pieces(lines.join("\n"), 2000)
+  expect found.sorted_by(point => "{point}") == expected.sorted_by(point => "{point}")
 }

@@ -1,0 +1,239 @@
+// A fast path for the lines of a text scan.
+//
+// A scan's lines come in a few shapes, such as "dddddd.ddd ddddddd.ddd dd.dd". Each shape is worked
+// out once. A line is then checked against it and has its digits moved to fixed columns, in a few
+// vector instructions, and the numbers of 16 lines are computed side by side.
+import arrays
+import masks
+import ./block { Block, Doubts, block_points, depth_mm, lanes }
+
+// How much of a line a shape can describe. The text has to go on for this long after any line.
+pub const shape_bytes = 64
+
+pub const blank = ascii_set(" \t")
+const digit = ascii_set("0123456789")
+
+// A line's digits are laid out as xxxxxxx.xxxxx, yyyyyyy.yyyyy and hhh.hhhhh, without the points.
+const whole_columns = [7, 7, 3]
+const fraction_columns = 5
+const columns = 32
+
+// Digits past the fifth decimal can't change the rounding, unless the fourth and fifth are 50. With
+// more than seven, a float's own rounding could.
+const max_decimals = 7
+
+// The flags begin with a bit for each number that's negative.
+const unreadable: u32 = 8
+
+const slot_bits = 8
+
+// A line has this shape if each byte, xor its `pattern`, is no more than its `limit`.
+data Shape {
+  pattern: [u8; shape_bytes] = [0; shape_bytes],
+  limits: [u8; shape_bytes] = [0; shape_bytes],
+
+  // Which byte goes in each column.
+  sources: [u8; columns] = [0; columns],
+  flags: u32 = unreadable,
+  size: u32 = 0,
+}
+
+// Returns none unless the line begins with three plain decimals, and xyz.stet would accept every
+// line that has the same shape and numbers in range.
+fn Shape.of(line: [u8]) -> Shape? {
+  var shape = Shape { flags: 0 }, at = line.skip(0, blank), has_commas = false
+  var sources = [-1; columns], column = 0
+  for index, width in whole_columns {
+    is_negative = line.get(at) == '-'
+    start = at + Int(is_negative)
+    point = line.skip(start, digit)
+    end = if line.get(point) == '.' { line.skip(point + 1, digit) } else { point }
+    decimals = max(end - point - 1, 0)
+    if not 1 <= point - start <= width or end == point + 1 or decimals > max_decimals {
+      return none
+    }
+
+    shape.flags |= u32(is_negative) << index
+    column += width
+    for from in start..point { sources[column - (point - from)] = from }
+    for place in 0..min(decimals, fraction_columns) { sources[column + place] = point + 1 + place }
+    column += fraction_columns
+
+    at = line.skip(end, blank)
+    next = try line.get(at)
+    if index == 0 { has_commas = next == ',' }
+    is_separated = if has_commas {
+      next == ','
+    } else {
+      at > end and (next.is_digit() or next == '-')
+    }
+
+    if index < 2 {
+      if not is_separated { return none }
+      at = line.skip(at + Int(has_commas), blank)
+    } else {
+      if next == '\r' { at += 1 }
+      if not is_separated and line.get(at) != '\n' { return none }
+    }
+  }
+
+  shape.size = u32(at + 1)
+  shape.limits.fill(255)
+  for place, byte in line[..shape.size] {
+    (shape.pattern[place], shape.limits[place]) = if byte.is_digit() { ('0', 9) } else { (byte, 0) }
+  }
+
+  // Whatever isn't a digit becomes a zero, so it can fill the spare columns.
+  zero = line.skip(0, digit)
+  for place, source in sources {
+    shape.sources[place] = u8(if source < 0 { zero } else { source })
+  }
+
+  shape
+}
+
+pub type Shapes {
+  // A cache, by a hash of where a line's punctuation is.
+  known: List<Shape> = List.filled(1 << slot_bits, Shape {}),
+
+  // The size of the longest shape so far. Bytes after that are left out of the hash.
+  reach: u32 = shape_bytes / 2,
+  digits: [u8; block_points * columns] = [0; block_points * columns],
+  flags: [u32; block_points] = [0; block_points],
+}
+
+pub fn Shapes.new() -> Shapes { Shapes {} }
+
+// Fills the block from the lines that begin at `starts`, whose last item is where they end. Returns
+// the lines that it leaves to the caller, which include any that has over `max_bytes`.
+pub simd fn Shapes.read_lines(
+  edit self,
+  text: [u8],
+  starts: [u32],
+  max_bytes: u32,
+  edit points: Block,
+) -> Doubts {
+  count = starts.size - 1
+  var line = 0
+  while @line_up(text, starts, line) is some((unknown, slot)) {
+    line = unknown
+    if Shape.of(text[starts[line]..starts[line + 1]].first_items(shape_bytes)) is some(shape) {
+      @known[slot] = shape
+      @reach = max(@reach, shape.size)
+    } else {
+      @flags[line] = unreadable
+      line += 1
+    }
+  }
+
+  points.begin(count)
+  var doubts = Doubts()
+  for row in 0..count / lanes {
+    bounds = starts[row * lanes..][..lanes + 1]
+    too_long = masks.bitmask_x16(k => bounds[k + 1] -% bounds[k] > max_bytes)
+    doubts.rows[row] = @convert(row, edit points) | too_long
+  }
+
+  doubts
+}
+
+// Moves the digits of each line to their columns, beginning with line `first`. If it stops at one
+// whose shape isn't known, it returns that line and its slot in the cache.
+inline fn Shapes.line_up(edit self, text: [u8], starts: [u32], first: Size) -> (Size, Size)? {
+  require starts.size <= block_points + 1, text.size >= shape_bytes
+
+  known = @known[..1 << slot_bits]
+  (reach, last_start) = (@reach, text.size - shape_bytes)
+  for line in first..starts.size - 1 {
+    start = Int(starts[line])
+    if start > last_start { panic("the text goes on after the last line") }
+    var bytes = [u8(0); shape_bytes]
+    for k in 0..shape_bytes { bytes[k] = text[start + k] }
+
+    size = min(starts[line + 1] -% starts[line], reach)
+    punctuation = masks.bitmask_x64(k => bytes[k] < '0') <<% Int((0 -% size) & 63)
+    slot = Int((punctuation *% 0x9e37_79b9_7f4a_7c15) >> (64 - slot_bits))
+    shape = known[slot]
+    for k in 0..shape_bytes { bytes[k] ^= shape.pattern[k] }
+    if masks.bitmask_x64(k => bytes[k] > shape.limits[k]) != 0 { return (line, slot) }
+
+    var digits = [u8(0); columns]
+    for k in 0..columns { digits[k] = bytes[Int(shape.sources[k] & 63)] }
+    for k in 0..columns { @digits[line * columns + k] = digits[k] }
+    @flags[line] = shape.flags
+  }
+
+  none
+}
+
+// Each group of four digits becomes one number. In the last group of x, y and the height, the two
+// digits that only round are kept apart, in the low seven bits.
+const pair_weights: [i16; 32] = arrays.filled_by(k => {
+  if k % 2 == 1 { 1 } else if k / 2 % 8 is 2 | 5 | 7 { 128 } else { 100 }
+})
+
+// Computes the points of one row of lines. A number is taken modulo 2^32, and it's checked by its
+// kilometers that that loses nothing.
+inline fn Shapes.convert(self, row: Size, edit points: Block) -> u16 {
+  require row < block_points / lanes
+
+  var by_line = [[u32(0); lanes]; 8], groups = [[u32(0); lanes]; 8]
+  for j in 0..8 {
+    var pairs = [i16(0); 32]
+    for k in 0..32 {
+      pairs[k] = i16((@digits.load_le16(row * lanes * columns + 64 * j + 2 * k) *% 0x0a01) >> 8)
+    }
+
+    for k in 0..lanes {
+      by_line[j][k] = u32.wrap(
+        i32(pairs[2 * k]) * i32(pair_weights[2 * k])
+          + i32(pairs[2 * k + 1]) * i32(pair_weights[2 * k + 1])
+      )
+    }
+  }
+
+  for j in 0..8 {
+    for k in 0..lanes { groups[j][k] = by_line[k / 2][k % 2 * 8 + j] }
+  }
+
+  (west, south, at) = (u32.wrap(points.west), u32.wrap(points.south), row * lanes)
+  (west_km, south_km) = (first_km(points.west), first_km(points.south))
+  var flags = [u32(0); lanes], xs = [u32(0); lanes], ys = [u32(0); lanes], heights = [u32(0); lanes]
+  for k in 0..lanes {
+    flags[k] = @flags[at + k]
+    xs[k] = groups[0][k] *% 1_000_000 +% millimeters(groups[1][k], groups[2][k])
+    ys[k] = groups[3][k] *% 1_000_000 +% millimeters(groups[4][k], groups[5][k])
+    heights[k] = millimeters(groups[6][k], groups[7][k])
+  }
+
+  for k in 0..lanes { points.easts[at + k] = signed(xs[k], flags[k] & 1) -% west }
+  for k in 0..lanes { points.norths[at + k] = signed(ys[k], flags[k] & 2) -% south }
+  for k in 0..lanes {
+    points.heights[at + k] = signed(heights[k], flags[k] & 4) +% depth_mm
+  }
+
+  masks.bitmask_x16(k => {
+    (flags[k] >= unreadable)
+      | (signed(groups[0][k], flags[k] & 1) -% west_km > square_km)
+      | (signed(groups[3][k], flags[k] & 2) -% south_km > square_km)
+      | (heights[k] >= depth_mm)
+      | is_tie(groups[2][k])
+      | is_tie(groups[5][k])
+      | is_tie(groups[7][k])
+  })
+}
+
+// A coordinate is surely in a block's square if its kilometers are in this range.
+const square_km = u32(block.square_mm / 1_000_000 - 4)
+
+inline fn first_km(corner_mm: Int) -> u32 { u32.wrap(corner_mm.floor_div(1_000_000) + 2) }
+
+inline fn millimeters(decimeters: u32, rest: u32) -> u32 {
+  decimeters *% 100 +% ((rest +% (128 - 51)) >> 7)
+}
+
+inline fn is_tie(rest: u32) -> Bool { rest & 127 == 50 }
+
+inline fn signed(size: u32, minus: u32) -> u32 {
+  if minus != 0 { 0 -% size } else { size }
+}
