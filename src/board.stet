@@ -5,6 +5,7 @@ import io
 import tasks
 import ./binning { Batch }
 import ./damage { Damage }
+import ./peaks { Shortlist }
 import ./raster { Level, Margin, Window }
 import ./raster_store { Layer, RasterStore }
 import ./sample_pool { Extent, SamplePool }
@@ -33,7 +34,8 @@ pub locked port Board = State {
   take_job,
   take_portion,
   spilled,
-  window,
+  surround,
+  take_layer,
   finish_binning,
   finish_gridding,
   finish_smoothing,
@@ -80,8 +82,12 @@ fn State.take_portion(edit self, tile: TileId, edit packed: List<u8>) -> Bool {
 
 fn State.spilled(self, tile: TileId) -> Extent fails io.Error { @pool.spilled(tile) }
 
-fn State.window(self, tile: TileId, layer: Layer, margin: Margin) -> Window fails io.Error {
-  @rasters.window(@schedule.neighbors[tile], layer, margin)
+fn State.surround(self, tile: TileId, layer: Layer, edit window: Window) fails io.Error {
+  @rasters.surround(@schedule.neighbors[tile], layer, edit window)
+}
+
+fn State.take_layer(edit self, tile: TileId, layer: Layer) -> List<Level> fails io.Error {
+  @rasters.remove(tile, layer) else panic("a tile's job comes once, after the one before it")
 }
 
 fn State.finish_binning(edit self, batch: Batch, spill: io.File) fails io.Error | Damage {
@@ -95,14 +101,18 @@ fn State.finish_binning(edit self, batch: Batch, spill: io.File) fails io.Error 
   @jobs_in_progress -= 1
 }
 
-fn State.finish_gridding(edit self, tile: TileId, canopy: [Level]) fails io.Error {
+fn State.finish_gridding(edit self, tile: TileId, take canopy: List<Level>, margin: Margin)
+    fails io.Error {
   @rasters.put(tile, :canopy, canopy)
+  @rasters.cut_rim(tile, margin)
   for ready in @schedule.finish_gridding(tile) { @to_smooth.push_back(ready) }
   @jobs_in_progress -= 1
 }
 
-fn State.finish_smoothing(edit self, tile: TileId, smoothed: [Level]) fails io.Error {
-  @rasters.put(tile, :smoothed, smoothed)
+fn State.finish_smoothing(edit self, tile: TileId, take listed: Shortlist, take rim: List<Level>)
+    fails io.Error {
+  @rasters.put(tile, :shortlist, listed)
+  @rasters.put(tile, :smoothed_rim, rim)
   for ready in @schedule.finish_smoothing(tile) { @to_search.push_back(ready) }
   @jobs_in_progress -= 1
 }
@@ -130,7 +140,7 @@ fn State.close(self) -> Statistics fails Damage {
 
   Statistics {
     searched_early: @searched_early,
-    most_rasters: @rasters.most_held,
+    most_rasters: @rasters.most_canopies,
     spilled_sample_bytes: @pool.spilled_bytes,
     spilled_raster_bytes: @rasters.spilled_bytes,
   }

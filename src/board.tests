@@ -15,7 +15,7 @@ fn new_board(batches: Int) -> State {
   State(
     islands().schedule(),
     SamplePool(2, 4, 4),
-    RasterStore(2, 1, 4, io.open_to_write("rasters")),
+    RasterStore(2, 1, 999, io.open_to_write("rasters")),
     batches,
   )
 }
@@ -33,10 +33,11 @@ test "a complete tile is finished and freed before any more of the scan is read"
   expect board.take_job() == :bin(0)
   board.deliver("0 0 5\n2 0 5\n0 0 6")
   expect board.take_job() == :grid(0)
-  board.finish_gridding(0, [601])
-  expect board.take_job() == :smooth(0)
-  board.finish_smoothing(0, [601])
-  expect board.take_job() == :search(0) and not board.rasters.is_empty()
+  board.finish_gridding(0, [601], 1)
+  expect board.take_job() == :smooth(0) and board.take_layer(0, :canopy) == [601]
+  board.finish_smoothing(0, [0, 601, 600], [601])
+  expect board.take_job() == :search(0) and board.take_layer(0, :shortlist) == [0, 601, 600]
+  expect not board.rasters.is_empty()
   board.finish_search(0)
   expect board.rasters.is_empty() and board.take_job() == :bin(1)
 }

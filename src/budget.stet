@@ -103,7 +103,7 @@ pub data Shares {
   batch_points: Int,
   blocks: u32,
   block_samples: Int,
-  rasters: u32,
+  raster_bytes: Int,
   trees: Int,
 }
 
@@ -115,14 +115,14 @@ pub fn Budget.shares(self, tiles: Size, points: Size) -> Shares {
   claim result.workers == @workers and result.batch_points == @batch_points
   claim tiles * @bytes_per_tile()
       + result.trees * tree_bytes
-      + result.rasters * raster_bytes(@tile_side)
+      + result.raster_bytes
       + result.blocks * block_bytes(result.block_samples)
     <= @shared_bytes
 
   free = @shared_bytes - tiles * @bytes_per_tile()
   trees = min(free / 8 / tree_bytes, max_trees)
-  rasters = min(3 * free / 8 / raster_bytes(@tile_side), 2 * tiles)
-  pool_bytes = free - trees * tree_bytes - rasters * raster_bytes(@tile_side)
+  rasters = 3 * free / 8
+  pool_bytes = free - trees * tree_bytes - rasters
 
   // Every tile may have a partly filled block, so there should be several blocks for each.
   block_samples = (pool_bytes / sample_bytes / (8 * tiles + 1)).clamp(16, 1024)
@@ -132,7 +132,7 @@ pub fn Budget.shares(self, tiles: Size, points: Size) -> Shares {
     batch_points: @batch_points,
     blocks: u32(min(blocks, u32.max_value())),
     block_samples,
-    rasters: u32(rasters),
+    raster_bytes: rasters,
     trees,
   }
 }

@@ -16,5 +16,5 @@ test "every part has some room, even with the most tiles that are allowed" (
 
 test "a small scan takes little of a huge limit" {
   shares = Budget(1 << 50, 4, 256).shares(3, 5000)
-  expect shares.workers == 4 and shares.rasters == 6 and shares.blocks == 8
+  expect shares.workers == 4 and shares.blocks == 8
 }

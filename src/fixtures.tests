@@ -3,7 +3,7 @@ import random
 import ./grid { Grid, Point, Reading }
 import ./locator { Frame, FrameSide }
 import ./model { Canopy }
-import ./raster { Window }
+import ./raster { Level, Window }
 
 // Heights are multiples of `step_cm`. With few of them, there are many ties.
 pub table Relief | steps: Int | step_cm: Int {
@@ -23,18 +23,26 @@ pub fn scatter(seed: u64, count: Size, reach_m: Int, relief: Relief) -> List<Poi
   })
 }
 
-// Returns the window around the tile at the origin.
-pub fn window_of(canopy: Canopy, side: Int, margin: Int) -> Window {
+fn raster_of(canopy: Canopy, side: Int, direction: Int) -> List<Level> {
+  tile = grid.Tile { row: 0, column: 0 }.neighbor(direction)
+  List.filled_by(side * side, cell => {
+    place = (tile.row * side + cell / side, tile.column * side + cell % side)
+    if canopy.get(place) is some(height) { raster.level_of(u16(height)) } else { raster.empty }
+  })
+}
+
+pub type Part = middle | margin | whole
+
+// Returns the window around the tile at the origin, with that part of it filled.
+pub fn window_of(canopy: Canopy, side: Int, margin: Int, part: Part = :whole) -> Window {
   var window = Window(side, margin)
   for direction in 0..9 {
-    tile = grid.Tile { row: 0, column: 0 }.neighbor(direction)
-    levels = List.filled_by(side * side, cell => {
-      place = (tile.row * side + cell / side, tile.column * side + cell % side)
-      if canopy.get(place) is some(height) { raster.level_of(u16(height)) } else { raster.empty }
-    })
-
-    (from, to) = window.cells_needed(direction)
-    window.paste(direction, levels[from..to])
+    levels = raster_of(canopy, side, direction)
+    if direction == grid.middle {
+      if part != :margin { window.paste_middle(levels) }
+    } else if part != :middle {
+      window.paste_rim(direction, raster.rim(side, margin, levels))
+    }
   }
 
   window

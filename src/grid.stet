@@ -74,6 +74,8 @@ pub fn Grid.center_mm(self, row_or_column: Int) -> Int { row_or_column * @cell_m
 // "neighbors" are that whole block, so they include the tile itself.
 pub type Direction = Int where 0 <= it < 9
 
+pub const middle: Direction = 4
+
 pub fn Tile.neighbor(self, direction: Direction) -> Tile {
   Tile { row: @row + direction / 3 - 1, column: @column + direction % 3 - 1 }
 }

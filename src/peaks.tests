@@ -2,15 +2,15 @@ import ./fixtures { Relief, scatter, window_of }
 import ./model { Canopy, Rules }
 
 fn trees_in_first_tile(canopy: Canopy, rules: Rules) -> List<(Int, Int, Int)> {
-  var trees = List<(Int, Int, Int)>()
-  each_tree(
+  means = model.smoothed(canopy, rules.smoothing)
+  listed = shortlist(
     window_of(canopy, 4, rules.smoothing),
-    window_of(model.smoothed(canopy, rules.smoothing), 4, rules.radius),
+    window_of(means, 4, rules.radius, :middle),
     u16(rules.min_height_cm),
-    top => trees.push((Int(top.cell) / 4, Int(top.cell) % 4, Int(top.height))),
   )
 
-  trees
+  treetops(listed, window_of(means, 4, rules.radius, :margin))
+    .map(top => (Int(top.cell) / 4, Int(top.cell) % 4, Int(top.height)))
 }
 
 test "a tile has just its share of the whole estate's trees" (

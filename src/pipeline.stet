@@ -10,7 +10,7 @@ import ./census { Census }
 import ./grid { Grid, Height, Sample }
 import ./locator { Frame }
 import ./peaks
-import ./raster { Level, Margin }
+import ./raster { Level, Margin, Window }
 import ./raster_store { RasterStore }
 import ./sample_pool { SamplePool }
 import ./scan { Scan }
@@ -58,7 +58,7 @@ pub fn find_trees(
   state = board.State(
     tiles.schedule(),
     SamplePool(tiles.tile_count(), shares.blocks, shares.block_samples),
-    RasterStore(tiles.tile_count(), method.layout.tile_side, shares.rasters, raster_spill),
+    RasterStore(tiles.tile_count(), method.layout.tile_side, shares.raster_bytes, raster_spill),
     batches: (scan.end - scan.start).ceil_div(context.batch_bytes()),
   )
 
@@ -101,7 +101,7 @@ fn Context.grid(self, tile: TileId) {
   }
 
   Board.spilled(tile).each_portion(@sample_spill, portion => keep_highest(edit canopy, portion))
-  Board.finish_gridding(tile, canopy)
+  Board.finish_gridding(tile, canopy, @method.smoothing_radius)
 }
 
 fn keep_highest(edit canopy: [Level], packed: [u8]) {
@@ -111,15 +111,23 @@ fn keep_highest(edit canopy: [Level], packed: [u8]) {
 }
 
 fn Context.smooth(self, tile: TileId) {
-  canopy = Board.window(tile, :canopy, @method.smoothing_radius)
-  Board.finish_smoothing(tile, smoothing.smooth(canopy))
+  side = @method.layout.tile_side
+  var canopy = Window(side, @method.smoothing_radius)
+  canopy.paste_middle(Board.take_layer(tile, :canopy))
+  Board.surround(tile, :canopy_rim, edit canopy)
+
+  var smoothed = Window(side, @method.peak_radius)
+  smoothing.smooth(canopy, edit smoothed)
+  Board.finish_smoothing(
+    tile,
+    peaks.shortlist(canopy, smoothed, @method.min_height),
+    smoothed.rim(),
+  )
 }
 
 fn Context.search(self, tile: TileId) {
-  canopy = Board.window(tile, :canopy, @method.smoothing_radius)
-  smoothed = Board.window(tile, :smoothed, @method.peak_radius)
-  var tops = List<Sample>()
-  peaks.each_tree(canopy, smoothed, @method.min_height, top => tops.push(top))
-  Trees.add(tile, tops)
+  var around = Window(@method.layout.tile_side, @method.peak_radius)
+  Board.surround(tile, :smoothed_rim, edit around)
+  Trees.add(tile, peaks.treetops(Board.take_layer(tile, :shortlist), around))
   Board.finish_search(tile)
 }

@@ -10,7 +10,7 @@ const roomy = Shares {
   batch_points: 60,
   blocks: 999,
   block_samples: 4,
-  rasters: 999,
+  raster_bytes: 99_999,
   trees: 999,
 }
 
@@ -20,7 +20,7 @@ const cramped = Shares {
   batch_points: 20,
   blocks: 3,
   block_samples: 2,
-  rasters: 2,
+  raster_bytes: 150,
   trees: 2,
 }
 
@@ -103,7 +103,7 @@ test "a scan in the order it was flown is finished as it's read, with few tiles 
   })
 
   (trees, statistics) =
-    run(strip, 2, usual, Shares { ..roomy, batch_points: 10, blocks: 3, rasters: 12 })
+    run(strip, 2, usual, Shares { ..roomy, batch_points: 10, blocks: 3, raster_bytes: 720 })
   expect trees == all_at_once(strip, usual)
   expect statistics.searched_early >= 96
   expect statistics.spilled_sample_bytes == 0 and statistics.spilled_raster_bytes == 0
@@ -133,7 +133,7 @@ test "the list is the same however the workers take turns" {
 test "whichever write to a spill file fails, there's an error and no list" {
   points = scatter(2, 40, 3, :terraced)
   rules = Rules { smoothing: 0, radius: 1, min_height_cm: 0 }
-  Fs.failing_changes = [each(0..60)]
+  Fs.failing_changes = [each(0..120)]
   (trees, _) = run(points, 2, rules, cramped) catch io.Error(failure) {
     expect failure.reason == :other
     return

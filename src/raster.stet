@@ -1,5 +1,6 @@
 // A raster has a level for each cell of one tile, row by row. A window adds a margin from the
 // neighboring tiles, so that code which looks around a cell never has to think about borders.
+// A rim is a raster with its middle cut out, which leaves just what the neighbors' margins need.
 import ./grid { Direction, Height, TileSide }
 
 // A height plus one, which leaves 0 for a cell that no point fell in.
@@ -31,21 +32,62 @@ pub fn Window.row(self, row: Int) -> [Level] { @levels.chunk(row + @margin, @wid
 
 pub fn Window.at(self, row: Int, column: Int) -> Level { @row(row)[column + @margin] }
 
-// Returns the range of a neighbor's raster that `paste` needs.
-pub fn Window.cells_needed(self, direction: Direction) -> (Int, Int) {
-  rows = @overlap(direction / 3)
-  (rows.in_tile * @side, (rows.in_tile + rows.size) * @side)
+// Returns a row of the middle tile, without its margins.
+pub fn Window.middle_row(self, row: Int) -> edit [Level] {
+  @levels.chunk(row + @margin, @width())[@margin..@margin + @side]
 }
 
-pub fn Window.paste(edit self, direction: Direction, cells: [Level]) {
+pub fn Window.paste_middle(edit self, levels: [Level]) {
+  for row in 0..@side { @middle_row(row).copy_from(levels.chunk(row, @side)) }
+}
+
+// The rim has to be as wide as the margin.
+pub fn Window.paste_rim(edit self, direction: Direction, levels: [Level]) {
+  require direction != grid.middle
+
   rows = @overlap(direction / 3)
   columns = @overlap(direction % 3)
   for row in 0..rows.size {
-    from = row * @side + columns.in_tile
+    from = place_in_rim(@side, @margin, rows.in_tile + row, columns.in_tile)
     to = (rows.in_window + row) * @width() + columns.in_window
-    @levels[to..to + columns.size].copy_from(cells[from..from + columns.size])
+    for i in 0..columns.size { @levels[to + i] = levels[from + i] }
   }
 }
+
+pub fn rim(side: TileSide, margin: Margin, levels: [Level]) -> List<Level> {
+  cut_rim(side, margin, levels, 0, side)
+}
+
+// Returns the rim of the middle tile, which is as wide as the margin.
+pub fn Window.rim(self) -> List<Level> {
+  cut_rim(@side, @margin, @levels, @margin * @width() + @margin, @width())
+}
+
+fn cut_rim(side: TileSide, margin: Margin, levels: [Level], first: Int, width: Int) -> List<Level> {
+  hole = hole_side(side, margin)
+  var kept = List<Level>()
+  kept.reserve_exact(side * side - hole * hole)
+  for row in 0..side {
+    cells = levels[first + row * width..][..side]
+    if margin <= row < margin + hole {
+      for i in 0..margin { kept.push(cells[i]) }
+      for i in margin + hole..side { kept.push(cells[i]) }
+    } else {
+      kept.extend(cells)
+    }
+  }
+
+  kept
+}
+
+// That's the cell's place in the raster, less the cells of the hole that come before it.
+fn place_in_rim(side: TileSide, margin: Margin, row: Int, column: Int) -> Int {
+  hole = hole_side(side, margin)
+  rows_passed = (row - margin + Int(column >= margin + hole)).clamp(0, hole)
+  row * side + column - rows_passed * hole
+}
+
+fn hole_side(side: TileSide, margin: Margin) -> Int { max(side - 2 * margin, 0) }
 
 // Where the part that a window shares with a tile begins in each of them, along one axis.
 data Overlap { in_tile: Int, in_window: Int, size: Int }

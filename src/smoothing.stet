@@ -4,17 +4,16 @@ import ./raster { Level, Window, empty }
 // The weights add up to (radius + 1)^4, and a weighted sum of levels has to fit in 32 bits.
 pub const max_radius = 15
 
-// Returns the smoothed raster of the window's middle tile, using its margin as the radius.
+// Smooths the middle of `canopy` into the middle of `smoothed`, using its margin as the radius.
 //
 // Each cell becomes the mean of the square around it, rounded down, with weights that fall off
 // linearly along both axes. Empty cells stay empty and are left out of the mean, so a gap in the
 // scan neither grows a tree nor pulls down those beside it.
-pub simd fn smooth(canopy: Window) -> List<Level> {
-  require canopy.margin <= max_radius
+pub simd fn smooth(canopy: Window, edit smoothed: Window) {
+  require canopy.margin <= max_radius, smoothed.side == canopy.side
 
   side = canopy.side
   radius = canopy.margin
-  var smoothed = List.filled(side * side, empty)
   var by_column = Sums(canopy.width()), by_square = Sums(side)
   for row in 0..side {
     by_column.clear()
@@ -27,10 +26,8 @@ pub simd fn smooth(canopy: Window) -> List<Level> {
       by_square.add_sums(by_column, radius + step, weight(radius, step))
     }
 
-    by_square.write_means(canopy.row(row)[radius..radius + side], edit smoothed.chunk(row, side))
+    by_square.write_means(canopy.middle_row(row), edit smoothed.middle_row(row))
   }
-
-  smoothed
 }
 
 fn weight(radius: Int, step: Int) -> u32 { u32(radius + 1 - step.abs()) }

@@ -2,9 +2,15 @@ import ./fixtures { Relief, scatter, window_of }
 import ./grid
 import ./model
 
+fn smoothed_levels(canopy: Window) -> List<Level> {
+  var smoothed = Window(canopy.side, 1)
+  smooth(canopy, edit smoothed)
+  List.filled_by(canopy.side, row => copy smoothed.middle_row(row)).flatten()
+}
+
 fn expect_as_model(canopy: model.Canopy, side: Int, radius: Int) {
   expected = model.smoothed(canopy, radius)
-  for cell, level in smooth(window_of(canopy, side, radius)) {
+  for cell, level in smoothed_levels(window_of(canopy, side, radius)) {
     height = if level == empty { none } else { some(Int(raster.height_of(level))) }
     expect height == expected.get((cell / side, cell % side))
   }
@@ -17,6 +23,8 @@ test "a tile is smoothed as the whole estate would be" (seed: u64, count: u8, re
 test "the tallest canopy doesn't overflow the widest smoothing" {
   tallest = raster.level_of(grid.max_height_cm)
   var canopy = Window(16, max_radius)
-  for direction in 0..9 { canopy.paste(direction, List.filled(16 * 16, tallest)) }
-  expect smooth(canopy).all(level => level == tallest)
+  levels = List.filled(16 * 16, tallest)
+  for direction in [0, 1, 2, 3, 5, 6, 7, 8] { canopy.paste_rim(direction, levels) }
+  canopy.paste_middle(levels)
+  expect smoothed_levels(canopy).all(level => level == tallest)
 }
