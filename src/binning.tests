@@ -1,31 +1,58 @@
-import io
-import system { FakeDisk }
-import ./fixtures { frame_of }
-import ./grid { Grid, Tile }
+import ./fixtures { frame_of, origin }
+import ./grid { Grid, Point, Tile }
 
-with Fs, Disk, FileInfo, FileControl = FakeDisk.new()
-
-// Returns the heights in each bin, for three tiles in a row that are each a meter wide.
-fn Batch.load_text(edit self, text: Str) -> List<(TileId, List<u16>)> {
-  Fs.files["scan"] = copy text.bytes
-  file = io.open("scan")
-  tiles = Census(Map.of([0, 1, 2], column => (Tile { row: 0, column }, 9)))
-  @load(Scan(file), 0, text.size, frame_of(Grid { cell_mm: 500, tile_side: 2 }), tiles)
-  @bins.map(bin => {
-    var heights = List<u16>()
-    sample_pool.each_sample(@samples(bin), sample => heights.push(sample.height))
-    (bin.tile, heights)
-  })
+// Four tiles of one cell in a row, in two groups. The last two are outside the frame.
+fn row_of_tiles() -> Census {
+  Census(Map.of([0, 1, 2, 3], column => (Tile { row: 0, column }, 999)), 500)
 }
 
-test "a batch has a bin for each tile that it touches, and nothing from the batch before" {
-  var batch = Batch(3, 4)
-  expect batch.load_text("2 0 1\n0 0 2\n2.9 0 3\n0 0 4") == [(0, [200, 400]), (2, [100, 300])]
-  expect batch.load_text("1 0 5") == [(1, [500])]
-  expect batch.load_text("# nothing") == []
+fn directory_of(tiles: read Census) -> Directory {
+  Directory(tiles, frame_of(Grid { cell_mm: 1000, tile_side: 1 }), Packing(1, 500, 2))
 }
 
-test "a point in a tile that the first pass found empty is refused" {
-  var batch = Batch(3, 4)
-  expect batch.load_text(each("3 0 1", "0 1 1")) fails Damage { flaw: :changed, .. }
+// Each point is its tile and its height. Returns the tiles and heights in each bin that's unloaded.
+fn Batch.load(edit self, directory: Directory, points: [(Int, Int)]) -> List<List<(Int, Int)>> {
+  var found = Block(origin), unloaded = List<(Group, List<u8>)>()
+  found.begin(points.size)
+  for place, (tile, height) in points {
+    found.set(place, Point { x: 1000 * tile, y: 0, height: u16(height) })
+  }
+
+  @add(found, directory, (group, packed) => unloaded.push((group, copy packed)))
+  @unload_bins((group, packed) => unloaded.push((group, copy packed)))
+  unloaded.map(
+    ((group, packed)) => packed.load_le32s(word => (2 * Int(group) + word % 2, Int(word) / 2 - 1))
+  )
+}
+
+test "a batch has a bin for each group that it touches, and nothing from the batch before" {
+  tiles = row_of_tiles()
+  directory = directory_of(tiles)
+  var batch = Batch(directory, 2, 1)
+  expect batch.load(directory, [(2, 100), (0, 200), (1, 300), (0, 400)])
+    == [[(0, 200), (1, 300)], [(0, 400)], [(2, 100)]]
+  expect batch.counts == [2, 1, 1, 0] and batch.take_canopies() == []
+
+  batch.clear_counts()
+  expect batch.load(directory, [(3, 500)]) == [[(3, 500)]] and batch.counts == [0, 0, 0, 1]
+  expect batch.load(directory, []) == []
+}
+
+test "long runs go straight into rasters, while there's room for them" {
+  tiles = row_of_tiles()
+  directory = directory_of(tiles)
+  var batch = Batch(directory, 99, 1)
+  length = each(32, 63, 64, 65, 128)
+  (first, second) = (List.filled_by(length, height => (1, height)), List.filled(3, (0, 7)))
+  expect batch.load(directory, first + second + [(3, 9)] + first) == [second, [(3, 9)]]
+  expect batch.counts == [3, u32(2 * length), 0, 1]
+  expect batch.take_canopies() == [(1, [u16(length)])]
+}
+
+test "a point in a tile that the first pass found empty, or above the tallest, is refused" {
+  tiles = row_of_tiles()
+  directory = directory_of(tiles)
+  var batch = Batch(directory, 2, 1)
+  points = List.filled(each(1, 40), each((-1, 100), (4, 100), (0, 501)))
+  expect batch.load(directory, points) fails Damage { flaw: :changed, .. }
 }

@@ -3,27 +3,43 @@
 // computes.
 import io
 import tasks
-import ./binning { Batch }
 import ./damage { Damage }
+import ./packing { Group, Packing }
 import ./peaks { Shortlist }
 import ./raster { Level, Margin, Window }
 import ./raster_store { Layer, RasterStore }
-import ./sample_pool { Extent, SamplePool }
+import ./sample_pool { SamplePool }
+import ./sample_spill { Chain, SampleSpill }
 import ./schedule { Schedule, TileId }
 
-// Batches are numbered from the start of the scan.
-pub type Job = bin(batch: Int) | grid(TileId) | smooth(TileId) | search(TileId) | stop
+// Batches are numbered from the start of the scan. Gridding a group's sealed tiles uses up all of
+// the group's samples, so its other tiles get the beginnings of their rasters too.
+pub type Job =
+  | bin(batch: Int)
+  | grid(Group, sealed: List<TileId>)
+  | smooth(TileId)
+  | search(TileId)
+  | stop
 
 // Idle workers wait on this.
 pub const job_available = tasks.Notify.new()
 
+// A group has one job at a time. Tiles that are sealed meanwhile wait for its next.
+type Gridding { sealed: List<TileId> = [], is_busy: Bool = false }
+
 pub type State {
   schedule: Schedule,
+  packing: Packing,
   pool: SamplePool,
   rasters: RasterStore,
+  groups: List<Gridding>,
+
+  // What each worker has spilled, for each group and in all.
+  chains: List<List<Chain>>,
+  spilled_bytes: List<Int>,
   batches: Int,
   next_batch: Int = 0,
-  to_grid: Deque<TileId> = Deque(),
+  to_grid: Deque<Group> = Deque(),
   to_smooth: Deque<TileId> = Deque(),
   to_search: Deque<TileId> = Deque(),
   jobs_in_progress: Int = 0,
@@ -32,8 +48,10 @@ pub type State {
 
 pub locked port Board = State {
   take_job,
+  hold,
+  offer_canopy,
   take_portion,
-  spilled,
+  take_chains,
   surround,
   take_layer,
   finish_binning,
@@ -45,11 +63,23 @@ pub locked port Board = State {
 
 pub fn State.new(
   take plan: Schedule,
+  packing: Packing,
   take pool: SamplePool,
   take rasters: RasterStore,
   batches: Int,
+  workers: Int,
 ) -> State {
-  State { schedule: plan, pool, rasters, batches }
+  groups = packing.group_count(plan.stages.size)
+  State {
+    schedule: plan,
+    packing,
+    pool,
+    rasters,
+    groups: List.filled(groups, Gridding {}),
+    chains: List.filled(workers, List.filled(groups, Chain())),
+    spilled_bytes: List.filled(workers, 0),
+    batches,
+  }
 }
 
 // Later stages go first, since they lead to freeing memory, and more of the scan is only read when
@@ -59,8 +89,9 @@ fn State.take_job(edit self) -> Job? {
     :search(tile)
   } else if @to_smooth.pop_front() is some(tile) {
     :smooth(tile)
-  } else if @to_grid.pop_front() is some(tile) {
-    :grid(tile)
+  } else if @to_grid.pop_front() is some(group) {
+    @groups[group].is_busy = true
+    :grid(group, @groups[group].sealed.take())
   } else if @next_batch < @batches {
     :bin(replace(edit @next_batch, @next_batch + 1))
   } else {
@@ -76,11 +107,28 @@ fn State.take_job(edit self) -> Job? {
   job
 }
 
-fn State.take_portion(edit self, tile: TileId, edit packed: List<u8>) -> Bool {
-  @pool.take_portion(tile, edit packed)
+// Returns false if there's no room in memory for the samples.
+fn State.hold(edit self, group: Group, packed: [u8]) -> Bool { @pool.add(group, packed) }
+
+// Takes a raster with some of a tile's points. But if the tile already has one, it returns that for
+// the caller to merge, and offer again. The tile can't be gridded meanwhile, since the caller's job
+// is either binning some of its points or gridding its group.
+fn State.offer_canopy(edit self, tile: TileId, edit canopy: List<Level>) -> List<Level>?
+    fails io.Error | Damage {
+  if @schedule.stages[tile] is not :filling | :gridding { fail Damage { flaw: :changed } }
+  earlier = @rasters.remove(tile, :canopy)
+  if earlier is none { @rasters.put(tile, :canopy, canopy.take()) }
+  earlier
 }
 
-fn State.spilled(self, tile: TileId) -> Extent fails io.Error { @pool.spilled(tile) }
+fn State.take_portion(edit self, group: Group, edit packed: List<u8>) -> Bool {
+  @pool.take_portion(group, edit packed)
+}
+
+// Returns a chain for each worker's spill file.
+fn State.take_chains(edit self, group: Group) -> List<Chain> {
+  List.filled_by(@chains.size, worker => @chains[worker][group].cut())
+}
 
 fn State.surround(self, tile: TileId, layer: Layer, edit window: Window) fails io.Error {
   @rasters.surround(@schedule.neighbors[tile], layer, edit window)
@@ -90,22 +138,37 @@ fn State.take_layer(edit self, tile: TileId, layer: Layer) -> List<Level> fails 
   @rasters.remove(tile, layer) else panic("a tile's job comes once, after the one before it")
 }
 
-fn State.finish_binning(edit self, batch: Batch, spill: io.File) fails io.Error | Damage {
-  for bin in batch.bins {
-    count = bin.end - bin.start
-    if count > @schedule.missing[bin.tile] { fail Damage { flaw: :changed } }
-    @pool.add(bin.tile, batch.samples(bin), spill)
-    if @schedule.receive(bin.tile, count) { @to_grid.push_back(bin.tile) }
+// By now each of the counted points is in a raster, in the pool or in the worker's spill file.
+fn State.finish_binning(edit self, worker: Int, counts: [u32], spill: SampleSpill) fails Damage {
+  for group, newest in spill.newest { @chains[worker][group].extend_to(newest) }
+  @spilled_bytes[worker] = spill.written_bytes
+  for tile, count in counts {
+    if count == 0 { continue }
+    if count > @schedule.missing[tile] { fail Damage { flaw: :changed } }
+    if @schedule.receive(u32(tile), count) { @queue_for_gridding(u32(tile)) }
   }
 
   @jobs_in_progress -= 1
 }
 
-fn State.finish_gridding(edit self, tile: TileId, take canopy: List<Level>, margin: Margin)
-    fails io.Error {
-  @rasters.put(tile, :canopy, canopy)
-  @rasters.cut_rim(tile, margin)
-  for ready in @schedule.finish_gridding(tile) { @to_smooth.push_back(ready) }
+fn State.queue_for_gridding(edit self, tile: TileId) {
+  group = @packing.group_of(tile)
+  edit gridding = @groups[group]
+  if gridding.sealed.is_empty() and not gridding.is_busy { @to_grid.push_back(group) }
+  gridding.sealed.push(tile)
+}
+
+fn State.finish_gridding(edit self, group: Group, sealed: [TileId], margin: Margin)
+    fails io.Error | Damage {
+  for tile in sealed {
+    // A sealed tile has points, so its raster is only out if a worker has more than were counted.
+    if not @rasters.has(tile, :canopy) { fail Damage { flaw: :changed } }
+    @rasters.cut_rim(tile, margin)
+    for ready in @schedule.finish_gridding(tile) { @to_smooth.push_back(ready) }
+  }
+
+  @groups[group].is_busy = false
+  if not @groups[group].sealed.is_empty() { @to_grid.push_back(group) }
   @jobs_in_progress -= 1
 }
 
@@ -141,7 +204,7 @@ fn State.close(self) -> Statistics fails Damage {
   Statistics {
     searched_early: @searched_early,
     most_rasters: @rasters.most_canopies,
-    spilled_sample_bytes: @pool.spilled_bytes,
+    spilled_sample_bytes: @spilled_bytes.sum(),
     spilled_raster_bytes: @rasters.spilled_bytes,
   }
 }

@@ -1,45 +1,71 @@
 import system { FakeDisk }
 import ./census { Census }
-import ./fixtures { frame_of }
-import ./grid { Grid, Tile }
-import ./scan { Scan }
+import ./grid { Tile }
 
 with Fs, Disk, FileInfo, FileControl = FakeDisk.new()
 
-// Two tiles of one cell, which expect two points each and have an empty tile between them.
-fn islands() -> Census {
-  Census(Map.of([0, 2], column => (Tile { row: 0, column }, 2)))
-}
-
+// Two tiles of one cell in one group, which expect two points each and have an empty tile between
+// them.
 fn new_board(batches: Int) -> State {
   State(
-    islands().schedule(),
-    SamplePool(2, 4, 4),
+    Census(Map.of([0, 2], column => (Tile { row: 0, column }, 2))).schedule(),
+    Packing(1, 600, 2),
+    SamplePool(1, 4, 4),
     RasterStore(2, 1, 999, io.open_to_write("rasters")),
     batches,
+    workers: 1,
   )
 }
 
-fn State.deliver(edit self, text: Str) {
-  Fs.files["scan"] = copy text.bytes
-  file = io.open("scan")
-  var batch = Batch(2, 4)
-  batch.load(Scan(file), 0, text.size, frame_of(Grid { cell_mm: 1000, tile_side: 1 }), islands())
-  @finish_binning(batch, io.open_to_write("samples"))
+fn State.deliver(edit self, counts: [u32]) { @finish_binning(0, counts, SampleSpill(1)) }
+
+fn State.offer(edit self, tile: TileId, level: Level) -> List<Level>? {
+  var canopy: List<Level> = [level]
+  @offer_canopy(tile, edit canopy)
 }
 
 test "a complete tile is finished and freed before any more of the scan is read" {
   var board = new_board(2)
-  expect board.take_job() == :bin(0)
-  board.deliver("0 0 5\n2 0 5\n0 0 6")
-  expect board.take_job() == :grid(0)
-  board.finish_gridding(0, [601], 1)
+  expect board.take_job() == :bin(0) and board.offer(0, 601) is none
+  board.deliver([2, 1])
+  expect board.take_job() == :grid(0, [0])
+  board.finish_gridding(0, [0], 1)
   expect board.take_job() == :smooth(0) and board.take_layer(0, :canopy) == [601]
   board.finish_smoothing(0, [0, 601, 600], [601])
   expect board.take_job() == :search(0) and board.take_layer(0, :shortlist) == [0, 601, 600]
   expect not board.rasters.is_empty()
   board.finish_search(0)
   expect board.rasters.is_empty() and board.take_job() == :bin(1)
+}
+
+test "a tile that's sealed during its group's job waits for the next one" {
+  var board = new_board(2)
+  expect board.take_job() == :bin(0) and board.take_job() == :bin(1)
+  board.deliver([2, 0])
+  expect board.take_job() == :grid(0, [0]) and board.offer(0, 601) is none
+  board.deliver([0, 2])
+  expect board.take_job() is none
+  board.finish_gridding(0, [0], 1)
+  expect board.take_job() == :smooth(0) and board.take_job() == :grid(0, [1])
+}
+
+test "a second raster of a tile gets the first back, to be merged" {
+  var board = new_board(1)
+  expect board.offer(0, 5) is none and board.offer(0, 7) == [5] and board.offer(0, 7) is none
+}
+
+test "a raster for a tile that's sealed or gridded means that the scan has changed" {
+  var board = new_board(1)
+  expect board.take_job() == :bin(0) and board.offer(0, 601) is none
+  board.deliver([2, 0])
+  expect board.take_job() == :grid(0, [0])
+  if each(true, false) {
+    expect board.offer(0, 7) == [601]
+    expect board.finish_gridding(0, [0], 1) fails Damage { flaw: :changed, .. }
+  } else {
+    board.finish_gridding(0, [0], 1)
+    expect board.offer(0, 7) fails Damage { flaw: :changed, .. }
+  }
 }
 
 test "a worker waits while another's job may still release a tile" {
@@ -50,7 +76,7 @@ test "a worker waits while another's job may still release a tile" {
 test "a scan that has lost a point since it was counted stops the workers, and is refused" {
   var board = new_board(1)
   expect board.take_job() == :bin(0)
-  board.deliver("0 0 5\n2 0 5")
+  board.deliver([1, 1])
   expect board.take_job() == :stop
   expect board.close() fails Damage { flaw: :changed, .. }
 }
@@ -58,5 +84,5 @@ test "a scan that has lost a point since it was counted stops the workers, and i
 test "a scan that has gained a point since it was counted is refused" {
   var board = new_board(1)
   expect board.take_job() == :bin(0)
-  expect board.deliver("0 0 5\n0 0 5\n0 0 5") fails Damage { flaw: :changed, .. }
+  expect board.deliver([3, 0]) fails Damage { flaw: :changed, .. }
 }

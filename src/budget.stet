@@ -1,10 +1,10 @@
 // Divides the memory limit among everything that the program holds. Each part then keeps to its own
 // share, by spilling if it has to, so nothing is measured or negotiated while the workers run.
 import ./census
-import ./grid { TileSide }
+import ./grid { Height, TileSide }
 import ./locator { FrameSide }
+import ./packing { Packing, sample_bytes }
 import ./raster_store { level_bytes }
-import ./sample_pool { sample_bytes }
 import ./tree_list
 
 // These three are allowances with some room to spare, which test/memory.sh checks. They're for the
@@ -17,10 +17,21 @@ const tile_bytes = 512
 // The list's buffer can have spare capacity, and there's another for reading it back.
 const tree_bytes = 3 * tree_list.tree_bytes
 
-// A point in a batch is held in scan order and again in its bin, and may have that bin to itself.
-const batch_point_bytes = 24
-const min_batch_points = 16 << 10
-const max_batch_points = 256 << 10
+// A worker's scratch space is for its counts in the first pass. In the second, half is for its
+// bins, a quarter for rasters and the rest for the table of tiles.
+const min_scratch_bytes = 384 << 10
+const max_scratch_bytes = 6 << 20
+
+// A bin is spilled and read back in one piece, and larger pieces are no faster. It's an odd number
+// of cache lines, so that the bins don't all fall in the same sets.
+const max_bin_samples = 257 * 16
+const min_bin_samples = 16
+
+// A bin's bounds, and its chain both in the worker and on the board.
+const bin_overhead_bytes = 48
+
+const min_batch_points = 256 << 10
+const max_batch_canopies = 256
 
 // A block's link, and its place in the free list.
 const block_overhead_bytes = 8
@@ -37,13 +48,13 @@ pub TooLittleMemory is Shown {
 // The part that's decided before the first pass.
 pub type Budget {
   pub readonly workers: Int,
-  pub readonly batch_points: Int,
+  scratch_bytes: Int,
   tile_side: TileSide,
 
   // What the workers leave for the tiles and their contents.
   shared_bytes: Int,
 }
-  claim @workers > 0 and @shared_bytes > 0
+  claim @workers > 0 and @scratch_bytes >= min_scratch_bytes and @shared_bytes > 0
 
 // The workers get at most half of the memory, so a low limit may mean fewer of them than `threads`.
 pub fn Budget.new(limit: Size, threads: Int, tile_side: TileSide) -> Budget {
@@ -54,26 +65,26 @@ pub fn Budget.new(limit: Size, threads: Int, tile_side: TileSide) -> Budget {
     1 <= result.workers <= threads
       and result.tile_side == tile_side
       and runtime_bytes
-          + result.workers * worker_bytes(tile_side, result.batch_points)
+          + result.workers * worker_bytes(tile_side, result.scratch_bytes)
           + result.shared_bytes
         == limit
   }
 
-  smallest_worker = worker_bytes(tile_side, min_batch_points)
+  smallest_worker = worker_bytes(tile_side, min_scratch_bytes)
   needed = runtime_bytes + 2 * smallest_worker
   if limit < needed { fail TooLittleMemory { needed } }
 
   half = (limit - runtime_bytes) / 2
   workers = min(threads, half / smallest_worker)
-  batch_points =
-    min((half / workers - worker_bytes(tile_side, 0)) / batch_point_bytes, max_batch_points)
-  shared_bytes = limit - runtime_bytes - workers * worker_bytes(tile_side, batch_points)
-  Budget { workers, batch_points, tile_side, shared_bytes }
+  scratch_bytes = min(half / workers - worker_bytes(tile_side, 0), max_scratch_bytes)
+  shared_bytes = limit - runtime_bytes - workers * worker_bytes(tile_side, scratch_bytes)
+  Budget { workers, scratch_bytes, tile_side, shared_bytes }
 }
 
-// A search holds two windows, which may each cover nine tiles.
-fn worker_bytes(tile_side: TileSide, batch_points: Int) -> Int {
-  thread_bytes + 18 * raster_bytes(tile_side) + batch_points * batch_point_bytes
+// The rasters are for one job at a time. Smoothing takes the most, as a window may cover nine
+// tiles.
+fn worker_bytes(tile_side: TileSide, scratch_bytes: Int) -> Int {
+  thread_bytes + 18 * raster_bytes(tile_side) + scratch_bytes
 }
 
 fn raster_bytes(tile_side: TileSide) -> Int { tile_side * tile_side * level_bytes }
@@ -84,7 +95,7 @@ fn Budget.bytes_per_tile(self) -> Int { tile_bytes + 4 * @workers }
 // In the first pass, each worker has a count for every tile in the frame. A tiny scan is done
 // sooner with a small one.
 pub fn Budget.frame_side(self, scan_bytes: Size) -> FrameSide {
-  min(min(@batch_points, scan_bytes).isqrt(), locator.max_frame_side)
+  min(min(@scratch_bytes / 24, scan_bytes).isqrt(), locator.max_frame_side)
 }
 
 // Bookkeeping can't be spilled, and may take up to three quarters of the shared memory.
@@ -92,7 +103,7 @@ pub fn Budget.census_limits(self) -> census.Limits {
   census.Limits {
     workers: @workers,
     part_bytes: 2 << 20,
-    tiles_per_worker: @batch_points / 8,
+    tiles_per_worker: @scratch_bytes / 192,
     tiles: 3 * @shared_bytes / 4 / @bytes_per_tile(),
   }
 }
@@ -100,41 +111,79 @@ pub fn Budget.census_limits(self) -> census.Limits {
 // How much of each thing the second pass holds in memory.
 pub data Shares {
   workers: Int,
+  packing: Packing,
   batch_points: Int,
+  batch_canopies: Int,
+  bin_samples: Int,
   blocks: u32,
   block_samples: Int,
+  holds_every_sample: Bool,
   raster_bytes: Int,
   trees: Int,
 }
 
-// After the bookkeeping, trees get up to an eighth, rasters up to three eighths, and unfinished
-// tiles the rest. None gets more than it could use, so a generous limit costs nothing.
-pub fn Budget.shares(self, tiles: Size, points: Size) -> Shares {
+// After the bookkeeping, trees get up to an eighth, rasters three eighths, bins that don't fit in
+// the workers' scratch space up to a third, and the samples of unfinished tiles the rest. Memory is
+// only touched when it's used, so a generous limit costs nothing.
+pub fn Budget.shares(self, tiles: Size, points: Size, tallest: Height) -> Shares {
   require tiles <= @census_limits().tiles
 
-  claim result.workers == @workers and result.batch_points == @batch_points
-  claim tiles * @bytes_per_tile()
+  tested claim 1 <= result.workers <= @workers
+  tested claim tiles * @bytes_per_tile()
       + result.trees * tree_bytes
       + result.raster_bytes
       + result.blocks * block_bytes(result.block_samples)
+      + @extra_bin_bytes(result.workers, result.packing.group_count(tiles), result.bin_samples)
     <= @shared_bytes
 
+  // A job that bins or grids has no windows, and can use most of their room.
+  raster_room = 14 * raster_bytes(@tile_side) + @scratch_bytes / 4
+  cells = max(tiles, 1) * @tile_side * @tile_side
+  group_cells = min(min(raster_room / level_bytes, 2 * cells - 1), packing.max_group_cells)
+  packed = Packing(@tile_side, tallest, group_cells)
+  groups = packed.group_count(tiles)
+
   free = @shared_bytes - tiles * @bytes_per_tile()
+  (workers, bin_samples) = @size_bins(groups, free / 3)
   trees = min(free / 8 / tree_bytes, max_trees)
   rasters = 3 * free / 8
-  pool_bytes = free - trees * tree_bytes - rasters
+  pool_bytes = free - trees * tree_bytes - rasters - @extra_bin_bytes(workers, groups, bin_samples)
 
-  // Every tile may have a partly filled block, so there should be several blocks for each.
-  block_samples = (pool_bytes / sample_bytes / (8 * tiles + 1)).clamp(16, 1024)
-  blocks = min(pool_bytes / block_bytes(block_samples), points / block_samples + tiles + 1)
+  // Every group may have a partly filled block, so there should be several blocks for each.
+  block_samples = (pool_bytes / sample_bytes / (8 * groups + 1)).clamp(16, 1024)
+  enough = points / block_samples + groups + 1
+  blocks = min(min(pool_bytes / block_bytes(block_samples), enough), u32.max_value())
   Shares {
-    workers: @workers,
-    batch_points: @batch_points,
-    blocks: u32(min(blocks, u32.max_value())),
+    workers,
+    packing: packed,
+
+    // A batch of a shuffled scan nearly fills each bin once.
+    batch_points: max(groups * bin_samples / 8 * 7, min_batch_points),
+    batch_canopies: min(raster_room / raster_bytes(@tile_side), max_batch_canopies),
+    bin_samples,
+    blocks: u32(blocks),
     block_samples,
+    holds_every_sample: blocks == enough,
     raster_bytes: rasters,
     trees,
   }
+}
+
+// Every worker has a bin for each group. If there are so many that they'd be tiny, there are fewer
+// workers.
+fn Budget.size_bins(self, groups: Size, spare_bytes: Int) -> (Int, Int) {
+  var workers = @workers
+  loop {
+    room = min(@scratch_bytes / 2 + spare_bytes / workers, u32.max_value()) / max(groups, 1)
+    samples = min((room - bin_overhead_bytes) / sample_bytes, max_bin_samples)
+    if samples >= min_bin_samples or workers == 1 { return (workers, samples) }
+    workers -= 1
+  }
+}
+
+// How much the bins need beyond their half of the scratch space.
+fn Budget.extra_bin_bytes(self, workers: Int, groups: Size, bin_samples: Int) -> Int {
+  workers * max(groups * (bin_samples * sample_bytes + bin_overhead_bytes) - @scratch_bytes / 2, 0)
 }
 
 fn block_bytes(block_samples: Int) -> Int { block_samples * sample_bytes + block_overhead_bytes }

@@ -10,11 +10,13 @@ test "every part has some room, even with the most tiles that are allowed" (
   threads: u8,
 ) {
   budget = Budget((12 << 20) + Int(extra), Int(threads) + 1, each(1, 16, 256))
-  shares = budget.shares(each(0, 1, budget.census_limits().tiles), each(0, 1 << 40))
-  expect shares.blocks > 0 and shares.trees > 0 and shares.batch_points >= min_batch_points
+  shares =
+    budget.shares(each(0, 1, budget.census_limits().tiles), each(0, 1 << 40), each(0, 60_000))
+  expect shares.blocks > 0 and shares.trees > 0 and shares.bin_samples > 0
+  expect shares.batch_points >= min_batch_points and shares.batch_canopies > 0
 }
 
 test "a small scan takes little of a huge limit" {
-  shares = Budget(1 << 50, 4, 256).shares(3, 5000)
-  expect shares.workers == 4 and shares.blocks == 8
+  shares = Budget(1 << 50, 4, 256).shares(3, 5000, 2400)
+  expect shares.workers == 4 and shares.blocks == 6 and shares.holds_every_sample
 }

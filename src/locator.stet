@@ -5,6 +5,7 @@
 import masks
 import ./block { Block, BlockSize, absent, block_points, lanes, square_mm }
 import ./grid { Grid, Height, Point, Sample, Tile }
+import ./packing { Packing }
 
 // At this width, the rows of a table fall in different sets of the processor's cache.
 pub const max_frame_side = 248
@@ -48,9 +49,11 @@ pub type Locator {
   frame: Frame,
   by_cell: Divisor,
   pub readonly size: BlockSize = 0,
-  pub readonly keys: [Key; block_points] = [0; block_points],
 
-  // Each is a cell in its low half, and a height in its high half.
+  // There's a spare one at the end, so that each can be compared with the next.
+  pub readonly keys: [Key; block_points + 1] = [0; block_points + 1],
+
+  // Each is packed as `Packing.pack` would.
   pub readonly samples: [u32; block_points] = [0; block_points],
   pub readonly strays: List<(Tile, Sample)> = [],
 
@@ -63,18 +66,21 @@ pub fn Locator.new(frame: Frame) -> Locator {
 }
 
 // Leaves `samples` as they were, since the first pass has no use for them.
-pub simd fn Locator.find_tiles(edit self, points: Block) { @locate(points, wants_samples: false) }
+pub simd fn Locator.find_tiles(edit self, points: Block) { @locate(points, none) }
 
-pub simd fn Locator.find_cells(edit self, points: Block) { @locate(points, wants_samples: true) }
+pub simd fn Locator.find_cells(edit self, points: Block, packing: Packing) {
+  @locate(points, packing)
+}
 
 // A lane outside the frame may wrap, and what it computes isn't used.
-inline fn Locator.locate(edit self, points: Block, wants_samples: Bool) {
+inline fn Locator.locate(edit self, points: Block, packing: Packing?) {
   Frame { layout, corner, side, .. } = @frame
   tile_mm = layout.cell_mm * layout.tile_side
   west = u32.wrap(corner.column * tile_mm - points.west)
   south = u32.wrap(corner.row * tile_mm - points.south)
   (width, no_tile, by_cell) = (u32(side * tile_mm), @frame.no_tile(), @by_cell)
   (shift, within) = (u32(layout.tile_side).trailing_zeros() & 15, u32(layout.tile_side - 1))
+  level_shift = packing?.place_bits else 0
 
   var highest = [u32(0); lanes], strays: u16 = 0
   for row in 0..points.size.ceil_div(lanes) {
@@ -87,12 +93,13 @@ inline fn Locator.locate(edit self, points: Block, wants_samples: Bool) {
       keys[k] = if max(east, north) < width { key } else { no_tile }
       height = if points.easts[at + k] == absent { 0 } else { points.heights[at + k] }
       highest[k] = max(highest[k], height)
-      samples[k] = (block.centimeters(height) <<% 16) | ((y & within) <<% shift) | (x & within)
+      level = block.centimeters(height) +% 1
+      samples[k] = (level <<% level_shift) | ((y & within) <<% shift) | (x & within)
     }
 
     strays |= masks.bitmask_x16(k => (keys[k] == no_tile) & (points.easts[at + k] != absent))
     for k in 0..lanes { @keys[at + k] = keys[k] }
-    if wants_samples {
+    if packing is not none {
       for k in 0..lanes { @samples[at + k] = samples[k] }
     }
   }

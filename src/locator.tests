@@ -25,12 +25,12 @@ fn fast(
     for place, reading in group { points.set(place, reading.point()) }
     places.find_tiles(points)
     keys = places.keys
-    places.find_cells(points)
+    places.find_cells(points, Packing(256, grid.max_height_cm, 1))
     expect places.keys == keys
     for place, key in keys[..places.size] {
       if key == frame.no_tile() { continue }
       word = places.samples[place]
-      found.push((frame.tile(key), Sample { cell: u16.wrap(word), height: u16(word >> 16) }))
+      found.push((frame.tile(key), Sample { cell: u16.wrap(word), height: u16((word >> 16) - 1) }))
     }
 
     found.extend(places.strays)

@@ -123,10 +123,10 @@ fn run_both_passes(path: Path, options: Find) -> (Census, TreeList) {
     input = Scan(file)
     frame = Frame(method.layout, input.center(), memory.frame_side(input.end - input.start))
     tiles = census.count_points(input, frame, memory.census_limits())
-    shares = memory.shares(tiles.tile_count(), tiles.point_count())
+    shares = memory.shares(tiles.tile_count(), tiles.point_count(), tiles.tallest)
     (trees, statistics) = pipeline.find_trees(input, frame, tiles, method, shares, spill_folder)
     if options.stats {
-      log_statistics(tiles, trees.count(), memory.workers, statistics)
+      log_statistics(tiles, trees.count(), shares.workers, statistics)
     }
 
     (tiles, trees)

@@ -3,20 +3,25 @@
 import cores
 import file_changes
 import io
-import ./binning { Batch }
+import ./binning { Batch, Directory }
 import ./board { Board, Statistics }
 import ./budget { Shares }
 import ./census { Census }
 import ./grid { Grid, Height, Sample }
 import ./locator { Frame }
+import ./packing { Group }
 import ./peaks
 import ./raster { Level, Margin, Window }
 import ./raster_store { RasterStore }
 import ./sample_pool { SamplePool }
-import ./scan { Scan }
+import ./sample_spill { SampleSpill }
+import ./scan { Reader, Scan }
 import ./schedule { TileId }
 import ./smoothing
 import ./tree_list { TreeList }
+
+// Batches are cut by bytes. With this, one can't have more points than 32 bits can count.
+const max_point_bytes = 1000
 
 // The two radii count cells.
 pub data Method { layout: Grid, smoothing_radius: Margin, peak_radius: Margin, min_height: Height }
@@ -35,12 +40,20 @@ Collector is Trees {
 // What every worker reads, and none of them changes.
 type Context {
   scan: Scan,
-  frame: Frame,
-  tiles: read Census,
+  directory: read Directory,
   method: Method,
-  batch_points: Int,
-  sample_spill: read io.File,
+  shares: Shares,
+  batch_bytes: Int,
+
+  // One for each worker.
+  spill_files: [io.File],
 }
+
+// What a worker keeps from one batch to the next.
+type Binner { reader: Reader, batch: Batch, outlet: Outlet }
+
+// Where a worker's bins are unloaded.
+type Outlet { worker: Int, spill: SampleSpill, skips_memory: Bool = false }
 
 // The spill files have no names, so they vanish however the program ends.
 pub fn find_trees(
@@ -51,35 +64,40 @@ pub fn find_trees(
   shares: Shares,
   spill_folder: Path,
 ) -> (TreeList, Statistics) {
-  sample_spill = file_changes.create_unnamed(spill_folder)
+  spill_files = List.filled_by(shares.workers, _ => file_changes.create_unnamed(spill_folder))
   raster_spill = file_changes.create_unnamed(spill_folder)
   tree_spill = file_changes.create_unnamed(spill_folder)
-  context = Context { scan, frame, tiles, method, batch_points: shares.batch_points, sample_spill }
+  directory = Directory(tiles, frame, shares.packing)
+  point_bytes = (scan.end - scan.start) / max(tiles.point_count(), 1)
+  batch_bytes = shares.batch_points * point_bytes.clamp(1, max_point_bytes)
+  context = Context { scan, directory, method, shares, batch_bytes, spill_files }
   state = board.State(
     tiles.schedule(),
-    SamplePool(tiles.tile_count(), shares.blocks, shares.block_samples),
+    shares.packing,
+    SamplePool(shares.packing.group_count(tiles.tile_count()), shares.blocks, shares.block_samples),
     RasterStore(tiles.tile_count(), method.layout.tile_side, shares.raster_bytes, raster_spill),
-    batches: (scan.end - scan.start).ceil_div(context.batch_bytes()),
+    batches: (scan.end - scan.start).ceil_div(batch_bytes),
+    workers: shares.workers,
   )
 
   var collector = Collector { list: TreeList(tiles.tile_count(), shares.trees, tree_spill) }
   statistics = with Board = take state, Trees = edit collector {
-    cores.each(shares.workers, _ => context.work())
+    cores.each(shares.workers, worker => context.work(worker))
     Board.close()
   }
 
   (take collector.list, statistics)
 }
 
-fn Context.batch_bytes(self) -> Int { @batch_points * @scan.min_point_bytes() }
-
 // If another worker fails, the wait is canceled, which also ends the loop.
-fn Context.work(self) {
-  var batch = Batch(@tiles.tile_count(), @batch_points)
+fn Context.work(self, worker: Int) {
+  batch = Batch(@directory, @shares.bin_samples, @shares.batch_canopies)
+  outlet = Outlet { worker, spill: SampleSpill(@shares.packing.group_count(batch.counts.size)) }
+  var binner = Binner { reader: Reader(@directory.frame.center), batch, outlet }
   while board.job_available.wait_for_item(() => Board.take_job()) is :ok(job) {
     match job {
-      :bin(number) => @bin(number, edit batch)
-      :grid(tile) => @grid(tile)
+      :bin(number) => @bin(number, edit binner)
+      :grid(group, sealed) => @grid(group, sealed)
       :smooth(tile) => @smooth(tile)
       :search(tile) => @search(tile)
       :stop => return
@@ -87,27 +105,64 @@ fn Context.work(self) {
   }
 }
 
-fn Context.bin(self, number: Int, edit batch: Batch) {
-  from = @scan.start + number * @batch_bytes()
-  batch.load(@scan, from, min(from + @batch_bytes(), @scan.end), @frame, @tiles)
-  Board.finish_binning(batch, @sample_spill)
+fn Context.bin(self, number: Int, edit binner: Binner) {
+  from = @scan.start + number * @batch_bytes
+  edit batch = binner.batch
+  edit outlet = binner.outlet
+  @scan.each_block(from, min(from + @batch_bytes, @scan.end), edit binner.reader, points => {
+    batch.add(points, @directory, (group, packed) => @unload(group, packed, edit outlet))
+  })
+
+  // In a shuffled scan, every sample waits until the end. If they can't all be held, then holding
+  // some would fill the memory and save almost no time.
+  outlet.skips_memory = batch.is_widespread() and not @shares.holds_every_sample
+  batch.unload_bins((group, packed) => @unload(group, packed, edit outlet))
+  outlet.spill.flush(@spill_files[outlet.worker])
+  for (tile, canopy) in take batch.take_canopies() { hand_over(tile, canopy) }
+  Board.finish_binning(outlet.worker, batch.counts, outlet.spill)
+  batch.clear_counts()
 }
 
-fn Context.grid(self, tile: TileId) {
-  var canopy = List.filled(@method.layout.cells_per_tile(), raster.empty), packed = List<u8>()
-  while Board.take_portion(tile, edit packed) {
-    keep_highest(edit canopy, packed)
+fn Context.unload(self, group: Group, packed: [u8], edit outlet: Outlet) {
+  if outlet.skips_memory or not Board.hold(group, packed) {
+    outlet.spill.add(group, packed, @spill_files[outlet.worker])
+  }
+}
+
+fn hand_over(tile: TileId, take canopy: List<Level>) {
+  while Board.offer_canopy(tile, edit canopy) is some(earlier) {
+    raster.merge(edit canopy, earlier)
+  }
+}
+
+fn Context.grid(self, group: Group, sealed: [TileId]) {
+  var levels = List<Level>(), packed = List<u8>()
+  while Board.take_portion(group, edit packed) {
+    @keep_highest(edit levels, packed)
     packed.clear()
   }
 
-  Board.spilled(tile).each_portion(@sample_spill, portion => keep_highest(edit canopy, portion))
-  Board.finish_gridding(tile, canopy, @method.smoothing_radius)
+  for worker, chain in Board.take_chains(group) {
+    chain.each_portion(
+      @spill_files[worker],
+      edit packed,
+      portion => @keep_highest(edit levels, portion),
+    )
+  }
+
+  var tile = group * u32(@shares.packing.tiles_per_group())
+  for canopy in levels.chunks(@method.layout.cells_per_tile()) {
+    if not raster.is_empty(canopy) { hand_over(tile, copy canopy) }
+    tile += 1
+  }
+
+  Board.finish_gridding(group, sealed, @method.smoothing_radius)
 }
 
-fn keep_highest(edit canopy: [Level], packed: [u8]) {
-  sample_pool.each_sample(packed, sample => {
-    canopy[sample.cell] = max(canopy[sample.cell], raster.level_of(sample.height))
-  })
+// A group whose points all came in long runs has no samples, and then needs no `levels`.
+fn Context.keep_highest(self, edit levels: List<Level>, packed: [u8]) {
+  levels.grow_to(1 << @shares.packing.place_bits, raster.empty)
+  @shares.packing.keep_highest_stored(edit levels, packed)
 }
 
 fn Context.smooth(self, tile: TileId) {

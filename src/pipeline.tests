@@ -2,12 +2,17 @@ import system { FakeDisk }
 import ./fixtures { Relief, scatter }
 import ./grid { Point }
 import ./model { Rules }
+import ./packing { Packing }
 
 with Fs, Disk, FileInfo, FileControl = FakeDisk.new()
 
 const roomy = Shares {
   workers: 1,
+  packing: Packing(1, 0, 64),
   batch_points: 60,
+  batch_canopies: 9,
+  bin_samples: 9,
+  holds_every_sample: true,
   blocks: 999,
   block_samples: 4,
   raster_bytes: 99_999,
@@ -17,7 +22,11 @@ const roomy = Shares {
 // With these, samples, rasters and trees are all spilled.
 const cramped = Shares {
   workers: 3,
+  packing: Packing(1, 0, 16),
   batch_points: 20,
+  batch_canopies: 1,
+  bin_samples: 2,
+  holds_every_sample: false,
   blocks: 3,
   block_samples: 2,
   raster_bytes: 150,
@@ -26,7 +35,7 @@ const cramped = Shares {
 
 const usual = Rules { smoothing: 1, radius: 2, min_height_cm: 200 }
 
-// Cells are a meter wide.
+// Cells are a meter wide, and groups have as many of them as `shares.packing` has.
 fn run(
   points: [Point],
   tile_side: Int,
@@ -53,7 +62,8 @@ fn run(
 
   frame = fixtures.frame_of(layout)
   tiles = census.count_points(scan, frame, limits)
-  (list, statistics) = find_trees(scan, frame, tiles, method, shares, ".")
+  packing = Packing(tile_side, tiles.tallest, 1 << shares.packing.place_bits)
+  (list, statistics) = find_trees(scan, frame, tiles, method, Shares { ..shares, packing }, ".")
   var trees = List<(Int, Int, Int)>()
   list.each(tiles, tile_side, tree => trees.push((tree.row, tree.column, Int(tree.height))))
   (trees, statistics)
@@ -79,7 +89,11 @@ test "the list matches processing the whole estate at once" (
 ) {
   points = scatter(seed, count, 7, relief)
   rules = Rules { smoothing: tiling.smoothing, radius: tiling.radius, min_height_cm: 300 }
-  expect run(points, tiling.side, rules, each(roomy, cramped)).0 == all_at_once(points, rules)
+  ordered = each(
+    points,
+    (points + points).sorted_by(point => (point.x.floor_div(8000), point.y.floor_div(8000))),
+  )
+  expect run(ordered, tiling.side, rules, each(roomy, cramped)).0 == all_at_once(points, rules)
 }
 
 test "a flat-topped tree is listed once, wherever it stands among the borders" {
@@ -103,7 +117,7 @@ test "a scan in the order it was flown is finished as it's read, with few tiles 
   })
 
   (trees, statistics) =
-    run(strip, 2, usual, Shares { ..roomy, batch_points: 10, blocks: 3, raster_bytes: 720 })
+    run(strip, 2, usual, Shares { ..roomy, batch_points: 3, blocks: 3, raster_bytes: 720 })
   expect trees == all_at_once(strip, usual)
   expect statistics.searched_early >= 96
   expect statistics.spilled_sample_bytes == 0 and statistics.spilled_raster_bytes == 0
@@ -127,6 +141,15 @@ test "the list is the same however the workers take turns" {
   points = scatter(2, 40, 3, :terraced)
   simulate(only: [], () => {
     expect run(points, 2, usual, cramped).0 == all_at_once(points, usual)
+  })
+}
+
+test "so it is when they merge their rasters of the same tiles" {
+  points = scatter(3, 240, 2, :rough).sorted_by(point => (point.x >= 0, point.y >= 0))
+  simulate(only: [], () => {
+    shares = Shares { ..cramped, batch_points: 40 }
+    mixed = points + scatter(4, 40, 3, :rough)
+    expect run(mixed, 4, usual, shares).0 == all_at_once(mixed, usual)
   })
 }
 

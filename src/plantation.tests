@@ -31,7 +31,7 @@ test "the trees that are found are the ones that were planted" {
   memory = Budget(16 << 20, 2, layout.tile_side)
   frame = Frame(layout, Scan(file).center(), 20)
   tiles = census.count_points(Scan(file), frame, memory.census_limits())
-  shares = memory.shares(tiles.tile_count(), tiles.point_count())
+  shares = memory.shares(tiles.tile_count(), tiles.point_count(), tiles.tallest)
   var found = List<Point>()
   pipeline.find_trees(Scan(file), frame, tiles, method, shares, ".").0
     .each(tiles, layout.tile_side, tree => {

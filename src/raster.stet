@@ -12,6 +12,19 @@ pub fn level_of(height: Height) -> Level { height + 1 }
 
 pub fn height_of(level: Level) -> Height { level - 1 }
 
+// Raises each cell to its level in another raster of the same tile.
+pub simd fn merge(edit levels: [Level], other: [Level]) {
+  require other.size == levels.size
+
+  for i in 0..levels.size { levels[i] = max(levels[i], other[i]) }
+}
+
+pub simd fn is_empty(levels: [Level]) -> Bool {
+  var highest = empty
+  for level in levels { highest = max(highest, level) }
+  highest == empty
+}
+
 pub type Margin = Int where 0 <= it <= grid.max_tile_side
 
 pub type Window { pub readonly side: TileSide, pub readonly margin: Margin, levels: List<Level> }

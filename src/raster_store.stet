@@ -44,6 +44,10 @@ pub fn RasterStore.is_empty(self) -> Bool {
   @entries.all(layers => layers.all(entry => entry is :missing))
 }
 
+pub fn RasterStore.has(self, tile: TileId, layer: Layer) -> Bool {
+  @entries[tile][Int(layer)] is not :missing
+}
+
 pub fn RasterStore.put(edit self, tile: TileId, layer: Layer, take levels: List<Level>) {
   require levels.size * level_bytes <= @slot_bytes()
 
@@ -55,11 +59,11 @@ pub fn RasterStore.put(edit self, tile: TileId, layer: Layer, take levels: List<
   }
 
   slot = @free_slots.pop() else replace(edit @slots, @slots + 1)
-  @entries[tile][Int(layer)] = :spilled(slot, u32(levels.size))
   var bytes = List<u8>()
   bytes.put_le16s(levels, level => level)
   @spill.write_at(slot * @slot_bytes(), bytes)
   @spilled_bytes += bytes.size
+  @entries[tile][Int(layer)] = :spilled(slot, u32(levels.size))
 }
 
 // Returns none if the tile doesn't have that layer.

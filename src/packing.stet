@@ -1,0 +1,64 @@
+// How the second pass packs a point into 32 bits.
+//
+// Binning a shuffled scan is only quick if all the bins fit in the processor's cache, so tiles with
+// consecutive ids share a bin as one group. A packed sample has its place among the group's cells
+// in the low bits, and its level above them. The lower the forest, the larger a group can be.
+import ./grid { Height, Sample, TileSide }
+import ./raster { Level }
+import ./schedule { TileId }
+
+pub const sample_bytes = 4
+
+// A group's cells have to fit in the cache too.
+pub const max_group_cells = 1 << 19
+
+pub type Group = u32
+
+type Bits = Int where 0 <= it <= 19
+
+pub type Packing { pub readonly cell_bits: Bits, pub readonly place_bits: Bits }
+  where cell_bits <= place_bits
+
+// A group has at most `max_cells`, unless one tile has more.
+pub fn Packing.new(side: TileSide, tallest: Height, max_cells: Int) -> Packing {
+  require 0 < max_cells <= max_group_cells
+
+  cell_bits = (side * side).trailing_zeros()
+  room = min(32 - raster.level_of(tallest).bit_width(), max_cells.bit_width() - 1)
+  Packing { cell_bits, place_bits: max(room, cell_bits) }
+}
+
+pub fn Packing.tiles_per_group(self) -> Size { 1 << (@place_bits - @cell_bits) }
+
+pub fn Packing.group_count(self, tiles: Size) -> Size { tiles.ceil_div(@tiles_per_group()) }
+
+pub inline fn Packing.group_of(self, tile: TileId) -> Group { tile >> (@place_bits - @cell_bits) }
+
+// Packs a sample as if its tile were the first of its group.
+pub fn Packing.pack(self, sample: Sample) -> u32 {
+  (u32(raster.level_of(sample.height)) << @place_bits) | u32(sample.cell)
+}
+
+// Moves a packed sample from the first tile of the group to `tile`.
+pub inline fn Packing.move_to(self, packed: u32, tile: TileId) -> u32 {
+  packed | ((tile <<% @cell_bits) & @place_mask())
+}
+
+// Raises each cell to the level of the highest sample that fell in it.
+pub simd fn Packing.keep_highest(self, edit levels: [Level], samples: [u32]) {
+  for sample in samples { @raise(edit levels, sample) }
+}
+
+// The same, for samples that are stored as bytes.
+pub simd fn Packing.keep_highest_stored(self, edit levels: [Level], packed: [u8]) {
+  for index in 0..packed.size / sample_bytes {
+    @raise(edit levels, packed.load_le32(index * sample_bytes))
+  }
+}
+
+inline fn Packing.raise(self, edit levels: [Level], sample: u32) {
+  edit level = levels[sample & @place_mask()]
+  level = max(level, u16.wrap(sample >> @place_bits))
+}
+
+inline fn Packing.place_mask(self) -> u32 { (u32(1) << @place_bits) - 1 }

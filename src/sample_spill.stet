@@ -1,0 +1,65 @@
+// The samples that one worker has spilled. Each worker has its own file, since writes to one file
+// would take turns.
+//
+// In the file each group has a chain of extents, and each extent's header says where the previous
+// one is. So a group's bookkeeping is the same size however often it's spilled.
+import io
+import ./packing { Group }
+
+const header_bytes = 12
+const write_bytes = 256 << 10
+
+// A header and its samples. One of size 0 is the end of a chain.
+pub type Extent { at: Int = 0, size: u32 = 0 }
+
+pub type SampleSpill {
+  // Each group's last extent, which may be unwritten until the next flush.
+  pub readonly newest: List<Extent>,
+  pub readonly written_bytes: Int = 0,
+  pending: List<u8> = [],
+}
+
+pub fn SampleSpill.new(groups: Size) -> SampleSpill {
+  SampleSpill { newest: List.filled(groups, Extent {}) }
+}
+
+pub fn SampleSpill.add(edit self, group: Group, packed: [u8], file: io.File) fails io.Error {
+  size = header_bytes + packed.size
+  if @pending.size + size > write_bytes { @flush(file) }
+  at = @written_bytes + @pending.size
+  previous = replace(edit @newest[group], Extent { at, size: u32(size) })
+  @pending.put_le64(u64(previous.at))
+  @pending.put_le32(previous.size)
+  @pending.extend(packed)
+}
+
+pub fn SampleSpill.flush(edit self, file: io.File) fails io.Error {
+  if @pending.is_empty() { return }
+  file.write_at(@written_bytes, @pending)
+  @written_bytes += @pending.size
+  @pending.clear()
+}
+
+// The part of a chain that hasn't been read back: `newest`, and those before it as far as `oldest`.
+pub type Chain { newest: Extent = Extent {}, oldest: Int = 0 }
+
+pub fn Chain.new() -> Chain { Chain {} }
+
+pub fn Chain.extend_to(edit self, newest: Extent) { @newest = newest }
+
+// Returns the chain, and leaves only what's added to it later.
+pub fn Chain.cut(edit self) -> Chain {
+  replace(edit self, Chain { newest: @newest, oldest: @newest.at + @newest.size })
+}
+
+pub inline fn Chain.each_portion(self, file: io.File, edit buffer: List<u8>, visit: fn([u8]))
+    fails io.Error {
+  var extent = @newest
+  while extent.size > 0 and extent.at >= @oldest {
+    size = Int(extent.size)
+    buffer.grow_to(size, 0)
+    if file.read_at(extent.at, edit buffer[..size]) < size { fail file.error(:changed) }
+    visit(buffer[header_bytes..size])
+    extent = Extent { at: Int(buffer.load_le64(0)), size: buffer.load_le32(8) }
+  }
+}
