@@ -1,16 +1,17 @@
 import ./fixtures { Relief, scatter, window_of }
+import ./grid { Point }
 import ./model { Canopy, Rules }
 
-fn trees_in_first_tile(canopy: Canopy, rules: Rules) -> List<(Int, Int, Int)> {
+fn trees_in_first_tile(canopy: Canopy, rules: Rules, side: Int = 4) -> List<(Int, Int, Int)> {
   means = model.smoothed(canopy, rules.smoothing)
   listed = shortlist(
-    window_of(canopy, 4, rules.smoothing),
-    window_of(means, 4, rules.radius, :middle),
+    window_of(canopy, side, rules.smoothing),
+    window_of(means, side, rules.radius, :middle),
     u16(rules.min_height_cm),
   )
 
-  treetops(listed, window_of(means, 4, rules.radius, :margin))
-    .map(top => (Int(top.cell) / 4, Int(top.cell) % 4, Int(top.height)))
+  treetops(listed, window_of(means, side, rules.radius, :margin))
+    .map(top => (Int(top.cell) / side, Int(top.cell) % side, Int(top.height)))
 }
 
 test "a tile has just its share of the whole estate's trees" (
@@ -22,6 +23,15 @@ test "a tile has just its share of the whole estate's trees" (
   canopy = model.canopy_of(scatter(seed, count, 7, relief), 1000)
   expect trees_in_first_tile(canopy, rules)
     == model.trees(canopy, rules).filter(((row, column, _)) => 0 <= row < 4 and 0 <= column < 4)
+}
+
+test "so does a tile that's wider than a vector" {
+  rules = Rules { smoothing: 1, radius: each(1, 2), min_height_cm: 300 }
+  strip = scatter(5, 1500, 66, :rough)
+    .map(point => Point { ..point, x: point.x + 64_000, y: point.y / 22 })
+  canopy = model.canopy_of(strip, 1000)
+  expect trees_in_first_tile(canopy, rules, side: 128)
+    == model.trees(canopy, rules).filter(((row, column, _)) => 0 <= row and 0 <= column < 128)
 }
 
 test "a flat top across a border goes to the tile on its south or west" {

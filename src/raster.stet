@@ -45,6 +45,11 @@ pub fn Window.row(self, row: Int) -> [Level] { @levels.chunk(row + @margin, @wid
 
 pub fn Window.at(self, row: Int, column: Int) -> Level { @row(row)[column + @margin] }
 
+// Returns the part of a row that's within `reach` of a column.
+pub inline fn Window.cells_near(self, row: Int, column: Int, reach: Int) -> [Level] {
+  @row(row)[column + @margin - reach..column + @margin + reach + 1]
+}
+
 // Returns a row of the middle tile, without its margins.
 pub fn Window.middle_row(self, row: Int) -> edit [Level] {
   @levels.chunk(row + @margin, @width())[@margin..@margin + @side]

@@ -28,3 +28,14 @@ test "the tallest canopy doesn't overflow the widest smoothing" {
   canopy.paste_middle(levels)
   expect smoothed_levels(canopy).all(level => level == tallest)
 }
+
+test "a mean that's just below a whole number is rounded down, however tall the canopy" {
+  radius = each(1, max_radius)
+  var canopy = model.Canopy()
+  for cell in 0..32 * 32 {
+    canopy[(cell / 32 - 16, cell % 32 - 16)] = grid.max_height_cm - Int(cell == 15 * 32 + 15)
+  }
+
+  window = window_of(canopy, 16, radius)
+  expect smoothed_levels(window)[0] == raster.level_of(grid.max_height_cm - 1)
+}
