@@ -3,6 +3,7 @@
 //
 // Points in the order of a flight come in long runs, and go straight into rasters of the few tiles
 // that the batch covers. Scattered points go into a bin for each group of tiles.
+import hint
 import masks
 import ./block { Block }
 import ./census { Census }
@@ -15,22 +16,33 @@ import ./schedule { TileId }
 // A block's points count as scattered if its runs are shorter than this, on average.
 const min_run = 16
 
-// These stand for a tile's id. The second is for a place that's absent or has a stray.
-const uncounted = u32.max_value()
-const no_tile = uncounted - 1
+const first_bin_at = 64
 
 // What every worker needs in order to bin a point.
 pub type Directory {
   tiles: read Census,
   pub readonly frame: Frame,
   pub readonly packing: Packing,
-  ids: List<TileId>,
+
+  // The tiles that are in the frame.
+  keyed: List<(Key, TileId)>,
 }
 
 pub fn Directory.new(tiles: read Census, frame: Frame, packing: Packing) -> Directory {
-  var ids = tiles.ids_by_key(frame, otherwise: uncounted)
-  ids[frame.no_tile()] = no_tile
-  Directory { tiles, frame, packing, ids }
+  var keyed = List<(Key, TileId)>()
+  for tile in 0..tiles.tile_count() {
+    if frame.key(tiles.tile(u32(tile))) is some(key) { keyed.push((key, u32(tile))) }
+  }
+
+  Directory { tiles, frame, packing, keyed }
+}
+
+// Where a key's points go, and how many have gone there. It's all in one place for the hot loop.
+// Bins are numbered from 1. Bin 0 is for keys that have no tile, and one sample fills it.
+data Route { count: u32 = 0, bin: u32 = 0, first_cell: u32 = 0 }
+
+fn Route.new(tile: TileId, packing: Packing) -> Route {
+  Route { bin: packing.group_of(tile) + 1, first_cell: packing.first_cell(tile) }
 }
 
 // A bin's room ends at `end` among the packed samples, and the next one goes at `next`.
@@ -39,9 +51,10 @@ data Bin { next: u32, end: u32 }
 // A worker reuses this from one batch to the next.
 pub type Batch {
   places: Locator,
+  routes: List<Route>,
 
-  // How many points each tile has been given.
-  pub readonly counts: List<u32>,
+  // How many points each tile has been given, once the routes' counts have been added in.
+  counts: List<u32>,
   canopies: Map<TileId, List<Level>> = Map(),
   max_canopies: Int,
   bins: List<Bin>,
@@ -55,16 +68,24 @@ pub fn Batch.new(directory: Directory, bin_samples: Int, max_canopies: Int) -> B
   tiles = directory.tiles.tile_count()
   groups = directory.packing.group_count(tiles)
   size = bin_samples * sample_bytes
+  var routes = List.filled(directory.frame.no_tile() + 1, Route {})
+  for (key, tile) in directory.keyed { routes[key] = Route(tile, directory.packing) }
+  var bins: List<Bin> = [Bin { next: 0, end: sample_bytes }]
+  for group in 0..groups {
+    bins.push(Bin {
+      next: u32(first_bin_at + group * size),
+      end: u32(first_bin_at + (group + 1) * size),
+    })
+  }
+
   Batch {
     places: Locator(directory.frame),
+    routes,
     counts: List.filled(tiles, 0),
     max_canopies,
-    bins: List.filled_by(groups, group => Bin {
-      next: u32(group * size),
-      end: u32((group + 1) * size),
-    }),
+    bins,
     bin_bytes: u32(size),
-    packed: List.filled(groups * size, 0),
+    packed: List.filled(first_bin_at + groups * size, 0),
   }
 }
 
@@ -91,26 +112,33 @@ pub fn Batch.add<E>(
     (place, sample) = @places.strays[index]
     tile = directory.tiles.id_of(place) else fail Damage { flaw: :changed }
     @counts[tile] += 1
-    if store(edit @bins, edit @packed, directory.packing, tile, directory.packing.pack(sample)) {
-      @unload_bin(directory.packing.group_of(tile), unload)
+    route = Route(tile, directory.packing)
+    if store(edit @bins, edit @packed, route, directory.packing.pack(sample)) {
+      @unload_bin(route.bin, unload)
     }
   }
 }
 
 // Whether the batch has samples for most of the estate.
 pub fn Batch.is_widespread(self) -> Bool {
-  2 * @bins.count(bin => bin.end - bin.next < @bin_bytes) > @bins.size + 1
+  2 * @bins[1..].count(bin => bin.end - bin.next < @bin_bytes) > @bins.size
 }
 
 pub fn Batch.unload_bins<E>(edit self, unload: fn(Group, [u8]) fails E) fails E {
-  for group in 0..@bins.size { @unload_bin(u32(group), unload) }
+  for bin in 1..@bins.size { @unload_bin(u32(bin), unload) }
 }
 
 pub fn Batch.take_canopies(edit self) -> List<(TileId, List<Level>)> {
   replace(edit @canopies, Map()).into_list()
 }
 
-pub fn Batch.clear_counts(edit self) { @counts.fill(0) }
+// Passes on how many points each tile has been given, and starts again from zero.
+pub fn Batch.report_counts<E>(edit self, directory: Directory, report: fn([u32]) fails E) fails E {
+  for (key, tile) in directory.keyed { @counts[tile] += replace(edit @routes[key].count, 0) }
+  @routes[directory.frame.no_tile()].count = 0
+  report(@counts)
+  @counts.fill(0)
+}
 
 // A bit for each place where a run of one key ends.
 data Runs { ends: [u64; block.block_points / 64], count: Int }
@@ -146,8 +174,9 @@ inline fn Runs.each<E>(self, visit: fn(Int, Int) fails E) fails E {
 
 // Returns false if the run's tile has no raster in this batch, and can't be given one.
 fn Batch.add_to_canopy(edit self, start: Int, end: Int, directory: Directory) -> Bool {
-  tile = directory.ids[@places.keys[start]]
-  if tile >= @counts.size { return false }
+  route = @routes[@places.keys[start]]
+  if route.bin == 0 { return false }
+  tile = directory.packing.tile_at(route.bin - 1, route.first_cell)
   if @canopies.size == @max_canopies and not @canopies.has(tile) { return false }
 
   cells = directory.frame.layout.cells_per_tile()
@@ -167,64 +196,64 @@ inline fn Batch.bin<E>(
   var at = start
   while at < end {
     (keys, samples) = (@places.keys[at..end], @places.samples[at..end])
-    at += fill_bins(
-      keys,
-      samples,
-      directory.ids,
-      directory.packing,
-      edit @counts,
-      edit @bins,
-      edit @packed,
-    )
+    at += fill_bins(keys, samples, edit @routes, edit @bins, edit @packed)
     if at == end { return }
 
-    tile = directory.ids[@places.keys[at]]
-    if tile == uncounted { fail Damage { flaw: :changed } }
-    if tile != no_tile { @unload_bin(directory.packing.group_of(tile), unload) }
+    key = @places.keys[at]
+    if @routes[key].bin > 0 {
+      @unload_bin(@routes[key].bin, unload)
+    } else {
+      @bins[0].next = 0
+      if key != directory.frame.no_tile() { fail Damage { flaw: :changed } }
+    }
+
     at += 1
   }
 }
 
-// Returns the position of the first sample that has no tile or that fills its bin, or else the end.
-simd fn fill_bins(
+// Stops after a sample that fills its bin, and returns its position. Otherwise it returns the end.
+fn fill_bins(
   keys: [Key],
   samples: [u32],
-  ids: [TileId],
-  packing: Packing,
-  edit counts: [u32],
+  edit routes: [Route],
   edit bins: [Bin],
   edit packed: [u8],
 ) -> Int {
   require samples.size == keys.size
 
-  for at, key in keys {
-    tile = ids[key]
-    if tile >= counts.size { return at }
-    counts[tile] += 1
-    if store(edit bins, edit packed, packing, tile, samples[at]) { return at }
+  hint.no_inline()
+  var at: Size = 0
+  while at + 4 <= keys.size {
+    for k in 0..4 {
+      edit route = routes[keys[at + k]]
+      route.count += 1
+      if store(edit bins, edit packed, route, samples[at + k]) { return at + k }
+    }
+
+    at += 4
+  }
+
+  for last in at..keys.size {
+    edit route = routes[keys[last]]
+    route.count += 1
+    if store(edit bins, edit packed, route, samples[last]) { return last }
   }
 
   keys.size
 }
 
 // Returns true if that fills the bin.
-inline fn store(
-  edit bins: [Bin],
-  edit packed: [u8],
-  packing: Packing,
-  tile: TileId,
-  sample: u32,
-) -> Bool {
-  edit bin = bins[packing.group_of(tile)]
+inline fn store(edit bins: [Bin], edit packed: [u8], route: Route, sample: u32) -> Bool {
+  edit bin = bins[route.bin]
   at = bin.next
-  packed.store_le32(at, packing.move_to(sample, tile))
+  packed.store_le32(at, sample | route.first_cell)
   packed.prefetch(Int(at) + 64)
   bin.next = at + sample_bytes
   bin.next == bin.end
 }
 
-fn Batch.unload_bin<E>(edit self, group: Group, unload: fn(Group, [u8]) fails E) fails E {
-  start = @bins[group].end - @bin_bytes
-  end = replace(edit @bins[group].next, start)
-  if end > start { unload(group, @packed[start..end]) }
+fn Batch.unload_bin<E>(edit self, bin: u32, unload: fn(Group, [u8]) fails E) fails E {
+  start = @bins[bin].end - @bin_bytes
+  end = replace(edit @bins[bin].next, start)
+  if end > start { unload(bin - 1, @packed[start..end]) }
 }

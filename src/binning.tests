@@ -25,16 +25,21 @@ fn Batch.load(edit self, directory: Directory, points: [(Int, Int)]) -> List<Lis
   )
 }
 
+fn Batch.take_counts(edit self, directory: Directory) -> List<u32> {
+  var counts = List<u32>()
+  @report_counts(directory, reported => counts.extend(reported))
+  counts
+}
+
 test "a batch has a bin for each group that it touches, and nothing from the batch before" {
   tiles = row_of_tiles()
   directory = directory_of(tiles)
   var batch = Batch(directory, 2, 1)
   expect batch.load(directory, [(2, 100), (0, 200), (1, 300), (0, 400)])
     == [[(0, 200), (1, 300)], [(0, 400)], [(2, 100)]]
-  expect batch.counts == [2, 1, 1, 0] and batch.take_canopies() == []
-
-  batch.clear_counts()
-  expect batch.load(directory, [(3, 500)]) == [[(3, 500)]] and batch.counts == [0, 0, 0, 1]
+  expect batch.take_counts(directory) == [2, 1, 1, 0] and batch.take_canopies() == []
+  expect batch.load(directory, [(3, 500)]) == [[(3, 500)]]
+    and batch.take_counts(directory) == [0, 0, 0, 1]
   expect batch.load(directory, []) == []
 }
 
@@ -45,7 +50,7 @@ test "long runs go straight into rasters, while there's room for them" {
   length = each(32, 63, 64, 65, 128)
   (first, second) = (List.filled_by(length, height => (1, height)), List.filled(3, (0, 7)))
   expect batch.load(directory, first + second + [(3, 9)] + first) == [second, [(3, 9)]]
-  expect batch.counts == [3, u32(2 * length), 0, 1]
+  expect batch.take_counts(directory) == [3, u32(2 * length), 0, 1]
   expect batch.take_canopies() == [(1, [u16(length)])]
 }
 

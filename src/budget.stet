@@ -95,7 +95,7 @@ fn Budget.bytes_per_tile(self) -> Int { tile_bytes + 4 * @workers }
 // In the first pass, each worker has a count for every tile in the frame. A tiny scan is done
 // sooner with a small one.
 pub fn Budget.frame_side(self, scan_bytes: Size) -> FrameSide {
-  min(min(@scratch_bytes / 24, scan_bytes).isqrt(), locator.max_frame_side)
+  min(min(@scratch_bytes / 48, scan_bytes).isqrt(), locator.max_frame_side)
 }
 
 // Bookkeeping can't be spilled, and may take up to three quarters of the shared memory.

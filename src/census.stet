@@ -27,16 +27,6 @@ pub inline fn Census.id_of(self, tile: Tile) -> TileId? { @sorted.position(tile)
 
 pub fn Census.tile(self, id: TileId) -> Tile { @sorted.tiles[id] }
 
-// Returns a table with the id for each of the frame's keys, or `otherwise`.
-pub fn Census.ids_by_key(self, frame: Frame, otherwise: TileId) -> List<TileId> {
-  var ids = List.filled(frame.no_tile() + 1, otherwise)
-  for id, tile in @sorted.tiles {
-    if frame.key(tile) is some(key) { ids[key] = u32(id) }
-  }
-
-  ids
-}
-
 pub fn Census.schedule(self) -> Schedule {
   Schedule(@sorted.counts, @sorted.tiles.map(tile => @neighbors_of(tile)))
 }

@@ -43,6 +43,7 @@ type Context {
   directory: read Directory,
   method: Method,
   shares: Shares,
+  groups: Size,
   batch_bytes: Int,
 
   // One for each worker.
@@ -68,13 +69,14 @@ pub fn find_trees(
   raster_spill = file_changes.create_unnamed(spill_folder)
   tree_spill = file_changes.create_unnamed(spill_folder)
   directory = Directory(tiles, frame, shares.packing)
+  groups = shares.packing.group_count(tiles.tile_count())
   point_bytes = (scan.end - scan.start) / max(tiles.point_count(), 1)
   batch_bytes = shares.batch_points * point_bytes.clamp(1, max_point_bytes)
-  context = Context { scan, directory, method, shares, batch_bytes, spill_files }
+  context = Context { scan, directory, method, shares, groups, batch_bytes, spill_files }
   state = board.State(
     tiles.schedule(),
     shares.packing,
-    SamplePool(shares.packing.group_count(tiles.tile_count()), shares.blocks, shares.block_samples),
+    SamplePool(groups, shares.blocks, shares.block_samples),
     RasterStore(tiles.tile_count(), method.layout.tile_side, shares.raster_bytes, raster_spill),
     batches: (scan.end - scan.start).ceil_div(batch_bytes),
     workers: shares.workers,
@@ -92,7 +94,7 @@ pub fn find_trees(
 // If another worker fails, the wait is canceled, which also ends the loop.
 fn Context.work(self, worker: Int) {
   batch = Batch(@directory, @shares.bin_samples, @shares.batch_canopies)
-  outlet = Outlet { worker, spill: SampleSpill(@shares.packing.group_count(batch.counts.size)) }
+  outlet = Outlet { worker, spill: SampleSpill(@groups) }
   var binner = Binner { reader: Reader(@directory.frame.center), batch, outlet }
   while board.job_available.wait_for_item(() => Board.take_job()) is :ok(job) {
     match job {
@@ -100,7 +102,9 @@ fn Context.work(self, worker: Int) {
       :grid(group, sealed) => @grid(group, sealed)
       :smooth(tile) => @smooth(tile)
       :search(tile) => @search(tile)
-      :stop => return
+
+      // Freeing a large file takes a while, so the workers do it side by side.
+      :stop => return @spill_files[worker].resize(0)
     }
   }
 }
@@ -119,8 +123,10 @@ fn Context.bin(self, number: Int, edit binner: Binner) {
   batch.unload_bins((group, packed) => @unload(group, packed, edit outlet))
   outlet.spill.flush(@spill_files[outlet.worker])
   for (tile, canopy) in take batch.take_canopies() { hand_over(tile, canopy) }
-  Board.finish_binning(outlet.worker, batch.counts, outlet.spill)
-  batch.clear_counts()
+  batch.report_counts(
+    @directory,
+    counts => Board.finish_binning(outlet.worker, counts, outlet.spill),
+  )
 }
 
 fn Context.unload(self, group: Group, packed: [u8], edit outlet: Outlet) {
@@ -150,7 +156,7 @@ fn Context.grid(self, group: Group, sealed: [TileId]) {
     )
   }
 
-  var tile = group * u32(@shares.packing.tiles_per_group())
+  var tile = @shares.packing.tile_at(group, 0)
   for canopy in levels.chunks(@method.layout.cells_per_tile()) {
     if not raster.is_empty(canopy) { hand_over(tile, copy canopy) }
     tile += 1

@@ -7,7 +7,7 @@ import ./las
 import ./xyz
 
 // The size of one read, which is small enough to stay in the processor's cache.
-const piece_bytes = 128 << 10
+const piece_bytes = 256 << 10
 
 const probes = 15
 const probe_bytes = 256
