@@ -26,6 +26,7 @@ const max_decimals = 7
 const unreadable: u32 = 8
 
 const slot_bits = 8
+const max_clashes = 16
 
 // A line has this shape if each byte, xor its `pattern`, is no more than its `limit`.
 data Shape {
@@ -93,8 +94,10 @@ fn Shape.of(line: [u8]) -> Shape? {
 }
 
 pub type Shapes {
-  // A cache, by a hash of where a line's punctuation is.
+  // A cache. With a fixed number of decimals, a line's length is enough to pick its slot. Once
+  // shapes have clashed too often that way, it's picked by a hash of where the punctuation is.
   known: List<Shape> = List.filled(1 << slot_bits, Shape {}),
+  clashes: Int = 0,
 
   // The size of the longest shape so far. Bytes after that are left out of the hash.
   reach: u32 = shape_bytes / 2,
@@ -115,10 +118,10 @@ pub simd fn Shapes.read_lines(
 ) -> Doubts {
   count = starts.size - 1
   var line = 0
-  while @line_up(text, starts, line) is some((unknown, slot)) {
+  while @line_up_next(text, starts, line) is some((unknown, slot)) {
     line = unknown
     if Shape.of(text[starts[line]..starts[line + 1]].first_items(shape_bytes)) is some(shape) {
-      @known[slot] = shape
+      @clashes += Int(replace(edit @known[slot], shape).size > 0)
       @reach = max(@reach, shape.size)
     } else {
       @flags[line] = unreadable
@@ -137,9 +140,24 @@ pub simd fn Shapes.read_lines(
   doubts
 }
 
+// Each way of picking a slot gets a loop of its own.
+inline fn Shapes.line_up_next(edit self, text: [u8], starts: [u32], first: Size) -> (Size, Size)? {
+  if @clashes < max_clashes {
+    @line_up(text, starts, first, by_length: true)
+  } else {
+    @line_up(text, starts, first, by_length: false)
+  }
+}
+
 // Moves the digits of each line to their columns, beginning with line `first`. If it stops at one
 // whose shape isn't known, it returns that line and its slot in the cache.
-inline fn Shapes.line_up(edit self, text: [u8], starts: [u32], first: Size) -> (Size, Size)? {
+inline fn Shapes.line_up(
+  edit self,
+  text: [u8],
+  starts: [u32],
+  first: Size,
+  by_length: Bool,
+) -> (Size, Size)? {
   require starts.size <= block_points + 1, text.size >= shape_bytes
 
   known = @known[..1 << slot_bits]
@@ -150,9 +168,8 @@ inline fn Shapes.line_up(edit self, text: [u8], starts: [u32], first: Size) -> (
     var bytes = [u8(0); shape_bytes]
     for k in 0..shape_bytes { bytes[k] = text[start + k] }
 
-    size = min(starts[line + 1] -% starts[line], reach)
-    punctuation = masks.bitmask_x64(k => bytes[k] < '0') <<% Int((0 -% size) & 63)
-    slot = Int((punctuation *% 0x9e37_79b9_7f4a_7c15) >> (64 - slot_bits))
+    size = starts[line + 1] -% starts[line]
+    slot = if by_length { Int(size % (1 << slot_bits)) } else { hash(bytes, min(size, reach)) }
     shape = known[slot]
     for k in 0..shape_bytes { bytes[k] ^= shape.pattern[k] }
     if masks.bitmask_x64(k => bytes[k] > shape.limits[k]) != 0 { return (line, slot) }
@@ -164,6 +181,11 @@ inline fn Shapes.line_up(edit self, text: [u8], starts: [u32], first: Size) -> (
   }
 
   none
+}
+
+inline fn hash(bytes: [u8; shape_bytes], size: u32) -> Int {
+  punctuation = masks.bitmask_x64(k => bytes[k] < '0') <<% Int((0 -% size) & 63)
+  Int((punctuation *% 0x9e37_79b9_7f4a_7c15) >> (64 - slot_bits))
 }
 
 // Each group of four digits becomes one number. In the last group of x, y and the height, the two
