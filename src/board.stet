@@ -48,6 +48,7 @@ pub type State {
 
 pub locked port Board = State {
   take_job,
+  has_batches,
   hold,
   offer_canopy,
   take_portion,
@@ -92,7 +93,7 @@ fn State.take_job(edit self) -> Job? {
   } else if @to_grid.pop_front() is some(group) {
     @groups[group].is_busy = true
     :grid(group, @groups[group].sealed.take())
-  } else if @next_batch < @batches {
+  } else if @has_batches() {
     :bin(replace(edit @next_batch, @next_batch + 1))
   } else {
     if @jobs_in_progress > 0 { return none }
@@ -106,6 +107,8 @@ fn State.take_job(edit self) -> Job? {
   @jobs_in_progress += 1
   job
 }
+
+fn State.has_batches(self) -> Bool { @next_batch < @batches }
 
 // Returns false if there's no room in memory for the samples.
 fn State.hold(edit self, group: Group, packed: [u8]) -> Bool { @pool.add(group, packed) }
@@ -182,7 +185,7 @@ fn State.finish_smoothing(edit self, tile: TileId, take listed: Shortlist, take 
 
 fn State.finish_search(edit self, tile: TileId) {
   for unused in @schedule.finish_search(tile) { @rasters.release(unused) }
-  if @next_batch < @batches { @searched_early += 1 }
+  if @has_batches() { @searched_early += 1 }
   @jobs_in_progress -= 1
 }
 

@@ -93,19 +93,34 @@ pub fn find_trees(
 
 // If another worker fails, the wait is canceled, which also ends the loop.
 fn Context.work(self, worker: Int) {
-  batch = Batch(@directory, @shares.bin_samples, @shares.batch_canopies)
-  outlet = Outlet { worker, spill: SampleSpill(@groups) }
-  var binner = Binner { reader: Reader(@directory.frame.center), batch, outlet }
+  var binner: Binner? = none
   while board.job_available.wait_for_item(() => Board.take_job()) is :ok(job) {
     match job {
-      :bin(number) => @bin(number, edit binner)
-      :grid(group, sealed) => @grid(group, sealed)
+      :bin(number) => {
+        var kept = binner.take() else @new_binner(worker)
+        @bin(number, edit kept)
+        binner = kept
+      }
+      :grid(group, sealed) => {
+        // A shuffled scan's rasters are all made after its last batch, and can have the bins'
+        // memory.
+        if not Board.has_batches() { binner = none }
+        @grid(group, sealed)
+      }
       :smooth(tile) => @smooth(tile)
       :search(tile) => @search(tile)
 
       // Freeing a large file takes a while, so the workers do it side by side.
       :stop => return @spill_files[worker].resize(0)
     }
+  }
+}
+
+fn Context.new_binner(self, worker: Int) -> Binner {
+  Binner {
+    reader: Reader(@directory.frame.center),
+    batch: Batch(@directory, @shares.bin_samples, @shares.batch_canopies),
+    outlet: Outlet { worker, spill: SampleSpill(@groups) },
   }
 }
 
