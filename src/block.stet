@@ -13,7 +13,7 @@ pub const square_mm = 1 << 30
 // Heights are counted from this far below the ground, so that none is negative.
 pub const depth_mm = 10 * grid.max_height_cm
 
-// The `easts` of a place that has no point in it.
+// The `easts` of a place that has no point in it. Its height is 0.
 pub const absent = u32.max_value()
 
 // One number for each of `lanes` points.
@@ -39,11 +39,12 @@ pub fn Block.new(center: Point) -> Block {
 pub fn Block.begin(edit self, size: BlockSize) {
   @size = size
   @easts[size..size.round_up(lanes)].fill(absent)
+  @heights[size..size.round_up(lanes)].fill(0)
   @far.clear()
 }
 
 pub fn Block.set(edit self, place: Int, found: Point?) {
-  @easts[place] = absent
+  (@easts[place], @heights[place]) = (absent, 0)
   point = found else return
   (east, north) = (point.x - @west, point.y - @south)
   if not (0 <= east < square_mm and 0 <= north < square_mm) { return @far.push(point) }

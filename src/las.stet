@@ -135,10 +135,17 @@ simd fn Header.decode(self, records: [u8], number: Int, rulers: Rulers, edit poi
   count = records.size / @record_bytes
   points.begin(count)
   var doubts = Doubts()
-  if rulers.steps is some(steps) {
-    @decode_rows(records, edit points, edit doubts, (axis, stored) => steps[axis].measure(stored))
-  } else {
-    @decode_rows(records, edit points, edit doubts, (axis, stored) => {
+  match rulers.steps {
+    // Most scans count in single millimeters, and then nothing has to be multiplied.
+    some(steps) if steps.all(axis => axis.step_mm == 1) => @decode_rows(
+      records,
+      edit points,
+      edit doubts,
+      (axis, stored) => { Steps { ..steps[axis], step_mm: 1 }.measure(stored) },
+    )
+    some(steps) =>
+      @decode_rows(records, edit points, edit doubts, (axis, stored) => steps[axis].measure(stored))
+    none => @decode_rows(records, edit points, edit doubts, (axis, stored) => {
       rulers.ranges[axis].measure(@axes[axis].meters(stored))
     })
   }
@@ -158,18 +165,24 @@ inline fn Header.decode_rows(
   for row in 0..min(records.size / (lanes * stride), doubts.rows.size) {
     group = records[row * lanes * stride..][..lanes * stride]
     [xs, ys, zs, flags] = load_fields(group, stride, 0)
-    rejected = if @format < 6 {
-      masks.bitmask_x16(k => is_marked_bad((flags[k] >> 24) & 0x1f, flags[k] & (0x80 << 24)))
+
+    // Each mark has the class in its top byte, under a bit for a withheld point.
+    var marks = [u32(0); lanes]
+    if @format < 6 {
+      for k in 0..lanes { marks[k] = flags[k] & 0x9f00_0000 }
     } else {
       classes = load_fields(group, stride, 4)[3]
-      masks.bitmask_x16(k => is_marked_bad(classes[k] & 0xff, flags[k] & (0x04 << 24)))
+      for k in 0..lanes {
+        marks[k] = (classes[k] <<% 24) | ((flags[k] & 0x0400_0000) << 5)
+      }
     }
 
     for k in 0..lanes { points.easts[row * lanes + k] = measure(0, xs[k]).0 }
     for k in 0..lanes { points.norths[row * lanes + k] = measure(1, ys[k]).0 }
     for k in 0..lanes { points.heights[row * lanes + k] = measure(2, zs[k]).0 }
-    doubts.rows[row] = rejected
-      | masks.bitmask_x16(k => measure(0, xs[k]).1 | measure(1, ys[k]).1 | measure(2, zs[k]).1)
+    doubts.rows[row] = masks.bitmask_x16(k => {
+      may_be_rejected(marks[k]) | measure(0, xs[k]).1 | measure(1, ys[k]).1 | measure(2, zs[k]).1
+    })
   }
 }
 
@@ -191,8 +204,8 @@ inline fn load_fields(group: [u8], stride: RecordBytes, offset: Int) -> [Row; 4]
   fields
 }
 
-inline fn is_marked_bad(class: u32, withheld: u32) -> Bool {
-  (withheld != 0) | (class == low_noise_class) | (class == high_noise_class)
+inline fn may_be_rejected(mark: u32) -> Bool {
+  (mark >= 1 << 31) | (mark == low_noise_class << 24) | (mark == high_noise_class << 24)
 }
 
 // How the three axes are turned into a block's numbers. There are `steps` if each axis counts in

@@ -82,7 +82,7 @@ inline fn Locator.locate(edit self, points: Block, packing: Packing?) {
   (shift, within) = (u32(layout.tile_side).trailing_zeros() & 15, u32(layout.tile_side - 1))
   level_shift = packing?.place_bits else 0
 
-  var highest = [u32(0); lanes], strays: u16 = 0
+  var highest = [u32(0); lanes], last_key = [u32(0); lanes]
   for row in 0..points.size.ceil_div(lanes) {
     var keys = [u32(0); lanes], samples = [u32(0); lanes]
     at = row * lanes
@@ -91,13 +91,13 @@ inline fn Locator.locate(edit self, points: Block, packing: Packing?) {
       (x, y) = (by_cell.divide(east), by_cell.divide(north))
       key = (y >> shift) *% u32(side) +% (x >> shift)
       keys[k] = if max(east, north) < width { key } else { no_tile }
-      height = if points.easts[at + k] == absent { 0 } else { points.heights[at + k] }
+      last_key[k] = max(last_key[k], keys[k])
+      height = points.heights[at + k]
       highest[k] = max(highest[k], height)
       level = block.centimeters(height) +% 1
       samples[k] = (level <<% level_shift) | ((y & within) <<% shift) | (x & within)
     }
 
-    strays |= masks.bitmask_x16(k => (keys[k] == no_tile) & (points.easts[at + k] != absent))
     for k in 0..lanes { @keys[at + k] = keys[k] }
     if packing is not none {
       for k in 0..lanes { @samples[at + k] = samples[k] }
@@ -109,13 +109,23 @@ inline fn Locator.locate(edit self, points: Block, packing: Packing?) {
   @tallest = max(@tallest, u16(block.centimeters(top)))
   @size = points.size
   @strays.clear()
-  if strays != 0 or not points.far.is_empty() { @find_strays(points) }
+  if masks.bitmask_x16(k => last_key[k] == no_tile) != 0 or not points.far.is_empty() {
+    @find_strays(points)
+  }
 }
 
-fn Locator.find_strays(edit self, points: Block) {
-  for place in 0..points.size {
-    if @keys[place] == @frame.no_tile() and points.get(place) is some(point) {
-      @strays.push(@frame.layout.locate(point))
+simd fn Locator.find_strays(edit self, points: Block) {
+  no_tile = @frame.no_tile()
+  for row in 0..points.size.ceil_div(lanes) {
+    at = row * lanes
+    if masks.bitmask_x16(k => (@keys[at + k] == no_tile) & (points.easts[at + k] != absent)) == 0 {
+      continue
+    }
+
+    for place in at..at + lanes {
+      if @keys[place] == no_tile and points.get(place) is some(point) {
+        @strays.push(@frame.layout.locate(point))
+      }
     }
   }
 
