@@ -1,6 +1,6 @@
 // All that the workers share about tiles. It hands out jobs as the schedule releases them, and
-// keeps what the jobs produce. Each method runs under one lock, so it only moves data and never
-// computes.
+// keeps what the jobs produce. Each method runs under one lock, so it does little more than
+// copy data.
 import io
 import tasks
 import ./damage { Damage }
@@ -50,11 +50,11 @@ pub locked port Board = State {
   take_job,
   has_batches,
   hold,
-  offer_canopy,
+  merge_canopy,
   take_portion,
   take_chains,
-  surround,
-  take_layer,
+  start_smoothing,
+  start_search,
   finish_binning,
   finish_gridding,
   finish_smoothing,
@@ -113,15 +113,10 @@ fn State.has_batches(self) -> Bool { @next_batch < @batches }
 // Returns false if there's no room in memory for the samples.
 fn State.hold(edit self, group: Group, packed: [u8]) -> Bool { @pool.add(group, packed) }
 
-// Takes a raster with some of a tile's points. But if the tile already has one, it returns that for
-// the caller to merge, and offer again. The tile can't be gridded meanwhile, since the caller's job
-// is either binning some of its points or gridding its group.
-fn State.offer_canopy(edit self, tile: TileId, edit canopy: List<Level>) -> List<Level>?
-    fails io.Error | Damage {
+// Takes in a raster of some of a tile's points.
+fn State.merge_canopy(edit self, tile: TileId, levels: [Level]) fails io.Error | Damage {
   if @schedule.stages[tile] is not :filling | :gridding { fail Damage { flaw: :changed } }
-  earlier = @rasters.remove(tile, :canopy)
-  if earlier is none { @rasters.put(tile, :canopy, canopy.take()) }
-  earlier
+  @rasters.merge_canopy(tile, levels)
 }
 
 fn State.take_portion(edit self, group: Group, edit packed: List<u8>) -> Bool {
@@ -133,12 +128,14 @@ fn State.take_chains(edit self, group: Group) -> List<Chain> {
   List.filled_by(@chains.size, worker => @chains[worker][group].cut())
 }
 
-fn State.surround(self, tile: TileId, layer: Layer, edit window: Window) fails io.Error {
-  @rasters.surround(@schedule.neighbors[tile], layer, edit window)
+fn State.start_smoothing(edit self, tile: TileId, edit canopy: Window) fails io.Error {
+  @rasters.surround(@schedule.neighbors[tile], :canopy_rim, edit canopy)
+  @rasters.remove_canopy(tile, edit canopy)
 }
 
-fn State.take_layer(edit self, tile: TileId, layer: Layer) -> List<Level> fails io.Error {
-  @rasters.remove(tile, layer) else panic("a tile's job comes once, after the one before it")
+fn State.start_search(edit self, tile: TileId, edit around: Window) -> Shortlist fails io.Error {
+  @rasters.surround(@schedule.neighbors[tile], :smoothed_rim, edit around)
+  @rasters.remove(tile, :shortlist)
 }
 
 // By now each of the counted points is in a raster, in the pool or in the worker's spill file.
@@ -161,11 +158,8 @@ fn State.queue_for_gridding(edit self, tile: TileId) {
   gridding.sealed.push(tile)
 }
 
-fn State.finish_gridding(edit self, group: Group, sealed: [TileId], margin: Margin)
-    fails io.Error | Damage {
+fn State.finish_gridding(edit self, group: Group, sealed: [TileId], margin: Margin) fails io.Error {
   for tile in sealed {
-    // A sealed tile has points, so its raster is only out if a worker has more than were counted.
-    if not @rasters.has(tile, :canopy) { fail Damage { flaw: :changed } }
     @rasters.cut_rim(tile, margin)
     for ready in @schedule.finish_gridding(tile) { @to_smooth.push_back(ready) }
   }
@@ -175,8 +169,7 @@ fn State.finish_gridding(edit self, group: Group, sealed: [TileId], margin: Marg
   @jobs_in_progress -= 1
 }
 
-fn State.finish_smoothing(edit self, tile: TileId, take listed: Shortlist, take rim: List<Level>)
-    fails io.Error {
+fn State.finish_smoothing(edit self, tile: TileId, listed: Shortlist, rim: [Level]) fails io.Error {
   @rasters.put(tile, :shortlist, listed)
   @rasters.put(tile, :smoothed_rim, rim)
   for ready in @schedule.finish_smoothing(tile) { @to_search.push_back(ready) }

@@ -17,22 +17,21 @@ fn new_board(batches: Int) -> State {
   )
 }
 
-fn State.deliver(edit self, counts: [u32]) { @finish_binning(0, counts, SampleSpill(1)) }
-
-fn State.offer(edit self, tile: TileId, level: Level) -> List<Level>? {
-  var canopy: List<Level> = [level]
-  @offer_canopy(tile, edit canopy)
-}
+fn State.deliver(edit self, counts: [u32]) { @finish_binning(0, counts, SampleSpill(1, 99)) }
 
 test "a complete tile is finished and freed before any more of the scan is read" {
   var board = new_board(2)
-  expect board.take_job() == :bin(0) and board.offer(0, 601) is none
+  expect board.take_job() == :bin(0)
+  board.merge_canopy(0, [601])
   board.deliver([2, 1])
   expect board.take_job() == :grid(0, [0])
   board.finish_gridding(0, [0], 1)
-  expect board.take_job() == :smooth(0) and board.take_layer(0, :canopy) == [601]
+  expect board.take_job() == :smooth(0)
+  var window = Window(1, 1)
+  board.start_smoothing(0, edit window)
+  expect window.row(0) == [0, 601, 0]
   board.finish_smoothing(0, [0, 601, 600], [601])
-  expect board.take_job() == :search(0) and board.take_layer(0, :shortlist) == [0, 601, 600]
+  expect board.take_job() == :search(0) and board.start_search(0, edit window) == [0, 601, 600]
   expect not board.rasters.is_empty()
   board.finish_search(0)
   expect board.rasters.is_empty() and board.take_job() == :bin(1)
@@ -42,30 +41,22 @@ test "a tile that's sealed during its group's job waits for the next one" {
   var board = new_board(2)
   expect board.take_job() == :bin(0) and board.take_job() == :bin(1)
   board.deliver([2, 0])
-  expect board.take_job() == :grid(0, [0]) and board.offer(0, 601) is none
+  expect board.take_job() == :grid(0, [0])
+  board.merge_canopy(0, [601])
   board.deliver([0, 2])
   expect board.take_job() is none
   board.finish_gridding(0, [0], 1)
   expect board.take_job() == :smooth(0) and board.take_job() == :grid(0, [1])
 }
 
-test "a second raster of a tile gets the first back, to be merged" {
+test "a raster for a tile that's already gridded means that the scan has changed" {
   var board = new_board(1)
-  expect board.offer(0, 5) is none and board.offer(0, 7) == [5] and board.offer(0, 7) is none
-}
-
-test "a raster for a tile that's sealed or gridded means that the scan has changed" {
-  var board = new_board(1)
-  expect board.take_job() == :bin(0) and board.offer(0, 601) is none
+  expect board.take_job() == :bin(0)
+  board.merge_canopy(0, [601])
   board.deliver([2, 0])
   expect board.take_job() == :grid(0, [0])
-  if each(true, false) {
-    expect board.offer(0, 7) == [601]
-    expect board.finish_gridding(0, [0], 1) fails Damage { flaw: :changed, .. }
-  } else {
-    board.finish_gridding(0, [0], 1)
-    expect board.offer(0, 7) fails Damage { flaw: :changed, .. }
-  }
+  board.finish_gridding(0, [0], 1)
+  expect board.merge_canopy(0, [7]) fails Damage { flaw: :changed, .. }
 }
 
 test "a worker waits while another's job may still release a tile" {

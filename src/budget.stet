@@ -14,6 +14,11 @@ const runtime_bytes = 4 << 20
 const thread_bytes = 1 << 20
 const tile_bytes = 512
 
+// The second pass leaves this much unused, since a thread's allocator keeps some of what its
+// earlier jobs have freed.
+const worker_slack_bytes = 3 << 19
+const tile_slack_bytes = 128
+
 // The list's buffer can have spare capacity, and there's another for reading it back.
 const tree_bytes = 3 * tree_list.tree_bytes
 
@@ -54,7 +59,9 @@ pub type Budget {
   // What the workers leave for the tiles and their contents.
   shared_bytes: Int,
 }
-  claim @workers > 0 and @scratch_bytes >= min_scratch_bytes and @shared_bytes > 0
+  claim @workers > 0
+    and min_scratch_bytes <= @scratch_bytes <= max_scratch_bytes
+    and @shared_bytes > 0
 
 // The workers get at most half of the memory, so a low limit may mean fewer of them than `threads`.
 pub fn Budget.new(limit: Size, threads: Int, tile_side: TileSide) -> Budget {
@@ -92,6 +99,9 @@ fn raster_bytes(tile_side: TileSide) -> Int { tile_side * tile_side * level_byte
 // Each worker's batch has a count for every tile.
 fn Budget.bytes_per_tile(self) -> Int { tile_bytes + 4 * @workers }
 
+// The size of one read of the scan or one write of samples. The largest still stays in the cache.
+fn Budget.buffer_bytes(self) -> Int { min(@scratch_bytes / 16, 256 << 10) }
+
 // In the first pass, each worker has a count for every tile in the frame. A tiny scan is done
 // sooner with a small one.
 pub fn Budget.frame_side(self, scan_bytes: Size) -> FrameSide {
@@ -103,7 +113,8 @@ pub fn Budget.census_limits(self) -> census.Limits {
   census.Limits {
     workers: @workers,
     part_bytes: 2 << 20,
-    tiles_per_worker: @scratch_bytes / 192,
+    buffer_bytes: @buffer_bytes(),
+    tiles_per_worker: @scratch_bytes / 384,
     tiles: 3 * @shared_bytes / 4 / @bytes_per_tile(),
   }
 }
@@ -111,6 +122,7 @@ pub fn Budget.census_limits(self) -> census.Limits {
 // How much of each thing the second pass holds in memory.
 pub data Shares {
   workers: Int,
+  buffer_bytes: Int,
   packing: Packing,
   batch_points: Int,
   batch_canopies: Int,
@@ -122,9 +134,9 @@ pub data Shares {
   trees: Int,
 }
 
-// After the bookkeeping, trees get up to an eighth, rasters three eighths, bins that don't fit in
-// the workers' scratch space up to a third, and the samples of unfinished tiles the rest. Memory is
-// only touched when it's used, so a generous limit costs nothing.
+// After the bookkeeping, trees get up to an eighth, and bins that don't fit in the workers' scratch
+// space up to a third. Rasters get up to two thirds of the rest, and unfinished tiles' samples the
+// remainder. Memory is only touched when it's used, so a generous limit costs nothing.
 pub fn Budget.shares(self, tiles: Size, points: Size, tallest: Height) -> Shares {
   require tiles <= @census_limits().tiles
 
@@ -136,18 +148,20 @@ pub fn Budget.shares(self, tiles: Size, points: Size, tallest: Height) -> Shares
       + @extra_bin_bytes(result.workers, result.packing.group_count(tiles), result.bin_samples)
     <= @shared_bytes
 
-  // A job that bins or grids has no windows, and can use most of their room.
-  raster_room = 14 * raster_bytes(@tile_side) + @scratch_bytes / 4
+  // A job that bins or grids has no windows, so each of the two can use some of their room.
+  raster_room = 7 * raster_bytes(@tile_side) + @scratch_bytes / 8
   cells = max(tiles, 1) * @tile_side * @tile_side
   group_cells = min(min(raster_room / level_bytes, 2 * cells - 1), packing.max_group_cells)
   packed = Packing(@tile_side, tallest, group_cells)
   groups = packed.group_count(tiles)
 
   free = @shared_bytes - tiles * @bytes_per_tile()
-  (workers, bin_samples) = @size_bins(groups, free / 3)
+  (workers, bin_samples) = @size_bins(@workers_with_slack(tiles, free / 3), groups, free / 3)
   trees = min(free / 8 / tree_bytes, max_trees)
-  rasters = 3 * free / 8
-  pool_bytes = free - trees * tree_bytes - rasters - @extra_bin_bytes(workers, groups, bin_samples)
+  rest = free - trees * tree_bytes - @extra_bin_bytes(workers, groups, bin_samples)
+  usable = rest - min(slack_bytes(workers, tiles), rest / 2)
+  rasters = min(2 * usable / 3, 4 * tiles * raster_bytes(@tile_side))
+  pool_bytes = usable - rasters
 
   // Every group may have a partly filled block, so there should be several blocks for each.
   block_samples = (pool_bytes / sample_bytes / (8 * groups + 1)).clamp(16, 1024)
@@ -155,6 +169,7 @@ pub fn Budget.shares(self, tiles: Size, points: Size, tallest: Height) -> Shares
   blocks = min(min(pool_bytes / block_bytes(block_samples), enough), u32.max_value())
   Shares {
     workers,
+    buffer_bytes: @buffer_bytes(),
     packing: packed,
 
     // A batch of a shuffled scan nearly fills each bin once.
@@ -169,10 +184,21 @@ pub fn Budget.shares(self, tiles: Size, points: Size, tallest: Height) -> Shares
   }
 }
 
+fn slack_bytes(workers: Int, tiles: Size) -> Int {
+  workers * worker_slack_bytes + tiles * tile_slack_bytes
+}
+
+// If the slack doesn't fit in `spare_bytes`, some workers sit out the second pass to make room.
+fn Budget.workers_with_slack(self, tiles: Size, spare_bytes: Int) -> Int {
+  shortfall = max(slack_bytes(@workers, tiles) - spare_bytes, 0)
+  saved_by_each = worker_bytes(@tile_side, @scratch_bytes) + worker_slack_bytes
+  max(@workers - shortfall / saved_by_each, 1)
+}
+
 // Every worker has a bin for each group. If there are so many that they'd be tiny, there are fewer
 // workers.
-fn Budget.size_bins(self, groups: Size, spare_bytes: Int) -> (Int, Int) {
-  var workers = @workers
+fn Budget.size_bins(self, most_workers: Int, groups: Size, spare_bytes: Int) -> (Int, Int) {
+  var workers = most_workers
   loop {
     room = min(@scratch_bytes / 2 + spare_bytes / workers, u32.max_value()) / max(groups, 1)
     samples = min((room - bin_overhead_bytes) / sample_bytes, max_bin_samples)

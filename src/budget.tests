@@ -20,3 +20,9 @@ test "a small scan takes little of a huge limit" {
   shares = Budget(1 << 50, 4, 256).shares(3, 5000, 2400)
   expect shares.workers == 4 and shares.blocks == 6 and shares.holds_every_sample
 }
+
+test "many tiles in little memory leave room for fewer workers" {
+  budget = Budget(64 << 20, 16, 16)
+  expect budget.workers == 16 and budget.shares(31_000, 1 << 30, 2400).workers == 10
+  expect Budget(64 << 20, 4, 256).shares(1500, 1 << 30, 2400).workers == 4
+}

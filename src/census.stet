@@ -48,7 +48,13 @@ pub TooManyTiles is Shown {
 
 // Workers take `part_bytes` of the scan at a time. Each adds its counts to the totals at the end,
 // or when its strays cover `tiles_per_worker` tiles.
-pub data Limits { workers: Int, part_bytes: Int, tiles_per_worker: Int, tiles: Int }
+pub data Limits {
+  workers: Int,
+  part_bytes: Int,
+  buffer_bytes: Int,
+  tiles_per_worker: Int,
+  tiles: Int,
+}
 
 // The first pass.
 pub fn count_points(scan: Scan, frame: Frame, limits: Limits) -> Census {
@@ -60,7 +66,7 @@ pub fn count_points(scan: Scan, frame: Frame, limits: Limits) -> Census {
 }
 
 fn count_parts(scan: Scan, frame: Frame, limits: Limits) {
-  var reader = Reader(frame.center), places = Locator(frame)
+  var reader = Reader(frame.center, limits.buffer_bytes), places = Locator(frame)
   var by_key = List.filled(frame.no_tile() + 1, 0), by_tile = TileCounts()
   while Totals.take_part() is some(part) {
     from = scan.start + part * limits.part_bytes

@@ -11,6 +11,7 @@ fn count_text(text: Str, workers: Int, tiles: Int) -> Census {
   count_points(Scan(file), frame_of(Grid { cell_mm: 500, tile_side: 4 }), Limits {
     workers,
     part_bytes: text.size / 7 + 1,
+    buffer_bytes: 999,
     tiles_per_worker: 3,
     tiles,
   })

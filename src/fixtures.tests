@@ -31,17 +31,33 @@ fn raster_of(canopy: Canopy, side: Int, direction: Int) -> List<Level> {
   })
 }
 
+pub fn rim_of(side: Int, margin: Int, levels: [Level]) -> List<Level> {
+  var rim = List<Level>()
+  for row in 0..side {
+    raster.add_to_rim(edit rim, margin, row, levels.chunk(row, side))
+  }
+
+  rim
+}
+
+// Fills the part of a window that comes from one tile's raster.
+pub fn paste(edit window: Window, direction: Int, levels: [Level]) {
+  side = window.side
+  if direction != grid.middle {
+    return window.paste_rim(direction, rim_of(side, window.margin, levels))
+  }
+
+  for row in 0..side { window.middle_row(row).copy_from(levels.chunk(row, side)) }
+}
+
 pub type Part = middle | margin | whole
 
 // Returns the window around the tile at the origin, with that part of it filled.
 pub fn window_of(canopy: Canopy, side: Int, margin: Int, part: Part = :whole) -> Window {
   var window = Window(side, margin)
   for direction in 0..9 {
-    levels = raster_of(canopy, side, direction)
-    if direction == grid.middle {
-      if part != :margin { window.paste_middle(levels) }
-    } else if part != :middle {
-      window.paste_rim(direction, raster.rim(side, margin, levels))
+    if part == :whole or (part == :middle) == (direction == grid.middle) {
+      paste(edit window, direction, raster_of(canopy, side, direction))
     }
   }
 

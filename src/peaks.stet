@@ -29,7 +29,6 @@ pub simd fn shortlist(canopy: Window, smoothed: Window, min_height: Height) -> S
     })
   }
 
-  listed.shrink_to_fit()
   listed
 }
 

@@ -70,8 +70,7 @@ pub fn find_trees(
   tree_spill = file_changes.create_unnamed(spill_folder)
   directory = Directory(tiles, frame, shares.packing)
   groups = shares.packing.group_count(tiles.tile_count())
-  point_bytes = (scan.end - scan.start) / max(tiles.point_count(), 1)
-  batch_bytes = shares.batch_points * point_bytes.clamp(1, max_point_bytes)
+  batch_bytes = size_of_batches(scan.end - scan.start, tiles.point_count(), shares.batch_points)
   context = Context { scan, directory, method, shares, groups, batch_bytes, spill_files }
   state = board.State(
     tiles.schedule(),
@@ -89,6 +88,14 @@ pub fn find_trees(
   }
 
   (take collector.list, statistics)
+}
+
+// They're all about the same size. A short last batch would miss some tiles of a shuffled scan, and
+// those would be sealed early and wait in memory for the rest.
+fn size_of_batches(scan_bytes: Int, points: Int, batch_points: Int) -> Int {
+  if scan_bytes == 0 { return 1 }
+  most = batch_points * (scan_bytes / max(points, 1)).clamp(1, max_point_bytes)
+  scan_bytes.ceil_div(scan_bytes.ceil_div(most))
 }
 
 // If another worker fails, the wait is canceled, which also ends the loop.
@@ -118,9 +125,9 @@ fn Context.work(self, worker: Int) {
 
 fn Context.new_binner(self, worker: Int) -> Binner {
   Binner {
-    reader: Reader(@directory.frame.center),
+    reader: Reader(@directory.frame.center, @shares.buffer_bytes),
     batch: Batch(@directory, @shares.bin_samples, @shares.batch_canopies),
-    outlet: Outlet { worker, spill: SampleSpill(@groups) },
+    outlet: Outlet { worker, spill: SampleSpill(@groups, @shares.buffer_bytes) },
   }
 }
 
@@ -137,7 +144,7 @@ fn Context.bin(self, number: Int, edit binner: Binner) {
   outlet.skips_memory = batch.is_widespread() and not @shares.holds_every_sample
   batch.unload_bins((group, packed) => @unload(group, packed, edit outlet))
   outlet.spill.flush(@spill_files[outlet.worker])
-  for (tile, canopy) in take batch.take_canopies() { hand_over(tile, canopy) }
+  for (tile, canopy) in batch.take_canopies() { Board.merge_canopy(tile, canopy) }
   batch.report_counts(
     @directory,
     counts => Board.finish_binning(outlet.worker, counts, outlet.spill),
@@ -147,12 +154,6 @@ fn Context.bin(self, number: Int, edit binner: Binner) {
 fn Context.unload(self, group: Group, packed: [u8], edit outlet: Outlet) {
   if outlet.skips_memory or not Board.hold(group, packed) {
     outlet.spill.add(group, packed, @spill_files[outlet.worker])
-  }
-}
-
-fn hand_over(tile: TileId, take canopy: List<Level>) {
-  while Board.offer_canopy(tile, edit canopy) is some(earlier) {
-    raster.merge(edit canopy, earlier)
   }
 }
 
@@ -173,7 +174,7 @@ fn Context.grid(self, group: Group, sealed: [TileId]) {
 
   var tile = @shares.packing.tile_at(group, 0)
   for canopy in levels.chunks(@method.layout.cells_per_tile()) {
-    if not raster.is_empty(canopy) { hand_over(tile, copy canopy) }
+    if not raster.is_empty(canopy) { Board.merge_canopy(tile, canopy) }
     tile += 1
   }
 
@@ -189,8 +190,7 @@ fn Context.keep_highest(self, edit levels: List<Level>, packed: [u8]) {
 fn Context.smooth(self, tile: TileId) {
   side = @method.layout.tile_side
   var canopy = Window(side, @method.smoothing_radius)
-  canopy.paste_middle(Board.take_layer(tile, :canopy))
-  Board.surround(tile, :canopy_rim, edit canopy)
+  Board.start_smoothing(tile, edit canopy)
 
   var smoothed = Window(side, @method.peak_radius)
   smoothing.smooth(canopy, edit smoothed)
@@ -203,7 +203,7 @@ fn Context.smooth(self, tile: TileId) {
 
 fn Context.search(self, tile: TileId) {
   var around = Window(@method.layout.tile_side, @method.peak_radius)
-  Board.surround(tile, :smoothed_rim, edit around)
-  Trees.add(tile, peaks.treetops(Board.take_layer(tile, :shortlist), around))
+  listed = Board.start_search(tile, edit around)
+  Trees.add(tile, peaks.treetops(listed, around))
   Board.finish_search(tile)
 }

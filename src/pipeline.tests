@@ -8,6 +8,7 @@ with Fs, Disk, FileInfo, FileControl = FakeDisk.new()
 
 const roomy = Shares {
   workers: 1,
+  buffer_bytes: 9999,
   packing: Packing(1, 0, 64),
   batch_points: 60,
   batch_canopies: 9,
@@ -22,6 +23,7 @@ const roomy = Shares {
 // With these, samples, rasters and trees are all spilled.
 const cramped = Shares {
   workers: 3,
+  buffer_bytes: 700,
   packing: Packing(1, 0, 16),
   batch_points: 20,
   batch_canopies: 1,
@@ -56,6 +58,7 @@ fn run(
   limits = census.Limits {
     workers: shares.workers,
     part_bytes: 999,
+    buffer_bytes: 999,
     tiles_per_worker: 9,
     tiles: 9999,
   }

@@ -55,10 +55,6 @@ pub fn Window.middle_row(self, row: Int) -> edit [Level] {
   @levels.chunk(row + @margin, @width())[@margin..@margin + @side]
 }
 
-pub fn Window.paste_middle(edit self, levels: [Level]) {
-  for row in 0..@side { @middle_row(row).copy_from(levels.chunk(row, @side)) }
-}
-
 // The rim has to be as wide as the margin.
 pub fn Window.paste_rim(edit self, direction: Direction, levels: [Level]) {
   require direction != grid.middle
@@ -72,30 +68,19 @@ pub fn Window.paste_rim(edit self, direction: Direction, levels: [Level]) {
   }
 }
 
-pub fn rim(side: TileSide, margin: Margin, levels: [Level]) -> List<Level> {
-  cut_rim(side, margin, levels, 0, side)
-}
-
 // Returns the rim of the middle tile, which is as wide as the margin.
 pub fn Window.rim(self) -> List<Level> {
-  cut_rim(@side, @margin, @levels, @margin * @width() + @margin, @width())
+  var rim = List<Level>()
+  for row in 0..@side { add_to_rim(edit rim, @margin, row, @middle_row(row)) }
+  rim
 }
 
-fn cut_rim(side: TileSide, margin: Margin, levels: [Level], first: Int, width: Int) -> List<Level> {
-  hole = hole_side(side, margin)
-  var kept = List<Level>()
-  kept.reserve_exact(side * side - hole * hole)
-  for row in 0..side {
-    cells = levels[first + row * width..][..side]
-    if margin <= row < margin + hole {
-      for i in 0..margin { kept.push(cells[i]) }
-      for i in margin + hole..side { kept.push(cells[i]) }
-    } else {
-      kept.extend(cells)
-    }
-  }
-
-  kept
+// A rim is made by adding each of a raster's rows in turn.
+pub inline fn add_to_rim(edit rim: List<Level>, margin: Margin, row: Int, cells: [Level]) {
+  hole = hole_side(cells.size, margin)
+  if not margin <= row < margin + hole { return rim.extend(cells) }
+  for i in 0..margin { rim.push(cells[i]) }
+  for i in margin + hole..cells.size { rim.push(cells[i]) }
 }
 
 // That's the cell's place in the raster, less the cells of the hole that come before it.

@@ -1,3 +1,5 @@
+import ./fixtures { paste, rim_of }
+
 test "a window that's made from rims has every cell in its place" {
   (side, margin) = (8, each(0..=8))
   var window = Window(side, margin)
@@ -5,12 +7,8 @@ test "a window that's made from rims has every cell in its place" {
     (south, west) = (direction / 3 * side, direction % 3 * side)
     levels =
       List.filled_by(side * side, cell => u16(100 * (south + cell / side) + west + cell % side))
-    if direction == grid.middle {
-      window.paste_middle(levels)
-      expect window.rim() == rim(side, margin, levels)
-    } else {
-      window.paste_rim(direction, rim(side, margin, levels))
-    }
+    paste(edit window, direction, levels)
+    if direction == grid.middle { expect window.rim() == rim_of(side, margin, levels) }
   }
 
   for row in -margin..side + margin {
@@ -20,4 +18,5 @@ test "a window that's made from rims has every cell in its place" {
   }
 }
 
-expect rim(4, 1, List.filled_by(16, cell => u16(cell))) == [0, 1, 2, 3, 4, 7, 8, 11, 12, 13, 14, 15]
+expect rim_of(4, 1, List.filled_by(16, cell => u16(cell)))
+  == [0, 1, 2, 3, 4, 7, 8, 11, 12, 13, 14, 15]

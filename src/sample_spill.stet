@@ -7,7 +7,6 @@ import io
 import ./packing { Group }
 
 const header_bytes = 12
-const write_bytes = 256 << 10
 
 // A header and its samples. One of size 0 is the end of a chain.
 pub type Extent { at: Int = 0, size: u32 = 0 }
@@ -16,16 +15,19 @@ pub type SampleSpill {
   // Each group's last extent, which may be unwritten until the next flush.
   pub readonly newest: List<Extent>,
   pub readonly written_bytes: Int = 0,
+  write_bytes: Int,
   pending: List<u8> = [],
 }
 
-pub fn SampleSpill.new(groups: Size) -> SampleSpill {
-  SampleSpill { newest: List.filled(groups, Extent {}) }
+// It gathers up to `write_bytes` for each write.
+pub fn SampleSpill.new(groups: Size, write_bytes: Int) -> SampleSpill {
+  SampleSpill { newest: List.filled(groups, Extent {}), write_bytes }
 }
 
 pub fn SampleSpill.add(edit self, group: Group, packed: [u8], file: io.File) fails io.Error {
   size = header_bytes + packed.size
-  if @pending.size + size > write_bytes { @flush(file) }
+  if @pending.size + size > @write_bytes { @flush(file) }
+  if @pending.is_empty() { @pending.reserve_exact(@write_bytes) }
   at = @written_bytes + @pending.size
   previous = replace(edit @newest[group], Extent { at, size: u32(size) })
   @pending.put_le64(u64(previous.at))

@@ -15,7 +15,9 @@ type Step = add(FewGroups, List<u8>) | drain(FewGroups)
 
 test "each group gets back, once, just what it was given" (steps: List<Step>) {
   file = io.open_to_write("spill")
-  var spill = SampleSpill(3), chains = [Chain(); 3], given = List.filled(3, List<List<u8>>())
+  var spill = SampleSpill(3, each(1, 99))
+  var chains = [Chain(); 3]
+  var given = List.filled(3, List<List<u8>>())
   for step in steps + [:drain(0), :drain(1), :drain(2)] {
     match step {
       :add(group, packed) => {
@@ -34,10 +36,10 @@ test "each group gets back, once, just what it was given" (steps: List<Step>) {
 test "a dense group is written and read back in portions" {
   file = io.open_to_write("spill")
   portions = List.filled_by(40, number => List.filled(16 << 10, u8(number)))
-  var spill = SampleSpill(1), chain = Chain()
+  var spill = SampleSpill(1, 256 << 10), chain = Chain()
   for portion in portions {
     spill.add(0, portion, file)
-    expect spill.pending.size <= write_bytes
+    expect spill.pending.size <= 256 << 10
   }
 
   spill.flush(file)

@@ -6,9 +6,6 @@ import ./grid { Point }
 import ./las
 import ./xyz
 
-// The size of one read, which is small enough to stay in the processor's cache.
-const piece_bytes = 256 << 10
-
 const probes = 15
 const probe_bytes = 256
 
@@ -38,7 +35,7 @@ pub fn Scan.min_point_bytes(self) -> Int {
 
 // Returns a place that's near most of the points, judging by a few from all through the file.
 pub fn Scan.center(self) -> Point fails io.Error {
-  var reader = Reader(Point { x: 0, y: 0, height: 0 }), seen = List<Point>()
+  var reader = Reader(Point { x: 0, y: 0, height: 0 }, probe_bytes), seen = List<Point>()
   for from in @start..@end by max((@end - @start).ceil_div(probes), probe_bytes) {
     to = min(from + max(probe_bytes, @min_point_bytes()), @end)
 
@@ -61,9 +58,17 @@ fn median(numbers: [Int]) -> Int {
 }
 
 // A worker reuses these buffers from one read to the next.
-pub type Reader { buffer: List<u8> = [], lines: xyz.Lines = xyz.Lines(), points: Block }
+pub type Reader {
+  piece_bytes: Int,
+  buffer: List<u8> = [],
+  lines: xyz.Lines = xyz.Lines(),
+  points: Block,
+}
 
-pub fn Reader.new(center: Point) -> Reader { Reader { points: Block(center) } }
+// It reads about `piece_bytes` at once.
+pub fn Reader.new(center: Point, piece_bytes: Int) -> Reader {
+  Reader { piece_bytes, points: Block(center) }
+}
 
 // Visits the points that begin in the bytes `from..to`, a block at a time.
 pub inline fn Scan.each_block<E>(
@@ -73,6 +78,7 @@ pub inline fn Scan.each_block<E>(
   edit reader: Reader,
   visit: fn(Block) fails E | Damage | io.Error,
 ) fails E | Damage | io.Error {
+  piece_bytes = reader.piece_bytes
   match @format {
     :las(header) =>
       header.each_block(@file, from, to, piece_bytes, edit reader.buffer, edit reader.points, visit)

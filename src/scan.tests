@@ -6,7 +6,7 @@ fn read_in_pieces(contents: [u8], piece: Int = 1000) -> List<Point> {
   Fs.files["scan"] = copy contents
   file = io.open("scan")
   scan = Scan(file)
-  var reader = Reader(scan.center()), points = List<Point>()
+  var reader = Reader(scan.center(), 70), points = List<Point>()
   for from in scan.start..scan.end by piece {
     scan.each_block(
       from,

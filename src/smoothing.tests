@@ -24,8 +24,7 @@ test "the tallest canopy doesn't overflow the widest smoothing" {
   tallest = raster.level_of(grid.max_height_cm)
   var canopy = Window(16, max_radius)
   levels = List.filled(16 * 16, tallest)
-  for direction in [0, 1, 2, 3, 5, 6, 7, 8] { canopy.paste_rim(direction, levels) }
-  canopy.paste_middle(levels)
+  for direction in 0..9 { fixtures.paste(edit canopy, direction, levels) }
   expect smoothed_levels(canopy).all(level => level == tallest)
 }
 

@@ -33,6 +33,11 @@ check 12 4 estate.las --cell 50                            # every point in one 
 check 12 4 estate.las --cell 0.25 --smooth 0 --radius 1    # half a million trees
 check 36 4 estate.las --smooth 15 --radius 256             # the largest windows
 
+# A flight's strips fill the rasters' share, while workers take turns to add and free them.
+"$PROGRAM" plant -o flown.las --width 700
+check 24 4 flown.las --cell 0.1
+check 32 16 flown.las --tile 16 --smooth 4 --radius 16
+
 # This has as many tiles as the limit allows, which the program says when it's given more.
 if STET_CORES=4 "$PROGRAM" find estate.las -m 32M --tile 2 2> refusal; then exit 1; fi
 tiles=$(sed 's/.* the \([0-9]*\) tiles .*/\1/' refusal)
