@@ -140,8 +140,8 @@ pub data Shares {
 pub fn Budget.shares(self, tiles: Size, points: Size, tallest: Height) -> Shares {
   require tiles <= @census_limits().tiles
 
-  tested claim 1 <= result.workers <= @workers
-  tested claim tiles * @bytes_per_tile()
+  claim 1 <= result.workers <= @workers
+  claim tiles * @bytes_per_tile()
       + result.trees * tree_bytes
       + result.raster_bytes
       + result.blocks * block_bytes(result.block_samples)
@@ -158,15 +158,12 @@ pub fn Budget.shares(self, tiles: Size, points: Size, tallest: Height) -> Shares
   free = @shared_bytes - tiles * @bytes_per_tile()
   (workers, bin_samples) = @size_bins(@workers_with_slack(tiles, free / 3), groups, free / 3)
   trees = min(free / 8 / tree_bytes, max_trees)
-  rest = free - trees * tree_bytes - @extra_bin_bytes(workers, groups, bin_samples)
+  rest: Size = free - trees * tree_bytes - @extra_bin_bytes(workers, groups, bin_samples)
   usable = rest - min(slack_bytes(workers, tiles), rest / 2)
   rasters = min(2 * usable / 3, 4 * tiles * raster_bytes(@tile_side))
   pool_bytes = usable - rasters
 
-  // Every group may have a partly filled block, so there should be several blocks for each.
-  block_samples = (pool_bytes / sample_bytes / (8 * groups + 1)).clamp(16, 1024)
-  enough = points / block_samples + groups + 1
-  blocks = min(min(pool_bytes / block_bytes(block_samples), enough), u32.max_value())
+  (blocks, block_samples) = size_pool(pool_bytes, groups, points)
   Shares {
     workers,
     buffer_bytes: @buffer_bytes(),
@@ -176,12 +173,25 @@ pub fn Budget.shares(self, tiles: Size, points: Size, tallest: Height) -> Shares
     batch_points: max(groups * bin_samples / 8 * 7, min_batch_points),
     batch_canopies: min(raster_room / raster_bytes(@tile_side), max_batch_canopies),
     bin_samples,
-    blocks: u32(blocks),
+    blocks,
     block_samples,
-    holds_every_sample: blocks == enough,
+    holds_every_sample: blocks == blocks_for_all(groups, points, block_samples),
     raster_bytes: rasters,
     trees,
   }
+}
+
+// Every group may have a partly filled block, so there should be several blocks for each.
+fn size_pool(bytes: Size, groups: Size, points: Size) -> (u32, Int) {
+  claim result.0 * block_bytes(result.1) <= bytes
+
+  block_samples = (bytes / sample_bytes / (8 * groups + 1)).clamp(16, 1024)
+  blocks = min(bytes / block_bytes(block_samples), blocks_for_all(groups, points, block_samples))
+  (u32(min(blocks, u32.max_value())), block_samples)
+}
+
+fn blocks_for_all(groups: Size, points: Size, block_samples: Int) -> Int {
+  points / block_samples + groups + 1
 }
 
 fn slack_bytes(workers: Int, tiles: Size) -> Int {
