@@ -19,6 +19,7 @@ test "every part has some room, even with the most tiles that are allowed" (
 test "a small scan takes little of a huge limit" {
   shares = Budget(1 << 50, 4, 256).shares(3, 5000, 2400)
   expect shares.workers == 4 and shares.blocks == 6 and shares.holds_every_sample
+  expect shares.raster_bytes == 12 * raster_bytes(256)
 }
 
 test "many tiles in little memory leave room for fewer workers" {

@@ -20,8 +20,8 @@ import ./schedule { TileId }
 import ./smoothing
 import ./tree_list { TreeList }
 
-// Batches are cut by bytes. With this, one can't have more points than 32 bits can count.
-const max_point_bytes = 1000
+// With this, a batch can't have more points than 32 bits can count.
+const max_batch_bytes = 1 << 32
 
 // The two radii count cells.
 pub data Method { layout: Grid, smoothing_radius: Margin, peak_radius: Margin, min_height: Height }
@@ -94,7 +94,7 @@ pub fn find_trees(
 // those would be sealed early and wait in memory for the rest.
 fn size_of_batches(scan_bytes: Int, points: Int, batch_points: Int) -> Int {
   if scan_bytes == 0 { return 1 }
-  most = batch_points * (scan_bytes / max(points, 1)).clamp(1, max_point_bytes)
+  most = Int(min(i128(batch_points) * scan_bytes / max(points, 1), max_batch_bytes))
   scan_bytes.ceil_div(scan_bytes.ceil_div(most))
 }
 
@@ -110,7 +110,7 @@ fn Context.work(self, worker: Int) {
       }
       :grid(group, sealed) => {
         // A shuffled scan's rasters are all made after its last batch, and can have the bins'
-        // memory.
+        // memory. It's only safe then, since a new Binner would write over this one's spill file.
         if not Board.has_batches() { binner = none }
         @grid(group, sealed)
       }

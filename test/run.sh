@@ -18,12 +18,31 @@ test ! -s out
 "$PROGRAM" plant -o shuffled.las --width 300 --shuffled
 "$PROGRAM" find flown.las -j 1 > expected
 test "$(wc -l < expected)" -gt 4000
+test "$(cksum < expected)" = "2954807773 142952"  # what the program listed before it was tuned
 for scan in flown.las shuffled.las; do
   for tile in 4 16 256; do
     STET_CORES=8 "$PROGRAM" find "$scan" --tile "$tile" -o out
     cmp expected out
   done
 done
+
+# Real vector instructions read lines of many shapes as the general parser does, which is given the
+# same numbers with exponents.
+awk 'BEGIN {
+  srand(1)
+  for (i = 0; i < 200000; i++) {
+    format = "%." int(i / 40000) "f"
+    x = sprintf(format, 200 * rand() - 100)
+    y = sprintf(format, 999900 + 200 * rand())
+    height = sprintf("%." int(3 + 3 * rand()) "f", 30 * rand() - 1)
+    print x, y, height > "plain.xyz"
+    print x "e0", y "e0", height "e0" > "exponents.xyz"
+  }
+}'
+"$PROGRAM" find exponents.xyz --cell 0.1 > expected
+"$PROGRAM" find plain.xyz --cell 0.1 -o out
+test "$(wc -l < expected)" -gt 50000
+cmp expected out
 
 # A scan that's written to during the run is refused, even though its counts stay the same.
 rm out err
