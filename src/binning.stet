@@ -3,7 +3,6 @@
 //
 // Points in the order of a flight come in long runs, and go straight into rasters of the few tiles
 // that the batch covers. Scattered points go into a bin for each group of tiles.
-import hint
 import masks
 import ./block { Block }
 import ./census { Census }
@@ -212,7 +211,8 @@ inline fn Batch.bin<E>(
 }
 
 // Stops after a sample that fills its bin, and returns its position. Otherwise it returns the end.
-fn fill_bins(
+// It has no vectors, but `simd` gives it newer instructions and registers of its own.
+simd fn fill_bins(
   keys: [Key],
   samples: [u32],
   edit routes: [Route],
@@ -221,7 +221,6 @@ fn fill_bins(
 ) -> Int {
   require samples.size == keys.size
 
-  hint.no_inline()
   var at: Size = 0
   while at + 4 <= keys.size {
     for k in 0..4 {

@@ -1,6 +1,5 @@
 // Reads and writes LAS, the usual format for aerial laser scans: versions 1.0 to 1.4, without
 // compression.
-import arrays
 import io
 import masks
 import ./block { Block, Doubts, Row, block_points, depth_mm, lanes, square_mm }
@@ -219,8 +218,8 @@ fn Header.rulers(self, points: Block) -> Rulers {
     Range(-depth_mm, 2 * depth_mm, depth_mm),
   ]
 
-  steps = match arrays.map([0, 1, 2], axis => @axes[axis].steps(ranges[axis])) {
-    [some(x), some(y), some(z)] => some([x, y, z])
+  steps = match (@axes[0].steps(ranges[0]), @axes[1].steps(ranges[1]), @axes[2].steps(ranges[2])) {
+    (some(x), some(y), some(z)) => some([x, y, z])
     else => none
   }
 

@@ -3,7 +3,6 @@
 // A scan's lines come in a few shapes, such as "dddddd.ddd ddddddd.ddd dd.dd". Each shape is worked
 // out once. A line is then checked against it and has its digits moved to fixed columns, in a few
 // vector instructions, and the numbers of 16 lines are computed side by side.
-import arrays
 import masks
 import ./block { Block, Doubts, block_points, depth_mm, lanes }
 
@@ -190,9 +189,7 @@ inline fn hash(bytes: [u8; shape_bytes], size: u32) -> Int {
 
 // Each group of four digits becomes one number. In the last group of x, y and the height, the two
 // digits that only round are kept apart, in the low seven bits.
-const pair_weights: [i16; 32] = arrays.filled_by(k => {
-  if k % 2 == 1 { 1 } else if k / 2 % 8 is 2 | 5 | 7 { 128 } else { 100 }
-})
+const pair_weights: [i16; 16] = [100, 1, 100, 1, 128, 1, 100, 1, 100, 1, 128, 1, 100, 1, 128, 1]
 
 // Computes the points of one row of lines. A number is taken modulo 2^32, and it's checked by its
 // kilometers that that loses nothing.
@@ -208,8 +205,8 @@ inline fn Shapes.convert(self, row: Size, edit points: Block) -> u16 {
 
     for k in 0..lanes {
       by_line[j][k] = u32.wrap(
-        i32(pairs[2 * k]) * i32(pair_weights[2 * k])
-          + i32(pairs[2 * k + 1]) * i32(pair_weights[2 * k + 1])
+        i32(pairs[2 * k]) * i32(pair_weights[2 * k % 16])
+          + i32(pairs[2 * k + 1]) * i32(pair_weights[2 * k % 16 + 1])
       )
     }
   }
