@@ -43,21 +43,27 @@ The first pass counts the points in each tile (src/census.stet). In the second, 
 
 | A tile is | As soon as |
 |-|-|
-| sealed, and made into a raster | as many points have been binned into it as were counted |
-| smoothed | its neighbors have their rasters |
-| searched for treetops | its neighbors are smoothed |
+| sealed, and its raster completed | as many points have been binned into it as were counted |
+| smoothed, and cut down to its edges and a shortlist of its own highest cells | its neighbors have their rasters |
+| searched for treetops, by checking that shortlist against the neighbors' edges | its neighbors are smoothed |
 | freed | its neighbors are searched, which takes its reference count to zero |
 
-src/budget.stet gives unfinished tiles, waiting rasters and found trees each a fixed share of the memory, and each spills to its own file. A spilled point takes about 4 bytes.
+Both passes read the scan with vectors, a block of points at a time (src/las.stet, src/shapes.stet, src/locator.stet), and leave any point that's in doubt to plain code. Points in the order of a flight go straight into rasters. Scattered ones go into a bin for each group of tiles (src/binning.stet).
 
-On four cores, with the default options:
+src/budget.stet gives unfinished tiles, waiting rasters and found trees each a fixed share of the memory, and each spills to files of its own. A spilled point takes about 4 bytes.
 
-| Scan | Points | Time | Peak memory | Spilled |
-|-|-|-|-|-|
-| `plant --width 5000`, 7 GB | 350 million | 4.8 s | 96M | nothing |
-| `plant --width 5000 --shuffled`, 7 GB | 350 million | 7.3 s | 178M | 1.3 GB |
-| `plant --width 10000 --shuffled`, 28 GB | 1.4 billion | 24 s | 212M | 5.5 GB |
-| text, 0.4 GB | 14 million | 0.5 s | 24M | nothing |
+On four cores with AVX-512, with the scan in the system's cache:
+
+| Scan | Points | Time | Peak memory | With `--memory 64M` | Spilled |
+|-|-|-|-|-|-|
+| `plant --width 5000`, 7 GB | 350 million | 1.3 s | 29M | 1.3 s, 27M | only trees |
+| `plant --width 5000 --shuffled`, 7 GB | 350 million | 2.1 s | 43M | 2.2 s, 34M | 1.4 GB |
+| text, 2.9 GB | 100 million | 0.8 s | 27M | 0.8 s, 27M | only trees |
+| shuffled text, 2.9 GB | 100 million | 1.0 s | 25M | 1.1 s, 25M | 0.4 GB |
+
+A shuffled scan of 28 GB, which had to come from the disk, took 37 s and 79M.
+
+Two things take several times as long: text with exponents or more than seven decimals, and points that are more than about 120 tiles from the middle of the scan. With the default options that's 15 km, and it's less with a low memory limit.
 
 ## What's proved
 The first four are about the schedule, in any order of events.
@@ -71,6 +77,7 @@ The first four are about the schedule, in any order of events.
 ## What's only tested
 - The list matches a plain version that processes the whole estate at once (src/model.tests), and a tree on a border appears exactly once. That's tried with ties, gaps, several tile sizes, spilling and different orders of the workers.
 - The schedule is given the right neighbors, so empty tiles hold nothing up. Its test for "all neighbors are ready", which its claims share, is right, and the workers do what it says.
+- The vector code for LAS, text, locating points, smoothing and writing the list agrees with plain versions.
 - The process really stays within its memory limit (test/memory.sh).
 - A damaged or changed scan, or a failing disk, gives an error, and a saved list is complete or absent.
 - LAS is read correctly. The files were laid out by hand or made by `plant`, and none came from a real scanner.

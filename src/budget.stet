@@ -23,7 +23,7 @@ const tile_slack_bytes = 128
 const tree_bytes = 3 * tree_list.tree_bytes
 
 // A worker's scratch space is for its counts in the first pass. In the second, half is for its
-// bins, a quarter for rasters and the rest for the table of tiles.
+// bins, a quarter for rasters and the rest for its routes.
 const min_scratch_bytes = 384 << 10
 const max_scratch_bytes = 6 << 20
 

@@ -1,5 +1,5 @@
-// A count for each of a set of tiles. Both passes look up a tile for every point, and a general Map
-// took a third of the time on a shuffled scan, so this is a hash table that's made for tiles.
+// A count for each of a set of tiles. Both passes look up a tile for every point outside the frame,
+// and a general Map is slow at that, so this is a hash table that's made for tiles.
 import ./grid { Tile }
 
 const vacant = u32.max_value()
