@@ -27,6 +27,9 @@ const tree_bytes = 3 * tree_list.tree_bytes
 const min_scratch_bytes = 384 << 10
 const max_scratch_bytes = 6 << 20
 
+// The frame has a key for each this many bytes of it, so 12-byte routes take a quarter.
+const scratch_per_key = 48
+
 // A bin is spilled and read back in one piece, and larger pieces are no faster. It's an odd number
 // of cache lines, so that the bins don't all fall in the same sets.
 const max_bin_samples = 257 * 16
@@ -83,7 +86,8 @@ pub fn Budget.new(limit: Size, threads: Int, tile_side: TileSide) -> Budget {
 
   half = (limit - runtime_bytes) / 2
   workers = min(threads, half / smallest_worker)
-  scratch_bytes = min(half / workers - worker_bytes(tile_side, 0), max_scratch_bytes)
+  scratch_bytes =
+    min(half / workers - worker_bytes(tile_side, 0), max_scratch_bytes).round_down(scratch_per_key)
   shared_bytes = limit - runtime_bytes - workers * worker_bytes(tile_side, scratch_bytes)
   Budget { workers, scratch_bytes, tile_side, shared_bytes }
 }
@@ -105,7 +109,7 @@ fn Budget.buffer_bytes(self) -> Int { min(@scratch_bytes / 16, 256 << 10) }
 // In the first pass, each worker has a count for every tile in the frame. A tiny scan is done
 // sooner with a small one.
 pub fn Budget.frame_side(self, scan_bytes: Size) -> FrameSide {
-  min(min(@scratch_bytes / 48, scan_bytes).isqrt(), locator.max_frame_side)
+  min(min(@scratch_bytes / scratch_per_key, scan_bytes).isqrt(), locator.max_frame_side)
 }
 
 // Bookkeeping can't be spilled, and may take up to three quarters of the shared memory.

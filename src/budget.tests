@@ -27,3 +27,5 @@ test "many tiles in little memory leave room for fewer workers" {
   expect budget.workers == 16 and budget.shares(31_000, 1 << 30, 2400).workers == 10
   expect Budget(64 << 20, 4, 256).shares(1500, 1 << 30, 2400).workers == 4
 }
+
+expect Budget(80 << 20, 16, 8).census_limits().tiles >= 51_883
