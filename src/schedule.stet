@@ -107,11 +107,13 @@ pub fn Schedule.finish_search(edit self, tile: TileId) -> List<TileId> {
         and not have_reached(old @stages, @neighbors[other], :searched))
   }
 
+  claim has_no_repeats(result)
+
   @stages[tile] = :searched
   var unused = List<TileId>()
   block = @neighbors[tile]
   for done, slot in block {
-    invariant @references.size == @stages.size
+    invariant @references.size == @stages.size and has_no_repeats(unused)
     invariant every other: TileId {
       if other < @stages.size {
         @references[other] == (old @references)[other] - Int(is_among(block, done, other))
@@ -178,7 +180,7 @@ fn advance(
     }
 
     neighbor = slot else continue
-    if stages[neighbor] == finished and have_reached(stages, neighbors[neighbor], finished) {
+    if stages[neighbor] == finished and are_ready(stages, neighbors[neighbor], finished) {
       stages[neighbor] = next
       released.push(neighbor)
     }
@@ -197,11 +199,11 @@ fn advance(
   released
 }
 
-fn Stage.has_reached(self, stage: Stage) -> Bool { Int(self) >= Int(stage) }
+fn are_ready(stages: [Stage], block: Neighbors, stage: Stage) -> Bool {
+  claim result == have_reached(stages, block, stage)
 
-fn have_reached(stages: [Stage], block: Neighbors, stage: Stage) -> Bool {
   block.all(slot => if slot is some(tile) {
-    tile < stages.size and stages[tile].has_reached(stage)
+    tile < stages.size and Int(stages[tile]) >= Int(stage)
   } else {
     true
   })
@@ -236,6 +238,16 @@ pub proof fn no_tile_is_left_waiting(schedule: Schedule) {
 
 // The rest of this file is only used by the claims and their proofs.
 
+pub spec fn Stage.has_reached(self, stage: Stage) -> Bool { Int(self) >= Int(stage) }
+
+// "All the neighbors are ready", as the claims mean it. The code has a test of its own, so that one
+// slip can't change both.
+pub spec fn have_reached(stages: [Stage], block: Neighbors, stage: Stage) -> Bool {
+  every direction in 0..9 {
+    if block[direction] is some(tile) { tile < stages.size and stages[tile].has_reached(stage) }
+  }
+}
+
 spec fn is_unsearched(stages: [Stage], slot: TileId?) -> Bool {
   slot is some(tile) and tile < stages.size and stages[tile] != :searched
 }
@@ -244,7 +256,7 @@ spec fn count_unsearched(stages: [Stage], block: Neighbors) -> Int {
   block.count(slot => is_unsearched(stages, slot))
 }
 
-// The `released` tiles have just moved to `next`, and otherwise only `tile` has moved.
+// The `released` tiles, each listed once, have just moved to `next`. Only `tile` has moved besides.
 spec fn is_advance(
   before: [Stage],
   after: [Stage],
@@ -254,6 +266,7 @@ spec fn is_advance(
   released: [TileId],
 ) -> Bool {
   before.size == after.size
+    and has_no_repeats(released)
     and (every other in released {
       other < before.size and (other == tile or before[other] == finished)
     })
@@ -267,6 +280,12 @@ spec fn is_advance(
           before[other]
         }
     }
+}
+
+pub spec fn has_no_repeats(tiles: [TileId]) -> Bool {
+  every later in 0..tiles.size {
+    every earlier in 0..later { tiles[earlier] != tiles[later] }
+  }
 }
 
 // Whether `tile` is in one of the block's first `count` directions.
