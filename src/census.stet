@@ -6,7 +6,7 @@ import ./damage { Damage }
 import ./grid { Height, Tile }
 import ./locator { Frame, Key, Locator }
 import ./scan { Reader, Scan }
-import ./schedule { Neighbors, Schedule, TileId }
+import ./schedule { Neighbors, Schedule, TileId, is_among }
 import ./tile_counts { TileCounts }
 
 // A tile's id is its position in `sorted`, which is in order from south to north.
@@ -28,13 +28,47 @@ pub inline fn Census.id_of(self, tile: Tile) -> TileId? { @sorted.position(tile)
 pub fn Census.tile(self, id: TileId) -> Tile { @sorted.tiles[id] }
 
 pub fn Census.schedule(self) -> Schedule {
+  claim result.missing == @sorted.counts and result.neighbors.size == @sorted.tiles.size
+
+  // A tile waits for every tile with points that it touches, and for no other.
+  claim every id, tile in @sorted.tiles {
+    every other_id, other in @sorted.tiles {
+      is_among(result.neighbors[id], 9, other_id) == touches(tile, other)
+    }
+  }
+
+  // Each of those is in its true direction.
+  claim every id, tile in @sorted.tiles { is_block_of(result.neighbors[id], tile, @sorted.tiles) }
+
   Schedule(@sorted.counts, @sorted.tiles.map(tile => @neighbors_of(tile)))
 }
 
 fn Census.neighbors_of(self, tile: Tile) -> Neighbors {
+  claim is_block_of(result, tile, @sorted.tiles)
+
   var block: Neighbors = [none; 9]
   for direction in 0..9 { block[direction] = @id_of(tile.neighbor(direction)) }
   block
+}
+
+spec fn touches(a: Tile, b: Tile) -> Bool {
+  -1 <= a.row - b.row <= 1 and -1 <= a.column - b.column <= 1
+}
+
+// Each direction has the id of the tile that lies that way, or none if that one has no points.
+spec fn is_block_of(block: Neighbors, tile: Tile, tiles: [Tile]) -> Bool {
+  every direction in 0..9 {
+    if block[direction] is some(id) {
+      id < tiles.size and lies_toward(tiles[id], tile, direction)
+    } else {
+      every other in tiles { not lies_toward(other, tile, direction) }
+    }
+  }
+}
+
+spec fn lies_toward(other: Tile, tile: Tile, direction: Int) -> Bool {
+  touches(tile, other)
+    and direction == 4 + 3 * (other.row - tile.row) + (other.column - tile.column)
 }
 
 // The scan touches more tiles than there's memory to keep track of.

@@ -289,7 +289,7 @@ pub spec fn has_no_repeats(tiles: [TileId]) -> Bool {
 }
 
 // Whether `tile` is in one of the block's first `count` directions.
-spec fn is_among(block: Neighbors, count: Int, tile: Int) -> Bool {
+pub spec fn is_among(block: Neighbors, count: Int, tile: Int) -> Bool {
   any direction in 0..9 {
     direction < count and block[direction] is some(found) and found == tile
   }
