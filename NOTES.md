@@ -24,7 +24,7 @@
 - LAS points that are withheld, or classed as noise (7 or 18), are left out. A file with more or fewer records than its header says is refused.
 - In text, numbers are separated by blanks or by commas, but not both ways in one line. Further columns, blank lines, lines that begin with `#` and a first line with no digits are ignored. A line can have 4,096 bytes.
 - Text has no count of its points, so a text scan that was cut short is only noticed if its last line is malformed.
-- Each tile with points takes about half a kilobyte that can't be spilled. A scan with more tiles than fit is refused: about 6,000 at 12M, and 320,000 at 256M.
+- Each tile with points takes about half a kilobyte that can't be spilled. A scan with more tiles than fit is refused: about 6,000 at 12M, 320,000 at 256M, and a billion at any limit.
 - If all of a shuffled scan's points can't be held in memory, nearly all of them are spilled, and not just the excess. That needs about 4 bytes of disk for each.
 - A low memory limit means fewer workers, and so does having very many tiles for the limit. K, M and G are powers of 1,024.
 - Nothing is listed until the whole scan has been processed. The spill folder has to be writable even if nothing is spilled.

@@ -72,7 +72,7 @@ The first four are about the schedule, in any order of events.
 - A tile is named for freeing exactly when the last tile that needs it has been searched.
 - No tile is left waiting: once all the points have arrived and no job is outstanding, every tile has been searched.
 - Of any two cells, exactly one outranks the other, even if they tie.
-- The shares of memory, with fixed allowances for everything else, add up to no more than the limit. One step of that, that the workers' bins fit in what's left for them, is checked on every run. Keeping within the allowances is only tested.
+- The shares of memory, with fixed allowances for everything else, add up to no more than the limit. Keeping within the allowances is only tested.
 
 ## What's only tested
 - The list matches a plain version that processes the whole estate at once (src/model.tests), and a tree on a border appears exactly once. That's tried with ties, gaps, several tile sizes, spilling and different orders of the workers.

@@ -17,6 +17,9 @@ const min_run = 16
 
 const first_bin_at = 64
 
+// All of a worker's bins together. Their bounds are stored in 32 bits.
+pub const max_bin_bytes = Int(u32.max_value()) - first_bin_at
+
 // What every worker needs in order to bin a point.
 pub type Directory {
   tiles: read Census,

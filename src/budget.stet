@@ -1,5 +1,6 @@
 // Divides the memory limit among everything that the program holds. Each part then keeps to its own
 // share, by spilling if it has to, so nothing is measured or negotiated while the workers run.
+import ./binning
 import ./census
 import ./grid { Height, TileSide }
 import ./locator { FrameSide }
@@ -44,6 +45,9 @@ const max_batch_canopies = 256
 // A block's link, and its place in the free list.
 const block_overhead_bytes = 8
 
+// With many more, a worker's bins couldn't have a sample each.
+const max_tiles = 1_000_000_000
+
 // Holding more trees than this is no faster than spilling them.
 const max_trees = 64 << 10
 
@@ -62,9 +66,9 @@ pub type Budget {
   // What the workers leave for the tiles and their contents.
   shared_bytes: Int,
 }
-  claim @workers > 0
+  claim 0 < @workers <= 1 << 36
     and min_scratch_bytes <= @scratch_bytes <= max_scratch_bytes
-    and @shared_bytes > 0
+    and 1 << 20 <= @shared_bytes <= 1 << 56
 
 // The workers get at most half of the memory, so a low limit may mean fewer of them than `threads`.
 pub fn Budget.new(limit: Size, threads: Int, tile_side: TileSide) -> Budget {
@@ -119,7 +123,7 @@ pub fn Budget.census_limits(self) -> census.Limits {
     part_bytes: 2 << 20,
     buffer_bytes: @buffer_bytes(),
     tiles_per_worker: @scratch_bytes / 384,
-    tiles: 3 * @shared_bytes / 4 / @bytes_per_tile(),
+    tiles: min(3 * @shared_bytes / 4 / @bytes_per_tile(), max_tiles),
   }
 }
 
@@ -144,6 +148,7 @@ pub data Shares {
 pub fn Budget.shares(self, tiles: Size, points: Size, tallest: Height) -> Shares {
   require tiles <= @census_limits().tiles
 
+  claim never panics
   claim 1 <= result.workers <= @workers
   claim tiles * @bytes_per_tile()
       + result.trees * tree_bytes
@@ -151,6 +156,10 @@ pub fn Budget.shares(self, tiles: Size, points: Size, tallest: Height) -> Shares
       + result.blocks * block_bytes(result.block_samples)
       + @extra_bin_bytes(result.workers, result.packing.group_count(tiles), result.bin_samples)
     <= @shared_bytes
+
+  // No share can hide another's excess by being negative, and each has room to work in.
+  claim result.trees > 0 and result.raster_bytes >= 0 and result.block_samples > 0
+  claim result.blocks > 0 and result.bin_samples > 0 and result.batch_canopies > 0
 
   // A job that bins or grids has no windows, so each of the two can use some of their room.
   raster_room = 7 * raster_bytes(@tile_side) + @scratch_bytes / 8
@@ -162,7 +171,7 @@ pub fn Budget.shares(self, tiles: Size, points: Size, tallest: Height) -> Shares
   free = @shared_bytes - tiles * @bytes_per_tile()
   (workers, bin_samples) = @size_bins(@workers_with_slack(tiles, free / 3), groups, free / 3)
   trees = min(free / 8 / tree_bytes, max_trees)
-  rest: Size = free - trees * tree_bytes - @extra_bin_bytes(workers, groups, bin_samples)
+  rest = free - trees * tree_bytes - @extra_bin_bytes(workers, groups, bin_samples)
   usable = rest - min(slack_bytes(workers, tiles), rest / 2)
   rasters = min(2 * usable / 3, 4 * tiles * raster_bytes(@tile_side))
   pool_bytes = usable - rasters
@@ -212,10 +221,17 @@ fn Budget.workers_with_slack(self, tiles: Size, spare_bytes: Int) -> Int {
 // Every worker has a bin for each group. If there are so many that they'd be tiny, there are fewer
 // workers.
 fn Budget.size_bins(self, most_workers: Int, groups: Size, spare_bytes: Int) -> (Int, Int) {
+  proved require 1 <= most_workers <= @workers and groups <= max_tiles
+  proved require groups * (sample_bytes + bin_overhead_bytes) <= spare_bytes <= @shared_bytes
+
+  claim 1 <= result.0 <= most_workers and 1 <= result.1 <= max_bin_samples
+  claim @extra_bin_bytes(result.0, groups, result.1) <= spare_bytes
+
+  most_samples = min(binning.max_bin_bytes / max(groups, 1) / sample_bytes, max_bin_samples)
   var workers = most_workers
   loop {
-    room = min(@scratch_bytes / 2 + spare_bytes / workers, u32.max_value()) / max(groups, 1)
-    samples = min((room - bin_overhead_bytes) / sample_bytes, max_bin_samples)
+    room = (@scratch_bytes / 2 + spare_bytes / workers) / max(groups, 1)
+    samples = min((room - bin_overhead_bytes) / sample_bytes, most_samples)
     if samples >= min_bin_samples or workers == 1 { return (workers, samples) }
     workers -= 1
   }

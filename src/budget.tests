@@ -16,6 +16,13 @@ test "every part has some room, even with the most tiles that are allowed" (
   expect shares.batch_points >= min_batch_points and shares.batch_canopies > 0
 }
 
+test "bins have room even when their overhead alone is more than 32 bits can count" {
+  budget = Budget(128 << 30, 4, 256)
+  tiles = budget.census_limits().tiles
+  samples = budget.shares(tiles, 1 << 40, 60_000).bin_samples
+  expect samples > 0 and tiles * samples * sample_bytes <= binning.max_bin_bytes
+}
+
 test "a small scan takes little of a huge limit" {
   shares = Budget(1 << 50, 4, 256).shares(3, 5000, 2400)
   expect shares.workers == 4 and shares.blocks == 6 and shares.holds_every_sample
