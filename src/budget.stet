@@ -149,7 +149,7 @@ pub fn Budget.shares(self, tiles: Size, points: Size, tallest: Height) -> Shares
   require tiles <= @census_limits().tiles
 
   claim never panics
-  claim 1 <= result.workers <= @workers
+  claim 1 <= result.workers <= @workers and result.packing.suits(@tile_side, tallest)
   claim tiles * @bytes_per_tile()
       + result.trees * tree_bytes
       + result.raster_bytes
