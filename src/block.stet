@@ -35,6 +35,10 @@ pub fn Block.new(center: Point) -> Block {
   Block { west: center.x - square_mm / 2, south: center.y - square_mm / 2 }
 }
 
+pub inline fn Block.is_around(self, center: Point) -> Bool {
+  @west == center.x - square_mm / 2 and @south == center.y - square_mm / 2
+}
+
 // The caller then has to fill each place. The rest of the last row is absent.
 pub fn Block.begin(edit self, size: BlockSize) {
   @size = size
@@ -55,6 +59,11 @@ pub fn Block.set(edit self, place: Int, found: Point?) {
 }
 
 pub fn Block.get(self, place: Int) -> Point? {
+  claim (result is none) == (@easts[place] == absent)
+  claim if result is some(point) {
+    point.x == @x_at(place) and point.y == @y_at(place) and point.height == @height_at(place)
+  }
+
   if @easts[place] == absent { return none }
   height = u16(centimeters(@heights[place]))
   Point { x: @west + @easts[place], y: @south + @norths[place], height }
@@ -85,3 +94,21 @@ pub inline fn Block.settle<E>(edit self, doubts: Doubts, read_plainly: fn(Int) -
 
 // Rounds one of `heights` as `Reading.point` does. Its subtraction can't wrap.
 pub inline fn centimeters(height: u32) -> u32 { (max(height, depth_mm) -% (depth_mm - 5)) / 10 }
+
+pub spec fn Block.x_at(self, place: Int) -> Int {
+  require 0 <= place < block_points
+
+  @west + @easts[place]
+}
+
+pub spec fn Block.y_at(self, place: Int) -> Int {
+  require 0 <= place < block_points
+
+  @south + @norths[place]
+}
+
+pub spec fn Block.height_at(self, place: Int) -> Int {
+  require 0 <= place < block_points
+
+  (max(@heights[place] - depth_mm, 0) + 5) / 10
+}

@@ -58,6 +58,8 @@ pub data Sample { cell: u16, height: Height }
 pub fn Grid.cells_per_tile(self) -> Size { @tile_side * @tile_side }
 
 pub fn Grid.locate(self, point: Point) -> (Tile, Sample) {
+  claim @is_place_of(result, point.x, point.y, point.height)
+
   (row, column) = (point.y.floor_div(@cell_mm), point.x.floor_div(@cell_mm))
   shift = u64(@tile_side).trailing_zeros()
   cell = (row & (@tile_side - 1)) * @tile_side + (column & (@tile_side - 1))
@@ -65,6 +67,26 @@ pub fn Grid.locate(self, point: Point) -> (Tile, Sample) {
     Tile { row: row >> shift, column: column >> shift },
     Sample { cell: u16(cell), height: point.height },
   )
+}
+
+pub spec fn Grid.is_place_of(self, place: (Tile, Sample), x: Int, y: Int, height: Int) -> Bool {
+  (tile, sample) = place
+  tile.row == @tile_along(y)
+    and tile.column == @tile_along(x)
+    and sample.cell == @cell_along(y) * @tile_side + @cell_along(x)
+    and sample.height == height
+}
+
+// The row or column of the tile that a coordinate is in.
+pub spec fn Grid.tile_along(self, mm: Int) -> Int { mm.floor_div(@cell_mm).floor_div(@tile_side) }
+
+// The row or column of its cell, within that tile.
+pub spec fn Grid.cell_along(self, mm: Int) -> Int { mm.floor_div(@cell_mm).floor_mod(@tile_side) }
+
+// A point is never put in a cell that it's outside of.
+pub proof fn a_cell_holds_its_points(layout: Grid, mm: Coordinate) {
+  spec cell = layout.tile_along(mm) * layout.tile_side + layout.cell_along(mm)
+  claim cell * layout.cell_mm <= mm < (cell + 1) * layout.cell_mm
 }
 
 // Returns the coordinate of the middle of a row or a column of cells.
