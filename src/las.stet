@@ -1,5 +1,7 @@
 // Reads and writes LAS, the usual format for aerial laser scans: versions 1.0 to 1.4, without
 // compression.
+part proofs/las
+
 import io
 import masks
 import ./block { Block, Doubts, Row, block_points, depth_mm, lanes, square_mm }
@@ -163,31 +165,68 @@ inline fn Header.decode_rows(
   stride = @record_bytes
   for row in 0..min(records.size / (lanes * stride), doubts.rows.size) {
     group = records[row * lanes * stride..][..lanes * stride]
-    [xs, ys, zs, flags] = load_fields(group, stride, 0)
-
-    // Each mark has the class in its top byte, under a bit for a withheld point.
-    var marks = [u32(0); lanes]
-    if @format < 6 {
-      for k in 0..lanes { marks[k] = flags[k] & 0x9f00_0000 }
-    } else {
-      classes = load_fields(group, stride, 4)[3]
-      for k in 0..lanes {
-        marks[k] = (classes[k] <<% 24) | ((flags[k] & 0x0400_0000) << 5)
-      }
-    }
-
-    for k in 0..lanes { points.easts[row * lanes + k] = measure(0, xs[k]).0 }
-    for k in 0..lanes { points.norths[row * lanes + k] = measure(1, ys[k]).0 }
-    for k in 0..lanes { points.heights[row * lanes + k] = measure(2, zs[k]).0 }
-    doubts.rows[row] = masks.bitmask_x16(k => {
-      may_be_rejected(marks[k]) | measure(0, xs[k]).1 | measure(1, ys[k]).1 | measure(2, zs[k]).1
-    })
+    doubts.rows[row] = @decode_row(group, row, edit points, measure)
   }
+}
+
+// Returns a bit for each of the row's records that's in doubt.
+inline fn Header.decode_row(
+  self,
+  group: [u8],
+  row: Size,
+  edit points: Block,
+  measure: fn(Int, u32) -> (u32, Bool),
+) -> u16 {
+  require group.size == lanes * @record_bytes, row < block_points / lanes
+
+  claim every k in 0..lanes {
+    (at, place) = (k * @record_bytes, row * lanes + k)
+    has_bit(result, k)
+      or (not @is_rejected(group[at..])
+        and measure(0, group.load_le32(at)) == (points.easts[place], false)
+        and measure(1, group.load_le32(at + 4)) == (points.norths[place], false)
+        and measure(2, group.load_le32(at + 8)) == (points.heights[place], false))
+  }
+
+  [xs, ys, zs, flags] = load_fields(group, @record_bytes, 0)
+  marks = @marks_of(group, flags)
+  for k in 0..lanes { points.easts[row * lanes + k] = measure(0, xs[k]).0 }
+  for k in 0..lanes { points.norths[row * lanes + k] = measure(1, ys[k]).0 }
+  for k in 0..lanes { points.heights[row * lanes + k] = measure(2, zs[k]).0 }
+  masks.bitmask_x16(k => {
+    may_be_rejected(marks[k]) | measure(0, xs[k]).1 | measure(1, ys[k]).1 | measure(2, zs[k]).1
+  })
+}
+
+// Each mark has the class in its top byte, under a bit for a withheld point.
+inline fn Header.marks_of(self, group: [u8], flags: Row) -> Row {
+  require group.size == lanes * @record_bytes
+  proved require every k in 0..lanes { flags[k] == group.load_le32(k * @record_bytes + 12) }
+
+  claim every k in 0..lanes {
+    may_be_rejected(result[k]) or not @is_rejected(group[k * @record_bytes..])
+  }
+
+  var marks = [u32(0); lanes]
+  if @format < 6 {
+    for k in 0..lanes { marks[k] = flags[k] & 0x9f00_0000 }
+  } else {
+    classes = load_fields(group, @record_bytes, 4)[3]
+    for k in 0..lanes {
+      marks[k] = (classes[k] <<% 24) | ((flags[k] & 0x0400_0000) << 5)
+    }
+  }
+
+  marks
 }
 
 // Returns the four words that begin `offset` bytes into each record, with a row for each word.
 inline fn load_fields(group: [u8], stride: RecordBytes, offset: Int) -> [Row; 4] {
   require group.size == lanes * stride, 0 <= offset <= 4
+
+  claim every j in 0..4 {
+    every k in 0..lanes { result[j][k] == group.load_le32(k * stride + offset + 4 * j) }
+  }
 
   var loaded = [[u32(0); lanes]; 4], fields = [[u32(0); lanes]; 4]
   for j in 0..4 {
@@ -228,6 +267,9 @@ fn Header.rulers(self, points: Block) -> Rulers {
 
 // The millimeters `low..=high` are stored as their distance from `origin`.
 data Range { origin: Int, low: Int, high: Int }
+  where -(1 << 41) <= origin <= low
+    and -grid.max_coordinate_mm < low
+    and high < min(origin + square_mm, grid.max_coordinate_mm)
 
 // It leaves out `limit` itself, since a length that rounds to that may be beyond it.
 fn Range.new(origin: Int, size: Int, limit: Int) -> Range {
@@ -247,6 +289,10 @@ data Steps { first: u32, last_step: u32, step_mm: u32, first_distance: u32 }
 
 // Returns none unless integers give just what rounding the floats would, for every stored number.
 fn Axis.steps(self, range: Range) -> Steps? {
+  claim if result is some(found) {
+    every stored: u32 { @is_measured(stored, range, found.measure(stored)) }
+  }
+
   step_mm = try (@scale * 1000.0).round().to_int(1, 1000)
   offset_mm = try (@offset * 1000.0).round().to_int(-grid.max_coordinate_mm, grid.max_coordinate_mm)
 
@@ -257,17 +303,39 @@ fn Axis.steps(self, range: Range) -> Steps? {
   last = min((range.high - offset_mm).floor_div(step_mm), i32.max_value())
   if drift > 0.49 or first > last { return none }
 
-  Steps {
+  steps = Steps {
     first: u32.wrap(first),
     last_step: u32(last - first),
     step_mm: u32(step_mm),
     first_distance: u32(first * step_mm + offset_mm - range.origin),
   }
+
+  prove every stored: u32 { @is_measured(stored, range, steps.measure(stored)) } by {
+    wrapping_is_harmless(steps, range, first, offset_mm, stored)
+    drift_is_harmless(self, step_mm, offset_mm, stored)
+  }
+
+  steps
 }
 
 inline fn Steps.measure(self, stored: u32) -> (u32, Bool) {
   count = stored -% @first
   (count *% @step_mm +% @first_distance, count > @last_step)
+}
+
+// Unless it's in doubt, a distance is in range, and is where the stored number's floats put it.
+spec fn Axis.is_measured(self, stored: u32, range: Range, measured: (u32, Bool)) -> Bool {
+  (distance, is_in_doubt) = measured
+  mm = range.origin + distance
+  is_in_doubt or (range.low <= mm <= range.high and @rounds_to(stored, mm))
+}
+
+// The floats come so near to `mm` that it's the nearest millimeter, with no tie.
+spec fn Axis.rounds_to(self, stored: u32, mm: Int) -> Bool {
+  opaque
+
+  -(1 << 42) <= mm <= 1 << 42
+    and ((F64(i32.wrap(stored)) * @scale + @offset) * 1000.0 - F64(mm)).abs() <= 0.4999
 }
 
 // The plain way to read a record. Returns none if it's marked as bad.
