@@ -21,9 +21,12 @@ pub type Row = [u32; lanes]
 
 pub type BlockSize = Int where 0 <= it <= block_points
 
+// The west or south side of a square whose middle is a Coordinate.
+pub type Edge = Int where -grid.max_coordinate_mm - square_mm <= it <= grid.max_coordinate_mm
+
 pub data Block {
-  west: Int,
-  south: Int,
+  west: Edge,
+  south: Edge,
   size: BlockSize = 0,
   easts: [u32; block_points] = [absent; block_points],
   norths: [u32; block_points] = [0; block_points],

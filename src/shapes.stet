@@ -3,8 +3,10 @@
 // A scan's lines come in a few shapes, such as "dddddd.ddd ddddddd.ddd dd.dd". Each shape is worked
 // out once. A line is then checked against it and has its digits moved to fixed columns, in a few
 // vector instructions, and the numbers of 16 lines are computed side by side.
+part proofs/shapes
+
 import masks
-import ./block { Block, Doubts, block_points, depth_mm, lanes }
+import ./block { Block, Doubts, Row, block_points, depth_mm, lanes }
 
 // How much of a line a shape can describe. The text has to go on for this long after any line.
 pub const shape_bytes = 64
@@ -41,9 +43,14 @@ data Shape {
 // Returns none unless the line begins with three plain decimals, and xyz.stet would accept every
 // line that has the same shape and numbers in range.
 fn Shape.of(line: [u8]) -> Shape? {
+  claim if result is some(found) { found.picks_digits() }
+
   var shape = Shape { flags: 0 }, at = line.skip(0, blank), has_commas = false
   var sources = [-1; columns], column = 0
   for index, width in whole_columns {
+    invariant at >= 0 and (index == 0 or line.skip(0, digit) <= at)
+    invariant every source in sources { source <= at }
+
     is_negative = line.get(at) == '-'
     start = at + Int(is_negative)
     point = line.skip(start, digit)
@@ -80,12 +87,16 @@ fn Shape.of(line: [u8]) -> Shape? {
   shape.size = u32(at + 1)
   shape.limits.fill(255)
   for place, byte in line[..shape.size] {
+    invariant place <= shape_bytes and every earlier in 0..place { shape.limits[earlier] <= 9 }
+
     (shape.pattern[place], shape.limits[place]) = if byte.is_digit() { ('0', 9) } else { (byte, 0) }
   }
 
   // Whatever isn't a digit becomes a zero, so it can fill the spare columns.
   zero = line.skip(0, digit)
   for place, source in sources {
+    invariant every earlier in 0..place { shape.sources[earlier] < shape.size }
+
     shape.sources[place] = u8(if source < 0 { zero } else { source })
   }
 
@@ -103,6 +114,8 @@ pub type Shapes {
   digits: [u8; block_points * columns] = [0; block_points * columns],
   flags: [u32; block_points] = [0; block_points],
 }
+  claim every value in @digits { value <= 9 }
+  claim every shape in @known { shape.picks_digits() }
 
 pub fn Shapes.new() -> Shapes { Shapes {} }
 
@@ -196,29 +209,20 @@ const pair_weights: [i16; 16] = [100, 1, 100, 1, 128, 1, 100, 1, 100, 1, 128, 1,
 inline fn Shapes.convert(self, row: Size, edit points: Block) -> u16 {
   require row < block_points / lanes
 
-  var by_line = [[u32(0); lanes]; 8], groups = [[u32(0); lanes]; 8]
-  for j in 0..8 {
-    var pairs = [i16(0); 32]
-    for k in 0..32 {
-      pairs[k] = i16((@digits.load_le16(row * lanes * columns + 64 * j + 2 * k) *% 0x0a01) >> 8)
-    }
+  claim every k in 0..lanes { has_bit(result, k) or @is_converted(row * lanes + k, points) }
 
-    for k in 0..lanes {
-      by_line[j][k] = u32.wrap(
-        i32(pairs[2 * k]) * i32(pair_weights[2 * k % 16])
-          + i32(pairs[2 * k + 1]) * i32(pair_weights[2 * k % 16 + 1])
-      )
-    }
-  }
-
-  for j in 0..8 {
-    for k in 0..lanes { groups[j][k] = by_line[k / 2][k % 2 * 8 + j] }
-  }
-
+  groups = @group_digits(row)
   (west, south, at) = (u32.wrap(points.west), u32.wrap(points.south), row * lanes)
   (west_km, south_km) = (first_km(points.west), first_km(points.south))
   var flags = [u32(0); lanes], xs = [u32(0); lanes], ys = [u32(0); lanes], heights = [u32(0); lanes]
   for k in 0..lanes {
+    invariant every j in 0..k {
+      flags[j] == @flags[at + j]
+        and xs[j] == groups[0][j] *% 1_000_000 +% millimeters(groups[1][j], groups[2][j])
+        and ys[j] == groups[3][j] *% 1_000_000 +% millimeters(groups[4][j], groups[5][j])
+        and heights[j] == millimeters(groups[6][j], groups[7][j])
+    }
+
     flags[k] = @flags[at + k]
     xs[k] = groups[0][k] *% 1_000_000 +% millimeters(groups[1][k], groups[2][k])
     ys[k] = groups[3][k] *% 1_000_000 +% millimeters(groups[4][k], groups[5][k])
@@ -231,15 +235,97 @@ inline fn Shapes.convert(self, row: Size, edit points: Block) -> u16 {
     points.heights[at + k] = signed(heights[k], flags[k] & 4) +% depth_mm
   }
 
-  masks.bitmask_x16(k => {
-    (flags[k] >= unreadable)
-      | (signed(groups[0][k], flags[k] & 1) -% west_km > square_km)
-      | (signed(groups[3][k], flags[k] & 2) -% south_km > square_km)
-      | (heights[k] >= depth_mm)
-      | is_tie(groups[2][k])
-      | is_tie(groups[5][k])
-      | is_tie(groups[7][k])
-  })
+  prove every k in 0..lanes {
+    is_in_doubt(groups, k, flags[k], heights[k], west_km, south_km) or @is_converted(at + k, points)
+  } by {
+    line_is_exact(self, points, at + k, groups, k)
+  }
+
+  masks.bitmask_x16(k => is_in_doubt(groups, k, flags[k], heights[k], west_km, south_km))
+}
+
+inline fn is_in_doubt(
+  groups: [Row; 8],
+  k: masks.Lane16,
+  flags: u32,
+  height: u32,
+  west_km: u32,
+  south_km: u32,
+) -> Bool {
+  (flags >= unreadable)
+    | (signed(groups[0][k], flags & 1) -% west_km > square_km)
+    | (signed(groups[3][k], flags & 2) -% south_km > square_km)
+    | (height >= depth_mm)
+    | is_tie(groups[2][k])
+    | is_tie(groups[5][k])
+    | is_tie(groups[7][k])
+}
+
+// Returns a row for each of a line's eight groups of digits.
+inline fn Shapes.group_digits(self, row: Size) -> [Row; 8] {
+  require row < block_points / lanes
+
+  claim every j in 0..8 {
+    every k in 0..lanes {
+      result[j][k] == group_of(@digits, (row * lanes + k) * columns + 4 * j)
+    }
+  }
+
+  var by_line = [[u32(0); lanes]; 8]
+  for j in 0..8 {
+    invariant every i in 0..j {
+      every k in 0..lanes {
+        by_line[i][k] == group_of(@digits, row * lanes * columns + 64 * i + 4 * k)
+      }
+    }
+
+    var pairs = [i16(0); 32]
+    for k in 0..32 {
+      pairs[k] = pair_at(@digits, row * lanes * columns + 64 * j + 2 * k)
+    }
+
+    for k in 0..lanes {
+      invariant every i in 0..j {
+        every n in 0..lanes {
+          by_line[i][n] == group_of(@digits, row * lanes * columns + 64 * i + 4 * n)
+        }
+      }
+
+      invariant every n in 0..k {
+        by_line[j][n] == group_of(@digits, row * lanes * columns + 64 * j + 4 * n)
+      }
+
+      by_line[j][k] = u32.wrap(
+        i32(pairs[2 * k]) * i32(pair_weights[2 * k % 16])
+          + i32(pairs[2 * k + 1]) * i32(pair_weights[2 * k % 16 + 1])
+      )
+    }
+  }
+
+  transposed(by_line)
+}
+
+// `by_line` has two lines in each row.
+inline fn transposed(by_line: [Row; 8]) -> [Row; 8] {
+  claim every j in 0..8 {
+    every k in 0..lanes { result[j][k] == by_line[k / 2][k % 2 * 8 + j] }
+  }
+
+  var groups = [[u32(0); lanes]; 8]
+  for j in 0..8 {
+    for k in 0..lanes { groups[j][k] = by_line[k / 2][k % 2 * 8 + j] }
+  }
+
+  groups
+}
+
+inline fn pair_at(digits: [u8; block_points * columns], at: Size) -> i16 {
+  require at + 2 <= digits.size
+  proved require digits[at] <= 9 and digits[at + 1] <= 9
+
+  claim result == two_digits(digits, at)
+
+  i16((digits.load_le16(at) *% 0x0a01) >> 8)
 }
 
 // A coordinate is surely in a block's square if its kilometers are in this range.
@@ -255,4 +341,51 @@ inline fn is_tie(rest: u32) -> Bool { rest & 127 == 50 }
 
 inline fn signed(size: u32, minus: u32) -> u32 {
   if minus != 0 { 0 -% size } else { size }
+}
+
+// Whatever line matches the shape, each of its columns gets a number from 0 to 9.
+spec fn Shape.picks_digits(self) -> Bool {
+  every source in @sources { source < shape_bytes and @limits[source] <= 9 }
+}
+
+// The line's place in the block has its three numbers, each rounded to the nearest millimeter with
+// no tie, and they're in range.
+spec fn Shapes.is_converted(self, line: Int, points: Block) -> Bool {
+  opaque
+
+  require 0 <= line < block_points
+
+  (at, flags) = (line * columns, @flags[line])
+  flags < unreadable
+    and is_nearest(points.x_at(line), twelve_digits(@digits, at), flags & 1 != 0)
+    and is_nearest(points.y_at(line), twelve_digits(@digits, at + 12), flags & 2 != 0)
+    and is_nearest(points.heights[line] - depth_mm, eight_digits(@digits, at + 24), flags & 4 != 0)
+    and max(points.easts[line], points.norths[line]) < block.square_mm
+    and 0 < points.heights[line] < 2 * depth_mm
+}
+
+// `size` is in hundredths of a millimeter.
+spec fn is_nearest(mm: Int, size: Int, is_negative: Bool) -> Bool {
+  -50 < 100 * mm - (if is_negative { -size } else { size }) < 50
+}
+
+spec fn twelve_digits(digits: [u8], at: Int) -> Int {
+  require 0 <= at <= digits.size - 12
+
+  10_000 * eight_digits(digits, at) + 100 * two_digits(digits, at + 8) + two_digits(digits, at + 10)
+}
+
+spec fn eight_digits(digits: [u8], at: Int) -> Int {
+  require 0 <= at <= digits.size - 8
+
+  1_000_000 * two_digits(digits, at)
+    + 10_000 * two_digits(digits, at + 2)
+    + 100 * two_digits(digits, at + 4)
+    + two_digits(digits, at + 6)
+}
+
+spec fn two_digits(digits: [u8], at: Int) -> Int {
+  require 0 <= at <= digits.size - 2
+
+  10 * digits[at] + digits[at + 1]
 }

@@ -105,6 +105,20 @@ test "the fast path reads plain decimals as the general parser does" (x: i32, y:
   expect quick == if is_tie { none } else { some(point) }
 }
 
+test "each digit goes to its own column, for every length of number that a shape can have" {
+  (index, sign, gap) = (each(0..3), each("", "-"), each(" ", ", "))
+  var known = Shapes()
+  for whole in 1..=[7, 7, 3][index] {
+    for decimals in 0..=7 {
+      var numbers: List<Text> = ["8", "7.6", "54.321"]
+      numbers[index] = sign + "3214567"[..whole] + ".9871234"[..decimals + min(decimals, 1)]
+      line = numbers.join(gap)
+      point = rounded(parse_line(line) else panic("it isn't blank"))
+      expect known.quick_line(line, "1 2 3", point) == point
+    }
+  }
+}
+
 test "with any one byte changed, the fast path declines a line or agrees about it" {
   set_time_limit(120s)
   sample = each(

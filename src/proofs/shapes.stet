@@ -1,0 +1,113 @@
+part of shapes
+
+// What the four digits from `at` become.
+spec fn group_of(digits: [u8], at: Int) -> Int {
+  require 0 <= at <= digits.size - 4
+
+  weight = if at % columns is 8 | 20 | 28 { 128 } else { 100 }
+  weight * two_digits(digits, at) + two_digits(digits, at + 2)
+}
+
+proof fn line_is_exact(
+  shapes: Shapes,
+  points: Block,
+  line: Int,
+  groups: [Row; 8],
+  k: masks.Lane16,
+) {
+  spec (at, flags) = (line * columns, shapes.flags[line])
+  spec x = groups[0][k] *% 1_000_000 +% millimeters(groups[1][k], groups[2][k])
+  spec y = groups[3][k] *% 1_000_000 +% millimeters(groups[4][k], groups[5][k])
+  spec height = millimeters(groups[6][k], groups[7][k])
+
+  require 0 <= line < block_points
+  require every j in 0..8 { groups[j][k] == group_of(shapes.digits, at + 4 * j) }
+  require points.easts[line] == signed(x, flags & 1) -% u32.wrap(points.west)
+  require points.norths[line] == signed(y, flags & 2) -% u32.wrap(points.south)
+  require points.heights[line] == signed(height, flags & 4) +% depth_mm
+
+  claim is_in_doubt(groups, k, flags, height, first_km(points.west), first_km(points.south))
+    or shapes.is_converted(line, points)
+
+  unfold shapes.is_converted(line, points)
+  groups_make_a_number(shapes.digits, at, groups[0][k], groups[1][k], groups[2][k])
+  groups_make_a_number(shapes.digits, at + 12, groups[3][k], groups[4][k], groups[5][k])
+  coordinate_is_exact(groups[0][k], groups[1][k], groups[2][k], flags & 1, points.west)
+  coordinate_is_exact(groups[3][k], groups[4][k], groups[5][k], flags & 2, points.south)
+  height_is_exact(shapes.digits, at + 24, groups[6][k], groups[7][k], flags & 4)
+}
+
+// The length that the last two of a number's groups stand for, in hundredths of a millimeter.
+spec fn length_of(decimeters: u32, rest: u32) -> Int {
+  10_000 * decimeters + 100 * (rest / 128) + rest % 128
+}
+
+spec fn are_in_range(decimeters: u32, rest: u32) -> Bool {
+  decimeters < 10_000 and rest / 128 < 100 and rest % 128 < 100
+}
+
+proof fn groups_make_a_number(digits: [u8], at: Int, km: u32, decimeters: u32, rest: u32) {
+  require 0 <= at <= digits.size - 12, at % columns is 0 | 12, every value in digits { value <= 9 }
+  require km == group_of(digits, at),
+    decimeters == group_of(digits, at + 4),
+    rest == group_of(digits, at + 8)
+
+  claim km < 10_000 and are_in_range(decimeters, rest)
+  claim twelve_digits(digits, at) == 100_000_000 * km + length_of(decimeters, rest)
+}
+
+proof fn millimeters_are_nearest(decimeters: u32, rest: u32) {
+  require are_in_range(decimeters, rest)
+
+  claim millimeters(decimeters, rest) <= 1_000_000
+  claim is_tie(rest)
+    or is_nearest(millimeters(decimeters, rest), length_of(decimeters, rest), false)
+}
+
+proof fn coordinate_is_exact(km: u32, decimeters: u32, rest: u32, minus: u32, edge: block.Edge) {
+  spec distance = signed(km *% 1_000_000 +% millimeters(decimeters, rest), minus) -% u32.wrap(edge)
+
+  require km < 10_000, are_in_range(decimeters, rest)
+
+  claim if signed(km, minus) -% first_km(edge) <= square_km and not is_tie(rest) {
+    distance < block.square_mm
+      and is_nearest(edge + distance, 100_000_000 * km + length_of(decimeters, rest), minus != 0)
+  }
+
+  millimeters_are_nearest(decimeters, rest)
+  wrapping_loses_nothing(km, millimeters(decimeters, rest), minus, edge)
+}
+
+proof fn wrapping_loses_nothing(km: u32, mm: u32, minus: u32, edge: block.Edge) {
+  spec distance = signed(km *% 1_000_000 +% mm, minus) -% u32.wrap(edge)
+  spec exact = if minus != 0 { -(1_000_000 * km + mm) } else { 1_000_000 * km + mm }
+
+  require km < 10_000, mm <= 1_000_000
+
+  claim if signed(km, minus) -% first_km(edge) <= square_km {
+    distance < block.square_mm and edge + distance == exact
+  }
+
+  if signed(km, minus) -% first_km(edge) <= square_km {
+    prove 0
+      <= (if minus != 0 { -km } else { km + 0 }) - (edge.floor_div(1_000_000) + 2)
+      <= square_km
+    prove 0 <= exact - edge < block.square_mm
+    prove distance == u32.wrap(exact - edge)
+  }
+}
+
+proof fn height_is_exact(digits: [u8], at: Int, decimeters: u32, rest: u32, minus: u32) {
+  spec stored = signed(millimeters(decimeters, rest), minus) +% depth_mm
+
+  require 0 <= at <= digits.size - 8, at % columns == 24, every value in digits { value <= 9 }
+  require decimeters == group_of(digits, at), rest == group_of(digits, at + 4)
+
+  claim if millimeters(decimeters, rest) < depth_mm and not is_tie(rest) {
+    0 < stored < 2 * depth_mm
+      and is_nearest(stored - depth_mm, eight_digits(digits, at), minus != 0)
+  }
+
+  prove eight_digits(digits, at) == length_of(decimeters, rest)
+  millimeters_are_nearest(decimeters, rest)
+}
