@@ -29,10 +29,16 @@ pub type Margin = Int where 0 <= it <= grid.max_tile_side
 
 pub type Window { pub readonly side: TileSide, pub readonly margin: Margin, levels: List<Level> }
   where margin <= side
+  claim @levels.size == (@side + 2 * @margin) * (@side + 2 * @margin)
 
 // Returns a window in which every cell is empty.
 pub fn Window.new(side: TileSide, margin: Margin) -> Window {
   require margin <= side
+
+  claim result.side == side and result.margin == margin
+  claim every row in -margin..side + margin {
+    every column in -margin..side + margin { result.cell(row, column) == empty }
+  }
 
   width = side + 2 * margin
   Window { side, margin, levels: List.filled(width * width, empty) }
@@ -41,12 +47,24 @@ pub fn Window.new(side: TileSide, margin: Margin) -> Window {
 pub fn Window.width(self) -> Size { @side + 2 * @margin }
 
 // Returns a row with both of its margins. Row 0 is the first of the middle tile.
-pub fn Window.row(self, row: Int) -> [Level] { @levels.chunk(row + @margin, @width()) }
+pub fn Window.row(self, row: Int) -> [Level] {
+  claim -@margin <= row < @side + @margin and result.size == @side + 2 * @margin
+  claim every i, level in result { level == @cell(row, i - @margin) }
 
-pub fn Window.at(self, row: Int, column: Int) -> Level { @row(row)[column + @margin] }
+  @levels.chunk(row + @margin, @width())
+}
+
+pub fn Window.at(self, row: Int, column: Int) -> Level {
+  claim result == @cell(row, column)
+
+  @row(row)[column + @margin]
+}
 
 // Returns the part of a row that's within `reach` of a column.
 pub inline fn Window.cells_near(self, row: Int, column: Int, reach: Int) -> [Level] {
+  claim result.size == 2 * reach + 1
+  claim every i, level in result { level == @cell(row, column - reach + i) }
+
   @row(row)[column + @margin - reach..column + @margin + reach + 1]
 }
 
@@ -59,24 +77,94 @@ pub fn Window.middle_row(self, row: Int) -> edit [Level] {
 pub fn Window.paste_rim(edit self, direction: Direction, levels: [Level]) {
   require direction != grid.middle
 
+  claim @side == old @side and @margin == old @margin
+
+  // Every cell of the margin that lies in that direction is the neighbor's, and no other changes.
+  claim every neighbor: Window {
+    if neighbor.side == @side and is_rim_of(levels, @margin, neighbor) {
+      every row in -@margin..@side + @margin {
+        every column in -@margin..@side + @margin {
+          @cell(row, column)
+            == if 3 * @third(row) + @third(column) == direction {
+              neighbor.cell(@within_tile(row), @within_tile(column))
+            } else {
+              (old self).cell(row, column)
+            }
+        }
+      }
+    }
+  }
+
   rows = @overlap(direction / 3)
   columns = @overlap(direction % 3)
   for row in 0..rows.size {
+    invariant @side == old @side and @margin == old @margin and @levels.size == old @levels.size
+    invariant every r in -@margin..@side + @margin {
+      every c in -@margin..@side + @margin {
+        if 3 * @third(r) + @third(c) == direction and r + @margin < rows.in_window + row {
+          levels.get(rim_place(@side, @margin, @within_tile(r), @within_tile(c))) == @cell(r, c)
+        } else {
+          @cell(r, c) == (old self).cell(r, c)
+        }
+      }
+    }
+
     from = place_in_rim(@side, @margin, rows.in_tile + row, columns.in_tile)
-    to = (rows.in_window + row) * @width() + columns.in_window
-    for i in 0..columns.size { @levels[to + i] = levels[from + i] }
+    @write(
+      rows.in_window + row - @margin,
+      columns.in_window - @margin,
+      levels[from..][..columns.size],
+    )
   }
+}
+
+// Sets the cells of a row from `column` on.
+inline fn Window.write(edit self, row: Int, column: Int, cells: [Level]) {
+  proved require -@margin <= row < @side + @margin
+  proved require -@margin <= column and column + cells.size <= @side + @margin
+
+  claim @side == old @side and @margin == old @margin
+  claim every r in -@margin..@side + @margin {
+    every c in -@margin..@side + @margin {
+      @cell(r, c)
+        == if r == row and column <= c < column + cells.size {
+          cells[c - column]
+        } else {
+          (old self).cell(r, c)
+        }
+    }
+  }
+
+  to = (row + @margin) * @width() + column + @margin
+  for i, level in cells { @levels[to + i] = level }
 }
 
 // Returns the rim of the middle tile, which is as wide as the margin.
 pub fn Window.rim(self) -> List<Level> {
+  claim is_rim_of(result, @margin, self)
+
   var rim = List<Level>()
-  for row in 0..@side { add_to_rim(edit rim, @margin, row, @middle_row(row)) }
+  for row in 0..@side {
+    invariant rim.size == row_start(@side, @margin, row)
+    invariant has_rows(rim, @margin, self, row)
+
+    add_to_rim(edit rim, @margin, row, @row(row)[@margin..@margin + @side])
+  }
+
   rim
 }
 
 // A rim is made by adding each of a raster's rows in turn.
 pub inline fn add_to_rim(edit rim: List<Level>, margin: Margin, row: Int, cells: [Level]) {
+  claim (old rim).is_prefix_of(rim)
+  claim if 0 <= row < cells.size and old rim.size == row_start(cells.size, margin, row) {
+    rim.size == row_start(cells.size, margin, row + 1) and every column, level in cells {
+      if is_near_edge(cells.size, margin, row, column) {
+        rim.get(rim_place(cells.size, margin, row, column)) == level
+      }
+    }
+  }
+
   hole = hole_side(cells.size, margin)
   if not margin <= row < margin + hole { return rim.extend(cells) }
   for i in 0..margin { rim.push(cells[i]) }
@@ -85,6 +173,8 @@ pub inline fn add_to_rim(edit rim: List<Level>, margin: Margin, row: Int, cells:
 
 // That's the cell's place in the raster, less the cells of the hole that come before it.
 fn place_in_rim(side: TileSide, margin: Margin, row: Int, column: Int) -> Int {
+  claim result == rim_place(side, margin, row, column)
+
   hole = hole_side(side, margin)
   rows_passed = (row - margin + Int(column >= margin + hole)).clamp(0, hole)
   row * side + column - rows_passed * hole
@@ -101,4 +191,52 @@ fn Window.overlap(self, third: Int) -> Overlap {
     1 => Overlap { in_tile: 0, in_window: @margin, size: @side }
     else => Overlap { in_tile: 0, in_window: @margin + @side, size: @margin }
   }
+}
+
+// The rest of this file is only used by claims.
+
+// Row 0 and column 0 are the first of the middle tile. There's nothing beyond the margin.
+pub spec fn Window.cell(self, row: Int, column: Int) -> Level {
+  width = @side + 2 * @margin
+  is_inside = -@margin <= min(row, column) and max(row, column) < @side + @margin
+  if is_inside {
+    @levels.get((row + @margin) * width + column + @margin) else empty
+  } else {
+    empty
+  }
+}
+
+// Whether a row or a column is in the tile before the middle one, in that one, or in the next.
+pub spec fn Window.third(self, at: Int) -> Int { Int(at >= 0) + Int(at >= @side) }
+
+// Its number in that tile.
+spec fn Window.within_tile(self, at: Int) -> Int { at - (@third(at) - 1) * @side }
+
+// The rim has each cell of the middle tile that's within `margin` of its edge.
+pub spec fn is_rim_of(rim: [Level], margin: Int, tile: Window) -> Bool {
+  has_rows(rim, margin, tile, tile.side)
+}
+
+spec fn has_rows(rim: [Level], margin: Int, tile: Window, rows: Int) -> Bool {
+  every row in 0..rows {
+    every column in 0..tile.side {
+      if is_near_edge(tile.side, margin, row, column) {
+        rim.get(rim_place(tile.side, margin, row, column)) == tile.cell(row, column)
+      }
+    }
+  }
+}
+
+spec fn is_near_edge(side: Int, margin: Int, row: Int, column: Int) -> Bool {
+  min(row, column) < margin or max(row, column) >= side - margin
+}
+
+spec fn rim_place(side: Int, margin: Int, row: Int, column: Int) -> Int {
+  is_past_hole = margin <= row < side - margin and column >= side - margin
+  row_start(side, margin, row) + column - if is_past_hole { side - 2 * margin } else { 0 }
+}
+
+spec fn row_start(side: Int, margin: Int, row: Int) -> Int {
+  hole = max(side - 2 * margin, 0)
+  row * side - min(max(row - margin, 0), hole) * hole
 }
