@@ -1,6 +1,8 @@
 // All that the workers share about tiles. It hands out jobs as the schedule releases them, and
 // keeps what the jobs produce. Each method runs under one lock, so it does little more than
 // copy data.
+part proofs/board
+
 import io
 import tasks
 import ./damage { Damage }
@@ -10,22 +12,18 @@ import ./raster { Level, Margin, Window }
 import ./raster_store { Layer, RasterStore }
 import ./sample_pool { SamplePool }
 import ./sample_spill { Chain, SampleSpill }
-import ./schedule { Schedule, TileId }
+import ./schedule { Schedule, Stage, TileId, have_reached }
 
 // Batches are numbered from the start of the scan. Gridding a group's sealed tiles uses up all of
 // the group's samples, so its other tiles get the beginnings of their rasters too.
-pub type Job =
-  | bin(batch: Int)
-  | grid(Group, sealed: List<TileId>)
-  | smooth(TileId)
-  | search(TileId)
-  | stop
+pub type Job = bin(batch: Int) | grid(Group) | smooth(TileId) | search(TileId) | stop
 
 // Idle workers wait on this.
 pub const job_available = tasks.Notify.new()
 
-// A group has one job at a time. Tiles that are sealed meanwhile wait for its next.
-type Gridding { sealed: List<TileId> = [], is_busy: Bool = false }
+// A group has one job at a time, for the tiles that were sealed when it was `taken`. Those that are
+// sealed meanwhile are `waiting` for its next.
+type Gridding { waiting: List<TileId> = [], taken: List<TileId> = [] }
 
 pub type State {
   schedule: Schedule,
@@ -42,9 +40,23 @@ pub type State {
   to_grid: Deque<Group> = Deque(),
   to_smooth: Deque<TileId> = Deque(),
   to_search: Deque<TileId> = Deque(),
-  jobs_in_progress: Int = 0,
+  in_progress: List<Job> = [],
   searched_early: Int = 0,
 }
+  claim @schedule.stages.size <= u32.max_value()
+  claim @groups.size == @packing.group_count(@schedule.stages.size)
+
+  // Each job that the schedule has released is either queued or with one worker, and no other is.
+  claim every tile: TileId {
+    @to_smooth.items().count_of(tile) + @in_progress.count_of(:smooth(tile))
+      == Int(is_at(@schedule, tile, :smoothing))
+  }
+  claim every tile: TileId {
+    @to_search.items().count_of(tile) + @in_progress.count_of(:search(tile))
+      == Int(is_at(@schedule, tile, :searching))
+  }
+  claim lists_sealed_tiles(@groups, @schedule, @packing)
+  claim queues_groups(@groups, @to_grid.items(), @in_progress)
 
 pub locked port Board = State {
   take_job,
@@ -70,6 +82,8 @@ pub fn State.new(
   batches: Int,
   workers: Int,
 ) -> State {
+  require plan.stages.size <= u32.max_value(), plan.stages.all(stage => stage == :filling)
+
   groups = packing.group_count(plan.stages.size)
   State {
     schedule: plan,
@@ -86,17 +100,50 @@ pub fn State.new(
 // Later stages go first, since they lead to freeing memory, and more of the scan is only read when
 // no tile is ready. Returns none if the worker has to wait for another's job to finish.
 fn State.take_job(edit self) -> Job? {
+  spec plan = old @schedule
+
+  // No tile is processed before its neighbors are ready.
+  claim if result is some(:smooth(tile)) { are_neighbors_at(plan, tile, :gridded) }
+  claim if result is some(:search(tile)) { are_neighbors_at(plan, tile, :smoothed) }
+
+  // No two workers have the same tile's or group's job.
+  claim if result is some(job) and job is not :bin(_) | :stop { not (old @in_progress).has(job) }
+
+  // A worker only reads on, waits or stops if no tile is ready for it.
+  claim if result is none | some(:bin(_) | :stop) {
+    every tile, stage in plan.stages { @is_in_hand(u32.wrap(tile), stage) }
+  }
+
+  // It only waits for a job that's out, and stops when all the tiles whose points came are done.
+  claim if result is none { not @in_progress.is_empty() }
+  claim if result == :stop {
+    @next_batch >= @batches
+      and @in_progress.is_empty()
+      and if every count in plan.missing { count == 0 } {
+        every stage in plan.stages { stage == :searched }
+      }
+  }
+
+  // Each batch is handed out once.
+  claim if result is some(:bin(batch)) {
+    batch == old @next_batch and @next_batch == batch + 1 <= @batches
+  } else {
+    @next_batch == old @next_batch
+  }
+
+  proof queued_jobs_are_not_out(self)
+  proof empty_queues_hide_nothing(self)
   job: Job = if @to_search.pop_front() is some(tile) {
     :search(tile)
   } else if @to_smooth.pop_front() is some(tile) {
     :smooth(tile)
   } else if @to_grid.pop_front() is some(group) {
-    @groups[group].is_busy = true
-    :grid(group, @groups[group].sealed.take())
-  } else if @has_batches() {
+    @groups[group] = Gridding { taken: @groups[group].waiting.take() }
+    :grid(group)
+  } else if @next_batch < @batches {
     :bin(replace(edit @next_batch, @next_batch + 1))
   } else {
-    if @jobs_in_progress > 0 { return none }
+    if not @in_progress.is_empty() { return none }
     job_available.wake_all()
     return :stop
   }
@@ -104,7 +151,7 @@ fn State.take_job(edit self) -> Job? {
   // A worker that releases jobs comes straight here to take one. Each taker then wakes the next,
   // which is cheaper than waking every idle worker for each job.
   if @to_search.size + @to_smooth.size + @to_grid.size > 0 { job_available.wake_one() }
-  @jobs_in_progress += 1
+  @in_progress.push(job)
   job
 }
 
@@ -139,47 +186,98 @@ fn State.start_search(edit self, tile: TileId, edit around: Window) -> Shortlist
 }
 
 // By now each of the counted points is in a raster, in the pool or in the worker's spill file.
-fn State.finish_binning(edit self, worker: Int, counts: [u32], spill: SampleSpill) fails Damage {
+fn State.finish_binning(edit self, batch: Int, worker: Int, counts: [u32], spill: SampleSpill)
+    fails Damage {
+  require counts.size == @schedule.missing.size
+
+  claim if succeeds {
+    every tile, count in counts {
+      @schedule.missing[tile] == old @schedule.missing[tile] - count
+    }
+  }
+
+  end_job(edit @in_progress, :bin(batch))
   for group, newest in spill.newest { @chains[worker][group].extend_to(newest) }
   @spilled_bytes[worker] = spill.written_bytes
   for tile, count in counts {
+    invariant @schedule.missing.size == counts.size
+    invariant every other, left in @schedule.missing {
+      left == old @schedule.missing[other] - if other < tile { Int(counts[other]) } else { 0 }
+    }
+
     if count == 0 { continue }
     if count > @schedule.missing[tile] { fail Damage { flaw: :changed } }
-    if @schedule.receive(u32(tile), count) { @queue_for_gridding(u32(tile)) }
+    @receive(u32(tile), count)
   }
-
-  @jobs_in_progress -= 1
 }
 
-fn State.queue_for_gridding(edit self, tile: TileId) {
+fn State.receive(edit self, tile: TileId, count: Int) {
+  claim @schedule.missing
+    == (old @schedule.missing).with_item_at(tile, old @schedule.missing[tile] - count)
+
+  if not @schedule.receive(tile, count) { return }
   group = @packing.group_of(tile)
   edit gridding = @groups[group]
-  if gridding.sealed.is_empty() and not gridding.is_busy { @to_grid.push_back(group) }
-  gridding.sealed.push(tile)
+  if gridding.waiting.is_empty() and gridding.taken.is_empty() { @to_grid.push_back(group) }
+  gridding.waiting.push(tile)
 }
 
-fn State.finish_gridding(edit self, group: Group, sealed: [TileId], margin: Margin) fails io.Error {
-  for tile in sealed {
-    @rasters.cut_rim(tile, margin)
-    for ready in @schedule.finish_gridding(tile) { @to_smooth.push_back(ready) }
-  }
+fn State.finish_gridding(edit self, group: Group, margin: Margin) fails io.Error {
+  require @in_progress.has(:grid(group))
 
-  @groups[group].is_busy = false
-  if not @groups[group].sealed.is_empty() { @to_grid.push_back(group) }
-  @jobs_in_progress -= 1
+  // They're finished from the end of the list, and so in the order in which they were sealed.
+  @groups[group].taken.reverse()
+  while not @groups[group].taken.is_empty() { @finish_last_taken(group, margin) }
+}
+
+// The group's job ends with its last tile.
+fn State.finish_last_taken(edit self, group: Group, margin: Margin) fails io.Error {
+  tile = @groups[group].taken[@groups[group].taken.size - 1]
+  @rasters.cut_rim(tile, margin)
+  @groups[group].taken.pop()
+  enqueue(edit @to_smooth, @schedule.finish_gridding(tile))
+  if not @groups[group].taken.is_empty() { return }
+
+  end_job(edit @in_progress, :grid(group))
+  if not @groups[group].waiting.is_empty() { @to_grid.push_back(group) }
 }
 
 fn State.finish_smoothing(edit self, tile: TileId, listed: Shortlist, rim: [Level]) fails io.Error {
   @rasters.put(tile, :shortlist, listed)
   @rasters.put(tile, :smoothed_rim, rim)
-  for ready in @schedule.finish_smoothing(tile) { @to_search.push_back(ready) }
-  @jobs_in_progress -= 1
+  end_job(edit @in_progress, :smooth(tile))
+  enqueue(edit @to_search, @schedule.finish_smoothing(tile))
 }
 
 fn State.finish_search(edit self, tile: TileId) {
+  end_job(edit @in_progress, :search(tile))
   for unused in @schedule.finish_search(tile) { @rasters.release(unused) }
   if @has_batches() { @searched_early += 1 }
-  @jobs_in_progress -= 1
+}
+
+fn enqueue(edit queue: Deque<TileId>, released: [TileId]) {
+  proved require schedule.has_no_repeats(released)
+
+  claim every tile: TileId {
+    queue.items().count_of(tile) == (old queue).items().count_of(tile) + Int(released.has(tile))
+  }
+
+  for done, ready in released {
+    invariant every tile: TileId {
+      queue.items().count_of(tile)
+        == (old queue).items().count_of(tile) + Int(released[..done].has(tile))
+    }
+
+    queue.push_back(ready)
+  }
+}
+
+fn end_job(edit in_progress: List<Job>, job: Job) {
+  claim every other: Job {
+    in_progress.count_of(other) == (old in_progress).count_of(other) - Int(other == job)
+  }
+
+  in_progress.swap_remove(in_progress.find(job) else panic("a job ends once, after it's taken"))
 }
 
 pub data Statistics {
@@ -202,5 +300,43 @@ fn State.close(self) -> Statistics fails Damage {
     most_rasters: @rasters.most_canopies,
     spilled_sample_bytes: @spilled_bytes.sum(),
     spilled_raster_bytes: @rasters.spilled_bytes,
+  }
+}
+
+// The rest of this file is only used by claims.
+
+spec fn is_at(plan: Schedule, tile: TileId, stage: Stage) -> Bool { plan.stages.get(tile) == stage }
+
+spec fn are_neighbors_at(plan: Schedule, tile: TileId, stage: Stage) -> Bool {
+  tile < plan.neighbors.size and have_reached(plan.stages, plan.neighbors[tile], stage)
+}
+
+// If the tile is due for a job, a worker has it, or has the one before it for the tile's group.
+spec fn State.is_in_hand(self, tile: TileId, stage: Stage) -> Bool {
+  match stage {
+    :gridding => @in_progress.has(:grid(@packing.group_of(tile)))
+    :smoothing => @in_progress.has(:smooth(tile))
+    :searching => @in_progress.has(:search(tile))
+    else => true
+  }
+}
+
+// Each tile that's sealed but not gridded is in one of its own group's lists, once.
+spec fn lists_sealed_tiles(groups: [Gridding], plan: Schedule, packing: Packing) -> Bool {
+  every group, gridding in groups {
+    every tile: TileId {
+      gridding.waiting.count_of(tile) + gridding.taken.count_of(tile)
+        == Int(packing.group_of(tile) == group and is_at(plan, tile, :gridding))
+    }
+  }
+}
+
+// A group is with one worker if it has taken tiles, or else is queued once if it has waiting ones.
+spec fn queues_groups(groups: [Gridding], to_grid: [Group], in_progress: [Job]) -> Bool {
+  every group: Group {
+    is_busy = group < groups.size and not groups[group].taken.is_empty()
+    is_due = group < groups.size and not groups[group].waiting.is_empty()
+    in_progress.count_of(:grid(group)) == Int(is_busy)
+      and to_grid.count_of(group) == Int(is_due and not is_busy)
   }
 }

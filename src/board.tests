@@ -17,15 +17,19 @@ fn new_board(batches: Int) -> State {
   )
 }
 
-fn State.deliver(edit self, counts: [u32]) { @finish_binning(0, counts, SampleSpill(1, 99)) }
+// Finishes the earliest batch that's out.
+fn State.deliver(edit self, counts: [u32]) {
+  batches = @in_progress.filter_map(job => if job is :bin(batch) { some(batch) } else { none })
+  @finish_binning(batches.min() else panic("a batch is out"), 0, counts, SampleSpill(1, 99))
+}
 
 test "a complete tile is finished and freed before any more of the scan is read" {
   var board = new_board(2)
   expect board.take_job() == :bin(0)
   board.merge_canopy(0, [601])
   board.deliver([2, 1])
-  expect board.take_job() == :grid(0, [0])
-  board.finish_gridding(0, [0], 1)
+  expect board.take_job() == :grid(0) and board.groups[0].taken == [0]
+  board.finish_gridding(0, 1)
   expect board.take_job() == :smooth(0)
   var window = Window(1, 1)
   board.start_smoothing(0, edit window)
@@ -41,12 +45,14 @@ test "a tile that's sealed during its group's job waits for the next one" {
   var board = new_board(2)
   expect board.take_job() == :bin(0) and board.take_job() == :bin(1)
   board.deliver([2, 0])
-  expect board.take_job() == :grid(0, [0])
+  expect board.take_job() == :grid(0) and board.groups[0].taken == [0]
   board.merge_canopy(0, [601])
   board.deliver([0, 2])
   expect board.take_job() is none
-  board.finish_gridding(0, [0], 1)
-  expect board.take_job() == :smooth(0) and board.take_job() == :grid(0, [1])
+  board.finish_gridding(0, 1)
+  expect board.take_job() == :smooth(0)
+    and board.take_job() == :grid(0)
+    and board.groups[0].taken == [1]
 }
 
 test "a raster for a tile that's already gridded means that the scan has changed" {
@@ -54,8 +60,8 @@ test "a raster for a tile that's already gridded means that the scan has changed
   expect board.take_job() == :bin(0)
   board.merge_canopy(0, [601])
   board.deliver([2, 0])
-  expect board.take_job() == :grid(0, [0])
-  board.finish_gridding(0, [0], 1)
+  expect board.take_job() == :grid(0) and board.groups[0].taken == [0]
+  board.finish_gridding(0, 1)
   expect board.merge_canopy(0, [7]) fails Damage { flaw: :changed, .. }
 }
 

@@ -108,11 +108,11 @@ fn Context.work(self, worker: Int) {
         @bin(number, edit kept)
         binner = kept
       }
-      :grid(group, sealed) => {
+      :grid(group) => {
         // A shuffled scan's rasters are all made after its last batch, and can have the bins'
         // memory. It's only safe then, since a new Binner would write over this one's spill file.
         if not Board.has_batches() { binner = none }
-        @grid(group, sealed)
+        @grid(group)
       }
       :smooth(tile) => @smooth(tile)
       :search(tile) => @search(tile)
@@ -147,7 +147,7 @@ fn Context.bin(self, number: Int, edit binner: Binner) {
   for (tile, canopy) in batch.take_canopies() { Board.merge_canopy(tile, canopy) }
   batch.report_counts(
     @directory,
-    counts => Board.finish_binning(outlet.worker, counts, outlet.spill),
+    counts => Board.finish_binning(number, outlet.worker, counts, outlet.spill),
   )
 }
 
@@ -157,7 +157,7 @@ fn Context.unload(self, group: Group, packed: [u8], edit outlet: Outlet) {
   }
 }
 
-fn Context.grid(self, group: Group, sealed: [TileId]) {
+fn Context.grid(self, group: Group) {
   var levels = List<Level>(), packed = List<u8>()
   while Board.take_portion(group, edit packed) {
     @keep_highest(edit levels, packed)
@@ -178,7 +178,7 @@ fn Context.grid(self, group: Group, sealed: [TileId]) {
     tile += 1
   }
 
-  Board.finish_gridding(group, sealed, @method.smoothing_radius)
+  Board.finish_gridding(group, @method.smoothing_radius)
 }
 
 // A group whose points all came in long runs has no samples, and then needs no `levels`.

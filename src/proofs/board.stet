@@ -1,0 +1,64 @@
+part of board
+
+proof fn queued_jobs_are_not_out(state: State) {
+  claim every tile in state.to_search.items() { not state.in_progress.has(:search(tile)) }
+  claim every tile in state.to_smooth.items() { not state.in_progress.has(:smooth(tile)) }
+  claim every group in state.to_grid.items() { not state.in_progress.has(:grid(group)) }
+
+  prove every tile in state.to_search.items() {
+    state.in_progress.count_of(:search(tile)) == 0
+  } by {
+    count_of_positive(state.to_search.items(), tile)
+  }
+
+  prove every tile in state.to_smooth.items() {
+    state.in_progress.count_of(:smooth(tile)) == 0
+  } by {
+    count_of_positive(state.to_smooth.items(), tile)
+  }
+
+  prove every group in state.to_grid.items() { state.in_progress.count_of(:grid(group)) == 0 } by {
+    count_of_positive(state.to_grid.items(), group)
+  }
+}
+
+proof fn empty_queues_hide_nothing(state: State) {
+  spec plan = state.schedule
+  spec is_idle =
+    state.to_search.is_empty() and state.to_smooth.is_empty() and state.to_grid.is_empty()
+
+  claim if is_idle {
+    every tile, stage in plan.stages { state.is_in_hand(u32.wrap(tile), stage) }
+  }
+
+  claim if is_idle
+      and state.in_progress.is_empty()
+      and (every count in plan.missing { count == 0 }) {
+    every stage in plan.stages { stage == :searched }
+  }
+
+  if is_idle {
+    prove every tile, stage in plan.stages { state.is_in_hand(u32.wrap(tile), stage) } by {
+      an_unqueued_job_is_out(state, u32.wrap(tile))
+    }
+
+    if state.in_progress.is_empty() and (every count in plan.missing { count == 0 }) {
+      schedule.no_tile_is_left_waiting(plan)
+    }
+  }
+}
+
+proof fn an_unqueued_job_is_out(state: State, tile: TileId) {
+  require state.to_search.is_empty(), state.to_smooth.is_empty(), state.to_grid.is_empty()
+  require tile < state.schedule.stages.size
+
+  claim state.is_in_hand(tile, state.schedule.stages[tile])
+
+  group = state.packing.group_of(tile)
+  prove group < state.groups.size
+  count_of_positive(state.in_progress, :grid(group))
+  count_of_positive(state.in_progress, :smooth(tile))
+  count_of_positive(state.in_progress, :search(tile))
+  count_of_positive(state.groups[group].waiting, tile)
+  count_of_positive(state.groups[group].taken, tile)
+}
