@@ -58,6 +58,10 @@ pub type State {
   claim lists_sealed_tiles(@groups, @schedule, @packing)
   claim queues_groups(@groups, @to_grid.items(), @in_progress)
 
+  // A tile's rims are kept until all of its neighbors have been searched, and no longer.
+  claim every tile: TileId { keeps_rims(@rasters, @schedule, tile) }
+
+// allow(slow-guard): `in_progress` has at most one job for each worker.
 pub locked port Board = State {
   take_job,
   has_batches,
@@ -83,6 +87,7 @@ pub fn State.new(
   workers: Int,
 ) -> State {
   require plan.stages.size <= u32.max_value(), plan.stages.all(stage => stage == :filling)
+  require rasters.is_empty()
 
   groups = packing.group_count(plan.stages.size)
   State {
@@ -176,11 +181,17 @@ fn State.take_chains(edit self, group: Group) -> List<Chain> {
 }
 
 fn State.start_smoothing(edit self, tile: TileId, edit canopy: Window) fails io.Error {
+  require @in_progress.has(:smooth(tile))
+
+  proof neighbors_have_rims(self, tile)
   @rasters.surround(@schedule.neighbors[tile], :canopy_rim, edit canopy)
   @rasters.remove_canopy(tile, edit canopy)
 }
 
 fn State.start_search(edit self, tile: TileId, edit around: Window) -> Shortlist fails io.Error {
+  require @in_progress.has(:search(tile))
+
+  proof neighbors_have_rims(self, tile)
   @rasters.surround(@schedule.neighbors[tile], :smoothed_rim, edit around)
   @rasters.remove(tile, :shortlist)
 }
@@ -243,6 +254,8 @@ fn State.finish_last_taken(edit self, group: Group, margin: Margin) fails io.Err
 }
 
 fn State.finish_smoothing(edit self, tile: TileId, listed: Shortlist, rim: [Level]) fails io.Error {
+  require @in_progress.has(:smooth(tile))
+
   @rasters.put(tile, :shortlist, listed)
   @rasters.put(tile, :smoothed_rim, rim)
   end_job(edit @in_progress, :smooth(tile))
@@ -251,7 +264,18 @@ fn State.finish_smoothing(edit self, tile: TileId, listed: Shortlist, rim: [Leve
 
 fn State.finish_search(edit self, tile: TileId) {
   end_job(edit @in_progress, :search(tile))
-  for unused in @schedule.finish_search(tile) { @rasters.release(unused) }
+  unused = @schedule.finish_search(tile)
+  for done, freed in unused {
+    invariant every other: TileId {
+      every layer: Layer {
+        is_freed = unused[..done].has(other) and layer is :canopy_rim | :smoothed_rim
+        @rasters.has(other, layer) == ((old @rasters).has(other, layer) and not is_freed)
+      }
+    }
+
+    @rasters.release(freed)
+  }
+
   if @has_batches() { @searched_early += 1 }
 }
 
@@ -338,5 +362,15 @@ spec fn queues_groups(groups: [Gridding], to_grid: [Group], in_progress: [Job]) 
     is_due = group < groups.size and not groups[group].waiting.is_empty()
     in_progress.count_of(:grid(group)) == Int(is_busy)
       and to_grid.count_of(group) == Int(is_due and not is_busy)
+  }
+}
+
+spec fn keeps_rims(rasters: RasterStore, plan: Schedule, tile: TileId) -> Bool {
+  stage = plan.stages.get(tile) else return true
+  if are_neighbors_at(plan, tile, :searched) {
+    not rasters.has(tile, :canopy_rim) and not rasters.has(tile, :smoothed_rim)
+  } else {
+    (rasters.has(tile, :canopy_rim) or not stage.has_reached(:gridded))
+      and (rasters.has(tile, :smoothed_rim) or not stage.has_reached(:smoothed))
   }
 }

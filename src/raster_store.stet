@@ -52,11 +52,20 @@ pub fn RasterStore.new(
 }
 
 pub fn RasterStore.is_empty(self) -> Bool {
+  claim if result {
+    every tile: TileId {
+      every layer: Layer { not @has(tile, layer) }
+    }
+  }
+
   @entries.all(layers => layers.all(entry => entry is :missing))
 }
 
 pub fn RasterStore.put(edit self, tile: TileId, layer: Layer, levels: [Level]) {
   require levels.size * level_bytes <= @slot_bytes()
+
+  claim @differs_only_in(old self, tile, layer)
+    and @has(tile, layer) == (succeeds or (old self).has(tile, layer))
 
   if layer == :canopy { @count_canopies(1) }
   if @arena.add(levels) is some(first) {
@@ -74,6 +83,8 @@ pub fn RasterStore.put(edit self, tile: TileId, layer: Layer, levels: [Level]) {
 
 // Adds a raster of some of the tile's points to its canopy.
 pub fn RasterStore.merge_canopy(edit self, tile: TileId, levels: [Level]) {
+  claim @differs_only_in(old self, tile, :canopy)
+
   match @entries[tile][Int(Layer.canopy)] {
     :missing => @put(tile, :canopy, levels)
     :held(first, _) => @arena.merge(first, levels)
@@ -87,6 +98,8 @@ pub fn RasterStore.merge_canopy(edit self, tile: TileId, levels: [Level]) {
 
 // Makes the tile's canopy rim, once its canopy is complete.
 pub fn RasterStore.cut_rim(edit self, tile: TileId, margin: Margin) {
+  claim @differs_only_in(old self, tile, :canopy_rim) and if succeeds { @has(tile, :canopy_rim) }
+
   var rim = List<Level>()
   @each_row(tile, (row, cells) => raster.add_to_rim(edit rim, margin, row, cells))
   @put(tile, :canopy_rim, rim)
@@ -94,11 +107,15 @@ pub fn RasterStore.cut_rim(edit self, tile: TileId, margin: Margin) {
 
 // Moves the tile's canopy to the middle of the window.
 pub fn RasterStore.remove_canopy(edit self, tile: TileId, edit window: Window) {
+  claim @differs_only_in(old self, tile, :canopy)
+
   @each_row(tile, (row, cells) => window.middle_row(row).copy_from(cells))
   @forget(tile, :canopy)
 }
 
 pub fn RasterStore.remove(edit self, tile: TileId, layer: Layer) -> List<Level> {
+  claim @differs_only_in(old self, tile, layer)
+
   var levels = List<Level>()
   @each_piece(tile, layer, piece => levels.extend(piece))
   @forget(tile, layer)
@@ -107,6 +124,10 @@ pub fn RasterStore.remove(edit self, tile: TileId, layer: Layer) -> List<Level> 
 
 // Fills the window's margin from the rims of the tiles around the block's middle one.
 pub fn RasterStore.surround(self, block: Neighbors, layer: Layer, edit window: Window) {
+  proved require every direction in 0..9 {
+    if block[direction] is some(tile) { @has(tile, layer) }
+  }
+
   var rim = List<Level>()
   for direction, neighbor in block {
     if direction != grid.middle and neighbor is some(tile) {
@@ -118,6 +139,15 @@ pub fn RasterStore.surround(self, block: Neighbors, layer: Layer, edit window: W
 }
 
 pub fn RasterStore.release(edit self, tile: TileId) {
+  proved require @has(tile, :canopy_rim) and @has(tile, :smoothed_rim)
+
+  claim every other: TileId {
+    every layer: Layer {
+      is_released = other == tile and layer is :canopy_rim | :smoothed_rim
+      @has(other, layer) == ((old self).has(other, layer) and not is_released)
+    }
+  }
+
   @forget(tile, :canopy_rim)
   @forget(tile, :smoothed_rim)
 }
@@ -138,6 +168,8 @@ inline fn RasterStore.each_piece(self, tile: TileId, layer: Layer, visit: fn([Le
 }
 
 fn RasterStore.forget(edit self, tile: TileId, layer: Layer) {
+  claim @differs_only_in(old self, tile, layer) and not @has(tile, layer)
+
   match replace(edit @entries[tile][Int(layer)], :missing) {
     :held(first, size) => @arena.free(first, size)
     :spilled(slot, _) => @free_slots.push(slot)
@@ -160,6 +192,24 @@ fn RasterStore.read_spilled(self, slot: Slot, size: u32) -> List<Level> {
 
 // The longest layer is a shortlist of every other cell, with three numbers for each.
 fn RasterStore.slot_bytes(self) -> Int { 3 * (@side * @side).ceil_div(2) * level_bytes }
+
+pub spec fn RasterStore.has(self, tile: TileId, layer: Layer) -> Bool {
+  tile < @entries.size and @entries[tile][Int(layer)] is not :missing
+}
+
+// No other layer of any tile has come or gone.
+pub spec fn RasterStore.differs_only_in(
+  self,
+  before: RasterStore,
+  tile: TileId,
+  layer: Layer,
+) -> Bool {
+  every other: TileId {
+    every kind: Layer {
+      (other == tile and kind == layer) or @has(other, kind) == before.has(other, kind)
+    }
+  }
+}
 
 // The free blocks are one more chain. It ends with all those that have never been used, so that
 // memory is only touched when it's needed.

@@ -236,6 +236,16 @@ pub proof fn no_tile_is_left_waiting(schedule: Schedule) {
   prove every stage in schedule.stages { stage.has_reached(:smoothed) }
 }
 
+pub proof fn a_neighbor_sees_the_tile_too(schedule: Schedule, tile: TileId, direction: Int) {
+  require tile < schedule.neighbors.size, 0 <= direction < 9
+
+  claim if schedule.neighbors[tile][direction] is some(other) {
+    other < schedule.neighbors.size and schedule.neighbors[other][8 - direction] == tile
+  }
+
+  prove is_mutual(schedule.neighbors, tile, direction)
+}
+
 // The rest of this file is only used by the claims and their proofs.
 
 pub spec fn Stage.has_reached(self, stage: Stage) -> Bool { Int(self) >= Int(stage) }

@@ -62,3 +62,30 @@ proof fn an_unqueued_job_is_out(state: State, tile: TileId) {
   count_of_positive(state.groups[group].waiting, tile)
   count_of_positive(state.groups[group].taken, tile)
 }
+
+proof fn neighbors_have_rims(state: State, tile: TileId) {
+  spec plan = state.schedule
+  spec is_searching = state.in_progress.has(:search(tile))
+
+  require state.in_progress.has(:smooth(tile)) or is_searching
+
+  claim tile < plan.neighbors.size and every direction in 0..9 {
+    if plan.neighbors[tile][direction] is some(other) {
+      state.rasters.has(other, :canopy_rim)
+        and (state.rasters.has(other, :smoothed_rim) or not is_searching)
+    }
+  }
+
+  count_of_positive(state.in_progress, :smooth(tile))
+  count_of_positive(state.in_progress, :search(tile))
+  prove is_at(plan, tile, :smoothing) or is_at(plan, tile, :searching)
+  prove every direction in 0..9 {
+    if plan.neighbors[tile][direction] is some(other) {
+      other < plan.neighbors.size
+        and plan.neighbors[other][8 - direction] == tile
+        and keeps_rims(state.rasters, plan, other)
+    }
+  } by {
+    schedule.a_neighbor_sees_the_tile_too(plan, tile, direction)
+  }
+}
