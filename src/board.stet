@@ -23,7 +23,14 @@ pub const job_available = tasks.Notify.new()
 
 // A group has one job at a time, for the tiles that were sealed when it was `taken`. Those that are
 // sealed meanwhile are `waiting` for its next.
-type Gridding { waiting: List<TileId> = [], taken: List<TileId> = [] }
+type Gridding {
+  waiting: List<TileId> = [],
+  taken: List<TileId> = [],
+
+  // How far the job has got.
+  has_emptied_pool: Bool = false,
+  has_taken_chains: Bool = false,
+}
 
 pub type State {
   schedule: Schedule,
@@ -42,6 +49,10 @@ pub type State {
   to_search: Deque<TileId> = Deque(),
   in_progress: List<Job> = [],
   searched_early: Int = 0,
+
+  // The tiles that may have counted points in the pool, and in the spill files.
+  in_pool: ProofOnly<List<TileId>> = proof_only([]),
+  in_chains: ProofOnly<List<TileId>> = proof_only([]),
 }
   claim @schedule.stages.size <= u32.max_value()
   claim @groups.size == @packing.group_count(@schedule.stages.size)
@@ -57,6 +68,13 @@ pub type State {
   }
   claim lists_sealed_tiles(@groups, @schedule, @packing)
   claim queues_groups(@groups, @to_grid.items(), @in_progress)
+
+  // No point of a tile is still in the pool or in a spill file once the tile has been gridded, even
+  // if it was sealed during its group's job.
+  claim every tile in @in_pool { will_be_collected(@groups, @schedule, @packing, tile, :pool) }
+  claim every tile in @in_chains {
+    will_be_collected(@groups, @schedule, @packing, tile, :chains)
+  }
 
   // A tile's rims are kept until all of its neighbors have been searched, and no longer.
   claim every tile: TileId { keeps_rims(@rasters, @schedule, tile) }
@@ -167,17 +185,42 @@ fn State.hold(edit self, group: Group, packed: [u8]) -> Bool { @pool.add(group, 
 
 // Takes in a raster of some of a tile's points.
 fn State.merge_canopy(edit self, tile: TileId, levels: [Level]) fails io.Error | Damage {
+  // Nothing is added to a raster after its rim has been cut.
+  claim before RasterStore.merge_canopy(_, merged, _) {
+    merged == tile
+      and (is_at(old @schedule, tile, :filling) or is_at(old @schedule, tile, :gridding))
+  }
+
   if @schedule.stages[tile] is not :filling | :gridding { fail Damage { flaw: :changed } }
   @rasters.merge_canopy(tile, levels)
 }
 
 fn State.take_portion(edit self, group: Group, edit packed: List<u8>) -> Bool {
-  @pool.take_portion(group, edit packed)
+  require @in_progress.has(:grid(group))
+
+  claim result or @pool.count(group) == 0
+
+  if @pool.take_portion(group, edit packed) { return true }
+  @groups[group].has_emptied_pool = true
+  @in_pool = proof_only(@in_pool.filter(tile => @packing.group_of(tile) != group))
+  false
 }
 
 // Returns a chain for each worker's spill file.
 fn State.take_chains(edit self, group: Group) -> List<Chain> {
-  List.filled_by(@chains.size, worker => @chains[worker][group].cut())
+  require @in_progress.has(:grid(group))
+
+  claim result.size == @chains.size and every worker, chain in result {
+    (old @chains)[worker].get(group) == chain
+      and @chains[worker].get(group) is some(left)
+      and left.is_empty()
+  }
+
+  var taken = List<Chain>()
+  for worker in 0..@chains.size { taken.push(@chains[worker][group].cut()) }
+  @groups[group].has_taken_chains = true
+  @in_chains = proof_only(@in_chains.filter(tile => @packing.group_of(tile) != group))
+  taken
 }
 
 fn State.start_smoothing(edit self, tile: TileId, edit canopy: Window) fails io.Error {
@@ -199,7 +242,7 @@ fn State.start_search(edit self, tile: TileId, edit around: Window) -> Shortlist
 // By now each of the counted points is in a raster, in the pool or in the worker's spill file.
 fn State.finish_binning(edit self, batch: Int, worker: Int, counts: [u32], spill: SampleSpill)
     fails Damage {
-  require counts.size == @schedule.missing.size
+  require counts.size == @schedule.missing.size, spill.is_flushed()
 
   claim if succeeds {
     every tile, count in counts {
@@ -226,6 +269,8 @@ fn State.receive(edit self, tile: TileId, count: Int) {
   claim @schedule.missing
     == (old @schedule.missing).with_item_at(tile, old @schedule.missing[tile] - count)
 
+  @in_pool = proof_only(@in_pool + [tile])
+  @in_chains = proof_only(@in_chains + [tile])
   if not @schedule.receive(tile, count) { return }
   group = @packing.group_of(tile)
   edit gridding = @groups[group]
@@ -235,6 +280,7 @@ fn State.receive(edit self, tile: TileId, count: Int) {
 
 fn State.finish_gridding(edit self, group: Group, margin: Margin) fails io.Error {
   require @in_progress.has(:grid(group))
+  require @groups[group].has_emptied_pool, @groups[group].has_taken_chains
 
   // They're finished from the end of the list, and so in the order in which they were sealed.
   @groups[group].taken.reverse()
@@ -243,6 +289,18 @@ fn State.finish_gridding(edit self, group: Group, margin: Margin) fails io.Error
 
 // The group's job ends with its last tile.
 fn State.finish_last_taken(edit self, group: Group, margin: Margin) fails io.Error {
+  proved require group < @groups.size
+    and @groups[group].has_emptied_pool
+    and @groups[group].has_taken_chains
+
+  // All of a tile's points have arrived and been collected before its rim is cut.
+  claim before RasterStore.cut_rim(_, cut, _) {
+    (old @schedule.missing).get(cut) is some(left)
+      and left <= 0
+      and not (old @in_pool).has(cut)
+      and not (old @in_chains).has(cut)
+  }
+
   tile = @groups[group].taken[@groups[group].taken.size - 1]
   @rasters.cut_rim(tile, margin)
   @groups[group].taken.pop()
@@ -363,6 +421,22 @@ spec fn queues_groups(groups: [Gridding], to_grid: [Group], in_progress: [Job]) 
     in_progress.count_of(:grid(group)) == Int(is_busy)
       and to_grid.count_of(group) == Int(is_due and not is_busy)
   }
+}
+
+spec type Holder = pool | chains
+
+// The tile isn't gridded yet, and if a job has taken it, that job has still to empty the holder.
+spec fn will_be_collected(
+  groups: [Gridding],
+  plan: Schedule,
+  packing: Packing,
+  tile: TileId,
+  holder: Holder,
+) -> Bool {
+  gridding = groups.get(packing.group_of(tile)) else return false
+  is_emptied = if holder == :pool { gridding.has_emptied_pool } else { gridding.has_taken_chains }
+  (is_at(plan, tile, :filling) or is_at(plan, tile, :gridding))
+    and not (is_emptied and gridding.taken.count_of(tile) > 0)
 }
 
 spec fn keeps_rims(rasters: RasterStore, plan: Schedule, tile: TileId) -> Bool {

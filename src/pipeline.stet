@@ -132,6 +132,15 @@ fn Context.new_binner(self, worker: Int) -> Binner {
 }
 
 fn Context.bin(self, number: Int, edit binner: Binner) {
+  // Points are only reported, and so can only seal a tile, once they've all been handed over.
+  claim before Board.finish_binning(_, _, _, spill) {
+    spill.is_flushed()
+      and Batch.unload_bins returned _
+      and any Batch.take_canopies(_) returned taken {
+        every (tile, canopy) in taken { Board.merge_canopy(tile, canopy) returned _ }
+      }
+  }
+
   from = @scan.start + number * @batch_bytes
   edit batch = binner.batch
   edit outlet = binner.outlet
@@ -144,7 +153,15 @@ fn Context.bin(self, number: Int, edit binner: Binner) {
   outlet.skips_memory = batch.is_widespread() and not @shares.holds_every_sample
   batch.unload_bins((group, packed) => @unload(group, packed, edit outlet))
   outlet.spill.flush(@spill_files[outlet.worker])
-  for (tile, canopy) in batch.take_canopies() { Board.merge_canopy(tile, canopy) }
+  canopies = batch.take_canopies()
+  for done, (tile, canopy) in canopies {
+    invariant every (merged, levels) in canopies[..done] {
+      Board.merge_canopy(merged, levels) returned _
+    }
+
+    Board.merge_canopy(tile, canopy)
+  }
+
   batch.report_counts(
     @directory,
     counts => Board.finish_binning(number, outlet.worker, counts, outlet.spill),
@@ -152,12 +169,23 @@ fn Context.bin(self, number: Int, edit binner: Binner) {
 }
 
 fn Context.unload(self, group: Group, packed: [u8], edit outlet: Outlet) {
+  claim if succeeds {
+    Board.hold(group, packed) returned true
+      or SampleSpill.add(group: group, packed: packed) returned _
+  }
+
   if outlet.skips_memory or not Board.hold(group, packed) {
     outlet.spill.add(group, packed, @spill_files[outlet.worker])
   }
 }
 
 fn Context.grid(self, group: Group) {
+  claim before Board.finish_gridding(finished, _) {
+    finished == group
+      and Board.take_portion(group: group) returned false
+      and Board.take_chains(group) returned _
+  }
+
   var levels = List<Level>(), packed = List<u8>()
   while Board.take_portion(group, edit packed) {
     @keep_highest(edit levels, packed)

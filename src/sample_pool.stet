@@ -32,12 +32,20 @@ pub fn SamplePool.new(groups: Size, blocks: Block, block_samples: Int) -> Sample
 
 // Returns false, and adds nothing, if there isn't room for all of the samples.
 pub fn SamplePool.add(edit self, group: Group, packed: [u8]) -> Bool {
+  require packed.size % sample_bytes == 0
+
+  claim @count(group)
+    == (old self).count(group) + if result { packed.size / sample_bytes } else { 0 }
+
   edit stack = @stacks[group]
   spare = stack.count.round_up(@block_samples) - stack.count + @free.size * @block_samples
   if packed.size > spare * sample_bytes { return false }
 
   var at = 0
   while at < packed.size {
+    invariant at % sample_bytes == 0 and at <= packed.size
+    invariant stack.count == (old self).count(group) + at / sample_bytes
+
     used = stack.count % @block_samples
     if used == 0 {
       block = @free.pop() else panic("there's room")
@@ -57,6 +65,9 @@ pub fn SamplePool.add(edit self, group: Group, packed: [u8]) -> Bool {
 // Moves a portion of the group's samples to the end of `packed`. Returns false if there were none
 // left.
 pub fn SamplePool.take_portion(edit self, group: Group, edit packed: List<u8>) -> Bool {
+  claim result == ((old self).count(group) > 0)
+  claim packed.size == old packed.size + ((old self).count(group) - @count(group)) * sample_bytes
+
   edit stack = @stacks[group]
   var taken = 0
   while stack.count > 0 and taken < portion_samples {
@@ -71,3 +82,6 @@ pub fn SamplePool.take_portion(edit self, group: Group, edit packed: List<u8>) -
 
   taken > 0
 }
+
+// How many of the group's samples are held.
+pub spec fn SamplePool.count(self, group: Group) -> Int { @stacks.get(group)?.count else 0 }

@@ -35,7 +35,11 @@ pub fn SampleSpill.add(edit self, group: Group, packed: [u8], file: io.File) fai
   @pending.extend(packed)
 }
 
+pub fn SampleSpill.is_flushed(self) -> Bool { @pending.is_empty() }
+
 pub fn SampleSpill.flush(edit self, file: io.File) fails io.Error {
+  claim if succeeds { @is_flushed() }
+
   if @pending.is_empty() { return }
   file.write_at(@written_bytes, @pending)
   @written_bytes += @pending.size
@@ -51,8 +55,12 @@ pub fn Chain.extend_to(edit self, newest: Extent) { @newest = newest }
 
 // Returns the chain, and leaves only what's added to it later.
 pub fn Chain.cut(edit self) -> Chain {
+  claim result == old self and @is_empty()
+
   replace(edit self, Chain { newest: @newest, oldest: @newest.at + @newest.size })
 }
+
+pub spec fn Chain.is_empty(self) -> Bool { @newest.size == 0 or @newest.at < @oldest }
 
 pub inline fn Chain.each_portion(self, file: io.File, edit buffer: List<u8>, visit: fn([u8]))
     fails io.Error {
