@@ -50,8 +50,8 @@ type Context {
   spill_files: [io.File],
 }
 
-// What a worker keeps from one batch to the next.
-type Binner { reader: Reader, batch: Batch, outlet: Outlet }
+// The buffers that a worker reuses from one batch to the next. They hold no points in between.
+type Binner { reader: Reader, batch: Batch }
 
 // Where a worker's bins are unloaded.
 type Outlet { worker: Int, spill: SampleSpill, skips_memory: Bool = false }
@@ -100,17 +100,21 @@ fn size_of_batches(scan_bytes: Int, points: Int, batch_points: Int) -> Int {
 
 // If another worker fails, the wait is canceled, which also ends the loop.
 fn Context.work(self, worker: Int) {
+  // A second SampleSpill would start again at the beginning of the worker's file.
+  claim SampleSpill.new.calls.size == 1
+
+  var outlet = Outlet { worker, spill: SampleSpill(@groups, @shares.buffer_bytes) }
   var binner: Binner? = none
   while board.job_available.wait_for_item(() => Board.take_job()) is :ok(job) {
     match job {
       :bin(number) => {
-        var kept = binner.take() else @new_binner(worker)
-        @bin(number, edit kept)
+        var kept = binner.take() else @new_binner()
+        @bin(number, edit kept, edit outlet)
         binner = kept
       }
       :grid(group) => {
         // A shuffled scan's rasters are all made after its last batch, and can have the bins'
-        // memory. It's only safe then, since a new Binner would write over this one's spill file.
+        // memory.
         if not Board.has_batches() { binner = none }
         @grid(group)
       }
@@ -123,15 +127,14 @@ fn Context.work(self, worker: Int) {
   }
 }
 
-fn Context.new_binner(self, worker: Int) -> Binner {
+fn Context.new_binner(self) -> Binner {
   Binner {
     reader: Reader(@directory.frame.center, @shares.buffer_bytes),
     batch: Batch(@directory, @shares.bin_samples, @shares.batch_canopies),
-    outlet: Outlet { worker, spill: SampleSpill(@groups, @shares.buffer_bytes) },
   }
 }
 
-fn Context.bin(self, number: Int, edit binner: Binner) {
+fn Context.bin(self, number: Int, edit binner: Binner, edit outlet: Outlet) {
   // Points are only reported, and so can only seal a tile, once they've all been handed over.
   claim before Board.finish_binning(_, _, _, spill) {
     spill.is_flushed()
@@ -143,7 +146,6 @@ fn Context.bin(self, number: Int, edit binner: Binner) {
 
   from = @scan.start + number * @batch_bytes
   edit batch = binner.batch
-  edit outlet = binner.outlet
   @scan.each_block(from, min(from + @batch_bytes, @scan.end), edit binner.reader, points => {
     batch.add(points, @directory, (group, packed) => @unload(group, packed, edit outlet))
   })

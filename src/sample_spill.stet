@@ -18,6 +18,7 @@ pub type SampleSpill {
   write_bytes: Int,
   pending: List<u8> = [],
 }
+  claim every method { @written_bytes >= old @written_bytes }
 
 // It gathers up to `write_bytes` for each write.
 pub fn SampleSpill.new(groups: Size, write_bytes: Int) -> SampleSpill {
@@ -25,6 +26,15 @@ pub fn SampleSpill.new(groups: Size, write_bytes: Int) -> SampleSpill {
 }
 
 pub fn SampleSpill.add(edit self, group: Group, packed: [u8], file: io.File) fails io.Error {
+  claim never uses files except [SampleSpill.flush]
+
+  // The samples go after all the earlier ones, and the group's chain leads to them.
+  claim if succeeds {
+    @newest[group].at == old @written_bytes + old @pending.size
+      and @newest[group].at + @newest[group].size == @written_bytes + @pending.size
+      and @pending.ends_with(packed)
+  }
+
   size = header_bytes + packed.size
   if @pending.size + size > @write_bytes { @flush(file) }
   if @pending.is_empty() { @pending.reserve_exact(@write_bytes) }
@@ -38,7 +48,13 @@ pub fn SampleSpill.add(edit self, group: Group, packed: [u8], file: io.File) fai
 pub fn SampleSpill.is_flushed(self) -> Bool { @pending.is_empty() }
 
 pub fn SampleSpill.flush(edit self, file: io.File) fails io.Error {
-  claim if succeeds { @is_flushed() }
+  claim if succeeds {
+    @is_flushed() and @written_bytes == old @written_bytes + old @pending.size
+  }
+
+  // Each write begins where the one before it ended, so nothing is written over.
+  claim before io.File.write_at(_, at, bytes) { at == old @written_bytes and bytes == old @pending }
+  claim io.File.write_at.calls.size <= 1
 
   if @pending.is_empty() { return }
   file.write_at(@written_bytes, @pending)
