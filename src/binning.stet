@@ -58,6 +58,7 @@ pub type Batch {
   // How many points each tile has been given, once the routes' counts have been added in.
   counts: List<u32>,
   canopies: Map<TileId, List<Level>> = Map(),
+  canopy_points: Int = 0,
   max_canopies: Int,
   bins: List<Bin>,
   bin_bytes: u32,
@@ -134,6 +135,9 @@ pub fn Batch.take_canopies(edit self) -> List<(TileId, List<Level>)> {
   replace(edit @canopies, Map()).into_list()
 }
 
+// Returns how many points have gone straight into rasters, and starts again from zero.
+pub fn Batch.take_canopy_points(edit self) -> Int { replace(edit @canopy_points, 0) }
+
 // Passes on how many points each tile has been given, and starts again from zero.
 pub fn Batch.report_counts<E>(edit self, directory: Directory, report: fn([u32]) fails E) fails E {
   for (key, tile) in directory.keyed { @counts[tile] += replace(edit @routes[key].count, 0) }
@@ -185,6 +189,7 @@ fn Batch.add_to_canopy(edit self, start: Int, end: Int, directory: Directory) ->
   edit canopy = @canopies.get_or_insert_by(tile, () => List.filled(cells, raster.empty))
   directory.packing.keep_highest(edit canopy, @places.samples[start..end])
   @counts[tile] += u32(end - start)
+  @canopy_points += end - start
   true
 }
 

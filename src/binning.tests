@@ -52,6 +52,7 @@ test "long runs go straight into rasters, while there's room for them" {
   expect batch.load(directory, first + second + [(3, 9)] + first) == [second, [(3, 9)]]
   expect batch.take_counts(directory) == [3, u32(2 * length), 0, 1]
   expect batch.take_canopies() == [(1, [u16(length)])]
+  expect batch.take_canopy_points() == 2 * length and batch.take_canopy_points() == 0
 }
 
 test "a point in a tile that the first pass found empty, or above the tallest, is refused" {

@@ -50,6 +50,9 @@ pub type State {
   in_progress: List<Job> = [],
   searched_early: Int = 0,
 
+  // How many of the scan's points haven't been put in a raster yet.
+  ungridded: Int,
+
   // The tiles that may have counted points in the pool, and in the spill files.
   in_pool: ProofOnly<List<TileId>> = proof_only([]),
   in_chains: ProofOnly<List<TileId>> = proof_only([]),
@@ -85,6 +88,7 @@ pub locked port Board = State {
   has_batches,
   hold,
   merge_canopy,
+  count_gridded,
   take_portion,
   take_chains,
   start_smoothing,
@@ -109,6 +113,7 @@ pub fn State.new(
 
   groups = packing.group_count(plan.stages.size)
   State {
+    ungridded: plan.missing.sum(),
     schedule: plan,
     packing,
     pool,
@@ -194,6 +199,8 @@ fn State.merge_canopy(edit self, tile: TileId, levels: [Level]) fails io.Error |
   if @schedule.stages[tile] is not :filling | :gridding { fail Damage { flaw: :changed } }
   @rasters.merge_canopy(tile, levels)
 }
+
+fn State.count_gridded(edit self, points: Int) { @ungridded -= points }
 
 fn State.take_portion(edit self, group: Group, edit packed: List<u8>) -> Bool {
   require @in_progress.has(:grid(group))
@@ -372,10 +379,15 @@ pub data Statistics {
 
 // Call this once the workers have stopped. It fails if some of the counted points never came.
 fn State.close(self) -> Statistics fails Damage {
+  claim succeeds == every count in @schedule.missing { count <= 0 }
+
   if @schedule.missing.any(count => count > 0) { fail Damage { flaw: :changed } }
   if not (@schedule.stages.all(stage => stage == :searched) and @rasters.is_empty()) {
     panic("once all the points have arrived, every tile is searched and freed")
   }
+
+  // The bins, the pool and the spill files are only tested, so this checks that they lost nothing.
+  if @ungridded != 0 { panic("each point is put in a raster once") }
 
   Statistics {
     searched_early: @searched_early,

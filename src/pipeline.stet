@@ -9,7 +9,7 @@ import ./budget { Shares }
 import ./census { Census }
 import ./grid { Grid, Height, Sample }
 import ./locator { Frame }
-import ./packing { Group }
+import ./packing { Group, sample_bytes }
 import ./peaks
 import ./raster { Level, Margin, Window }
 import ./raster_store { RasterStore }
@@ -164,6 +164,7 @@ fn Context.bin(self, number: Int, edit binner: Binner, edit outlet: Outlet) {
     Board.merge_canopy(tile, canopy)
   }
 
+  Board.count_gridded(batch.take_canopy_points())
   batch.report_counts(
     @directory,
     counts => Board.finish_binning(number, outlet.worker, counts, outlet.spill),
@@ -188,18 +189,16 @@ fn Context.grid(self, group: Group) {
       and Board.take_chains(group) returned _
   }
 
-  var levels = List<Level>(), packed = List<u8>()
+  var levels = List<Level>(), packed = List<u8>(), points = 0
   while Board.take_portion(group, edit packed) {
-    @keep_highest(edit levels, packed)
+    points += @keep_highest(edit levels, packed)
     packed.clear()
   }
 
   for worker, chain in Board.take_chains(group) {
-    chain.each_portion(
-      @spill_files[worker],
-      edit packed,
-      portion => @keep_highest(edit levels, portion),
-    )
+    chain.each_portion(@spill_files[worker], edit packed, portion => {
+      points += @keep_highest(edit levels, portion)
+    })
   }
 
   var tile = @shares.packing.tile_at(group, 0)
@@ -208,13 +207,16 @@ fn Context.grid(self, group: Group) {
     tile += 1
   }
 
+  Board.count_gridded(points)
   Board.finish_gridding(group, @method.smoothing_radius)
 }
 
-// A group whose points all came in long runs has no samples, and then needs no `levels`.
-fn Context.keep_highest(self, edit levels: List<Level>, packed: [u8]) {
+// Returns how many samples there were. A group whose points all came in long runs has none, and
+// then needs no `levels`.
+fn Context.keep_highest(self, edit levels: List<Level>, packed: [u8]) -> Int {
   levels.grow_to(1 << @shares.packing.place_bits, raster.empty)
   @shares.packing.keep_highest_stored(edit levels, packed)
+  packed.size / sample_bytes
 }
 
 fn Context.smooth(self, tile: TileId) {
