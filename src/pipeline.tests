@@ -1,4 +1,5 @@
 import system { FakeDisk }
+import ./damage { Damage }
 import ./fixtures { Relief, scatter }
 import ./grid { Point }
 import ./model { Rules }
@@ -37,16 +38,17 @@ const cramped = Shares {
 
 const usual = Rules { smoothing: 1, radius: 2, min_height_cm: 200 }
 
-// Cells are a meter wide, and groups have as many of them as `shares.packing` has.
+// Cells are a meter wide, and groups have as many of them as `shares.packing` has. The second pass
+// reads the `later` points, if there are any.
 fn run(
   points: [Point],
   tile_side: Int,
   rules: Rules,
   shares: Shares,
+  later: [Point]? = none,
 ) -> (List<(Int, Int, Int)>, Statistics) {
   Fs.files["scan"] = fixtures.as_text(points).into_bytes()
   file = io.open("scan")
-  scan = Scan(file)
   layout = Grid { cell_mm: 1000, tile_side }
   method = Method {
     layout,
@@ -64,9 +66,11 @@ fn run(
   }
 
   frame = fixtures.frame_of(layout)
-  tiles = census.count_points(scan, frame, limits)
+  tiles = census.count_points(Scan(file), frame, limits)
+  if later is some(changed) { Fs.files["scan"] = fixtures.as_text(changed).into_bytes() }
   packing = Packing(tile_side, tiles.tallest, 1 << shares.packing.place_bits)
-  (list, statistics) = find_trees(scan, frame, tiles, method, Shares { ..shares, packing }, ".")
+  (list, statistics) =
+    find_trees(Scan(file), frame, tiles, method, Shares { ..shares, packing }, ".")
   var trees = List<(Int, Int, Int)>()
   list.each(tiles, tile_side, tree => trees.push((tree.row, tree.column, Int(tree.height))))
   (trees, statistics)
@@ -167,4 +171,42 @@ test "whichever write to a spill file fails, there's an error and no list" {
 
   // The run ended before the failure was due.
   expect trees == all_at_once(points, rules)
+}
+
+test "so it is whichever call fails, including a read of the scan or of a spill file" {
+  points = scatter(2, 24, 2, :terraced)
+  rules = Rules { smoothing: 0, radius: 1, min_height_cm: 0 }
+  shares = Shares { ..cramped, raster_bytes: 40 }
+  failing = each(0..=200)
+  Fs.failing_calls = [failing]
+  (trees, _) = run(points, 2, rules, shares) catch io.Error(failure) {
+    // The run has fewer than 200 calls, so each of them gets its turn to fail.
+    expect failure.reason == :other and failing < 200
+    return
+  }
+
+  expect trees == all_at_once(points, rules)
+}
+
+type Change = gained | lost | moved | moved_to_an_empty_tile | grown
+
+test "a scan whose counts change between the passes is refused, whenever the workers meet it" (
+  change: Change,
+  place: u8,
+) {
+  points = scatter(2, 40, 3, :terraced)
+  at = Int(place) % points.size
+  point = points[at]
+  var later = copy points
+  match change {
+    :gained => later.insert(at, point)
+    :lost => later.remove(at)
+    :moved => later[at] = Point { ..point, x: -1 - point.x }
+    :moved_to_an_empty_tile => later[at] = Point { ..point, x: 9000 }
+    :grown => later[at] = Point { ..point, height: 451 }
+  }
+
+  simulate(only: [], () => {
+    expect run(points, 2, usual, cramped, later) fails Damage { flaw: :changed, .. }
+  })
 }

@@ -58,3 +58,10 @@ test "layers of any size come back as they were put, in any order" (
 
   expect store.is_empty() and store.arena.free_count == store.arena.next.size
 }
+
+test "a spill file that's been cut short gives an error, and not empty cells" {
+  var store = RasterStore(1, 2, 0, io.open_to_write("spill"))
+  store.put(0, :canopy, [1, 2, 3, 4])
+  store.spill.resize(each(0, 7))
+  expect store.remove(0, :canopy) fails io.Error { reason: :changed, .. }
+}

@@ -46,3 +46,13 @@ test "a dense group is written and read back in portions" {
   chain.extend_to(spill.newest[0])
   expect chain.drain(file) == portions
 }
+
+test "a spill file that's been cut short gives an error, and not fewer samples" {
+  file = io.open_to_write("spill")
+  var spill = SampleSpill(1, 99), chain = Chain()
+  spill.add(0, [1, 2, 3, 4], file)
+  spill.flush(file)
+  chain.extend_to(spill.newest[0])
+  file.resize(each(0, spill.written_bytes - 1))
+  expect chain.drain(file) fails io.Error { reason: :changed, .. }
+}

@@ -102,6 +102,20 @@ test "no damaged byte causes a panic or adds a point" {
   }
 }
 
+test "a scan that's cut short after it was opened is refused" {
+  contents = each(las_file(2, 0, 20, [(0, 0), (0, 0)]), concat(["1 1 1\n2 2 22\n"]))
+  Fs.files["scan"] = contents
+  file = io.open("scan")
+  scan = Scan(file)
+  var reader = Reader(scan.center(), 70)
+  size = contents.size - each(1, 2, 7)
+  Fs.files["scan"].truncate(size)
+  expect scan.each_block(scan.start, scan.end, edit reader, _ => {}) fails io.Error {
+    reason: :changed,
+    ..,
+  }
+}
+
 test "any other file is read as text" {
   expect read_in_pieces("500000 6699998.5 21.4") == [point_number(0)]
   expect read_in_pieces("") == []

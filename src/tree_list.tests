@@ -37,3 +37,11 @@ test "bands of several tiles, whose trees take several reads" {
     List.filled_by(1000, _ => Tree { row: rng.between(-9, 9), column: rng.below(99), height: 5 })
   expect list_by_tile(trees, each(4, 16), each(1, 64, 200, 999, 1000)) == in_order(trees)
 }
+
+test "a spill file that's been cut short gives an error, and not a shorter list" {
+  tiles = Census(Map.of_pairs([(Tile { row: 0, column: 0 }, 1)]))
+  var list = TreeList(1, 2, io.open_to_write("spill"))
+  list.add(0, List.filled_by(5, cell => Sample { cell: u16(cell), height: 900 }))
+  list.spill.resize(each(0, list.spilled_bytes - 1))
+  expect list.each(tiles, 4, _ => {}) fails io.Error { reason: :changed, .. }
+}
