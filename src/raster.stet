@@ -16,10 +16,14 @@ pub fn height_of(level: Level) -> Height { level - 1 }
 pub simd fn merge(edit levels: [Level], other: [Level]) {
   require other.size == levels.size
 
+  claim every i, level in levels { level == max(old levels[i], other[i]) }
+
   for i in 0..levels.size { levels[i] = max(levels[i], other[i]) }
 }
 
 pub simd fn is_empty(levels: [Level]) -> Bool {
+  claim result == every level in levels { level == empty }
+
   var highest = empty
   for level in levels { highest = max(highest, level) }
   highest == empty
