@@ -261,7 +261,6 @@ fn State.finish_binning(edit self, batch: Int, worker: Int, counts: [u32], spill
   for group, newest in spill.newest { @chains[worker][group].extend_to(newest) }
   @spilled_bytes[worker] = spill.written_bytes
   for tile, count in counts {
-    invariant @schedule.missing.size == counts.size
     invariant every other, left in @schedule.missing {
       left == old @schedule.missing[other] - if other < tile { Int(counts[other]) } else { 0 }
     }

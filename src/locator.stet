@@ -196,9 +196,7 @@ simd fn Locator.find_strays(edit self, points: Block) {
     }
   }
 
-  for done, point in points.far {
-    invariant @lists_strays(points, count, done)
-
+  for point in points.far {
     @strays.push(@frame.layout.locate(point))
     @tallest = max(@tallest, point.height)
   }
@@ -226,7 +224,6 @@ pub proof fn a_divisor_is_exact(divisor: Divisor, cell_mm: Int, number: u32) {
   claim divisor.divide(number) == number / cell_mm
 
   scale = 1 << (30 + divisor.shift)
-  prove divisor.divide(number) == number * divisor.multiplier / scale by { cases divisor.shift }
   rounding_up_is_harmless(number, cell_mm, divisor.multiplier, scale)
 }
 
@@ -263,8 +260,6 @@ pub proof fn vectors_pack_as_plain_code_does(
       and packing.pack(frame.layout.locate(point).1) returns word {
     frame.sample_at(points, place, packing.place_bits) == word
   }
-
-  unfold frame.sample_at(points, place, packing.place_bits)
 }
 
 pub proof fn no_two_tiles_share_a_key(frame: Frame, a: Tile, b: Tile) {

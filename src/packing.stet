@@ -139,7 +139,6 @@ pub proof fn a_sample_comes_back(
   prove place == word & packing.place_mask()
   prove place == packing.first_cell(tile) + sample.cell
   prove place == in_group * (side * side) + sample.cell
-  index_splits(in_group, sample.cell, side * side)
 }
 
 // A tile's group and first cell are enough to tell which tile it is.

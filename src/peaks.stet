@@ -24,6 +24,7 @@ pub simd fn shortlist(canopy: Window, smoothed: Window, min_height: Height) -> S
   circle = circle_of(smoothed.margin)
   var listed = Shortlist(), candidates = List.filled(side.round_up(64), u8(0))
   for row in 0..side {
+    // The rows so far have been listed in full.
     invariant is_shortlist(listed, canopy, smoothed, min_height, row * side)
     invariant every column in side..candidates.size { candidates[column] == 0 }
 
@@ -32,7 +33,6 @@ pub simd fn shortlist(canopy: Window, smoothed: Window, min_height: Height) -> S
     for word in 0..candidates.size / 64 {
       invariant 0 <= done <= min(64 * word, side)
         and every column in done..64 * word { candidates[column] == 0 }
-      invariant is_shortlist(listed, canopy, smoothed, min_height, row * side + done)
 
       var left = masks.bitmask_x64(k => candidates[64 * word + k] != 0)
       while left != 0 {
@@ -55,9 +55,7 @@ pub simd fn shortlist(canopy: Window, smoothed: Window, min_height: Height) -> S
         left = masks.clear_first_set_bit(left)
       }
 
-      prove every skipped in done..64 * word + 64 { candidates[skipped] == 0 } by {
-        prove skipped < 64 * word or not has_bit(left, skipped - 64 * word)
-      }
+      prove every skipped in done..64 * word + 64 { candidates[skipped] == 0 }
     }
 
     proof skipping_loses_nothing(listed, canopy, smoothed, min_height, row, done, side)
@@ -109,6 +107,8 @@ pub fn treetops(listed: [u16], around: Window) -> List<Sample> {
     entry = listed.chunk(index, 3)
     (row, column) = (Int(entry[0]) / side, Int(entry[0]) % side)
     is_inland = radius <= min(row, column) and max(row, column) < side - radius
+
+    // An inland cell's circle has none of the neighbors' cells in it.
     prove if is_inland and has_empty_middle(around) and has_levels(listed) {
       is_unbeaten(around, row, column, entry[1])
     }
@@ -165,8 +165,6 @@ inline fn is_peak(smoothed: Window, circle: [Int], row: Int, column: Int, level:
     north = index - smoothed.margin
     prove every east in -smoothed.margin..=smoothed.margin {
       is_within(smoothed.margin, north, east) == (-reach <= east <= reach)
-    } by {
-      reach_is_exact(circle, smoothed.margin, index, east)
     }
 
     for step, rival in smoothed.cells_near(row + north, column, reach) {
@@ -174,10 +172,7 @@ inline fn is_peak(smoothed: Window, circle: [Int], row: Int, column: Int, level:
         not is_beaten_from(smoothed, row, column, level, north, east)
       }
 
-      if rival >= level and yields_to(level, rival, north, step - reach) {
-        prove is_beaten_from(smoothed, row, column, level, north, step - reach)
-        return false
-      }
+      if rival >= level and yields_to(level, rival, north, step - reach) { return false }
     }
   }
 
@@ -195,14 +190,6 @@ inline fn tallest_near(canopy: Window, row: Int, column: Int) -> Level {
 
   var tallest = empty
   for north in -canopy.margin..canopy.margin + 1 {
-    invariant every done in -canopy.margin..north {
-      every east in -canopy.margin..=canopy.margin {
-        canopy.cell(row + done, column + east) <= tallest
-      }
-    }
-
-    invariant tallest == empty or has_level_near(canopy, row, column, tallest)
-
     for step, level in canopy.cells_near(row + north, column, canopy.margin) {
       invariant every done in -canopy.margin..north {
         every east in -canopy.margin..=canopy.margin {
@@ -216,7 +203,6 @@ inline fn tallest_near(canopy: Window, row: Int, column: Int) -> Level {
 
       invariant tallest == empty or has_level_near(canopy, row, column, tallest)
 
-      prove level == canopy.cell(row + north, column + (step - canopy.margin))
       tallest = max(tallest, level)
     }
   }

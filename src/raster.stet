@@ -102,7 +102,6 @@ pub fn Window.paste_rim(edit self, direction: Direction, levels: [Level]) {
   rows = @overlap(direction / 3)
   columns = @overlap(direction % 3)
   for row in 0..rows.size {
-    invariant @side == old @side and @margin == old @margin and @levels.size == old @levels.size
     invariant every r in -@margin..@side + @margin {
       every c in -@margin..@side + @margin {
         if 3 * @third(r) + @third(c) == direction and r + @margin < rows.in_window + row {
@@ -150,6 +149,8 @@ pub fn Window.rim(self) -> List<Level> {
   var rim = List<Level>()
   for row in 0..@side {
     invariant rim.size == row_start(@side, @margin, row)
+
+    // Adding a row leaves the earlier ones where `paste_rim` will look for them.
     invariant has_rows(rim, @margin, self, row)
 
     add_to_rim(edit rim, @margin, row, @row(row)[@margin..@margin + @side])

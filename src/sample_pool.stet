@@ -44,7 +44,6 @@ pub fn SamplePool.add(edit self, group: Group, packed: [u8]) -> Bool {
   var at = 0
   while at < packed.size {
     invariant at % sample_bytes == 0 and at <= packed.size
-    invariant stack.count == (old self).count(group) + at / sample_bytes
 
     used = stack.count % @block_samples
     if used == 0 {

@@ -95,8 +95,6 @@ fn Shape.of(line: [u8]) -> Shape? {
   // Whatever isn't a digit becomes a zero, so it can fill the spare columns.
   zero = line.skip(0, digit)
   for place, source in sources {
-    invariant every earlier in 0..place { shape.sources[earlier] < shape.size }
-
     shape.sources[place] = u8(if source < 0 { zero } else { source })
   }
 
@@ -216,13 +214,6 @@ inline fn Shapes.convert(self, row: Size, edit points: Block) -> u16 {
   (west_km, south_km) = (first_km(points.west), first_km(points.south))
   var flags = [u32(0); lanes], xs = [u32(0); lanes], ys = [u32(0); lanes], heights = [u32(0); lanes]
   for k in 0..lanes {
-    invariant every j in 0..k {
-      flags[j] == @flags[at + j]
-        and xs[j] == groups[0][j] *% 1_000_000 +% millimeters(groups[1][j], groups[2][j])
-        and ys[j] == groups[3][j] *% 1_000_000 +% millimeters(groups[4][j], groups[5][j])
-        and heights[j] == millimeters(groups[6][j], groups[7][j])
-    }
-
     flags[k] = @flags[at + k]
     xs[k] = groups[0][k] *% 1_000_000 +% millimeters(groups[1][k], groups[2][k])
     ys[k] = groups[3][k] *% 1_000_000 +% millimeters(groups[4][k], groups[5][k])
@@ -285,12 +276,6 @@ inline fn Shapes.group_digits(self, row: Size) -> [Row; 8] {
     }
 
     for k in 0..lanes {
-      invariant every i in 0..j {
-        every n in 0..lanes {
-          by_line[i][n] == group_of(@digits, row * lanes * columns + 64 * i + 4 * n)
-        }
-      }
-
       invariant every n in 0..k {
         by_line[j][n] == group_of(@digits, row * lanes * columns + 64 * j + 4 * n)
       }

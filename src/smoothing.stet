@@ -181,8 +181,6 @@ inline fn Sums.write_means(self, canopy: Window, row: Int, edit means: [Level]) 
   claim every column, level in means { level == mean_at(canopy, row, column) }
 
   for i, level in canopy.row(row)[canopy.margin..][..canopy.side] {
-    invariant every j in 0..i { means[j] == mean_at(canopy, row, j) }
-
     proof square_sums_fit(canopy, row, i, canopy.margin + 1)
     mean = quotient(@levels[i], max(@weights[i], 1))
     means[i] = if level == empty { empty } else { mean }

@@ -49,12 +49,7 @@ fn TileCounts.insert(edit self, tile: Tile, count: Int) {
     @bits += 1
     @slots = List.filled(1 << @bits, vacant)
     @places = proof_only([])
-    for position in 0..@tiles.size {
-      invariant @slots.size == 1 << @bits and @places.size == position
-      invariant is_index(@slots, @bits, @tiles, @places)
-
-      index(edit @slots, @bits, @tiles, edit @places, position)
-    }
+    for position in 0..@tiles.size { index(edit @slots, @bits, @tiles, edit @places, position) }
   }
 
   @tiles.push(tile)

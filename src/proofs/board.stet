@@ -5,21 +5,7 @@ proof fn queued_jobs_are_not_out(state: State) {
   claim every tile in state.to_smooth.items() { not state.in_progress.has(:smooth(tile)) }
   claim every group in state.to_grid.items() { not state.in_progress.has(:grid(group)) }
 
-  prove every tile in state.to_search.items() {
-    state.in_progress.count_of(:search(tile)) == 0
-  } by {
-    count_of_positive(state.to_search.items(), tile)
-  }
-
-  prove every tile in state.to_smooth.items() {
-    state.in_progress.count_of(:smooth(tile)) == 0
-  } by {
-    count_of_positive(state.to_smooth.items(), tile)
-  }
-
-  prove every group in state.to_grid.items() { state.in_progress.count_of(:grid(group)) == 0 } by {
-    count_of_positive(state.to_grid.items(), group)
-  }
+  prove every group in state.to_grid.items() { state.in_progress.count_of(:grid(group)) == 0 }
 }
 
 proof fn empty_queues_hide_nothing(state: State) {
@@ -55,12 +41,7 @@ proof fn an_unqueued_job_is_out(state: State, tile: TileId) {
   claim state.is_in_hand(tile, state.schedule.stages[tile])
 
   group = state.packing.group_of(tile)
-  prove group < state.groups.size
-  count_of_positive(state.in_progress, :grid(group))
-  count_of_positive(state.in_progress, :smooth(tile))
-  count_of_positive(state.in_progress, :search(tile))
   count_of_positive(state.groups[group].waiting, tile)
-  count_of_positive(state.groups[group].taken, tile)
 }
 
 proof fn neighbors_have_rims(state: State, tile: TileId) {
@@ -76,8 +57,6 @@ proof fn neighbors_have_rims(state: State, tile: TileId) {
     }
   }
 
-  count_of_positive(state.in_progress, :smooth(tile))
-  count_of_positive(state.in_progress, :search(tile))
   prove is_at(plan, tile, :smoothing) or is_at(plan, tile, :searching)
   prove every direction in 0..9 {
     if plan.neighbors[tile][direction] is some(other) {

@@ -51,9 +51,4 @@ proof fn wrapping_is_harmless(steps: Steps, range: Range, first: Int, offset_mm:
   claim is_in_doubt == not first <= i32.wrap(stored) <= last
   claim is_in_doubt or range.origin + distance == i32.wrap(stored) * steps.step_mm + offset_mm
   claim is_in_doubt or range.low <= range.origin + distance <= range.high
-
-  if not is_in_doubt {
-    mul_monotonic(first, i32.wrap(stored), steps.step_mm)
-    mul_monotonic(i32.wrap(stored), last, steps.step_mm)
-  }
 }

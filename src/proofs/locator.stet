@@ -10,7 +10,6 @@ proof fn rounding_up_is_harmless(number: Int, cell_mm: Int, multiplier: Int, sca
 
   quotient = number / cell_mm
   prove quotient * scale <= number * multiplier
-  prove number * multiplier * cell_mm < (number + 1) * scale
   prove number * multiplier < (quotient + 1) * scale
 }
 
@@ -19,14 +18,8 @@ proof fn frame_fits(layout: Grid, center: Coordinate, side: FrameSide) {
 
   claim fits_in_square(layout, center, layout.tile_along(center) - side / 2, side)
 
-  tile_mm = layout.cell_mm * layout.tile_side
   middle = layout.tile_along(center)
   tile_holds(layout, center)
-  prove side * tile_mm <= square_mm / 2
-  if side > 0 {
-    mul_monotonic(side / 2 + 1, side, tile_mm)
-    mul_nonnegative(side / 2, tile_mm)
-  }
 }
 
 proof fn tile_holds(layout: Grid, mm: Int) {
@@ -34,11 +27,6 @@ proof fn tile_holds(layout: Grid, mm: Int) {
 
   spec tile_mm = layout.cell_mm * layout.tile_side
   claim layout.tile_along(mm) * tile_mm <= mm < layout.tile_along(mm) * tile_mm + tile_mm
-
-  cell = mm.floor_div(layout.cell_mm)
-  first = layout.tile_along(mm) * layout.tile_side
-  mul_monotonic(first, cell, layout.cell_mm)
-  mul_monotonic(cell + 1, first + layout.tile_side, layout.cell_mm)
 }
 
 // What a lane computes along one axis, where `offset` is from the frame's corner and may wrap.
@@ -67,18 +55,8 @@ proof fn offset_is_exact(
 
   mm = origin + stored
   tile_holds(layout, mm)
-  mul_monotonic(1, side, tile_mm)
-  prove (offset < side * tile_mm) == (0 <= mm - corner * tile_mm < side * tile_mm)
-  if tile < 0 { mul_monotonic(tile + 1, 0, tile_mm) } else { mul_nonnegative(tile, tile_mm) }
-  if tile < side {
-    mul_monotonic(tile + 1, side, tile_mm)
-  } else {
-    mul_monotonic(side, tile, tile_mm)
-  }
 
   if offset < side * tile_mm {
-    prove offset == mm - corner * tile_mm
-    mul_monotonic(1, layout.tile_side, layout.cell_mm)
     a_divisor_is_exact(by_cell, layout.cell_mm, offset)
     cell = mm.floor_div(layout.cell_mm)
     division_is_unique(
@@ -114,7 +92,7 @@ proof fn bits_are_exact(
 
   prove layout.tile_side == 1 << shift and shift <= 8
   prove y >> shift == tile.row and x >> shift == tile.column by { cases shift }
-  prove y & within == row and x & within == column by { cases shift }
+  prove y & within == row and x & within == column
   mul_monotonic(tile.row, max_frame_side, side)
 }
 
@@ -149,8 +127,6 @@ proof fn lane_is_exact(
   claim key == frame.key_at(points, place) and key <= frame.no_tile()
   claim if key != frame.no_tile() { sample == frame.sample_at(points, place, level_shift) }
 
-  unfold frame.key_at(points, place)
-  unfold frame.sample_at(points, place, level_shift)
   if frame.side > 0 {
     offset_is_exact(
       layout,

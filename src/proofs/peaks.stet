@@ -53,12 +53,6 @@ spec fn is_circle(circle: [Int], radius: Int) -> Bool {
   }
 }
 
-proof fn reach_is_exact(circle: [Int], radius: Int, index: Int, east: Int) {
-  require is_circle(circle, radius), 0 <= index < circle.size
-
-  claim is_within(radius, index - radius, east) == (-circle[index] <= east <= circle[index])
-}
-
 spec fn is_fair_mark(mark: u8, smoothed: Window, row: Int, column: Int) -> Bool {
   if mark == 0 { not is_top(smoothed, row, column) } else { smoothed.cell(row, column) != empty }
 }
@@ -75,14 +69,6 @@ proof fn a_top_beats_those_beside_it(smoothed: Window, row: Int, column: Int) {
         max(smoothed.cell(row - 1, column - 1), smoothed.cell(row - 1, column + 1)) < level
           and max(smoothed.cell(row + 1, column - 1), smoothed.cell(row + 1, column + 1)) <= level
       }
-  }
-
-  if is_top(smoothed, row, column) {
-    prove every north in -1..=1 {
-      every east in -1..=1 {
-        not is_beaten_from(smoothed, row, column, level, north, east)
-      }
-    }
   }
 }
 
@@ -104,7 +90,6 @@ proof fn skipping_loses_nothing(
 
   if from < to {
     skipping_loses_nothing(listed, canopy, smoothed, min_height, row, from, to - 1)
-    index_splits(row, to - 1, smoothed.side)
   }
 }
 
@@ -116,16 +101,6 @@ proof fn circle_splits(whole: Window, own: Window, around: Window, row: Int, col
   claim own.cell(row, column) == level
   claim is_top(whole, row, column)
     == (is_top(own, row, column) and is_unbeaten(around, row, column, level))
-
-  if level != empty {
-    prove every north in -whole.margin..=whole.margin {
-      every east in -whole.margin..=whole.margin {
-        is_beaten_from(whole, row, column, level, north, east)
-          == (is_beaten_from(own, row, column, level, north, east)
-            or is_beaten_from(around, row, column, level, north, east))
-      }
-    }
-  }
 }
 
 proof fn filtering_twice(

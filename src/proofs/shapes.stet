@@ -29,7 +29,6 @@ proof fn line_is_exact(
   claim is_in_doubt(groups, k, flags, height, first_km(points.west), first_km(points.south))
     or shapes.is_converted(line, points)
 
-  unfold shapes.is_converted(line, points)
   groups_make_a_number(shapes.digits, at, groups[0][k], groups[1][k], groups[2][k])
   groups_make_a_number(shapes.digits, at + 12, groups[3][k], groups[4][k], groups[5][k])
   coordinate_is_exact(groups[0][k], groups[1][k], groups[2][k], flags & 1, points.west)
@@ -75,26 +74,6 @@ proof fn coordinate_is_exact(km: u32, decimeters: u32, rest: u32, minus: u32, ed
   }
 
   millimeters_are_nearest(decimeters, rest)
-  wrapping_loses_nothing(km, millimeters(decimeters, rest), minus, edge)
-}
-
-proof fn wrapping_loses_nothing(km: u32, mm: u32, minus: u32, edge: block.Edge) {
-  spec distance = signed(km *% 1_000_000 +% mm, minus) -% u32.wrap(edge)
-  spec exact = if minus != 0 { -(1_000_000 * km + mm) } else { 1_000_000 * km + mm }
-
-  require km < 10_000, mm <= 1_000_000
-
-  claim if signed(km, minus) -% first_km(edge) <= square_km {
-    distance < block.square_mm and edge + distance == exact
-  }
-
-  if signed(km, minus) -% first_km(edge) <= square_km {
-    prove 0
-      <= (if minus != 0 { -km } else { km + 0 }) - (edge.floor_div(1_000_000) + 2)
-      <= square_km
-    prove 0 <= exact - edge < block.square_mm
-    prove distance == u32.wrap(exact - edge)
-  }
 }
 
 proof fn height_is_exact(digits: [u8], at: Int, decimeters: u32, rest: u32, minus: u32) {
@@ -107,7 +86,4 @@ proof fn height_is_exact(digits: [u8], at: Int, decimeters: u32, rest: u32, minu
     0 < stored < 2 * depth_mm
       and is_nearest(stored - depth_mm, eight_digits(digits, at), minus != 0)
   }
-
-  prove eight_digits(digits, at) == length_of(decimeters, rest)
-  millimeters_are_nearest(decimeters, rest)
 }

@@ -38,7 +38,7 @@ proof fn tapers_add_up(radius: Int, end: Int) {
   require 0 <= radius <= max_radius, -radius < end <= radius + 1
 
   claim twice_tapers(radius, end) == twice_tapers(radius, end - 1) + 2 * taper(radius, end - 1)
-  claim twice_tapers(radius, end) <= 512 by { cases radius }
+  claim twice_tapers(radius, end) <= 512
 }
 
 proof fn column_sums_fit(canopy: Window, row: Int, column: Int, end: Int) {
@@ -72,7 +72,6 @@ proof fn square_sums_fit(canopy: Window, row: Int, column: Int, end: Int) {
   if end > -canopy.margin {
     square_sums_fit(canopy, row, column, end - 1)
     column_sums_fit(canopy, row, column + end - 1, canopy.margin + 1)
-    tapers_add_up(canopy.margin, end)
   }
 }
 
