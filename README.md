@@ -66,20 +66,42 @@ A shuffled scan of 28 GB, which had to come from the disk, took 37 s and 79M.
 Two things take several times as long: text with exponents or more than seven decimals, and points that are more than about 120 tiles from the middle of the scan. With the default options that's 15 km, and it's less with a low memory limit.
 
 ## What's proved
-The first four are about the schedule, in any order of events.
-- A tile is sealed exactly when all of its counted points have arrived.
-- A tile is released for smoothing, and later for searching, as soon as all of its neighbors are ready and never before.
-- A tile is named for freeing exactly when the last tile that needs it has been searched.
-- No tile is left waiting: once all the points have arrived and no job is outstanding, every tile has been searched.
-- Of any two cells, exactly one outranks the other, even if they tie.
-- The shares of memory, with fixed allowances for everything else, add up to no more than the limit. Keeping within the allowances is only tested.
+Each stage is proved by itself, for calls that return. That the stages together give the whole estate's list is only tested. The claims are beside the code, and the longer lemmas are in src/proofs/.
+
+**When tiles are worked on,** in any order of events (src/census.stet, src/schedule.stet, src/board.stet):
+- A tile's neighbors are just the counted tiles that it touches, each in its true direction, so an empty tile is never waited for. Counting the points is only tested.
+- A tile is sealed exactly when all of its counted points have been reported.
+- It's released for smoothing, and later for searching, as soon as all of its neighbors are ready and never before. Each released job is queued until one worker has it, and no second worker gets it.
+- A worker is only told to read on, wait or stop if no tile's job is ready. If it's told to stop and all the points came, every tile has been searched. Waking a worker that waits is only tested.
+- A tile's edges are cut only after it's sealed and its group's samples have then been taken from memory and from the spill files, even if it was sealed while its group was being gridded. Nothing is merged into its raster afterward. That no sample is lost on the way is checked on every run.
+- Its edges are kept until all of its neighbors have been searched, and are freed then.
+- A worker starts one spill for its whole run, and each write of it begins where the last one ended. Reading it back is only tested.
+
+**What's found in a tile** (src/raster.stet, src/smoothing.stet, src/peaks.stet):
+- A tile's edges have every cell that's in a neighbor's margin, and pasting them puts each in its place and changes no other. Storing them in between, and reading a stored raster's rows to cut them, are only tested.
+- Each smoothed cell is exactly its weighted mean, rounded down. No sum overflows, and just the empty cells stay empty.
+- The shortlist and the check against the neighbors' edges together find just the trees that one search of the whole circle would, each once, in order and with its height.
+- Of any two cells, exactly one outranks the other, even if they tie. If two tiles see the same two cells within `--radius` of each other, they don't both take theirs for a treetop.
+
+**The fast arithmetic** (src/las.stet, src/shapes.stet, src/locator.stet, src/packing.stet):
+- If a LAS file counts in whole millimeters, the integer way to measure a number gives the millimeter that's nearest to its float, or leaves it to plain code. A row of records is read from the right fields, and any that's withheld or noise is left to plain code too. Other scales, and choosing between the ways, are only tested.
+- Once a text line's digits are in their columns, they become the nearest millimeters, or the line is left to plain code. Recognizing a line's shape, and which digit goes to which column, are only tested.
+- Each point of a block gets the tile and cell that plain division gives, or is listed once as a stray. No two tiles in the frame have the same key.
+- A packed sample comes back with the same tile, cell and height, and gridding some samples leaves each cell at the highest. Routing a sample to its group's bin is only tested.
+
+**Memory** (src/budget.stet):
+- The shares, including the workers' bins and with fixed allowances for everything else, add up to no more than the limit. Working them out never panics, and the bins, the pool and the trees always get some room. Keeping within the shares and the allowances is only tested.
+
+## What's checked on every run
+If one of these fails, the run stops and lists nothing.
+- As many points were put in rasters as were counted, and no tile got more or fewer than its count. No point is above the tallest that the first pass saw, which packing relies on.
+- Neighbors are mutual. A worker only finishes a job that was handed out, and has first flushed its spill or taken its group's samples.
+- A tile's own raster and shortlist are only read after they're made and before they're freed, and nothing is still held at the end.
 
 ## What's only tested
+Besides what's named above:
 - The list matches a plain version that processes the whole estate at once (src/model.tests), and a tree on a border appears exactly once. That's tried with ties, gaps, several tile sizes, spilling and different orders of the workers.
-- The schedule is given the right neighbors, so empty tiles hold nothing up. Its test for "all neighbors are ready", which its claims share, is right, and the workers do what it says.
-- The vector code for LAS, text, locating points, smoothing and writing the list agrees with plain versions.
+- The bins, the pool, the spill files and the stores of rasters and trees give back what they were given, and the list is written as plain code would write it.
 - The process really stays within its memory limit (test/memory.sh).
-- A damaged or changed scan, or a failing disk, gives an error, and a saved list is complete or absent.
+- A damaged scan, one that's changed or cut short during the run, or a failing read or write gives an error, and a saved list is complete or absent.
 - LAS is read correctly. The files were laid out by hand or made by `plant`, and none came from a real scanner.
-
-Every run also checks that neighbors are mutual, that no raster is read before it's made or after it's freed, and that all are freed by the end.

@@ -142,7 +142,7 @@ fn State.take_job(edit self) -> Job? {
     every tile, stage in plan.stages { @is_in_hand(u32.wrap(tile), stage) }
   }
 
-  // It only waits for a job that's out, and stops when all the tiles whose points came are done.
+  // It only waits for a job that's out, and if all the points came, only stops when all are done.
   claim if result is none { not @in_progress.is_empty() }
   claim if result == :stop {
     @next_batch >= @batches
