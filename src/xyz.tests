@@ -74,6 +74,16 @@ test "a long line is refused even if it begins like the others" {
   }
 }
 
+test "points can't be hidden in a further column or a comment" {
+  text = each(
+    concat(["1 2 30 9\r14 5 26 9\r"]),
+    concat(["# x y z\r1 2 30\r14 5 26\r"]),
+    concat(["1 2 30 9", [0; 512], "6 9\n"]),
+    List.filled(512, u8(0)),
+  )
+  expect read_in_pieces(text, 9999) fails Damage { place: :line(1), .. }
+}
+
 test "a piece can have more lines than a block, however short they are" {
   text = List.filled_by(1100, x => "{x} 0 1\n{"\n".repeat(x % 500 / 499 * 700)}").join("")
   expect read_in_pieces(text, each(3001, 99_999)).map(point => point.x)
