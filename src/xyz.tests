@@ -84,6 +84,24 @@ test "points can't be hidden in a further column or a comment" {
   expect read_in_pieces(text, 9999) fails Damage { place: :line(1), .. }
 }
 
+test "a scan that has lost line breaks is refused, unless every point is still read" (seed: u64) {
+  var rng = random.new(seed)
+  ending = each("\n", "\r\n", " 7 pine\n", " {"7 ".repeat(40)}\r\n", "\n# a note\n", "\r\r\n\n")
+  var text = List.filled_by(60, x => "{x} 2 30{ending}").join("").into_bytes()
+  piece = rng.between(100, text.size)
+  intact = read_in_pieces(text, piece)
+  expect intact.size == 60
+
+  // A stretch is zeroed, as by a crash, or its lines end as on an old Mac.
+  (start, is_zeroed) = (rng.below(text.size), each(true, false))
+  for edit byte in text[start..min(start + (1 << rng.below(9)), text.size)] {
+    if is_zeroed { byte = 0 } else if byte == '\n' { byte = '\r' }
+  }
+
+  found = read_in_pieces(text, piece) catch Damage(_) { return }
+  expect found == intact
+}
+
 test "a piece can have more lines than a block, however short they are" {
   text = List.filled_by(1100, x => "{x} 0 1\n{"\n".repeat(x % 500 / 499 * 700)}").join("")
   expect read_in_pieces(text, each(3001, 99_999)).map(point => point.x)
