@@ -22,7 +22,7 @@
 - A crown that's cut by the edge of the scan is listed at its highest scanned part.
 - `--smooth` is at most 15, and neither it nor `--radius` can be more than `--tile`.
 - LAS points that are withheld, or classed as noise (7 or 18), are left out. A file with more or fewer records than its header says is refused.
-- In text, numbers are separated by blanks or by commas, but not both ways in one line. Further columns, blank lines, lines that begin with `#` and a first line with no digits are ignored. A line can have 4,096 bytes.
+- In text, numbers are separated by blanks or by commas, but not both ways in one line. Further columns, blank lines, lines that begin with `#` and a first line with no digits are ignored. A line can have 4,096 bytes. It ends with LF or CR LF, and one with a zero byte, or a CR in its middle, is refused.
 - Text has no count of its points, so a text scan that was cut short is only noticed if its last line is malformed.
 - Each tile with points takes about half a kilobyte that can't be spilled. A scan with more tiles than fit is refused: about 6,000 at 12M, 320,000 at 256M, and a billion at any limit.
 - If all of a shuffled scan's points can't be held in memory, nearly all of them are spilled, and not just the excess. That needs about 4 bytes of disk for each.

@@ -1,7 +1,7 @@
 // Reads a text scan, which has a line such as "512000.25 6710000.5 21.4" for each point.
 import io
 import masks
-import ./block { Block, block_points }
+import ./block { Block, Doubts, block_points }
 import ./damage { Damage, Flaw }
 import ./grid { Point, Reading }
 import ./shapes { Shapes, blank, shape_bytes }
@@ -46,7 +46,10 @@ pub inline fn Lines.each_block<E>(
   while at < end {
     count = find_starts(text[..end + stride], at, edit @starts)
     starts = @starts[..count + 1]
-    doubts = @shapes.read_lines(text, starts, max_line_bytes, edit points)
+    var doubts = @shapes.read_lines(text, starts, max_line_bytes, edit points)
+
+    // A shape only describes the beginning of a line.
+    if may_have_lost_breaks(text[at..starts[count]]) { doubts = Doubts() }
     points.settle(doubts, line => {
       read_point(file, start + starts[line], text[starts[line]..starts[line + 1] - 1])
     })
@@ -98,6 +101,16 @@ inline fn next_start(at: Size, edit breaks: u64) -> u32 {
   start
 }
 
+// `lines` ends with a line break.
+simd fn may_have_lost_breaks(lines: [u8]) -> Bool {
+  var found: u8 = 0
+  for at in 0..lines.size - 1 {
+    found |= u8((lines[at] == 0) | ((lines[at] == '\r') & (lines[at + 1] != '\n')))
+  }
+
+  found != 0
+}
+
 // The plain way to read the line that begins at `offset`.
 fn read_point(file: io.File, offset: Size, line: [u8]) -> Point? {
   reading = parse_line(line, is_first: offset == 0) catch flaw {
@@ -118,6 +131,9 @@ fn line_number(file: io.File, offset: Size) -> Int {
 fn parse_line(line: [u8], is_first: Bool = false) -> Reading? fails Flaw {
   if line.size >= max_line_bytes { fail :long_line }
   text = (if is_first { line.strip_prefix(byte_order_mark) else line } else { line }).trim()
+
+  // Other points would be lost in what's ignored below.
+  if text.has(0) or text.has('\r') { fail :lost_break }
   if text.is_empty() or text[0] == '#' { return none }
   if is_first and not text.any(byte => byte.is_digit()) { return none }
 

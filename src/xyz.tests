@@ -23,17 +23,7 @@ test "the ways to write a point" {
 }
 
 test "a line that's almost a point is refused" {
-  line = each(
-    "1 2",
-    "1,2,",
-    "1,,2,3",
-    "1,5 2,5 10,3",
-    "1 2 10,3",
-    "1 2 3m",
-    "1 2 3\r4 5 6",
-    "x y z",
-    "1 2 nan",
-  )
+  line = each("1 2", "1,2,", "1,,2,3", "1,5 2,5 10,3", "1 2 10,3", "1 2 3m", "x y z", "1 2 nan")
   expect parse_line(line) fails :not_a_point
 }
 
@@ -76,12 +66,13 @@ test "a long line is refused even if it begins like the others" {
 
 test "points can't be hidden in a further column or a comment" {
   text = each(
+    concat(["1 2 3\r4 5 6"]),
     concat(["1 2 30 9\r14 5 26 9\r"]),
     concat(["# x y z\r1 2 30\r14 5 26\r"]),
     concat(["1 2 30 9", [0; 512], "6 9\n"]),
     List.filled(512, u8(0)),
   )
-  expect read_in_pieces(text, 9999) fails Damage { place: :line(1), .. }
+  expect read_in_pieces(text, 9999) fails Damage { place: :line(1), flaw: :lost_break }
 }
 
 test "a scan that has lost line breaks is refused, unless every point is still read" (seed: u64) {
