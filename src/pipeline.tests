@@ -144,6 +144,11 @@ test "a tile can have more trees than the list holds in memory" {
   expect run(points, 128, Rules { ..usual, radius: 1 }, roomy).0.size == count
 }
 
+// The whole run would take over a minute, so this stops at the size that its counters depend on.
+test "4 GiB of blank lines are more than one batch can count" {
+  expect size_of_batches(1 << 32, 0, 256 << 10) <= u32.max_value()
+}
+
 test "the list is the same however the workers take turns" {
   points = scatter(2, 40, 3, :terraced)
   simulate(only: [], () => {
