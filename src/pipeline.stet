@@ -92,7 +92,10 @@ pub fn find_trees(
 
 // They're all about the same size. A short last batch would miss some tiles of a shuffled scan, and
 // those would be sealed early and wait in memory for the rest.
-fn size_of_batches(scan_bytes: Int, points: Int, batch_points: Int) -> Int {
+fn size_of_batches(scan_bytes: Size, points: Size, batch_points: Size) -> Int {
+  // A batch counts in 32 bits. Even a blank line is counted, and that's one byte.
+  claim result <= u32.max_value()
+
   if scan_bytes == 0 { return 1 }
   most = Int(min(i128(batch_points) * scan_bytes / max(points, 1), max_batch_bytes))
   scan_bytes.ceil_div(scan_bytes.ceil_div(most))
