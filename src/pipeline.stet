@@ -20,8 +20,7 @@ import ./schedule { TileId }
 import ./smoothing
 import ./tree_list { TreeList }
 
-// With this, a batch can't have more points than 32 bits can count.
-const max_batch_bytes = 1 << 32
+const max_batch_bytes = Int(u32.max_value())
 
 // The two radii count cells.
 pub data Method { layout: Grid, smoothing_radius: Margin, peak_radius: Margin, min_height: Height }
