@@ -215,3 +215,9 @@ test "a scan whose counts change between the passes is refused, whenever the wor
     expect run(points, 2, usual, cramped, later) fails Damage { flaw: :changed, .. }
   })
 }
+
+test "so is one in which a tree has shrunk, though its counts stay the same" {
+  (pine, other) = (Point { x: 0, y: 0, height: 2000 }, Point { x: 9000, y: 0, height: 2100 })
+  later = [Point { ..pine, height: 0 }, other]
+  expect run([pine, other], 2, usual, roomy, later) fails Damage { flaw: :changed, .. }
+}
