@@ -221,3 +221,26 @@ test "so is one in which a tree has shrunk, though its counts stay the same" {
   later = [Point { ..pine, height: 0 }, other]
   expect run([pine, other], 2, usual, roomy, later) fails Damage { flaw: :changed, .. }
 }
+
+type Field = x | y | height
+
+test "so is any exchange of numbers between two points" (first: u8, second: u8, field: Field) {
+  // Half of the points are too far from the others to have a place in a block.
+  near = scatter(5, 8, 1, :rough)
+  points = near + near.map(point => Point { ..point, x: point.x + 900_000_000 })
+  (i, j) = (Int(first) % points.size, Int(second) % points.size)
+  var later = copy points
+  for (to, from) in [(i, j), (j, i)] {
+    match field {
+      :x => later[to].x = points[from].x
+      :y => later[to].y = points[from].y
+      :height => later[to].height = points[from].height
+    }
+  }
+
+  if later.sorted_by(point => "{point}") == points.sorted_by(point => "{point}") {
+    expect run(points, 2, usual, cramped, later).0 == all_at_once(points, usual)
+  } else {
+    expect run(points, 2, usual, cramped, later) fails Damage { flaw: :changed, .. }
+  }
+}
