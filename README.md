@@ -95,6 +95,7 @@ Each stage is proved by itself, for calls that return. That the stages together 
 ## What's checked on every run
 If one of these fails, the run stops and lists nothing.
 - As many points were put in rasters as were counted, and no tile got more or fewer than its count. No point is above the tallest that the first pass saw, which packing relies on.
+- The scan kept its size and modification time, and both passes read the same points, judging by a 32-bit checksum.
 - Neighbors are mutual. A worker only finishes a job that was handed out, and has first flushed its spill or taken its group's samples.
 - A tile's own raster and shortlist are only read after they're made and before they're freed, and nothing is still held at the end.
 

@@ -76,6 +76,28 @@ pub fn Block.points(self) -> List<Point> {
   List.filled_by(@size, place => place).filter_map(place => @get(place)) + @far
 }
 
+// The blocks' checksums add up, with wrapping, to one that doesn't depend on the points' order or
+// on where the scan was cut.
+pub simd fn Block.checksum(self) -> u32 {
+  var sum: u32 = 0
+  for place in 0..@size {
+    mixed = hash(@easts[place], @norths[place], centimeters(@heights[place]))
+    sum +%= if @easts[place] == absent { 0 } else { mixed }
+  }
+
+  for point in @far {
+    sum +%= hash(u32.wrap(point.x), u32.wrap(point.y), point.height)
+  }
+
+  sum
+}
+
+inline fn hash(east: u32, north: u32, height: u32) -> u32 {
+  var bits = east *% 0x9e37_79b1 +% north *% 0x85eb_ca6b +% height *% 0xc2b2_ae35
+  bits = (bits ^ (bits >> 16)) *% 0x7feb_352d
+  bits ^ (bits >> 15)
+}
+
 // A bit for each place that vectors couldn't fill. It starts with every place in doubt.
 pub data Doubts { rows: [u16; block_points / lanes] }
 

@@ -10,12 +10,16 @@ import ./schedule { Neighbors, Schedule, TileId, is_among }
 import ./tile_counts { TileCounts }
 
 // A tile's id is its position in `sorted`, which is in order from south to north.
-pub type Census { sorted: TileCounts, pub readonly tallest: Height }
+pub type Census { sorted: TileCounts, pub readonly tallest: Height, pub readonly checksum: u32 }
 
-pub fn Census.new(take counts: Map<Tile, Int>, tallest: Height = grid.max_height_cm) -> Census {
+pub fn Census.new(
+  take counts: Map<Tile, Int>,
+  tallest: Height = grid.max_height_cm,
+  checksum: u32 = 0,
+) -> Census {
   var sorted = TileCounts()
   for (tile, count) in counts.into_list().sorted() { sorted.add(tile, count) }
-  Census { sorted, tallest }
+  Census { sorted, tallest, checksum }
 }
 
 pub fn Census.tile_count(self) -> Size { @sorted.tiles.size }
@@ -102,9 +106,11 @@ pub fn count_points(scan: Scan, frame: Frame, limits: Limits) -> Census {
 fn count_parts(scan: Scan, frame: Frame, limits: Limits) {
   var reader = Reader(frame.center, limits.buffer_bytes), places = Locator(frame)
   var by_key = List.filled(frame.no_tile() + 1, 0), by_tile = TileCounts()
+  var checksum: u32 = 0
   while Totals.take_part() is some(part) {
     from = scan.start + part * limits.part_bytes
     scan.each_block(from, min(from + limits.part_bytes, scan.end), edit reader, points => {
+      checksum +%= points.checksum()
       places.find_tiles(points)
       count_keys(places.keys[..places.size], edit by_key)
       for (tile, _) in places.strays { add_count(edit by_tile, tile, 1, limits) }
@@ -118,7 +124,7 @@ fn count_parts(scan: Scan, frame: Frame, limits: Limits) {
   }
 
   Totals.add(by_tile)
-  Totals.add_height(places.tallest)
+  Totals.add_summary(places.tallest, checksum)
 }
 
 // In the order of a flight, a whole row of points is usually in one tile.
@@ -146,10 +152,11 @@ type Tally {
   max_tiles: Int,
   counts: Map<Tile, Int> = Map(),
   tallest: Height = 0,
+  checksum: u32 = 0,
   damage: (Int, Damage)? = none,
 }
 
-locked port Totals = Tally { take_part, report, add, add_height, finish }
+locked port Totals = Tally { take_part, report, add, add_summary, finish }
 
 fn Tally.take_part(edit self) -> Int? {
   if @next_part == @parts or @damage is not none { return none }
@@ -173,9 +180,12 @@ fn Tally.add(edit self, part: TileCounts) fails TooManyTiles {
   }
 }
 
-fn Tally.add_height(edit self, height: Height) { @tallest = max(@tallest, height) }
+fn Tally.add_summary(edit self, tallest: Height, checksum: u32) {
+  @tallest = max(@tallest, tallest)
+  @checksum +%= checksum
+}
 
 fn Tally.finish(edit self) -> Census fails Damage {
   if @damage is some((_, damage)) { fail damage }
-  Census(replace(edit @counts, Map()), @tallest)
+  Census(replace(edit @counts, Map()), @tallest, @checksum)
 }

@@ -7,6 +7,7 @@ import ./binning { Batch, Directory }
 import ./board { Board, Statistics }
 import ./budget { Shares }
 import ./census { Census }
+import ./damage { Damage }
 import ./grid { Grid, Height, Sample }
 import ./locator { Frame }
 import ./packing { Group, sample_bytes }
@@ -35,6 +36,15 @@ locked type Collector { list: TreeList }
 Collector is Trees {
   fn add(edit self, tile: TileId, tops: [Sample]) fails io.Error { @list.add(tile, tops) }
 }
+
+// The checksum of the points that this pass has read. A file can change and keep its size and time.
+type Checksum { sum: u32 = 0 }
+
+locked port Reread = Checksum { add, total }
+
+fn Checksum.add(edit self, part: u32) { @sum +%= part }
+
+fn Checksum.total(self) -> u32 { @sum }
 
 // What every worker reads, and none of them changes.
 type Context {
@@ -81,8 +91,9 @@ pub fn find_trees(
   )
 
   var collector = Collector { list: TreeList(tiles.tile_count(), shares.trees, tree_spill) }
-  statistics = with Board = take state, Trees = edit collector {
+  statistics = with Board = take state, Trees = edit collector, Reread = Checksum {} {
     cores.each(shares.workers, worker => context.work(worker))
+    if Reread.total() != tiles.checksum { fail Damage { flaw: :changed } }
     Board.close()
   }
 
@@ -148,9 +159,13 @@ fn Context.bin(self, number: Int, edit binner: Binner, edit outlet: Outlet) {
 
   from = @scan.start + number * @batch_bytes
   edit batch = binner.batch
+  var checksum: u32 = 0
   @scan.each_block(from, min(from + @batch_bytes, @scan.end), edit binner.reader, points => {
+    checksum +%= points.checksum()
     batch.add(points, @directory, (group, packed) => @unload(group, packed, edit outlet))
   })
+
+  Reread.add(checksum)
 
   // In a shuffled scan, every sample waits until the end. If they can't all be held, then holding
   // some would fill the memory and save almost no time.
