@@ -63,7 +63,7 @@ On four cores with AVX-512, with the scan in the system's cache:
 
 A shuffled scan of 28 GB, which had to come from the disk, took 37 s and 79M.
 
-Two things take several times as long: text with exponents or more than seven decimals, and points that are more than about 120 tiles from the middle of the scan. With the default options that's 15 km, and it's less with a low memory limit.
+Two things take several times as long: text with exponents or more than seven decimals, and points that are more than about 120 tiles from the middle of the scan. With the default options that's 15 km, and it's less with a low memory limit. A `--radius` in the hundreds is slower still.
 
 ## What's proved
 Each stage is proved by itself, for calls that return. That the stages together give the whole estate's list is only tested. The claims are beside the code, and the longer lemmas are in src/proofs/.
@@ -84,7 +84,7 @@ Each stage is proved by itself, for calls that return. That the stages together 
 - Of any two cells, exactly one outranks the other, even if they tie. If two tiles see the same two cells within `--radius` of each other, they don't both take theirs for a treetop.
 
 **The fast arithmetic** (src/las.stet, src/shapes.stet, src/locator.stet, src/packing.stet):
-- If a LAS file counts in whole millimeters, the integer way to measure a number gives the millimeter that's nearest to its float, or leaves it to plain code. A row of records is read from the right fields, and any that's withheld or noise is left to plain code too. Other scales, and choosing between the ways, are only tested.
+- If a LAS file counts in whole millimeters, the integer way to measure a number gives the millimeter that's nearest to its float, or leaves it to plain code. A row of records is read from the right fields, and any that's withheld or noise is left to plain code too. Which bits mark such a record, other scales, and choosing between the ways are only tested.
 - Once a text line's digits are in their columns, they become the nearest millimeters, or the line is left to plain code. Recognizing a line's shape, and which digit goes to which column, are only tested.
 - Each point of a block gets the tile and cell that plain division gives, or is listed once as a stray. No two tiles in the frame have the same key.
 - A packed sample comes back with the same tile, cell and height, and gridding some samples leaves each cell at the highest. Routing a sample to its group's bin is only tested.
@@ -104,5 +104,5 @@ Besides what's named above:
 - The list matches a plain version that processes the whole estate at once (src/model.tests), and a tree on a border appears exactly once. That's tried with ties, gaps, several tile sizes, spilling and different orders of the workers.
 - The bins, the pool, the spill files and the stores of rasters and trees give back what they were given, and the list is written as plain code would write it.
 - The process really stays within its memory limit (test/memory.sh).
-- A damaged scan, one that's changed or cut short during the run, or a failing read or write gives an error, and a saved list is complete or absent.
+- A malformed scan, one that's changed or cut short during the run, or a failing read or write gives an error, and a saved list is complete or absent. Earlier damage that leaves a scan well formed, such as zeroed LAS records, isn't noticed.
 - LAS is read correctly. The files were laid out by hand or made by `plant`, and none came from a real scanner.
