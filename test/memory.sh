@@ -45,3 +45,11 @@ awk -v tiles="$tiles" 'BEGIN {
   for (i = 0; i < 100 * tiles; i++) print (i % tiles) % 150 + 0.3, int((i % tiles) / 150) + 0.3, i % 97
 }' > crowded.xyz
 check 32 4 crowded.xyz --tile 2
+
+# A scan with far too many tiles is refused before counting them has broken the limit.
+code=0
+STET_CORES=4 /usr/bin/time -f %M -o peak \
+  "$PROGRAM" find estate.las -m 12M --tile 2 2> refusal || code=$?
+test "$code" = 2
+grep -q tiles refusal
+test "$(tail -n 1 peak)" -le $((12 * 1024))
