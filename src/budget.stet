@@ -79,7 +79,7 @@ pub fn Budget.new(limit: Size, threads: Int, tile_side: TileSide) -> Budget {
     1 <= result.workers <= threads
       and result.tile_side == tile_side
       and runtime_bytes
-          + result.workers * worker_bytes(tile_side, result.scratch_bytes)
+          + result.workers * (thread_bytes + two_windows(tile_side) + result.scratch_bytes)
           + result.shared_bytes
         == limit
   }
@@ -150,12 +150,19 @@ pub fn Budget.shares(self, tiles: Size, points: Size, tallest: Height) -> Shares
 
   claim never panics
   claim 1 <= result.workers <= @workers and result.packing.suits(@tile_side, tallest)
-  claim tiles * @bytes_per_tile()
+
+  // The costs are spelled out, so that a slip in the helpers below can't change the claim too.
+  claim tiles * (tile_bytes + 4 * @workers)
       + result.trees * tree_bytes
       + result.raster_bytes
-      + result.blocks * block_bytes(result.block_samples)
-      + @extra_bin_bytes(result.workers, result.packing.group_count(tiles), result.bin_samples)
+      + result.blocks * (result.block_samples * sample_bytes + block_overhead_bytes)
+      + result.workers * max(result.bytes_of_bins(tiles) - @scratch_bytes / 2, 0)
     <= @shared_bytes
+
+  // A worker's batch and its group each take no more than half of its room for rasters.
+  spec half_room = two_windows(@tile_side) / 2 + @scratch_bytes / 8
+  claim result.batch_canopies * (@tile_side * @tile_side * level_bytes) <= half_room
+  claim (1 << result.packing.place_bits) * level_bytes <= half_room
 
   // No share can hide another's excess by being negative, and each has room to work in.
   claim result.trees > 0 and result.raster_bytes >= 0 and result.block_samples > 0
@@ -243,3 +250,12 @@ fn Budget.extra_bin_bytes(self, workers: Int, groups: Size, bin_samples: Int) ->
 }
 
 fn block_bytes(block_samples: Int) -> Int { block_samples * sample_bytes + block_overhead_bytes }
+
+// The rest of this file is only used by claims.
+
+// The bytes that smoothing needs, if each of its windows covers nine tiles.
+spec fn two_windows(side: TileSide) -> Int { 2 * 9 * (side * side * level_bytes) }
+
+spec fn Shares.bytes_of_bins(self, tiles: Size) -> Int {
+  @packing.group_count(tiles) * (@bin_samples * sample_bytes + bin_overhead_bytes)
+}

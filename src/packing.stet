@@ -26,6 +26,7 @@ pub fn Packing.new(side: TileSide, tallest: Height, max_cells: Int) -> Packing {
   require 0 < max_cells <= max_group_cells
 
   claim result.suits(side, tallest)
+  claim 1 << result.place_bits <= max(max_cells, side * side)
 
   cell_bits = (side * side).trailing_zeros()
   room = min(32 - raster.level_of(tallest).bit_width(), max_cells.bit_width() - 1)
