@@ -1,12 +1,8 @@
 # Notes
 
 ## Open questions
-- **Are the scan's heights measured from the ground?** The spec says "height scan", so they're taken to be. A scan of elevations above sea level has to have its ground subtracted first. One that's over 600 m is refused, but a lower one would give wrong heights.
-- **What format is the scan in?** The spec doesn't say. Uncompressed LAS and `x y height` text are read, and LAZ is refused. Units are taken to be meters, whatever a LAS file's projection says.
-- **What is a treetop?** The spec doesn't say. It's taken to be a local maximum of the smoothed canopy, within a fixed radius. The defaults were chosen on a made-up estate, and not a real one.
 - **Should a text scan have to end with a line break?** It needn't now, so one that's cut in its last number, as from `21.4` to `2`, gives a wrong height. Requiring one would catch most cuts, but refuse some whole files.
 - **Should the names in a text scan's first line be read?** They're ignored, so `y,x,height` gives a mirrored estate.
-- **Should one wild point fail the run?** A bird or a no-data value of -9999 does, unless a LAS file marks it as noise. It could be left out with a warning.
 
 ## Rules that must always hold
 1. I get the same tree list as if the whole estate had been processed at once, whatever the order of the points, the tile size, the number of threads or the memory limit.
@@ -18,8 +14,10 @@
 7. A malformed scan, a scan that changes or a failing disk gives me an error, and never a list that passes for complete.
 
 ## Other rules
+- A scan is uncompressed LAS or text, and LAZ is refused. It's in meters, whatever a LAS file's projection says, with heights measured from the ground. A scan of elevations above sea level has to have its ground subtracted first.
+- A treetop is what README.md says it is, under "What counts as a tree".
 - Positions and heights are rounded to the millimeter, and heights from there to the centimeter. A height below zero counts as ground.
-- A point more than 600 m above or below the ground, or more than 1e9 m along either axis, fails the run.
+- One point that's more than 600 m above or below the ground, or more than 1e9 m along either axis, fails the run. That includes a bird or a no-data value of -9999, unless a LAS file marks it as noise or withheld.
 - Cells are counted from the map's origin. A point on a cell's border belongs to the cell to its north or east.
 - Smoothing weights fall off linearly along each axis, and the mean is rounded down to the centimeter.
 - A crown that's cut by the edge of the scan is listed at its highest scanned part.
@@ -27,7 +25,7 @@
 - LAS points that are withheld, or classed as noise (7 or 18), are left out. A file with more or fewer records than its header says is refused.
 - In text, numbers are separated by blanks or by commas, but not both ways in one line. Further columns, blank lines, lines that begin with `#` and a first line with no digits are ignored. A line can have 4,096 bytes. It ends with LF or CR LF, and one with a zero byte, or a CR in its middle, is refused.
 - Text has no count of its points, so a text scan that was cut short is only noticed if its last line is malformed.
-- Each tile with points takes about half a kilobyte that can't be spilled. A scan with more tiles than fit is refused: about 6,000 at 12M, 320,000 at 256M on four cores, and a billion at any limit. More workers leave room for fewer, such as 170,000 at 256M on 16 cores, so a lower `--threads` can help.
+- Each tile with points takes about half a kilobyte that can't be spilled. A scan with more tiles than fit is refused: about 6,000 at 12M, 320,000 at 256M on four cores, and a billion at any limit. More workers leave room for fewer, such as 170,000 at 256M on 16 cores, so the message also suggests a lower `--threads` when there's more than one worker.
 - If all of a shuffled scan's points can't be held in memory, nearly all of them are spilled, and not just the excess. That needs about 4 bytes of disk for each. A spilled raster needs 2 bytes for each cell, however few points it has.
 - A low memory limit means fewer workers, and so does having very many tiles for the limit. K, M and G are powers of 1,024.
-- Nothing is listed until the whole scan has been processed. The spill folder has to be writable even if nothing is spilled.
+- Nothing is listed until the whole scan has been processed. The spill folder has to be writable even if nothing is spilled, and one that isn't is reported before any point is read.
