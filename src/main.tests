@@ -1,5 +1,5 @@
 // These tests run the real main on a simulated machine.
-import server/scenarios { CommandResult, check_all_or_nothing, read_file, run_command }
+import server/scenarios { CommandResult, check_all_or_nothing, read_file, run_command, write_file }
 
 // Two pines and a shrub. The first pine has two equal returns, one on each side of a tile border.
 const grove = """
@@ -65,6 +65,33 @@ test "a scan that can't be read gives no list" with scenarios {
     expect run_command("find bad")
       == refusal(1, "line 2: expected three numbers: x, y and a height")
     expect run_command("find lost") == refusal(1, "\"lost\": no such file or folder")
+  })
+}
+
+// Nothing is printed or saved, however the work is divided.
+fn expect_refused(contents: Str, message: Str) {
+  write_file("scan", contents)
+  for options in ["", "-j 1", "-m 12M", "-o trees.csv"] {
+    expect run_command("find scan {options}") == refusal(1, message)
+  }
+
+  expect read_file("trees.csv") is none
+}
+
+test "a text scan that doesn't end with a line break gives no list" with scenarios {
+  with_tool(() => {
+    for contents in [
+      "1 2 30\n14 5 2",
+      "1 2 30 9\r\n14 5 21.4 9\r",
+      "1 2 30\n# a note",
+      "1 2 30\n ",
+      "x,y,z",
+    ] {
+      expect_refused(
+        contents,
+        "the scan doesn't end with a line break, so it may have been cut short. If it's whole, add a line break",
+      )
+    }
   })
 }
 
