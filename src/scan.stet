@@ -15,6 +15,15 @@ type Format = text | las(las.Header)
 pub type Scan { file: read io.File, format: Format, pub readonly start: Int, pub readonly end: Int }
 
 pub fn Scan.new(file: read io.File) -> Scan {
+  claim never uses files except [files.read]
+
+  // A text scan is only ever opened as the whole file, and with no line that's cut partway.
+  claim every contents: List<u8> {
+    if succeeds and io.holds(file.name, contents) and result.format is :text {
+      result.start == 0 and result.end == contents.size and has_whole_lines(contents)
+    }
+  }
+
   size = file.size()
   front = file.read_exact(0, min(size, las.max_header_bytes)) else fail file.error(:changed)
   if not front.starts_with(las.signature) {
@@ -88,3 +97,5 @@ pub inline fn Scan.each_block<E>(
     }
   }
 }
+
+spec fn has_whole_lines(contents: [u8]) -> Bool { contents.is_empty() or contents.last() == '\n' }

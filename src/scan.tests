@@ -1,3 +1,4 @@
+import random
 import system { FakeDisk }
 
 with Fs, Disk, FileInfo, FileControl = FakeDisk.new()
@@ -68,7 +69,33 @@ test "a section after the points isn't read as points" {
 
 test "a LAS file that's cut short anywhere is refused" {
   bytes = las_file(each(2, 3, 4), 0, 20, [(0, 0), (0, 0)])
-  for size in 4..bytes.size { expect read_in_pieces(bytes[..size]) fails Damage { .. } }
+  for size in 1..bytes.size { expect read_in_pieces(bytes[..size]) fails Damage { .. } }
+}
+
+test "a text scan that's cut anywhere is refused, or has just the lines before the cut" (
+  seed: u64,
+) {
+  var rng = random.new(seed)
+  var text: Text = ["", "\u{feff}", "x y z\n", "# a note\r\n"][rng.below(4)]
+  var point_ends = List<Int>()
+  for index in 0..rng.between(1, 6) {
+    gap = [" ", "\t", ",", ", "][rng.below(4)]
+    further = "{gap}17".repeat(rng.below(5))
+    text.add("{500_000 + index}{gap}6699998.5{gap}21.4{further}{["\n", "\r\n"][rng.below(2)]}")
+    point_ends.push(text.size)
+    text.add(["", "", "\n", " \t\r\n", "# a note\n"][rng.below(5)])
+  }
+
+  piece = rng.between(10, 200)
+  for size in 1..=text.size {
+    left = text.bytes[..size]
+    if left.ends_with("\n") {
+      whole_points = point_ends.count(end => end <= size)
+      expect read_in_pieces(left, piece) == List.filled_by(whole_points, point_number)
+    } else {
+      expect read_in_pieces(left, piece) fails Damage { .. }
+    }
+  }
 }
 
 fn read_with_byte(at: Int, value: u8) -> List<Point> {
