@@ -1,7 +1,6 @@
 # Notes
 
 ## Open questions
-- **Should a text scan have to end with a line break?** It needn't now, so one that's cut in its last number, as from `21.4` to `2`, gives a wrong height. Requiring one would catch most cuts, but refuse some whole files.
 - **Should the names in a text scan's first line be read?** They're ignored, so `y,x,height` gives a mirrored estate.
 
 ## Rules that must always hold
@@ -12,6 +11,7 @@
 5. Empty tiles never hold anything up.
 6. The command stays within its memory limit, or tells me that it can't.
 7. A malformed scan, a scan that changes or a failing disk gives me an error, and never a list that passes for complete.
+8. A text scan that's cut partway through a line gives me an error, whatever the threads and the memory limit.
 
 ## Other rules
 - A scan is uncompressed LAS or text, and LAZ is refused. It's in meters, whatever a LAS file's projection says, with heights measured from the ground. A scan of elevations above sea level has to have its ground subtracted first.
@@ -24,7 +24,7 @@
 - `--smooth` is at most 15, and neither it nor `--radius` can be more than `--tile`.
 - LAS points that are withheld, or classed as noise (7 or 18), are left out. A file with more or fewer records than its header says is refused.
 - In text, numbers are separated by blanks or by commas, but not both ways in one line. Further columns, blank lines, lines that begin with `#` and a first line with no digits are ignored. A line can have 4,096 bytes. It ends with LF or CR LF, and one with a zero byte, or a CR in its middle, is refused.
-- Text has no count of its points, so a text scan that was cut short is only noticed if its last line is malformed.
+- A text scan that isn't empty has to end with LF even if its last line is a comment, blanks or names.
 - Each tile with points takes about half a kilobyte that can't be spilled. A scan with more tiles than fit is refused: about 6,000 at 12M, 320,000 at 256M on four cores, and a billion at any limit. More workers leave room for fewer, such as 170,000 at 256M on 16 cores, so the message also suggests a lower `--threads` when there's more than one worker.
 - If all of a shuffled scan's points can't be held in memory, nearly all of them are spilled, and not just the excess. That needs about 4 bytes of disk for each. A spilled raster needs 2 bytes for each cell, however few points it has.
 - A low memory limit means fewer workers, and so does having very many tiles for the limit. K, M and G are powers of 1,024.

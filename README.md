@@ -15,6 +15,8 @@ The list is in meters, from south to north and then from west to east:
 
 A scan is an uncompressed LAS file (1.0 to 1.4), or text with a line of `x y height` for each point. It has to be in meters, with **heights measured from the ground**. It's read twice, so it can't be a pipe.
 
+A text scan has to end with a line break (LF or CR LF) unless it's empty, and is otherwise refused, since it may have been cut short. A cut right after a line break, or one that leaves nothing, can't be noticed.
+
 | Option of `find` | Default | Meaning |
 |-|-|-|
 | `-o`, `--out FILE` | print it | Where to save the list |
@@ -88,6 +90,9 @@ Each stage is proved by itself, for calls that return. That the stages together 
 - Once a text line's digits are in their columns, they become the nearest millimeters, or the line is left to plain code. Recognizing a line's shape, and which digit goes to which column, are only tested.
 - Each point of a block gets the tile and cell that plain division gives, or is listed once as a stray. No two tiles in the frame have the same key.
 - A packed sample comes back with the same tile, cell and height, and gridding some samples leaves each cell at the highest. Routing a sample to its group's bin is only tested.
+
+**A text scan that's cut short** (src/scan.stet):
+- If the file doesn't change meanwhile, a text scan is opened only if it's empty or ends with a line break, and is never called cut short if it does. Reading its lines afterward is only tested.
 
 **Memory** (src/budget.stet):
 - The shares, including the workers' bins and with fixed allowances for everything else, add up to no more than the limit. Working them out never panics, and the bins, the pool and the trees always get some room. Keeping within the shares and the allowances is only tested.

@@ -9,6 +9,7 @@ const grove = """
   -20.3 -0.1 17.25
   128.7 10.1 19
   127.3 10.1 19
+
   """
 
 const listed = "x,y,height\n-20.250,-0.250,17.25\n127.750,10.250,21.40\n"

@@ -24,14 +24,28 @@ pub fn Scan.new(file: read io.File) -> Scan {
     }
   }
 
+  // One that has whole lines isn't refused here.
+  claim every contents: List<u8> {
+    if io.holds(file.name, contents) and not contents.starts_with(las.signature) {
+      if has_whole_lines(contents) { succeeds or fails io.Error }
+    }
+  }
+
   size = file.size()
   front = file.read_exact(0, min(size, las.max_header_bytes)) else fail file.error(:changed)
   if not front.starts_with(las.signature) {
+    if size > 0 { check_last_line(file, size) }
     return Scan { file, format: :text, start: 0, end: size }
   }
 
   header = las.Header.parse(front, size)
   Scan { file, format: :las(header), start: header.start, end: header.end }
+}
+
+// Text has no count of its points, so a missing line break is the only sign that it was cut.
+fn check_last_line(file: io.File, size: Size) {
+  last = file.read_exact(size - 1, 1) else fail file.error(:changed)
+  if last[0] != '\n' { fail Damage { flaw: :cut_short } }
 }
 
 // A range of n times this many bytes has at most n points.

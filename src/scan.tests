@@ -144,7 +144,7 @@ test "a scan that's cut short after it was opened is refused" {
 }
 
 test "any other file is read as text" {
-  expect read_in_pieces("500000 6699998.5 21.4") == [point_number(0)]
+  expect read_in_pieces("500000 6699998.5 21.4\n") == [point_number(0)]
   expect read_in_pieces("") == []
 }
 
