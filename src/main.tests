@@ -96,6 +96,35 @@ test "a text scan that doesn't end with a line break gives no list" with scenari
   })
 }
 
+test "a text scan whose first line names its columns out of order gives no list" with scenarios {
+  with_tool(() => {
+    for contents in [
+      "Northing,Easting,Height\n6710020,512010,21.4\n",
+      "x,y,intensity,z\n10,20,180,21.4\n",
+      "x y intensity z\n10 20 180 21.4\n",
+      ",x,y,z\n0,10,20,21.4\n",
+      "id,x,y,z\n",
+    ] {
+      expect_refused(contents, "line 1: the first three columns have to be x, y and height")
+    }
+  })
+}
+
+test "names that are in order, or in a comment, leave the columns as they are" with scenarios {
+  with_tool(() => {
+    write_file(
+      "units",
+      "//X (m)\tY (m)\tHeight (m)\tZ (m)\r\n1\t2\t30\t170\r\n14\t5\t21.4\t162.4\r\n",
+    )
+    expect run_command("find units")
+      == CommandResult { stdout: "x,y,height\n1.250,2.250,30.00\n14.250,5.250,21.40\n" }
+
+    write_file("comment", "# y,x,height\n10,20,21.4\n")
+    expect run_command("find comment")
+      == CommandResult { stdout: "x,y,height\n10.250,20.250,21.40\n" }
+  })
+}
+
 test "an output that can't be written is reported before the scan is read" with scenarios {
   with_tool(() => {
     expect run_command("find bad -o lost/trees.csv")
