@@ -93,6 +93,57 @@ test "a scan that has lost line breaks is refused, unless every point is still r
   expect found == intact
 }
 
+// What a column really holds, and some names for it.
+table Content | number: Str | names: Str {
+  east        | "10"        | "x X easting EASTING"
+  north       | "20"        | "y Y northing Northing"
+  up          | "21.4"      | "z Z height Height elevation eLeVaTiOn"
+  other       | "180"       | "id intensity xy zone heights east max_z"
+}
+
+fn any_name(edit rng: random.Rng, content: Content, has_commas: Bool) -> Text {
+  names = content.names.words().list()
+  name = names[rng.below(names.size)]
+  forms: List<Text> = ["{name}", "\"{name}\"", "//{name}", "{name} (m)", "{name}\t[z]", "{name}_x"]
+  if has_commas and rng.below(4) == 0 {
+    return if content == :other { "" } else { " ({name}) in meters" }
+  }
+
+  forms[rng.below(forms.size)]
+}
+
+test "a scan is read only if its names put x, y and height where they're read from" (seed: u64) {
+  var rng = random.new(seed)
+  for _ in 0..20 {
+    var contents: List<Content> = [:east, :north, :up]
+    contents.grow_by(rng.below(3), Content.all[rng.below(4)])
+    for _ in 0..rng.below(3) {
+      contents[rng.below(contents.size)] = Content.all[rng.below(4)]
+    }
+
+    if rng.below(3) == 0 { rng.shuffle(edit contents) }
+
+    gap = [" ", "\t", "  ", ",", ", "][rng.below(5)]
+    names = contents.map(content => any_name(edit rng, content, gap.has(','))).join(gap)
+    numbers = contents.map(content => content.number).join(gap)
+    (start, end) = (["", " ", "\u{feff}"][rng.below(3)], ["\n", "\r\n"][rng.below(2)])
+    text = "{start}{names}{end}" + "{numbers}{end}".repeat(20)
+    piece = rng.between(1, text.size)
+
+    is_misread = (contents.has(:east) and contents[0] != :east)
+      or (contents.has(:north) and contents[1] != :north)
+      or (contents.has(:up) and contents[2] != :up)
+    unnamed = read_in_pieces("{numbers}{end}".repeat(20), piece)
+    if is_misread {
+      expect read_in_pieces(text, piece) fails Damage { place: :line(1), .. }
+    } else {
+      expect read_in_pieces(text, piece) == unnamed
+    }
+
+    expect read_in_pieces("{start}#{text[start.size..]}", piece) == unnamed
+  }
+}
+
 test "a piece can have more lines than a block, however short they are" {
   text = List.filled_by(1100, x => "{x} 0 1\n{"\n".repeat(x % 500 / 499 * 700)}").join("")
   expect read_in_pieces(text, each(3001, 99_999)).map(point => point.x)
