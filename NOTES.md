@@ -1,7 +1,7 @@
 # Notes
 
 ## Open questions
-- **Should the names in a text scan's first line be read?** They're ignored, so `y,x,height` gives a mirrored estate.
+None.
 
 ## Rules that must always hold
 1. I get the same tree list as if the whole estate had been processed at once, whatever the order of the points, the tile size, the number of threads or the memory limit.
@@ -12,6 +12,7 @@
 6. The command stays within its memory limit, or tells me that it can't.
 7. A malformed scan, a scan that changes or a failing disk gives me an error, and never a list that passes for complete.
 8. A text scan that's cut partway through a line gives me an error, whatever the threads and the memory limit.
+9. I never get a list from a scan whose first line puts x, y or height in another column, by the rule in README.md.
 
 ## Other rules
 - A scan is uncompressed LAS or text, and LAZ is refused. It's in meters, whatever a LAS file's projection says, with heights measured from the ground. A scan of elevations above sea level has to have its ground subtracted first.
@@ -23,7 +24,7 @@
 - A crown that's cut by the edge of the scan is listed at its highest scanned part.
 - `--smooth` is at most 15, and neither it nor `--radius` can be more than `--tile`.
 - LAS points that are withheld, or classed as noise (7 or 18), are left out. A file with more or fewer records than its header says is refused.
-- In text, numbers are separated by blanks or by commas, but not both ways in one line. Further columns, blank lines, lines that begin with `#` and a first line with no digits are ignored. A line can have 4,096 bytes. It ends with LF or CR LF, and one with a zero byte, or a CR in its middle, is refused.
+- In text, numbers are separated by blanks or by commas, but not both ways in one line. Further columns, blank lines and lines that begin with `#` are ignored, and so is a first line with no digits, once its names have been checked. A line can have 4,096 bytes. It ends with LF or CR LF, and one with a zero byte, or a CR in its middle, is refused.
 - A text scan that isn't empty has to end with LF even if its last line is a comment, blanks or names.
 - Each tile with points takes about half a kilobyte that can't be spilled. A scan with more tiles than fit is refused: about 6,000 at 12M, 320,000 at 256M on four cores, and a billion at any limit. More workers leave room for fewer, such as 170,000 at 256M on 16 cores, so the message also suggests a lower `--threads` when there's more than one worker.
 - If all of a shuffled scan's points can't be held in memory, nearly all of them are spilled, and not just the excess. That needs about 4 bytes of disk for each. A spilled raster needs 2 bytes for each cell, however few points it has.

@@ -17,6 +17,12 @@ A scan is an uncompressed LAS file (1.0 to 1.4), or text with a line of `x y hei
 
 A text scan has to end with a line break (LF or CR LF) unless it's empty, and is otherwise refused, since it may have been cut short. A cut right after a line break, or one that leaves nothing, can't be noticed.
 
+Its first three columns have to be x, y and height, and are never reordered. A first line with no digits is taken for the columns' names, and is checked. **A `#` before the line skips the check.**
+- The line is split at commas if it has one, and an empty name counts as a column. Otherwise it's split at blanks, and a word that begins with `(` or `[` doesn't count.
+- A name is its first run of ASCII letters, in any case, so `"X"`, `//X` and `X (m)` are all `x`.
+- Column 1's names are `x` and `easting`, column 2's are `y` and `northing`, and column 3's are `z`, `height` and `elevation`. Other names mean nothing.
+- The scan is refused if the line has one of a column's names, but that column holds none of them. So `id,x,y,z` and `,x,y,z` are refused, while `x,y,height,z` and `a,b,c` are read.
+
 | Option of `find` | Default | Meaning |
 |-|-|-|
 | `-o`, `--out FILE` | print it | Where to save the list |
@@ -110,4 +116,5 @@ Besides what's named above:
 - The bins, the pool, the spill files and the stores of rasters and trees give back what they were given, and the list is written as plain code would write it.
 - The process really stays within its memory limit (test/memory.sh).
 - A malformed scan, one that's changed or cut short during the run, or a failing read or write gives an error, and a saved list is complete or absent. Earlier damage that leaves a scan well formed, such as zeroed LAS records, isn't noticed.
+- A text scan is refused if its first line names the columns out of order, and any other names leave its points as they are.
 - LAS is read correctly. The files were laid out by hand or made by `plant`, and none came from a real scanner.

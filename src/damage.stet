@@ -6,6 +6,7 @@ pub table Flaw | message: LogLine {
   long_line    | "the line is longer than 4,096 bytes"
   lost_break   | "the line has a zero byte, or a carriage return that isn't at its end"
   cut_short    | "the scan doesn't end with a line break, so it may have been cut short. If it's whole, add a line break"
+  wrong_order  | "the first three columns have to be x, y and height"
   bad_header   | "the LAS header is damaged, or isn't for a version from 1.0 to 1.4"
   compressed   | "it's compressed (LAZ), and has to be converted to LAS first"
   wrong_count  | "it doesn't have the number of points that its header says"

@@ -2,6 +2,7 @@
 import io
 import masks
 import ./block { Block, Doubts, block_points }
+import ./column_names
 import ./damage { Damage, Flaw }
 import ./grid { Point, Reading }
 import ./shapes { Shapes, blank, shape_bytes }
@@ -135,7 +136,10 @@ fn parse_line(line: [u8], is_first: Bool = false) -> Reading? fails Flaw {
   // Other points would be lost in what's ignored below.
   if text.has(0) or text.has('\r') { fail :lost_break }
   if text.is_empty() or text[0] == '#' { return none }
-  if is_first and not text.any(byte => byte.is_digit()) { return none }
+  if is_first and not text.any(byte => byte.is_digit()) {
+    if not column_names.are_in_order(text) { fail :wrong_order }
+    return none
+  }
 
   [x, y, height] = parse_numbers(text) else fail :not_a_point
   Reading.of(x, y, height) else fail :out_of_range

@@ -135,7 +135,7 @@ test "a scan is read only if its names put x, y and height where they're read fr
       or (contents.has(:up) and contents[2] != :up)
     unnamed = read_in_pieces("{numbers}{end}".repeat(20), piece)
     if is_misread {
-      expect read_in_pieces(text, piece) fails Damage { place: :line(1), .. }
+      expect read_in_pieces(text, piece) fails Damage { place: :line(1), flaw: :wrong_order }
     } else {
       expect read_in_pieces(text, piece) == unnamed
     }
