@@ -1,6 +1,7 @@
 // The command line. README.md describes the pipeline behind it.
 import cli
 import cores
+import file_changes
 import io
 import settings
 import ./board { Statistics }
@@ -115,10 +116,16 @@ fn find(path: Path, options: Find) {
 }
 
 fn run_both_passes(path: Path, options: Find) -> (Census, TreeList) {
+  // The scan isn't read until a spill file has been made.
+  claim before Scan.new(_) { file_changes.create_unnamed returned _ }
+
   method = options.method()
   memory = Budget(options.memory.bytes, cores.count(), options.tile)
   spill_folder = options.spill?.path() else io.temp_folder()
   file = io.open(path)
+
+  // Only the second pass spills, but a folder that can't be written mustn't waste the first.
+  _ = file_changes.create_unnamed(spill_folder)
   file.fail_if_changed(() => {
     input = Scan(file)
     frame = Frame(method.layout, input.center(), memory.frame_side(input.end - input.start))

@@ -132,6 +132,16 @@ test "an output that can't be written is reported before the scan is read" with 
   })
 }
 
+test "so is a spill folder that can't be written" with scenarios {
+  with_tool(() => {
+    write_file("prose", "1 2 30\nnot a point\n")
+    for name in ["prose", "grove", "empty"] {
+      expect run_command("find {name} --spill nowhere")
+        == refusal(1, "\"nowhere\": no such file or folder")
+    }
+  })
+}
+
 test "options that can't work are refused" with scenarios {
   with_tool(() => {
     expect run_command("find grove -m 1M") == refusal(2, "--memory has to be at least 12M")
