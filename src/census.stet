@@ -75,12 +75,14 @@ spec fn lies_toward(other: Tile, tile: Tile, direction: Int) -> Bool {
     and direction == 4 + 3 * (other.row - tile.row) + (other.column - tile.column)
 }
 
-// The scan touches more tiles than there's memory to keep track of.
-pub data TooManyTiles { limit: Int }
+// The scan touches more tiles than there's memory to keep track of. Fewer workers leave room for
+// more.
+pub data TooManyTiles { limit: Int, workers: Int }
 
 pub TooManyTiles is Shown {
   fn text(self) -> LogLine {
-    "the scan covers more than the {@limit} tiles that there's room for, so raise --memory, --tile or --cell"
+    or_threads: LogLine = if @workers > 1 { ", or lower --threads" } else { "" }
+    "the scan covers more than the {@limit} tiles that there's room for, so raise --memory, --tile or --cell{or_threads}"
   }
 }
 
@@ -97,7 +99,7 @@ pub data Limits {
 // The first pass.
 pub fn count_points(scan: Scan, frame: Frame, limits: Limits) -> Census {
   parts = (scan.end - scan.start).ceil_div(limits.part_bytes)
-  with Totals = Tally { parts, max_tiles: limits.tiles } {
+  with Totals = Tally { parts, max_tiles: limits.tiles, workers: limits.workers } {
     cores.each(parts.clamp(1, limits.workers), _ => count_parts(scan, frame, limits))
     Totals.finish()
   }
@@ -150,6 +152,7 @@ type Tally {
   parts: Int,
   next_part: Int = 0,
   max_tiles: Int,
+  workers: Int,
   counts: Map<Tile, Int> = Map(),
   tallest: Height = 0,
   checksum: u32 = 0,
@@ -173,7 +176,7 @@ fn Tally.add(edit self, part: TileCounts) fails TooManyTiles {
   if @damage is not none { return }
   for position, tile in part.tiles {
     if @counts.size == @max_tiles and not @counts.has(tile) {
-      fail TooManyTiles { limit: @max_tiles }
+      fail TooManyTiles { limit: @max_tiles, workers: @workers }
     }
 
     @counts.get_or_insert(tile, 0) += part.counts[position]

@@ -38,7 +38,13 @@ test "long runs of points in one tile are counted" {
 test "only tiles with points count toward the limit, however far apart they are" {
   text = "0 0 1\n1e9 1e9 1\n-1e9 0 1\n0 1 1\n"
   expect count_text(text, 2, 3).tile_count() == 3
-  expect count_text(text, 2, 2) fails TooManyTiles { limit: 2 }
+  expect count_text(text, 2, 2) fails TooManyTiles { limit: 2, workers: 2 }
+}
+
+test "fewer threads are only suggested if there's more than one worker" {
+  advice = "the scan covers more than the 9 tiles that there's room for, so raise --memory, --tile or --cell"
+  expect "{TooManyTiles { limit: 9, workers: 1 }}" == advice
+  expect "{TooManyTiles { limit: 9, workers: each(2, 16) }}" == "{advice}, or lower --threads"
 }
 
 test "the first bad line is the one that's reported" {
