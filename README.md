@@ -97,8 +97,9 @@ Each stage is proved by itself, for calls that return. That the stages together 
 - Each point of a block gets the tile and cell that plain division gives, or is listed once as a stray. No two tiles in the frame have the same key.
 - A packed sample comes back with the same tile, cell and height, and gridding some samples leaves each cell at the highest. Routing a sample to its group's bin is only tested.
 
-**A text scan that's cut short** (src/scan.stet):
-- If the file doesn't change meanwhile, a text scan is opened only if it's empty or ends with a line break, and is never called cut short if it does. Reading its lines afterward is only tested.
+**Before the first pass** (src/scan.stet, src/main.stet):
+- If the file doesn't change meanwhile, a text scan is read only if it's empty or ends with a line break, and such a scan is never called cut short. Reading its lines is only tested.
+- The scan isn't read until a spill file has been made. That it's made in the `--spill` folder is only tested.
 
 **Memory** (src/budget.stet):
 - The shares, including the workers' bins and with fixed allowances for everything else, add up to no more than the limit. Working them out never panics, and the bins, the pool and the trees always get some room. Keeping within the shares and the allowances is only tested.
