@@ -37,6 +37,11 @@ pub fn Reading.point(self) -> Point {
   Point { x: millimeters(@x), y: millimeters(@y), height }
 }
 
+// Rounds as `Reading.point` does, and returns none if it's out of range.
+pub fn coordinate(meters: F64) -> Coordinate? {
+  if meters.abs() <= F64(max_coordinate_mm / 1000) { millimeters(meters) } else { none }
+}
+
 fn millimeters(meters: F64) -> Int {
   (meters * 1000.0).round_half_even().to_int() else panic("a reading is in range")
 }

@@ -6,6 +6,7 @@ import io
 import masks
 import ./block { Block, Doubts, Row, block_points, depth_mm, lanes, square_mm }
 import ./damage { Damage }
+import ./echo { Echo }
 import ./grid { Point, Reading }
 
 pub const signature = "LASF"
@@ -31,6 +32,7 @@ const waveforms_start_at = 227
 const extended_records_start_at = 235
 const long_count_at = 247
 
+const ground_class = 2
 const low_noise_class = 7
 const high_noise_class = 18
 
@@ -86,6 +88,12 @@ fn Axis.is_usable(self) -> Bool { @scale.is_finite() and @scale != 0.0 and @offs
 
 inline fn Axis.meters(self, stored: u32) -> F64 { F64(i32.wrap(stored)) * @scale + @offset }
 
+// A scale such as 0.0005 gives many ties, which only whole numbers can tell from near misses. The
+// two parts are rounded separately, so that a change in one can't affect the other's error.
+inline fn Axis.nanometers(self, stored: u32) -> F64 {
+  (F64(i32.wrap(stored)) * @scale * 1e9).round_half_even() + (@offset * 1e9).round_half_even()
+}
+
 // The later versions can have other sections after the points. One that's absent starts at 0.
 fn end_of_points(bytes: [u8], minor: u8, file_size: Size) -> Int {
   var end = u64(file_size)
@@ -108,9 +116,48 @@ pub inline fn Header.each_block<E>(
   edit points: Block,
   visit: fn(Block) fails E | Damage | io.Error,
 ) fails E | Damage | io.Error {
+  rulers = @rulers(points)
+  @each_run(file, from, to, piece_bytes, edit buffer, (records, number) => {
+    @decode(records, number, rulers, edit points)
+    visit(points)
+  })
+}
+
+// The same, for a scan of elevations.
+pub inline fn Header.each_echoes<E>(
+  self,
+  file: io.File,
+  from: Int,
+  to: Int,
+  piece_bytes: Int,
+  edit buffer: List<u8>,
+  edit echoes: List<Echo>,
+  visit: fn([Echo]) fails E | Damage | io.Error,
+) fails E | Damage | io.Error {
+  @each_run(file, from, to, piece_bytes, edit buffer, (records, number) => {
+    echoes.clear()
+    for place in 0..records.size / @record_bytes {
+      if @read_echo(records[place * @record_bytes..], number + place) is some(found) {
+        echoes.push(found)
+      }
+    }
+
+    visit(echoes)
+  })
+}
+
+// Visits up to a block's worth of records at a time, with the number of the first.
+inline fn Header.each_run<E>(
+  self,
+  file: io.File,
+  from: Int,
+  to: Int,
+  piece_bytes: Int,
+  edit buffer: List<u8>,
+  visit: fn([u8], Int) fails E | io.Error,
+) fails E | io.Error {
   require @start <= from <= to <= @end
 
-  rulers = @rulers(points)
   per_piece = max((piece_bytes / @record_bytes).round_down(lanes), 1)
   end = (to - @start).ceil_div(@record_bytes)
   for first in (from - @start).ceil_div(@record_bytes)..end by per_piece {
@@ -122,8 +169,7 @@ pub inline fn Header.each_block<E>(
 
     var number = first + 1
     for records in buffer[..size].chunks(block_points * @record_bytes) {
-      @decode(records, number, rulers, edit points)
-      visit(points)
+      visit(records, number)
       number += block_points
     }
   }
@@ -350,14 +396,28 @@ fn Header.read_point(self, record: [u8], number: Int) -> Point? fails Damage {
   reading.point()
 }
 
+// The same, for a scan of elevations.
+fn Header.read_echo(self, record: [u8], number: Int) -> Echo? fails Damage {
+  if @is_rejected(record) { return none }
+  nanometers = @axes[2].nanometers(record.load_le32(8)).to_int()
+  Echo.of(
+    @axes[0].meters(record.load_le32(0)),
+    @axes[1].meters(record.load_le32(4)),
+    if nanometers is some(length) { echo.rounded(length) } else { none },
+    @class_of(record) == ground_class,
+  ) catch flaw {
+    fail Damage { place: :point(number), flaw }
+  }
+}
+
+inline fn Header.class_of(self, record: [u8]) -> u8 {
+  if @format < 6 { record[15] & 0x1f } else { record[16] }
+}
+
 // Whether the surveyor withheld the point, or classed it as noise, such as a bird or a cloud.
 fn Header.is_rejected(self, record: [u8]) -> Bool {
-  (class, withheld) = if @format < 6 {
-    (record[15] & 0x1f, record[15] & 0x80)
-  } else {
-    (record[16], record[15] & 0x04)
-  }
-
+  class = @class_of(record)
+  withheld = record[15] & if @format < 6 { 0x80 } else { 0x04 }
   withheld != 0 or class == low_noise_class or class == high_noise_class
 }
 

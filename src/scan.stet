@@ -2,6 +2,7 @@
 import io
 import ./block { Block }
 import ./damage { Damage }
+import ./echo { Echo }
 import ./grid { Point }
 import ./las
 import ./xyz
@@ -86,6 +87,7 @@ pub type Reader {
   buffer: List<u8> = [],
   lines: xyz.Lines = xyz.Lines(),
   points: Block,
+  echoes: List<Echo> = [],
 }
 
 // It reads about `piece_bytes` at once.
@@ -108,6 +110,32 @@ pub inline fn Scan.each_block<E>(
     :text => for start in from..to by piece_bytes {
       end = min(start + piece_bytes, to)
       reader.lines.each_block(@file, start, end, edit reader.buffer, edit reader.points, visit)
+    }
+  }
+}
+
+// The same, for a scan of elevations. The echoes come in the file's order.
+pub inline fn Scan.each_echoes<E>(
+  self,
+  from: Int,
+  to: Int,
+  edit reader: Reader,
+  visit: fn([Echo]) fails E | Damage | io.Error,
+) fails E | Damage | io.Error {
+  piece_bytes = reader.piece_bytes
+  match @format {
+    :las(header) => header.each_echoes(
+      @file,
+      from,
+      to,
+      piece_bytes,
+      edit reader.buffer,
+      edit reader.echoes,
+      visit,
+    )
+    :text => for start in from..to by piece_bytes {
+      end = min(start + piece_bytes, to)
+      reader.lines.each_echoes(@file, start, end, edit reader.buffer, edit reader.echoes, visit)
     }
   }
 }

@@ -153,3 +153,81 @@ test "a few wild points don't move the center away from the rest" {
   file = io.open("scan")
   expect Scan(file).center() == Point { x: 500_000_000, y: 6_700_000_000, height: 0 }
 }
+
+fn read_echoes(contents: [u8], piece: Int = 1000) -> List<Echo> {
+  Fs.files["scan"] = copy contents
+  file = io.open("scan")
+  scan = Scan(file)
+  var reader = Reader(point_number(0), 999), echoes = List<Echo>()
+  for from in scan.start..scan.end by piece {
+    scan.each_echoes(from, min(from + piece, scan.end), edit reader, found => echoes.extend(found))
+  }
+
+  echoes
+}
+
+fn echo_number(index: Int, is_ground: Bool = false) -> Echo {
+  Echo { x: 500_000_000 + 1000 * index, y: 6_699_998_500, elevation: 21_400, is_ground }
+}
+
+test "echoes of class 2 are ground, unless they're left out" {
+  old_layout = las_file(2, 1, 28, [(2, 0), (5, 2), (0x82, 0), (0x62, 0), (7, 0), (18, 0)])
+  new_layout = las_file(4, 6, 30, [(0, 2), (2, 32 + 2), (0x04, 2), (0x8b, 2), (0, 7), (0, 18)])
+  expect read_echoes(each(old_layout, new_layout), each(1, 29, 1000))
+    == [echo_number(0, true), echo_number(1), echo_number(3, true)]
+}
+
+test "each line of elevations is read once, and a bad one is reported by its number" {
+  text = "x,y,elevation\r\n500000,6699998.5,21.4\r\n\n# a note\n500001 6699998.5 21.3995 2\n"
+  piece = each(1, 30, 1000)
+  expect read_echoes(text, piece) == [echo_number(0), echo_number(1)]
+
+  (line, flaw) = each(
+    ("1 1 9000.001", damage.Flaw.bad_elevation),
+    ("1 1 -9999", damage.Flaw.bad_elevation),
+    ("1 2e9 1", damage.Flaw.too_far),
+    ("1 1", damage.Flaw.not_a_point),
+    ("1 1 1 7\r2 2 2 7", damage.Flaw.lost_break),
+  )
+  _ = read_echoes("{text}{line}\n", piece) catch Damage(found) {
+    expect found == Damage { place: :line(6), flaw }
+    return
+  }
+
+  expect false
+}
+
+// Each of the file's records has this elevation.
+fn las_at(stored: Int, scale: F64, offset: F64) -> List<u8> {
+  var bytes = las_file(2, 0, 20, List.filled(17, (u8(0), u8(0))))
+  bytes.store_le64(147, scale.bits())
+  bytes.store_le64(171, offset.bits())
+  for at in 408..bytes.size by 20 { bytes.store_le32(at, u32.wrap(stored)) }
+  bytes
+}
+
+test "half a millimeter in a LAS file goes up, whatever its offset" (
+  whole: echo.Elevation,
+  offset_mm: echo.Elevation,
+) {
+  (per_mm, part) = (each(2, 4, 10), each(-1, 0))
+  stored = (max(whole, echo.lowest_mm + 1) - offset_mm) * per_mm - per_mm / 2 + part
+  expected = max(whole, echo.lowest_mm + 1) + part
+  found = read_echoes(las_at(stored, 0.001 / F64(per_mm), F64(offset_mm) / 1000.0))
+  expect found.map(one => one.elevation) == List.filled(17, expected)
+}
+
+test "a LAS file can reach both ends of the range, whatever its offset" (
+  offset_mm: echo.Elevation,
+) {
+  (end, outward) = each((echo.lowest_mm, -1), (echo.highest_mm, 1))
+  per_mm = each(1, 10)
+  (scale, offset) = (0.001 / F64(per_mm), F64(offset_mm) / 1000.0)
+  stored = (end - offset_mm) * per_mm
+  expect read_echoes(las_at(stored, scale, offset)).map(one => one.elevation)
+    == List.filled(17, end)
+  expect read_echoes(las_at(stored + outward, scale, offset)) fails Damage {
+    place: :point(1),
+    flaw: :bad_elevation,
+  }
+}

@@ -4,6 +4,7 @@ import masks
 import ./block { Block, Doubts, block_points }
 import ./column_names
 import ./damage { Damage, Flaw }
+import ./echo { Echo }
 import ./grid { Point, Reading }
 import ./shapes { Shapes, blank, shape_bytes }
 
@@ -39,25 +40,64 @@ pub inline fn Lines.each_block<E>(
   edit points: Block,
   visit: fn(Block) fails E | Damage | io.Error,
 ) fails E | Damage | io.Error {
+  each_run(file, from, to, edit buffer, edit @starts, (text, offset, starts) => {
+    doubts = @shapes.read_lines(text, starts, max_line_bytes, edit points)
+    points.settle(with_lost_breaks(doubts, text, starts), line => {
+      read_point(file, offset + starts[line], text[starts[line]..starts[line + 1] - 1])
+    })
+
+    visit(points)
+  })
+}
+
+// The same, for a scan of elevations.
+pub inline fn Lines.each_echoes<E>(
+  edit self,
+  file: io.File,
+  from: Int,
+  to: Int,
+  edit buffer: List<u8>,
+  edit echoes: List<Echo>,
+  visit: fn([Echo]) fails E | Damage | io.Error,
+) fails E | Damage | io.Error {
+  each_run(file, from, to, edit buffer, edit @starts, (text, offset, starts) => {
+    echoes.clear()
+    for line in 0..starts.size - 1 {
+      if read_echo(file, offset + starts[line], text[starts[line]..starts[line + 1] - 1])
+          is some(found) {
+        echoes.push(found)
+      }
+    }
+
+    visit(echoes)
+  })
+}
+
+// Visits up to a block's worth of lines at a time. It passes some text, its offset in the file, and
+// where the lines begin in it, followed by where they end.
+inline fn each_run<E>(
+  file: io.File,
+  from: Int,
+  to: Int,
+  edit buffer: List<u8>,
+  edit starts: [u32; block_points + stride + 1],
+  visit: fn([u8], Int, [u32]) fails E | io.Error,
+) fails E | io.Error {
   // The byte before the range says whether a line begins at its very start.
   start = max(from - 1, 0)
   end = read_whole_lines(file, start, to - start, edit buffer)
   text = buffer[..end + stride + shape_bytes]
   var at = if from == 0 { 0 } else { text.find_or_end('\n') + 1 }
   while at < end {
-    count = find_starts(text[..end + stride], at, edit @starts)
-    starts = @starts[..count + 1]
-    var doubts = @shapes.read_lines(text, starts, max_line_bytes, edit points)
-
-    // A shape only describes the beginning of a line.
-    if may_have_lost_breaks(text[at..starts[count]]) { doubts = Doubts() }
-    points.settle(doubts, line => {
-      read_point(file, start + starts[line], text[starts[line]..starts[line + 1] - 1])
-    })
-
-    visit(points)
+    count = find_starts(text[..end + stride], at, edit starts)
+    visit(text, start, starts[..count + 1])
     at = starts[count]
   }
+}
+
+// A shape only describes the beginning of a line, so a lost break puts all the lines in doubt.
+inline fn with_lost_breaks(doubts: Doubts, text: [u8], starts: [u32]) -> Doubts {
+  if may_have_lost_breaks(text[starts[0]..starts[starts.size - 1]]) { Doubts() } else { doubts }
 }
 
 // Reads `size` bytes and the rest of the last line, and returns how many that makes. They always
@@ -121,6 +161,12 @@ fn read_point(file: io.File, offset: Size, line: [u8]) -> Point? {
   reading.map(Reading.point)
 }
 
+fn read_echo(file: io.File, offset: Size, line: [u8]) -> Echo? {
+  parse_echo(line, is_first: offset == 0) catch flaw {
+    fail Damage { place: :line(line_number(file, offset)), flaw }
+  }
+}
+
 // Threads start in the middle of the file, so lines are only counted when there's one to report.
 fn line_number(file: io.File, offset: Size) -> Int {
   var number = 1
@@ -128,8 +174,18 @@ fn line_number(file: io.File, offset: Size) -> Int {
   number
 }
 
-// Returns none for a blank line, a comment, or a first line that names the columns.
 fn parse_line(line: [u8], is_first: Bool = false) -> Reading? fails Flaw {
+  ([x, y, height], _) = parse_numbers(try point_text(line, is_first)) else fail :not_a_point
+  Reading.of(x, y, height) else fail :out_of_range
+}
+
+fn parse_echo(line: [u8], is_first: Bool = false) -> Echo? fails Flaw {
+  ([x, y, meters], third) = parse_numbers(try point_text(line, is_first)) else fail :not_a_point
+  Echo.of(x, y, echo.parse_elevation(third, meters))
+}
+
+// Returns none for a blank line, a comment, or a first line that names the columns.
+inline fn point_text(line: [u8], is_first: Bool) -> [u8]? fails Flaw {
   if line.size >= max_line_bytes { fail :long_line }
   text = (if is_first { line.strip_prefix(byte_order_mark) else line } else { line }).trim()
 
@@ -141,17 +197,17 @@ fn parse_line(line: [u8], is_first: Bool = false) -> Reading? fails Flaw {
     return none
   }
 
-  [x, y, height] = parse_numbers(text) else fail :not_a_point
-  Reading.of(x, y, height) else fail :out_of_range
+  text
 }
 
 // A line has commas between all of its numbers or none of them, so that decimal commas, as in
-// "1,5 2,5 10,3", are refused and not misread.
-fn parse_numbers(text: [u8]) -> [F64; 3]? {
-  var numbers = [0.0; 3], at = 0, has_commas = false
+// "1,5 2,5 10,3", are refused and not misread. This also returns the third number's text.
+inline fn parse_numbers(text: [u8]) -> ([F64; 3], [u8])? {
+  var numbers = [0.0; 3], latest = text[..0], at = 0, has_commas = false
   for index in 0..3 {
     end = at + text[at..].find_in_or_end(separators)
-    numbers[index] = try text[at..end].to_float()
+    latest = text[at..end]
+    numbers[index] = try latest.to_float()
     at = text.skip(end, blank)
     if at == text.size { continue }
 
@@ -160,5 +216,5 @@ fn parse_numbers(text: [u8]) -> [F64; 3]? {
     if is_comma { at = text.skip(at + 1, blank) }
   }
 
-  numbers
+  (numbers, latest)
 }
