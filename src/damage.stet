@@ -1,22 +1,25 @@
 // What can be wrong with a scan's contents.
 
-pub table Flaw  | message: LogLine {
-  not_a_point   | "expected three numbers: x, y and a height"
-  out_of_range  | "a height is over 600 m from the ground, or a coordinate is beyond 1e9 m"
-  too_far       | "a coordinate is beyond 1e9 m"
-  bad_elevation | "an elevation is below -500 m or above 9,000 m"
-  long_line     | "the line is longer than 4,096 bytes"
-  lost_break    | "the line has a zero byte, or a carriage return that isn't at its end"
-  cut_short     | "the scan doesn't end with a line break, so it may have been cut short. If it's whole, add a line break"
-  wrong_order   | "the first three columns have to be x, y and height"
-  bad_header    | "the LAS header is damaged, or isn't for a version from 1.0 to 1.4"
-  compressed    | "it's compressed (LAZ), and has to be converted to LAS first"
-  wrong_count   | "it doesn't have the number of points that its header says"
-  changed       | "the scan changed between the two passes"
+pub table Flaw    | message: LogLine {
+  not_a_point     | "expected three numbers: x, y and a height"
+  out_of_range    | "a height is over 600 m from the ground, or a coordinate is beyond 1e9 m"
+  too_far         | "a coordinate is beyond 1e9 m"
+  bad_elevation   | "an elevation is below -500 m or above 9,000 m"
+  far_from_ground | "a height is over 600 m from the ground"
+  long_line       | "the line is longer than 4,096 bytes"
+  lost_break      | "the line has a zero byte, or a carriage return that isn't at its end"
+  cut_short       | "the scan doesn't end with a line break, so it may have been cut short. If it's whole, add a line break"
+  wrong_order     | "the first three columns have to be x, y and height"
+  bad_header      | "the LAS header is damaged, or isn't for a version from 1.0 to 1.4"
+  compressed      | "it's compressed (LAZ), and has to be converted to LAS first"
+  wrong_count     | "it doesn't have the number of points that its header says"
+  changed         | "the scan changed between the two passes"
 }
 
-// Lines and points count from 1.
-pub type Place = whole_file | line(Int) | point(Int)
+// Lines and points count from 1, and a position is in millimeters.
+pub type Place = whole_file | line(Int) | point(Int) | position(x: Int, y: Int)
+
+type Meters = Decimal(3)
 
 pub data Damage { place: Place = :whole_file, flaw: Flaw }
 
@@ -26,6 +29,7 @@ pub Damage is Shown {
       :whole_file => @flaw.message
       :line(number) => "line {number}: {@flaw.message}"
       :point(number) => "point {number}: {@flaw.message}"
+      :position(x, y) => "at x {Meters.units(x)}, y {Meters.units(y)}: {@flaw.message}"
     }
   }
 }

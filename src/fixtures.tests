@@ -1,5 +1,6 @@
 // Inputs that several modules' tests share.
 import random
+import ./echo { Echo }
 import ./grid { Grid, Point, Reading }
 import ./locator { Frame, FrameSide }
 import ./model { Canopy }
@@ -20,6 +21,27 @@ pub fn scatter(seed: u64, count: Size, reach_m: Int, relief: Relief) -> List<Poi
     x: rng.between(-4 * reach_m, 4 * reach_m - 1) * 250,
     y: rng.between(-4 * reach_m, 4 * reach_m - 1) * 250,
     height: u16(rng.between(1, relief.steps) * relief.step_cm),
+  })
+}
+
+// Of every 16 points, about `classed` are classed as ground.
+pub table Terrain | base_mm: Int | classed: Int {
+  shore           | -9000        | 0
+  summit          | 8_900_000    | 0
+  basin           | -490_000     | 8
+  thicket         | 840_000      | 1
+}
+
+// The same, for a wood on a slope. They're at most 30 m from it, and it's at `base_mm` at the
+// origin.
+pub fn scatter_echoes(seed: u64, count: Size, reach_m: Int, terrain: Terrain) -> List<Echo> {
+  var rng = random.new(seed)
+  List.filled_by(count, _ => {
+    (x, y) =
+      (rng.between(-4 * reach_m, 4 * reach_m) * 250, rng.between(-1000 * reach_m, 1000 * reach_m))
+    is_ground = rng.below(16) < terrain.classed
+    height = rng.below(if is_ground { 900 } else { 30_000 })
+    Echo { x, y, elevation: terrain.base_mm + x / 3 - y / 7 + height, is_ground }
   })
 }
 

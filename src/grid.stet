@@ -30,12 +30,19 @@ pub inline fn Reading.of(x: F64, y: F64, height: F64) -> Reading? {
   if is_in_range { Reading { x, y, height } } else { none }
 }
 
-// Lengths are rounded to the nearest millimeter, and heights from there to the nearest centimeter.
-// A height below zero is noise in the ground's level, and counts as ground.
+// Lengths are rounded to the nearest millimeter.
 pub fn Reading.point(self) -> Point {
-  height = u16((max(millimeters(@height), 0) + 5) / 10)
-  Point { x: millimeters(@x), y: millimeters(@y), height }
+  Point { x: millimeters(@x), y: millimeters(@y), height: centimeters(millimeters(@height)) }
 }
+
+// Returns none if it's out of range.
+pub inline fn height_of(mm: Int) -> Height? {
+  if mm.abs() <= 10 * max_height_cm { centimeters(mm) } else { none }
+}
+
+// Heights are rounded to the nearest centimeter. One below zero is noise in the ground's level, and
+// counts as ground.
+inline fn centimeters(mm: Int) -> Height { u16((max(mm, 0) + 5) / 10) }
 
 // Rounds as `Reading.point` does, and returns none if it's out of range.
 pub fn coordinate(meters: F64) -> Coordinate? {

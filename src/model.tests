@@ -1,6 +1,38 @@
 // The plain version, which processes the whole estate at once and knows nothing about tiles. It
 // follows README.md, and calls none of the program's code.
+import ./echo { Echo, Elevation }
 import ./grid { Point }
+
+// Returns the ground of each echo's cell, in millimeters. A patch is `width` cells wide.
+pub fn grounds(echoes: [Echo], cell_mm: Int, width: Int) -> List<Elevation?> {
+  patch_mm = cell_mm * width
+  is_classed = echoes.any(point => point.is_ground)
+  var elevations = Map<(Int, Int), List<Int>>()
+  for point in echoes {
+    if is_classed and not point.is_ground { continue }
+    patch = (point.x.floor_div(patch_mm), point.y.floor_div(patch_mm))
+    elevations.get_or_insert(patch, []).push(point.elevation)
+  }
+
+  levels = elevations.map((patch, all) => {
+    (patch, if is_classed { all.sum().floor_div(all.size) } else { all.sorted()[0] })
+  })
+
+  // Distances are in half millimeters.
+  w = 2 * patch_mm
+  echoes.map(point => {
+    var total = 0, weights = 0
+    for ((column, row), level) in levels {
+      dx = ((2 * point.x.floor_div(cell_mm) + 1) * cell_mm - (2 * column + 1) * patch_mm).abs()
+      dy = ((2 * point.y.floor_div(cell_mm) + 1) * cell_mm - (2 * row + 1) * patch_mm).abs()
+      if dx >= w or dy >= w { continue }
+      total += (w - dx) * (w - dy) * level
+      weights += (w - dx) * (w - dy)
+    }
+
+    if weights == 0 { none } else { some(total.floor_div(weights)) }
+  })
+}
 
 // The height in centimeters of each cell that has one, by its row and column.
 pub type Canopy = Map<(Int, Int), Int>

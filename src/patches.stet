@@ -1,0 +1,102 @@
+// What a scan of elevations shows of each patch's level, while it's still being read.
+//
+// Patches are kept in square pages, and there's only a page where there are points.
+import ./echo { Echo, Elevation }
+import ./grid { CellSize, Coordinate, Tile }
+import ./tile_counts { TileCounts }
+
+pub const max_width = 256
+
+const page_bits = 3
+pub const page_side = 1 << page_bits
+const page_patches = page_side * page_side
+
+// Pages are allocated this many at a time, so that adding one never moves the others.
+const slab_pages = 256
+const slab_patches = slab_pages * page_patches
+
+// In cells.
+pub type Width = Int where 1 <= it <= max_width
+
+pub data Patching { cell_mm: CellSize, width: Width }
+
+// Rows and columns of patches are counted from the map's origin.
+pub data Patch { row: Int, column: Int }
+
+// Along one axis, returns a coordinate's patch, and its cell within that patch.
+pub inline fn Patching.locate(self, mm: Coordinate) -> (Int, Int) {
+  cell = mm.floor_div(@cell_mm)
+  (cell.floor_div(@width), cell.floor_mod(@width))
+}
+
+pub inline fn Patch.page(self) -> Tile {
+  Tile { row: @row >> page_bits, column: @column >> page_bits }
+}
+
+// Its row and column in its page.
+pub inline fn Patch.in_page(self) -> (Int, Int) {
+  (@row & (page_side - 1), @column & (page_side - 1))
+}
+
+// Sums up some points of one patch. `mm` is the total of those that are classed as ground, or if
+// there are none, the lowest elevation. By default it has no points.
+pub type Gauge { ground_points: Size = 0, mm: Int = Int.max_value() }
+
+pub inline fn Gauge.of(point: Echo) -> Gauge {
+  Gauge { ground_points: Int(point.is_ground), mm: point.elevation }
+}
+
+pub inline fn Gauge.merge(self, other: Gauge) -> Gauge {
+  mm = match (@ground_points > 0, other.ground_points > 0) {
+    (true, true) => @mm + other.mm
+    (true, false) => @mm
+    (false, true) => other.mm
+    (false, false) => min(@mm, other.mm)
+  }
+
+  Gauge { ground_points: @ground_points + other.ground_points, mm }
+}
+
+// `is_classed` says whether any point in the whole scan is classed as ground.
+pub fn Gauge.level(self, is_classed: Bool) -> Elevation? {
+  if @ground_points > 0 { return @mm.floor_div(@ground_points) }
+  if is_classed or @mm == Int.max_value() { none } else { @mm }
+}
+
+pub type Gauges {
+  // Only the pages' positions are used, and not their counts.
+  pub readonly pages: TileCounts = TileCounts(),
+  slabs: List<List<Gauge>> = [],
+  is_classed: Bool = false,
+}
+
+pub fn Gauges.new() -> Gauges { Gauges {} }
+
+// Returns false, and adds nothing, if that would take more than `max_pages`.
+pub inline fn Gauges.add(edit self, patch: Patch, gauge: Gauge, max_pages: Int) -> Bool {
+  page =
+    Int(@pages.position(patch.page()) else @add_page(patch.page(), max_pages) else return false)
+  at = index_of(patch, page)
+  edit kept = @slabs[at / slab_patches][at % slab_patches]
+  kept = kept.merge(gauge)
+  @is_classed |= gauge.ground_points > 0
+  true
+}
+
+fn Gauges.add_page(edit self, page: Tile, max_pages: Int) -> u32? {
+  position = @pages.tiles.size
+  if position >= max_pages { return none }
+  if position % slab_pages == 0 { @slabs.push(List.filled(slab_patches, Gauge {})) }
+  @pages.add(page, 0)
+  u32(position)
+}
+
+pub fn Gauges.level(self, patch: Patch) -> Elevation? {
+  at = index_of(patch, try @pages.position(patch.page()))
+  @slabs[at / slab_patches][at % slab_patches].level(@is_classed)
+}
+
+inline fn index_of(patch: Patch, page: Size) -> Size {
+  (row, column) = patch.in_page()
+  page * page_patches + row * page_side + column
+}
