@@ -92,7 +92,7 @@ pub simd fn Block.checksum(self) -> u32 {
   sum
 }
 
-inline fn hash(east: u32, north: u32, height: u32) -> u32 {
+pub inline fn hash(east: u32, north: u32, height: u32) -> u32 {
   var bits = east *% 0x9e37_79b1 +% north *% 0x85eb_ca6b +% height *% 0xc2b2_ae35
   bits = (bits ^ (bits >> 16)) *% 0x7feb_352d
   bits ^ (bits >> 15)

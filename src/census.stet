@@ -5,6 +5,7 @@ import ./block { lanes }
 import ./damage { Damage }
 import ./grid { Height, Tile }
 import ./locator { Frame, Key, Locator }
+import ./parts { Parts }
 import ./scan { Reader, Scan }
 import ./schedule { Neighbors, Schedule, TileId, is_among }
 import ./tile_counts { TileCounts }
@@ -99,7 +100,7 @@ pub data Limits {
 // The first pass.
 pub fn count_points(scan: Scan, frame: Frame, limits: Limits) -> Census {
   parts = (scan.end - scan.start).ceil_div(limits.part_bytes)
-  with Totals = Tally { parts, max_tiles: limits.tiles, workers: limits.workers } {
+  with Totals = Tally { parts: Parts(parts), max_tiles: limits.tiles, workers: limits.workers } {
     cores.each(parts.clamp(1, limits.workers), _ => count_parts(scan, frame, limits))
     Totals.finish()
   }
@@ -149,31 +150,22 @@ inline fn add_count(edit counts: TileCounts, tile: Tile, count: Int, limits: Lim
 }
 
 type Tally {
-  parts: Int,
-  next_part: Int = 0,
+  parts: Parts,
   max_tiles: Int,
   workers: Int,
   counts: Map<Tile, Int> = Map(),
   tallest: Height = 0,
   checksum: u32 = 0,
-  damage: (Int, Damage)? = none,
 }
 
 locked port Totals = Tally { take_part, report, add, add_summary, finish }
 
-fn Tally.take_part(edit self) -> Int? {
-  if @next_part == @parts or @damage is not none { return none }
-  replace(edit @next_part, @next_part + 1)
-}
+fn Tally.take_part(edit self) -> Int? { @parts.take_next() }
 
-// The parts before this one are all finished too, so the damage that's kept is the scan's first.
-fn Tally.report(edit self, part: Int, damage: Damage) {
-  if @damage is some((earlier, _)) and earlier < part { return }
-  @damage = (part, damage)
-}
+fn Tally.report(edit self, part: Int, damage: Damage) { @parts.report(part, damage) }
 
 fn Tally.add(edit self, part: TileCounts) fails TooManyTiles {
-  if @damage is not none { return }
+  if @parts.is_damaged() { return }
   for position, tile in part.tiles {
     if @counts.size == @max_tiles and not @counts.has(tile) {
       fail TooManyTiles { limit: @max_tiles, workers: @workers }
@@ -189,6 +181,6 @@ fn Tally.add_summary(edit self, tallest: Height, checksum: u32) {
 }
 
 fn Tally.finish(edit self) -> Census fails Damage {
-  if @damage is some((_, damage)) { fail damage }
+  @parts.fail_if_damaged()
   Census(replace(edit @counts, Map()), @tallest, @checksum)
 }

@@ -1,4 +1,5 @@
 // A point of a scan of elevations, before the ground has been subtracted from it.
+import ./block
 import ./damage { Flaw }
 import ./grid { Coordinate }
 
@@ -23,6 +24,17 @@ pub fn Echo.of(x: F64, y: F64, elevation: Elevation?, is_ground: Bool = false) -
     elevation: elevation else fail :bad_elevation,
     is_ground,
   }
+}
+
+// These add up as blocks' checksums do.
+pub simd fn checksum(echoes: [Echo]) -> u32 {
+  var sum: u32 = 0
+  for found in echoes {
+    third = u32.wrap(2 * found.elevation + Int(found.is_ground))
+    sum +%= block.hash(u32.wrap(found.x), u32.wrap(found.y), third)
+  }
+
+  sum
 }
 
 // Half a millimeter always goes up. If that depended on the number, or on a float's error, then

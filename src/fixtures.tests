@@ -5,6 +5,7 @@ import ./grid { Grid, Point, Reading }
 import ./locator { Frame, FrameSide }
 import ./model { Canopy }
 import ./raster { Level, Window }
+import ./las
 
 // Heights are multiples of `step_cm`. With few of them, there are many ties.
 pub table Relief | steps: Int | step_cm: Int {
@@ -104,3 +105,25 @@ fn millimeters(meters: F64) -> Int {
 pub fn as_text(points: [Point]) -> Text {
   points.map(point => "{point.x}e-3 {point.y}e-3 {point.height}e-2\n").join("")
 }
+
+// It's text, unless some are classed as ground. Then it's LAS.
+pub fn echoes_as_file(echoes: [Echo]) -> List<u8> {
+  if not echoes.any(found => found.is_ground) {
+    return echoes
+      .map(
+        found => "{Meters.units(found.x)} {Meters.units(found.y)} {Meters.units(found.elevation)}\n"
+      )
+      .join("")
+      .into_bytes()
+  }
+
+  var bytes = las.new_header(u32(echoes.size), origin, origin)
+  for found in echoes {
+    for mm in [found.x, found.y, found.elevation] { bytes.put_le32(u32.wrap(mm)) }
+    bytes.extend([0, 0, 0, if found.is_ground { 2 } else { 5 }, 0, 0, 0, 0])
+  }
+
+  bytes
+}
+
+type Meters = Decimal(3)

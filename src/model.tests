@@ -34,6 +34,18 @@ pub fn grounds(echoes: [Echo], cell_mm: Int, width: Int) -> List<Elevation?> {
   })
 }
 
+// Returns the points that have ground under them, with their heights above it.
+pub fn heights(echoes: [Echo], cell_mm: Int, width: Int) -> List<Point> {
+  var points = List<Point>()
+  for index, found in grounds(echoes, cell_mm, width) {
+    ground = found else continue
+    Echo { x, y, elevation, .. } = echoes[index]
+    points.push(Point { x, y, height: u16((max(elevation - ground, 0) + 5) / 10) })
+  }
+
+  points
+}
+
 // The height in centimeters of each cell that has one, by its row and column.
 pub type Canopy = Map<(Int, Int), Int>
 
