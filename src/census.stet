@@ -100,10 +100,20 @@ pub data Limits {
 // The first pass.
 pub fn count_points(scan: Scan, frame: Frame, limits: Limits) -> Census {
   parts = (scan.end - scan.start).ceil_div(limits.part_bytes)
-  with Totals = Tally { parts: Parts(parts), max_tiles: limits.tiles, workers: limits.workers } {
+  tiles = with Totals = Tally {
+    parts: Parts(parts),
+    max_tiles: limits.tiles,
+    workers: limits.workers,
+  } {
     cores.each(parts.clamp(1, limits.workers), _ => count_parts(scan, frame, limits))
     Totals.finish()
   }
+
+  if scan.ground is some(ground) and ground.checksum != tiles.checksum {
+    fail Damage { flaw: :changed }
+  }
+
+  tiles
 }
 
 fn count_parts(scan: Scan, frame: Frame, limits: Limits) {
@@ -112,13 +122,14 @@ fn count_parts(scan: Scan, frame: Frame, limits: Limits) {
   var checksum: u32 = 0
   while Totals.take_part() is some(part) {
     from = scan.start + part * limits.part_bytes
-    scan.each_block(from, min(from + limits.part_bytes, scan.end), edit reader, points => {
-      checksum +%= points.checksum()
+    to = min(from + limits.part_bytes, scan.end)
+    checksum +%= scan.each_block(from, to, edit reader, points => {
       places.find_tiles(points)
       count_keys(places.keys[..places.size], edit by_key)
       for (tile, _) in places.strays { add_count(edit by_tile, tile, 1, limits) }
     }) catch Damage(damage) {
       Totals.report(part, damage)
+      break
     }
   }
 

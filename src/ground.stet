@@ -13,9 +13,17 @@ const page_levels = stride * stride
 // A patch's level is an Elevation, or this.
 const no_level = i32.min_value()
 
-pub type Ground { patching: Patching, pages: TileCounts, levels: List<i32> }
+pub type Ground {
+  patching: Patching,
+  pages: TileCounts,
+  levels: List<i32>,
 
-pub fn Ground.new(patching: Patching, gauges: Gauges) -> Ground {
+  // The points that it was worked out from. A later pass has to read the same ones.
+  pub readonly points: Int,
+  pub readonly checksum: u32,
+}
+
+pub fn Ground.new(patching: Patching, gauges: Gauges, points: Int, checksum: u32) -> Ground {
   var levels = List<i32>()
   levels.reserve_exact(gauges.pages.tiles.size * page_levels)
   for page in gauges.pages.tiles {
@@ -27,7 +35,7 @@ pub fn Ground.new(patching: Patching, gauges: Gauges) -> Ground {
     }
   }
 
-  Ground { patching, pages: gauges.pages, levels }
+  Ground { patching, pages: gauges.pages, levels, points, checksum }
 }
 
 // Fills the block with the echoes' heights, and leaves out those whose cells have no ground.

@@ -9,7 +9,7 @@ fn ground_of(echoes: [Echo], patching: Patching) -> Ground {
     expect gauges.add(patch, Gauge.of(found), echoes.size)
   }
 
-  Ground(patching, gauges)
+  Ground(patching, gauges, echoes.size, 0)
 }
 
 const usual = Patching { cell_mm: 500, width: 8 }

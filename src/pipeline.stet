@@ -159,9 +159,8 @@ fn Context.bin(self, number: Int, edit binner: Binner, edit outlet: Outlet) {
 
   from = @scan.start + number * @batch_bytes
   edit batch = binner.batch
-  var checksum: u32 = 0
-  @scan.each_block(from, min(from + @batch_bytes, @scan.end), edit binner.reader, points => {
-    checksum +%= points.checksum()
+  to = min(from + @batch_bytes, @scan.end)
+  checksum = @scan.each_block(from, to, edit binner.reader, points => {
     batch.add(points, @directory, (group, packed) => @unload(group, packed, edit outlet))
   })
 

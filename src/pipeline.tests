@@ -1,9 +1,13 @@
 import system { FakeDisk }
 import ./damage { Damage }
-import ./fixtures { Relief, scatter }
+import ./echo { Echo }
+import ./fixtures { Relief, Terrain, scatter, scatter_echoes }
 import ./grid { Point }
+import ./ground { Ground }
 import ./model { Rules }
 import ./packing { Packing }
+import ./patches { Patching }
+import ./survey
 
 with Fs, Disk, FileInfo, FileControl = FakeDisk.new()
 
@@ -49,6 +53,23 @@ fn run(
 ) -> (List<(Int, Int, Int)>, Statistics) {
   Fs.files["scan"] = fixtures.as_text(points).into_bytes()
   file = io.open("scan")
+  run_passes(file, none, tile_side, rules, shares, () => {
+    if later is some(changed) { Fs.files["scan"] = fixtures.as_text(changed).into_bytes() }
+  })
+}
+
+fn open_scan(file: read io.File, ground: read Ground?) -> Scan {
+  if ground is some(found) { Scan(file).above(found) } else { Scan(file) }
+}
+
+fn run_passes(
+  file: io.File,
+  ground: read Ground?,
+  tile_side: Int,
+  rules: Rules,
+  shares: Shares,
+  between: fn(),
+) -> (List<(Int, Int, Int)>, Statistics) {
   layout = Grid { cell_mm: 1000, tile_side }
   method = Method {
     layout,
@@ -66,11 +87,11 @@ fn run(
   }
 
   frame = fixtures.frame_of(layout)
-  tiles = census.count_points(Scan(file), frame, limits)
-  if later is some(changed) { Fs.files["scan"] = fixtures.as_text(changed).into_bytes() }
+  tiles = census.count_points(open_scan(file, ground), frame, limits)
+  between()
   packing = Packing(tile_side, tiles.tallest, 1 << shares.packing.place_bits)
   (list, statistics) =
-    find_trees(Scan(file), frame, tiles, method, Shares { ..shares, packing }, ".")
+    find_trees(open_scan(file, ground), frame, tiles, method, Shares { ..shares, packing }, ".")
   var trees = List<(Int, Int, Int)>()
   list.each(tiles, tile_side, tree => trees.push((tree.row, tree.column, Int(tree.height))))
   (trees, statistics)
@@ -243,4 +264,89 @@ test "so is any exchange of numbers between two points" (first: u8, second: u8, 
   } else {
     expect run(points, 2, usual, cramped, later) fails Damage { flaw: :changed, .. }
   }
+}
+
+// A scan that changes becomes `later` just before the pass that counts it, or the one that bins it.
+type Edit = never_edited | before_counting(List<Echo>) | before_binning(List<Echo>)
+
+fn run_elevations(
+  echoes: [Echo],
+  width: Int,
+  shares: Shares,
+  change: Edit = :never_edited,
+) -> List<(Int, Int, Int)> {
+  Fs.files["scan"] = fixtures.echoes_as_file(echoes)
+  file = io.open("scan")
+  limits = survey.Limits {
+    workers: shares.workers,
+    part_bytes: 999,
+    buffer_bytes: 999,
+    batch_gauges: 9,
+    pages: 999,
+  }
+
+  ground =
+    survey.find_ground(Scan(file), fixtures.origin, Patching { cell_mm: 1000, width }, limits)
+  if change is :before_counting(later) { Fs.files["scan"] = fixtures.echoes_as_file(later) }
+  run_passes(file, ground, 4, usual, shares, () => {
+    if change is :before_binning(later) { Fs.files["scan"] = fixtures.echoes_as_file(later) }
+  }).0
+}
+
+test "a scan of elevations gives the list of the plain version's heights" (
+  seed: u64,
+  count: u8,
+  terrain: Terrain,
+) {
+  echoes = scatter_echoes(seed, count, 7, terrain)
+  (width, shares) = each((1, roomy), (3, cramped), (8, cramped))
+  expect run_elevations(echoes, width, shares)
+    == all_at_once(model.heights(echoes, 1000, width), usual)
+}
+
+test "raising or lowering it never changes the list" (
+  seed: u64,
+  count: u8,
+  terrain: Terrain,
+  to: echo.Elevation,
+) {
+  echoes = scatter_echoes(seed, count, 7, terrain)
+  elevations = echoes.map(found => found.elevation)
+  (lowest, highest) = (elevations.min() else return, elevations.max() else return)
+  rise = each(min(to - lowest, echo.highest_mm - highest), echo.lowest_mm - lowest, -lowest - 9001)
+  raised = echoes.map(found => Echo { ..found, elevation: found.elevation + rise })
+  expect run_elevations(raised, 3, roomy) == run_elevations(echoes, 3, roomy)
+}
+
+type Alteration = raised | nudged | moved_away | reclassed
+
+test "one that changes after its ground was found is refused, even in a point that's left out" (
+  alteration: Alteration,
+  place: u8,
+) {
+  // The last point has no ground.
+  echoes = scatter_echoes(2, 9, 2, :basin) + [Echo { x: 20_000, y: 0, elevation: 0 }]
+  var later = copy echoes
+  edit altered = later[Int(place) % later.size]
+  match alteration {
+    :raised => altered.elevation += 1
+    :nudged => altered.x += 1
+    :moved_away => altered.y += 900_000
+    :reclassed => altered.is_ground = not altered.is_ground
+  }
+
+  change = each(Edit.before_counting(later), Edit.before_binning(later))
+  expect run_elevations(echoes, 3, cramped, change) fails Damage { flaw: :changed, .. }
+}
+
+test "whichever call fails in a scan of elevations, there's an error and no list" {
+  echoes = scatter_echoes(2, 60, 2, :shore)
+  failing = each(0..=150)
+  Fs.failing_calls = [failing]
+  trees = run_elevations(echoes, 3, cramped) catch io.Error(failure) {
+    expect failure.reason == :other and failing < 150
+    return
+  }
+
+  expect trees == all_at_once(model.heights(echoes, 1000, 3), usual)
 }

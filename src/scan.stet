@@ -4,6 +4,7 @@ import ./block { Block }
 import ./damage { Damage }
 import ./echo { Echo }
 import ./grid { Point }
+import ./ground { Ground }
 import ./las
 import ./xyz
 
@@ -13,7 +14,15 @@ const probe_bytes = 256
 type Format = text | las(las.Header)
 
 // The points are in the bytes `start..end`.
-pub type Scan { file: read io.File, format: Format, pub readonly start: Int, pub readonly end: Int }
+pub type Scan {
+  file: read io.File,
+  format: Format,
+  pub readonly start: Int,
+  pub readonly end: Int,
+
+  // If there is one, the file has elevations, and it's subtracted from them as they're read.
+  pub readonly ground: read Ground? = none,
+}
 
 pub fn Scan.new(file: read io.File) -> Scan {
   claim never uses files except [files.read]
@@ -49,6 +58,8 @@ fn check_last_line(file: io.File, size: Size) {
   if last[0] != '\n' { fail Damage { flaw: :cut_short } }
 }
 
+pub fn Scan.above(take self, ground: read Ground) -> Scan { Scan { ..self, ground } }
+
 // A range of n times this many bytes has at most n points.
 pub fn Scan.min_point_bytes(self) -> Int {
   match @format {
@@ -58,23 +69,28 @@ pub fn Scan.min_point_bytes(self) -> Int {
 }
 
 // Returns a place that's near most of the points, judging by a few from all through the file.
-pub fn Scan.center(self) -> Point fails io.Error {
-  var reader = Reader(Point { x: 0, y: 0, height: 0 }, probe_bytes), seen = List<Point>()
+pub fn Scan.center(self, has_elevations: Bool = false) -> Point fails io.Error {
+  var reader = Reader(Point { x: 0, y: 0, height: 0 }, probe_bytes), seen = List<(Int, Int)>()
   for from in @start..@end by max((@end - @start).ceil_div(probes), probe_bytes) {
     to = min(from + max(probe_bytes, @min_point_bytes()), @end)
 
     // The first pass reports any damage, and begins with the earliest.
-    @each_block(
-      from,
-      to,
-      edit reader,
-      points => seen.extend(points.points().first_items(1)),
-    ) catch Damage(_) {
+    {
+      if has_elevations {
+        @each_echoes(from, to, edit reader, echoes => {
+          if echoes.first() is some(first) { seen.push((first.x, first.y)) }
+        })
+      } else {
+        @each_heights(from, to, edit reader, points => {
+          if points.points().first() is some(first) { seen.push((first.x, first.y)) }
+        })
+      }
+    } catch Damage(_) {
       break
     }
   }
 
-  Point { x: median(seen.map(point => point.x)), y: median(seen.map(point => point.y)), height: 0 }
+  Point { x: median(seen.map(((x, _)) => x)), y: median(seen.map(((_, y)) => y)), height: 0 }
 }
 
 fn median(numbers: [Int]) -> Int {
@@ -95,8 +111,34 @@ pub fn Reader.new(center: Point, piece_bytes: Int) -> Reader {
   Reader { piece_bytes, points: Block(center) }
 }
 
-// Visits the points that begin in the bytes `from..to`, a block at a time.
+// Visits the points that begin in the bytes `from..to`, a block at a time. It returns a checksum of
+// them as the file has them, which includes any that were left out for having no ground.
 pub inline fn Scan.each_block<E>(
+  self,
+  from: Int,
+  to: Int,
+  edit reader: Reader,
+  visit: fn(Block) fails E | Damage | io.Error,
+) -> u32 fails E | Damage | io.Error {
+  var checksum: u32 = 0
+  if @ground is some(ground) {
+    var points = copy reader.points
+    @each_echoes(from, to, edit reader, echoes => {
+      checksum +%= echo.checksum(echoes)
+      ground.subtract(echoes, edit points)
+      visit(points)
+    })
+  } else {
+    @each_heights(from, to, edit reader, points => {
+      checksum +%= points.checksum()
+      visit(points)
+    })
+  }
+
+  checksum
+}
+
+inline fn Scan.each_heights<E>(
   self,
   from: Int,
   to: Int,

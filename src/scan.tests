@@ -9,7 +9,7 @@ fn read_in_pieces(contents: [u8], piece: Int = 1000) -> List<Point> {
   scan = Scan(file)
   var reader = Reader(scan.center(), 70), points = List<Point>()
   for from in scan.start..scan.end by piece {
-    scan.each_block(
+    _ = scan.each_block(
       from,
       min(from + piece, scan.end),
       edit reader,
@@ -152,6 +152,13 @@ test "a few wild points don't move the center away from the rest" {
   Fs.files["scan"] = concat(["0 0 1\n", "500000 6700000 1\n".repeat(99), "-9e8 9e8 1\n".repeat(30)])
   file = io.open("scan")
   expect Scan(file).center() == Point { x: 500_000_000, y: 6_700_000_000, height: 0 }
+}
+
+test "the center of a scan of elevations is found too" {
+  Fs.files["scan"] = concat(["500000 6700000 2840\n".repeat(99)])
+  file = io.open("scan")
+  expect Scan(file).center(has_elevations: true)
+    == Point { x: 500_000_000, y: 6_700_000_000, height: 0 }
 }
 
 fn read_echoes(contents: [u8], piece: Int = 1000) -> List<Echo> {

@@ -8,8 +8,6 @@ import ./parts { Parts }
 import ./patches { Gauge, Gauges, Patch, Patching }
 import ./scan { Reader, Scan }
 
-pub data Survey { ground: Ground, points: Int, checksum: u32 }
-
 pub data NoRoomForGround {}
 
 pub NoRoomForGround is Shown {
@@ -23,7 +21,7 @@ pub NoRoomForGround is Shown {
 pub data Limits { workers: Int, part_bytes: Int, buffer_bytes: Int, batch_gauges: Int, pages: Int }
 
 // `center` is a place that's near most of the points.
-pub fn find_ground(scan: Scan, center: Point, patching: Patching, limits: Limits) -> Survey {
+pub fn find_ground(scan: Scan, center: Point, patching: Patching, limits: Limits) -> Ground {
   parts = (scan.end - scan.start).ceil_div(limits.part_bytes)
   with Findings = Logbook { parts: Parts(parts), max_pages: limits.pages } {
     cores.each(parts.clamp(1, limits.workers), _ => gauge_parts(scan, center, patching, limits))
@@ -91,7 +89,7 @@ fn Logbook.add_summary(edit self, points: Int, checksum: u32) {
   @checksum +%= checksum
 }
 
-fn Logbook.finish(edit self, patching: Patching) -> Survey fails Damage {
+fn Logbook.finish(edit self, patching: Patching) -> Ground fails Damage {
   @parts.fail_if_damaged()
-  Survey { ground: Ground(patching, @gauges), points: @points, checksum: @checksum }
+  Ground(patching, @gauges, @points, @checksum)
 }

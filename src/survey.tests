@@ -9,7 +9,7 @@ with Fs, Disk, FileInfo, FileControl = FakeDisk.new()
 // A page is 8 m wide.
 const narrow = Patching { cell_mm: 500, width: 2 }
 
-fn survey_of(contents: [u8], workers: Int, pages: Int = 99) -> Survey {
+fn survey_of(contents: [u8], workers: Int, pages: Int = 99) -> Ground {
   Fs.files["scan"] = copy contents
   file = io.open("scan")
   part_bytes = contents.size / 7 + 1
@@ -20,7 +20,7 @@ fn survey_of(contents: [u8], workers: Int, pages: Int = 99) -> Survey {
 fn expect_as_plain(echoes: [Echo], workers: Int) {
   found = survey_of(fixtures.echoes_as_file(echoes), workers)
   var points = Block(origin)
-  found.ground.subtract(echoes, edit points)
+  found.subtract(echoes, edit points)
   expect points.points() == model.heights(echoes, narrow.cell_mm, narrow.width)
   expect found.points == echoes.size and found.checksum == echo.checksum(echoes)
 }
