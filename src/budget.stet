@@ -3,9 +3,12 @@
 import ./binning
 import ./census
 import ./grid { Height, TileSide }
+import ./ground
 import ./locator { FrameSide }
 import ./packing { Packing, sample_bytes }
+import ./patches
 import ./raster_store { level_bytes }
+import ./survey
 import ./tree_list
 
 // These three are allowances with some room to spare, which test/memory.sh checks. They're for the
@@ -51,6 +54,16 @@ const max_tiles = 1_000_000_000
 // Holding more trees than this is no faster than spilling them.
 const max_trees = 64 << 10
 
+// A page's gauges are freed once its levels have been worked out. Each has an allowance for its
+// entry in the table of pages, which for gauges is still growing.
+const gauge_page_bytes = patches.page_bytes + 128
+const ground_page_bytes = ground.page_bytes + 48
+
+// A worker's batch of these fits in the least scratch space.
+const batch_gauges = 4096
+
+const part_bytes = 2 << 20
+
 pub data TooLittleMemory { needed: Int }
 
 pub TooLittleMemory is Shown {
@@ -85,7 +98,7 @@ pub fn Budget.new(limit: Size, threads: Int, tile_side: TileSide) -> Budget {
   }
 
   smallest_worker = worker_bytes(tile_side, min_scratch_bytes)
-  needed = runtime_bytes + 2 * smallest_worker
+  needed = least_limit(tile_side)
   if limit < needed { fail TooLittleMemory { needed } }
 
   half = (limit - runtime_bytes) / 2
@@ -94,6 +107,40 @@ pub fn Budget.new(limit: Size, threads: Int, tile_side: TileSide) -> Budget {
     min(half / workers - worker_bytes(tile_side, 0), max_scratch_bytes).round_down(scratch_per_key)
   shared_bytes = limit - runtime_bytes - workers * worker_bytes(tile_side, scratch_bytes)
   Budget { workers, scratch_bytes, tile_side, shared_bytes }
+}
+
+fn least_limit(tile_side: TileSide) -> Int {
+  runtime_bytes + 2 * worker_bytes(tile_side, min_scratch_bytes)
+}
+
+fn Budget.limit(self) -> Int {
+  runtime_bytes + @workers * worker_bytes(@tile_side, @scratch_bytes) + @shared_bytes
+}
+
+// While the ground is being found, the workers have no rasters or bins, and it can have their room.
+// What's kept of it has to leave enough for the other passes.
+pub fn Budget.survey_limits(self) -> survey.Limits {
+  room =
+    @limit() - runtime_bytes - @workers * (thread_bytes + min_scratch_bytes) - patches.slab_bytes
+  pages = min(
+    room / (gauge_page_bytes + ground_page_bytes),
+    (@limit() - least_limit(@tile_side)) / ground_page_bytes,
+  )
+
+  survey.Limits {
+    workers: @workers,
+    part_bytes,
+    buffer_bytes: @buffer_bytes(),
+    batch_gauges,
+    pages: min(pages, max_tiles),
+  }
+}
+
+// Returns the budget for the other passes, while this many pages of ground are held.
+pub fn Budget.beside_ground(self, pages: Size) -> Budget {
+  require pages <= @survey_limits().pages
+
+  Budget(@limit() - pages * ground_page_bytes, @workers, @tile_side)
 }
 
 // The rasters are for one job at a time. Smoothing takes the most, as a window may cover nine
@@ -120,7 +167,7 @@ pub fn Budget.frame_side(self, scan_bytes: Size) -> FrameSide {
 pub fn Budget.census_limits(self) -> census.Limits {
   census.Limits {
     workers: @workers,
-    part_bytes: 2 << 20,
+    part_bytes,
     buffer_bytes: @buffer_bytes(),
     tiles_per_worker: @scratch_bytes / 384,
     tiles: min(3 * @shared_bytes / 4 / @bytes_per_tile(), max_tiles),

@@ -36,3 +36,19 @@ test "many tiles in little memory leave room for fewer workers" {
 }
 
 expect Budget(80 << 20, 16, 8).census_limits().tiles >= 51_883
+
+test "the most ground that's allowed leaves a budget for the other passes" (
+  extra: u32,
+  threads: u8,
+) {
+  budget = Budget((12 << 20) + Int(extra), Int(threads) + 1, each(1, 16, 256))
+  pages = budget.survey_limits().pages
+  expect pages > 1000 and budget.beside_ground(pages).census_limits().tiles > 1000
+}
+
+// An estate 5 km wide touches up to 158 pages each way, and 41 tiles.
+test "64M on four threads has room for the ground of a square estate 5 km wide" {
+  budget = Budget(64 << 20, 4, 256)
+  expect budget.survey_limits().pages >= 158 * 158
+  expect budget.beside_ground(158 * 158).shares(41 * 41, 400_000_000, 6000).workers == 4
+}

@@ -9,6 +9,7 @@ import ./tile_counts { TileCounts }
 // Each page also has the patches that touch it, so that a cell only needs its own page.
 const stride = page_side + 2
 const page_levels = stride * stride
+pub const page_bytes = page_levels * 4
 
 // A patch's level is an Elevation, or this.
 const no_level = i32.min_value()
@@ -37,6 +38,8 @@ pub fn Ground.new(patching: Patching, gauges: Gauges, points: Int, checksum: u32
 
   Ground { patching, pages: gauges.pages, levels, points, checksum }
 }
+
+pub fn Ground.page_count(self) -> Size { @pages.tiles.size }
 
 // Fills the block with the echoes' heights, and leaves out those whose cells have no ground.
 pub fn Ground.subtract(self, echoes: [Echo], edit points: Block) fails Damage {

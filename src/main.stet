@@ -8,17 +8,21 @@ import ./board { Statistics }
 import ./budget { Budget, TooLittleMemory }
 import ./census { Census, TooManyTiles }
 import ./damage { Damage }
-import ./grid { Grid }
+import ./grid { Grid, Point }
 import ./locator { Frame }
+import ./patches { Patching }
 import ./pipeline { Method }
 import ./plantation
 import ./scan { Scan }
 import ./smoothing
 import ./report { Report }
+import ./survey { NoRoomForGround }
 import ./tree_list { TreeList }
 
 const exit_failed = 1
 const exit_bad_options = 2
+
+const default_patch = 8
 
 // Finds the treetops in an unsorted aerial scan, within a memory limit.
 type Command =
@@ -37,8 +41,12 @@ data Find {
   smooth: SmoothingRadius = 1,  // the radius of the smoothing
   radius: PeakRadius = 2,  // a treetop is the highest place within this distance
   min_height: TreeHeight = 2,  // leave out shorter trees
+  elevations: Bool,  // the scan has elevations above sea level, so work out the ground
+  patch: patches.Width?,  // the width of a patch of that ground, which is 8 by default
   stats: Bool,  // report on the run, to standard error
-} where max(smooth, radius) <= tile, "--smooth and --radius can't be more than --tile"
+}
+  where max(smooth, radius) <= tile, "--smooth and --radius can't be more than --tile",
+    elevations or patch is none, "--patch is only for use with --elevations"
 
 Find is cli.Cli {
   out as "-o --out FILE",
@@ -49,7 +57,8 @@ Find is cli.Cli {
   tile as "--tile CELLS",
   smooth as "--smooth CELLS",
   radius as "--radius CELLS",
-  min_height as "--min-height METERS"
+  min_height as "--min-height METERS",
+  patch as "--patch CELLS"
 }
 
 data Plant {
@@ -109,35 +118,64 @@ fn find(path: Path, options: Find) {
   if options.threads is some(most) { cores.at_most(most) }
 
   // The output is opened first, so that a mistake in its name doesn't waste a long run.
+  var groundless = 0
   io.save_or_print(options.out?.path(), add => {
-    (tiles, trees) = run_both_passes(path, options)
+    (tiles, trees, left_out) = read_scan(path, options)
     write_list(tiles, trees, options.method().layout, add)
+    groundless = left_out
   })
+
+  if groundless > 0 {
+    io.print_error(
+      "treetops: warning: left out {groundless} {if groundless == 1 { "point" } else { "points" }} with no ground nearby, so try a larger --patch"
+    )
+  }
 }
 
-fn run_both_passes(path: Path, options: Find) -> (Census, TreeList) {
+// It also returns how many points were left out for having no ground.
+fn read_scan(path: Path, options: Find) -> (Census, TreeList, Int) {
   // The scan isn't read until a spill file has been made.
   claim before Scan.new(_) { file_changes.create_unnamed returned _ }
 
-  method = options.method()
   memory = Budget(options.memory.bytes, cores.count(), options.tile)
   spill_folder = options.spill?.path() else io.temp_folder()
   file = io.open(path)
 
-  // Only the second pass spills, but a folder that can't be written mustn't waste the first.
+  // Only the last pass spills, but a folder that can't be written mustn't waste the others.
   _ = file_changes.create_unnamed(spill_folder)
   file.fail_if_changed(() => {
     input = Scan(file)
-    frame = Frame(method.layout, input.center(), memory.frame_side(input.end - input.start))
-    tiles = census.count_points(input, frame, memory.census_limits())
-    shares = memory.shares(tiles.tile_count(), tiles.point_count(), tiles.tallest)
-    (trees, statistics) = pipeline.find_trees(input, frame, tiles, method, shares, spill_folder)
-    if options.stats {
-      log_statistics(tiles, trees.count(), shares.workers, statistics)
+    center = input.center(options.elevations)
+    if not options.elevations {
+      (tiles, trees) = run_both_passes(input, center, options, memory, spill_folder)
+      return (tiles, trees, 0)
     }
 
-    (tiles, trees)
+    patching = Patching { cell_mm: options.cell.units, width: options.patch else default_patch }
+    ground = survey.find_ground(input, center, patching, memory.survey_limits())
+    rest = memory.beside_ground(ground.page_count())
+    (tiles, trees) = run_both_passes(input.above(ground), center, options, rest, spill_folder)
+    (tiles, trees, ground.points - tiles.point_count())
   })
+}
+
+fn run_both_passes(
+  input: Scan,
+  center: Point,
+  options: Find,
+  memory: Budget,
+  spill_folder: Path,
+) -> (Census, TreeList) {
+  method = options.method()
+  frame = Frame(method.layout, center, memory.frame_side(input.end - input.start))
+  tiles = census.count_points(input, frame, memory.census_limits())
+  shares = memory.shares(tiles.tile_count(), tiles.point_count(), tiles.tallest)
+  (trees, statistics) = pipeline.find_trees(input, frame, tiles, method, shares, spill_folder)
+  if options.stats {
+    log_statistics(tiles, trees.count(), shares.workers, statistics)
+  }
+
+  (tiles, trees)
 }
 
 fn write_list(tiles: Census, trees: TreeList, layout: Grid, add: fn([u8]) fails io.Error) {
@@ -172,6 +210,7 @@ fn main() -> u8 {
       cli.Error(problem) => cli.report(problem)
       TooLittleMemory(problem) => io.report(exit_bad_options, "treetops: {problem}")
       TooManyTiles(problem) => io.report(exit_bad_options, "treetops: {problem}")
+      NoRoomForGround(problem) => io.report(exit_bad_options, "treetops: {problem}")
       Damage(problem) => io.report(exit_failed, "treetops: {problem}")
       io.Error(problem) => io.report(exit_failed, "treetops: {problem}")
     }

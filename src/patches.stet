@@ -15,6 +15,10 @@ const page_patches = page_side * page_side
 const slab_pages = 256
 const slab_patches = slab_pages * page_patches
 
+// A Gauge is two Ints.
+pub const page_bytes = page_patches * 16
+pub const slab_bytes = slab_pages * page_bytes
+
 // In cells.
 pub type Width = Int where 1 <= it <= max_width
 

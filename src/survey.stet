@@ -1,5 +1,6 @@
 // For a scan of elevations, a pass before the other two that works out the ground.
 import cores
+import ./block
 import ./damage { Damage }
 import ./echo { Echo }
 import ./grid { Point }
@@ -32,6 +33,7 @@ pub fn find_ground(scan: Scan, center: Point, patching: Patching, limits: Limits
 fn gauge_parts(scan: Scan, center: Point, patching: Patching, limits: Limits) {
   var reader = Reader(center, limits.buffer_bytes), batch = List<(Patch, Gauge)>()
   var points = 0, checksum: u32 = 0
+  batch.reserve_exact(limits.batch_gauges + block.block_points)
   while Findings.take_part() is some(part) {
     from = scan.start + part * limits.part_bytes
     scan.each_echoes(from, min(from + limits.part_bytes, scan.end), edit reader, echoes => {
