@@ -1,5 +1,6 @@
 // How the estate is divided into cells, and the cells into square tiles. Both are counted from the
 // map's origin, so a point's cell doesn't depend on what else is in the scan.
+import ./damage { Flaw }
 
 // A million kilometers, which leaves room for any map projection's false origin.
 pub const max_coordinate_mm = 1_000_000_000_000
@@ -21,14 +22,13 @@ pub data Point { x: Coordinate, y: Coordinate, height: Height }
 // A point as the scan gives it, in meters.
 pub type Reading { pub readonly x: F64, pub readonly y: F64, pub readonly height: F64 }
 
-// Returns none if a number is out of range.
-pub inline fn Reading.of(x: F64, y: F64, height: F64) -> Reading? {
-  max_coordinate = F64(max_coordinate_mm / 1000)
-  is_in_range = x.abs() <= max_coordinate
-    and y.abs() <= max_coordinate
-    and height.abs() <= F64(max_height_cm / 100)
-  if is_in_range { Reading { x, y, height } } else { none }
+pub inline fn Reading.of(x: F64, y: F64, height: F64) -> Reading fails Flaw {
+  if not (is_coordinate(x) and is_coordinate(y)) { fail :too_far }
+  if not height.abs() <= F64(max_height_cm / 100) { fail :too_tall }
+  Reading { x, y, height }
 }
+
+inline fn is_coordinate(meters: F64) -> Bool { meters.abs() <= F64(max_coordinate_mm / 1000) }
 
 // Lengths are rounded to the nearest millimeter.
 pub fn Reading.point(self) -> Point {
@@ -46,7 +46,7 @@ inline fn centimeters(mm: Int) -> Height { u16((max(mm, 0) + 5) / 10) }
 
 // Rounds as `Reading.point` does, and returns none if it's out of range.
 pub fn coordinate(meters: F64) -> Coordinate? {
-  if meters.abs() <= F64(max_coordinate_mm / 1000) { millimeters(meters) } else { none }
+  if is_coordinate(meters) { millimeters(meters) } else { none }
 }
 
 fn millimeters(meters: F64) -> Int {

@@ -391,7 +391,9 @@ fn Header.read_point(self, record: [u8], number: Int) -> Point? fails Damage {
     @axes[0].meters(record.load_le32(0)),
     @axes[1].meters(record.load_le32(4)),
     @axes[2].meters(record.load_le32(8)),
-  ) else fail Damage { place: :point(number), flaw: :out_of_range }
+  ) catch flaw {
+    fail Damage { place: :point(number), flaw }
+  }
 
   reading.point()
 }

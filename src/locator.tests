@@ -50,7 +50,7 @@ fn expect_as_plain(layout: Grid, readings: [Reading], side: FrameSide = max_fram
 }
 
 fn reading_at(x_mm: Int, y_mm: Int, height: F64 = 0.0) -> Reading? {
-  Reading.of(F64(x_mm) / 1000.0, F64(y_mm) / 1000.0, height)
+  some(Reading.of(F64(x_mm) / 1000.0, F64(y_mm) / 1000.0, height)) catch :too_far { none }
 }
 
 fn locate_one(layout: Grid, x: Coordinate, y: Coordinate) -> (Tile, Sample) {

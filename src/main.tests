@@ -235,6 +235,19 @@ test "a scan of elevations that's out of range or malformed gives no list" with 
   })
 }
 
+test "without --elevations, only the message for a height suggests it" with scenarios {
+  with_tool(() => {
+    expect find_in("0.2 0.2 840\n1.2 1.2 861.4\n", "") == refusal(
+      1,
+      "line 1: a height is over 600 m from the ground. If the scan has elevations, add --elevations",
+    )
+    for options in ["", "--elevations"] {
+      expect find_in("2e9 0.2 21.4\n", options)
+        == refusal(1, "line 1: a coordinate is beyond 1e9 m")
+    }
+  })
+}
+
 test "--patch has to be from 1 to 256, and needs --elevations" with scenarios {
   with_tool(() => {
     result = find_in("0.2 0.2 0\n1.2 1.2 21.4\n", "--patch 8")

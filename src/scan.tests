@@ -115,7 +115,7 @@ test "a header that can't be used says why" {
 test "a point that's out of range is reported by its number" {
   var bytes = las_file(2, 0, 20, [(0, 0), (0, 0)])
   bytes.store_le32(428, 10_000)
-  expect read_in_pieces(bytes, each(20, 40)) fails Damage { place: :point(2), flaw: :out_of_range }
+  expect read_in_pieces(bytes, each(20, 40)) fails Damage { place: :point(2), flaw: :too_tall }
 }
 
 test "no damaged byte causes a panic or adds a point" {

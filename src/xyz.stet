@@ -176,7 +176,7 @@ fn line_number(file: io.File, offset: Size) -> Int {
 
 fn parse_line(line: [u8], is_first: Bool = false) -> Reading? fails Flaw {
   ([x, y, height], _) = parse_numbers(try point_text(line, is_first)) else fail :not_a_point
-  Reading.of(x, y, height) else fail :out_of_range
+  Reading.of(x, y, height)
 }
 
 fn parse_echo(line: [u8], is_first: Bool = false) -> Echo? fails Flaw {

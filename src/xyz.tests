@@ -31,9 +31,8 @@ test "the ends of the ranges" {
   expect parse_line("1e9 -1e9 600").map(rounded)
     == Point { x: 10.pow(12), y: -(10.pow(12)), height: 60_000 }
   expect parse_line("0 0 -0.4").map(rounded) == Point { x: 0, y: 0, height: 0 }
-  expect parse_line(
-    each("0 0 600.01", "0 0 -9999", "1000000000.01 0 1", "0 1e300 1")
-  ) fails :out_of_range
+  expect parse_line(each("0 0 600.01", "0 0 -9999")) fails :too_tall
+  expect parse_line(each("1000000000.01 0 1", "0 1e300 1")) fails :too_far
 }
 
 test "each line is read once, wherever the file is cut" {
