@@ -103,6 +103,10 @@ pub data Doubts { rows: [u16; block_points / lanes] }
 
 pub fn Doubts.new() -> Doubts { Doubts { rows: [u16.max_value(); block_points / lanes] } }
 
+pub inline fn Doubts.has(self, place: Int) -> Bool {
+  (@rows[place / lanes] >> (place % lanes)) & 1 != 0
+}
+
 // Fills the places that are in doubt, in order, with what `read_plainly` finds in them.
 pub inline fn Block.settle<E>(edit self, doubts: Doubts, read_plainly: fn(Int) -> Point? fails E)
     fails E {

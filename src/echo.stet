@@ -1,5 +1,5 @@
 // A point of a scan of elevations, before the ground has been subtracted from it.
-import ./block
+import ./block { Block, Doubts, depth_mm }
 import ./damage { Flaw }
 import ./grid { Coordinate }
 
@@ -23,6 +23,30 @@ pub fn Echo.of(x: F64, y: F64, elevation: Elevation?, is_ground: Bool = false) -
     y: grid.coordinate(y) else fail :too_far,
     elevation: elevation else fail :bad_elevation,
     is_ground,
+  }
+}
+
+// Lists the echoes of a block whose `heights` have been filled with elevations. Those in doubt are
+// what `read_plainly` finds in their places.
+pub inline fn list<E>(
+  points: Block,
+  doubts: Doubts,
+  edit echoes: List<Echo>,
+  is_ground: fn(Int) -> Bool,
+  read_plainly: fn(Int) -> Echo? fails E,
+) fails E {
+  echoes.clear()
+  for place in 0..points.size {
+    if not doubts.has(place) {
+      echoes.push(Echo {
+        x: points.west + points.easts[place],
+        y: points.south + points.norths[place],
+        elevation: Int(points.heights[place]) - depth_mm,
+        is_ground: is_ground(place),
+      })
+    } else if read_plainly(place) is some(found) {
+      echoes.push(found)
+    }
   }
 }
 

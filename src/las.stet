@@ -6,7 +6,7 @@ import io
 import masks
 import ./block { Block, Doubts, Row, block_points, depth_mm, lanes, square_mm }
 import ./damage { Damage }
-import ./echo { Echo }
+import ./echo { Echo, nanometers_per_mm }
 import ./grid { Point, Reading }
 
 pub const signature = "LASF"
@@ -88,6 +88,10 @@ fn Axis.is_usable(self) -> Bool { @scale.is_finite() and @scale != 0.0 and @offs
 
 inline fn Axis.meters(self, stored: u32) -> F64 { F64(i32.wrap(stored)) * @scale + @offset }
 
+inline fn Axis.millimeters(self, stored: u32) -> F64 {
+  (@meters(stored) * 1000.0).round_half_even()
+}
+
 // A scale such as 0.0005 gives many ties, which only whole numbers can tell from near misses. The
 // two parts are rounded separately, so that a change in one can't affect the other's error.
 inline fn Axis.nanometers(self, stored: u32) -> F64 {
@@ -131,17 +135,13 @@ pub inline fn Header.each_echoes<E>(
   to: Int,
   piece_bytes: Int,
   edit buffer: List<u8>,
+  edit scratch: Block,
   edit echoes: List<Echo>,
   visit: fn([Echo]) fails E | Damage | io.Error,
 ) fails E | Damage | io.Error {
+  rulers = @rulers(scratch, elevation_range)
   @each_run(file, from, to, piece_bytes, edit buffer, (records, number) => {
-    echoes.clear()
-    for place in 0..records.size / @record_bytes {
-      if @read_echo(records[place * @record_bytes..], number + place) is some(found) {
-        echoes.push(found)
-      }
-    }
-
+    @decode_echoes(records, number, rulers, edit scratch, edit echoes)
     visit(echoes)
   })
 }
@@ -179,8 +179,41 @@ inline fn Header.each_run<E>(
 // doubt to `read_point`.
 simd fn Header.decode(self, records: [u8], number: Int, rulers: Rulers, edit points: Block)
     fails Damage {
-  count = records.size / @record_bytes
-  points.begin(count)
+  doubts = @decode_quickly(records, rulers, edit points, stored => @axes[2].millimeters(stored))
+  points.settle(doubts, place => @read_point(records[place * @record_bytes..], number + place))
+}
+
+simd fn Header.decode_echoes(
+  self,
+  records: [u8],
+  number: Int,
+  rulers: Rulers,
+  edit scratch: Block,
+  edit echoes: List<Echo>,
+) fails Damage {
+  doubts = @decode_quickly(records, rulers, edit scratch, stored => {
+    // This is `echo.rounded` in floats, which are exact for any elevation that's in range.
+    ((@axes[2].nanometers(stored) + F64(nanometers_per_mm / 2)) / F64(nanometers_per_mm)).floor()
+  })
+
+  echo.list(
+    scratch,
+    doubts,
+    edit echoes,
+    place => @class_of(records[place * @record_bytes..]) == ground_class,
+    place => @read_echo(records[place * @record_bytes..], number + place),
+  )
+}
+
+// `third_mm` rounds a record's third number, if that takes floats.
+inline fn Header.decode_quickly(
+  self,
+  records: [u8],
+  rulers: Rulers,
+  edit points: Block,
+  third_mm: fn(u32) -> F64,
+) -> Doubts {
+  points.begin(records.size / @record_bytes)
   var doubts = Doubts()
   match rulers.steps {
     // Most scans count in single millimeters, and then nothing has to be multiplied.
@@ -193,11 +226,12 @@ simd fn Header.decode(self, records: [u8], number: Int, rulers: Rulers, edit poi
     some(steps) =>
       @decode_rows(records, edit points, edit doubts, (axis, stored) => steps[axis].measure(stored))
     none => @decode_rows(records, edit points, edit doubts, (axis, stored) => {
-      rulers.ranges[axis].measure(@axes[axis].meters(stored))
+      length = if axis == 2 { third_mm(stored) } else { @axes[axis].millimeters(stored) }
+      rulers.ranges[axis].measure(length)
     })
   }
 
-  points.settle(doubts, place => @read_point(records[place * @record_bytes..], number + place))
+  doubts
 }
 
 // `measure` returns a stored number in a block's terms, and whether it's out of range.
@@ -296,11 +330,20 @@ inline fn may_be_rejected(mark: u32) -> Bool {
 // whole millimeters, as nearly all do, and then it takes no floats.
 data Rulers { ranges: [Range; 3], steps: [Steps; 3]? }
 
-fn Header.rulers(self, points: Block) -> Rulers {
+// Both leave out the limits themselves.
+const height_range = Range(-depth_mm, 2 * depth_mm, depth_mm)
+
+const elevation_range = Range {
+  origin: -depth_mm,
+  low: echo.lowest_mm + 1,
+  high: echo.highest_mm - 1,
+}
+
+fn Header.rulers(self, points: Block, third: Range = height_range) -> Rulers {
   ranges = [
     Range(points.west, square_mm, grid.max_coordinate_mm),
     Range(points.south, square_mm, grid.max_coordinate_mm),
-    Range(-depth_mm, 2 * depth_mm, depth_mm),
+    third,
   ]
 
   steps = match (@axes[0].steps(ranges[0]), @axes[1].steps(ranges[1]), @axes[2].steps(ranges[2])) {
@@ -322,9 +365,8 @@ fn Range.new(origin: Int, size: Int, limit: Int) -> Range {
   Range { origin, low: max(origin, 1 - limit), high: min(origin + size, limit) - 1 }
 }
 
-inline fn Range.measure(self, meters: F64) -> (u32, Bool) {
-  length = (meters * 1000.0).round_half_even()
-
+// `length` is a whole number of millimeters.
+inline fn Range.measure(self, length: F64) -> (u32, Bool) {
   // At this size, a float's bits count in ones.
   distance = u32.wrap((length - F64(@origin) + F64(1 << 52)).bits())
   (distance, not ((length >= F64(@low)) & (length <= F64(@high))))

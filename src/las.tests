@@ -77,3 +77,59 @@ test "the usual scales take no floats" {
   expect header_of(0, 20, axis, Axis { ..axis, offset: 0.0 }).rulers(Block(origin)).steps
     is not none
 }
+
+fn Header.plain_echoes(self, records: [u8]) -> (List<Echo>, Damage?) {
+  var echoes = List<Echo>()
+  for index in 0..records.size / @record_bytes {
+    found = @read_echo(records[index * @record_bytes..], index + 1) catch damage {
+      return ([], damage)
+    }
+
+    if found is some(one) { echoes.push(one) }
+  }
+
+  (echoes, none)
+}
+
+fn Header.fast_echoes(self, records: [u8]) -> (List<Echo>, Damage?) {
+  var scratch = Block(origin), echoes = List<Echo>()
+  @decode_echoes(
+    records,
+    1,
+    @rulers(scratch, elevation_range),
+    edit scratch,
+    edit echoes,
+  ) catch damage {
+    return ([], damage)
+  }
+
+  (echoes, none)
+}
+
+test "vectors read elevations and their classes as the plain way does" (seed: u64, count: u8) {
+  var rng = random.new(seed)
+  across = Axis { scale: each(0.001, 0.01, 0.00025), offset: 0.0 }
+  up = Axis {
+    scale: scales[rng.below(scales.size)],
+    offset: [0.0, 840.0, 8499.0005, 0.00048][rng.below(4)],
+  }
+
+  format = u8(rng.below(min_record_bytes.size))
+  header = header_of(format, min_record_bytes[format] + rng.below(3), across, up)
+  spread = 1 << rng.between(1, 31)
+  stored = List.filled_by(count, _ => {
+    [rng.between(-spread, spread), rng.between(-spread, spread), rng.between(-4999, 4999)]
+  })
+
+  records = header.records(stored, () => [u8(0), 1, 2, 7, 18, u8(rng.below(256))][rng.below(6)])
+  expect header.fast_echoes(records) == (header.plain_echoes(records).0, none)
+}
+
+test "they agree at both ends of the elevations' range" {
+  (scale, per_meter) = each((0.001, 1000), (0.01, 100), (0.0001, 10_000))
+  header = header_of(0, 20, Axis { scale, offset: 0.0 }, Axis { scale, offset: 0.0 })
+  odd = each(-500, 9000) * per_meter + each(-1, 0, 1)
+  stored = List.filled_by(2 * lanes, place => [1, 1, if place == 21 { odd } else { 9 }])
+  records = header.records(stored, () => 0)
+  expect header.fast_echoes(records) == header.plain_echoes(records)
+}

@@ -172,6 +172,7 @@ pub inline fn Scan.each_echoes<E>(
       to,
       piece_bytes,
       edit reader.buffer,
+      edit reader.points,
       edit reader.echoes,
       visit,
     )
