@@ -178,7 +178,15 @@ pub inline fn Scan.each_echoes<E>(
     )
     :text => for start in from..to by piece_bytes {
       end = min(start + piece_bytes, to)
-      reader.lines.each_echoes(@file, start, end, edit reader.buffer, edit reader.echoes, visit)
+      reader.lines.each_echoes(
+        @file,
+        start,
+        end,
+        edit reader.buffer,
+        edit reader.points,
+        edit reader.echoes,
+        visit,
+      )
     }
   }
 }

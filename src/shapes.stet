@@ -7,6 +7,7 @@ part proofs/shapes
 
 import masks
 import ./block { Block, Doubts, Row, block_points, depth_mm, lanes }
+import ./echo
 
 // How much of a line a shape can describe. The text has to go on for this long after any line.
 pub const shape_bytes = 64
@@ -25,6 +26,13 @@ const max_decimals = 7
 
 // The flags begin with a bit for each number that's negative.
 const unreadable: u32 = 8
+
+// An elevation can have a fourth whole digit, for which there's no column. The rest of the flags
+// then say where it is in the line, and until it has been fetched, the line counts as unreadable.
+const kilometers_shift = 4
+
+// What a line's third number is.
+type Third = height | elevation
 
 const slot_bits = 8
 const max_clashes = 16
@@ -52,8 +60,13 @@ fn Shape.of(line: [u8]) -> Shape? {
     invariant every source in sources { source <= at }
 
     is_negative = line.get(at) == '-'
-    start = at + Int(is_negative)
+    var start = at + Int(is_negative)
     point = line.skip(start, digit)
+    if index == 2 and point - start == width + 1 {
+      shape.flags |= u32(start) << kilometers_shift
+      start += 1
+    }
+
     end = if line.get(point) == '.' { line.skip(point + 1, digit) } else { point }
     decimals = max(end - point - 1, 0)
     if not 1 <= point - start <= width or end == point + 1 or decimals > max_decimals {
@@ -101,6 +114,8 @@ fn Shape.of(line: [u8]) -> Shape? {
   shape
 }
 
+type Digit = u8 where it <= 9
+
 pub type Shapes {
   // A cache. With a fixed number of decimals, a line's length is enough to pick its slot. Once
   // shapes have clashed too often that way, it's picked by a hash of where the punctuation is.
@@ -111,6 +126,7 @@ pub type Shapes {
   reach: u32 = shape_bytes / 2,
   digits: [u8; block_points * columns] = [0; block_points * columns],
   flags: [u32; block_points] = [0; block_points],
+  kilometers: [Digit; block_points] = [0; block_points],
 }
   claim every value in @digits { value <= 9 }
   claim every shape in @known { shape.picks_digits() }
@@ -126,6 +142,28 @@ pub simd fn Shapes.read_lines(
   max_bytes: u32,
   edit points: Block,
 ) -> Doubts {
+  @read(text, starts, max_bytes, :height, edit points)
+}
+
+// The same, but the block's `heights` are filled with elevations.
+pub simd fn Shapes.read_elevations(
+  edit self,
+  text: [u8],
+  starts: [u32],
+  max_bytes: u32,
+  edit points: Block,
+) -> Doubts {
+  @read(text, starts, max_bytes, :elevation, edit points)
+}
+
+inline fn Shapes.read(
+  edit self,
+  text: [u8],
+  starts: [u32],
+  max_bytes: u32,
+  third: Third,
+  edit points: Block,
+) -> Doubts {
   count = starts.size - 1
   var line = 0
   while @line_up_next(text, starts, line) is some((unknown, slot)) {
@@ -139,15 +177,28 @@ pub simd fn Shapes.read_lines(
     }
   }
 
+  if third == :elevation { @fetch_kilometers(text, starts[..count]) }
   points.begin(count)
   var doubts = Doubts()
   for row in 0..count / lanes {
     bounds = starts[row * lanes..][..lanes + 1]
     too_long = masks.bitmask_x16(k => bounds[k + 1] -% bounds[k] > max_bytes)
-    doubts.rows[row] = @convert(row, edit points) | too_long
+    doubts.rows[row] = @convert(row, third, edit points) | too_long
   }
 
   doubts
+}
+
+inline fn Shapes.fetch_kilometers(edit self, text: [u8], starts: [u32]) {
+  for line, start in starts {
+    at = @flags[line] >> kilometers_shift
+    @kilometers[line] = if at == 0 { 0 } else { text[Int(start) + at] - '0' }
+    @flags[line] %= 1 << kilometers_shift
+  }
+}
+
+inline fn Shapes.kilometers_of(self, line: Int, third: Third) -> u32 {
+  if third == :elevation { @kilometers[line] } else { 0 }
 }
 
 // Each way of picking a slot gets a loop of its own.
@@ -204,10 +255,12 @@ const pair_weights: [i16; 16] = [100, 1, 100, 1, 128, 1, 100, 1, 100, 1, 128, 1,
 
 // Computes the points of one row of lines. A number is taken modulo 2^32, and it's checked by its
 // kilometers that that loses nothing.
-inline fn Shapes.convert(self, row: Size, edit points: Block) -> u16 {
+inline fn Shapes.convert(self, row: Size, third: Third, edit points: Block) -> u16 {
   require row < block_points / lanes
 
-  claim every k in 0..lanes { has_bit(result, k) or @is_converted(row * lanes + k, points) }
+  claim every k in 0..lanes {
+    has_bit(result, k) or @is_converted(row * lanes + k, third, points)
+  }
 
   groups = @group_digits(row)
   (west, south, at) = (u32.wrap(points.west), u32.wrap(points.south), row * lanes)
@@ -217,7 +270,8 @@ inline fn Shapes.convert(self, row: Size, edit points: Block) -> u16 {
     flags[k] = @flags[at + k]
     xs[k] = groups[0][k] *% 1_000_000 +% millimeters(groups[1][k], groups[2][k])
     ys[k] = groups[3][k] *% 1_000_000 +% millimeters(groups[4][k], groups[5][k])
-    heights[k] = millimeters(groups[6][k], groups[7][k])
+    heights[k] =
+      @kilometers_of(at + k, third) *% 1_000_000 +% millimeters(groups[6][k], groups[7][k])
   }
 
   for k in 0..lanes { points.easts[at + k] = signed(xs[k], flags[k] & 1) -% west }
@@ -227,12 +281,13 @@ inline fn Shapes.convert(self, row: Size, edit points: Block) -> u16 {
   }
 
   prove every k in 0..lanes {
-    is_in_doubt(groups, k, flags[k], heights[k], west_km, south_km) or @is_converted(at + k, points)
+    is_in_doubt(groups, k, flags[k], heights[k], third, west_km, south_km)
+      or @is_converted(at + k, third, points)
   } by {
-    line_is_exact(self, points, at + k, groups, k)
+    line_is_exact(self, third, points, at + k, groups, k)
   }
 
-  masks.bitmask_x16(k => is_in_doubt(groups, k, flags[k], heights[k], west_km, south_km))
+  masks.bitmask_x16(k => is_in_doubt(groups, k, flags[k], heights[k], third, west_km, south_km))
 }
 
 inline fn is_in_doubt(
@@ -240,16 +295,22 @@ inline fn is_in_doubt(
   k: masks.Lane16,
   flags: u32,
   height: u32,
+  third: Third,
   west_km: u32,
   south_km: u32,
 ) -> Bool {
   (flags >= unreadable)
     | (signed(groups[0][k], flags & 1) -% west_km > square_km)
     | (signed(groups[3][k], flags & 2) -% south_km > square_km)
-    | (height >= depth_mm)
+    | (height >= limit_mm(third, flags & 4))
     | is_tie(groups[2][k])
     | is_tie(groups[5][k])
     | is_tie(groups[7][k])
+}
+
+// How far the third number can be from zero.
+inline fn limit_mm(third: Third, minus: u32) -> u32 {
+  if third == :height { depth_mm } else if minus != 0 { -echo.lowest_mm } else { echo.highest_mm }
 }
 
 // Returns a row for each of a line's eight groups of digits.
@@ -335,18 +396,24 @@ spec fn Shape.picks_digits(self) -> Bool {
 
 // The line's place in the block has its three numbers, each rounded to the nearest millimeter with
 // no tie, and they're in range.
-spec fn Shapes.is_converted(self, line: Int, points: Block) -> Bool {
+spec fn Shapes.is_converted(self, line: Int, third: Third, points: Block) -> Bool {
   opaque
 
   require 0 <= line < block_points
 
   (at, flags) = (line * columns, @flags[line])
+  kilometers = if third == :elevation { Int(@kilometers[line]) } else { 0 }
+  mm = points.heights[line] - depth_mm
   flags < unreadable
     and is_nearest(points.x_at(line), twelve_digits(@digits, at), flags & 1 != 0)
     and is_nearest(points.y_at(line), twelve_digits(@digits, at + 12), flags & 2 != 0)
-    and is_nearest(points.heights[line] - depth_mm, eight_digits(@digits, at + 24), flags & 4 != 0)
+    and is_nearest(mm, 100_000_000 * kilometers + eight_digits(@digits, at + 24), flags & 4 != 0)
     and max(points.easts[line], points.norths[line]) < block.square_mm
-    and 0 < points.heights[line] < 2 * depth_mm
+    and is_inside_range(mm, third)
+}
+
+spec fn is_inside_range(mm: Int, third: Third) -> Bool {
+  if third == :height { -600_000 < mm < 600_000 } else { -500_000 < mm < 9_000_000 }
 }
 
 // `size` is in hundredths of a millimeter.

@@ -57,17 +57,21 @@ pub inline fn Lines.each_echoes<E>(
   from: Int,
   to: Int,
   edit buffer: List<u8>,
+  edit scratch: Block,
   edit echoes: List<Echo>,
   visit: fn([Echo]) fails E | Damage | io.Error,
 ) fails E | Damage | io.Error {
   each_run(file, from, to, edit buffer, edit @starts, (text, offset, starts) => {
-    echoes.clear()
-    for line in 0..starts.size - 1 {
-      if read_echo(file, offset + starts[line], text[starts[line]..starts[line + 1] - 1])
-          is some(found) {
-        echoes.push(found)
-      }
-    }
+    doubts = @shapes.read_elevations(text, starts, max_line_bytes, edit scratch)
+    echo.list(
+      scratch,
+      with_lost_breaks(doubts, text, starts),
+      edit echoes,
+      _ => false,
+      line => {
+        read_echo(file, offset + starts[line], text[starts[line]..starts[line + 1] - 1])
+      },
+    )
 
     visit(echoes)
   })

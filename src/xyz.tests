@@ -230,3 +230,72 @@ test "a mixture of shapes is read as the general parser reads it" (seed: u64, co
   found = read_in_pieces(lines.join("\n"), 2000)
   expect found.sorted_by(point => "{point}") == expected.sorted_by(point => "{point}")
 }
+
+fn echoes_in(text: [u8]) -> List<Echo> {
+  Fs.files["scan"] = copy text
+  file = io.open("scan")
+  var echoes = List<Echo>()
+  var buffer = List<u8>()
+  var lines = Lines()
+  var scratch = Block(origin)
+  var found = List<Echo>()
+  lines.each_echoes(
+    file,
+    0,
+    text.size,
+    edit buffer,
+    edit scratch,
+    edit found,
+    full => echoes.extend(full),
+  )
+  echoes
+}
+
+test "the fast path reads elevations of four digits, and only as elevations" {
+  (number, mm) =
+    each(("8999.999", 8_999_999), ("1234.5", 1_234_500), ("-0499", -499_000), ("840", 840_000))
+  text = concat(["1 2 {number}\n".repeat(16), [0; stride + shape_bytes]])
+  var starts = [u32(0); block_points + stride + 1], points = Block(origin), known = Shapes()
+  count = find_starts(text, 0, edit starts)
+  expect known.read_elevations(text, starts[..count + 1], max_line_bytes, edit points).rows[0] == 0
+  expect points.heights[9] == u32(mm + block.depth_mm)
+  expect known.read_lines(text, starts[..count + 1], max_line_bytes, edit points).rows[0] == 0xffff
+}
+
+test "a mixture of elevations is read as the general parser reads it" (seed: u64, count: u8) {
+  var rng = random.new(seed)
+  reach = [1000, 538_000, 20_000_000][rng.below(3)]
+  lines = List
+    .filled_by(count, _ => {
+      gap = [" ", " ", ",", " \t"][rng.below(4)]
+      tail = ["", "", "\r", " ", "{gap}-3{gap}pine"][rng.below(5)]
+      [reach, reach, [500, 9000][rng.below(2)]].map(most => any_number(edit rng, most)).join(gap)
+        + tail
+    })
+    .filter(line => (parse_echo(line) is not none) catch :bad_elevation { false })
+
+  expect echoes_in(lines.join("\n") + "\n") == lines.filter_map(line => parse_echo(line))
+}
+
+test "an elevation that's out of range is refused among others of its shape" {
+  (usual, odd) = each(
+    ("8999.9999", "9000.0001"),
+    ("1000", "9999"),
+    ("-499.9999", "-500.0001"),
+    ("-0100", "-1100"),
+    ("00100", "10100"),
+  )
+  others = "1 2 {usual}\n".repeat(20)
+  expect echoes_in("{others}1 2 {odd}\n{others}") fails Damage {
+    place: :line(21),
+    flaw: :bad_elevation,
+  }
+}
+
+test "so is a lost line break in a further column" {
+  others = "1 2 1840 7\n".repeat(20)
+  expect echoes_in("{others}1 2 1840 7\r3 4 1860 7\n{others}") fails Damage {
+    place: :line(21),
+    flaw: :lost_break,
+  }
+}

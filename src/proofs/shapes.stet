@@ -10,6 +10,7 @@ spec fn group_of(digits: [u8], at: Int) -> Int {
 
 proof fn line_is_exact(
   shapes: Shapes,
+  third: Third,
   points: Block,
   line: Int,
   groups: [Row; 8],
@@ -18,7 +19,8 @@ proof fn line_is_exact(
   spec (at, flags) = (line * columns, shapes.flags[line])
   spec x = groups[0][k] *% 1_000_000 +% millimeters(groups[1][k], groups[2][k])
   spec y = groups[3][k] *% 1_000_000 +% millimeters(groups[4][k], groups[5][k])
-  spec height = millimeters(groups[6][k], groups[7][k])
+  spec km = shapes.kilometers_of(line, third)
+  spec height = km *% 1_000_000 +% millimeters(groups[6][k], groups[7][k])
 
   require 0 <= line < block_points
   require every j in 0..8 { groups[j][k] == group_of(shapes.digits, at + 4 * j) }
@@ -26,14 +28,14 @@ proof fn line_is_exact(
   require points.norths[line] == signed(y, flags & 2) -% u32.wrap(points.south)
   require points.heights[line] == signed(height, flags & 4) +% depth_mm
 
-  claim is_in_doubt(groups, k, flags, height, first_km(points.west), first_km(points.south))
-    or shapes.is_converted(line, points)
+  claim is_in_doubt(groups, k, flags, height, third, first_km(points.west), first_km(points.south))
+    or shapes.is_converted(line, third, points)
 
   groups_make_a_number(shapes.digits, at, groups[0][k], groups[1][k], groups[2][k])
   groups_make_a_number(shapes.digits, at + 12, groups[3][k], groups[4][k], groups[5][k])
   coordinate_is_exact(groups[0][k], groups[1][k], groups[2][k], flags & 1, points.west)
   coordinate_is_exact(groups[3][k], groups[4][k], groups[5][k], flags & 2, points.south)
-  height_is_exact(shapes.digits, at + 24, groups[6][k], groups[7][k], flags & 4)
+  height_is_exact(shapes.digits, at + 24, km, groups[6][k], groups[7][k], flags & 4, third)
 }
 
 // The length that the last two of a number's groups stand for, in hundredths of a millimeter.
@@ -76,14 +78,26 @@ proof fn coordinate_is_exact(km: u32, decimeters: u32, rest: u32, minus: u32, ed
   millimeters_are_nearest(decimeters, rest)
 }
 
-proof fn height_is_exact(digits: [u8], at: Int, decimeters: u32, rest: u32, minus: u32) {
-  spec stored = signed(millimeters(decimeters, rest), minus) +% depth_mm
+proof fn height_is_exact(
+  digits: [u8],
+  at: Int,
+  km: u32,
+  decimeters: u32,
+  rest: u32,
+  minus: u32,
+  third: Third,
+) {
+  spec size = km *% 1_000_000 +% millimeters(decimeters, rest)
+  spec stored = signed(size, minus) +% depth_mm
 
-  require 0 <= at <= digits.size - 8, at % columns == 24, every value in digits { value <= 9 }
+  require km <= 9,
+    0 <= at <= digits.size - 8,
+    at % columns == 24,
+    every value in digits { value <= 9 }
   require decimeters == group_of(digits, at), rest == group_of(digits, at + 4)
 
-  claim if millimeters(decimeters, rest) < depth_mm and not is_tie(rest) {
-    0 < stored < 2 * depth_mm
-      and is_nearest(stored - depth_mm, eight_digits(digits, at), minus != 0)
+  claim if size < limit_mm(third, minus) and not is_tie(rest) {
+    is_inside_range(stored - depth_mm, third)
+      and is_nearest(stored - depth_mm, 100_000_000 * km + eight_digits(digits, at), minus != 0)
   }
 }
