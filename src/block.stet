@@ -103,22 +103,22 @@ pub data Doubts { rows: [u16; block_points / lanes] }
 
 pub fn Doubts.new() -> Doubts { Doubts { rows: [u16.max_value(); block_points / lanes] } }
 
-pub inline fn Doubts.has(self, place: Int) -> Bool {
-  (@rows[place / lanes] >> (place % lanes)) & 1 != 0
-}
-
-// Fills the places that are in doubt, in order, with what `read_plainly` finds in them.
-pub inline fn Block.settle<E>(edit self, doubts: Doubts, read_plainly: fn(Int) -> Point? fails E)
-    fails E {
-  if @size == block_points and masks.bitmask_x32(row => doubts.rows[row] != 0) == 0 { return }
-  for row in 0..@size.ceil_div(lanes) {
-    var left = u64(doubts.rows[row])
-    while left != 0 and row * lanes + masks.first_set_bit(left) < @size {
-      place = row * lanes + masks.first_set_bit(left)
-      @set(place, read_plainly(place))
+// Visits those of the first `size` places that are in doubt, in order.
+pub inline fn Doubts.each<E>(self, size: BlockSize, visit: fn(Int) fails E) fails E {
+  if size == block_points and masks.bitmask_x32(row => @rows[row] != 0) == 0 { return }
+  for row in 0..size.ceil_div(lanes) {
+    var left = u64(@rows[row])
+    while left != 0 and row * lanes + masks.first_set_bit(left) < size {
+      visit(row * lanes + masks.first_set_bit(left))
       left = masks.clear_first_set_bit(left)
     }
   }
+}
+
+// Fills the places that are in doubt with what `read_plainly` finds in them.
+pub inline fn Block.settle<E>(edit self, doubts: Doubts, read_plainly: fn(Int) -> Point? fails E)
+    fails E {
+  doubts.each(@size, place => @set(place, read_plainly(place)))
 }
 
 // Rounds one of `heights` as `Reading.point` does. Its subtraction can't wrap.

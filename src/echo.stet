@@ -1,7 +1,7 @@
 // A point of a scan of elevations, before the ground has been subtracted from it.
-import ./block { Block, Doubts, depth_mm }
+import ./block { Block, Doubts, absent, block_points, depth_mm, square_mm }
 import ./damage { Flaw }
-import ./grid { Coordinate }
+import ./grid { Coordinate, Point }
 
 pub const lowest_mm = -500_000
 pub const highest_mm = 9_000_000
@@ -26,34 +26,69 @@ pub fn Echo.of(x: F64, y: F64, elevation: Elevation?, is_ground: Bool = false) -
   }
 }
 
-// Lists the echoes of a block whose `heights` have been filled with elevations. Those in doubt are
-// what `read_plainly` finds in their places.
-pub inline fn list<E>(
-  points: Block,
-  doubts: Doubts,
-  edit echoes: List<Echo>,
-  is_ground: fn(Int) -> Bool,
-  read_plainly: fn(Int) -> Echo? fails E,
-) fails E {
-  echoes.clear()
-  for place in 0..points.size {
-    if not doubts.has(place) {
-      echoes.push(Echo {
-        x: points.west + points.easts[place],
-        y: points.south + points.norths[place],
-        elevation: Int(points.heights[place]) - depth_mm,
-        is_ground: is_ground(place),
-      })
-    } else if read_plainly(place) is some(found) {
-      echoes.push(found)
-    }
+// A block of echoes. `near.heights` has elevations, which are also counted from `depth_mm` down,
+// and `near.far` isn't used.
+pub data Echoes {
+  near: Block,
+  is_ground: [Bool; block_points] = [false; block_points],
+  far: List<Echo> = [],
+}
+
+pub fn Echoes.new(center: Point) -> Echoes { Echoes { near: Block(center) } }
+
+// Once vectors have filled `near`, this fills the places that are in doubt with what `read_plainly`
+// finds in them.
+pub inline fn Echoes.settle<E>(edit self, doubts: Doubts, read_plainly: fn(Int) -> Echo? fails E)
+    fails E {
+  @far.clear()
+  doubts.each(@near.size, place => @set(place, read_plainly(place)))
+}
+
+fn Echoes.set(edit self, place: Int, given: Echo?) {
+  (@near.easts[place], @near.heights[place]) = (absent, 0)
+  found = given else return
+  (east, north) = (found.x - @near.west, found.y - @near.south)
+  if not (0 <= east < square_mm and 0 <= north < square_mm) { return @far.push(found) }
+
+  @near.easts[place] = u32(east)
+  @near.norths[place] = u32(north)
+  @near.heights[place] = u32(depth_mm + found.elevation)
+  @is_ground[place] = found.is_ground
+}
+
+pub fn Echoes.get(self, place: Int) -> Echo? {
+  if @near.easts[place] == absent { return none }
+  Echo {
+    x: @near.west + @near.easts[place],
+    y: @near.south + @near.norths[place],
+    elevation: @elevation_at(place),
+    is_ground: @is_ground[place],
   }
 }
 
+// The place mustn't be absent.
+pub inline fn Echoes.elevation_at(self, place: Int) -> Elevation {
+  Int(@near.heights[place]) - depth_mm
+}
+
+pub fn Echoes.list(self) -> List<Echo> {
+  List.filled_by(@near.size, place => place).filter_map(place => @get(place)) + @far
+}
+
+pub simd fn Echoes.count(self) -> Int {
+  @near.easts[..@near.size].count(east => east != absent) + @far.size
+}
+
 // These add up as blocks' checksums do.
-pub simd fn checksum(echoes: [Echo]) -> u32 {
+pub simd fn Echoes.checksum(self) -> u32 {
   var sum: u32 = 0
-  for found in echoes {
+  for place in 0..@near.size {
+    third = 2 *% @near.heights[place] +% u32(@is_ground[place])
+    mixed = block.hash(@near.easts[place], @near.norths[place], third)
+    sum +%= if @near.easts[place] == absent { 0 } else { mixed }
+  }
+
+  for found in @far {
     third = u32.wrap(2 * found.elevation + Int(found.is_ground))
     sum +%= block.hash(u32.wrap(found.x), u32.wrap(found.y), third)
   }

@@ -1,6 +1,7 @@
 // Inputs that several modules' tests share.
 import random
-import ./echo { Echo }
+import ./block
+import ./echo { Echo, Echoes }
 import ./grid { Grid, Point, Reading }
 import ./locator { Frame, FrameSide }
 import ./model { Canopy }
@@ -127,3 +128,10 @@ pub fn echoes_as_file(echoes: [Echo]) -> List<u8> {
 }
 
 type Meters = Decimal(3)
+
+pub fn block_of(list: [Echo], center: Point = origin) -> Echoes {
+  var echoes = Echoes(center)
+  echoes.near.begin(list.size)
+  echoes.settle(block.Doubts(), place => list[place])
+  echoes
+}

@@ -1,15 +1,18 @@
 // The ground under each cell, worked out from the levels of the patches around it.
-import ./block { Block }
+import ./block { Block, absent, block_points, depth_mm }
 import ./damage { Damage }
-import ./echo { Echo, Elevation }
+import ./echo { Echo, Echoes, Elevation }
 import ./grid { Point }
-import ./patches { Gauges, Patch, Patching, Width, page_side }
+import ./patches { Gauges, Patch, Patching, Spot, Width, page_side }
 import ./tile_counts { TileCounts }
 
 // Each page also has the patches that touch it, so that a cell only needs its own page.
 const stride = page_side + 2
 const page_levels = stride * stride
 pub const page_bytes = page_levels * 4
+
+// From the first of a block of three by three to the last.
+const nine_levels = 2 * stride + 3
 
 // A patch's level is an Elevation, or this.
 const no_level = i32.min_value()
@@ -41,23 +44,58 @@ pub fn Ground.new(patching: Patching, gauges: Gauges, points: Int, checksum: u32
 
 pub fn Ground.page_count(self) -> Size { @pages.tiles.size }
 
-// Fills the block with the echoes' heights, and leaves out those whose cells have no ground.
-pub fn Ground.subtract(self, echoes: [Echo], edit points: Block) fails Damage {
-  points.begin(echoes.size)
-  for place, found in echoes {
-    points.set(place, if @under(found) is some(ground) { above(found, ground) } else { none })
+// Fills the block with the echoes' heights, and leaves out those whose cells have no ground. They
+// have to be among those that were gauged.
+pub simd fn Ground.subtract(self, echoes: Echoes, edit points: Block) fails Damage {
+  points = echoes.near
+  spots = @patching.locate_block(points)
+
+  // A shuffled scan's levels aren't in the cache, so they're all asked for before any is used.
+  var firsts: [Size; block_points] = [0; block_points]
+  for place in 0..points.size {
+    if points.easts[place] == absent { continue }
+    first = @first_level(spots.get(place).patch)
+    @levels.prefetch(first)
+    @levels.prefetch(first + nine_levels - 1)
+    firsts[place] = first
+  }
+
+  for place in 0..points.size {
+    if points.easts[place] == absent { continue }
+    if @under(spots.get(place), firsts[place]) is some(ground) {
+      height = echoes.elevation_at(place) - ground
+      if height.abs() > depth_mm {
+        fail too_far_from_ground(echoes.get(place) else panic("it isn't absent"))
+      }
+
+      points.heights[place] = u32(depth_mm + height)
+    } else {
+      points.set(place, none)
+    }
+  }
+
+  for found in echoes.far {
+    spot = @patching.locate(found.x, found.y)
+    ground = @under(spot, @first_level(spot.patch)) else continue
+    height = grid.height_of(found.elevation - ground) else fail too_far_from_ground(found)
+    points.far.push(Point { x: found.x, y: found.y, height })
   }
 }
 
-// Returns none if the echo's cell has no ground. It has to be one of those that were gauged.
-inline fn Ground.under(self, found: Echo) -> Elevation? fails Damage {
-  (row, north) = @patching.locate(found.y)
-  (column, east) = @patching.locate(found.x)
-  patch = Patch { row, column }
+fn too_far_from_ground(found: Echo) -> Damage {
+  Damage { place: :position(found.x, found.y), flaw: :far_from_ground }
+}
+
+// Returns where the nine levels around the patch begin.
+inline fn Ground.first_level(self, patch: Patch) -> Size fails Damage {
   page = @pages.position(patch.page()) else fail Damage { flaw: :changed }
-  (page_row, page_column) = patch.in_page()
-  block = @levels[Int(page) * page_levels + page_row * stride + page_column..][..2 * stride + 3]
-  blend(block, @patching.width, north, east)
+  (row, column) = patch.in_page()
+  Int(page) * page_levels + row * stride + column
+}
+
+// Returns none if the cell has no ground.
+inline fn Ground.under(self, spot: Spot, first_level: Size) -> Elevation? {
+  blend(@levels[first_level..][..nine_levels], @patching.width, spot.north, spot.east)
 }
 
 // Returns the ground of a cell in the middle one of nine patches. `block` begins with the south
@@ -84,11 +122,4 @@ inline fn nearest_two(width: Width, cell: Int) -> (Int, [Int; 2]) {
   from_middle = 2 * cell + 1 - width
   from_first = if from_middle < 0 { from_middle + 2 * width } else { from_middle }
   (Int(from_middle >= 0), [2 * width - from_first, from_first])
-}
-
-inline fn above(found: Echo, ground: Elevation) -> Point fails Damage {
-  height = grid.height_of(found.elevation - ground)
-    else fail Damage { place: :position(found.x, found.y), flaw: :far_from_ground }
-
-  Point { x: found.x, y: found.y, height }
 }

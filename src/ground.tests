@@ -5,18 +5,23 @@ import ./model
 fn ground_of(echoes: [Echo], patching: Patching) -> Ground {
   var gauges = Gauges()
   for found in echoes {
-    patch = Patch { row: patching.locate(found.y).0, column: patching.locate(found.x).0 }
-    expect gauges.add(patch, Gauge.of(found), echoes.size)
+    patch = patching.locate(found.x, found.y).patch
+    expect gauges.add(patch, Gauge.of(found.elevation, found.is_ground), echoes.size)
   }
 
   Ground(patching, gauges, echoes.size, 0)
+}
+
+fn Ground.under_echo(self, found: Echo) -> Elevation? {
+  spot = @patching.locate(found.x, found.y)
+  @under(spot, @first_level(spot.patch))
 }
 
 const usual = Patching { cell_mm: 500, width: 8 }
 
 fn heights(echoes: [Echo], patching: Patching = usual) -> List<Point> {
   var points = Block(origin)
-  ground_of(echoes, patching).subtract(echoes, edit points)
+  ground_of(echoes, patching).subtract(fixtures.block_of(echoes), edit points)
   points.points()
 }
 
@@ -28,7 +33,7 @@ test "each cell's ground is the plain version's" (seed: u64, count: u8, terrain:
   patching = Patching { cell_mm: each(333, 1000), width: each(1, 2, 3, 8, 256) }
   echoes = scatter_echoes(seed, count, 9, terrain)
   ground = ground_of(echoes, patching)
-  expect echoes.map(found => ground.under(found))
+  expect echoes.map(found => ground.under_echo(found))
     == model.grounds(echoes, patching.cell_mm, patching.width)
 }
 
@@ -40,7 +45,7 @@ test "a classed patch's level is the mean of its ground points, rounded down" {
     at(1800, base - 5000),
     at(2700, base + 20_000),
   ]
-  expect ground_of(echoes, usual).under(echoes[3]) == base + 500
+  expect ground_of(echoes, usual).under_echo(echoes[3]) == base + 500
   expect heights(echoes).map(point => point.height) == [0, 50, 0, 1950]
 }
 
@@ -61,6 +66,16 @@ test "a point can be 600 m from its ground, either way, and no more" {
   }
 }
 
+test "so can one that has no place in the block" {
+  (sign, ground) = (each(1, -1), at(900_000_000, 840_000, true))
+  expect heights([ground, at(900_000_001, 840_000 + sign * 600_000)])[1].height
+    == u16(max(sign, 0) * 60_000)
+  expect heights([ground, at(900_000_001, 840_000 + sign * 600_001)]) fails Damage {
+    place: :position(900_000_001, 0),
+    flaw: :far_from_ground,
+  }
+}
+
 test "the corners of the map have ground too, with the largest and smallest patches" {
   far = grid.max_coordinate_mm
   echoes = [-far, far].flat_map(x => [at(x, echo.lowest_mm), at(x, -400_000)])
@@ -69,11 +84,25 @@ test "the corners of the map have ground too, with the largest and smallest patc
 }
 
 test "an echo far from all that were gauged means that the scan has changed" {
-  expect ground_of([at(0, 0)], usual).under(at(900_000, 0)) fails Damage { flaw: :changed, .. }
+  expect ground_of([at(0, 0)], usual).under_echo(at(900_000, 0)) fails Damage { flaw: :changed, .. }
 }
 
 test "patches keep their levels, however many pages there are" {
   echoes = List.filled_by(600, index => at(index * 40_000, index))
   ground = ground_of(echoes, usual)
-  expect echoes.all(found => ground.under(found) == found.elevation)
+  expect echoes.all(found => ground.under_echo(found) == found.elevation)
+}
+
+test "echoes get the same heights whether or not they have places in the block" (
+  seed: u64,
+  count: u8,
+  terrain: Terrain,
+) {
+  echoes = scatter_echoes(seed, count, 9, terrain)
+  patching = Patching { cell_mm: 333, width: each(1, 3, 8) }
+  center = Point { ..origin, x: each(0, block.square_mm / 2, grid.max_coordinate_mm) }
+  var points = Block(center)
+  ground_of(echoes, patching).subtract(fixtures.block_of(echoes, center), edit points)
+  expect points.points().sorted_by(point => "{point}")
+    == model.heights(echoes, patching.cell_mm, patching.width).sorted_by(point => "{point}")
 }

@@ -6,7 +6,7 @@ import io
 import masks
 import ./block { Block, Doubts, Row, block_points, depth_mm, lanes, square_mm }
 import ./damage { Damage }
-import ./echo { Echo, nanometers_per_mm }
+import ./echo { Echo, Echoes, nanometers_per_mm }
 import ./grid { Point, Reading }
 
 pub const signature = "LASF"
@@ -135,13 +135,12 @@ pub inline fn Header.each_echoes<E>(
   to: Int,
   piece_bytes: Int,
   edit buffer: List<u8>,
-  edit scratch: Block,
-  edit echoes: List<Echo>,
-  visit: fn([Echo]) fails E | Damage | io.Error,
+  edit echoes: Echoes,
+  visit: fn(Echoes) fails E | Damage | io.Error,
 ) fails E | Damage | io.Error {
-  rulers = @rulers(scratch, elevation_range)
+  rulers = @rulers(echoes.near, elevation_range)
   @each_run(file, from, to, piece_bytes, edit buffer, (records, number) => {
-    @decode_echoes(records, number, rulers, edit scratch, edit echoes)
+    @decode_echoes(records, number, rulers, edit echoes)
     visit(echoes)
   })
 }
@@ -183,26 +182,18 @@ simd fn Header.decode(self, records: [u8], number: Int, rulers: Rulers, edit poi
   points.settle(doubts, place => @read_point(records[place * @record_bytes..], number + place))
 }
 
-simd fn Header.decode_echoes(
-  self,
-  records: [u8],
-  number: Int,
-  rulers: Rulers,
-  edit scratch: Block,
-  edit echoes: List<Echo>,
-) fails Damage {
-  doubts = @decode_quickly(records, rulers, edit scratch, stored => {
+simd fn Header.decode_echoes(self, records: [u8], number: Int, rulers: Rulers, edit echoes: Echoes)
+    fails Damage {
+  doubts = @decode_quickly(records, rulers, edit echoes.near, stored => {
     // This is `echo.rounded` in floats, which are exact for any elevation that's in range.
     ((@axes[2].nanometers(stored) + F64(nanometers_per_mm / 2)) / F64(nanometers_per_mm)).floor()
   })
 
-  echo.list(
-    scratch,
-    doubts,
-    edit echoes,
-    place => @class_of(records[place * @record_bytes..]) == ground_class,
-    place => @read_echo(records[place * @record_bytes..], number + place),
-  )
+  for place in 0..echoes.near.size {
+    echoes.is_ground[place] = @class_of(records[place * @record_bytes..]) == ground_class
+  }
+
+  echoes.settle(doubts, place => @read_echo(records[place * @record_bytes..], number + place))
 }
 
 // `third_mm` rounds a record's third number, if that takes floats.

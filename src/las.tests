@@ -88,22 +88,16 @@ fn Header.plain_echoes(self, records: [u8]) -> (List<Echo>, Damage?) {
     if found is some(one) { echoes.push(one) }
   }
 
-  (echoes, none)
+  (echoes.sorted_by(found => "{found}"), none)
 }
 
 fn Header.fast_echoes(self, records: [u8]) -> (List<Echo>, Damage?) {
-  var scratch = Block(origin), echoes = List<Echo>()
-  @decode_echoes(
-    records,
-    1,
-    @rulers(scratch, elevation_range),
-    edit scratch,
-    edit echoes,
-  ) catch damage {
+  var echoes = Echoes(origin)
+  @decode_echoes(records, 1, @rulers(echoes.near, elevation_range), edit echoes) catch damage {
     return ([], damage)
   }
 
-  (echoes, none)
+  (echoes.list().sorted_by(found => "{found}"), none)
 }
 
 test "vectors read elevations and their classes as the plain way does" (seed: u64, count: u8) {

@@ -1,7 +1,8 @@
 // What a scan of elevations shows of each patch's level, while it's still being read.
 //
 // Patches are kept in square pages, and there's only a page where there are points.
-import ./echo { Echo, Elevation }
+import ./block { Block, Edge, block_points, square_mm }
+import ./echo { Elevation }
 import ./grid { CellSize, Coordinate, Tile }
 import ./tile_counts { TileCounts }
 
@@ -27,10 +28,79 @@ pub data Patching { cell_mm: CellSize, width: Width }
 // Rows and columns of patches are counted from the map's origin.
 pub data Patch { row: Int, column: Int }
 
-// Along one axis, returns a coordinate's patch, and its cell within that patch.
-pub inline fn Patching.locate(self, mm: Coordinate) -> (Int, Int) {
-  cell = mm.floor_div(@cell_mm)
-  (cell.floor_div(@width), cell.floor_mod(@width))
+// A cell's patch, and its row and column within that patch.
+pub data Spot { patch: Patch, north: Int, east: Int }
+
+pub fn Patching.locate(self, x: Coordinate, y: Coordinate) -> Spot {
+  (row, column) = (y.floor_div(@cell_mm), x.floor_div(@cell_mm))
+  Spot {
+    patch: Patch { row: row.floor_div(@width), column: column.floor_div(@width) },
+    north: row.floor_mod(@width),
+    east: column.floor_mod(@width),
+  }
+}
+
+// The spots of a block's places. Those that are absent have meaningless ones.
+pub type Spots { rows: Line, columns: Line }
+
+// Along one axis, each place's patch is counted from `first_patch`.
+data Line {
+  first_patch: Int,
+  patches: [u32; block_points] = [0; block_points],
+  cells: [u8; block_points] = [0; block_points],
+}
+
+// Does what `locate` does, with vectors.
+pub simd fn Patching.locate_block(self, points: Block) -> Spots {
+  Spots {
+    rows: @locate_along(points.south, points.norths),
+    columns: @locate_along(points.west, points.easts),
+  }
+}
+
+pub inline fn Spots.get(self, place: Int) -> Spot {
+  Spot {
+    patch: Patch {
+      row: @rows.first_patch + @rows.patches[place],
+      column: @columns.first_patch + @columns.patches[place],
+    },
+    north: @rows.cells[place],
+    east: @columns.cells[place],
+  }
+}
+
+// A place that's absent may wrap.
+inline fn Patching.locate_along(self, edge: Edge, distances: [u32; block_points]) -> Line {
+  // A cell that's wider than the block's square is treated as if it were just that wide, and ended
+  // in the same place.
+  cell_mm = min(@cell_mm, square_mm)
+  lead_mm = u32(max(edge.floor_mod(@cell_mm) - (@cell_mm - cell_mm), 0))
+  first_cell = edge.floor_div(@cell_mm)
+  lead_cells = u32(first_cell.floor_mod(@width))
+  (by_cell, by_width) = (Divisor(cell_mm), Divisor(@width))
+  var line = Line { first_patch: first_cell.floor_div(@width) }
+  for place in 0..block_points {
+    cell = by_cell.divide(distances[place] +% lead_mm) +% lead_cells
+    patch = by_width.divide(cell)
+    line.patches[place] = patch
+    line.cells[place] = u8.wrap(cell -% patch *% u32(@width))
+  }
+
+  line
+}
+
+// Divides as the locator's does, but numbers up to 2^31.
+type Divisor { multiplier: u32, shift: Int } where 0 <= shift <= 30
+
+fn Divisor.new(divisor: Int) -> Divisor {
+  require 1 <= divisor <= square_mm
+
+  shift = (divisor - 1).bit_width()
+  Divisor { multiplier: u32((1 << (31 + shift)).ceil_div(divisor)), shift }
+}
+
+inline fn Divisor.divide(self, number: u32) -> u32 {
+  u32((u64(number <<% 1) * u64(@multiplier)) >> 32) >> @shift
 }
 
 pub inline fn Patch.page(self) -> Tile {
@@ -46,8 +116,8 @@ pub inline fn Patch.in_page(self) -> (Int, Int) {
 // there are none, the lowest elevation. By default it has no points.
 pub type Gauge { ground_points: Size = 0, mm: Int = Int.max_value() }
 
-pub inline fn Gauge.of(point: Echo) -> Gauge {
-  Gauge { ground_points: Int(point.is_ground), mm: point.elevation }
+pub inline fn Gauge.of(elevation: Elevation, is_ground: Bool) -> Gauge {
+  Gauge { ground_points: Int(is_ground), mm: elevation }
 }
 
 pub inline fn Gauge.merge(self, other: Gauge) -> Gauge {

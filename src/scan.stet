@@ -2,7 +2,7 @@
 import io
 import ./block { Block }
 import ./damage { Damage }
-import ./echo { Echo }
+import ./echo { Echoes }
 import ./grid { Point }
 import ./ground { Ground }
 import ./las
@@ -78,7 +78,7 @@ pub fn Scan.center(self, has_elevations: Bool = false) -> Point fails io.Error {
     {
       if has_elevations {
         @each_echoes(from, to, edit reader, echoes => {
-          if echoes.first() is some(first) { seen.push((first.x, first.y)) }
+          if echoes.list().first() is some(first) { seen.push((first.x, first.y)) }
         })
       } else {
         @each_heights(from, to, edit reader, points => {
@@ -103,12 +103,12 @@ pub type Reader {
   buffer: List<u8> = [],
   lines: xyz.Lines = xyz.Lines(),
   points: Block,
-  echoes: List<Echo> = [],
+  echoes: Echoes,
 }
 
 // It reads about `piece_bytes` at once.
 pub fn Reader.new(center: Point, piece_bytes: Int) -> Reader {
-  Reader { piece_bytes, points: Block(center) }
+  Reader { piece_bytes, points: Block(center), echoes: Echoes(center) }
 }
 
 // Visits the points that begin in the bytes `from..to`, a block at a time. It returns a checksum of
@@ -124,7 +124,7 @@ pub inline fn Scan.each_block<E>(
   if @ground is some(ground) {
     var points = copy reader.points
     @each_echoes(from, to, edit reader, echoes => {
-      checksum +%= echo.checksum(echoes)
+      checksum +%= echoes.checksum()
       ground.subtract(echoes, edit points)
       visit(points)
     })
@@ -156,13 +156,13 @@ inline fn Scan.each_heights<E>(
   }
 }
 
-// The same, for a scan of elevations. The echoes come in the file's order.
+// The same, for a scan of elevations.
 pub inline fn Scan.each_echoes<E>(
   self,
   from: Int,
   to: Int,
   edit reader: Reader,
-  visit: fn([Echo]) fails E | Damage | io.Error,
+  visit: fn(Echoes) fails E | Damage | io.Error,
 ) fails E | Damage | io.Error {
   piece_bytes = reader.piece_bytes
   match @format {
@@ -172,21 +172,12 @@ pub inline fn Scan.each_echoes<E>(
       to,
       piece_bytes,
       edit reader.buffer,
-      edit reader.points,
       edit reader.echoes,
       visit,
     )
     :text => for start in from..to by piece_bytes {
       end = min(start + piece_bytes, to)
-      reader.lines.each_echoes(
-        @file,
-        start,
-        end,
-        edit reader.buffer,
-        edit reader.points,
-        edit reader.echoes,
-        visit,
-      )
+      reader.lines.each_echoes(@file, start, end, edit reader.buffer, edit reader.echoes, visit)
     }
   }
 }

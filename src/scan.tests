@@ -1,5 +1,6 @@
 import random
 import system { FakeDisk }
+import ./echo { Echo }
 
 with Fs, Disk, FileInfo, FileControl = FakeDisk.new()
 
@@ -167,7 +168,12 @@ fn read_echoes(contents: [u8], piece: Int = 1000) -> List<Echo> {
   scan = Scan(file)
   var reader = Reader(point_number(0), 999), echoes = List<Echo>()
   for from in scan.start..scan.end by piece {
-    scan.each_echoes(from, min(from + piece, scan.end), edit reader, found => echoes.extend(found))
+    scan.each_echoes(
+      from,
+      min(from + piece, scan.end),
+      edit reader,
+      found => echoes.append(found.list()),
+    )
   }
 
   echoes

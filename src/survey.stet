@@ -2,7 +2,7 @@
 import cores
 import ./block
 import ./damage { Damage }
-import ./echo { Echo }
+import ./echo { Echoes }
 import ./grid { Point }
 import ./ground { Ground }
 import ./parts { Parts }
@@ -37,8 +37,8 @@ fn gauge_parts(scan: Scan, center: Point, patching: Patching, limits: Limits) {
   while Findings.take_part() is some(part) {
     from = scan.start + part * limits.part_bytes
     scan.each_echoes(from, min(from + limits.part_bytes, scan.end), edit reader, echoes => {
-      points += echoes.size
-      checksum +%= echo.checksum(echoes)
+      points += echoes.count()
+      checksum +%= echoes.checksum()
       gauge(echoes, patching, edit batch)
       if batch.size >= limits.batch_gauges {
         Findings.add(batch)
@@ -53,15 +53,26 @@ fn gauge_parts(scan: Scan, center: Point, patching: Patching, limits: Limits) {
   Findings.add_summary(points, checksum)
 }
 
+simd fn gauge(echoes: Echoes, patching: Patching, edit batch: List<(Patch, Gauge)>) {
+  spots = patching.locate_block(echoes.near)
+  for place in 0..echoes.near.size {
+    if echoes.near.easts[place] == block.absent { continue }
+    found = Gauge.of(echoes.elevation_at(place), echoes.is_ground[place])
+    add_gauge(edit batch, spots.get(place).patch, found)
+  }
+
+  for found in echoes.far {
+    patch = patching.locate(found.x, found.y).patch
+    add_gauge(edit batch, patch, Gauge.of(found.elevation, found.is_ground))
+  }
+}
+
 // In the order of a flight, several points in a row are usually in one patch, and share a gauge.
-fn gauge(echoes: [Echo], patching: Patching, edit batch: List<(Patch, Gauge)>) {
-  for found in echoes {
-    patch = Patch { row: patching.locate(found.y).0, column: patching.locate(found.x).0 }
-    if edit batch.last() is some(latest) and latest.0 == patch {
-      latest.1 = latest.1.merge(Gauge.of(found))
-    } else {
-      batch.push((patch, Gauge.of(found)))
-    }
+inline fn add_gauge(edit batch: List<(Patch, Gauge)>, patch: Patch, found: Gauge) {
+  if edit batch.last() is some(latest) and latest.0 == patch {
+    latest.1 = latest.1.merge(found)
+  } else {
+    batch.push((patch, found))
   }
 }
 

@@ -1,6 +1,7 @@
 import io
 import system { FakeDisk }
 import ./block { Block }
+import ./echo { Echo }
 import ./fixtures { Terrain, origin, scatter_echoes }
 import ./model
 
@@ -20,9 +21,9 @@ fn survey_of(contents: [u8], workers: Int, pages: Int = 99) -> Ground {
 fn expect_as_plain(echoes: [Echo], workers: Int) {
   found = survey_of(fixtures.echoes_as_file(echoes), workers)
   var points = Block(origin)
-  found.subtract(echoes, edit points)
+  found.subtract(fixtures.block_of(echoes), edit points)
   expect points.points() == model.heights(echoes, narrow.cell_mm, narrow.width)
-  expect found.points == echoes.size and found.checksum == echo.checksum(echoes)
+  expect found.points == echoes.size and found.checksum == fixtures.block_of(echoes).checksum()
 }
 
 test "each point is gauged once, in any order" (seed: u64, count: u8, terrain: Terrain) {

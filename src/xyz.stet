@@ -4,7 +4,7 @@ import masks
 import ./block { Block, Doubts, block_points }
 import ./column_names
 import ./damage { Damage, Flaw }
-import ./echo { Echo }
+import ./echo { Echo, Echoes }
 import ./grid { Point, Reading }
 import ./shapes { Shapes, blank, shape_bytes }
 
@@ -57,21 +57,14 @@ pub inline fn Lines.each_echoes<E>(
   from: Int,
   to: Int,
   edit buffer: List<u8>,
-  edit scratch: Block,
-  edit echoes: List<Echo>,
-  visit: fn([Echo]) fails E | Damage | io.Error,
+  edit echoes: Echoes,
+  visit: fn(Echoes) fails E | Damage | io.Error,
 ) fails E | Damage | io.Error {
   each_run(file, from, to, edit buffer, edit @starts, (text, offset, starts) => {
-    doubts = @shapes.read_elevations(text, starts, max_line_bytes, edit scratch)
-    echo.list(
-      scratch,
-      with_lost_breaks(doubts, text, starts),
-      edit echoes,
-      _ => false,
-      line => {
-        read_echo(file, offset + starts[line], text[starts[line]..starts[line + 1] - 1])
-      },
-    )
+    doubts = @shapes.read_elevations(text, starts, max_line_bytes, edit echoes.near)
+    echoes.settle(with_lost_breaks(doubts, text, starts), line => {
+      read_echo(file, offset + starts[line], text[starts[line]..starts[line + 1] - 1])
+    })
 
     visit(echoes)
   })

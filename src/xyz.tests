@@ -234,21 +234,9 @@ test "a mixture of shapes is read as the general parser reads it" (seed: u64, co
 fn echoes_in(text: [u8]) -> List<Echo> {
   Fs.files["scan"] = copy text
   file = io.open("scan")
-  var echoes = List<Echo>()
-  var buffer = List<u8>()
-  var lines = Lines()
-  var scratch = Block(origin)
-  var found = List<Echo>()
-  lines.each_echoes(
-    file,
-    0,
-    text.size,
-    edit buffer,
-    edit scratch,
-    edit found,
-    full => echoes.extend(full),
-  )
-  echoes
+  var echoes = List<Echo>(), buffer = List<u8>(), lines = Lines(), found = Echoes(origin)
+  lines.each_echoes(file, 0, text.size, edit buffer, edit found, full => echoes.append(full.list()))
+  echoes.sorted_by(one => "{one}")
 }
 
 test "the fast path reads elevations of four digits, and only as elevations" {
@@ -274,7 +262,8 @@ test "a mixture of elevations is read as the general parser reads it" (seed: u64
     })
     .filter(line => (parse_echo(line) is not none) catch :bad_elevation { false })
 
-  expect echoes_in(lines.join("\n") + "\n") == lines.filter_map(line => parse_echo(line))
+  expect echoes_in(lines.join("\n") + "\n")
+    == lines.filter_map(line => parse_echo(line)).sorted_by(one => "{one}")
 }
 
 test "an elevation that's out of range is refused among others of its shape" {
