@@ -55,12 +55,9 @@ const max_tiles = 1_000_000_000
 const max_trees = 64 << 10
 
 // A page's gauges are freed once its levels have been worked out. Each has an allowance for its
-// entry in the table of pages, which for gauges is still growing.
+// entry in a table of pages.
 const gauge_page_bytes = patches.page_bytes + 128
-const ground_page_bytes = ground.page_bytes + 48
-
-// A worker's batch of these fits in the least scratch space.
-const batch_gauges = 4096
+const ground_page_bytes = ground.page_bytes + 96
 
 const part_bytes = 2 << 20
 
@@ -120,8 +117,10 @@ fn Budget.limit(self) -> Int {
 // While the ground is being found, the workers have no rasters or bins, and it can have their room.
 // What's kept of it has to leave enough for the other passes.
 pub fn Budget.survey_limits(self) -> survey.Limits {
+  // A worker's batches fit in the least scratch space, and it may add one's pages past the limit.
+  each_worker = thread_bytes + min_scratch_bytes + patches.batch_gauges * gauge_page_bytes
   room =
-    @limit() - runtime_bytes - @workers * (thread_bytes + min_scratch_bytes) - patches.slab_bytes
+    @limit() - runtime_bytes - @workers * each_worker - patches.stripe_count * patches.slab_bytes
   pages = min(
     room / (gauge_page_bytes + ground_page_bytes),
     (@limit() - least_limit(@tile_side)) / ground_page_bytes,
@@ -131,7 +130,6 @@ pub fn Budget.survey_limits(self) -> survey.Limits {
     workers: @workers,
     part_bytes,
     buffer_bytes: @buffer_bytes(),
-    batch_gauges,
     pages: min(pages, max_tiles),
   }
 }

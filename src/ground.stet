@@ -27,19 +27,25 @@ pub type Ground {
   pub readonly checksum: u32,
 }
 
-pub fn Ground.new(patching: Patching, gauges: Gauges, points: Int, checksum: u32) -> Ground {
-  var levels = List<i32>()
-  levels.reserve_exact(gauges.pages.tiles.size * page_levels)
-  for page in gauges.pages.tiles {
+pub fn Ground.new(patching: Patching, stripes: [Gauges], points: Int, checksum: u32) -> Ground {
+  is_classed = stripes.any(gauges => gauges.has_ground_points)
+  var pages = TileCounts(), levels = List<i32>()
+  for gauges in stripes {
+    for page in gauges.pages.tiles { pages.add(page, 0) }
+  }
+
+  levels.reserve_exact(pages.tiles.size * page_levels)
+  for page in pages.tiles {
     for row in -1..=page_side {
       for column in -1..=page_side {
         patch = Patch { row: page.row * page_side + row, column: page.column * page_side + column }
-        levels.push(if gauges.level(patch) is some(level) { i32(level) } else { no_level })
+        level = stripes[patch.stripe()].get(patch).level(is_classed)
+        levels.push(if level is some(mm) { i32(mm) } else { no_level })
       }
     }
   }
 
-  Ground { patching, pages: gauges.pages, levels, points, checksum }
+  Ground { patching, pages, levels, points, checksum }
 }
 
 pub fn Ground.page_count(self) -> Size { @pages.tiles.size }

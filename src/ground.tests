@@ -3,13 +3,13 @@ import ./patches { Gauge }
 import ./model
 
 fn ground_of(echoes: [Echo], patching: Patching) -> Ground {
-  var gauges = Gauges()
+  var stripes = List.filled_by(patches.stripe_count, _ => Gauges())
   for found in echoes {
     patch = patching.locate(found.x, found.y).patch
-    expect gauges.add(patch, Gauge.of(found.elevation, found.is_ground), echoes.size)
+    _ = stripes[patch.stripe()].add([(patch, Gauge.of(found.elevation, found.is_ground))])
   }
 
-  Ground(patching, gauges, echoes.size, 0)
+  Ground(patching, stripes, echoes.size, 0)
 }
 
 fn Ground.under_echo(self, found: Echo) -> Elevation? {

@@ -12,9 +12,15 @@ const page_bits = 3
 pub const page_side = 1 << page_bits
 const page_patches = page_side * page_side
 
-// Pages are allocated this many at a time, so that adding one never moves the others.
-const slab_pages = 256
+// Pages are dealt out to stripes, so that several workers can add to them at once.
+pub const stripe_count = 16
+
+// A stripe allocates this many pages at a time, so that adding one never moves the others.
+const slab_pages = 64
 const slab_patches = slab_pages * page_patches
+
+// It's given up to this many gauges at a time.
+pub const batch_gauges = 256
 
 // A Gauge is two Ints.
 pub const page_bytes = page_patches * 16
@@ -107,6 +113,11 @@ pub inline fn Patch.page(self) -> Tile {
   Tile { row: @row >> page_bits, column: @column >> page_bits }
 }
 
+pub inline fn Patch.stripe(self) -> Int {
+  page = @page()
+  4 * (page.row & 3) + (page.column & 3)
+}
+
 // Its row and column in its page.
 pub inline fn Patch.in_page(self) -> (Int, Int) {
   (@row & (page_side - 1), @column & (page_side - 1))
@@ -137,37 +148,48 @@ pub fn Gauge.level(self, is_classed: Bool) -> Elevation? {
   if is_classed or @mm == Int.max_value() { none } else { @mm }
 }
 
+// The gauges of the patches in one stripe.
 pub type Gauges {
   // Only the pages' positions are used, and not their counts.
   pub readonly pages: TileCounts = TileCounts(),
   slabs: List<List<Gauge>> = [],
-  is_classed: Bool = false,
+  pub readonly has_ground_points: Bool = false,
 }
 
 pub fn Gauges.new() -> Gauges { Gauges {} }
 
-// Returns false, and adds nothing, if that would take more than `max_pages`.
-pub inline fn Gauges.add(edit self, patch: Patch, gauge: Gauge, max_pages: Int) -> Bool {
-  page =
-    Int(@pages.position(patch.page()) else @add_page(patch.page(), max_pages) else return false)
-  at = index_of(patch, page)
-  edit kept = @slabs[at / slab_patches][at % slab_patches]
-  kept = kept.merge(gauge)
-  @is_classed |= gauge.ground_points > 0
-  true
+// Returns how many more pages that took.
+pub simd fn Gauges.add(edit self, batch: [(Patch, Gauge)]) -> Int {
+  require batch.size <= batch_gauges
+
+  // A shuffled scan's gauges aren't in the cache, so they're all asked for before any is used.
+  pages_before = @pages.tiles.size
+  var indexes: [Size; batch_gauges] = [0; batch_gauges]
+  for k, (patch, _) in batch {
+    at = index_of(patch, @pages.position(patch.page()) else @add_page(patch.page()))
+    @slabs[at / slab_patches].prefetch(at % slab_patches)
+    indexes[k] = at
+  }
+
+  for k, (_, gauge) in batch {
+    edit kept = @slabs[indexes[k] / slab_patches][indexes[k] % slab_patches]
+    kept = kept.merge(gauge)
+    @has_ground_points |= gauge.ground_points > 0
+  }
+
+  @pages.tiles.size - pages_before
 }
 
-fn Gauges.add_page(edit self, page: Tile, max_pages: Int) -> u32? {
+fn Gauges.add_page(edit self, page: Tile) -> u32 {
   position = @pages.tiles.size
-  if position >= max_pages { return none }
   if position % slab_pages == 0 { @slabs.push(List.filled(slab_patches, Gauge {})) }
   @pages.add(page, 0)
   u32(position)
 }
 
-pub fn Gauges.level(self, patch: Patch) -> Elevation? {
-  at = index_of(patch, try @pages.position(patch.page()))
-  @slabs[at / slab_patches][at % slab_patches].level(@is_classed)
+pub fn Gauges.get(self, patch: Patch) -> Gauge {
+  at = index_of(patch, @pages.position(patch.page()) else return Gauge {})
+  @slabs[at / slab_patches][at % slab_patches]
 }
 
 inline fn index_of(patch: Patch, page: Size) -> Size {

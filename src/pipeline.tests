@@ -277,13 +277,7 @@ fn run_elevations(
 ) -> List<(Int, Int, Int)> {
   Fs.files["scan"] = fixtures.echoes_as_file(echoes)
   file = io.open("scan")
-  limits = survey.Limits {
-    workers: shares.workers,
-    part_bytes: 999,
-    buffer_bytes: 999,
-    batch_gauges: 9,
-    pages: 999,
-  }
+  limits = survey.Limits { workers: shares.workers, part_bytes: 999, buffer_bytes: 999, pages: 999 }
 
   ground =
     survey.find_ground(Scan(file), fixtures.origin, Patching { cell_mm: 1000, width }, limits)

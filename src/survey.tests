@@ -14,7 +14,7 @@ fn survey_of(contents: [u8], workers: Int, pages: Int = 99) -> Ground {
   Fs.files["scan"] = copy contents
   file = io.open("scan")
   part_bytes = contents.size / 7 + 1
-  limits = Limits { workers, part_bytes, buffer_bytes: 999, batch_gauges: 5, pages }
+  limits = Limits { workers, part_bytes, buffer_bytes: 999, pages }
   find_ground(Scan(file), origin, narrow, limits)
 }
 
@@ -34,6 +34,16 @@ test "each point is gauged once, in any order" (seed: u64, count: u8, terrain: T
 test "the ground is the same however the workers take turns" {
   echoes = scatter_echoes(1, 60, 1, each(Terrain.shore, Terrain.thicket))
   simulate(only: [], () => expect_as_plain(echoes, 3))
+}
+
+test "so it is when they hand over many batches for the same patches" {
+  echoes = scatter_echoes(1, 500, 2, each(Terrain.shore, Terrain.basin))
+    .map(found => Echo { ..found, x: found.x + 2000, y: found.y + 2000 })
+  file = fixtures.echoes_as_file(echoes + echoes + echoes + echoes)
+  expected = model.heights(echoes, narrow.cell_mm, narrow.width)
+  var points = Block(origin)
+  survey_of(file, each(1, 3)).subtract(fixtures.block_of(echoes), edit points)
+  expect points.points() == expected
 }
 
 test "only pages with points count toward the limit, however far apart they are" {
