@@ -59,6 +59,9 @@ const max_trees = 64 << 10
 const gauge_page_bytes = patches.page_bytes + 128
 const ground_page_bytes = ground.page_bytes + 96
 
+// A large heap is rounded up to pages of 2 MB, in a few places.
+const huge_page_slack_bytes = 6 << 20
+
 const part_bytes = 2 << 20
 
 pub data TooLittleMemory { needed: Int }
@@ -122,7 +125,7 @@ pub fn Budget.survey_limits(self) -> survey.Limits {
   room =
     @limit() - runtime_bytes - @workers * each_worker - patches.stripe_count * patches.slab_bytes
   pages = min(
-    room / (gauge_page_bytes + ground_page_bytes),
+    (room - min(room / 8, huge_page_slack_bytes)) / (gauge_page_bytes + ground_page_bytes),
     (@limit() - least_limit(@tile_side)) / ground_page_bytes,
   )
 

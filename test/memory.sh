@@ -53,3 +53,34 @@ STET_CORES=4 /usr/bin/time -f %M -o peak \
 test "$code" = 2
 grep -q tiles refusal
 test "$(tail -n 1 peak)" -le $((12 * 1024))
+
+# The ground of a square estate 5 km wide fits in 64M. Each patch has a low point in the scan's first
+# half and a high one in its second, so the rasters fill their share too.
+awk 'BEGIN {
+  for (half = 0; half < 2; half++)
+    for (y = 30; y < 5034; y += 4)
+      for (x = 30; x < 5034; x += 4) print x + half, y, 800 + x / 4 + half * ((7 * x + y) % 23)
+}' > slope.xyz
+check 64 4 slope.xyz --elevations
+
+# Limits from too little for the ground to just enough are all kept to.
+for cores in 1 4 16; do
+  megabytes=28
+  until STET_CORES=$cores /usr/bin/time -f %M -o peak \
+    "$PROGRAM" find slope.xyz --elevations -m "${megabytes}M" > actual 2> refusal; do
+    grep -q 'raise --memory or --patch$' refusal
+    test "$(tail -n 1 peak)" -le $((megabytes * 1024))
+    megabytes=$((megabytes + 1))
+    test "$megabytes" -le 70
+  done
+  echo "slope.xyz on $cores cores: a peak of $(cat peak)K with the least limit, ${megabytes}M"
+  cmp expected actual
+  test "$(cat peak)" -le $((megabytes * 1024))
+done
+
+check 12 4 estate.las --elevations
+check 32 16 flown.las --elevations --cell 0.1
+
+# Empty land between distant woods needs no room.
+awk 'BEGIN { for (i = 0; i < 2000; i++) print 9e5 * int(i / 2), -7e5 * int(i / 2), 9 * i / 2 - 499 }' > woods.xyz
+check 12 4 woods.xyz --elevations
