@@ -6,6 +6,7 @@ part proofs/locator
 
 import masks
 import ./block { Block, BlockSize, absent, block_points, lanes, square_mm }
+import ./divisor { Divisor, a_divisor_is_exact }
 import ./grid { Coordinate, Grid, Height, Point, Sample, Tile }
 import ./packing { Packing }
 
@@ -200,37 +201,6 @@ simd fn Locator.find_strays(edit self, points: Block) {
     @strays.push(@frame.layout.locate(point))
     @tallest = max(@tallest, point.height)
   }
-}
-
-// Divides numbers below 2^29 exactly, by multiplying (Granlund and Montgomery, 1994).
-type Divisor { multiplier: u32, shift: Int } where 0 <= shift <= 30
-
-fn Divisor.new(divisor: Int) -> Divisor {
-  require 1 <= divisor <= square_mm
-
-  claim result.is_for(divisor)
-
-  shift = (divisor - 1).bit_width()
-  Divisor { multiplier: u32((1 << (30 + shift)).ceil_div(divisor)), shift }
-}
-
-inline fn Divisor.divide(self, number: u32) -> u32 {
-  u32((u64(number <<% 2) * u64(@multiplier)) >> 32) >> @shift
-}
-
-pub proof fn a_divisor_is_exact(divisor: Divisor, cell_mm: Int, number: u32) {
-  require divisor.is_for(cell_mm), number < 1 << 29
-
-  claim divisor.divide(number) == number / cell_mm
-
-  scale = 1 << (30 + divisor.shift)
-  rounding_up_is_harmless(number, cell_mm, divisor.multiplier, scale)
-}
-
-// The multiplier is a power of two over `cell_mm`, rounded up.
-spec fn Divisor.is_for(self, cell_mm: Int) -> Bool {
-  1 <= cell_mm <= 1 << @shift
-    and 1 << (30 + @shift) <= @multiplier * cell_mm < (1 << (30 + @shift)) + cell_mm
 }
 
 // Along one axis, the frame is at most half as wide as a block's square, and lies inside it.

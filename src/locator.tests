@@ -112,12 +112,3 @@ test "it agrees with the plain version in the frame, beside it and beyond the bl
 
   expect_as_plain(layout, readings[3..], each(0, 1, 3, max_frame_side))
 }
-
-test "a Divisor is exact on both sides of a multiple" (drawn: u32, near: u32) {
-  divisor = ((Int(drawn) % square_mm) >> each(0, 10, 20)) + 1
-  for multiple in [Int(near) % (1 << 29), (1 << 29) - 1].map(n => n.round_down(divisor)) {
-    for number in max(multiple - 1, 0)..=multiple {
-      expect Divisor(divisor).divide(u32(number)) == number / divisor
-    }
-  }
-}

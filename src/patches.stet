@@ -2,6 +2,7 @@
 //
 // Patches are kept in square pages, and there's only a page where there are points.
 import ./block { Block, Edge, block_points, square_mm }
+import ./divisor { Divisor }
 import ./echo { Elevation }
 import ./grid { CellSize, Coordinate, Tile }
 import ./tile_counts { TileCounts }
@@ -93,20 +94,6 @@ inline fn Patching.locate_along(self, edge: Edge, distances: [u32; block_points]
   }
 
   line
-}
-
-// Divides as the locator's does, but numbers up to 2^31.
-type Divisor { multiplier: u32, shift: Int } where 0 <= shift <= 30
-
-fn Divisor.new(divisor: Int) -> Divisor {
-  require 1 <= divisor <= square_mm
-
-  shift = (divisor - 1).bit_width()
-  Divisor { multiplier: u32((1 << (31 + shift)).ceil_div(divisor)), shift }
-}
-
-inline fn Divisor.divide(self, number: u32) -> u32 {
-  u32((u64(number <<% 1) * u64(@multiplier)) >> 32) >> @shift
 }
 
 pub inline fn Patch.page(self) -> Tile {

@@ -1,18 +1,5 @@
 part of locator
 
-proof fn rounding_up_is_harmless(number: Int, cell_mm: Int, multiplier: Int, scale: Int) {
-  require 0 <= number,
-    1 <= cell_mm,
-    scale <= multiplier * cell_mm < scale + cell_mm,
-    number * cell_mm < scale
-
-  claim number * multiplier / scale == number / cell_mm
-
-  quotient = number / cell_mm
-  prove quotient * scale <= number * multiplier
-  prove number * multiplier < (quotient + 1) * scale
-}
-
 proof fn frame_fits(layout: Grid, center: Coordinate, side: FrameSide) {
   require side <= square_mm / 2 / (layout.cell_mm * layout.tile_side)
 
