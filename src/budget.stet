@@ -72,6 +72,7 @@ pub TooLittleMemory is Shown {
 
 // The part that's decided before the first pass.
 pub type Budget {
+  limit: Size,
   pub readonly workers: Int,
   scratch_bytes: Int,
   tile_side: TileSide,
@@ -82,6 +83,7 @@ pub type Budget {
   claim 0 < @workers <= 1 << 36
     and min_scratch_bytes <= @scratch_bytes <= max_scratch_bytes
     and 1 << 20 <= @shared_bytes <= 1 << 56
+  claim @limit >= least_limit(@tile_side)
 
 // The workers get at most half of the memory, so a low limit may mean fewer of them than `threads`.
 pub fn Budget.new(limit: Size, threads: Int, tile_side: TileSide) -> Budget {
@@ -91,6 +93,7 @@ pub fn Budget.new(limit: Size, threads: Int, tile_side: TileSide) -> Budget {
   claim if succeeds {
     1 <= result.workers <= threads
       and result.tile_side == tile_side
+      and result.limit == limit
       and runtime_bytes
           + result.workers * (thread_bytes + two_windows(tile_side) + result.scratch_bytes)
           + result.shared_bytes
@@ -106,27 +109,31 @@ pub fn Budget.new(limit: Size, threads: Int, tile_side: TileSide) -> Budget {
   scratch_bytes =
     min(half / workers - worker_bytes(tile_side, 0), max_scratch_bytes).round_down(scratch_per_key)
   shared_bytes = limit - runtime_bytes - workers * worker_bytes(tile_side, scratch_bytes)
-  Budget { workers, scratch_bytes, tile_side, shared_bytes }
+  Budget { limit, workers, scratch_bytes, tile_side, shared_bytes }
 }
 
 fn least_limit(tile_side: TileSide) -> Int {
   runtime_bytes + 2 * worker_bytes(tile_side, min_scratch_bytes)
 }
 
-fn Budget.limit(self) -> Int {
-  runtime_bytes + @workers * worker_bytes(@tile_side, @scratch_bytes) + @shared_bytes
-}
-
 // While the ground is being found, the workers have no rasters or bins, and it can have their room.
 // What's kept of it has to leave enough for the other passes.
 pub fn Budget.survey_limits(self) -> survey.Limits {
+  claim if result.pages > 0 {
+    runtime_bytes
+        + result.workers * (thread_bytes + min_scratch_bytes)
+        + patches.stripe_count * patches.slab_bytes
+        + (result.pages + result.workers * patches.batch_gauges) * gauge_page_bytes
+        + result.pages * ground_page_bytes
+      <= @limit
+  }
+
   // A worker's batches fit in the least scratch space, and it may add one's pages past the limit.
   each_worker = thread_bytes + min_scratch_bytes + patches.batch_gauges * gauge_page_bytes
-  room =
-    @limit() - runtime_bytes - @workers * each_worker - patches.stripe_count * patches.slab_bytes
+  room = @limit - runtime_bytes - @workers * each_worker - patches.stripe_count * patches.slab_bytes
   pages = min(
     (room - min(room / 8, huge_page_slack_bytes)) / (gauge_page_bytes + ground_page_bytes),
-    (@limit() - least_limit(@tile_side)) / ground_page_bytes,
+    (@limit - least_limit(@tile_side)) / ground_page_bytes,
   )
 
   survey.Limits {
@@ -141,7 +148,9 @@ pub fn Budget.survey_limits(self) -> survey.Limits {
 pub fn Budget.beside_ground(self, pages: Size) -> Budget {
   require pages <= @survey_limits().pages
 
-  Budget(@limit() - pages * ground_page_bytes, @workers, @tile_side)
+  claim succeeds and result.limit + pages * ground_page_bytes == @limit
+
+  Budget(@limit - pages * ground_page_bytes, @workers, @tile_side)
 }
 
 // The rasters are for one job at a time. Smoothing takes the most, as a window may cover nine

@@ -99,11 +99,22 @@ pub simd fn Echoes.checksum(self) -> u32 {
 // Half a millimeter always goes up. If that depended on the number, or on a float's error, then
 // raising the whole scan could change a tree's height.
 pub fn rounded(nanometers: Int) -> Elevation? {
+  claim (result is not none) == (-500_000_000_000 <= nanometers <= 9_000_000_000_000)
+  claim if result is some(mm) { -500_000 <= nanometers - 1_000_000 * mm < 500_000 }
+
   if not lowest_mm * nanometers_per_mm <= nanometers <= highest_mm * nanometers_per_mm {
     return none
   }
 
   (nanometers + nanometers_per_mm / 2).floor_div(nanometers_per_mm)
+}
+
+pub proof fn raising_does_not_change_the_rounding(nanometers: Int, raised: Int, rise_mm: Int) {
+  require raised == nanometers + 1_000_000 * rise_mm
+
+  claim if rounded(nanometers) is some(before) and rounded(raised) is some(after) {
+    after == before + rise_mm
+  }
 }
 
 // Rounds by the number's own digits. `meters` is the float that it has been read as.

@@ -2,7 +2,7 @@
 //
 // Patches are kept in square pages, and there's only a page where there are points.
 import ./block { Block, Edge, block_points, square_mm }
-import ./divisor { Divisor }
+import ./divisor { Divisor, a_divisor_is_exact }
 import ./echo { Elevation }
 import ./grid { CellSize, Coordinate, Tile }
 import ./tile_counts { TileCounts }
@@ -39,6 +39,8 @@ pub data Patch { row: Int, column: Int }
 pub data Spot { patch: Patch, north: Int, east: Int }
 
 pub fn Patching.locate(self, x: Coordinate, y: Coordinate) -> Spot {
+  claim @is_spot_of(result, x, y)
+
   (row, column) = (y.floor_div(@cell_mm), x.floor_div(@cell_mm))
   Spot {
     patch: Patch { row: row.floor_div(@width), column: column.floor_div(@width) },
@@ -59,6 +61,12 @@ data Line {
 
 // Does what `locate` does, with vectors.
 pub simd fn Patching.locate_block(self, points: Block) -> Spots {
+  claim every place in 0..block_points {
+    if points.easts[place] < square_mm and points.norths[place] < square_mm {
+      @is_spot_of(result.get(place), points.x_at(place), points.y_at(place))
+    }
+  }
+
   Spots {
     rows: @locate_along(points.south, points.norths),
     columns: @locate_along(points.west, points.easts),
@@ -78,6 +86,8 @@ pub inline fn Spots.get(self, place: Int) -> Spot {
 
 // A place that's absent may wrap.
 inline fn Patching.locate_along(self, edge: Edge, distances: [u32; block_points]) -> Line {
+  claim every place in 0..block_points { @has_located(result, place, edge, distances[place]) }
+
   // A cell that's wider than the block's square is treated as if it were just that wide, and ended
   // in the same place.
   cell_mm = min(@cell_mm, square_mm)
@@ -87,10 +97,19 @@ inline fn Patching.locate_along(self, edge: Edge, distances: [u32; block_points]
   (by_cell, by_width) = (Divisor(cell_mm), Divisor(@width))
   var line = Line { first_patch: first_cell.floor_div(@width) }
   for place in 0..block_points {
+    invariant line.first_patch == first_cell.floor_div(@width)
+    invariant every done in 0..place { @has_located(line, done, edge, distances[done]) }
+
     cell = by_cell.divide(distances[place] +% lead_mm) +% lead_cells
     patch = by_width.divide(cell)
     line.patches[place] = patch
     line.cells[place] = u8.wrap(cell -% patch *% u32(@width))
+    prove if distances[place] < square_mm {
+      @is_in_cell(edge + distances[place], line.first_patch + patch, line.cells[place])
+    } by {
+      a_divisor_is_exact(by_cell, cell_mm, distances[place] +% lead_mm)
+      a_divisor_is_exact(by_width, @width, cell)
+    }
   }
 
   line
@@ -115,6 +134,8 @@ pub inline fn Patch.in_page(self) -> (Int, Int) {
 pub type Gauge { ground_points: Size = 0, mm: Int = Int.max_value() }
 
 pub inline fn Gauge.of(elevation: Elevation, is_ground: Bool) -> Gauge {
+  claim result.sums_up([(elevation, is_ground)])
+
   Gauge { ground_points: Int(is_ground), mm: elevation }
 }
 
@@ -182,4 +203,67 @@ pub fn Gauges.get(self, patch: Patch) -> Gauge {
 inline fn index_of(patch: Patch, page: Size) -> Size {
   (row, column) = patch.in_page()
   page * page_patches + row * page_side + column
+}
+
+// Gauges can be merged in any order and any grouping, and give the gauge of all their points.
+pub proof fn merging_loses_nothing(
+  a: Gauge,
+  b: Gauge,
+  first: [(Elevation, Bool)],
+  second: [(Elevation, Bool)],
+) {
+  require a.sums_up(first), b.sums_up(second)
+
+  claim if a.merge(b) returns merged { merged.sums_up(first + second) }
+}
+
+pub proof fn a_level_follows_the_rule(gauge: Gauge, points: [(Elevation, Bool)], is_classed: Bool) {
+  require gauge.sums_up(points)
+
+  spec count = points.count(point => point.1)
+  spec level = gauge.level(is_classed)
+  claim if is_classed { (level is none) == (count == 0) }
+  claim if is_classed and level is some(mm) {
+    mm * count <= ground_total(points) < (mm + 1) * count
+  }
+
+  claim if not is_classed and count == 0 {
+    if level is some(mm) { is_lowest(mm, points) } else { points.is_empty() }
+  }
+}
+
+// Each point is its elevation, and whether it's classed as ground.
+spec fn Gauge.sums_up(self, points: [(Elevation, Bool)]) -> Bool {
+  @ground_points == points.count(point => point.1)
+    and if @ground_points > 0 {
+      @mm == ground_total(points)
+    } else if points.is_empty() {
+      @mm == Int.max_value()
+    } else {
+      is_lowest(@mm, points)
+    }
+}
+
+spec fn ground_total(points: [(Elevation, Bool)]) -> Int {
+  points.filter(point => point.1).sum(point => Int(point.0))
+}
+
+spec fn is_lowest(mm: Int, points: [(Elevation, Bool)]) -> Bool {
+  (any point in points { point.0 == mm }) and every point in points { mm <= point.0 }
+}
+
+spec fn Patching.is_spot_of(self, spot: Spot, x: Int, y: Int) -> Bool {
+  @is_in_cell(y, spot.patch.row, spot.north) and @is_in_cell(x, spot.patch.column, spot.east)
+}
+
+spec fn Patching.has_located(self, line: Line, place: Int, edge: Int, distance: Int) -> Bool {
+  require 0 <= place < block_points
+
+  distance >= square_mm
+    or @is_in_cell(edge + distance, line.first_patch + line.patches[place], line.cells[place])
+}
+
+// Along one axis, the coordinate lies in that cell of that patch.
+spec fn Patching.is_in_cell(self, mm: Int, patch: Int, cell: Int) -> Bool {
+  0 <= cell < @width and 0 <= mm - (patch * @width + cell) * @cell_mm < @cell_mm
 }
