@@ -129,11 +129,7 @@ inline fn blend(block: [i32], width: Width, north: Int, east: Int) -> Elevation?
   north_east = share(block[first + stride + 1], row_weights[1] * column_weights[1])
   weights = south_west.weight + south_east.weight + north_west.weight + north_east.weight
   total = south_west.total + south_east.total + north_west.total + north_east.total
-  prove weights == all_weights
-      and total == sum_of_nine(block, width, north, east, is_total: true) by {
-    cases row
-    cases column
-  }
+  prove weights == all_weights and total == sum_of_nine(block, width, north, east, is_total: true)
 
   if weights == 0 { none } else { total.floor_div(weights) }
 }

@@ -98,6 +98,8 @@ inline fn Patching.locate_along(self, edge: Edge, distances: [u32; block_points]
   var line = Line { first_patch: first_cell.floor_div(@width) }
   for place in 0..block_points {
     invariant line.first_patch == first_cell.floor_div(@width)
+
+    // Each pass leaves the earlier places as they were.
     invariant every done in 0..place { @has_located(line, done, edge, distances[done]) }
 
     cell = by_cell.divide(distances[place] +% lead_mm) +% lead_cells
