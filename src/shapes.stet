@@ -50,7 +50,7 @@ data Shape {
 
 // Returns none unless the line begins with three plain decimals, and xyz.stet would accept every
 // line that has the same shape and numbers in range.
-fn Shape.of(line: [u8]) -> Shape? {
+inline fn Shape.of(line: [u8]) -> Shape? {
   claim if result is some(found) { found.picks_digits() }
 
   var shape = Shape { flags: 0 }, at = line.skip(0, blank), has_commas = false
