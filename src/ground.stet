@@ -14,6 +14,9 @@ pub const page_bytes = page_levels * 4
 // From the first of a block of three by three to the last.
 const nine_levels = 2 * stride + 3
 
+// A shuffled scan's levels aren't in the cache, so they're asked for this many places ahead.
+const lookahead = 16
+
 // A patch's level is an Elevation, or this.
 const no_level = i32.min_value()
 
@@ -56,17 +59,16 @@ pub simd fn Ground.subtract(self, echoes: Echoes, edit points: Block) fails Dama
   points = echoes.near
   spots = @patching.locate_block(points)
 
-  // A shuffled scan's levels aren't in the cache, so they're all asked for before any is used.
-  var firsts: [Size; block_points] = [0; block_points]
+  var firsts: [Size; block_points + lookahead] = [0; block_points + lookahead]
   for place in 0..points.size {
-    if points.easts[place] == absent { continue }
-    first = @first_level(spots.get(place).patch)
-    @levels.prefetch(first)
-    @levels.prefetch(first + nine_levels - 1)
-    firsts[place] = first
+    if points.easts[place] != absent { firsts[place] = @first_level(spots.get(place).patch) }
   }
 
   for place in 0..points.size {
+    for row in 0..3 {
+      @levels.prefetch(firsts[place + lookahead] + row * (stride + 1))
+    }
+
     if points.easts[place] == absent { continue }
     if @under(spots.get(place), firsts[place]) is some(ground) {
       height = echoes.elevation_at(place) - ground
