@@ -32,7 +32,7 @@ They hold with and without `--elevations`.
 - LAS points that are withheld, or classed as noise (7 or 18), are left out. A file with more or fewer records than its header says is refused.
 - In text, numbers are separated by blanks or by commas, but not both ways in one line. Further columns, blank lines and lines that begin with `#` are ignored, and so is a first line with no digits, once its names have been checked. A line can have 4,096 bytes. It ends with LF or CR LF, and one with a zero byte, or a CR in its middle, is refused.
 - A text scan that isn't empty has to end with LF even if its last line is a comment, blanks or names.
-- Each tile with points takes about half a kilobyte that can't be spilled. A scan with more tiles than fit is refused: about 6,000 at 12M, 320,000 at 256M on four cores, and a billion at any limit. More workers leave room for fewer, such as 170,000 at 256M on 16 cores, so the message also suggests a lower `--threads` when there's more than one worker.
+- Each tile with points takes about half a kilobyte that can't be spilled. A scan with more tiles than fit is refused. With no ground to hold, that's about 6,000 at 12M, 320,000 at 256M on four cores, and a billion at any limit. More workers leave room for fewer, such as 170,000 at 256M on 16 cores, so the message also suggests a lower `--threads` when there's more than one worker.
 - If all of a shuffled scan's points can't be held in memory, nearly all of them are spilled, and not just the excess. That needs about 4 bytes of disk for each. A spilled raster needs 2 bytes for each cell, however few points it has.
 - A low memory limit means fewer workers, and so does having very many tiles for the limit. K, M and G are powers of 1,024.
 - Nothing is listed until the whole scan has been processed. The spill folder has to be writable even if nothing is spilled, and one that isn't is reported before any point is read.

@@ -13,7 +13,7 @@ The list is in meters, from south to north and then from west to east:
     512000.250,6710000.250,17.55
     512003.750,6710000.250,18.47
 
-A scan is an uncompressed LAS file (1.0 to 1.4), or text with a line of `x y height` for each point. It has to be in meters, with **heights measured from the ground**. It's read twice, so it can't be a pipe.
+A scan is an uncompressed LAS file (1.0 to 1.4), or text with a line of `x y height` for each point. It has to be in meters, with **heights measured from the ground**, unless you add `--elevations`. It's read more than once, so it can't be a pipe.
 
 A text scan has to end with a line break (LF or CR LF) unless it's empty, and is otherwise refused, since it may have been cut short. A cut right after a line break, or one that leaves nothing, can't be noticed.
 
@@ -34,6 +34,8 @@ Its first three columns have to be x, y and height, and are never reordered. A f
 | `--radius CELLS` | 2 | A treetop is the highest place within this distance |
 | `--min-height METERS` | 2 | Shorter trees are left out |
 | `--tile CELLS` | 256 | The width of a tile, a power of two. It never changes the list |
+| `--elevations` | | The scan has elevations above sea level, so work out the ground |
+| `--patch CELLS` | 8 | With `--elevations`, the width of a patch of ground, from 1 to 256 |
 | `--stats` | | Report on the run, to standard error |
 
 It exits with 1 for a bad scan or a failing disk, and with 2 for options that can't work, such as too little memory.
@@ -45,6 +47,29 @@ It exits with 1 for a bad scan or a failing disk, and with 2 for options that ca
 4. The tree is listed at the middle of that cell, with the height of the highest point in its smoothing square.
 
 So a short pine right beside a taller crown can be missed. On the made-up estate that's 3.5% of them, or 0.1% with `--cell 0.25 --smooth 2 --radius 3`.
+
+## Scans of elevations
+With `--elevations`, each point's third value is an elevation from -500 m to 9,000 m, and the ground comes from the scan itself. One outside that range fails the run.
+
+    printf '1.5 1.5 100\n6.5 1.5 102\n3.9 2.1 120.003\n1.5 6.5 101\n6.5 6.5 105\n' > tmp/hill.xyz
+    tmp/treetops find tmp/hill.xyz --elevations --cell 1 --patch 4     # lists 3.500,2.500,19.04
+
+1. The map is divided into square patches, `--patch` cells wide and counted from the origin.
+2. Elevations are rounded to the nearest millimeter, and a half goes up. Withheld and noise points are left out of everything.
+3. If any remaining point in the scan is classed as ground (LAS class 2), a patch's level is the mean elevation of its ground points. A patch with none has no level.
+4. Otherwise, as with all text, a patch's level is the elevation of its lowest point. A patch with no points has no level.
+5. A cell's ground is the weighted mean of the patches' levels. With the patch's width `w`, and the distances `dx` and `dy` between its middle and the cell's exact middle, its weight is `(w - dx) * (w - dy)`. Patches that are `w` or more away along either axis, or have no level, don't count.
+6. Both means are rounded down to the millimeter, also below sea level.
+
+A point's height is its elevation less its cell's ground. As in any scan, a height below zero counts as ground, and one that's over 600 m either way fails the run. Say that a lone patch has ground points at 100 and 101.001 m, an unclassed point at 95 m and a treetop at 120 m. Its level is 100.500 m, and the tree is 19.50 m tall.
+
+A cell for which no patch counts, as on a lake or a wide roof, has no ground and is empty. The run succeeds, and a warning says how many points were left out. A larger `--patch` reaches further.
+
+**Lowest points are only a guess at the ground,** so use a classed scan if you can.
+- Trees on a slope come out too tall, since a patch's lowest point is at its downhill edge. That's by about half the fall across a patch, or 0.6 m for the default 4 m on a slope of 30%. A smaller `--patch` lessens it.
+- Trees in a patch where no pulse reached the ground come out too short, since its lowest point is in a crown. A larger `--patch` makes that rarer.
+
+The ground counts toward `--memory`, and can't be spilled. If there's no room for it, the command exits with 2, and you can raise `--memory` or `--patch`. It takes up to 1.7 KB for each square of 8 by 8 patches that has a point, and nothing for empty land. With the default options on four cores, that allows about 1.6 square kilometers at 12M, 30 at 64M and 150 at 256M.
 
 ## How it works
 The first pass counts the points in each tile (src/census.stet). In the second, every worker takes whichever job is ready, and only reads more of the scan when no tile is (src/pipeline.stet, src/board.stet). src/schedule.stet decides when that is. A tile's neighbors are itself and those of the eight around it that have points.
@@ -58,6 +83,8 @@ The first pass counts the points in each tile (src/census.stet). In the second, 
 
 Both passes read the scan with vectors, a block of points at a time (src/las.stet, src/shapes.stet, src/locator.stet), and leave any point that's in doubt to plain code. Points in the order of a flight go straight into rasters. Scattered ones go into a bin for each group of tiles (src/binning.stet).
 
+With `--elevations`, an extra pass comes before those two, and finds each patch's level (src/survey.stet, src/patches.stet). They then subtract the ground from each block as they read it (src/ground.stet).
+
 src/budget.stet gives unfinished tiles, waiting rasters and found trees each a fixed share of the memory, and each spills to files of its own. A spilled point takes about 4 bytes.
 
 On four cores with AVX-512, with the scan in the system's cache:
@@ -70,6 +97,8 @@ On four cores with AVX-512, with the scan in the system's cache:
 | shuffled text, 2.9 GB | 100 million | 1.0 s | 25M | 1.1 s, 25M | 0.4 GB |
 
 A shuffled scan of 28 GB, which had to come from the disk, took 37 s and 79M.
+
+With `--elevations --memory 64M`, the estate that's 5 km wide takes about 6 s, or 12 s if it's shuffled, and 39M, whether or not it's classed. Text takes three to five times as long as it does with heights.
 
 Two things take several times as long: text with exponents or more than seven decimals, and points that are more than about 120 tiles from the middle of the scan. With the default options that's 15 km, and it's less with a low memory limit. A `--radius` in the hundreds is slower still.
 
@@ -91,11 +120,18 @@ Each stage is proved by itself, for calls that return. That the stages together 
 - The shortlist and the check against the neighbors' edges together find just the trees that one search of the whole circle would, each once, in order and with its height.
 - Of any two cells, exactly one outranks the other, even if they tie. If two tiles see the same two cells within `--radius` of each other, they don't both take theirs for a treetop.
 
-**The fast arithmetic** (src/las.stet, src/shapes.stet, src/locator.stet, src/packing.stet):
-- If a LAS file counts in whole millimeters, the integer way to measure a number gives the millimeter that's nearest to its float, or leaves it to plain code. A row of records is read from the right fields, and any that's withheld or noise is left to plain code too. Which bits mark such a record, other scales, and choosing between the ways are only tested.
-- Once a text line's digits are in their columns, they become the nearest millimeters, or the line is left to plain code. Recognizing a line's shape, and which digit goes to which column, are only tested.
+**The fast arithmetic** (src/las.stet, src/shapes.stet, src/locator.stet, src/divisor.stet, src/packing.stet):
+- If a LAS file counts in whole millimeters, the integer way to measure a number gives the millimeter that's nearest to its float, or leaves it to plain code. A row of records is read from the right fields, and any that's withheld or noise is left to plain code too. Which bits mark such a record or a ground point, other scales, and choosing between the ways are only tested.
+- Once a text line's digits are in their columns, they become the nearest millimeters, or the line is left to plain code. Recognizing a line's shape, which digit goes to which column, and fetching an elevation's thousands are only tested.
 - Each point of a block gets the tile and cell that plain division gives, or is listed once as a stray. No two tiles in the frame have the same key.
 - A packed sample comes back with the same tile, cell and height, and gridding some samples leaves each cell at the highest. Routing a sample to its group's bin is only tested.
+
+**The ground** (src/echo.stet, src/patches.stet, src/ground.stet):
+- An elevation in nanometers is accepted just if it's in range, and becomes the nearest millimeter, with a half going up. Getting the nanometers from a line's digits or a LAS record is only tested.
+- A point is put in the patch and the cell that it lies in, both by vectors and by plain code.
+- However a patch's points are grouped and merged, its level is the mean of its ground points, rounded down, or in a scan with no classes its lowest point. That each point is merged once into its own patch, and telling whether a scan is classed, are only tested.
+- Given the levels of the nine patches around it, a cell's ground is exactly their weighted mean, rounded down. It has none just if no patch counts, and always has some if its own patch has a level. Fetching those levels, and subtracting the ground, are only tested.
+- Raising by whole millimeters raises a rounded elevation by just as much, and raising those nine levels does the same for the cell's ground. That the whole list stays the same is only tested.
 
 **Before the first pass** (src/scan.stet, src/main.stet):
 - If the file doesn't change meanwhile, a text scan is read only if it's empty or ends with a line break, and such a scan is never called cut short. Reading its lines is only tested.
@@ -103,17 +139,19 @@ Each stage is proved by itself, for calls that return. That the stages together 
 
 **Memory** (src/budget.stet):
 - The shares, including the workers' bins and with fixed allowances for everything else, add up to no more than the limit. Working them out never panics, and the bins, the pool and the trees always get some room. Keeping within the shares and the allowances is only tested.
+- The most ground that's allowed fits in the limit while it's being found, with the same kind of allowances. What's kept of it is taken off the limit for the other passes, and always leaves them the least that they need. Refusing a larger ground is only tested.
 
 ## What's checked on every run
 If one of these fails, the run stops and lists nothing.
 - As many points were put in rasters as were counted, and no tile got more or fewer than its count. No point is above the tallest that the first pass saw, which packing relies on.
-- The scan kept its size and modification time, and both passes read the same points, judging by a 32-bit checksum.
+- The scan kept its size and modification time, and every pass read the same points, judging by a 32-bit checksum.
 - Neighbors are mutual. A worker only finishes a job that was handed out, and has first flushed its spill or taken its group's samples.
 - A tile's own raster and shortlist are only read after they're made and before they're freed, and nothing is still held at the end.
 
 ## What's only tested
 Besides what's named above:
 - The list matches a plain version that processes the whole estate at once (src/model.tests), and a tree on a border appears exactly once. That's tried with ties, gaps, several tile sizes, spilling and different orders of the workers.
+- With `--elevations`, the list matches the plain version's too. An estate 5 km wide is listed at 64M in under ten times as long as its heights (slow/estate.sh, which has to be run by hand).
 - The bins, the pool, the spill files and the stores of rasters and trees give back what they were given, and the list is written as plain code would write it.
 - The process really stays within its memory limit (test/memory.sh).
 - A malformed scan, one that's changed or cut short during the run, or a failing read or write gives an error, and a saved list is complete or absent. Earlier damage that leaves a scan well formed, such as zeroed LAS records, isn't noticed.
