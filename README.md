@@ -98,7 +98,7 @@ On four cores with AVX-512, with the scan in the system's cache:
 
 A shuffled scan of 28 GB, which had to come from the disk, took 37 s and 79M.
 
-With `--elevations --memory 64M`, the estate that's 5 km wide takes about 6 s, or 12 s if it's shuffled, and 39M, whether or not it's classed. Text takes three to five times as long as it does with heights.
+With `--elevations --memory 64M`, the estate that's 5 km wide takes about 6 s, or 12 s if it's shuffled, and 39M, whether or not it's classed. Text takes up to five times as long as it does with heights.
 
 Two things take several times as long: text with exponents or more than seven decimals, and points that are more than about 120 tiles from the middle of the scan. With the default options that's 15 km, and it's less with a low memory limit. A `--radius` in the hundreds is slower still.
 
