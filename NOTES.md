@@ -1,12 +1,11 @@
 # Notes
 
 ## Open questions
-- The ticket doesn't say which way half a millimeter of elevation rounds. It goes up, since rounding to even, as positions and heights do, would break rule 10.
-- With `--elevations`, should a first line such as `x,y,height,z` be refused? It's read by the old rule, so its third column is taken for the elevation.
+- With `--area`, should `--stats` still give the whole scan's `points`? It does, since they're all read and checked. Its `trees` are the listed ones, and its tiles are those that were worked on.
 
 ## Rules that must always hold
-They hold with and without `--elevations`.
-1. I get the same tree list as if the whole estate had been processed at once, whatever the order of the points, the tile size, the number of threads or the memory limit.
+They hold with and without `--elevations` and `--area`.
+1. I get the same tree list as if the whole estate had been processed at once, whatever the order of the points, the tile size, the number of threads or the memory limit. With `--area`, I get just the lines of that list that are in the area.
 2. A tree on a tile border is listed exactly once.
 3. No tile is processed before its neighbors are ready, and none is kept waiting once they are.
 4. No tile is freed while it's still needed, and every tile is freed afterward.
@@ -16,12 +15,17 @@ They hold with and without `--elevations`.
 8. A text scan that's cut partway through a line gives me an error, whatever the threads and the memory limit.
 9. I never get a list from a scan whose first line puts x, y or height in another column, by the rule in README.md.
 10. With `--elevations`, raising or lowering the whole scan by a whole number of millimeters, within the range, never changes the list.
+11. No tree outside the `--area` is ever listed.
 
 ## Other rules
 - A scan is uncompressed LAS or text, and LAZ is refused. It's in meters, whatever a LAS file's projection says, with heights measured from the ground, or with `--elevations` from sea level.
 - With `--elevations`, the ground is what README.md says it is, under "Scans of elevations". A cell with no ground is empty, and one warning counts the points that were left out.
-- An elevation below -500 m or above 9,000 m, before it's rounded, fails the run, even in a cell with no ground. Text is rounded by its exact digits, and a LAS file's floats are first taken to the nanometer.
+- An elevation below -500 m or above 9,000 m, before it's rounded, fails the run, even in a cell with no ground. Text is rounded by its exact digits, and a LAS file's floats are first taken to the nanometer. Half a millimeter goes up, since rounding to even would break rule 10.
+- With `--elevations`, the third column is the elevation, even under a first line such as `x,y,height,z`.
 - The ground counts toward `--memory` and can't be spilled. It only takes room where there are points, and a scan whose ground doesn't fit is refused with exit 2.
+- A tree is in the `--area` if its listed position is. The west and south sides are in, and the east and north sides are out.
+- The numbers of `--area` may have a sign or an exponent, as those of `--cell` may. A fourth digit after the point is refused, even if it's a zero.
+- With `--area`, the whole scan is still checked, and gives the same errors and warning. Only points within `--smooth` plus `--radius` cells of the area's cells are spilled, and only their tiles count toward the limit on tiles. The whole scan's ground still counts toward `--memory`.
 - A treetop is what README.md says it is, under "What counts as a tree".
 - Positions and heights are rounded to the millimeter, and heights from there to the centimeter. A height below zero counts as ground.
 - One point that's more than 600 m above or below the ground, or more than 1e9 m along either axis, fails the run. That includes a bird or a no-data value of -9999, unless a LAS file marks it as noise or withheld. Without `--elevations`, the message for such a height suggests that option. With it, the message gives the point's position, and not its line or number.
