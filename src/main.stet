@@ -4,6 +4,7 @@ import cores
 import file_changes
 import io
 import settings
+import ./area { Area }
 import ./board { Statistics }
 import ./budget { Budget, TooLittleMemory }
 import ./census { Census, TooManyTiles }
@@ -17,7 +18,7 @@ import ./scan { Scan }
 import ./smoothing
 import ./report { Report }
 import ./survey { NoRoomForGround }
-import ./tree_list { TreeList }
+import ./tree_list { Tree, TreeList }
 
 const exit_failed = 1
 const exit_bad_options = 2
@@ -33,6 +34,7 @@ Command is cli.Cli
 
 data Find {
   out: cli.File?,  // save the list here, and don't print it
+  area: Area?,  // list only the trees in this rectangle, in meters
   memory: MemorySize = MemorySize { bytes: 256 << 20 },  // the most memory to use
   spill: cli.File?,  // the folder for what doesn't fit, in place of $TMPDIR or /tmp
   threads: Threads?,  // use no more cores than this
@@ -50,6 +52,7 @@ data Find {
 
 Find is cli.Cli {
   out as "-o --out FILE",
+  area as "--area WEST,SOUTH,EAST,NORTH",
   memory as "-m --memory SIZE",
   spill as "--spill FOLDER",
   threads as "-j --threads N",
@@ -121,7 +124,7 @@ fn find(path: Path, options: Find) {
   var groundless = 0
   io.save_or_print(options.out?.path(), add => {
     (tiles, trees, left_out) = read_scan(path, options)
-    write_list(tiles, trees, options.method().layout, add)
+    write_list(tiles, trees, options.method().layout, options.area, add)
     groundless = left_out
   })
 
@@ -172,16 +175,38 @@ fn run_both_passes(
   shares = memory.shares(tiles.tile_count(), tiles.point_count(), tiles.tallest)
   (trees, statistics) = pipeline.find_trees(input, frame, tiles, method, shares, spill_folder)
   if options.stats {
-    log_statistics(tiles, trees.count(), shares.workers, statistics)
+    listed = count_listed(tiles, trees, method.layout, options.area)
+    log_statistics(tiles, listed, shares.workers, statistics)
   }
 
   (tiles, trees)
 }
 
-fn write_list(tiles: Census, trees: TreeList, layout: Grid, add: fn([u8]) fails io.Error) {
+fn write_list(
+  tiles: Census,
+  trees: TreeList,
+  layout: Grid,
+  wanted: Area?,
+  add: fn([u8]) fails io.Error,
+) {
   var csv = Report(layout)
-  trees.each(tiles, layout.tile_side, tree => csv.add(tree, add))
+  trees.each(tiles, layout.tile_side, tree => {
+    if is_listed(tree, layout, wanted) { csv.add(tree, add) }
+  })
+
   csv.flush(add)
+}
+
+fn count_listed(tiles: Census, trees: TreeList, layout: Grid, wanted: Area?) -> Int {
+  if wanted is none { return trees.count() }
+  var count = 0
+  trees.each(tiles, layout.tile_side, tree => { count += Int(is_listed(tree, layout, wanted)) })
+  count
+}
+
+inline fn is_listed(tree: Tree, layout: Grid, wanted: Area?) -> Bool {
+  sides = wanted else return true
+  sides.has(layout.center_mm(tree.column), layout.center_mm(tree.row))
 }
 
 fn log_statistics(tiles: Census, trees: Int, workers: Int, statistics: Statistics) {

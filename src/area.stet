@@ -1,0 +1,34 @@
+// A rectangle on the map, whose trees are the only ones to be listed.
+import ./grid { Coordinate }
+
+type Meters = Decimal(3)
+
+const digits = ascii_set_where(byte => byte is '0'..='9')
+
+// In millimeters.
+pub data Area { west: Int, south: Int, east: Int, north: Int }
+
+// The west and south sides are in, and the east and north sides are out.
+pub inline fn Area.has(self, x: Int, y: Int) -> Bool { @west <= x < @east and @south <= y < @north }
+
+pub Area is Shown {
+  fn text(self) -> Text {
+    [@west, @south, @east, @north].map(mm => Meters.units(mm).text()).join(",")
+  }
+}
+
+pub Area is FromText {
+  misfit = "has to be WEST,SOUTH,EAST,NORTH in meters, each with at most 3 decimals and within 1e9 of zero, with west less than east and south less than north"
+
+  fn read(text: Str) -> Area? {
+    [some(west), some(south), some(east), some(north)] =
+      text.split(',').map(side => read_side(side)) else return none
+    if west < east and south < north { Area { west, south, east, north } } else { none }
+  }
+}
+
+fn read_side(text: Str) -> Coordinate? {
+  // A Decimal would take any number of further zeros.
+  if text.cut('.') is (_, some(decimals)) and decimals.bytes.skip(0, digits) > 3 { return none }
+  Coordinate.of((try Meters.read(text)).units)
+}
