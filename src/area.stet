@@ -1,5 +1,5 @@
 // A rectangle on the map, whose trees are the only ones to be listed.
-import ./grid { Coordinate }
+import ./grid { Coordinate, Grid }
 
 type Meters = Decimal(3)
 
@@ -10,6 +10,21 @@ pub data Area { west: Int, south: Int, east: Int, north: Int }
 
 // The west and south sides are in, and the east and north sides are out.
 pub inline fn Area.has(self, x: Int, y: Int) -> Bool { @west <= x < @east and @south <= y < @north }
+
+// Returns the cells that are within `reach` of one whose middle is in this area.
+pub fn Area.surroundings(self, layout: Grid, reach: Int) -> Area {
+  Area {
+    west: (first_cell_from(@west, layout) - reach) * layout.cell_mm,
+    south: (first_cell_from(@south, layout) - reach) * layout.cell_mm,
+    east: (first_cell_from(@east, layout) + reach) * layout.cell_mm,
+    north: (first_cell_from(@north, layout) + reach) * layout.cell_mm,
+  }
+}
+
+// Returns the first row or column of cells whose middle is at the coordinate or beyond it.
+fn first_cell_from(mm: Int, layout: Grid) -> Int {
+  (mm - layout.center_mm(0)).ceil_div(layout.cell_mm)
+}
 
 pub Area is Shown {
   fn text(self) -> Text {

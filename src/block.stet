@@ -3,6 +3,7 @@
 // To fit in 32 bits, a position is kept in millimeters from the corner of a square that's about
 // 1,000 km wide. The rare point outside that square is listed by itself.
 import masks
+import ./area { Area }
 import ./grid { Point }
 
 pub const block_points = 512
@@ -75,6 +76,41 @@ pub fn Block.get(self, place: Int) -> Point? {
 pub fn Block.points(self) -> List<Point> {
   List.filled_by(@size, place => place).filter_map(place => @get(place)) + @far
 }
+
+pub simd fn Block.count(self) -> Int { @easts[..@size].count(east => east != absent) + @far.size }
+
+// Fills `kept` with the points that are within the bounds. It leaves no places absent between them,
+// since those are slow to bin.
+pub simd fn Block.crop(self, bounds: Area, edit kept: Block) {
+  (west, east) = (offset_in_square(bounds.west, @west), offset_in_square(bounds.east, @west))
+  (south, north) = (offset_in_square(bounds.south, @south), offset_in_square(bounds.north, @south))
+  var size = 0
+  for row in 0..@size.ceil_div(lanes) {
+    at = row * lanes
+    var left = u64(masks.bitmask_x16(k => {
+      (x, y) = (@easts[at + k], @norths[at + k])
+      (west <= x) & (x < east) & (south <= y) & (y < north)
+    }))
+
+    while left != 0 {
+      place = at + masks.first_set_bit(left)
+      kept.easts[size] = @easts[place]
+      kept.norths[size] = @norths[place]
+      kept.heights[size] = @heights[place]
+      size += 1
+      left = masks.clear_first_set_bit(left)
+    }
+  }
+
+  (kept.west, kept.south) = (@west, @south)
+  kept.begin(size)
+  for point in @far {
+    if bounds.has(point.x, point.y) { kept.far.push(point) }
+  }
+}
+
+// A side that's beyond the square has the same points on either hand as the square's own side.
+inline fn offset_in_square(side: Int, edge: Edge) -> u32 { u32((side - edge).clamp(0, square_mm)) }
 
 // The blocks' checksums add up, with wrapping, to one that doesn't depend on the points' order or
 // on where the scan was cut.

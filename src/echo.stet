@@ -75,9 +75,7 @@ pub fn Echoes.list(self) -> List<Echo> {
   List.filled_by(@near.size, place => place).filter_map(place => @get(place)) + @far
 }
 
-pub simd fn Echoes.count(self) -> Int {
-  @near.easts[..@near.size].count(east => east != absent) + @far.size
-}
+pub fn Echoes.count(self) -> Int { @near.count() + @far.size }
 
 // These add up as blocks' checksums do.
 pub simd fn Echoes.checksum(self) -> u32 {
