@@ -11,21 +11,30 @@ import ./schedule { Neighbors, Schedule, TileId, is_among }
 import ./tile_counts { TileCounts }
 
 // A tile's id is its position in `sorted`, which is in order from south to north.
-pub type Census { sorted: TileCounts, pub readonly tallest: Height, pub readonly checksum: u32 }
+pub type Census {
+  sorted: TileCounts,
+  pub readonly tallest: Height,
+  pub readonly checksum: u32,
+  outside: Int,
+}
 
 pub fn Census.new(
   take counts: Map<Tile, Int>,
   tallest: Height = grid.max_height_cm,
   checksum: u32 = 0,
+  outside: Int = 0,
 ) -> Census {
   var sorted = TileCounts()
   for (tile, count) in counts.into_list().sorted() { sorted.add(tile, count) }
-  Census { sorted, tallest, checksum }
+  Census { sorted, tallest, checksum, outside }
 }
 
 pub fn Census.tile_count(self) -> Size { @sorted.tiles.size }
 
 pub fn Census.point_count(self) -> Int { @sorted.counts.sum() }
+
+// This includes the points that are in no tile because they're outside the scan's bounds.
+pub fn Census.whole_point_count(self) -> Int { @point_count() + @outside }
 
 // Returns none for an empty tile.
 pub inline fn Census.id_of(self, tile: Tile) -> TileId? { @sorted.position(tile) }
@@ -119,11 +128,11 @@ pub fn count_points(scan: Scan, frame: Frame, limits: Limits) -> Census {
 fn count_parts(scan: Scan, frame: Frame, limits: Limits) {
   var reader = Reader(frame.center, limits.buffer_bytes), places = Locator(frame)
   var by_key = List.filled(frame.no_tile() + 1, 0), by_tile = TileCounts()
-  var checksum: u32 = 0
+  var checksum: u32 = 0, outside = 0
   while Totals.take_part() is some(part) {
     from = scan.start + part * limits.part_bytes
     to = min(from + limits.part_bytes, scan.end)
-    checksum +%= scan.each_block(from, to, edit reader, points => {
+    summary = scan.each_block(from, to, edit reader, points => {
       places.find_tiles(points)
       count_keys(places.keys[..places.size], edit by_key)
       for (tile, _) in places.strays { add_count(edit by_tile, tile, 1, limits) }
@@ -131,6 +140,9 @@ fn count_parts(scan: Scan, frame: Frame, limits: Limits) {
       Totals.report(part, damage)
       break
     }
+
+    checksum +%= summary.checksum
+    outside += summary.outside
   }
 
   for key, count in by_key[..frame.no_tile()] {
@@ -138,7 +150,7 @@ fn count_parts(scan: Scan, frame: Frame, limits: Limits) {
   }
 
   Totals.add(by_tile)
-  Totals.add_summary(places.tallest, checksum)
+  Totals.add_summary(places.tallest, checksum, outside)
 }
 
 // In the order of a flight, a whole row of points is usually in one tile.
@@ -167,6 +179,7 @@ type Tally {
   counts: Map<Tile, Int> = Map(),
   tallest: Height = 0,
   checksum: u32 = 0,
+  outside: Int = 0,
 }
 
 locked port Totals = Tally { take_part, report, add, add_summary, finish }
@@ -186,12 +199,13 @@ fn Tally.add(edit self, part: TileCounts) fails TooManyTiles {
   }
 }
 
-fn Tally.add_summary(edit self, tallest: Height, checksum: u32) {
+fn Tally.add_summary(edit self, tallest: Height, checksum: u32, outside: Int) {
   @tallest = max(@tallest, tallest)
   @checksum +%= checksum
+  @outside += outside
 }
 
 fn Tally.finish(edit self) -> Census fails Damage {
   @parts.fail_if_damaged()
-  Census(replace(edit @counts, Map()), @tallest, @checksum)
+  Census(replace(edit @counts, Map()), @tallest, @checksum, @outside)
 }

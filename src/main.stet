@@ -147,7 +147,7 @@ fn read_scan(path: Path, options: Find) -> (Census, TreeList, Int) {
   // Only the last pass spills, but a folder that can't be written mustn't waste the others.
   _ = file_changes.create_unnamed(spill_folder)
   file.fail_if_changed(() => {
-    input = Scan(file)
+    input = Scan(file).within(options.area.map(wanted => options.method().bounds_for(wanted)))
     center = input.center(options.elevations)
     if not options.elevations {
       (tiles, trees) = run_both_passes(input, center, options, memory, spill_folder)
@@ -158,7 +158,7 @@ fn read_scan(path: Path, options: Find) -> (Census, TreeList, Int) {
     ground = survey.find_ground(input, center, patching, memory.survey_limits())
     rest = memory.beside_ground(ground.page_count())
     (tiles, trees) = run_both_passes(input.above(ground), center, options, rest, spill_folder)
-    (tiles, trees, ground.points - tiles.point_count())
+    (tiles, trees, ground.points - tiles.whole_point_count())
   })
 }
 
@@ -210,7 +210,7 @@ inline fn is_listed(tree: Tree, layout: Grid, wanted: Area?) -> Bool {
 }
 
 fn log_statistics(tiles: Census, trees: Int, workers: Int, statistics: Statistics) {
-  Log.line("points: {tiles.point_count()}")
+  Log.line("points: {tiles.whole_point_count()}")
   Log.line("trees: {trees}")
   Log.line("workers: {workers}")
   Log.line("tiles with points: {tiles.tile_count()}")

@@ -362,3 +362,25 @@ test "the errors and the warning are the whole scan's, whatever the area" with s
     }
   })
 }
+
+test "the rest of the estate's tiles don't count toward the limit" with scenarios {
+  with_tool(() => {
+    posts = List.filled_by(8000, index => "{index % 100 * 128} {index / 100 * 128} 20\n").join("")
+    expect find_in(posts, "-m 12M").stderr.contains("tiles that there's room for")
+    result = run_command("find scan -m 12M --area 100,100,300,200 --stats")
+    expect result.stdout == "x,y,height\n128.250,128.250,20.00\n256.250,128.250,20.00\n"
+    expect result.stderr.contains("\ntiles with points: 2\n")
+  })
+}
+
+test "a crown that's cut by the area's side is listed only where its top is" with scenarios {
+  with_tool(() => {
+    slope = List
+      .filled_by(40, cell => "{500 * cell}e-3 0 {30 - (cell - 30).abs() / 2}.{5 - cell % 2 * 5}\n")
+      .join("")
+    whole = find_in(slope, "")
+    expect whole.stdout.lines().size == 2
+    expect run_command("find scan --area 0,0,10,1") == listing("")
+    expect run_command("find scan --area 10,0,16,1") == whole
+  })
+}

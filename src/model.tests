@@ -1,5 +1,6 @@
 // The plain version, which processes the whole estate at once and knows nothing about tiles. It
 // follows README.md, and calls none of the program's code.
+import ./area { Area }
 import ./echo { Echo, Elevation }
 import ./grid { Point }
 
@@ -95,6 +96,14 @@ pub fn trees(canopy: Canopy, rules: Rules) -> List<(Int, Int, Int)> {
   }
 
   found.sorted()
+}
+
+// Keeps the trees whose listed positions are in the area.
+pub fn in_area(found: [(Int, Int, Int)], cell_mm: Int, wanted: Area) -> List<(Int, Int, Int)> {
+  found.filter(((row, column, _)) => {
+    (x, y) = (column * cell_mm + cell_mm / 2, row * cell_mm + cell_mm / 2)
+    x >= wanted.west and y >= wanted.south and x < wanted.east and y < wanted.north
+  })
 }
 
 fn cells_near(canopy: Canopy, row: Int, column: Int, reach: Int) -> List<(Int, Int)> {

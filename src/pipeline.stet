@@ -3,6 +3,7 @@
 import cores
 import file_changes
 import io
+import ./area { Area }
 import ./binning { Batch, Directory }
 import ./board { Board, Statistics }
 import ./budget { Shares }
@@ -25,6 +26,13 @@ const max_batch_bytes = Int(u32.max_value())
 
 // The two radii count cells.
 pub data Method { layout: Grid, smoothing_radius: Margin, peak_radius: Margin, min_height: Height }
+
+// Returns the part of the map that decides which trees are in the area. A top is compared with the
+// cells in its circle, and each of those is smoothed from its own square. Trees that are found
+// outside the area may be false ones.
+pub fn Method.bounds_for(self, wanted: Area) -> Area {
+  wanted.surroundings(@layout, @peak_radius + @smoothing_radius)
+}
 
 // The trees have a lock of their own, so that spilling them doesn't hold up the board.
 port Trees {
@@ -79,7 +87,10 @@ pub fn find_trees(
   tree_spill = file_changes.create_unnamed(spill_folder)
   directory = Directory(tiles, frame, shares.packing)
   groups = shares.packing.group_count(tiles.tile_count())
-  batch_bytes = size_of_batches(scan.end - scan.start, tiles.point_count(), shares.batch_points)
+
+  // Going by a small area's own points would leave the whole scan for one worker to read.
+  batch_bytes =
+    size_of_batches(scan.end - scan.start, tiles.whole_point_count(), shares.batch_points)
   context = Context { scan, directory, method, shares, groups, batch_bytes, spill_files }
   state = board.State(
     tiles.schedule(),
@@ -160,11 +171,11 @@ fn Context.bin(self, number: Int, edit binner: Binner, edit outlet: Outlet) {
   from = @scan.start + number * @batch_bytes
   edit batch = binner.batch
   to = min(from + @batch_bytes, @scan.end)
-  checksum = @scan.each_block(from, to, edit binner.reader, points => {
+  summary = @scan.each_block(from, to, edit binner.reader, points => {
     batch.add(points, @directory, (group, packed) => @unload(group, packed, edit outlet))
   })
 
-  Reread.add(checksum)
+  Reread.add(summary.checksum)
 
   // In a shuffled scan, every sample waits until the end. If they can't all be held, then holding
   // some would fill the memory and save almost no time.

@@ -50,10 +50,11 @@ fn run(
   rules: Rules,
   shares: Shares,
   later: [Point]? = none,
+  wanted: Area? = none,
 ) -> (List<(Int, Int, Int)>, Statistics) {
   Fs.files["scan"] = fixtures.as_text(points).into_bytes()
   file = io.open("scan")
-  run_passes(file, none, tile_side, rules, shares, () => {
+  run_passes(file, none, wanted, tile_side, rules, shares, () => {
     if later is some(changed) { Fs.files["scan"] = fixtures.as_text(changed).into_bytes() }
   })
 }
@@ -65,6 +66,7 @@ fn open_scan(file: read io.File, ground: read Ground?) -> Scan {
 fn run_passes(
   file: io.File,
   ground: read Ground?,
+  wanted: Area?,
   tile_side: Int,
   rules: Rules,
   shares: Shares,
@@ -87,11 +89,18 @@ fn run_passes(
   }
 
   frame = fixtures.frame_of(layout)
-  tiles = census.count_points(open_scan(file, ground), frame, limits)
+  bounds = wanted.map(sides => method.bounds_for(sides))
+  tiles = census.count_points(open_scan(file, ground).within(bounds), frame, limits)
   between()
   packing = Packing(tile_side, tiles.tallest, 1 << shares.packing.place_bits)
-  (list, statistics) =
-    find_trees(open_scan(file, ground), frame, tiles, method, Shares { ..shares, packing }, ".")
+  (list, statistics) = find_trees(
+    open_scan(file, ground).within(bounds),
+    frame,
+    tiles,
+    method,
+    Shares { ..shares, packing },
+    ".",
+  )
   var trees = List<(Int, Int, Int)>()
   list.each(tiles, tile_side, tree => trees.push((tree.row, tree.column, Int(tree.height))))
   (trees, statistics)
@@ -274,6 +283,7 @@ fn run_elevations(
   width: Int,
   shares: Shares,
   change: Edit = :never_edited,
+  wanted: Area? = none,
 ) -> List<(Int, Int, Int)> {
   Fs.files["scan"] = fixtures.echoes_as_file(echoes)
   file = io.open("scan")
@@ -282,7 +292,7 @@ fn run_elevations(
   ground =
     survey.find_ground(Scan(file), fixtures.origin, Patching { cell_mm: 1000, width }, limits)
   if change is :before_counting(later) { Fs.files["scan"] = fixtures.echoes_as_file(later) }
-  run_passes(file, ground, 4, usual, shares, () => {
+  run_passes(file, ground, wanted, 4, usual, shares, () => {
     if change is :before_binning(later) { Fs.files["scan"] = fixtures.echoes_as_file(later) }
   }).0
 }
@@ -343,4 +353,85 @@ test "whichever call fails in a scan of elevations, there's an error and no list
   }
 
   expect trees == all_at_once(model.heights(echoes, 1000, 3), usual)
+}
+
+// Its sides are a quarter of a meter apart, so they meet the cells' borders and their middles.
+fn area_of(corner: (u8, u8), size: (u8, u8)) -> Area {
+  (west, south) = (Int(corner.0) % 64 * 250 - 9000, Int(corner.1) % 64 * 250 - 9000)
+  Area {
+    west,
+    south,
+    east: west + 250 + Int(size.0) % 48 * 250,
+    north: south + 250 + Int(size.1) % 48 * 250,
+  }
+}
+
+test "an area's surroundings give it the trees that the whole estate does" (
+  seed: u64,
+  count: u8,
+  relief: Relief,
+  tiling: Tiling,
+  corner: (u8, u8),
+  size: (u8, u8),
+) {
+  (points, wanted) = (scatter(seed, 2 * Int(count), 7, relief), area_of(corner, size))
+  rules = Rules { smoothing: tiling.smoothing, radius: tiling.radius, min_height_cm: 300 }
+  (trees, _) = run(points, tiling.side, rules, each(roomy, cramped), wanted: wanted)
+  expect model.in_area(trees, 1000, wanted)
+    == model.in_area(all_at_once(points, rules), 1000, wanted)
+}
+
+test "so they do with elevations, whose ground comes from further away" (
+  seed: u64,
+  count: u8,
+  terrain: Terrain,
+  corner: (u8, u8),
+  size: (u8, u8),
+) {
+  (echoes, wanted) = (scatter_echoes(seed, count, 7, terrain), area_of(corner, size))
+  expect model.in_area(run_elevations(echoes, 8, cramped, wanted: wanted), 1000, wanted)
+    == model.in_area(all_at_once(model.heights(echoes, 1000, 8), usual), 1000, wanted)
+}
+
+const cell_at_origin = Area { west: 0, south: 0, east: 1000, north: 1000 }
+
+test "a crown at the very edge of the surroundings still decides a tree in the area" {
+  (east, north) = each((1, 0), (-1, 0), (0, 1), (0, -1))
+
+  // The third point raises the second's smoothed level above the first's.
+  points = [(0, 1000), (2, 900), (3, 2000)].map(((cells, height)) => Point {
+    x: 1000 * east * cells,
+    y: 1000 * north * cells,
+    height: u16(height),
+  })
+
+  expect run(points[..2], 4, usual, roomy, wanted: cell_at_origin).0 == [(0, 0, 1000)]
+  expect not run(points, 4, usual, roomy, wanted: cell_at_origin).0.has((0, 0, 1000))
+}
+
+test "points beyond the surroundings aren't spilled" {
+  points = scatter(1, 600, 8, :rough).filter(point => max(point.x.abs(), point.y.abs()) >= 4000)
+  (trees, statistics) = run(points, 4, usual, cramped, wanted: cell_at_origin)
+  expect trees == [] and statistics.spilled_sample_bytes == 0 and statistics.most_rasters == 0
+}
+
+test "an area's trees are the same however the workers take turns" {
+  (points, wanted) =
+    (scatter(2, 60, 5, :terraced), Area { west: -900, south: -5000, east: 5000, north: 1000 })
+  expected = model.in_area(all_at_once(points, usual), 1000, wanted)
+  expect not expected.is_empty()
+  simulate(only: [], () => {
+    expect model.in_area(run(points, 2, usual, cramped, wanted: wanted).0, 1000, wanted) == expected
+  })
+}
+
+test "a scan that changes far from the area is refused too" {
+  // The first point is either in the area or far from it as well.
+  pine = Point { x: each(0, 50_000), y: 0, height: 2000 }
+  other = Point { x: 90_000, y: 0, height: 2100 }
+  later = [pine, Point { ..other, height: 0 }]
+  expect run([pine, other], 2, usual, roomy, later, cell_at_origin) fails Damage {
+    flaw: :changed,
+    ..,
+  }
 }

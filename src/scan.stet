@@ -1,5 +1,6 @@
 // An open scan in either format, which several threads can read at once.
 import io
+import ./area { Area }
 import ./block { Block }
 import ./damage { Damage }
 import ./echo { Echoes }
@@ -22,6 +23,9 @@ pub type Scan {
 
   // If there is one, the file has elevations, and it's subtracted from them as they're read.
   pub readonly ground: read Ground? = none,
+
+  // If there are any, the points outside them are read and checked, and then left out.
+  bounds: Area? = none,
 }
 
 pub fn Scan.new(file: read io.File) -> Scan {
@@ -59,6 +63,8 @@ fn check_last_line(file: io.File, size: Size) {
 }
 
 pub fn Scan.above(take self, ground: read Ground) -> Scan { Scan { ..self, ground } }
+
+pub fn Scan.within(take self, bounds: Area?) -> Scan { Scan { ..self, bounds } }
 
 // A range of n times this many bytes has at most n points.
 pub fn Scan.min_point_bytes(self) -> Int {
@@ -111,31 +117,51 @@ pub fn Reader.new(center: Point, piece_bytes: Int) -> Reader {
   Reader { piece_bytes, points: Block(center), echoes: Echoes(center) }
 }
 
-// Visits the points that begin in the bytes `from..to`, a block at a time. It returns a checksum of
-// them as the file has them, which includes any that were left out for having no ground.
+// The checksum is of the points as the file has them, and includes any that were left out. Those
+// that have no ground don't count as `outside` the bounds.
+pub data Summary { checksum: u32, outside: Int }
+
+// Visits the points that begin in the bytes `from..to`, a block at a time.
 pub inline fn Scan.each_block<E>(
   self,
   from: Int,
   to: Int,
   edit reader: Reader,
   visit: fn(Block) fails E | Damage | io.Error,
-) -> u32 fails E | Damage | io.Error {
-  var checksum: u32 = 0
+) -> Summary fails E | Damage | io.Error {
+  var checksum: u32 = 0, outside = 0, kept = copy reader.points
   if @ground is some(ground) {
     var points = copy reader.points
     @each_echoes(from, to, edit reader, echoes => {
       checksum +%= echoes.checksum()
       ground.subtract(echoes, edit points)
-      visit(points)
+      outside += @visit_within_bounds(points, edit kept, visit)
     })
   } else {
     @each_heights(from, to, edit reader, points => {
       checksum +%= points.checksum()
-      visit(points)
+      outside += @visit_within_bounds(points, edit kept, visit)
     })
   }
 
-  checksum
+  Summary { checksum, outside }
+}
+
+// Returns how many of the points were left out.
+inline fn Scan.visit_within_bounds<E>(
+  self,
+  points: Block,
+  edit kept: Block,
+  visit: fn(Block) fails E,
+) -> Int fails E {
+  bounds = @bounds else {
+    visit(points)
+    return 0
+  }
+
+  points.crop(bounds, edit kept)
+  visit(kept)
+  points.count() - kept.count()
 }
 
 inline fn Scan.each_heights<E>(
