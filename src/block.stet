@@ -92,6 +92,15 @@ pub simd fn Block.crop(self, bounds: Area, edit kept: Block) {
       (west <= x) & (x < east) & (south <= y) & (y < north)
     }))
 
+    // In the order of a flight, a row is usually all in or all out.
+    if left == u16.max_value() {
+      kept.easts[size..][..lanes].copy_from(@easts[at..][..lanes])
+      kept.norths[size..][..lanes].copy_from(@norths[at..][..lanes])
+      kept.heights[size..][..lanes].copy_from(@heights[at..][..lanes])
+      size += lanes
+      continue
+    }
+
     while left != 0 {
       place = at + masks.first_set_bit(left)
       kept.easts[size] = @easts[place]
