@@ -13,6 +13,13 @@ pub inline fn Area.has(self, x: Int, y: Int) -> Bool { @west <= x < @east and @s
 
 // Returns the cells that are within `reach` of one whose middle is in this area.
 pub fn Area.surroundings(self, layout: Grid, reach: Int) -> Area {
+  claim result.covers(self, layout, reach)
+
+  // They reach no more than half a cell further than that.
+  spec most = reach * layout.cell_mm + layout.cell_mm / 2
+  claim @west - most <= result.west and result.east <= @east + most
+  claim @south - most <= result.south and result.north <= @north + most
+
   Area {
     west: (first_cell_from(@west, layout) - reach) * layout.cell_mm,
     south: (first_cell_from(@south, layout) - reach) * layout.cell_mm,
@@ -23,6 +30,8 @@ pub fn Area.surroundings(self, layout: Grid, reach: Int) -> Area {
 
 // Returns the first row or column of cells whose middle is at the coordinate or beyond it.
 fn first_cell_from(mm: Int, layout: Grid) -> Int {
+  claim every cell: Int { (cell >= result) == (middle_of(cell, layout) >= mm) }
+
   (mm - layout.center_mm(0)).ceil_div(layout.cell_mm)
 }
 
@@ -46,4 +55,27 @@ fn read_side(text: Str) -> Coordinate? {
   // A Decimal would take any number of further zeros.
   if text.cut('.') is (_, some(decimals)) and decimals.bytes.skip(0, digits) > 3 { return none }
   Coordinate.of((try Meters.read(text)).units)
+}
+
+// The rest of this file is only used by claims.
+
+// Whether a tree in that cell is listed at a position in the area.
+pub spec fn Area.has_cell(self, layout: Grid, row: Int, column: Int) -> Bool {
+  @west <= middle_of(column, layout) < @east and @south <= middle_of(row, layout) < @north
+}
+
+spec fn middle_of(cell: Int, layout: Grid) -> Int { cell * layout.cell_mm + layout.cell_mm / 2 }
+
+// It has the whole of each cell that's within `reach` of one of the wanted area's.
+pub spec fn Area.covers(self, wanted: Area, layout: Grid, reach: Int) -> Bool {
+  every row: Int {
+    every column: Int {
+      if wanted.has_cell(layout, row, column) {
+        @west <= (column - reach) * layout.cell_mm
+          and (column + reach + 1) * layout.cell_mm <= @east
+          and @south <= (row - reach) * layout.cell_mm
+          and (row + reach + 1) * layout.cell_mm <= @north
+      }
+    }
+  }
 }

@@ -2,6 +2,8 @@
 //
 // To fit in 32 bits, a position is kept in millimeters from the corner of a square that's about
 // 1,000 km wide. The rare point outside that square is listed by itself.
+part proofs/block
+
 import masks
 import ./area { Area }
 import ./grid { Point }
@@ -82,10 +84,21 @@ pub simd fn Block.count(self) -> Int { @easts[..@size].count(east => east != abs
 // Fills `kept` with the points that are within the bounds. It leaves no places absent between them,
 // since those are slow to bin.
 pub simd fn Block.crop(self, bounds: Area, edit kept: Block) {
+  spec count = @size.round_up(lanes)
+  claim kept.west == @west and kept.south == @south
+  claim if @is_in_square(count) { kept.has_first(kept.size, self, bounds, count) }
+  claim every place in kept.size..kept.size.round_up(lanes) { kept.easts[place] == absent }
+  claim kept.far == @far.filter(
+    point => bounds.west <= point.x < bounds.east and bounds.south <= point.y < bounds.north
+  )
+
   (west, east) = (offset_in_square(bounds.west, @west), offset_in_square(bounds.east, @west))
   (south, north) = (offset_in_square(bounds.south, @south), offset_in_square(bounds.north, @south))
   var size = 0
   for row in 0..@size.ceil_div(lanes) {
+    invariant 0 <= size <= row * lanes
+    invariant if @is_in_square(count) { kept.has_first(size, self, bounds, row * lanes) }
+
     at = row * lanes
     var left = u64(masks.bitmask_x16(k => {
       (x, y) = (@easts[at + k], @norths[at + k])
@@ -94,6 +107,8 @@ pub simd fn Block.crop(self, bounds: Area, edit kept: Block) {
 
     // In the order of a flight, a row is usually all in or all out.
     if left == u16.max_value() {
+      prove every place in at..at + lanes { has_bit(left, place - at) }
+      proof a_run_is_kept(self, bounds, at, at + lanes)
       kept.easts[size..][..lanes].copy_from(@easts[at..][..lanes])
       kept.norths[size..][..lanes].copy_from(@norths[at..][..lanes])
       kept.heights[size..][..lanes].copy_from(@heights[at..][..lanes])
@@ -101,14 +116,35 @@ pub simd fn Block.crop(self, bounds: Area, edit kept: Block) {
       continue
     }
 
+    spec var done = at
     while left != 0 {
+      invariant at <= done <= at + lanes and 0 <= size <= done
+      invariant if @is_in_square(count) {
+        every k in 0..64 {
+          has_bit(left, k) == (done <= at + k and k < lanes and @is_within(bounds, at + k))
+        }
+      }
+
+      invariant every k in 0..64 {
+        if has_bit(left, k) { done <= at + k and k < lanes }
+      }
+
+      invariant if @is_in_square(count) { kept.has_first(size, self, bounds, done) }
+
       place = at + masks.first_set_bit(left)
+      prove every skipped in done..place { not has_bit(left, skipped - at) }
+      proof a_run_is_skipped(self, bounds, done, place)
+      proof a_run_is_kept(self, bounds, place, place + 1)
+      spec done = place + 1
       kept.easts[size] = @easts[place]
       kept.norths[size] = @norths[place]
       kept.heights[size] = @heights[place]
       size += 1
       left = masks.clear_first_set_bit(left)
     }
+
+    prove every skipped in done..at + lanes { not has_bit(left, skipped - at) }
+    proof a_run_is_skipped(self, bounds, done, at + lanes)
   }
 
   (kept.west, kept.south) = (@west, @south)
@@ -185,4 +221,33 @@ pub spec fn Block.height_at(self, place: Int) -> Int {
   require 0 <= place < block_points
 
   (max(@heights[place] - depth_mm, 0) + 5) / 10
+}
+
+// Each of the first `count` places is absent or has a position in the square.
+spec fn Block.is_in_square(self, count: Int) -> Bool {
+  count <= block_points and every place in 0..count {
+    @easts[place] == absent or max(@easts[place], @norths[place]) < square_mm
+  }
+}
+
+spec fn Block.is_within(self, bounds: Area, place: Int) -> Bool {
+  0 <= place < block_points
+    and @easts[place] != absent
+    and bounds.west <= @x_at(place) < bounds.east
+    and bounds.south <= @y_at(place) < bounds.north
+}
+
+spec fn Block.places_within(self, bounds: Area, count: Int) -> [Int] {
+  range_list(0, count).filter(place => @is_within(bounds, place))
+}
+
+// Its first `size` places have just the points within the bounds from the first `count` of `whole`.
+spec fn Block.has_first(self, size: Int, whole: Block, bounds: Area, count: Int) -> Bool {
+  places = whole.places_within(bounds, count)
+  size == places.size and size <= block_points and every i, place in places {
+    0 <= place < block_points
+      and @easts[i] == whole.easts[place]
+      and @norths[i] == whole.norths[place]
+      and @heights[i] == whole.heights[place]
+  }
 }

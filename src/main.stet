@@ -114,6 +114,13 @@ fn Find.method(self) -> Method {
 }
 
 fn find(path: Path, options: Find) {
+  // No tree outside the area is ever listed.
+  claim before Report.add(_, tree, _) {
+    if options.area is some(wanted) {
+      wanted.has_cell(options.method().layout, tree.row, tree.column)
+    }
+  }
+
   if options.out is some(out) and io.is_same_file(path, out.path()) {
     fail cli.invalid("treetops", "--out would overwrite the scan")
   }
@@ -205,6 +212,9 @@ fn count_listed(tiles: Census, trees: TreeList, layout: Grid, wanted: Area?) -> 
 }
 
 inline fn is_listed(tree: Tree, layout: Grid, wanted: Area?) -> Bool {
+  claim result
+    == if wanted is some(given) { given.has_cell(layout, tree.row, tree.column) } else { true }
+
   sides = wanted else return true
   sides.has(layout.center_mm(tree.column), layout.center_mm(tree.row))
 }

@@ -31,6 +31,8 @@ pub data Method { layout: Grid, smoothing_radius: Margin, peak_radius: Margin, m
 // cells in its circle, and each of those is smoothed from its own square. Trees that are found
 // outside the area may be false ones.
 pub fn Method.bounds_for(self, wanted: Area) -> Area {
+  claim result.covers(wanted, @layout, @peak_radius + @smoothing_radius)
+
   wanted.surroundings(@layout, @peak_radius + @smoothing_radius)
 }
 
