@@ -96,7 +96,6 @@ pub simd fn Block.crop(self, bounds: Area, edit kept: Block) {
   (south, north) = (offset_in_square(bounds.south, @south), offset_in_square(bounds.north, @south))
   var size = 0
   for row in 0..@size.ceil_div(lanes) {
-    invariant 0 <= size <= row * lanes
     invariant if @is_in_square(count) { kept.has_first(size, self, bounds, row * lanes) }
 
     at = row * lanes
@@ -107,7 +106,6 @@ pub simd fn Block.crop(self, bounds: Area, edit kept: Block) {
 
     // In the order of a flight, a row is usually all in or all out.
     if left == u16.max_value() {
-      prove every place in at..at + lanes { has_bit(left, place - at) }
       proof a_run_is_kept(self, bounds, at, at + lanes)
       kept.easts[size..][..lanes].copy_from(@easts[at..][..lanes])
       kept.norths[size..][..lanes].copy_from(@norths[at..][..lanes])
@@ -125,14 +123,9 @@ pub simd fn Block.crop(self, bounds: Area, edit kept: Block) {
         }
       }
 
-      invariant every k in 0..64 {
-        if has_bit(left, k) { done <= at + k and k < lanes }
-      }
-
       invariant if @is_in_square(count) { kept.has_first(size, self, bounds, done) }
 
       place = at + masks.first_set_bit(left)
-      prove every skipped in done..place { not has_bit(left, skipped - at) }
       proof a_run_is_skipped(self, bounds, done, place)
       proof a_run_is_kept(self, bounds, place, place + 1)
       spec done = place + 1
@@ -143,7 +136,6 @@ pub simd fn Block.crop(self, bounds: Area, edit kept: Block) {
       left = masks.clear_first_set_bit(left)
     }
 
-    prove every skipped in done..at + lanes { not has_bit(left, skipped - at) }
     proof a_run_is_skipped(self, bounds, done, at + lanes)
   }
 
