@@ -54,6 +54,10 @@ test "$code" = 2
 grep -q tiles refusal
 test "$(tail -n 1 peak)" -le $((12 * 1024))
 
+# An area of that same scan has few enough tiles. Another is large enough to be spilled.
+check 12 4 estate.las --tile 2 --area 512100,6710100,512160,6710160
+check 12 4 estate.las --area 512100,6710100,512900,6710900
+
 # The ground of a square estate 5 km wide fits in 64M. Each patch has a low point in the scan's first
 # half and a high one in its second, so the rasters fill their share too.
 awk 'BEGIN {
