@@ -26,6 +26,7 @@ Its first three columns have to be x, y and height, and are never reordered. A f
 | Option of `find` | Default | Meaning |
 |-|-|-|
 | `-o`, `--out FILE` | print it | Where to save the list |
+| `--area WEST,SOUTH,EAST,NORTH` | the whole scan | List only the trees in this rectangle |
 | `-m`, `--memory SIZE` | 256M | The most memory for the whole process. It can be as low as 12M |
 | `--spill FOLDER` | `$TMPDIR` or /tmp | Where to put what doesn't fit. Choose a real disk if /tmp is in memory |
 | `-j`, `--threads N` | every core | The most cores to use |
@@ -47,6 +48,15 @@ It exits with 1 for a bad scan or a failing disk, and with 2 for options that ca
 4. The tree is listed at the middle of that cell, with the height of the highest point in its smoothing square.
 
 So a short pine right beside a taller crown can be missed. On the made-up estate that's 3.5% of them, or 0.1% with `--cell 0.25 --smooth 2 --radius 3`.
+
+## Just one area
+    tmp/treetops find tmp/estate.las --area 512100,6710100,512300,6710250
+
+This gives just the lines of the whole list whose positions are in the rectangle. Its west and south sides are in, and its east and north sides are out. An area with no trees, even one off the scan, gives just the header.
+
+The four numbers are in meters, each with at most three decimals and within 1e9 of zero. West has to be less than east, and south less than north.
+
+Only the area and a margin of `--smooth` plus `--radius` cells are worked on, so the rest of the estate isn't spilled, and its tiles need no room. The whole scan is still read and checked, and gives the same errors and warning. With `--elevations`, the whole scan's ground is still found, and counts toward `--memory`. `--stats` counts the listed trees, the tiles that were worked on, and all of the scan's points.
 
 ## Scans of elevations
 With `--elevations`, each point's third value is an elevation from -500 m to 9,000 m, and the ground comes from the scan itself. One outside that range fails the run.
@@ -85,6 +95,8 @@ Both passes read the scan with vectors, a block of points at a time (src/las.ste
 
 With `--elevations`, an extra pass comes before those two, and finds each patch's level (src/survey.stet, src/patches.stet). They then subtract the ground from each block as they read it (src/ground.stet).
 
+With `--area`, both passes crop each block to the area and its margin, once it's been checked (src/scan.stet, src/block.stet). Trees that are found in the margin are dropped as the list is written.
+
 src/budget.stet gives unfinished tiles, waiting rasters and found trees each a fixed share of the memory, and each spills to files of its own. A spilled point takes about 4 bytes.
 
 On four cores with AVX-512, with the scan in the system's cache:
@@ -97,6 +109,8 @@ On four cores with AVX-512, with the scan in the system's cache:
 | shuffled text, 2.9 GB | 100 million | 1.0 s | 25M | 1.1 s, 25M | 0.4 GB |
 
 A shuffled scan of 28 GB, which had to come from the disk, took 37 s and 79M.
+
+With `--area` and `--memory 64M`, a 500 m square of the shuffled estate takes half as long as the whole and 15M, and spills 16 MB. With `--elevations` it saves little time, since most of that goes on the ground. An area that covers nearly all of the scan takes about a tenth longer than no `--area`.
 
 With `--elevations --memory 64M`, the estate that's 5 km wide takes about 6 s, or 12 s if it's shuffled, and 39M, whether or not it's classed. Text takes up to five times as long as it does with heights.
 
@@ -133,6 +147,11 @@ Each stage is proved by itself, for calls that return. That the stages together 
 - Given the levels of the nine patches around it, a cell's ground is exactly their weighted mean, rounded down. It has none just if no patch counts, and always has some if its own patch has a level. Fetching those levels, and subtracting the ground, are only tested.
 - Raising by whole millimeters raises a rounded elevation by just as much, and raising those nine levels does the same for the cell's ground. That the whole list stays the same is only tested.
 
+**An area** (src/main.stet, src/area.stet, src/pipeline.stet, src/block.stet):
+- No tree whose cell's middle is outside the area is ever added to the list. Reading the option's numbers, and writing that middle as text, are only tested.
+- The area and its margin take in every cell within `--smooth` plus `--radius` of a cell whose middle is in the area. That this gives the area the same trees as the whole estate does is only tested.
+- Cropping a block keeps just the points that are in the area or its margin, each once and unchanged. That the readers fill a block with positions in the range that this needs is only tested.
+
 **Before the first pass** (src/scan.stet, src/main.stet):
 - If the file doesn't change meanwhile, a text scan is read only if it's empty or ends with a line break, and such a scan is never called cut short. Reading its lines is only tested.
 - The scan isn't read until a spill file has been made. That it's made in the `--spill` folder is only tested.
@@ -152,6 +171,7 @@ If one of these fails, the run stops and lists nothing.
 Besides what's named above:
 - The list matches a plain version that processes the whole estate at once (src/model.tests), and a tree on a border appears exactly once. That's tried with ties, gaps, several tile sizes, spilling and different orders of the workers.
 - With `--elevations`, the list matches the plain version's too. An estate 5 km wide is listed at 64M in under ten times as long as its heights (slow/estate.sh, which has to be run by hand).
+- With `--area`, the list is the whole list's lines in that area, and the errors and the warning are the whole scan's. A 500 m square of the shuffled estate spills under 100 MB at 64M, and takes no longer than the whole (slow/area.sh, which has to be run by hand).
 - The bins, the pool, the spill files and the stores of rasters and trees give back what they were given, and the list is written as plain code would write it.
 - The process really stays within its memory limit (test/memory.sh).
 - A malformed scan, one that's changed or cut short during the run, or a failing read or write gives an error, and a saved list is complete or absent. Earlier damage that leaves a scan well formed, such as zeroed LAS records, isn't noticed.
