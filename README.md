@@ -117,54 +117,59 @@ With `--elevations --memory 64M`, the estate that's 5 km wide takes about 6 s, o
 Two things take several times as long: text with exponents or more than seven decimals, and points that are more than about 120 tiles from the middle of the scan. With the default options that's 15 km, and it's less with a low memory limit. A `--radius` in the hundreds is slower still.
 
 ## What's proved
-Each stage is proved by itself, for calls that return. That the stages together give the whole estate's list is only tested. The claims are beside the code, and the longer lemmas are in src/proofs/.
+The rules below are proved one step at a time. Three gaps apply to all of them:
+- That each step is handed the right data, so that together they give the whole estate's list, is only tested.
+- A rule is about what a step does when it finishes. It doesn't rule out a crash or a hang, unless it says so.
+- Reading the scan is only tested, apart from the pieces that are named below.
+
+The claims are beside the code, and the longer lemmas are in src/proofs/.
 
 **When tiles are worked on,** in any order of events (src/census.stet, src/schedule.stet, src/board.stet):
 - A tile's neighbors are just the counted tiles that it touches, each in its true direction, so an empty tile is never waited for. Counting the points is only tested.
 - A tile is sealed exactly when all of its counted points have been reported.
 - It's released for smoothing, and later for searching, as soon as all of its neighbors are ready and never before. Each released job is queued until one worker has it, and no second worker gets it.
 - A worker is only told to read on, wait or stop if no tile's job is ready. If it's told to stop and all the points came, every tile has been searched. Waking a worker that waits is only tested.
-- A tile's edges are cut only after it's sealed and its group's samples have then been taken from memory and from the spill files, even if it was sealed while its group was being gridded. Nothing is merged into its raster afterward. That no sample is lost on the way is checked on every run.
+- A tile's edges are only copied for its neighbors once it's sealed and its waiting points have been fetched, from memory and from the spill files. Nothing is added to its raster afterward. That no point is lost on the way is checked on every run, by counting them.
 - Its edges are kept until all of its neighbors have been searched, and are freed then.
-- A worker starts one spill for its whole run, and each write of it begins where the last one ended. Reading it back is only tested.
+- When a worker spills points, each write begins where its last one ended. Reading them back is only tested.
 
 **What's found in a tile** (src/raster.stet, src/smoothing.stet, src/peaks.stet):
-- A tile's edges have every cell that's in a neighbor's margin, and pasting them puts each in its place and changes no other. Storing them in between, and reading a stored raster's rows to cut them, are only tested.
+- A tile's edges have every cell that its neighbors need, and each is copied to the right place beside the neighbor. Cutting them from a stored raster, and storing them in between, are only tested.
 - Each smoothed cell is exactly its weighted mean, rounded down. No sum overflows, and just the empty cells stay empty.
-- The shortlist and the check against the neighbors' edges together find just the trees that one search of the whole circle would, each once, in order and with its height.
+- Searching a tile by itself, and then checking against its neighbors' edges, finds just the trees that one search of both would. Each comes once, in order and with its height.
 - Of any two cells, exactly one outranks the other, even if they tie. If two tiles see the same two cells within `--radius` of each other, they don't both take theirs for a treetop.
 
-**The fast arithmetic** (src/las.stet, src/shapes.stet, src/locator.stet, src/divisor.stet, src/packing.stet):
-- If a LAS file counts in whole millimeters, the integer way to measure a number gives the millimeter that's nearest to its float, or leaves it to plain code. A row of records is read from the right fields, and any that's withheld or noise is left to plain code too. Which bits mark such a record or a ground point, other scales, and choosing between the ways are only tested.
-- Once a text line's digits are in their columns, they become the nearest millimeters, or the line is left to plain code. Recognizing a line's shape, which digit goes to which column, and fetching an elevation's thousands are only tested.
-- Each point of a block gets the tile and cell that plain division gives, or is listed once as a stray. No two tiles in the frame have the same key.
-- A packed sample comes back with the same tile, cell and height, and gridding some samples leaves each cell at the highest. Routing a sample to its group's bin is only tested.
+**The fast arithmetic** (src/las.stet, src/shapes.stet, src/locator.stet, src/divisor.stet, src/packing.stet). The fast readers may leave any point to slower, plain code, which is only tested.
+- If a LAS file counts in whole millimeters, the fast reader takes each number from the right field and gives its nearest millimeter. It never takes a withheld or noise point. Which bits mark such a point or a ground point, files with other scales, and telling the two kinds of file apart are only tested.
+- Once the fast reader has picked out a text line's digits, it gives their nearest millimeters. Picking them out is only tested.
+- Each point that's been read is given the tile and the cell that it lies in, once.
+- A point that's packed into 4 bytes comes back with the same tile, cell and height, and a cell ends up with the height of the highest point that it's given. Sending a point to the right bin is only tested.
 
 **The ground** (src/echo.stet, src/patches.stet, src/ground.stet):
-- An elevation in nanometers is accepted just if it's in range, and becomes the nearest millimeter, with a half going up. Getting the nanometers from a line's digits or a LAS record is only tested.
-- A point is put in the patch and the cell that it lies in, both by vectors and by plain code.
-- However a patch's points are grouped and merged, its level is the mean of its ground points, rounded down, or in a scan with no classes its lowest point. That each point is merged once into its own patch, and telling whether a scan is classed, are only tested.
+- Once plain code has read an elevation, it's accepted just if it's in range, and is rounded to the nearest millimeter, with a half going up. The fast reader rounds by itself for a LAS file with a scale such as 0.0005, and there this rule is only tested.
+- A point is given the patch and the cell that it lies in.
+- In whatever order a patch's points are added up, its level is the mean of its ground points, rounded down, or in a scan with no classes its lowest point. That each point is added once to its own patch, and telling whether a scan is classed, are only tested.
 - Given the levels of the nine patches around it, a cell's ground is exactly their weighted mean, rounded down. It has none just if no patch counts, and always has some if its own patch has a level. Fetching those levels, and subtracting the ground, are only tested.
-- Raising by whole millimeters raises a rounded elevation by just as much, and raising those nine levels does the same for the cell's ground. That the whole list stays the same is only tested.
+- Raising an elevation by whole millimeters doesn't change which way plain code rounds it, and raising those nine levels raises the cell's ground by just as much. That a raised scan gives the same list is only tested.
 
 **An area** (src/main.stet, src/area.stet, src/pipeline.stet, src/block.stet):
 - No tree whose cell's middle is outside the area is ever added to the list. Reading the option's numbers, and writing that middle as text, are only tested.
 - The area and its margin take in every cell within `--smooth` plus `--radius` of a cell whose middle is in the area. That this gives the area the same trees as the whole estate does is only tested.
-- Cropping a block keeps just the points that are in the area or its margin, each once and unchanged. That the readers fill a block with positions in the range that this needs is only tested.
+- Of the points that have been read, cropping keeps just those in the area or its margin, each once and unchanged.
 
 **Before the first pass** (src/scan.stet, src/main.stet):
-- If the file doesn't change meanwhile, a text scan is read only if it's empty or ends with a line break, and such a scan is never called cut short. Reading its lines is only tested.
+- If the file doesn't change meanwhile, a text scan is read only if it's empty or ends with a line break, and such a scan is never called cut short.
 - The scan isn't read until a spill file has been made. That it's made in the `--spill` folder is only tested.
 
-**Memory** (src/budget.stet):
-- The shares, including the workers' bins and with fixed allowances for everything else, add up to no more than the limit. Working them out never panics, and the bins, the pool and the trees always get some room. Keeping within the shares and the allowances is only tested.
-- The most ground that's allowed fits in the limit while it's being found, with the same kind of allowances. What's kept of it is taken off the limit for the other passes, and always leaves them the least that they need. Refusing a larger ground is only tested.
+**The plan for memory** (src/budget.stet). That the program follows this plan, and so stays within `--memory`, is only tested.
+- The second pass's shares of memory, with fixed allowances for everything else, add up to no more than the limit. Dividing what the workers leave never crashes, and points and trees always get some room.
+- The plan for finding the ground fits in the limit too, with the same kind of allowances. The plan for the later passes takes the ground off the limit, and still has room for one worker. It may not have room for the scan's tiles, and then the scan is refused.
 
 ## What's checked on every run
 If one of these fails, the run stops and lists nothing.
 - As many points were put in rasters as were counted, and no tile got more or fewer than its count. No point is above the tallest that the first pass saw, which packing relies on.
 - The scan kept its size and modification time, and every pass read the same points, judging by a 32-bit checksum.
-- Neighbors are mutual. A worker only finishes a job that was handed out, and has first flushed its spill or taken its group's samples.
+- Neighbors are mutual. A worker only finishes a job that was handed out, and has first written out the points that it spilled, or fetched the ones that were waiting.
 - A tile's own raster and shortlist are only read after they're made and before they're freed, and nothing is still held at the end.
 
 ## What's only tested
