@@ -1,5 +1,47 @@
 # Reviews
 
+## 2027-01-09, a second look (4505d78)
+**One bug found.**
+
+### Bug: two LAS 1.4 files joined with `cat` give only the first one's trees, with no warning
+`find` takes one scan, and text scans can be joined, so someone with an estate in several files may try it. This makes two files, each with one pine, and its projection in an extended record after the points:
+
+```python
+import struct
+for name, mm in ("a.las", 1200), ("b.las", 50200):
+    head = bytearray(b"LASF".ljust(375, b"\0"))
+    struct.pack_into("<H16xBB", head, 6, 16, 1, 4)
+    struct.pack_into("<HIIBH", head, 94, 375, 375, 0, 6, 30)
+    struct.pack_into("<3d", head, 131, 0.001, 0.001, 0.001)
+    struct.pack_into("<QIQ", head, 235, 405, 1, 1)
+    point = struct.pack("<3i18x", mm, mm, 20000)
+    projection = struct.pack("<H16sHQ32x", 0, b"LASF_Projection", 2112, 8) + b"PROJCS[]"
+    open(name, "wb").write(head + point + projection)
+```
+
+- **Input:** `cat a.las b.las > both.las`, and then `treetops find both.las`.
+- **Right answer:** exit 1 and no list. NOTES.md says that a file with more records than its header says is refused, and its rule 7 says that a malformed scan never gives a list that passes for complete. The same join is refused if the files have no extended record.
+- **What it did:** exit 0 and nothing on standard error, with only `1.250,1.250,20.00`. The pine that `b.las` gives alone, `50.250,50.250,20.00`, is missing. The two halves of `plant`'s estate, saved and joined this way, list 26,733 of its 53,340 trees. So do halves whose headers have no extended records, but give the end of the points as the place where they'd start.
+
+### What was tried, with the built program
+- 153 scans of 0.3 to 3 million points, in about 1,800 runs, against a separate model. They were text and LAS, sorted by x, y or height, in strips, in chunks and shuffled, with tiles from 1 to 256, `--elevations`, `--area`, limits from 7M to 512M and up to 200 cores allowed. Each gave the model's list and count of left-out points, or (510 runs) was refused for lack of memory. None went over its limit.
+- About 110,000 text scans with a byte or a line damaged, including lines at the length limit and across the borders of reads. Each gave the model's list, or an error for the right line. Ten were refused for a vertical tab, which only the model took for a blank.
+- Both of those were shared among the plain build, one with `--no-avx512` and one with `--dev`.
+- A LAS file with over 2^32 points, and a 3 km estate in up to 7.9 million tiles, or with `--smooth 15 --radius 256` at 12M.
+- A reader of the list that stalls for 200 s, a run that's suspended for 130 s, signals, closed standard streams, too few file descriptors, and odd paths and values of `$TMPDIR`.
+
+### For the owner to decide
+These are besides the seven in the review below. The rules allow each, but each misleads, with exit 0 and no warning. The likeliest to hurt come first.
+1. **A sparse scan lists far too many trees.** `plant`'s estate has 16 points to a square meter, and gives 53,340 trees. Thinned at random to 4, 2 and 1, it gives 62,852, 119,636 and 181,165. README.md says to raise `--cell`, but with `--cell 1` the last gives 37,442. Should there be a warning when many cells are empty?
+2. **With `--elevations`, bare ground can be listed as trees.** A hectare with a 6 m rock face, and with every point classed as ground, lists 26 trees of up to 2.86 m. A bare, unclassed hectare that slopes at 45° lists 1,357.
+3. **A LAS file whose second half is zeros,** as an unfinished download can be, lists 26,733 of the 53,340 trees. README.md names this gap.
+4. **With `--area` given twice, only the last counts.** Someone who asks for two compartments gets one.
+
+Smaller things:
+- `plant -o` replaces an existing file, even a real scan.
+- Text whose eastings have eight digits, such as 32512000 with a zone's prefix, takes about eight times as long. README.md's list of slow inputs doesn't have it.
+- A sparse scan with small cells can spill far more than its own size, as NOTES.md implies. One of 17 MB spilled 358 MB with `--cell 0.05` at 64M.
+
 ## 2027-01-09, after `--area` (ffb8302)
 **No bug found.**
 
