@@ -384,3 +384,40 @@ test "a crown that's cut by the area's side is listed only where its top is" wit
     expect run_command("find scan --area 10,0,16,1") == whole
   })
 }
+
+type LasEnding = projection | waveforms | no_extended_records | points
+
+// It has one pine, this far east and north of the origin, and some ground.
+fn pine_as_las(mm: Int, ending: LasEnding) -> List<u8> {
+  points: [(Point, u8); 2] = [
+    (Point { x: mm, y: mm, height: 2000 }, 5),
+    (Point { x: mm, y: mm + 5000, height: 0 }, 2),
+  ]
+  var bytes = if ending == :waveforms {
+    fixtures.as_las(points, 3, 4)
+  } else {
+    fixtures.as_las(points)
+  }
+
+  match ending {
+    :points => {}
+    :projection => fixtures.add_extended_records(edit bytes, [concat(["PROJCS[]"])])
+    :waveforms => fixtures.add_waveforms(edit bytes, [9; 100])
+    :no_extended_records => fixtures.add_extended_records(edit bytes, [])
+  }
+
+  bytes
+}
+
+test "LAS files that have been joined or cut give no list" with scenarios {
+  ending = each(LasEnding.all)
+  with_tool(() => {
+    (first, second) = (pine_as_las(1250, ending), pine_as_las(50_250, ending))
+    expect find_in(first, "") == listing("1.250,1.250,20.00\n")
+    for contents in [first + second, copy first[..first.size - 1]] {
+      result = find_in(contents, "")
+      expect result.exit_code == 1 and result.stdout == ""
+      expect result.stderr.contains("may have been cut or joined")
+    }
+  })
+}
