@@ -1,6 +1,7 @@
 import random
 import system { FakeDisk }
 import ./echo { Echo }
+import ./fixtures
 
 with Fs, Disk, FileInfo, FileControl = FakeDisk.new()
 
@@ -71,6 +72,89 @@ test "a section after the points isn't read as points" {
 test "a LAS file that's cut short anywhere is refused" {
   bytes = las_file(each(2, 3, 4), 0, 20, [(0, 0), (0, 0)])
   for size in 1..bytes.size { expect read_in_pieces(bytes[..size]) fails Damage { .. } }
+}
+
+data Drawn { bytes: List<u8>, points: List<Point>, record_bytes: Int }
+
+// Returns a whole LAS file, with any sections after its points that its version allows. A point's
+// record may be longer than another whole file.
+fn any_las(edit rng: random.Rng, least_points: Int) -> Drawn {
+  minor = u8([0, 1, 2, 3, 3, 4, 4, 4][rng.below(8)])
+  format = u8(rng.below([2, 2, 4, 6, 11][minor]))
+  extra_bytes = [0, 0, 3, 600][rng.below(4)]
+  record_bytes = fixtures.las_record_bytes[format] + extra_bytes
+  points =
+    List.filled_by(rng.between(least_points, 3), point_number).map(point => Point { ..point, y: 0 })
+  var bytes = fixtures.as_las(points.map(point => (point, u8(5))), minor, format, extra_bytes)
+  bytes.grow_by([0, 0, rng.below(record_bytes)][rng.below(3)], 0)
+
+  // A record can hold anything, even another LAS file.
+  payloads = List.filled_by(3, _ => {
+    [
+      [],
+      List.filled(rng.below(90), u8(rng.below(256))),
+      fixtures.as_las([(fixtures.origin, 5)]),
+    ][rng.below(3)]
+  })
+
+  (has_waveforms, has_extended) =
+    (minor >= 3 and rng.below(2) == 0, minor == 4 and rng.below(4) > 0)
+  (is_waveforms_first, extended) = (rng.below(2) == 0, payloads[..rng.below(3)])
+  if has_waveforms and is_waveforms_first { fixtures.add_waveforms(edit bytes, payloads[2]) }
+  if has_extended { fixtures.add_extended_records(edit bytes, extended) }
+  if has_waveforms and not is_waveforms_first {
+    fixtures.add_waveforms(edit bytes, payloads[2])
+
+    // They may count as the last of the extended records.
+    if has_extended and rng.below(2) == 0 { bytes.store_le32(243, u32(extended.size + 1)) }
+  }
+
+  if not has_waveforms and (not has_extended or extended.is_empty()) {
+    if minor >= 3 and rng.below(2) == 0 { bytes.store_le64(227, u64(bytes.size)) }
+    bytes.truncate(Int(bytes.load_le32(96)) + points.size * record_bytes)
+  }
+
+  Drawn { bytes, points, record_bytes }
+}
+
+fn expect_cut_or_joined(contents: [u8]) {
+  _ = read_in_pieces(contents) catch Damage(found) {
+    expect "{found}".contains("may have been cut or joined")
+    return
+  }
+
+  expect false
+}
+
+test "a LAS file is read just if it ends within a point's record of its last part" (seed: u64) {
+  var rng = random.new(seed)
+  for _ in 0..10 {
+    Drawn { bytes, points, record_bytes } = any_las(edit rng, 0)
+    filler = u8(rng.below(256))
+    for spare in [0, 1, record_bytes - 1] {
+      expect read_in_pieces(bytes + List.filled(spare, filler)) == points
+    }
+
+    for spare in [record_bytes, record_bytes + rng.below(999)] {
+      expect_cut_or_joined(bytes + List.filled(spare, filler))
+    }
+
+    for lost in [1, 60, 61, rng.between(1, bytes.size - 4)] {
+      expect_cut_or_joined(bytes[..bytes.size - lost])
+    }
+  }
+}
+
+test "joined LAS files are never read, if a later one has points" (seed: u64) {
+  var rng = random.new(seed)
+  for _ in 0..20 {
+    Drawn { bytes, record_bytes, .. } = any_las(edit rng, 0)
+    spare = List.filled([0, rng.below(record_bytes)][rng.below(2)], u8(0))
+    between =
+      List.filled_by(rng.below(2), _ => any_las(edit rng, 0).bytes).flat_map(file => copy file)
+    joined = concat([bytes, spare, between, any_las(edit rng, 1).bytes])
+    expect read_in_pieces(joined) fails Damage { .. }
+  }
 }
 
 test "a text scan that's cut anywhere is refused, or has just the lines before the cut" (
