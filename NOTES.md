@@ -16,6 +16,7 @@ They hold with and without `--elevations` and `--area`.
 9. I never get a list from a scan whose first line puts x, y or height in another column, by the rule in README.md.
 10. With `--elevations`, raising or lowering the whole scan by a whole number of millimeters, within the range, never changes the list.
 11. No tree outside the `--area` is ever listed.
+12. I never get a list from LAS files that have been joined, if a later one has points.
 
 ## Other rules
 - A scan is uncompressed LAS or text, and LAZ is refused. It's in meters, whatever a LAS file's projection says, with heights measured from the ground, or with `--elevations` from sea level.
@@ -33,7 +34,9 @@ They hold with and without `--elevations` and `--area`.
 - Smoothing weights fall off linearly along each axis, and the mean is rounded down to the centimeter.
 - A crown that's cut by the edge of the scan is listed at its highest scanned part.
 - `--smooth` is at most 15, and neither it nor `--radius` can be more than `--tile`.
-- LAS points that are withheld, or classed as noise (7 or 18), are left out. A file with more or fewer records than its header says is refused.
+- LAS points that are withheld, or classed as noise (7 or 18), are left out.
+- A LAS file with more or fewer records than its header says is refused, and so is one that doesn't end with its last part. Spare bytes that hold a LAS file with points are refused even if they're fewer than one point's record, since rule 12 comes first.
+- A LAS header declares extended records by their count. It declares waveforms by their start. If its flag for internal waveforms is clear, and no record of the standard's begins there, it has none.
 - In text, numbers are separated by blanks or by commas, but not both ways in one line. Further columns, blank lines and lines that begin with `#` are ignored, and so is a first line with no digits, once its names have been checked. A line can have 4,096 bytes. It ends with LF or CR LF, and one with a zero byte, or a CR in its middle, is refused.
 - A text scan that isn't empty has to end with LF even if its last line is a comment, blanks or names.
 - Each tile with points takes about half a kilobyte that can't be spilled. A scan with more tiles than fit is refused. With no ground to hold, that's about 6,000 at 12M, 320,000 at 256M on four cores, and a billion at any limit. More workers leave room for fewer, such as 170,000 at 256M on 16 cores, so the message also suggests a lower `--threads` when there's more than one worker.

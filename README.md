@@ -15,6 +15,8 @@ The list is in meters, from south to north and then from west to east:
 
 A scan is an uncompressed LAS file (1.0 to 1.4), or text with a line of `x y height` for each point. It has to be in meters, with **heights measured from the ground**, unless you add `--elevations`. It's read more than once, so it can't be a pipe.
 
+A LAS file has to end where its last part does: its points, or the extended or waveform records that its header declares. Otherwise it's refused, since it may have been cut or joined, so **LAS files can't be joined with `cat`.** Fewer spare bytes than one point's record still pass, unless they hold another LAS file with points.
+
 A text scan has to end with a line break (LF or CR LF) unless it's empty, and is otherwise refused, since it may have been cut short. A cut right after a line break, or one that leaves nothing, can't be noticed.
 
 Its first three columns have to be x, y and height, and are never reordered. A first line with no digits is taken for the columns' names, and is checked. **A `#` before the line skips the check.**

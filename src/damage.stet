@@ -12,7 +12,8 @@ pub table Flaw    | message: LogLine {
   wrong_order     | "the first three columns have to be x, y and height"
   bad_header      | "the LAS header is damaged, or isn't for a version from 1.0 to 1.4"
   compressed      | "it's compressed (LAZ), and has to be converted to LAS first"
-  wrong_count     | "it doesn't have the number of points that its header says"
+  wrong_count     | "it doesn't have the number of points that its header says, so it may have been cut or joined"
+  wrong_end       | "it doesn't end where its header says, so it may have been cut or joined"
   changed         | "the scan changed between the two passes"
 }
 

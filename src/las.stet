@@ -18,6 +18,7 @@ const min_record_bytes = [20, 28, 26, 34, 57, 63, 30, 36, 38, 59, 67]
 pub const max_header_bytes = header_bytes[4]
 
 // Where the header's fields are.
+const encoding_at = 6
 const version_at = 24
 const header_bytes_at = 94
 const points_start_at = 96
@@ -30,11 +31,24 @@ const offsets_at = 155
 const bounds_at = 179
 const waveforms_start_at = 227
 const extended_records_start_at = 235
+const extended_count_at = 243
 const long_count_at = 247
+
+const internal_waveforms_flag = 2
+
+// An extended record begins with a header of its own, and so do the waveforms.
+const extended_header_bytes = 60
+const extended_user_at = 2
+const extended_length_at = 20
+
+// The records that the standard defines have a user id that begins with this.
+const standard_user = "LASF_"
 
 const ground_class = 2
 const low_noise_class = 7
 const high_noise_class = 18
+
+const wrong_end = Damage { flaw: :wrong_end }
 
 // Turns a record's integer into meters.
 data Axis { scale: F64, offset: F64 }
@@ -53,9 +67,9 @@ pub type Header {
 // `bytes` is the start of a file that has `file_size` bytes.
 pub fn Header.parse(bytes: [u8], file_size: Size) -> Header fails Damage {
   bad_header = Damage { flaw: :bad_header }
-  [1, minor] = bytes.slice(version_at, version_at + 2) else fail bad_header
+  [1, minor] = (bytes.slice(version_at, version_at + 2) else fail wrong_end) else fail bad_header
   size = header_bytes.get(minor) else fail bad_header
-  if bytes.size < size { fail bad_header }
+  if bytes.size < size { fail wrong_end }
 
   format = bytes[format_at]
   if format >= 0x80 { fail Damage { flaw: :compressed } }
@@ -106,6 +120,60 @@ fn end_of_points(bytes: [u8], minor: u8, file_size: Size) -> Int {
   }
 
   Int(end)
+}
+
+// The file has to end with its last part, or less than a point's record after it. `bytes` and
+// `file_size` are those that the header was parsed from.
+pub fn Header.check_end(self, file: io.File, bytes: [u8], file_size: Size) {
+  minor = bytes[version_at + 1]
+  var end = @end
+  if minor >= 3 and has_waveforms(file, bytes, file_size) {
+    end = @end_of_records(file, bytes.load_le64(waveforms_start_at), 1, file_size)
+  }
+
+  if minor == 4 and bytes.load_le32(extended_count_at) > 0 {
+    start = bytes.load_le64(extended_records_start_at)
+    end = max(end, @end_of_records(file, start, bytes.load_le32(extended_count_at), file_size))
+  }
+
+  if file_size - end >= @record_bytes { fail wrong_end }
+
+  // A point's record can be longer than another whole file.
+  spare = file.read_exact(end, file_size - end) else fail file.error(:changed)
+  for at in 0..spare.size {
+    if is_file_with_points(spare[at..]) { fail wrong_end }
+  }
+}
+
+// A header may give a start for waveforms that the file doesn't have, and LAS 1.4 no longer asks
+// for the flag. So without the flag, they only count if there's a record there.
+fn has_waveforms(file: io.File, bytes: [u8], file_size: Size) -> Bool {
+  start = bytes.load_le64(waveforms_start_at)
+  if start == 0 { return false }
+  if bytes[encoding_at] & internal_waveforms_flag != 0 { return true }
+  start < file_size
+    and file.read_exact(Int(start) + extended_user_at, standard_user.size) is some(user)
+    and user.starts_with(standard_user)
+}
+
+// Returns where a run of extended records ends.
+fn Header.end_of_records(self, file: io.File, start: u64, count: u32, file_size: Size) -> Int {
+  if not @end <= start <= file_size { fail wrong_end }
+  var end = Int(start)
+  for _ in 0..count {
+    header = file.read_exact(end, extended_header_bytes) else fail wrong_end
+    length = header.load_le64(extended_length_at)
+    if length > file_size - end - extended_header_bytes { fail wrong_end }
+    end += extended_header_bytes + Int(length)
+  }
+
+  end
+}
+
+fn is_file_with_points(bytes: [u8]) -> Bool {
+  if not bytes.starts_with(signature) or bytes.size < header_bytes[0] { return false }
+  [1, minor] = bytes[version_at..version_at + 2] else return false
+  bytes.load_le32(short_count_at) > 0 or (minor == 4 and bytes.le64(long_count_at) is some(1..))
 }
 
 // Visits the points of the records that begin in the bytes `from..to`, a block at a time. It reads

@@ -53,6 +53,7 @@ pub fn Scan.new(file: read io.File) -> Scan {
   }
 
   header = las.Header.parse(front, size)
+  header.check_end(file, front, size)
   Scan { file, format: :las(header), start: header.start, end: header.end }
 }
 

@@ -64,9 +64,51 @@ test "noise and withheld points are left out" {
 
 test "a section after the points isn't read as points" {
   var bytes = las_file(4, 6, 30, [(0, 0)])
-  bytes.store_le64(each(227, 235), u64(bytes.size))
-  bytes.grow_by(90, 1)
+  payload = List.filled(30, u8(1))
+  if each(true, false) {
+    fixtures.add_waveforms(edit bytes, payload)
+  } else {
+    fixtures.add_extended_records(edit bytes, [payload])
+  }
+
   expect read_in_pieces(bytes) == [point_number(0)]
+}
+
+test "waveforms count even if the header doesn't flag them" {
+  var bytes = las_file(3, 4, 57, [(0, 0)])
+  fixtures.add_waveforms(edit bytes, [1; 90])
+  bytes[6] = 0
+  expect read_in_pieces(bytes) == [point_number(0)]
+  expect_cut_or_joined(bytes[..bytes.size - 1])
+}
+
+test "extended records that can't be where the header says are refused" {
+  var bytes = las_file(4, 6, 30, [(0, 0)])
+  fixtures.add_extended_records(edit bytes, [[]])
+
+  // These are their start, their count and the first one's length.
+  (at, value) = (each(235, 243, 450), each(u64(2), 1 << 31, u64.max_value()))
+  bytes.store_le64(at, value)
+  expect_cut_or_joined(bytes)
+
+  var unplaced = las_file(4, 6, 30, [(0, 0)])
+  unplaced[243] = 1
+  expect_cut_or_joined(unplaced)
+}
+
+test "a file that's shorter than a point's record passes for spare bytes, unless it has points" {
+  first = las_file(2, 0, 999, [(0, 0)])
+  minor: u8 = each(2, 4)
+  expect read_in_pieces(first + las_file(minor, 0, 20, [])) == [point_number(0)]
+  expect_cut_or_joined(first + las_file(minor, 0, 20, [(0, 0)]))
+}
+
+test "a joined file never passes for waveforms that only have a start" {
+  // They start where the second file's first point makes a header that ends with that file.
+  var first = las_file(3, 4, 999, [(0, 0)])
+  first.store_le64(227, u64(first.size + 392))
+  expect read_in_pieces(first) == [point_number(0)]
+  expect_cut_or_joined(first + las_file(2, 0, 52, [(0, 0)]))
 }
 
 test "a LAS file that's cut short anywhere is refused" {
