@@ -421,3 +421,16 @@ test "LAS files that have been joined or cut give no list" with scenarios {
     }
   })
 }
+
+const sparse_warning = "treetops: warning: the scan is sparse, so some of these trees may be false. Try a larger --cell\n"
+
+test "a sparse scan gets a warning, with advice that works" with scenarios {
+  with_tool(() => {
+    posts = List
+      .filled_by(100, index => "{index % 10} {index / 10} {if index == 64 { 21 } else { 0 }}\n")
+      .join("")
+    expect find_in(posts, "")
+      == CommandResult { stdout: "x,y,height\n4.250,6.250,21.00\n", stderr: sparse_warning }
+    expect run_command("find scan --cell 1").stderr == ""
+  })
+}
