@@ -1,7 +1,9 @@
 // These tests run the real main on a simulated machine.
+import random
 import server/scenarios { CommandResult, check_all_or_nothing, read_file, run_command, write_file }
 import ./echo { Echo }
 import ./fixtures
+import ./model
 
 // Two pines and a shrub. The first pine has two equal returns, one on each side of a tile border.
 const grove = """
@@ -432,5 +434,67 @@ test "a sparse scan gets a warning, with advice that works" with scenarios {
     expect find_in(posts, "")
       == CommandResult { stdout: "x,y,height\n4.250,6.250,21.00\n", stderr: sparse_warning }
     expect run_command("find scan --cell 1").stderr == ""
+  })
+}
+
+const divisions = ["", "--tile 1 --radius 1 -j 2", "--tile 2 -m 12M", "--tile 8 --smooth 0 -j 1"]
+
+// Returns ground points in runs of cells, with an empty cell after each and three runs to a row.
+fn runs_of(lengths: [Int]) -> List<Point> {
+  var points = List<Point>(), column = 0
+  for index, length in lengths {
+    if index % 3 == 0 { column = -7 }
+    for _ in 0..length {
+      points.push(Point {
+        x: 500 * replace(edit column, column + 1),
+        y: 500 * (index / 3),
+        height: 0,
+      })
+    }
+
+    column += 1
+  }
+
+  points
+}
+
+test "it takes 100 cells, and gaps beside more than a quarter of them" with scenarios {
+  fours = List.filled(24, 4)
+  with_tool(() => {
+    for (lengths, is_sparse) in [
+      (List.filled(99, 1), false),
+      (List.filled(100, 1), true),
+      (fours + [4], false),
+      (fours + [3, 1], true),
+      (fours + [4, 3], true),
+      (fours + [4, 4], false),
+    ] {
+      // Each cell has two points.
+      write_file("scan", fixtures.as_text(runs_of(lengths)).repeat(2))
+      for options in divisions {
+        expect run_command("find scan {options}").stderr == sparse_warning.repeat(Int(is_sparse))
+      }
+    }
+  })
+}
+
+test "any scan is called sparse just if the plain version says so, however the work is divided" (
+  seed: u64,
+) with scenarios {
+  var rng = random.new(seed)
+  var points = runs_of(List.filled_by(rng.between(26, 40), _ => rng.between(1, 7)))
+  rng.shuffle(edit points)
+  (west, east) = (rng.between(-15, -10) * 250, rng.between(8, 24) * 250)
+  with_tool(() => {
+    write_file("scan", fixtures.as_text(points))
+    for wanted in [none, some(Area { west, south: 250, east, north: 6250 })] {
+      is_sparse = model.is_sparse(model.canopy_of(points, 500), 500, wanted)
+      within = if wanted is some(sides) { "--area {sides}" } else { "" }
+      for options in divisions[..] + ["--elevations"] {
+        result = run_command("find scan {within} {options}")
+        expect result
+          == CommandResult { ..listing(""), stderr: sparse_warning.repeat(Int(is_sparse)) }
+      }
+    }
   })
 }

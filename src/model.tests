@@ -106,6 +106,19 @@ pub fn in_area(found: [(Int, Int, Int)], cell_mm: Int, wanted: Area) -> List<(In
   })
 }
 
+// Returns how many cells have points, and how many of those have an empty cell to their east. Only
+// those whose middles are in the area count.
+pub fn coverage(canopy: Canopy, cell_mm: Int, wanted: Area?) -> (Int, Int) {
+  all = canopy.map(((row, column), height) => (row, column, height))
+  cells = if wanted is some(sides) { in_area(all, cell_mm, sides) } else { all }
+  (cells.size, cells.count(((row, column, _)) => not canopy.has((row, column + 1))))
+}
+
+pub fn is_sparse(canopy: Canopy, cell_mm: Int, wanted: Area?) -> Bool {
+  (cells, beside_gaps) = coverage(canopy, cell_mm, wanted)
+  cells >= 100 and F64(beside_gaps) > F64(cells) / 4.0
+}
+
 fn cells_near(canopy: Canopy, row: Int, column: Int, reach: Int) -> List<(Int, Int)> {
   var cells = List<(Int, Int)>()
   for r in row - reach..=row + reach {
