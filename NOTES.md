@@ -17,6 +17,7 @@ They hold with and without `--elevations` and `--area`.
 10. With `--elevations`, raising or lowering the whole scan by a whole number of millimeters, within the range, never changes the list.
 11. No tree outside the `--area` is ever listed.
 12. I never get a list from LAS files that have been joined, if a later one has points.
+13. The warnings are the same whatever the order of the points, the tile size, the threads or the memory limit.
 
 ## Other rules
 - A scan is uncompressed LAS or text, and LAZ is refused. It's in meters, whatever a LAS file's projection says, with heights measured from the ground, or with `--elevations` from sea level.
@@ -26,7 +27,8 @@ They hold with and without `--elevations` and `--area`.
 - The ground counts toward `--memory` and can't be spilled. It only takes room where there are points, and a scan whose ground doesn't fit is refused with exit 2.
 - A tree is in the `--area` if its listed position is. The west and south sides are in, and the east and north sides are out.
 - The numbers of `--area` may have a sign or an exponent, as those of `--cell` may. A fourth digit after the point is refused, even if it's a zero.
-- With `--area`, the whole scan is still checked, and gives the same errors and warning. Only points within `--smooth` plus `--radius` cells of the area's cells are spilled, and only their tiles count toward the limit on tiles. The whole scan's ground still counts toward `--memory`.
+- With `--area`, the whole scan is still checked, and gives the same errors and warnings, apart from the one for a sparse scan. Only points within `--smooth` plus `--radius` cells of the area's cells are spilled, and only their tiles count toward the limit on tiles. The whole scan's ground still counts toward `--memory`.
+- The warnings are what README.md says they are, under "Warnings". They come after the list and `--stats`. A cell whose points were all left out, for their class or for having no ground, counts as empty.
 - A treetop is what README.md says it is, under "What counts as a tree".
 - Positions and heights are rounded to the millimeter, and heights from there to the centimeter. A height below zero counts as ground.
 - One point that's more than 600 m above or below the ground, or more than 1e9 m along either axis, fails the run. That includes a bird or a no-data value of -9999, unless a LAS file marks it as noise or withheld. Without `--elevations`, the message for such a height suggests that option. With it, the message gives the point's position, and not its line or number.

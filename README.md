@@ -51,6 +51,26 @@ It exits with 1 for a bad scan or a failing disk, and with 2 for options that ca
 
 So a short pine right beside a taller crown can be missed. On the made-up estate that's 3.5% of them, or 0.1% with `--cell 0.25 --smooth 2 --radius 3`.
 
+## Warnings
+A warning is one line on standard error, and is only given when the run succeeds. It changes neither the list nor the exit code. **It's only a guess:** a list that gets one may be right, and one that gets none may be wrong.
+
+**The scan is sparse** if at least 100 cells have points, and more than a quarter of those have an empty cell just to their east. Gaps break a crown into pieces, and each piece is listed as a tree. With `--area`, only the cells whose middles are in it count, though the cell to the east may be outside.
+
+The made-up square kilometer has 16 points to a square meter, and lists 53,340 of its 55,000 or so pines. This is what it lists when it's thinned at random. A false tree is a further one on a pine that's already listed.
+
+| Points to a square meter | Options | Trees | False ones | Warning |
+|-|-|-:|-:|-|
+| 4 | the defaults | 62,903 | 8,645 | yes |
+| 4 | `--cell 0.6` | 52,626 | 1,360 | no |
+| 2 | the defaults | 120,122 | 65,097 | yes |
+| 2 | `--cell 0.85 --smooth 0` | 45,496 | 1,721 | no |
+| 2 | `--radius 3` | 55,039 | 3,600 | yes |
+| 1 | the defaults | 181,659 | 126,438 | yes |
+| 1 | `--cell 1.5 --smooth 0 --radius 1` | 51,588 | 9,212 | no |
+| 1 | `--radius 4` | 48,059 | 2,368 | yes |
+
+`--smooth` and `--radius` count cells, so lower them as you raise `--cell`, or neighboring pines merge. These pines are 4 m apart. At 2 points or fewer, a larger `--radius` finds more of them than a larger `--cell` does, though the warning stays.
+
 ## Just one area
     tmp/treetops find tmp/estate.las --area 512100,6710100,512300,6710250
 
@@ -58,7 +78,7 @@ This gives just the lines of the whole list whose positions are in the rectangle
 
 The four numbers are in meters, each with at most three decimals and within 1e9 of zero. West has to be less than east, and south less than north.
 
-Only the area and a margin of `--smooth` plus `--radius` cells are worked on, so the rest of the estate isn't spilled, and its tiles need no room. The whole scan is still read and checked, and gives the same errors and warning. With `--elevations`, the whole scan's ground is still found, and counts toward `--memory`. `--stats` counts the listed trees, the tiles that were worked on, and all of the scan's points.
+Only the area and a margin of `--smooth` plus `--radius` cells are worked on, so the rest of the estate isn't spilled, and its tiles need no room. The whole scan is still read and checked, and gives the same errors and warnings, apart from the one for a sparse scan. With `--elevations`, the whole scan's ground is still found, and counts toward `--memory`. `--stats` counts the listed trees, the tiles that were worked on, and all of the scan's points.
 
 ## Scans of elevations
 With `--elevations`, each point's third value is an elevation from -500 m to 9,000 m, and the ground comes from the scan itself. One outside that range fails the run.

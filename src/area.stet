@@ -29,7 +29,7 @@ pub fn Area.surroundings(self, layout: Grid, reach: Int) -> Area {
 }
 
 // Returns the first row or column of cells whose middle is at the coordinate or beyond it.
-fn first_cell_from(mm: Int, layout: Grid) -> Int {
+pub fn first_cell_from(mm: Int, layout: Grid) -> Int {
   claim every cell: Int { (cell >= result) == (middle_of(cell, layout) >= mm) }
 
   (mm - layout.center_mm(0)).ceil_div(layout.cell_mm)

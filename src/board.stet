@@ -238,12 +238,14 @@ fn State.start_smoothing(edit self, tile: TileId, edit canopy: Window) fails io.
   @rasters.remove_canopy(tile, edit canopy)
 }
 
-fn State.start_search(edit self, tile: TileId, edit around: Window) -> Shortlist fails io.Error {
+// It also returns the tile's own smoothed rim.
+fn State.start_search(edit self, tile: TileId, edit around: Window) -> (Shortlist, List<Level>)
+    fails io.Error {
   require @in_progress.has(:search(tile))
 
   proof neighbors_have_rims(self, tile)
   @rasters.surround(@schedule.neighbors[tile], :smoothed_rim, edit around)
-  @rasters.remove(tile, :shortlist)
+  (@rasters.remove(tile, :shortlist), @rasters.get(tile, :smoothed_rim))
 }
 
 // By now each of the counted points is in a raster, in the pool or in the worker's spill file.

@@ -44,7 +44,8 @@ test "a complete tile is finished and freed before any more of the scan is read"
   board.start_smoothing(0, edit window)
   expect window.row(0) == [0, 601, 0]
   board.finish_smoothing(0, [0, 601, 600], [601])
-  expect board.take_job() == :search(0) and board.start_search(0, edit window) == [0, 601, 600]
+  expect board.take_job() == :search(0)
+    and board.start_search(0, edit window) == ([0, 601, 600], [601])
   expect not board.rasters.is_empty()
   board.finish_search(0)
   expect board.rasters.is_empty() and board.take_job() == :bin(1)

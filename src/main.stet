@@ -8,6 +8,7 @@ import ./area { Area }
 import ./board { Statistics }
 import ./budget { Budget, TooLittleMemory }
 import ./census { Census, TooManyTiles }
+import ./coverage { Coverage }
 import ./damage { Damage }
 import ./grid { Grid, Point }
 import ./locator { Frame }
@@ -19,6 +20,7 @@ import ./smoothing
 import ./report { Report }
 import ./survey { NoRoomForGround }
 import ./tree_list { Tree, TreeList }
+import ./warning { Warning }
 
 const exit_failed = 1
 const exit_bad_options = 2
@@ -128,22 +130,19 @@ fn find(path: Path, options: Find) {
   if options.threads is some(most) { cores.at_most(most) }
 
   // The output is opened first, so that a mistake in its name doesn't waste a long run.
-  var groundless = 0
+  var warnings = List<Warning>()
   io.save_or_print(options.out?.path(), add => {
-    (tiles, trees, left_out) = read_scan(path, options)
-    write_list(tiles, trees, options.method().layout, options.area, add)
-    groundless = left_out
+    found = read_scan(path, options)
+    write_list(found.tiles, found.trees, options.method().layout, options.area, add)
+    warnings = found.warnings
   })
 
-  if groundless > 0 {
-    io.print_error(
-      "treetops: warning: left out {groundless} {if groundless == 1 { "point" } else { "points" }} with no ground nearby, so try a larger --patch"
-    )
-  }
+  for due in warnings { io.print_error("treetops: warning: {due}") }
 }
 
-// It also returns how many points were left out for having no ground.
-fn read_scan(path: Path, options: Find) -> (Census, TreeList, Int) {
+data Findings { tiles: Census, trees: TreeList, warnings: List<Warning> }
+
+fn read_scan(path: Path, options: Find) -> Findings {
   // The scan isn't read until a spill file has been made.
   claim before Scan.new(_) { file_changes.create_unnamed returned _ }
 
@@ -157,15 +156,13 @@ fn read_scan(path: Path, options: Find) -> (Census, TreeList, Int) {
     input = Scan(file).within(options.area.map(wanted => options.method().bounds_for(wanted)))
     center = input.center(options.elevations)
     if not options.elevations {
-      (tiles, trees) = run_both_passes(input, center, options, memory, spill_folder)
-      return (tiles, trees, 0)
+      return run_both_passes(input, center, options, memory, spill_folder)
     }
 
     patching = Patching { cell_mm: options.cell.units, width: options.patch else default_patch }
     ground = survey.find_ground(input, center, patching, memory.survey_limits())
     rest = memory.beside_ground(ground.page_count())
-    (tiles, trees) = run_both_passes(input.above(ground), center, options, rest, spill_folder)
-    (tiles, trees, ground.points - tiles.whole_point_count())
+    run_both_passes(input.above(ground), center, options, rest, spill_folder)
   })
 }
 
@@ -175,18 +172,30 @@ fn run_both_passes(
   options: Find,
   memory: Budget,
   spill_folder: Path,
-) -> (Census, TreeList) {
+) -> Findings {
   method = options.method()
   frame = Frame(method.layout, center, memory.frame_side(input.end - input.start))
   tiles = census.count_points(input, frame, memory.census_limits())
   shares = memory.shares(tiles.tile_count(), tiles.point_count(), tiles.tallest)
-  (trees, statistics) = pipeline.find_trees(input, frame, tiles, method, shares, spill_folder)
+  (trees, statistics, covered) =
+    pipeline.find_trees(input, frame, tiles, method, options.area, shares, spill_folder)
   if options.stats {
     listed = count_listed(tiles, trees, method.layout, options.area)
     log_statistics(tiles, listed, shares.workers, statistics)
   }
 
-  (tiles, trees)
+  warnings = warnings_for(input, tiles, covered)
+  Findings { tiles, trees, warnings }
+}
+
+fn warnings_for(input: Scan, tiles: Census, covered: Coverage) -> List<Warning> {
+  var warnings = List<Warning>()
+  if input.ground is some(ground) and ground.points > tiles.whole_point_count() {
+    warnings.push(:groundless(ground.points - tiles.whole_point_count()))
+  }
+
+  if covered.is_sparse() { warnings.push(:sparse) }
+  warnings
 }
 
 fn write_list(

@@ -268,7 +268,7 @@ test "a ground that doesn't fit is refused, with advice that works" with scenari
     expect find_in(posts, "--elevations -m 12M")
       == refusal(2, "there's no room for the ground, so raise --memory or --patch")
     expect run_command("find scan --elevations -m 12M --patch 16")
-      == CommandResult { stdout: "x,y,height\n" }
+      == CommandResult { stdout: "x,y,height\n", stderr: sparse_warning }
   })
 }
 

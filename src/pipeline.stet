@@ -8,6 +8,7 @@ import ./binning { Batch, Directory }
 import ./board { Board, Statistics }
 import ./budget { Shares }
 import ./census { Census }
+import ./coverage { Counted, Coverage }
 import ./damage { Damage }
 import ./grid { Grid, Height, Sample }
 import ./locator { Frame }
@@ -56,11 +57,25 @@ fn Checksum.add(edit self, part: u32) { @sum +%= part }
 
 fn Checksum.total(self) -> u32 { @sum }
 
+// Each worker counts its own tiles' cells, and adds them to this as it stops.
+type CoverageSum { sum: Coverage = Coverage {} }
+
+locked port Covered = CoverageSum { add, total }
+
+fn CoverageSum.add(edit self, part: Coverage) {
+  @sum.cells += part.cells
+  @sum.joined += part.joined
+}
+
+fn CoverageSum.total(self) -> Coverage { @sum }
+
 // What every worker reads, and none of them changes.
 type Context {
   scan: Scan,
+  tiles: read Census,
   directory: read Directory,
   method: Method,
+  wanted: Area?,
   shares: Shares,
   groups: Size,
   batch_bytes: Int,
@@ -75,15 +90,17 @@ type Binner { reader: Reader, batch: Batch }
 // Where a worker's bins are unloaded.
 type Outlet { worker: Int, spill: SampleSpill, skips_memory: Bool = false }
 
-// The spill files have no names, so they vanish however the program ends.
+// The coverage is that of the `wanted` area. The spill files have no names, so they vanish however
+// the program ends.
 pub fn find_trees(
   scan: Scan,
   frame: Frame,
   tiles: Census,
   method: Method,
+  wanted: Area?,
   shares: Shares,
   spill_folder: Path,
-) -> (TreeList, Statistics) {
+) -> (TreeList, Statistics, Coverage) {
   spill_files = List.filled_by(shares.workers, _ => file_changes.create_unnamed(spill_folder))
   raster_spill = file_changes.create_unnamed(spill_folder)
   tree_spill = file_changes.create_unnamed(spill_folder)
@@ -93,7 +110,18 @@ pub fn find_trees(
   // Going by a small area's own points would leave the whole scan for one worker to read.
   batch_bytes =
     size_of_batches(scan.end - scan.start, tiles.whole_point_count(), shares.batch_points)
-  context = Context { scan, directory, method, shares, groups, batch_bytes, spill_files }
+  context = Context {
+    scan,
+    tiles,
+    directory,
+    method,
+    wanted,
+    shares,
+    groups,
+    batch_bytes,
+    spill_files,
+  }
+
   state = board.State(
     tiles.schedule(),
     shares.packing,
@@ -104,13 +132,16 @@ pub fn find_trees(
   )
 
   var collector = Collector { list: TreeList(tiles.tile_count(), shares.trees, tree_spill) }
-  statistics = with Board = take state, Trees = edit collector, Reread = Checksum {} {
+  (statistics, covered) = with Board = take state,
+      Trees = edit collector,
+      Reread = Checksum {},
+      Covered = CoverageSum {} {
     cores.each(shares.workers, worker => context.work(worker))
     if Reread.total() != tiles.checksum { fail Damage { flaw: :changed } }
-    Board.close()
+    (Board.close(), Covered.total())
   }
 
-  (take collector.list, statistics)
+  (take collector.list, statistics, covered)
 }
 
 // They're all about the same size. A short last batch would miss some tiles of a shuffled scan, and
@@ -130,7 +161,7 @@ fn Context.work(self, worker: Int) {
   claim SampleSpill.new.calls.size == 1
 
   var outlet = Outlet { worker, spill: SampleSpill(@groups, @shares.buffer_bytes) }
-  var binner: Binner? = none
+  var binner: Binner? = none, covered = Coverage {}
   while board.job_available.wait_for_item(() => Board.take_job()) is :ok(job) {
     match job {
       :bin(number) => {
@@ -144,11 +175,14 @@ fn Context.work(self, worker: Int) {
         if not Board.has_batches() { binner = none }
         @grid(group)
       }
-      :smooth(tile) => @smooth(tile)
-      :search(tile) => @search(tile)
+      :smooth(tile) => @smooth(tile, edit covered)
+      :search(tile) => @search(tile, edit covered)
+      :stop => {
+        Covered.add(covered)
 
-      // Freeing a large file takes a while, so the workers do it side by side.
-      :stop => return @spill_files[worker].resize(0)
+        // Freeing a large file takes a while, so the workers do it side by side.
+        return @spill_files[worker].resize(0)
+      }
     }
   }
 }
@@ -248,13 +282,14 @@ fn Context.keep_highest(self, edit levels: List<Level>, packed: [u8]) -> Int {
   packed.size / sample_bytes
 }
 
-fn Context.smooth(self, tile: TileId) {
+fn Context.smooth(self, tile: TileId, edit covered: Coverage) {
   side = @method.layout.tile_side
   var canopy = Window(side, @method.smoothing_radius)
   Board.start_smoothing(tile, edit canopy)
 
   var smoothed = Window(side, @method.peak_radius)
   smoothing.smooth(canopy, edit smoothed)
+  covered.add_tile(smoothed, @counted_in(tile))
   Board.finish_smoothing(
     tile,
     peaks.shortlist(canopy, smoothed, @method.min_height),
@@ -262,9 +297,14 @@ fn Context.smooth(self, tile: TileId) {
   )
 }
 
-fn Context.search(self, tile: TileId) {
+fn Context.search(self, tile: TileId, edit covered: Coverage) {
   var around = Window(@method.layout.tile_side, @method.peak_radius)
-  listed = Board.start_search(tile, edit around)
+  (listed, rim) = Board.start_search(tile, edit around)
+  covered.add_border(rim, around, @counted_in(tile))
   Trees.add(tile, peaks.treetops(listed, around))
   Board.finish_search(tile)
+}
+
+fn Context.counted_in(self, tile: TileId) -> Counted {
+  Counted(@method.layout, @tiles.tile(tile), @wanted)
 }

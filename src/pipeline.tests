@@ -51,7 +51,7 @@ fn run(
   shares: Shares,
   later: [Point]? = none,
   wanted: Area? = none,
-) -> (List<(Int, Int, Int)>, Statistics) {
+) -> (List<(Int, Int, Int)>, Statistics, Coverage) {
   Fs.files["scan"] = fixtures.as_text(points).into_bytes()
   file = io.open("scan")
   run_passes(file, none, wanted, tile_side, rules, shares, () => {
@@ -71,7 +71,7 @@ fn run_passes(
   rules: Rules,
   shares: Shares,
   between: fn(),
-) -> (List<(Int, Int, Int)>, Statistics) {
+) -> (List<(Int, Int, Int)>, Statistics, Coverage) {
   layout = Grid { cell_mm: 1000, tile_side }
   method = Method {
     layout,
@@ -93,17 +93,18 @@ fn run_passes(
   tiles = census.count_points(open_scan(file, ground).within(bounds), frame, limits)
   between()
   packing = Packing(tile_side, tiles.tallest, 1 << shares.packing.place_bits)
-  (list, statistics) = find_trees(
+  (list, statistics, covered) = find_trees(
     open_scan(file, ground).within(bounds),
     frame,
     tiles,
     method,
+    wanted,
     Shares { ..shares, packing },
     ".",
   )
   var trees = List<(Int, Int, Int)>()
   list.each(tiles, tile_side, tree => trees.push((tree.row, tree.column, Int(tree.height))))
-  (trees, statistics)
+  (trees, statistics, covered)
 }
 
 fn all_at_once(points: [Point], rules: Rules) -> List<(Int, Int, Int)> {
@@ -153,7 +154,7 @@ test "a scan in the order it was flown is finished as it's read, with few tiles 
     height: u16(cell * 37 % 900),
   })
 
-  (trees, statistics) =
+  (trees, statistics, _) =
     run(strip, 2, usual, Shares { ..roomy, batch_points: 3, blocks: 3, raster_bytes: 720 })
   expect trees == all_at_once(strip, usual)
   expect statistics.searched_early >= 96
@@ -162,7 +163,7 @@ test "a scan in the order it was flown is finished as it's read, with few tiles 
 
 test "a shuffled scan is spilled, and gives the same list" {
   points = scatter(1, 600, 8, :rough)
-  (trees, statistics) = run(points, 4, usual, cramped)
+  (trees, statistics, _) = run(points, 4, usual, cramped)
   expect trees == all_at_once(points, usual) and trees.size > cramped.trees
   expect statistics.spilled_sample_bytes > 0 and statistics.spilled_raster_bytes > 0
 }
@@ -199,7 +200,7 @@ test "whichever write to a spill file fails, there's an error and no list" {
   points = scatter(2, 40, 3, :terraced)
   rules = Rules { smoothing: 0, radius: 1, min_height_cm: 0 }
   Fs.failing_changes = [each(0..120)]
-  (trees, _) = run(points, 2, rules, cramped) catch io.Error(failure) {
+  (trees, _, _) = run(points, 2, rules, cramped) catch io.Error(failure) {
     expect failure.reason == :other
     return
   }
@@ -214,7 +215,7 @@ test "so it is whichever call fails, including a read of the scan or of a spill 
   shares = Shares { ..cramped, raster_bytes: 40 }
   failing = each(0..=200)
   Fs.failing_calls = [failing]
-  (trees, _) = run(points, 2, rules, shares) catch io.Error(failure) {
+  (trees, _, _) = run(points, 2, rules, shares) catch io.Error(failure) {
     // The run has fewer than 200 calls, so each of them gets its turn to fail.
     expect failure.reason == :other and failing < 200
     return
@@ -376,7 +377,7 @@ test "an area's surroundings give it the trees that the whole estate does" (
 ) {
   (points, wanted) = (scatter(seed, 2 * Int(count), 7, relief), area_of(corner, size))
   rules = Rules { smoothing: tiling.smoothing, radius: tiling.radius, min_height_cm: 300 }
-  (trees, _) = run(points, tiling.side, rules, each(roomy, cramped), wanted: wanted)
+  (trees, _, _) = run(points, tiling.side, rules, each(roomy, cramped), wanted: wanted)
   expect model.in_area(trees, 1000, wanted)
     == model.in_area(all_at_once(points, rules), 1000, wanted)
 }
@@ -411,7 +412,7 @@ test "a crown at the very edge of the surroundings still decides a tree in the a
 
 test "points beyond the surroundings aren't spilled" {
   points = scatter(1, 600, 8, :rough).filter(point => max(point.x.abs(), point.y.abs()) >= 4000)
-  (trees, statistics) = run(points, 4, usual, cramped, wanted: cell_at_origin)
+  (trees, statistics, _) = run(points, 4, usual, cramped, wanted: cell_at_origin)
   expect trees == [] and statistics.spilled_sample_bytes == 0 and statistics.most_rasters == 0
 }
 
@@ -434,4 +435,33 @@ test "a scan that changes far from the area is refused too" {
     flaw: :changed,
     ..,
   }
+}
+
+fn expect_coverage(found: Coverage, points: [Point], wanted: Area?) {
+  expect (found.cells, found.cells - found.joined)
+    == model.coverage(model.canopy_of(points, 1000), 1000, wanted)
+}
+
+test "the cells and the gaps beside them are counted as in the whole estate at once" (
+  seed: u64,
+  count: u8,
+  tiling: Tiling,
+  corner: (u8, u8),
+  size: (u8, u8),
+) {
+  points = scatter(seed, 2 * Int(count), 7, :rough)
+  rules = Rules { smoothing: tiling.smoothing, radius: tiling.radius, min_height_cm: 300 }
+  (shares, wanted) =
+    each<(Shares, Area?)>((roomy, none), (cramped, none), (cramped, some(area_of(corner, size))))
+  expect_coverage(run(points, tiling.side, rules, shares, wanted: wanted).2, points, wanted)
+}
+
+test "so they are however the workers take turns" {
+  points = scatter(2, 40, 3, :terraced)
+  simulate(only: [], () => expect_coverage(run(points, 2, usual, cramped).2, points, none))
+}
+
+test "so they are in the widest tiles" {
+  points = List.filled_by(600, cell => Point { x: (cell - 300) * 1000, y: 0, height: 0 })
+  expect run(points, 256, usual, roomy).2 == Coverage { cells: 600, joined: 599 }
 }

@@ -177,7 +177,7 @@ pub inline fn add_to_rim(edit rim: List<Level>, margin: Margin, row: Int, cells:
 }
 
 // That's the cell's place in the raster, less the cells of the hole that come before it.
-fn place_in_rim(side: TileSide, margin: Margin, row: Int, column: Int) -> Int {
+pub fn place_in_rim(side: TileSide, margin: Margin, row: Int, column: Int) -> Int {
   claim result == rim_place(side, margin, row, column)
 
   hole = hole_side(side, margin)

@@ -113,11 +113,16 @@ pub fn RasterStore.remove_canopy(edit self, tile: TileId, edit window: Window) {
   @forget(tile, :canopy)
 }
 
+pub fn RasterStore.get(self, tile: TileId, layer: Layer) -> List<Level> {
+  var levels = List<Level>()
+  @each_piece(tile, layer, piece => levels.extend(piece))
+  levels
+}
+
 pub fn RasterStore.remove(edit self, tile: TileId, layer: Layer) -> List<Level> {
   claim @differs_only_in(old self, tile, layer)
 
-  var levels = List<Level>()
-  @each_piece(tile, layer, piece => levels.extend(piece))
+  levels = @get(tile, layer)
   @forget(tile, layer)
   levels
 }
