@@ -498,3 +498,17 @@ test "any scan is called sparse just if the plain version says so, however the w
     }
   })
 }
+
+const elevations_warning =
+  "treetops: warning: no point is under 2 m. If the scan has elevations, add --elevations\n"
+
+test "a scan of low elevations gets a warning, with advice that works" with scenarios {
+  with_tool(() => {
+    expect find_in("0.2 0.2 100\n1.2 1.2 120\n", "") == CommandResult {
+      stdout: "x,y,height\n0.250,0.250,100.00\n1.250,1.250,120.00\n",
+      stderr: elevations_warning,
+    }
+
+    expect run_command("find scan --elevations") == listing("1.250,1.250,20.00\n")
+  })
+}
