@@ -512,3 +512,64 @@ test "a scan of low elevations gets a warning, with advice that works" with scen
     expect run_command("find scan --elevations") == listing("1.250,1.250,20.00\n")
   })
 }
+
+test "it goes by the rounded height, whether vectors or plain code read it" with scenarios {
+  (height, is_low) = each(
+    ("2", false),
+    ("1.995", false),
+    ("1.9946", false),
+    ("1.9944", true),
+    ("199e-2", true),
+    ("-30", true),
+  )
+  with_tool(() => {
+    others = "1 1 20\n".repeat(each(0, 20))
+    expect find_in("{others}1 1 {height}\n{others}", "").stderr
+      == elevations_warning.repeat(Int(not is_low))
+  })
+}
+
+test "any scan looks like elevations just if the plain version says so, whatever the area" (
+  seed: u64,
+) with scenarios {
+  var rng = random.new(seed)
+  var points = List.filled_by([0, 1, 17, 600][rng.below(4)], _ => Point {
+    x: rng.below(4000),
+    y: rng.below(4000),
+    height: u16(200 + rng.below(3) * 900),
+  })
+
+  // The last may be too far from the others to have a place in a block.
+  if rng.below(4) > 0 {
+    x = [0, 90_000, 900_000_000][rng.below(3)]
+    points.push(Point { x, y: 0, height: u16([0, 199, 200][rng.below(3)]) })
+  }
+
+  rng.shuffle(edit points)
+  noise = (fixtures.origin, u8(7))
+  expected = elevations_warning.repeat(Int(model.looks_like_elevations(points)))
+  with_tool(() => {
+    for contents in [
+      concat(["# a note\n", fixtures.as_text(points)]),
+      fixtures.as_las(points.map(point => (point, u8(5))) + [noise]),
+    ] {
+      write_file("scan", contents)
+      for options in divisions[..] + ["--area 1,1,3,3", "--area -99,-99,-90,-90"] {
+        result = run_command("find scan {options}")
+        expect result.exit_code == 0 and result.stderr == expected
+      }
+
+      expect run_command("find scan --elevations").stderr == ""
+    }
+  })
+}
+
+test "a run can have two warnings, and one that fails has none" with scenarios {
+  with_tool(() => {
+    posts = List.filled_by(100, index => "{index} 0 100\n").join("")
+    expect find_in(posts, "-o trees.csv")
+      == CommandResult { stderr: elevations_warning + sparse_warning }
+    expect find_in("{posts}1 2\n", "")
+      == refusal(1, "line 101: expected three numbers: x, y and a height")
+  })
+}

@@ -119,6 +119,10 @@ pub fn is_sparse(canopy: Canopy, cell_mm: Int, wanted: Area?) -> Bool {
   cells >= 100 and F64(beside_gaps) > F64(cells) / 4.0
 }
 
+pub fn looks_like_elevations(points: [Point]) -> Bool {
+  points.map(point => point.height).min() is some(lowest) and lowest >= 200
+}
+
 fn cells_near(canopy: Canopy, row: Int, column: Int, reach: Int) -> List<(Int, Int)> {
   var cells = List<(Int, Int)>()
   for r in row - reach..=row + reach {
