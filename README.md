@@ -54,6 +54,8 @@ So a short pine right beside a taller crown can be missed. On the made-up estate
 ## Warnings
 A warning is one line on standard error, and is only given when the run succeeds. It changes neither the list nor the exit code. **It's only a guess:** a list that gets one may be right, and one that gets none may be wrong.
 
+**The scan may have elevations** if it has points, and none has a height under 2.00 m once it's rounded. This goes by the whole scan, even with `--area`, and isn't given with `--elevations`. One low stray hides it, and so does land that goes down to the sea.
+
 **The scan is sparse** if at least 100 cells have points, and more than a quarter of those have an empty cell just to their east. Gaps break a crown into pieces, and each piece is listed as a tree. With `--area`, only the cells whose middles are in it count, though the cell to the east may be outside.
 
 The made-up square kilometer has 16 points to a square meter, and lists 53,340 of its 55,000 or so pines. This is what it lists when it's thinned at random. A false tree is a further one on a pine that's already listed.

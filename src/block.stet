@@ -16,6 +16,9 @@ pub const square_mm = 1 << 30
 // Heights are counted from this far below the ground, so that none is negative.
 pub const depth_mm = 10 * grid.max_height_cm
 
+// A scan of heights nearly always has some points that are lower than this, such as on the ground.
+const low_cm = 200
+
 // The `easts` of a place that has no point in it. Its height is 0.
 pub const absent = u32.max_value()
 
@@ -80,6 +83,15 @@ pub fn Block.points(self) -> List<Point> {
 }
 
 pub simd fn Block.count(self) -> Int { @easts[..@size].count(east => east != absent) + @far.size }
+
+pub simd fn Block.has_low_point(self) -> Bool {
+  var lowest = u32.max_value()
+  for place in 0..@size {
+    lowest = min(lowest, if @easts[place] == absent { u32.max_value() } else { @heights[place] })
+  }
+
+  centimeters(lowest) < low_cm or @far.any(point => point.height < low_cm)
+}
 
 // Fills `kept` with the points that are within the bounds. It leaves no places absent between them,
 // since those are slow to bin.

@@ -16,6 +16,7 @@ pub type Census {
   pub readonly tallest: Height,
   pub readonly checksum: u32,
   outside: Int,
+  pub readonly has_low_point: Bool,
 }
 
 pub fn Census.new(
@@ -23,10 +24,11 @@ pub fn Census.new(
   tallest: Height = grid.max_height_cm,
   checksum: u32 = 0,
   outside: Int = 0,
+  has_low_point: Bool = false,
 ) -> Census {
   var sorted = TileCounts()
   for (tile, count) in counts.into_list().sorted() { sorted.add(tile, count) }
-  Census { sorted, tallest, checksum, outside }
+  Census { sorted, tallest, checksum, outside, has_low_point }
 }
 
 pub fn Census.tile_count(self) -> Size { @sorted.tiles.size }
@@ -128,7 +130,7 @@ pub fn count_points(scan: Scan, frame: Frame, limits: Limits) -> Census {
 fn count_parts(scan: Scan, frame: Frame, limits: Limits) {
   var reader = Reader(frame.center, limits.buffer_bytes), places = Locator(frame)
   var by_key = List.filled(frame.no_tile() + 1, 0), by_tile = TileCounts()
-  var checksum: u32 = 0, outside = 0
+  var checksum: u32 = 0, outside = 0, has_low_point = false
   while Totals.take_part() is some(part) {
     from = scan.start + part * limits.part_bytes
     to = min(from + limits.part_bytes, scan.end)
@@ -143,6 +145,7 @@ fn count_parts(scan: Scan, frame: Frame, limits: Limits) {
 
     checksum +%= summary.checksum
     outside += summary.outside
+    has_low_point = has_low_point or summary.has_low_point
   }
 
   for key, count in by_key[..frame.no_tile()] {
@@ -150,7 +153,7 @@ fn count_parts(scan: Scan, frame: Frame, limits: Limits) {
   }
 
   Totals.add(by_tile)
-  Totals.add_summary(places.tallest, checksum, outside)
+  Totals.add_summary(places.tallest, checksum, outside, has_low_point)
 }
 
 // In the order of a flight, a whole row of points is usually in one tile.
@@ -180,6 +183,7 @@ type Tally {
   tallest: Height = 0,
   checksum: u32 = 0,
   outside: Int = 0,
+  has_low_point: Bool = false,
 }
 
 locked port Totals = Tally { take_part, report, add, add_summary, finish }
@@ -199,13 +203,14 @@ fn Tally.add(edit self, part: TileCounts) fails TooManyTiles {
   }
 }
 
-fn Tally.add_summary(edit self, tallest: Height, checksum: u32, outside: Int) {
+fn Tally.add_summary(edit self, tallest: Height, checksum: u32, outside: Int, has_low_point: Bool) {
   @tallest = max(@tallest, tallest)
   @checksum +%= checksum
   @outside += outside
+  @has_low_point = @has_low_point or has_low_point
 }
 
 fn Tally.finish(edit self) -> Census fails Damage {
   @parts.fail_if_damaged()
-  Census(replace(edit @counts, Map()), @tallest, @checksum, @outside)
+  Census(replace(edit @counts, Map()), @tallest, @checksum, @outside, @has_low_point)
 }

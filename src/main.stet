@@ -194,6 +194,10 @@ fn warnings_for(input: Scan, tiles: Census, covered: Coverage) -> List<Warning> 
     warnings.push(:groundless(ground.points - tiles.whole_point_count()))
   }
 
+  if input.ground is none and tiles.whole_point_count() > 0 and not tiles.has_low_point {
+    warnings.push(:no_low_point)
+  }
+
   if covered.is_sparse() { warnings.push(:sparse) }
   warnings
 }

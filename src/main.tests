@@ -120,12 +120,10 @@ test "names that are in order, or in a comment, leave the columns as they are" w
       "units",
       "//X (m)\tY (m)\tHeight (m)\tZ (m)\r\n1\t2\t30\t170\r\n14\t5\t21.4\t162.4\r\n",
     )
-    expect run_command("find units")
-      == CommandResult { stdout: "x,y,height\n1.250,2.250,30.00\n14.250,5.250,21.40\n" }
+    expect run_command("find units") == warned_listing("1.250,2.250,30.00\n14.250,5.250,21.40\n")
 
     write_file("comment", "# y,x,height\n10,20,21.4\n")
-    expect run_command("find comment")
-      == CommandResult { stdout: "x,y,height\n10.250,20.250,21.40\n" }
+    expect run_command("find comment") == warned_listing("10.250,20.250,21.40\n")
   })
 }
 
@@ -276,18 +274,23 @@ const four_pines = "512010.25 6710010.25 18.2\n512560.25 6710570.25 21.4\n512540
 
 fn listing(lines: Str) -> CommandResult { CommandResult { stdout: "x,y,height\n{lines}" } }
 
+// The same, for a scan of heights that has nothing near the ground.
+fn warned_listing(lines: Str) -> CommandResult {
+  CommandResult { ..listing(lines), stderr: elevations_warning }
+}
+
 test "--area lists just the trees in a rectangle, with its west and south sides" with scenarios {
   with_tool(() => {
     expect find_in(four_pines, "--area 512500,6710500,512600,6710600")
-      == listing("512540.250,6710530.250,19.75\n512560.250,6710570.250,21.40\n")
+      == warned_listing("512540.250,6710530.250,19.75\n512560.250,6710570.250,21.40\n")
     expect find_in(
       "100.25 150.25 11\n200.25 150.25 12\n150.25 100.25 13\n150.25 200.25 14\n",
       "--area 100.25,100.25,200.25,200.25",
-    ) == listing("150.250,100.250,13.00\n100.250,150.250,11.00\n")
+    ) == warned_listing("150.250,100.250,13.00\n100.250,150.250,11.00\n")
     expect find_in(
       "-50.25 -40.25 9.5\n50.25 -40.25 10\n-50.25 -140.25 11\n-900.25 700.25 12\n",
       "--area -1000000000,-80.5,-0.001,1000000000",
-    ) == listing("-50.250,-40.250,9.50\n-900.250,700.250,12.00\n")
+    ) == warned_listing("-50.250,-40.250,9.50\n-900.250,700.250,12.00\n")
     expect find_in(
       "50.25 50.25 120\n50.25 50.25 135\n1050.25 1050.25 840\n1050.25 1050.25 861.5\n",
       "--area 1000,1000,1100,1100 --elevations",
@@ -298,21 +301,21 @@ test "--area lists just the trees in a rectangle, with its west and south sides"
 test "it goes by a tree's listed position, and not by that of its points" with scenarios {
   with_tool(() => {
     expect find_in("10.4 10.1 21\n", "--area 10.25,10.25,10.251,10.251")
-      == listing("10.250,10.250,21.00\n")
-    expect run_command("find scan --area 10.3,10,10.5,10.5") == listing("")
-    expect run_command("find scan --area 10,10,10.5,10.2") == listing("")
+      == warned_listing("10.250,10.250,21.00\n")
+    expect run_command("find scan --area 10.3,10,10.5,10.5") == warned_listing("")
+    expect run_command("find scan --area 10,10,10.5,10.2") == warned_listing("")
 
     // The middle of a cell that's 3 mm wide is listed half a millimeter short.
     expect find_in("0 0 21\n", "--cell 0.003 --area 0,0,0.002,0.002")
-      == listing("0.001,0.001,21.00\n")
-    expect run_command("find scan --cell 0.003 --area 0.002,0,1,1") == listing("")
+      == warned_listing("0.001,0.001,21.00\n")
+    expect run_command("find scan --cell 0.003 --area 0.002,0,1,1") == warned_listing("")
   })
 }
 
 test "an area with no trees gives just the header" with scenarios {
   with_tool(() => {
-    expect find_in(four_pines, "--area 0,0,100,100") == listing("")
-    expect run_command("find scan --area 512100,6710100,512200,6710200") == listing("")
+    expect find_in(four_pines, "--area 0,0,100,100") == warned_listing("")
+    expect run_command("find scan --area 512100,6710100,512200,6710200") == warned_listing("")
     expect run_command("find scan --area 0,0,100,100 --elevations") == listing("")
     expect run_command("find empty --area 0,0,100,100") == listing("")
   })
@@ -382,7 +385,7 @@ test "a crown that's cut by the area's side is listed only where its top is" wit
       .join("")
     whole = find_in(slope, "")
     expect whole.stdout.lines().size == 2
-    expect run_command("find scan --area 0,0,10,1") == listing("")
+    expect run_command("find scan --area 0,0,10,1") == warned_listing("")
     expect run_command("find scan --area 10,0,16,1") == whole
   })
 }

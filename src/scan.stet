@@ -119,8 +119,9 @@ pub fn Reader.new(center: Point, piece_bytes: Int) -> Reader {
 }
 
 // The checksum is of the points as the file has them, and includes any that were left out. Those
-// that have no ground don't count as `outside` the bounds.
-pub data Summary { checksum: u32, outside: Int }
+// that have no ground don't count as `outside` the bounds. A low point counts wherever it is, but
+// is only looked for in a scan of heights.
+pub data Summary { checksum: u32, outside: Int, has_low_point: Bool }
 
 // Visits the points that begin in the bytes `from..to`, a block at a time.
 pub inline fn Scan.each_block<E>(
@@ -130,7 +131,7 @@ pub inline fn Scan.each_block<E>(
   edit reader: Reader,
   visit: fn(Block) fails E | Damage | io.Error,
 ) -> Summary fails E | Damage | io.Error {
-  var checksum: u32 = 0, outside = 0, kept = copy reader.points
+  var checksum: u32 = 0, outside = 0, has_low_point = false, kept = copy reader.points
   if @ground is some(ground) {
     var points = copy reader.points
     @each_echoes(from, to, edit reader, echoes => {
@@ -141,11 +142,12 @@ pub inline fn Scan.each_block<E>(
   } else {
     @each_heights(from, to, edit reader, points => {
       checksum +%= points.checksum()
+      has_low_point = has_low_point or points.has_low_point()
       outside += @visit_within_bounds(points, edit kept, visit)
     })
   }
 
-  Summary { checksum, outside }
+  Summary { checksum, outside, has_low_point }
 }
 
 // Returns how many of the points were left out.
