@@ -576,3 +576,18 @@ test "a run can have two warnings, and one that fails has none" with scenarios {
       == refusal(1, "line 101: expected three numbers: x, y and a height")
   })
 }
+
+test "buildings and power lines aren't listed, and don't hide a pine" with scenarios {
+  // A pine under a wire, a building, a pylon and the ground.
+  points = [
+    (1250, 1250, 1200, 5),
+    (2250, 1250, 2500, 14),
+    (30_250, 1250, 800, 6),
+    (60_250, 1250, 3100, 15),
+    (5250, 5250, 0, 2),
+  ].map(((x, y, height, class)) => (Point { x, y, height: u16(height) }, u8(class)))
+  with_tool(() => {
+    expect find_in(fixtures.as_las(points), "") == listing("1.250,1.250,12.00\n")
+    expect run_command("find scan --elevations --patch 16") == listing("1.250,1.250,12.00\n")
+  })
+}
