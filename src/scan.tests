@@ -316,6 +316,29 @@ test "echoes of class 2 are ground, unless they're left out" {
     == [echo_number(0, true), echo_number(1), echo_number(3, true)]
 }
 
+test "every class is read in every format, but for noise, buildings, wires, pylons and bridges" {
+  left_out: [u8; 8] = [6, 7, 13, 14, 15, 16, 17, 18]
+  format = u8(each(0..11))
+
+  // In the older formats, the two bits above the class are flags that change nothing.
+  (marks, classes) = if format < 6 { (128, 32) } else { (256, 256) }
+  points = List.filled_by(marks, mark => (Point { x: mark, y: 0, height: 900 }, u8(mark)))
+  kept = points.map(((point, _)) => point).filter(point => not left_out.has(u8(point.x % classes)))
+  bytes = fixtures.as_las(points, 4, format)
+
+  // `read_in_pieces` reads too few records at once for vectors, so this has a reader of its own.
+  expect read_in_pieces(bytes) == kept
+  file = io.open("scan")
+  scan = Scan(file)
+  var reader = Reader(fixtures.origin, bytes.size), found = List<Point>(), xs = List<Int>()
+  _ = scan.each_block(scan.start, scan.end, edit reader, block => found.append(block.points()))
+  scan.each_echoes(scan.start, scan.end, edit reader, echoes => {
+    for one in echoes.list() { xs.push(one.x) }
+  })
+
+  expect found == kept and xs == kept.map(point => point.x)
+}
+
 test "each line of elevations is read once, and a bad one is reported by its number" {
   text = "x,y,elevation\r\n500000,6699998.5,21.4\r\n\n# a note\n500001 6699998.5 21.3995 2\n"
   piece = each(1, 30, 1000)
