@@ -31,12 +31,12 @@ They hold with and without `--elevations` and `--area`.
 - The warnings are what README.md says they are, under "Warnings". They come after the list and `--stats`. A cell whose points were all left out, for their class or for having no ground, counts as empty.
 - A treetop is what README.md says it is, under "What counts as a tree".
 - Positions and heights are rounded to the millimeter, and heights from there to the centimeter. A height below zero counts as ground.
-- One point that's more than 600 m above or below the ground, or more than 1e9 m along either axis, fails the run. That includes a bird or a no-data value of -9999, unless a LAS file marks it as noise or withheld. Without `--elevations`, the message for such a height suggests that option. With it, the message gives the point's position, and not its line or number.
+- One point that's more than 600 m above or below the ground, or more than 1e9 m along either axis, fails the run. That includes a bird or a no-data value of -9999, unless a LAS file withholds it or gives it a class that's left out. Without `--elevations`, the message for such a height suggests that option. With it, the message gives the point's position, and not its line or number.
 - Cells are counted from the map's origin. A point on a cell's border belongs to the cell to its north or east.
 - Smoothing weights fall off linearly along each axis, and the mean is rounded down to the centimeter.
 - A crown that's cut by the edge of the scan is listed at its highest scanned part.
 - `--smooth` is at most 15, and neither it nor `--radius` can be more than `--tile`.
-- LAS points that are withheld, or classed as noise (7 or 18), are left out.
+- A LAS point that's withheld or left out for its class isn't checked, and doesn't count toward `points` in `--stats` or toward any warning.
 - A LAS file with more or fewer records than its header says is refused, and so is one that doesn't end with its last part. Spare bytes that hold a LAS file with points are refused even if they're fewer than one point's record, since rule 12 comes first.
 - A LAS header declares extended records by their count. It declares waveforms by their start. If its flag for internal waveforms is clear, and no record of the standard's begins there, it has none.
 - In text, numbers are separated by blanks or by commas, but not both ways in one line. Further columns, blank lines and lines that begin with `#` are ignored, and so is a first line with no digits, once its names have been checked. A line can have 4,096 bytes. It ends with LF or CR LF, and one with a zero byte, or a CR in its middle, is refused.

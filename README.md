@@ -51,6 +51,8 @@ It exits with 1 for a bad scan or a failing disk, and with 2 for options that ca
 
 So a short pine right beside a taller crown can be missed. On the made-up estate that's 3.5% of them, or 0.1% with `--cell 0.25 --smooth 2 --radius 3`.
 
+LAS points are left out of everything if they're withheld, or classed as noise (7 and 18) or as buildings, wires, pylons or bridges (6 and 13 to 17). That goes for every format, with or without `--elevations`. **Unclassed buildings and birds are still listed,** and text has no classes.
+
 ## Warnings
 A warning is one line on standard error, and is only given when the run succeeds. It changes neither the list nor the exit code. **It's only a guess:** a list that gets one may be right, and one that gets none may be wrong.
 
@@ -89,7 +91,7 @@ With `--elevations`, each point's third value is an elevation from -500 m to 9,0
     tmp/treetops find tmp/hill.xyz --elevations --cell 1 --patch 4     # lists 3.500,2.500,19.04
 
 1. The map is divided into square patches, `--patch` cells wide and counted from the origin.
-2. Elevations are rounded to the nearest millimeter, and a half goes up. Withheld and noise points are left out of everything.
+2. Elevations are rounded to the nearest millimeter, and a half goes up. Points that are withheld or left out for their class don't count.
 3. If any remaining point in the scan is classed as ground (LAS class 2), a patch's level is the mean elevation of its ground points. A patch with none has no level.
 4. Otherwise, as with all text, a patch's level is the elevation of its lowest point. A patch with no points has no level.
 5. A cell's ground is the weighted mean of the patches' levels. With the patch's width `w`, and the distances `dx` and `dy` between its middle and the cell's exact middle, its weight is `(w - dx) * (w - dy)`. Patches that are `w` or more away along either axis, or have no level, don't count.
@@ -97,7 +99,7 @@ With `--elevations`, each point's third value is an elevation from -500 m to 9,0
 
 A point's height is its elevation less its cell's ground. As in any scan, a height below zero counts as ground, and one that's over 600 m either way fails the run. Say that a lone patch has ground points at 100 and 101.001 m, an unclassed point at 95 m and a treetop at 120 m. Its level is 100.500 m, and the tree is 19.50 m tall.
 
-A cell for which no patch counts, as on a lake or a wide roof, has no ground and is empty. The run succeeds, and a warning says how many points were left out. A larger `--patch` reaches further.
+A cell for which no patch counts, as on a lake or a wide roof that isn't classed as a building, has no ground and is empty. The run succeeds, and a warning says how many points were left out. A larger `--patch` reaches further.
 
 **Lowest points are only a guess at the ground,** so use a classed scan if you can.
 - Trees on a slope come out too tall, since a patch's lowest point is at its downhill edge. That's by about half the fall across a patch, or 0.6 m for the default 4 m on a slope of 30%. A smaller `--patch` lessens it.
@@ -164,7 +166,7 @@ The claims are beside the code, and the longer lemmas are in src/proofs/.
 - Of any two cells, exactly one outranks the other, even if they tie. If two tiles see the same two cells within `--radius` of each other, they don't both take theirs for a treetop.
 
 **The fast arithmetic** (src/las.stet, src/shapes.stet, src/locator.stet, src/divisor.stet, src/packing.stet). The fast readers may leave any point to slower, plain code, which is only tested.
-- If a LAS file counts in whole millimeters, the fast reader takes each number from the right field and gives its nearest millimeter. It never takes a withheld or noise point. Which bits mark such a point or a ground point, files with other scales, and telling the two kinds of file apart are only tested.
+- If a LAS file counts in whole millimeters, the fast reader takes each number from the right field and gives its nearest millimeter. It never takes a withheld point, or one of a class that's left out. Which bits mark such a point or a ground point, files with other scales, and telling the two kinds of file apart are only tested.
 - Once the fast reader has picked out a text line's digits, it gives their nearest millimeters. Picking them out is only tested.
 - Each point that's been read is given the tile and the cell that it lies in, once.
 - A point that's packed into 4 bytes comes back with the same tile, cell and height, and a cell ends up with the height of the highest point that it's given. Sending a point to the right bin is only tested.

@@ -45,8 +45,6 @@ const extended_length_at = 20
 const standard_user = "LASF_"
 
 const ground_class = 2
-const low_noise_class = 7
-const high_noise_class = 18
 
 const wrong_end = Damage { flaw: :wrong_end }
 
@@ -381,8 +379,14 @@ inline fn load_fields(group: [u8], stride: RecordBytes, offset: Int) -> [Row; 4]
   fields
 }
 
-inline fn may_be_rejected(mark: u32) -> Bool {
-  (mark >= 1 << 31) | (mark == low_noise_class << 24) | (mark == high_noise_class << 24)
+inline fn may_be_rejected(mark: u32) -> Bool { (mark >= 1 << 31) | is_rejected_class(mark >> 24) }
+
+// These are buildings (6), noise such as birds and clouds (7 and 18), wires and pylons (13 to 16),
+// and bridges (17).
+inline fn is_rejected_class(class: u32) -> Bool {
+  claim result == (class is 6 | 7 | 13..=18)
+
+  (class -% 6 <= 7 - 6) | (class -% 13 <= 18 - 13)
 }
 
 // How the three axes are turned into a block's numbers. There are `steps` if each axis counts in
@@ -485,7 +489,7 @@ spec fn Axis.rounds_to(self, stored: u32, mm: Int) -> Bool {
     and ((F64(i32.wrap(stored)) * @scale + @offset) * 1000.0 - F64(mm)).abs() <= 0.4999
 }
 
-// The plain way to read a record. Returns none if it's marked as bad.
+// The plain way to read a record. Returns none if it's rejected.
 fn Header.read_point(self, record: [u8], number: Int) -> Point? fails Damage {
   if @is_rejected(record) { return none }
   reading = Reading.of(
@@ -517,11 +521,10 @@ inline fn Header.class_of(self, record: [u8]) -> u8 {
   if @format < 6 { record[15] & 0x1f } else { record[16] }
 }
 
-// Whether the surveyor withheld the point, or classed it as noise, such as a bird or a cloud.
+// Whether the surveyor withheld the point, or classed it as noise or as something built.
 fn Header.is_rejected(self, record: [u8]) -> Bool {
-  class = @class_of(record)
   withheld = record[15] & if @format < 6 { 0x80 } else { 0x04 }
-  withheld != 0 or class == low_noise_class or class == high_noise_class
+  withheld != 0 or is_rejected_class(@class_of(record))
 }
 
 // Begins a file of version 1.2 whose points lie between `low` and `high`. They're stored as
