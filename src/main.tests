@@ -114,6 +114,23 @@ test "a text scan whose first line names its columns out of order gives no list"
   })
 }
 
+test "an empty field between tabs never shifts the columns" with scenarios {
+  with_tool(() => {
+    expect_refused(
+      "x\ty\tz\tintensity\n10\t20\t\t180\n",
+      "line 2: a tab marks an empty field before the third number",
+    )
+    expect_refused(
+      "\tx\ty\tz\n0\t10\t20\t21.4\n",
+      "line 1: the first three columns have to be x, y and height",
+    )
+    expect find_in(
+      "x\ty\tz\t\tclass\n\t\t\n\t# ground next\n  0 \t 0 \t0\t\n10\t20\t21.4\t\t5\n",
+      "",
+    ) == listing("10.250,20.250,21.40\n")
+  })
+}
+
 test "names that are in order, or in a comment, leave the columns as they are" with scenarios {
   with_tool(() => {
     write_file(
