@@ -143,6 +143,58 @@ test "a scan is read only if its names put x, y and height where they're read fr
   }
 }
 
+// Writes the fields as a spreadsheet would, but with some spaces around them.
+fn tabbed(edit rng: random.Rng, fields: [Text]) -> Text {
+  fields.map(field => "{" ".repeat(rng.below(3))}{field}{" ".repeat(rng.below(2))}").join("\t")
+}
+
+test "a line with tabs is read just if its first three fields are there, and from those" (
+  seed: u64,
+) {
+  var rng = random.new(seed)
+  others = "1\t2\t3\n".repeat(21)
+  for _ in 0..10 {
+    fields =
+      List.filled_by(rng.between(3, 7), at => if rng.below(4) == 0 { "" } else { "{10 + at}" })
+
+    // Among the others, it's read by vectors.
+    line = tabbed(edit rng, fields) + ["\n", "\r\n"][rng.below(2)]
+    (text, is_blank) = ("{others}{line}{others}", line.is_blank())
+    if is_blank or not fields[..3].has("") {
+      expected = List.filled(Int(not is_blank), Point { x: 10_000, y: 11_000, height: 1200 })
+      expect read_in_pieces(text, 9999).filter(point => point.x != 1000) == expected
+      expect echoes_in(text).count(one => one == Echo { x: 10_000, y: 11_000, elevation: 12_000 })
+        == expected.size
+    } else {
+      expect read_in_pieces(text, 9999) fails Damage { place: :line(22), .. }
+      expect echoes_in(text) fails Damage { place: :line(22), .. }
+    }
+  }
+}
+
+test "an empty name between tabs counts as a column, as it does between commas" (seed: u64) {
+  var rng = random.new(seed)
+  for _ in 0..20 {
+    var names: List<Text> = ["x", "y (m)", "z", "id"]
+    for _ in 0..rng.below(3) { names[rng.below(names.size)] = "" }
+    for _ in 0..rng.below(2) { names.insert(rng.below(names.size), "") }
+    start = ["", "\u{feff}"][rng.below(2)]
+    text = "{start}{tabbed(edit rng, names)}\n1\t2\t3\n"
+    if [(0, "x"), (1, "y (m)"), (2, "z")].all(
+      ((at, name)) => names[at] == name or not names.has(name)
+    ) {
+      expect read_in_pieces(text, 9999).size == 1
+    } else {
+      expect read_in_pieces(text, 9999) fails Damage { place: :line(1), flaw: :wrong_order }
+    }
+  }
+}
+
+test "where a line is split at commas, tabs are only blanks" {
+  text = "\tx,\t\ty,z\n" + "\t1\t\t,\t\t2,\t \t3\n".repeat(20)
+  expect read_in_pieces(text, 9999) == List.filled(20, Point { x: 1000, y: 2000, height: 300 })
+}
+
 test "a piece can have more lines than a block, however short they are" {
   text = List.filled_by(1100, x => "{x} 0 1\n{"\n".repeat(x % 500 / 499 * 700)}").join("")
   expect read_in_pieces(text, each(3001, 99_999)).map(point => point.x)
