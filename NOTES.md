@@ -39,7 +39,7 @@ They hold with and without `--elevations` and `--area`.
 - A LAS point that's withheld or left out for its class isn't checked, and doesn't count toward `points` in `--stats` or toward any warning.
 - A LAS file with more or fewer records than its header says is refused, and so is one that doesn't end with its last part. Spare bytes that hold a LAS file with points are refused even if they're fewer than one point's record, since rule 12 comes first.
 - A LAS header declares extended records by their count. It declares waveforms by their start. If its flag for internal waveforms is clear, and no record of the standard's begins there, it has none.
-- In text, numbers are separated by blanks or by commas, but not both ways in one line. Further columns, blank lines and lines that begin with `#` are ignored, and so is a first line with no digits, once its names have been checked. A line can have 4,096 bytes. It ends with LF or CR LF, and one with a zero byte, or a CR in its middle, is refused.
+- In text, numbers are separated by blanks or by commas, but not both ways in one line. In a line that's split at commas, a tab never marks an empty field. Further columns, blank lines and lines that begin with `#` are ignored, and so is a first line with no digits, once its names have been checked. A line can have 4,096 bytes. It ends with LF or CR LF, and one with a zero byte, or a CR in its middle, is refused.
 - A text scan that isn't empty has to end with LF even if its last line is a comment, blanks or names.
 - Each tile with points takes about half a kilobyte that can't be spilled. A scan with more tiles than fit is refused. With no ground to hold, that's about 6,000 at 12M, 320,000 at 256M on four cores, and a billion at any limit. More workers leave room for fewer, such as 170,000 at 256M on 16 cores, so the message also suggests a lower `--threads` when there's more than one worker.
 - If all of a shuffled scan's points can't be held in memory, nearly all of them are spilled, and not just the excess. That needs about 4 bytes of disk for each. A spilled raster needs 2 bytes for each cell, however few points it has.

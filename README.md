@@ -19,8 +19,10 @@ A LAS file has to end where its last part does: its points, or the extended or w
 
 A text scan has to end with a line break (LF or CR LF) unless it's empty, and is otherwise refused, since it may have been cut short. A cut right after a line break, or one that leaves nothing, can't be noticed.
 
+Where a line is split at blanks, a tab marks an empty field if only spaces, or nothing, come between it and the line's start or the tab before. A line with an empty field before its third number is refused, so **tabs can't be used to indent or align the first three columns.** Later fields, blank lines and comments are ignored.
+
 Its first three columns have to be x, y and height, and are never reordered. A first line with no digits is taken for the columns' names, and is checked. **A `#` before the line skips the check.**
-- The line is split at commas if it has one, and an empty name counts as a column. Otherwise it's split at blanks, and a word that begins with `(` or `[` doesn't count.
+- The line is split at commas if it has one, and an empty name counts as a column. Otherwise it's split at blanks, an empty field that a tab marks counts as a column, and a word that begins with `(` or `[` doesn't count.
 - A name is its first run of ASCII letters, in any case, so `"X"`, `//X` and `X (m)` are all `x`.
 - Column 1's names are `x` and `easting`, column 2's are `y` and `northing`, and column 3's are `z`, `height` and `elevation`. Other names mean nothing.
 - The scan is refused if the line has one of a column's names, but that column holds none of them. So `id,x,y,z` and `,x,y,z` are refused, while `x,y,height,z` and `a,b,c` are read.

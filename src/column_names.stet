@@ -1,5 +1,5 @@
 // Checks a text scan's first line of names, such as "Easting (m), Northing (m), Height (m)".
-import ./shapes { blank }
+import ./shapes { blank, count_empty_fields }
 
 const letter = ascii_set_where(c => c is 'a'..='z' | 'A'..='Z')
 
@@ -13,10 +13,23 @@ pub fn are_in_order(line: [u8]) -> Bool {
   Column.all.all(column => not named.has(column) or (named.get(Int(column)) else none) == column)
 }
 
-// Returns one for each column. Without commas, a word such as "(m)" is the unit of the one before.
+// Returns one for each column, up to the last that has a name. Without commas, a word such as "(m)"
+// is the unit of the one before.
 fn labels(line: [u8]) -> List<[u8]> {
   if line.has(',') { return line.split(',').list() }
-  line.split_in(blank).filter(word => not word.is_empty() and word[0] is not '(' | '[')
+  var found = List<[u8]>(), words = 0, at = line.size - line.trim_start().size
+  while at < line.size {
+    end = at + line[at..].find_in_or_end(blank)
+    if line[at] is not '(' | '[' {
+      found.grow_to(words + count_empty_fields(line[..at]), "")
+      found.push(line[at..end])
+      words += 1
+    }
+
+    at = line.skip(end, blank)
+  }
+
+  found
 }
 
 // It's the first run of letters, in lower case.

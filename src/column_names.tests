@@ -14,6 +14,8 @@ test "names that are in order, or that mean nothing" {
     "yx xy zone",
     "höhe,y,z",
     "x y z,class,height",
+    "x\t\tz",
+    "x\t(m)\ty\t(m)\tz",
   ]
   expect are_in_order(each(lines))
 }
@@ -21,7 +23,8 @@ test "names that are in order, or that mean nothing" {
 test "names that are out of order" {
   lines = [
     "id,x,y,z", ",x,y,z", "x,,y,z", "y,x,height", "NORTHING EASTING", "x y intensity z", "z",
-    "x,y,class,Elevation", "x y,z", "(y),(x),(z)", "x,(m),y,z", "// x y z", "Y_m X_m",
+    "x,y,class,Elevation", "x y,z", "(y),(x),(z)", "x,(m),y,z", "// x y z", "Y_m X_m", " \tx y z",
+    "x\t \ty\tz",
   ]
   expect not are_in_order(each(lines))
 }

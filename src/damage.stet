@@ -2,6 +2,7 @@
 
 pub table Flaw    | message: LogLine {
   not_a_point     | "expected three numbers: x, y and a height"
+  empty_field     | "a tab marks an empty field before the third number"
   too_tall        | "a height is over 600 m from the ground. If the scan has elevations, add --elevations"
   too_far         | "a coordinate is beyond 1e9 m"
   bad_elevation   | "an elevation is below -500 m or above 9,000 m"

@@ -48,6 +48,18 @@ data Shape {
   size: u32 = 0,
 }
 
+// Counts the empty fields in the beginning of a line that's split at blanks. A tab marks one if
+// only spaces come between it and the line's start or the tab before.
+pub fn count_empty_fields(front: [u8]) -> Int {
+  var count = 0, is_empty = true
+  for byte in front {
+    count += Int(is_empty and byte == '\t')
+    is_empty = byte == '\t' or (is_empty and byte == ' ')
+  }
+
+  count
+}
+
 // Returns none unless the line begins with three plain decimals, and xyz.stet would accept every
 // line that has the same shape and numbers in range.
 inline fn Shape.of(line: [u8]) -> Shape? {
@@ -59,6 +71,7 @@ inline fn Shape.of(line: [u8]) -> Shape? {
     invariant at >= 0 and (index == 0 or line.skip(0, digit) <= at)
     invariant every source in sources { source <= at }
 
+    if index == 2 and not has_commas and count_empty_fields(line[..at]) > 0 { return none }
     is_negative = line.get(at) == '-'
     var start = at + Int(is_negative)
     point = line.skip(start, digit)

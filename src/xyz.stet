@@ -6,7 +6,7 @@ import ./column_names
 import ./damage { Damage, Flaw }
 import ./echo { Echo, Echoes }
 import ./grid { Point, Reading }
-import ./shapes { Shapes, blank, shape_bytes }
+import ./shapes { Shapes, blank, count_empty_fields, shape_bytes }
 
 // Without a limit, one line could need more memory than the user allows. It includes the line
 // break.
@@ -172,44 +172,55 @@ fn line_number(file: io.File, offset: Size) -> Int {
 }
 
 fn parse_line(line: [u8], is_first: Bool = false) -> Reading? fails Flaw {
-  ([x, y, height], _) = parse_numbers(try point_text(line, is_first)) else fail :not_a_point
+  ([x, y, height], _) = parse_numbers(try point_text(line, is_first))
   Reading.of(x, y, height)
 }
 
 fn parse_echo(line: [u8], is_first: Bool = false) -> Echo? fails Flaw {
-  ([x, y, meters], third) = parse_numbers(try point_text(line, is_first)) else fail :not_a_point
+  ([x, y, meters], third) = parse_numbers(try point_text(line, is_first))
   Echo.of(x, y, echo.parse_elevation(third, meters))
 }
 
-// Returns none for a blank line, a comment, or a first line that names the columns.
+// Returns none for a blank line, a comment, or a first line that names the columns. The text keeps
+// its leading blanks, since a tab there marks an empty field.
 inline fn point_text(line: [u8], is_first: Bool) -> [u8]? fails Flaw {
   if line.size >= max_line_bytes { fail :long_line }
-  text = (if is_first { line.strip_prefix(byte_order_mark) else line } else { line }).trim()
+  indented = (if is_first { line.strip_prefix(byte_order_mark) else line } else { line }).trim_end()
+  text = indented.trim_start()
 
   // Other points would be lost in what's ignored below.
   if text.has(0) or text.has('\r') { fail :lost_break }
   if text.is_empty() or text[0] == '#' { return none }
   if is_first and not text.any(byte => byte.is_digit()) {
-    if not column_names.are_in_order(text) { fail :wrong_order }
+    if not column_names.are_in_order(indented) { fail :wrong_order }
     return none
   }
 
-  text
+  indented
 }
 
 // A line has commas between all of its numbers or none of them, so that decimal commas, as in
 // "1,5 2,5 10,3", are refused and not misread. This also returns the third number's text.
-inline fn parse_numbers(text: [u8]) -> ([F64; 3], [u8])? {
-  var numbers = [0.0; 3], latest = text[..0], at = 0, has_commas = false
+inline fn parse_numbers(text: [u8]) -> ([F64; 3], [u8]) fails Flaw {
+  var numbers = [0.0; 3], latest = text[..0], has_commas = false
+  var at = text.size - text.trim_start().size
+
+  // A lone blank between two numbers can't mark an empty field, so most lines needn't be searched.
+  var is_padded = at > 0
   for index in 0..3 {
+    if index == 2 and is_padded and not has_commas and count_empty_fields(text[..at]) > 0 {
+      fail :empty_field
+    }
+
     end = at + text[at..].find_in_or_end(separators)
     latest = text[at..end]
-    numbers[index] = try latest.to_float()
+    numbers[index] = latest.to_float() else fail :not_a_point
     at = text.skip(end, blank)
+    is_padded = is_padded or at > end + 1
     if at == text.size { continue }
 
     is_comma = text[at] == ','
-    if index == 0 { has_commas = is_comma } else if is_comma != has_commas { return none }
+    if index == 0 { has_commas = is_comma } else if is_comma != has_commas { fail :not_a_point }
     if is_comma { at = text.skip(at + 1, blank) }
   }
 
