@@ -85,6 +85,10 @@ pub fn Block.points(self) -> List<Point> {
 pub simd fn Block.count(self) -> Int { @easts[..@size].count(east => east != absent) + @far.size }
 
 pub simd fn Block.has_low_point(self) -> Bool {
+  claim result
+    == ((any place in 0..@size { @easts[place] != absent and @height_at(place) < 200 })
+      or any point in @far { point.height < 200 })
+
   var lowest = u32.max_value()
   for place in 0..@size {
     lowest = min(lowest, if @easts[place] == absent { u32.max_value() } else { @heights[place] })

@@ -19,6 +19,21 @@ pub data Counted { west: Int, south: Int, east: Int, north: Int }
 
 // They're those whose middles are in the area, if there is one.
 pub fn Counted.new(layout: Grid, tile: Tile, wanted: Area?) -> Counted {
+  claim every row in 0..layout.tile_side {
+    every column in 0..layout.tile_side {
+      (result.south <= row < result.north and result.west <= column < result.east)
+        == if wanted is some(given) {
+          given.has_cell(
+            layout,
+            tile.row * layout.tile_side + row,
+            tile.column * layout.tile_side + column,
+          )
+        } else {
+          true
+        }
+    }
+  }
+
   side = layout.tile_side
   sides = wanted else return Counted { west: 0, south: 0, east: side, north: side }
   Counted {
@@ -38,17 +53,29 @@ fn first_in_tile(mm: Int, layout: Grid, tile: Int) -> Int {
 pub simd fn Coverage.add_tile(edit self, smoothed: Window, counted: Counted) {
   require smoothed.margin >= 1
 
+  claim @cells == old @cells + count_rows(smoothed, counted, counted.north, 0)
+  claim @joined == old @joined + count_rows(smoothed, counted, counted.north, 1)
+
   for row in counted.south..counted.north {
-    @add_row(smoothed.row(row)[smoothed.margin..][counted.west..counted.east + 1])
+    invariant @cells == old @cells + count_rows(smoothed, counted, row, 0)
+    invariant @joined == old @joined + count_rows(smoothed, counted, row, 1)
+
+    @add_row(smoothed, row, counted.west, counted.east)
   }
 }
 
-// The last of `levels` is only there as the cell to the east.
-inline fn Coverage.add_row(edit self, levels: [Level]) {
-  require 1 <= levels.size <= grid.max_tile_side + 1
+inline fn Coverage.add_row(edit self, smoothed: Window, row: Int, west: Int, east: Int) {
+  require 0 <= west <= east <= smoothed.side
 
+  claim @cells == old @cells + count_row(smoothed, row, west, east, 0)
+  claim @joined == old @joined + count_row(smoothed, row, west, east, 1)
+
+  levels = smoothed.row(row)[smoothed.margin + west..][..east - west + 1]
   var cells: u16 = 0, joined: u16 = 0
-  for i in 0..levels.size - 1 {
+  for i in 0..east - west {
+    invariant cells == count_row(smoothed, row, west, west + i, 0) and cells <= i
+    invariant joined == count_row(smoothed, row, west, west + i, 1) and joined <= i
+
     cells +%= u16(levels[i] != empty)
     joined +%= u16(min(levels[i], levels[i + 1]) != empty)
   }
@@ -62,10 +89,52 @@ inline fn Coverage.add_row(edit self, levels: [Level]) {
 pub fn Coverage.add_border(edit self, rim: [Level], around: Window, counted: Counted) {
   require around.margin >= 1
 
+  claim @cells == old @cells
+  claim every tile: Window {
+    if is_rim_of_middle(rim, around, tile, counted) {
+      @joined == old @joined + count_border(tile, around, counted, counted.north)
+    }
+  }
+
   last = around.side - 1
   if not counted.west <= last < counted.east { return }
   for row in counted.south..counted.north {
+    invariant every tile: Window {
+      if is_rim_of_middle(rim, around, tile, counted) {
+        @joined == old @joined + count_border(tile, around, counted, row)
+      }
+    }
+
     level = rim[raster.place_in_rim(around.side, around.margin, row, last)]
     @joined += Int(min(level, around.at(row, last + 1)) != empty)
   }
+}
+
+// The rest of this file is only used by claims.
+
+// How many of the counted cells before the row `end` have points, and also have some `step` cells
+// to their east.
+spec fn count_rows(tile: Window, counted: Counted, end: Int, step: Int) -> Int {
+  range_list(counted.south, end).sum(row => count_row(tile, row, counted.west, counted.east, step))
+}
+
+spec fn count_row(tile: Window, row: Int, west: Int, east: Int, step: Int) -> Int {
+  range_list(west, east).count(column => {
+    tile.cell(row, column) != empty and tile.cell(row, column + step) != empty
+  })
+}
+
+spec fn is_rim_of_middle(rim: [Level], around: Window, tile: Window, counted: Counted) -> Bool {
+  tile.side == around.side
+    and raster.is_rim_of(rim, around.margin, tile)
+    and 0 <= counted.south
+    and counted.north <= tile.side
+}
+
+// The same for those in the tile's last column, with the neighbor's cells to their east.
+spec fn count_border(tile: Window, around: Window, counted: Counted, end: Int) -> Int {
+  if not counted.west < tile.side <= counted.east { return 0 }
+  range_list(counted.south, end).count(row => {
+    tile.cell(row, tile.side - 1) != empty and around.cell(row, tile.side) != empty
+  })
 }

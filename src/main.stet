@@ -123,6 +123,9 @@ fn find(path: Path, options: Find) {
     }
   }
 
+  // A warning is only given once the whole list has been written.
+  claim before io.print_error(_) { io.save_or_print returned _ }
+
   if options.out is some(out) and io.is_same_file(path, out.path()) {
     fail cli.invalid("treetops", "--out would overwrite the scan")
   }
