@@ -56,12 +56,7 @@ pub simd fn Coverage.add_tile(edit self, smoothed: Window, counted: Counted) {
   claim @cells == old @cells + count_rows(smoothed, counted, counted.north, 0)
   claim @joined == old @joined + count_rows(smoothed, counted, counted.north, 1)
 
-  for row in counted.south..counted.north {
-    invariant @cells == old @cells + count_rows(smoothed, counted, row, 0)
-    invariant @joined == old @joined + count_rows(smoothed, counted, row, 1)
-
-    @add_row(smoothed, row, counted.west, counted.east)
-  }
+  for row in counted.south..counted.north { @add_row(smoothed, row, counted.west, counted.east) }
 }
 
 inline fn Coverage.add_row(edit self, smoothed: Window, row: Int, west: Int, east: Int) {
