@@ -1,7 +1,7 @@
 # Notes
 
 ## Open questions
-- With `--area`, should `--stats` still give the whole scan's `points`? It does, since they're all read and checked. Its `trees` are the listed ones, and its tiles are those that were worked on.
+None.
 
 ## Rules that must always hold
 They hold with and without `--elevations` and `--area`.

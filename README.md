@@ -125,6 +125,8 @@ With `--elevations`, an extra pass comes before those two, and finds each patch'
 
 With `--area`, both passes crop each block to the area and its margin, once it's been checked (src/scan.stet, src/block.stet). Trees that are found in the margin are dropped as the list is written.
 
+The first pass also looks for a low point, and the second counts each tile's cells and gaps (src/coverage.stet). The warnings come from those.
+
 src/budget.stet gives unfinished tiles, waiting rasters and found trees each a fixed share of the memory, and each spills to files of its own. A spilled point takes about 4 bytes.
 
 On four cores with AVX-512, with the scan in the system's cache:
@@ -185,6 +187,12 @@ The claims are beside the code, and the longer lemmas are in src/proofs/.
 - The area and its margin take in every cell within `--smooth` plus `--radius` of a cell whose middle is in the area. That this gives the area the same trees as the whole estate does is only tested.
 - Of the points that have been read, cropping keeps just those in the area or its margin, each once and unchanged.
 
+**The warnings** (src/coverage.stet, src/block.stet, src/main.stet). Adding up the tiles and the blocks, and deciding from the totals whether to warn, are only tested.
+- The cells of a tile that count toward the sparse warning are just those whose middles are in the area, or all of them if there's none.
+- Of those, the ones with points are counted exactly. So are the ones that also have points just to their east, both inside the tile and across its border.
+- A block of points is said to have a low one just if one of them is under 2.00 m, once it's rounded.
+- No warning is given until the whole list has been saved or printed.
+
 **Before the first pass** (src/scan.stet, src/main.stet):
 - If the file doesn't change meanwhile, a text scan is read only if it's empty or ends with a line break, and such a scan is never called cut short.
 - The scan isn't read until a spill file has been made. That it's made in the `--spill` folder is only tested.
@@ -204,9 +212,11 @@ If one of these fails, the run stops and lists nothing.
 Besides what's named above:
 - The list matches a plain version that processes the whole estate at once (src/model.tests), and a tree on a border appears exactly once. That's tried with ties, gaps, several tile sizes, spilling and different orders of the workers.
 - With `--elevations`, the list matches the plain version's too. An estate 5 km wide is listed at 64M in under ten times as long as its heights (slow/estate.sh, which has to be run by hand).
-- With `--area`, the list is the whole list's lines in that area, and the errors and the warning are the whole scan's. A 500 m square of the shuffled estate spills under 100 MB at 64M, and takes no longer than the whole (slow/area.sh, which has to be run by hand).
+- With `--area`, the list is the whole list's lines in that area, and the errors and the warnings are the whole scan's, apart from the one for a sparse scan. A 500 m square of the shuffled estate spills under 100 MB at 64M, and takes no longer than the whole (slow/area.sh, which has to be run by hand).
+- The warnings match the plain version's, whatever the order of the points, the tile size, the threads and the memory limit. test/sparse.sh checks the table of sparse scans.
+- A LAS file is read just if it ends with its last part, and joined ones are refused if a later one has points. Only the file's size, its records' headers and its spare bytes are looked at. So a file that was cut, and then had just as many bytes added as it lost, isn't noticed.
 - The bins, the pool, the spill files and the stores of rasters and trees give back what they were given, and the list is written as plain code would write it.
 - The process really stays within its memory limit (test/memory.sh).
 - A malformed scan, one that's changed or cut short during the run, or a failing read or write gives an error, and a saved list is complete or absent. Earlier damage that leaves a scan well formed, such as zeroed LAS records, isn't noticed.
-- A text scan is refused if its first line names the columns out of order, and any other names leave its points as they are.
+- A text scan is refused if its first line names the columns out of order, and any other names leave its points as they are. An empty field between tabs is refused before the third number, and counts as a column among the names.
 - LAS is read correctly. The files were laid out by hand or made by `plant`, and none came from a real scanner.
