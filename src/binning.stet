@@ -9,6 +9,7 @@ import ./census { Census }
 import ./damage { Damage }
 import ./locator { Frame, Key, Locator }
 import ./packing { Group, Packing, sample_bytes }
+import ./places { BlockSize, block_points }
 import ./raster { Level }
 import ./schedule { TileId }
 
@@ -147,10 +148,10 @@ pub fn Batch.report_counts<E>(edit self, directory: Directory, report: fn([u32])
 }
 
 // A bit for each place where a run of one key ends.
-data Runs { ends: [u64; block.block_points / 64], count: Int }
+data Runs { ends: [u64; block_points / 64], count: Int }
 
-simd fn find_runs(keys: [Key; block.block_points + 1], size: block.BlockSize) -> Runs {
-  var runs = Runs { ends: [0; block.block_points / 64], count: 0 }
+simd fn find_runs(keys: [Key; block_points + 1], size: BlockSize) -> Runs {
+  var runs = Runs { ends: [0; block_points / 64], count: 0 }
   for word in 0..size.ceil_div(64) {
     ends = masks.bitmask_x64(k => keys[64 * word + k] != keys[64 * word + k + 1])
     last = size - 1 - 64 * word

@@ -1,4 +1,4 @@
-import ./fixtures { frame_of, origin }
+import ./fixtures { block_of, frame_of }
 import ./grid { Grid, Point, Tile }
 
 // Four tiles of one cell in a row, in two groups. The last two are outside the frame.
@@ -12,12 +12,13 @@ fn directory_of(tiles: read Census) -> Directory {
 
 // Each point is its tile and its height. Returns the tiles and heights in each bin that's unloaded.
 fn Batch.load(edit self, directory: Directory, points: [(Int, Int)]) -> List<List<(Int, Int)>> {
-  var found = Block(origin), unloaded = List<(Group, List<u8>)>()
-  found.begin(points.size)
-  for place, (tile, height) in points {
-    found.set(place, Point { x: 1000 * tile, y: 0, height: u16(height) })
-  }
+  found = block_of(points.map(((tile, height)) => some(Point {
+    x: 1000 * tile,
+    y: 0,
+    height: u16(height),
+  })))
 
+  var unloaded = List<(Group, List<u8>)>()
   @add(found, directory, (group, packed) => unloaded.push((group, copy packed)))
   @unload_bins((group, packed) => unloaded.push((group, copy packed)))
   unloaded.map(

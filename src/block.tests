@@ -1,11 +1,5 @@
-import ./fixtures { origin }
-
-fn block_of(places: [Point?]) -> Block {
-  var points = Block(origin)
-  points.begin(places.size)
-  for place, found in places { points.set(place, found) }
-  points
-}
+import ./fixtures { block_of, origin }
+import ./places { BlockSize, lanes, square_mm }
 
 // What's kept goes into a block that's been used before.
 fn expect_cropped(points: Block, bounds: Area) {
@@ -15,8 +9,8 @@ fn expect_cropped(points: Block, bounds: Area) {
   inside = points.points().filter(
     point => bounds.west <= point.x < bounds.east and bounds.south <= point.y < bounds.north
   )
-  expect kept.points() == inside and kept.size + kept.far.size == inside.size
-  expect kept.easts[kept.size..kept.size.round_up(lanes)].all(east => east == absent)
+  expect kept.points() == inside and kept.near.size + kept.far.size == inside.size
+  expect kept.near.easts[kept.near.size..kept.near.size.round_up(lanes)].all(east => east == absent)
   expect points.count() == points.points().size
 }
 

@@ -1,11 +1,11 @@
 // What the first pass finds: the tiles that have points, and how many each of them has.
 import cores
 import masks
-import ./block { lanes }
 import ./damage { Damage }
 import ./grid { Height, Tile }
 import ./locator { Frame, Key, Locator }
 import ./parts { Parts }
+import ./places { lanes }
 import ./scan { Reader, Scan }
 import ./schedule { Neighbors, Schedule, TileId, is_among }
 import ./tile_counts { TileCounts }

@@ -1,5 +1,5 @@
 // Divides numbers below 2^31 exactly, by multiplying (Granlund and Montgomery, 1994).
-import ./block { square_mm }
+import ./places { square_mm }
 
 pub type Divisor { multiplier: u32, shift: Int } where 0 <= shift <= 30
 

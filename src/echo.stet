@@ -1,7 +1,7 @@
 // A point of a scan of elevations, before the ground has been subtracted from it.
-import ./block { Block, Doubts, absent, block_points, depth_mm, square_mm }
 import ./damage { Flaw }
 import ./grid { Coordinate, Point }
+import ./places { Doubts, Places, absent, block_points, depth_mm, hash }
 
 pub const lowest_mm = -500_000
 pub const highest_mm = 9_000_000
@@ -26,34 +26,26 @@ pub fn Echo.of(x: F64, y: F64, elevation: Elevation?, is_ground: Bool = false) -
   }
 }
 
-// A block of echoes. `near.heights` has elevations, which are also counted from `depth_mm` down,
-// and `near.far` isn't used.
+// A block of echoes. The `far` ones are those outside the square of `near`.
 pub data Echoes {
-  near: Block,
+  near: Places,
   is_ground: [Bool; block_points] = [false; block_points],
   far: List<Echo> = [],
 }
 
-pub fn Echoes.new(center: Point) -> Echoes { Echoes { near: Block(center) } }
+pub fn Echoes.new(center: Point) -> Echoes { Echoes { near: Places(center) } }
 
 // Once vectors have filled `near`, this fills the places that are in doubt with what `read_plainly`
 // finds in them.
 pub inline fn Echoes.settle<E>(edit self, doubts: Doubts, read_plainly: fn(Int) -> Echo? fails E)
     fails E {
   @far.clear()
-  doubts.each(@near.size, place => @set(place, read_plainly(place)))
-}
-
-fn Echoes.set(edit self, place: Int, given: Echo?) {
-  (@near.easts[place], @near.heights[place]) = (absent, 0)
-  found = given else return
-  (east, north) = (found.x - @near.west, found.y - @near.south)
-  if not (0 <= east < square_mm and 0 <= north < square_mm) { return @far.push(found) }
-
-  @near.easts[place] = u32(east)
-  @near.norths[place] = u32(north)
-  @near.heights[place] = u32(depth_mm + found.elevation)
-  @is_ground[place] = found.is_ground
+  doubts.each(@near.size, place => {
+    @near.clear(place)
+    found = read_plainly(place) else return
+    @is_ground[place] = found.is_ground
+    if not @near.put(place, found.x, found.y, found.elevation) { @far.push(found) }
+  })
 }
 
 pub fn Echoes.get(self, place: Int) -> Echo? {
@@ -68,7 +60,7 @@ pub fn Echoes.get(self, place: Int) -> Echo? {
 
 // The place mustn't be absent.
 pub inline fn Echoes.elevation_at(self, place: Int) -> Elevation {
-  Int(@near.heights[place]) - depth_mm
+  Int(@near.thirds[place]) - depth_mm
 }
 
 pub fn Echoes.list(self) -> List<Echo> {
@@ -81,14 +73,14 @@ pub fn Echoes.count(self) -> Int { @near.count() + @far.size }
 pub simd fn Echoes.checksum(self) -> u32 {
   var sum: u32 = 0
   for place in 0..@near.size {
-    third = 2 *% @near.heights[place] +% u32(@is_ground[place])
-    mixed = block.hash(@near.easts[place], @near.norths[place], third)
+    third = 2 *% @near.thirds[place] +% u32(@is_ground[place])
+    mixed = hash(@near.easts[place], @near.norths[place], third)
     sum +%= if @near.easts[place] == absent { 0 } else { mixed }
   }
 
   for found in @far {
     third = u32.wrap(2 * found.elevation + Int(found.is_ground))
-    sum +%= block.hash(u32.wrap(found.x), u32.wrap(found.y), third)
+    sum +%= hash(u32.wrap(found.x), u32.wrap(found.y), third)
   }
 
   sum

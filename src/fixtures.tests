@@ -1,10 +1,11 @@
 // Inputs that several modules' tests share.
 import random
-import ./block
+import ./block { Block }
 import ./echo { Echo, Echoes }
 import ./grid { Grid, Point, Reading }
 import ./locator { Frame, FrameSide }
 import ./model { Canopy }
+import ./places { Doubts }
 import ./raster { Level, Window }
 import ./las
 
@@ -129,10 +130,18 @@ pub fn echoes_as_file(echoes: [Echo]) -> List<u8> {
 
 type Meters = Decimal(3)
 
-pub fn block_of(list: [Echo], center: Point = origin) -> Echoes {
+// A place for which there's none is left absent.
+pub fn block_of(list: [Point?], center: Point = origin) -> Block {
+  var points = Block(center)
+  points.near.begin(list.size)
+  points.settle(Doubts(), place => list[place])
+  points
+}
+
+pub fn echoes_of(list: [Echo], center: Point = origin) -> Echoes {
   var echoes = Echoes(center)
   echoes.near.begin(list.size)
-  echoes.settle(block.Doubts(), place => list[place])
+  echoes.settle(Doubts(), place => list[place])
   echoes
 }
 

@@ -1,9 +1,10 @@
 // The ground under each cell, worked out from the levels of the patches around it.
-import ./block { Block, absent, block_points, depth_mm }
+import ./block { Block }
 import ./damage { Damage }
 import ./echo { Echo, Echoes, Elevation }
 import ./grid { Point }
 import ./patches { Gauges, Patch, Patching, Spot, Width, page_side }
+import ./places { absent, block_points, depth_mm }
 import ./tile_counts { TileCounts }
 
 // Each page also has the patches that touch it, so that a cell only needs its own page.
@@ -56,29 +57,31 @@ pub fn Ground.page_count(self) -> Size { @pages.tiles.size }
 // Fills the block with the echoes' heights, and leaves out those whose cells have no ground. They
 // have to be among those that were gauged.
 pub simd fn Ground.subtract(self, echoes: Echoes, edit points: Block) fails Damage {
-  points = echoes.near
-  spots = @patching.locate_block(points)
+  points.far.clear()
+  edit near = points.near
+  near = echoes.near
+  spots = @patching.locate_block(near)
 
   var firsts: [Size; block_points + lookahead] = [0; block_points + lookahead]
-  for place in 0..points.size {
-    if points.easts[place] != absent { firsts[place] = @first_level(spots.get(place).patch) }
+  for place in 0..near.size {
+    if near.easts[place] != absent { firsts[place] = @first_level(spots.get(place).patch) }
   }
 
-  for place in 0..points.size {
+  for place in 0..near.size {
     for row in 0..3 {
       @levels.prefetch(firsts[place + lookahead] + row * (stride + 1))
     }
 
-    if points.easts[place] == absent { continue }
+    if near.easts[place] == absent { continue }
     if @under(spots.get(place), firsts[place]) is some(ground) {
       height = echoes.elevation_at(place) - ground
       if height.abs() > depth_mm {
         fail too_far_from_ground(echoes.get(place) else panic("it isn't absent"))
       }
 
-      points.heights[place] = u32(depth_mm + height)
+      near.thirds[place] = u32(depth_mm + height)
     } else {
-      points.set(place, none)
+      near.clear(place)
     }
   }
 

@@ -21,7 +21,7 @@ const usual = Patching { cell_mm: 500, width: 8 }
 
 fn heights(echoes: [Echo], patching: Patching = usual) -> List<Point> {
   var points = Block(origin)
-  ground_of(echoes, patching).subtract(fixtures.block_of(echoes), edit points)
+  ground_of(echoes, patching).subtract(fixtures.echoes_of(echoes), edit points)
   points.points()
 }
 
@@ -100,9 +100,9 @@ test "echoes get the same heights whether or not they have places in the block" 
 ) {
   echoes = scatter_echoes(seed, count, 9, terrain)
   patching = Patching { cell_mm: 333, width: each(1, 3, 8) }
-  center = Point { ..origin, x: each(0, block.square_mm / 2, grid.max_coordinate_mm) }
+  center = Point { ..origin, x: each(0, places.square_mm / 2, grid.max_coordinate_mm) }
   var points = Block(center)
-  ground_of(echoes, patching).subtract(fixtures.block_of(echoes, center), edit points)
+  ground_of(echoes, patching).subtract(fixtures.echoes_of(echoes, center), edit points)
   expect points.points().sorted_by(point => "{point}")
     == model.heights(echoes, patching.cell_mm, patching.width).sorted_by(point => "{point}")
 }

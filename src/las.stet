@@ -4,10 +4,11 @@ part proofs/las
 
 import io
 import masks
-import ./block { Block, Doubts, Row, block_points, depth_mm, lanes, square_mm }
+import ./block { Block }
 import ./damage { Damage }
 import ./echo { Echo, Echoes, nanometers_per_mm }
 import ./grid { Point, Reading }
+import ./places { Doubts, Places, Row, block_points, depth_mm, lanes, square_mm }
 
 pub const signature = "LASF"
 
@@ -186,7 +187,7 @@ pub inline fn Header.each_block<E>(
   edit points: Block,
   visit: fn(Block) fails E | Damage | io.Error,
 ) fails E | Damage | io.Error {
-  rulers = @rulers(points)
+  rulers = @rulers(points.near)
   @each_run(file, from, to, piece_bytes, edit buffer, (records, number) => {
     @decode(records, number, rulers, edit points)
     visit(points)
@@ -244,7 +245,8 @@ inline fn Header.each_run<E>(
 // doubt to `read_point`.
 simd fn Header.decode(self, records: [u8], number: Int, rulers: Rulers, edit points: Block)
     fails Damage {
-  doubts = @decode_quickly(records, rulers, edit points, stored => @axes[2].millimeters(stored))
+  doubts =
+    @decode_quickly(records, rulers, edit points.near, stored => @axes[2].millimeters(stored))
   points.settle(doubts, place => @read_point(records[place * @record_bytes..], number + place))
 }
 
@@ -267,7 +269,7 @@ inline fn Header.decode_quickly(
   self,
   records: [u8],
   rulers: Rulers,
-  edit points: Block,
+  edit points: Places,
   third_mm: fn(u32) -> F64,
 ) -> Doubts {
   points.begin(records.size / @record_bytes)
@@ -295,7 +297,7 @@ inline fn Header.decode_quickly(
 inline fn Header.decode_rows(
   self,
   records: [u8],
-  edit points: Block,
+  edit points: Places,
   edit doubts: Doubts,
   measure: fn(Int, u32) -> (u32, Bool),
 ) {
@@ -311,7 +313,7 @@ inline fn Header.decode_row(
   self,
   group: [u8],
   row: Size,
-  edit points: Block,
+  edit points: Places,
   measure: fn(Int, u32) -> (u32, Bool),
 ) -> u16 {
   require group.size == lanes * @record_bytes, row < block_points / lanes
@@ -322,14 +324,14 @@ inline fn Header.decode_row(
       or (not @is_rejected(group[at..])
         and measure(0, group.load_le32(at)) == (points.easts[place], false)
         and measure(1, group.load_le32(at + 4)) == (points.norths[place], false)
-        and measure(2, group.load_le32(at + 8)) == (points.heights[place], false))
+        and measure(2, group.load_le32(at + 8)) == (points.thirds[place], false))
   }
 
   [xs, ys, zs, flags] = load_fields(group, @record_bytes, 0)
   marks = @marks_of(group, flags)
   for k in 0..lanes { points.easts[row * lanes + k] = measure(0, xs[k]).0 }
   for k in 0..lanes { points.norths[row * lanes + k] = measure(1, ys[k]).0 }
-  for k in 0..lanes { points.heights[row * lanes + k] = measure(2, zs[k]).0 }
+  for k in 0..lanes { points.thirds[row * lanes + k] = measure(2, zs[k]).0 }
   masks.bitmask_x16(k => {
     may_be_rejected(marks[k]) | measure(0, xs[k]).1 | measure(1, ys[k]).1 | measure(2, zs[k]).1
   })
@@ -402,7 +404,7 @@ const elevation_range = Range {
   high: echo.highest_mm - 1,
 }
 
-fn Header.rulers(self, points: Block, third: Range = height_range) -> Rulers {
+fn Header.rulers(self, points: Places, third: Range = height_range) -> Rulers {
   ranges = [
     Range(points.west, square_mm, grid.max_coordinate_mm),
     Range(points.south, square_mm, grid.max_coordinate_mm),

@@ -21,7 +21,7 @@ fn Header.plain(self, records: [u8]) -> (List<Point>, Damage?) {
 
 fn Header.fast(self, records: [u8], center: Point) -> (List<Point>, Damage?) {
   var points = Block(center)
-  @decode(records, 1, @rulers(points), edit points) catch damage { return ([], damage) }
+  @decode(records, 1, @rulers(points.near), edit points) catch damage { return ([], damage) }
   (in_order(points.points()), none)
 }
 
@@ -74,7 +74,7 @@ test "they agree at the ends of every range" {
 
 test "the usual scales take no floats" {
   axis = Axis { scale: each(0.001, 0.01), offset: each(0.0, 512_000.123) }
-  expect header_of(0, 20, axis, Axis { ..axis, offset: 0.0 }).rulers(Block(origin)).steps
+  expect header_of(0, 20, axis, Axis { ..axis, offset: 0.0 }).rulers(Places(origin)).steps
     is not none
 }
 

@@ -5,10 +5,11 @@
 part proofs/locator
 
 import masks
-import ./block { Block, BlockSize, absent, block_points, lanes, square_mm }
+import ./block { Block }
 import ./divisor { Divisor, a_divisor_is_exact }
 import ./grid { Coordinate, Grid, Height, Point, Sample, Tile }
 import ./packing { Packing }
+import ./places { BlockSize, absent, block_points, lanes, square_mm }
 
 // At this width, the rows of a table fall in different sets of the processor's cache.
 pub const max_frame_side = 248
@@ -90,32 +91,34 @@ pub simd fn Locator.find_tiles(edit self, points: Block) {
 }
 
 pub simd fn Locator.find_cells(edit self, points: Block, packing: Packing) {
-  claim @has_located(points) and @has_samples(points, packing, points.size)
+  claim @has_located(points) and @has_samples(points, packing, points.near.size)
 
   @locate(points, packing)
 }
 
 // A lane outside the frame may wrap, and what it computes isn't used.
 inline fn Locator.locate(edit self, points: Block, packing: Packing?) {
-  require points.is_around(@frame.center)
+  require points.near.is_around(@frame.center)
 
   claim @has_located(points)
-  claim if packing is some(given) { @has_samples(points, given, points.size.round_up(lanes)) }
+  claim if packing is some(given) {
+    @has_samples(points, given, points.near.size.round_up(lanes))
+  }
 
   Frame { layout, corner, side, .. } = @frame
   tile_mm = layout.cell_mm * layout.tile_side
-  west = u32.wrap(corner.column * tile_mm - points.west)
-  south = u32.wrap(corner.row * tile_mm - points.south)
+  west = u32.wrap(corner.column * tile_mm - points.near.west)
+  south = u32.wrap(corner.row * tile_mm - points.near.south)
   (width, no_tile, by_cell) = (u32(side * tile_mm), @frame.no_tile(), @by_cell)
   (shift, within) = (u32(layout.tile_side).trailing_zeros() & 15, u32(layout.tile_side - 1))
   level_shift = packing?.place_bits else 0
 
   var highest = [u32(0); lanes], last_key = [u32(0); lanes]
-  for row in 0..points.size.ceil_div(lanes) {
+  for row in 0..points.near.size.ceil_div(lanes) {
     invariant @has_keys(points, row * lanes)
     invariant every place in 0..row * lanes {
       @keys[place] <= last_key[place % lanes] <= no_tile
-        and points.heights[place] <= highest[place % lanes]
+        and points.near.thirds[place] <= highest[place % lanes]
     }
 
     invariant every key in last_key { key <= no_tile }
@@ -127,23 +130,24 @@ inline fn Locator.locate(edit self, points: Block, packing: Packing?) {
       invariant every j in 0..k { keys[j] == @frame.key_at(points, at + j) }
       invariant every key in last_key { key <= no_tile }
       invariant every j in 0..k {
-        keys[j] <= last_key[j] and points.heights[at + j] <= highest[j]
+        keys[j] <= last_key[j] and points.near.thirds[at + j] <= highest[j]
       }
 
       invariant every place in 0..at {
-        @keys[place] <= last_key[place % lanes] and points.heights[place] <= highest[place % lanes]
+        @keys[place] <= last_key[place % lanes]
+          and points.near.thirds[place] <= highest[place % lanes]
       }
 
       invariant every j in 0..k {
         if keys[j] != no_tile { samples[j] == @frame.sample_at(points, at + j, level_shift) }
       }
 
-      (east, north) = (points.easts[at + k] -% west, points.norths[at + k] -% south)
+      (east, north) = (points.near.easts[at + k] -% west, points.near.norths[at + k] -% south)
       (x, y) = (by_cell.divide(east), by_cell.divide(north))
       key = (y >> shift) *% u32(side) +% (x >> shift)
       keys[k] = if max(east, north) < width { key } else { no_tile }
       last_key[k] = max(last_key[k], keys[k])
-      height = points.heights[at + k]
+      height = points.near.thirds[at + k]
       highest[k] = max(highest[k], height)
       level = block.centimeters(height) +% 1
       samples[k] = (level <<% level_shift) | ((y & within) <<% shift) | (x & within)
@@ -159,7 +163,7 @@ inline fn Locator.locate(edit self, points: Block, packing: Packing?) {
   var top: u32 = 0
   for height in highest { top = max(top, height) }
   @tallest = max(@tallest, u16(block.centimeters(top)))
-  @size = points.size
+  @size = points.near.size
   @strays.clear()
   if masks.bitmask_x16(k => last_key[k] == no_tile) != 0 or not points.far.is_empty() {
     @find_strays(points)
@@ -167,18 +171,19 @@ inline fn Locator.locate(edit self, points: Block, packing: Packing?) {
 }
 
 simd fn Locator.find_strays(edit self, points: Block) {
-  spec count = points.size.round_up(lanes)
-  proved require points.is_around(@frame.center) and @strays.is_empty()
+  spec count = points.near.size.round_up(lanes)
+  proved require points.near.is_around(@frame.center) and @strays.is_empty()
 
   claim @lists_strays(points, count, points.far.size)
   claim @tallest >= old @tallest and every point in points.far { point.height <= @tallest }
 
   no_tile = @frame.no_tile()
-  for row in 0..points.size.ceil_div(lanes) {
+  for row in 0..points.near.size.ceil_div(lanes) {
     invariant @lists_strays(points, row * lanes, 0)
 
     at = row * lanes
-    if masks.bitmask_x16(k => (@keys[at + k] == no_tile) & (points.easts[at + k] != absent)) == 0 {
+    if masks.bitmask_x16(k => (@keys[at + k] == no_tile) & (points.near.easts[at + k] != absent))
+        == 0 {
       prove every place in at..at + lanes { not is_stray(@keys, no_tile, points, place) }
       prove every end in at..at + lanes + 1 {
         range_list(0, end).filter(place => is_stray(@keys, no_tile, points, place))
@@ -224,7 +229,7 @@ pub proof fn vectors_pack_as_plain_code_does(
   place: Int,
   packing: Packing,
 ) {
-  require 0 <= place < block_points, points.is_around(frame.center)
+  require 0 <= place < block_points, points.near.is_around(frame.center)
 
   claim if points.get(place) returns some(point)
       and packing.pack(frame.layout.locate(point).1) returns word {
@@ -242,18 +247,19 @@ pub proof fn no_two_tiles_share_a_key(frame: Frame, a: Tile, b: Tile) {
 spec fn Frame.key_at(self, points: Block, place: Int) -> Int {
   opaque
 
-  require 0 <= place < block_points, points.is_around(@center)
+  require 0 <= place < block_points, points.near.is_around(@center)
 
-  if points.easts[place] == absent { return @no_tile() }
-  @key_of(@layout.tile_along(points.y_at(place)), @layout.tile_along(points.x_at(place)))
+  if points.near.easts[place] == absent { return @no_tile() }
+  @key_of(@layout.tile_along(points.near.y_at(place)), @layout.tile_along(points.near.x_at(place)))
 }
 
 spec fn Frame.sample_at(self, points: Block, place: Int, place_bits: Int) -> u32 {
   opaque
 
-  require 0 <= place < block_points, points.is_around(@center), 0 <= place_bits < 32
+  require 0 <= place < block_points, points.near.is_around(@center), 0 <= place_bits < 32
 
-  (row, column) = (@layout.cell_along(points.y_at(place)), @layout.cell_along(points.x_at(place)))
+  (row, column) =
+    (@layout.cell_along(points.near.y_at(place)), @layout.cell_along(points.near.x_at(place)))
   level = u32(points.height_at(place) + 1)
   (level <<% place_bits) | u32.wrap(row * @layout.tile_side + column)
 }
@@ -261,8 +267,8 @@ spec fn Frame.sample_at(self, points: Block, place: Int, place_bits: Int) -> u32
 // Each of the block's points has the key of its own tile, or else is listed once as a stray. None
 // is above `tallest`.
 spec fn Locator.has_located(self, points: Block) -> Bool {
-  count = points.size.round_up(lanes)
-  @size == points.size
+  count = points.near.size.round_up(lanes)
+  @size == points.near.size
     and @has_keys(points, count)
     and @lists_strays(points, count, points.far.size)
     and (every place in 0..count { points.height_at(place) <= @tallest })
@@ -272,7 +278,9 @@ spec fn Locator.has_located(self, points: Block) -> Bool {
 // The strays are the points with no key among the first `count` places, and then the first `far` of
 // those that are outside the block's square.
 spec fn Locator.lists_strays(self, points: Block, count: Int, far: Int) -> Bool {
-  require 0 <= count <= block_points, 0 <= far <= points.far.size, points.is_around(@frame.center)
+  require 0 <= count <= block_points,
+    0 <= far <= points.far.size,
+    points.near.is_around(@frame.center)
 
   places = range_list(0, count).filter(place => is_stray(@keys, @frame.no_tile(), points, place))
   @strays.size == places.size + far
@@ -280,8 +288,8 @@ spec fn Locator.lists_strays(self, points: Block, count: Int, far: Int) -> Bool 
       0 <= place < block_points
         and @frame.layout.is_place_of(
           @strays[i],
-          points.x_at(place),
-          points.y_at(place),
+          points.near.x_at(place),
+          points.near.y_at(place),
           points.height_at(place),
         )
     })
@@ -292,17 +300,17 @@ spec fn Locator.lists_strays(self, points: Block, count: Int, far: Int) -> Bool 
 }
 
 spec fn is_stray(keys: [Key], no_tile: Key, points: Block, place: Int) -> Bool {
-  0 <= place < block_points and keys.get(place) == no_tile and points.easts[place] != absent
+  0 <= place < block_points and keys.get(place) == no_tile and points.near.easts[place] != absent
 }
 
 spec fn Locator.has_keys(self, points: Block, count: Int) -> Bool {
   count <= block_points
-    and points.is_around(@frame.center)
+    and points.near.is_around(@frame.center)
     and every place in 0..count { @keys[place] == @frame.key_at(points, place) }
 }
 
 spec fn Locator.has_samples(self, points: Block, packing: Packing, count: Int) -> Bool {
-  count <= block_points and points.is_around(@frame.center) and every place in 0..count {
+  count <= block_points and points.near.is_around(@frame.center) and every place in 0..count {
     if @keys[place] != @frame.no_tile() {
       @samples[place] == @frame.sample_at(points, place, packing.place_bits)
     }

@@ -19,10 +19,9 @@ fn fast(
 ) -> List<(Tile, Sample)> {
   center = (readings.first() else return []).point()
   frame = Frame(layout, center, side)
-  var points = Block(center), places = Locator(frame), found = List<(Tile, Sample)>()
+  var places = Locator(frame), found = List<(Tile, Sample)>()
   for group in readings.chunks(block_points) {
-    points.begin(group.size)
-    for place, reading in group { points.set(place, reading.point()) }
+    points = fixtures.block_of(group.map(reading => some(reading.point())), center)
     places.find_tiles(points)
     keys = places.keys
     places.find_cells(points, Packing(256, grid.max_height_cm, 1))

@@ -1,10 +1,10 @@
 // What a scan of elevations shows of each patch's level, while it's still being read.
 //
 // Patches are kept in square pages, and there's only a page where there are points.
-import ./block { Block, Edge, block_points, square_mm }
 import ./divisor { Divisor, a_divisor_is_exact }
 import ./echo { Elevation }
 import ./grid { CellSize, Coordinate, Tile }
+import ./places { Edge, Places, block_points, square_mm }
 import ./tile_counts { TileCounts }
 
 pub const max_width = 256
@@ -60,7 +60,7 @@ data Line {
 }
 
 // Does what `locate` does, with vectors.
-pub simd fn Patching.locate_block(self, points: Block) -> Spots {
+pub simd fn Patching.locate_block(self, points: Places) -> Spots {
   claim every place in 0..block_points {
     if points.easts[place] < square_mm and points.norths[place] < square_mm {
       @is_spot_of(result.get(place), points.x_at(place), points.y_at(place))

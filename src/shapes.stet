@@ -6,8 +6,8 @@
 part proofs/shapes
 
 import masks
-import ./block { Block, Doubts, Row, block_points, depth_mm, lanes }
 import ./echo
+import ./places { Doubts, Places, Row, block_points, depth_mm, lanes, square_mm }
 
 // How much of a line a shape can describe. The text has to go on for this long after any line.
 pub const shape_bytes = 64
@@ -146,25 +146,25 @@ pub type Shapes {
 
 pub fn Shapes.new() -> Shapes { Shapes {} }
 
-// Fills the block from the lines that begin at `starts`, whose last item is where they end. Returns
-// the lines that it leaves to the caller, which include any that has over `max_bytes`.
+// Fills the places from the lines that begin at `starts`, whose last item is where they end.
+// Returns the lines that it leaves to the caller, which include any that has over `max_bytes`.
 pub simd fn Shapes.read_lines(
   edit self,
   text: [u8],
   starts: [u32],
   max_bytes: u32,
-  edit points: Block,
+  edit points: Places,
 ) -> Doubts {
   @read(text, starts, max_bytes, :height, edit points)
 }
 
-// The same, but the block's `heights` are filled with elevations.
+// The same, for lines whose third number is an elevation.
 pub simd fn Shapes.read_elevations(
   edit self,
   text: [u8],
   starts: [u32],
   max_bytes: u32,
-  edit points: Block,
+  edit points: Places,
 ) -> Doubts {
   @read(text, starts, max_bytes, :elevation, edit points)
 }
@@ -175,7 +175,7 @@ inline fn Shapes.read(
   starts: [u32],
   max_bytes: u32,
   third: Third,
-  edit points: Block,
+  edit points: Places,
 ) -> Doubts {
   count = starts.size - 1
   var line = 0
@@ -268,7 +268,7 @@ const pair_weights: [i16; 16] = [100, 1, 100, 1, 128, 1, 100, 1, 100, 1, 128, 1,
 
 // Computes the points of one row of lines. A number is taken modulo 2^32, and it's checked by its
 // kilometers that that loses nothing.
-inline fn Shapes.convert(self, row: Size, third: Third, edit points: Block) -> u16 {
+inline fn Shapes.convert(self, row: Size, third: Third, edit points: Places) -> u16 {
   require row < block_points / lanes
 
   claim every k in 0..lanes {
@@ -290,7 +290,7 @@ inline fn Shapes.convert(self, row: Size, third: Third, edit points: Block) -> u
   for k in 0..lanes { points.easts[at + k] = signed(xs[k], flags[k] & 1) -% west }
   for k in 0..lanes { points.norths[at + k] = signed(ys[k], flags[k] & 2) -% south }
   for k in 0..lanes {
-    points.heights[at + k] = signed(heights[k], flags[k] & 4) +% depth_mm
+    points.thirds[at + k] = signed(heights[k], flags[k] & 4) +% depth_mm
   }
 
   prove every k in 0..lanes {
@@ -388,7 +388,7 @@ inline fn pair_at(digits: [u8; block_points * columns], at: Size) -> i16 {
 }
 
 // A coordinate is surely in a block's square if its kilometers are in this range.
-const square_km = u32(block.square_mm / 1_000_000 - 4)
+const square_km = u32(square_mm / 1_000_000 - 4)
 
 inline fn first_km(corner_mm: Int) -> u32 { u32.wrap(corner_mm.floor_div(1_000_000) + 2) }
 
@@ -409,19 +409,19 @@ spec fn Shape.picks_digits(self) -> Bool {
 
 // The line's place in the block has its three numbers, each rounded to the nearest millimeter with
 // no tie, and they're in range.
-spec fn Shapes.is_converted(self, line: Int, third: Third, points: Block) -> Bool {
+spec fn Shapes.is_converted(self, line: Int, third: Third, points: Places) -> Bool {
   opaque
 
   require 0 <= line < block_points
 
   (at, flags) = (line * columns, @flags[line])
   kilometers = if third == :elevation { Int(@kilometers[line]) } else { 0 }
-  mm = points.heights[line] - depth_mm
+  mm = points.thirds[line] - depth_mm
   flags < unreadable
     and is_nearest(points.x_at(line), twelve_digits(@digits, at), flags & 1 != 0)
     and is_nearest(points.y_at(line), twelve_digits(@digits, at + 12), flags & 2 != 0)
     and is_nearest(mm, 100_000_000 * kilometers + eight_digits(@digits, at + 24), flags & 4 != 0)
-    and max(points.easts[line], points.norths[line]) < block.square_mm
+    and max(points.easts[line], points.norths[line]) < square_mm
     and is_inside_range(mm, third)
 }
 

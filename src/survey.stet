@@ -1,12 +1,12 @@
 // For a scan of elevations, a pass before the other two that works out the ground.
 import cores
-import ./block
 import ./damage { Damage }
 import ./echo { Echoes }
 import ./grid { Point }
 import ./ground { Ground }
 import ./parts { Parts }
 import ./patches { Gauge, Gauges, Patch, Patching, batch_gauges, stripe_count }
+import ./places { absent }
 import ./scan { Reader, Scan }
 
 pub data NoRoomForGround {}
@@ -60,7 +60,7 @@ type Batch = List<(Patch, Gauge)>
 fn gauge(echoes: Echoes, patching: Patching, edit batches: [Batch]) {
   spots = patching.locate_block(echoes.near)
   for place in 0..echoes.near.size {
-    if echoes.near.easts[place] == block.absent { continue }
+    if echoes.near.easts[place] == absent { continue }
     found = Gauge.of(echoes.elevation_at(place), echoes.is_ground[place])
     add_gauge(edit batches, spots.get(place).patch, found)
   }

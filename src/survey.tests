@@ -21,9 +21,9 @@ fn survey_of(contents: [u8], workers: Int, pages: Int = 99) -> Ground {
 fn expect_as_plain(echoes: [Echo], workers: Int) {
   found = survey_of(fixtures.echoes_as_file(echoes), workers)
   var points = Block(origin)
-  found.subtract(fixtures.block_of(echoes), edit points)
+  found.subtract(fixtures.echoes_of(echoes), edit points)
   expect points.points() == model.heights(echoes, narrow.cell_mm, narrow.width)
-  expect found.points == echoes.size and found.checksum == fixtures.block_of(echoes).checksum()
+  expect found.points == echoes.size and found.checksum == fixtures.echoes_of(echoes).checksum()
 }
 
 test "each point is gauged once, in any order" (seed: u64, count: u8, terrain: Terrain) {
@@ -42,7 +42,7 @@ test "so it is when they hand over many batches for the same patches" {
   file = fixtures.echoes_as_file(echoes + echoes + echoes + echoes)
   expected = model.heights(echoes, narrow.cell_mm, narrow.width)
   var points = Block(origin)
-  survey_of(file, each(1, 3)).subtract(fixtures.block_of(echoes), edit points)
+  survey_of(file, each(1, 3)).subtract(fixtures.echoes_of(echoes), edit points)
   expect points.points() == expected
 }
 

@@ -1,11 +1,12 @@
 // Reads a text scan, which has a line such as "512000.25 6710000.5 21.4" for each point.
 import io
 import masks
-import ./block { Block, Doubts, block_points }
+import ./block { Block }
 import ./column_names
 import ./damage { Damage, Flaw }
 import ./echo { Echo, Echoes }
 import ./grid { Point, Reading }
+import ./places { Doubts, block_points }
 import ./shapes { Shapes, blank, count_empty_fields, shape_bytes }
 
 // Without a limit, one line could need more memory than the user allows. It includes the line
@@ -41,7 +42,7 @@ pub inline fn Lines.each_block<E>(
   visit: fn(Block) fails E | Damage | io.Error,
 ) fails E | Damage | io.Error {
   each_run(file, from, to, edit buffer, edit @starts, (text, offset, starts) => {
-    doubts = @shapes.read_lines(text, starts, max_line_bytes, edit points)
+    doubts = @shapes.read_lines(text, starts, max_line_bytes, edit points.near)
     points.settle(with_lost_breaks(doubts, text, starts), line => {
       read_point(file, offset + starts[line], text[starts[line]..starts[line + 1] - 1])
     })

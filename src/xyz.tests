@@ -1,6 +1,7 @@
 import random
 import system { FakeDisk }
 import ./fixtures { origin, rounded }
+import ./places { Places }
 
 with Fs, Disk, FileInfo, FileControl = FakeDisk.new()
 
@@ -207,7 +208,7 @@ fn Shapes.quick_line(edit self, line: [u8], others: Str, center: Point) -> Point
   text = concat(["{others}\n".repeat(9), line, "\n{others}".repeat(7), [0; stride + shape_bytes]])
   var starts = [u32(0); block_points + stride + 1], points = Block(center)
   count = find_starts(text, 0, edit starts)
-  doubts = @read_lines(text, starts[..count + 1], max_line_bytes, edit points)
+  doubts = @read_lines(text, starts[..count + 1], max_line_bytes, edit points.near)
   if doubts.rows[0] & (1 << 9) == 0 { points.get(9) } else { none }
 }
 
@@ -295,10 +296,10 @@ test "the fast path reads elevations of four digits, and only as elevations" {
   (number, mm) =
     each(("8999.999", 8_999_999), ("1234.5", 1_234_500), ("-0499", -499_000), ("840", 840_000))
   text = concat(["1 2 {number}\n".repeat(16), [0; stride + shape_bytes]])
-  var starts = [u32(0); block_points + stride + 1], points = Block(origin), known = Shapes()
+  var starts = [u32(0); block_points + stride + 1], points = Places(origin), known = Shapes()
   count = find_starts(text, 0, edit starts)
   expect known.read_elevations(text, starts[..count + 1], max_line_bytes, edit points).rows[0] == 0
-  expect points.heights[9] == u32(mm + block.depth_mm)
+  expect points.thirds[9] == u32(mm + places.depth_mm)
   expect known.read_lines(text, starts[..count + 1], max_line_bytes, edit points).rows[0] == 0xffff
 }
 

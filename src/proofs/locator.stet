@@ -94,13 +94,13 @@ proof fn lane_is_exact(
 ) {
   spec layout = frame.layout
   spec tile_mm = layout.cell_mm * layout.tile_side
-  spec east = points.easts[place] -% u32.wrap(frame.corner.column * tile_mm - points.west)
-  spec north = points.norths[place] -% u32.wrap(frame.corner.row * tile_mm - points.south)
+  spec east = points.near.easts[place] -% u32.wrap(frame.corner.column * tile_mm - points.near.west)
+  spec north = points.near.norths[place] -% u32.wrap(frame.corner.row * tile_mm - points.near.south)
   spec (x, y) = (by_cell.divide(east), by_cell.divide(north))
   spec (shift, within) = (u32(layout.tile_side).trailing_zeros() & 15, u32(layout.tile_side - 1))
-  spec level = block.centimeters(points.heights[place]) +% 1
+  spec level = block.centimeters(points.near.thirds[place]) +% 1
 
-  require 0 <= place < block_points, 0 <= level_shift < 32, points.is_around(frame.center)
+  require 0 <= place < block_points, 0 <= level_shift < 32, points.near.is_around(frame.center)
   require by_cell.is_for(min(layout.cell_mm, square_mm))
   require key
     == if max(east, north) < frame.side * tile_mm {
@@ -121,7 +121,7 @@ proof fn lane_is_exact(
       frame.corner.column,
       frame.side,
       by_cell,
-      points.easts[place],
+      points.near.easts[place],
       east,
     )
     offset_is_exact(
@@ -130,11 +130,11 @@ proof fn lane_is_exact(
       frame.corner.row,
       frame.side,
       by_cell,
-      points.norths[place],
+      points.near.norths[place],
       north,
     )
     if max(east, north) < frame.side * tile_mm {
-      (x_mm, y_mm) = (points.x_at(place), points.y_at(place))
+      (x_mm, y_mm) = (points.near.x_at(place), points.near.y_at(place))
       tile = Tile {
         row: layout.tile_along(y_mm) - frame.corner.row,
         column: layout.tile_along(x_mm) - frame.corner.column,

@@ -11,7 +11,7 @@ spec fn group_of(digits: [u8], at: Int) -> Int {
 proof fn line_is_exact(
   shapes: Shapes,
   third: Third,
-  points: Block,
+  points: Places,
   line: Int,
   groups: [Row; 8],
   k: masks.Lane16,
@@ -26,7 +26,7 @@ proof fn line_is_exact(
   require every j in 0..8 { groups[j][k] == group_of(shapes.digits, at + 4 * j) }
   require points.easts[line] == signed(x, flags & 1) -% u32.wrap(points.west)
   require points.norths[line] == signed(y, flags & 2) -% u32.wrap(points.south)
-  require points.heights[line] == signed(height, flags & 4) +% depth_mm
+  require points.thirds[line] == signed(height, flags & 4) +% depth_mm
 
   claim is_in_doubt(groups, k, flags, height, third, first_km(points.west), first_km(points.south))
     or shapes.is_converted(line, third, points)
@@ -65,13 +65,13 @@ proof fn millimeters_are_nearest(decimeters: u32, rest: u32) {
     or is_nearest(millimeters(decimeters, rest), length_of(decimeters, rest), false)
 }
 
-proof fn coordinate_is_exact(km: u32, decimeters: u32, rest: u32, minus: u32, edge: block.Edge) {
+proof fn coordinate_is_exact(km: u32, decimeters: u32, rest: u32, minus: u32, edge: places.Edge) {
   spec distance = signed(km *% 1_000_000 +% millimeters(decimeters, rest), minus) -% u32.wrap(edge)
 
   require km < 10_000, are_in_range(decimeters, rest)
 
   claim if signed(km, minus) -% first_km(edge) <= square_km and not is_tie(rest) {
-    distance < block.square_mm
+    distance < square_mm
       and is_nearest(edge + distance, 100_000_000 * km + length_of(decimeters, rest), minus != 0)
   }
 
