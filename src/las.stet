@@ -175,55 +175,45 @@ fn is_file_with_points(bytes: [u8]) -> Bool {
   bytes.load_le32(short_count_at) > 0 or (minor == 4 and bytes.le64(long_count_at) is some(1..))
 }
 
+// What records can be decoded into: a Block for heights, or Echoes for elevations.
+pub trait FromRecords {
+  rulers(self, header: Header) -> Rulers
+
+  // `number` is that of the first record.
+  decode(edit self, header: Header, records: [u8], number: Int, rulers: Rulers) fails Damage
+}
+
+pub Block is FromRecords {
+  fn rulers(self, header: Header) -> Rulers { header.rulers(@near, height_range) }
+
+  fn decode(edit self, header: Header, records: [u8], number: Int, rulers: Rulers) {
+    header.decode_heights(records, number, rulers, edit self)
+  }
+}
+
+pub Echoes is FromRecords {
+  fn rulers(self, header: Header) -> Rulers { header.rulers(@near, elevation_range) }
+
+  fn decode(edit self, header: Header, records: [u8], number: Int, rulers: Rulers) {
+    header.decode_echoes(records, number, rulers, edit self)
+  }
+}
+
 // Visits the points of the records that begin in the bytes `from..to`, a block at a time. It reads
 // about `piece_bytes` at once.
-pub inline fn Header.each_block<E>(
+pub inline fn Header.each_raw_block<B: FromRecords, E>(
   self,
   file: io.File,
   from: Int,
   to: Int,
   piece_bytes: Int,
   edit buffer: List<u8>,
-  edit points: Block,
-  visit: fn(Block) fails E | Damage | io.Error,
+  edit raw: B,
+  visit: fn(B) fails E | Damage | io.Error,
 ) fails E | Damage | io.Error {
-  rulers = @rulers(points.near)
-  @each_run(file, from, to, piece_bytes, edit buffer, (records, number) => {
-    @decode(records, number, rulers, edit points)
-    visit(points)
-  })
-}
-
-// The same, for a scan of elevations.
-pub inline fn Header.each_echoes<E>(
-  self,
-  file: io.File,
-  from: Int,
-  to: Int,
-  piece_bytes: Int,
-  edit buffer: List<u8>,
-  edit echoes: Echoes,
-  visit: fn(Echoes) fails E | Damage | io.Error,
-) fails E | Damage | io.Error {
-  rulers = @rulers(echoes.near, elevation_range)
-  @each_run(file, from, to, piece_bytes, edit buffer, (records, number) => {
-    @decode_echoes(records, number, rulers, edit echoes)
-    visit(echoes)
-  })
-}
-
-// Visits up to a block's worth of records at a time, with the number of the first.
-inline fn Header.each_run<E>(
-  self,
-  file: io.File,
-  from: Int,
-  to: Int,
-  piece_bytes: Int,
-  edit buffer: List<u8>,
-  visit: fn([u8], Int) fails E | io.Error,
-) fails E | io.Error {
   require @start <= from <= to <= @end
 
+  rulers = raw.rulers(self)
   per_piece = max((piece_bytes / @record_bytes).round_down(lanes), 1)
   end = (to - @start).ceil_div(@record_bytes)
   for first in (from - @start).ceil_div(@record_bytes)..end by per_piece {
@@ -235,15 +225,15 @@ inline fn Header.each_run<E>(
 
     var number = first + 1
     for records in buffer[..size].chunks(block_points * @record_bytes) {
-      visit(records, number)
+      raw.decode(self, records, number, rulers)
+      visit(raw)
       number += block_points
     }
   }
 }
 
-// `number` is that of the first record. Vectors read the ordinary ones, and leave any that's in
-// doubt to `read_point`.
-simd fn Header.decode(self, records: [u8], number: Int, rulers: Rulers, edit points: Block)
+// Vectors read the ordinary records, and leave any that's in doubt to `read_point`.
+simd fn Header.decode_heights(self, records: [u8], number: Int, rulers: Rulers, edit points: Block)
     fails Damage {
   doubts =
     @decode_quickly(records, rulers, edit points.near, stored => @axes[2].millimeters(stored))
@@ -393,7 +383,7 @@ inline fn is_rejected_class(class: u32) -> Bool {
 
 // How the three axes are turned into a block's numbers. There are `steps` if each axis counts in
 // whole millimeters, as nearly all do, and then it takes no floats.
-data Rulers { ranges: [Range; 3], steps: [Steps; 3]? }
+pub type Rulers { ranges: [Range; 3], steps: [Steps; 3]? }
 
 // Both leave out the limits themselves.
 const height_range = Range(-depth_mm, 2 * depth_mm, depth_mm)
@@ -404,7 +394,7 @@ const elevation_range = Range {
   high: echo.highest_mm - 1,
 }
 
-fn Header.rulers(self, points: Places, third: Range = height_range) -> Rulers {
+fn Header.rulers(self, points: Places, third: Range) -> Rulers {
   ranges = [
     Range(points.west, square_mm, grid.max_coordinate_mm),
     Range(points.south, square_mm, grid.max_coordinate_mm),

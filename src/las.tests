@@ -21,7 +21,7 @@ fn Header.plain(self, records: [u8]) -> (List<Point>, Damage?) {
 
 fn Header.fast(self, records: [u8], center: Point) -> (List<Point>, Damage?) {
   var points = Block(center)
-  @decode(records, 1, @rulers(points.near), edit points) catch damage { return ([], damage) }
+  points.decode(self, records, 1, points.rulers(self)) catch damage { return ([], damage) }
   (in_order(points.points()), none)
 }
 
@@ -74,7 +74,7 @@ test "they agree at the ends of every range" {
 
 test "the usual scales take no floats" {
   axis = Axis { scale: each(0.001, 0.01), offset: each(0.0, 512_000.123) }
-  expect header_of(0, 20, axis, Axis { ..axis, offset: 0.0 }).rulers(Places(origin)).steps
+  expect Block(origin).rulers(header_of(0, 20, axis, Axis { ..axis, offset: 0.0 })).steps
     is not none
 }
 
@@ -93,9 +93,7 @@ fn Header.plain_echoes(self, records: [u8]) -> (List<Echo>, Damage?) {
 
 fn Header.fast_echoes(self, records: [u8]) -> (List<Echo>, Damage?) {
   var echoes = Echoes(origin)
-  @decode_echoes(records, 1, @rulers(echoes.near, elevation_range), edit echoes) catch damage {
-    return ([], damage)
-  }
+  echoes.decode(self, records, 1, echoes.rulers(self)) catch damage { return ([], damage) }
 
   (echoes.list().sorted_by(found => "{found}"), none)
 }

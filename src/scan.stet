@@ -77,53 +77,67 @@ pub fn Scan.min_point_bytes(self) -> Int {
 
 // Returns a place that's near most of the points, judging by a few from all through the file.
 pub fn Scan.center(self, has_elevations: Bool = false) -> Point fails io.Error {
+  seen = if has_elevations { @probe<Echoes>() } else { @probe<Block>() }
+  Point { x: median(seen.map(((x, _)) => x)), y: median(seen.map(((_, y)) => y)), height: 0 }
+}
+
+fn Scan.probe<B: Raw>(self) -> List<(Int, Int)> fails io.Error {
   var reader = Reader(Point { x: 0, y: 0, height: 0 }, probe_bytes), seen = List<(Int, Int)>()
   for from in @start..@end by max((@end - @start).ceil_div(probes), probe_bytes) {
     to = min(from + max(probe_bytes, @min_point_bytes()), @end)
 
-    // The first pass reports any damage, and begins with the earliest.
-    {
-      if has_elevations {
-        @each_echoes(from, to, edit reader, echoes => {
-          if echoes.list().first() is some(first) { seen.push((first.x, first.y)) }
-        })
-      } else {
-        @each_heights(from, to, edit reader, points => {
-          if points.points().first() is some(first) { seen.push((first.x, first.y)) }
-        })
-      }
-    } catch Damage(_) {
+    // Whichever pass comes first reports any damage, and begins with the earliest.
+    _ = @each_raw_block(from, to, edit reader, (raw: B) => {
+      if raw.first_position() is some(position) { seen.push(position) }
+    }) catch Damage(_) {
       break
     }
   }
 
-  Point { x: median(seen.map(((x, _)) => x)), y: median(seen.map(((_, y)) => y)), height: 0 }
+  seen
 }
 
 fn median(numbers: [Int]) -> Int {
   if numbers.is_empty() { 0 } else { numbers.sorted()[numbers.size / 2] }
 }
 
+// A block of points just as the file has them: a Block of heights, or Echoes of elevations.
+pub trait Raw: las.FromRecords + xyz.FromLines {
+  around(center: Point) -> Self
+  first_position(self) -> (Int, Int)?
+  checksum(self) -> u32
+}
+
+pub Block is Raw {
+  fn around(center: Point) -> Block { Block(center) }
+  fn first_position(self) -> (Int, Int)? { @points().first().map(first => (first.x, first.y)) }
+  fn checksum(self) -> u32 { Block.checksum(self) }
+}
+
+pub Echoes is Raw {
+  fn around(center: Point) -> Echoes { Echoes(center) }
+  fn first_position(self) -> (Int, Int)? { @list().first().map(first => (first.x, first.y)) }
+  fn checksum(self) -> u32 { Echoes.checksum(self) }
+}
+
 // A worker reuses these buffers from one read to the next.
 pub type Reader {
+  center: Point,
   piece_bytes: Int,
   buffer: List<u8> = [],
   lines: xyz.Lines = xyz.Lines(),
-  points: Block,
-  echoes: Echoes,
 }
 
-// It reads about `piece_bytes` at once.
-pub fn Reader.new(center: Point, piece_bytes: Int) -> Reader {
-  Reader { piece_bytes, points: Block(center), echoes: Echoes(center) }
-}
+// It reads about `piece_bytes` at once, into blocks around `center`.
+pub fn Reader.new(center: Point, piece_bytes: Int) -> Reader { Reader { center, piece_bytes } }
 
 // The checksum is of the points as the file has them, and includes any that were left out. Those
 // that have no ground don't count as `outside` the bounds. A low point counts wherever it is, but
 // is only looked for in a scan of heights.
 pub data Summary { checksum: u32, outside: Int, has_low_point: Bool }
 
-// Visits the points that begin in the bytes `from..to`, a block at a time.
+// Visits the points that begin in the bytes `from..to`, a block at a time, once any ground has been
+// subtracted and they have been cropped to any bounds.
 pub inline fn Scan.each_block<E>(
   self,
   from: Int,
@@ -131,17 +145,15 @@ pub inline fn Scan.each_block<E>(
   edit reader: Reader,
   visit: fn(Block) fails E | Damage | io.Error,
 ) -> Summary fails E | Damage | io.Error {
-  var checksum: u32 = 0, outside = 0, has_low_point = false, kept = copy reader.points
-  if @ground is some(ground) {
-    var points = copy reader.points
-    @each_echoes(from, to, edit reader, echoes => {
-      checksum +%= echoes.checksum()
+  var outside = 0, has_low_point = false, kept = Block(reader.center)
+  checksum = if @ground is some(ground) {
+    var points = Block(reader.center)
+    @each_raw_block(from, to, edit reader, (echoes: Echoes) => {
       ground.subtract(echoes, edit points)
       outside += @visit_within_bounds(points, edit kept, visit)
     })
   } else {
-    @each_heights(from, to, edit reader, points => {
-      checksum +%= points.checksum()
+    @each_raw_block(from, to, edit reader, (points: Block) => {
       has_low_point = has_low_point or points.has_low_point()
       outside += @visit_within_bounds(points, edit kept, visit)
     })
@@ -167,46 +179,39 @@ inline fn Scan.visit_within_bounds<E>(
   points.count() - kept.count()
 }
 
-inline fn Scan.each_heights<E>(
+// Visits the points that begin in the bytes `from..to` just as the file has them, a block at a
+// time. Returns their checksum.
+pub inline fn Scan.each_raw_block<B: Raw, E>(
   self,
   from: Int,
   to: Int,
   edit reader: Reader,
-  visit: fn(Block) fails E | Damage | io.Error,
+  visit: fn(B) fails E | Damage | io.Error,
+) -> u32 fails E | Damage | io.Error {
+  var raw = B.around(reader.center), checksum: u32 = 0
+  @each_in_format(from, to, edit reader, edit raw, filled => {
+    checksum +%= filled.checksum()
+    visit(filled)
+  })
+
+  checksum
+}
+
+inline fn Scan.each_in_format<B: Raw, E>(
+  self,
+  from: Int,
+  to: Int,
+  edit reader: Reader,
+  edit raw: B,
+  visit: fn(B) fails E | Damage | io.Error,
 ) fails E | Damage | io.Error {
   piece_bytes = reader.piece_bytes
   match @format {
     :las(header) =>
-      header.each_block(@file, from, to, piece_bytes, edit reader.buffer, edit reader.points, visit)
+      header.each_raw_block(@file, from, to, piece_bytes, edit reader.buffer, edit raw, visit)
     :text => for start in from..to by piece_bytes {
       end = min(start + piece_bytes, to)
-      reader.lines.each_block(@file, start, end, edit reader.buffer, edit reader.points, visit)
-    }
-  }
-}
-
-// The same, for a scan of elevations.
-pub inline fn Scan.each_echoes<E>(
-  self,
-  from: Int,
-  to: Int,
-  edit reader: Reader,
-  visit: fn(Echoes) fails E | Damage | io.Error,
-) fails E | Damage | io.Error {
-  piece_bytes = reader.piece_bytes
-  match @format {
-    :las(header) => header.each_echoes(
-      @file,
-      from,
-      to,
-      piece_bytes,
-      edit reader.buffer,
-      edit reader.echoes,
-      visit,
-    )
-    :text => for start in from..to by piece_bytes {
-      end = min(start + piece_bytes, to)
-      reader.lines.each_echoes(@file, start, end, edit reader.buffer, edit reader.echoes, visit)
+      reader.lines.each_raw_block(@file, start, end, edit reader.buffer, edit raw, visit)
     }
   }
 }

@@ -294,11 +294,11 @@ fn read_echoes(contents: [u8], piece: Int = 1000) -> List<Echo> {
   scan = Scan(file)
   var reader = Reader(point_number(0), 999), echoes = List<Echo>()
   for from in scan.start..scan.end by piece {
-    scan.each_echoes(
+    _ = scan.each_raw_block(
       from,
       min(from + piece, scan.end),
       edit reader,
-      found => echoes.append(found.list()),
+      (found: Echoes) => echoes.append(found.list()),
     )
   }
 
@@ -332,7 +332,7 @@ test "every class is read in every format, but for noise, buildings, wires, pylo
   scan = Scan(file)
   var reader = Reader(fixtures.origin, bytes.size), found = List<Point>(), xs = List<Int>()
   _ = scan.each_block(scan.start, scan.end, edit reader, block => found.append(block.points()))
-  scan.each_echoes(scan.start, scan.end, edit reader, echoes => {
+  _ = scan.each_raw_block(scan.start, scan.end, edit reader, (echoes: Echoes) => {
     for one in echoes.list() { xs.push(one.x) }
   })
 

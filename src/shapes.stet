@@ -148,7 +148,7 @@ pub fn Shapes.new() -> Shapes { Shapes {} }
 
 // Fills the places from the lines that begin at `starts`, whose last item is where they end.
 // Returns the lines that it leaves to the caller, which include any that has over `max_bytes`.
-pub simd fn Shapes.read_lines(
+pub simd fn Shapes.read_heights(
   edit self,
   text: [u8],
   starts: [u32],

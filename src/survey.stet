@@ -41,12 +41,13 @@ fn gauge_parts(scan: Scan, center: Point, patching: Patching, limits: Limits) {
   var points = 0, checksum: u32 = 0
   while Progress.take_part() is some(part) {
     from = scan.start + part * limits.part_bytes
-    scan.each_echoes(from, min(from + limits.part_bytes, scan.end), edit reader, echoes => {
+    to = min(from + limits.part_bytes, scan.end)
+    checksum +%= scan.each_raw_block(from, to, edit reader, (echoes: Echoes) => {
       points += echoes.count()
-      checksum +%= echoes.checksum()
       gauge(echoes, patching, edit batches)
     }) catch Damage(damage) {
       Progress.report(part, damage)
+      break
     }
   }
 

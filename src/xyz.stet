@@ -30,72 +30,57 @@ pub type Lines {
 
 pub fn Lines.new() -> Lines { Lines {} }
 
+// Up to a block's worth of lines. `starts` has where each begins in `text`, followed by where the
+// last one ends. The text is from `offset` in the file.
+pub type Run { file: read io.File, offset: Int, text: [u8], starts: [u32] }
+
+// What lines can be read into: a Block for heights, or Echoes for elevations. Vectors read the
+// ordinary lines, and leave any that's in doubt to plain code.
+pub trait FromLines {
+  parse(edit self, run: Run, edit known: Shapes) fails Damage | io.Error
+}
+
+pub Block is FromLines {
+  fn parse(edit self, run: Run, edit known: Shapes) {
+    doubts = known.read_heights(run.text, run.starts, max_line_bytes, edit @near)
+    @settle(run.with_lost_breaks(doubts), line => run.read_plainly(line, parse_point))
+  }
+}
+
+pub Echoes is FromLines {
+  fn parse(edit self, run: Run, edit known: Shapes) {
+    doubts = known.read_elevations(run.text, run.starts, max_line_bytes, edit @near)
+    @settle(run.with_lost_breaks(doubts), line => run.read_plainly(line, parse_echo))
+  }
+}
+
 // Visits the points of the lines that begin in the bytes `from..to`, a block at a time. So ranges
 // that are cut anywhere still share out the lines.
-pub inline fn Lines.each_block<E>(
+pub inline fn Lines.each_raw_block<B: FromLines, E>(
   edit self,
   file: io.File,
   from: Int,
   to: Int,
   edit buffer: List<u8>,
-  edit points: Block,
-  visit: fn(Block) fails E | Damage | io.Error,
+  edit raw: B,
+  visit: fn(B) fails E | Damage | io.Error,
 ) fails E | Damage | io.Error {
-  each_run(file, from, to, edit buffer, edit @starts, (text, offset, starts) => {
-    doubts = @shapes.read_lines(text, starts, max_line_bytes, edit points.near)
-    points.settle(with_lost_breaks(doubts, text, starts), line => {
-      read_point(file, offset + starts[line], text[starts[line]..starts[line + 1] - 1])
-    })
-
-    visit(points)
-  })
-}
-
-// The same, for a scan of elevations.
-pub inline fn Lines.each_echoes<E>(
-  edit self,
-  file: io.File,
-  from: Int,
-  to: Int,
-  edit buffer: List<u8>,
-  edit echoes: Echoes,
-  visit: fn(Echoes) fails E | Damage | io.Error,
-) fails E | Damage | io.Error {
-  each_run(file, from, to, edit buffer, edit @starts, (text, offset, starts) => {
-    doubts = @shapes.read_elevations(text, starts, max_line_bytes, edit echoes.near)
-    echoes.settle(with_lost_breaks(doubts, text, starts), line => {
-      read_echo(file, offset + starts[line], text[starts[line]..starts[line + 1] - 1])
-    })
-
-    visit(echoes)
-  })
-}
-
-// Visits up to a block's worth of lines at a time. It passes some text, its offset in the file, and
-// where the lines begin in it, followed by where they end.
-inline fn each_run<E>(
-  file: io.File,
-  from: Int,
-  to: Int,
-  edit buffer: List<u8>,
-  edit starts: [u32; block_points + stride + 1],
-  visit: fn([u8], Int, [u32]) fails E | io.Error,
-) fails E | io.Error {
   // The byte before the range says whether a line begins at its very start.
-  start = max(from - 1, 0)
-  end = read_whole_lines(file, start, to - start, edit buffer)
+  offset = max(from - 1, 0)
+  end = read_whole_lines(file, offset, to - offset, edit buffer)
   text = buffer[..end + stride + shape_bytes]
   var at = if from == 0 { 0 } else { text.find_or_end('\n') + 1 }
   while at < end {
-    count = find_starts(text[..end + stride], at, edit starts)
-    visit(text, start, starts[..count + 1])
-    at = starts[count]
+    count = find_starts(text[..end + stride], at, edit @starts)
+    raw.parse(Run { file, offset, text, starts: @starts[..count + 1] }, edit @shapes)
+    visit(raw)
+    at = @starts[count]
   }
 }
 
 // A shape only describes the beginning of a line, so a lost break puts all the lines in doubt.
-inline fn with_lost_breaks(doubts: Doubts, text: [u8], starts: [u32]) -> Doubts {
-  if may_have_lost_breaks(text[starts[0]..starts[starts.size - 1]]) { Doubts() } else { doubts }
+inline fn Run.with_lost_breaks(self, doubts: Doubts) -> Doubts {
+  if may_have_lost_breaks(@text[@starts[0]..@starts[@starts.size - 1]]) { Doubts() } else { doubts }
 }
 
 // Reads `size` bytes and the rest of the last line, and returns how many that makes. They always
@@ -150,18 +135,12 @@ simd fn may_have_lost_breaks(lines: [u8]) -> Bool {
   found != 0
 }
 
-// The plain way to read the line that begins at `offset`.
-fn read_point(file: io.File, offset: Size, line: [u8]) -> Point? {
-  reading = parse_line(line, is_first: offset == 0) catch flaw {
-    fail Damage { place: :line(line_number(file, offset)), flaw }
-  }
-
-  reading.map(Reading.point)
-}
-
-fn read_echo(file: io.File, offset: Size, line: [u8]) -> Echo? {
-  parse_echo(line, is_first: offset == 0) catch flaw {
-    fail Damage { place: :line(line_number(file, offset)), flaw }
+// The plain way to read one of the lines. `parse` is told whether it's the file's first.
+inline fn Run.read_plainly<P>(self, line: Int, parse: fn([u8], Bool) -> P? fails Flaw) -> P?
+    fails Damage | io.Error {
+  offset = @offset + @starts[line]
+  parse(@text[@starts[line]..@starts[line + 1] - 1], offset == 0) catch flaw {
+    fail Damage { place: :line(line_number(@file, offset)), flaw }
   }
 }
 
@@ -170,6 +149,10 @@ fn line_number(file: io.File, offset: Size) -> Int {
   var number = 1
   file.read_with(max_bytes: offset, chunk => { number += chunk.count(byte => byte == '\n') })
   number
+}
+
+fn parse_point(line: [u8], is_first: Bool) -> Point? fails Flaw {
+  parse_line(line, is_first).map(Reading.point)
 }
 
 fn parse_line(line: [u8], is_first: Bool = false) -> Reading? fails Flaw {

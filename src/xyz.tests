@@ -11,7 +11,14 @@ fn read_in_pieces(text: [u8], piece: Int) -> List<Point> {
   var points = List<Point>(), buffer = List<u8>(), lines = Lines(), found = Block(origin)
   for from in 0..text.size by piece {
     to = min(from + piece, text.size)
-    lines.each_block(file, from, to, edit buffer, edit found, full => points.append(full.points()))
+    lines.each_raw_block(
+      file,
+      from,
+      to,
+      edit buffer,
+      edit found,
+      full => points.append(full.points()),
+    )
   }
 
   points
@@ -208,7 +215,7 @@ fn Shapes.quick_line(edit self, line: [u8], others: Str, center: Point) -> Point
   text = concat(["{others}\n".repeat(9), line, "\n{others}".repeat(7), [0; stride + shape_bytes]])
   var starts = [u32(0); block_points + stride + 1], points = Block(center)
   count = find_starts(text, 0, edit starts)
-  doubts = @read_lines(text, starts[..count + 1], max_line_bytes, edit points.near)
+  doubts = @read_heights(text, starts[..count + 1], max_line_bytes, edit points.near)
   if doubts.rows[0] & (1 << 9) == 0 { points.get(9) } else { none }
 }
 
@@ -288,7 +295,14 @@ fn echoes_in(text: [u8]) -> List<Echo> {
   Fs.files["scan"] = copy text
   file = io.open("scan")
   var echoes = List<Echo>(), buffer = List<u8>(), lines = Lines(), found = Echoes(origin)
-  lines.each_echoes(file, 0, text.size, edit buffer, edit found, full => echoes.append(full.list()))
+  lines.each_raw_block(
+    file,
+    0,
+    text.size,
+    edit buffer,
+    edit found,
+    full => echoes.append(full.list()),
+  )
   echoes.sorted_by(one => "{one}")
 }
 
@@ -300,7 +314,8 @@ test "the fast path reads elevations of four digits, and only as elevations" {
   count = find_starts(text, 0, edit starts)
   expect known.read_elevations(text, starts[..count + 1], max_line_bytes, edit points).rows[0] == 0
   expect points.thirds[9] == u32(mm + places.depth_mm)
-  expect known.read_lines(text, starts[..count + 1], max_line_bytes, edit points).rows[0] == 0xffff
+  expect known.read_heights(text, starts[..count + 1], max_line_bytes, edit points).rows[0]
+    == 0xffff
 }
 
 test "a mixture of elevations is read as the general parser reads it" (seed: u64, count: u8) {
