@@ -4,31 +4,24 @@ import masks
 import ./damage { Damage }
 import ./grid { Height, Tile }
 import ./locator { Frame, Key, Locator }
-import ./parts { Parts }
+import ./parts { Parts, Progress }
 import ./places { lanes }
 import ./scan { Reader, Scan }
 import ./schedule { Neighbors, Schedule, TileId, is_among }
+import ./summary { Summary }
 import ./tile_counts { TileCounts }
 
 // A tile's id is its position in `sorted`, which is in order from south to north.
-pub type Census {
-  sorted: TileCounts,
-  pub readonly tallest: Height,
-  pub readonly checksum: u32,
-  outside: Int,
-  pub readonly has_low_point: Bool,
-}
+pub type Census { sorted: TileCounts, pub readonly tallest: Height, pub readonly summary: Summary }
 
 pub fn Census.new(
   take counts: Map<Tile, Int>,
   tallest: Height = grid.max_height_cm,
-  checksum: u32 = 0,
-  outside: Int = 0,
-  has_low_point: Bool = false,
+  summary: Summary = Summary {},
 ) -> Census {
   var sorted = TileCounts()
   for (tile, count) in counts.into_list().sorted() { sorted.add(tile, count) }
-  Census { sorted, tallest, checksum, outside, has_low_point }
+  Census { sorted, tallest, summary }
 }
 
 pub fn Census.tile_count(self) -> Size { @sorted.tiles.size }
@@ -36,7 +29,7 @@ pub fn Census.tile_count(self) -> Size { @sorted.tiles.size }
 pub fn Census.point_count(self) -> Int { @sorted.counts.sum() }
 
 // This includes the points that are in no tile because they're outside the scan's bounds.
-pub fn Census.whole_point_count(self) -> Int { @point_count() + @outside }
+pub fn Census.whole_point_count(self) -> Int { @point_count() + @summary.outside }
 
 // Returns none for an empty tile.
 pub inline fn Census.id_of(self, tile: Tile) -> TileId? { @sorted.position(tile) }
@@ -110,17 +103,15 @@ pub data Limits {
 
 // The first pass.
 pub fn count_points(scan: Scan, frame: Frame, limits: Limits) -> Census {
-  parts = (scan.end - scan.start).ceil_div(limits.part_bytes)
-  tiles = with Totals = Tally {
-    parts: Parts(parts),
-    max_tiles: limits.tiles,
-    workers: limits.workers,
-  } {
-    cores.each(parts.clamp(1, limits.workers), _ => count_parts(scan, frame, limits))
-    Totals.finish()
+  unread = Parts(scan, limits.part_bytes)
+  workers = unread.workers(limits.workers)
+  tiles = with Progress = take unread,
+      Counts = Tally { max_tiles: limits.tiles, workers: limits.workers } {
+    cores.each(workers, _ => count_parts(scan, frame, limits))
+    Counts.finish(Progress.finish())
   }
 
-  if scan.ground is some(ground) and ground.checksum != tiles.checksum {
+  if scan.ground is some(ground) and ground.summary.checksum != tiles.summary.checksum {
     fail Damage { flaw: :changed }
   }
 
@@ -130,30 +121,18 @@ pub fn count_points(scan: Scan, frame: Frame, limits: Limits) -> Census {
 fn count_parts(scan: Scan, frame: Frame, limits: Limits) {
   var reader = Reader(frame.center, limits.buffer_bytes), places = Locator(frame)
   var by_key = List.filled(frame.no_tile() + 1, 0), by_tile = TileCounts()
-  var checksum: u32 = 0, outside = 0, has_low_point = false
-  while Totals.take_part() is some(part) {
-    from = scan.start + part * limits.part_bytes
-    to = min(from + limits.part_bytes, scan.end)
-    summary = scan.each_block(from, to, edit reader, points => {
-      places.find_tiles(points)
-      count_keys(places.keys[..places.size], edit by_key)
-      for (tile, _) in places.strays { add_count(edit by_tile, tile, 1, limits) }
-    }) catch Damage(damage) {
-      Totals.report(part, damage)
-      break
-    }
-
-    checksum +%= summary.checksum
-    outside += summary.outside
-    has_low_point = has_low_point or summary.has_low_point
-  }
+  parts.read_each((from, to) => scan.each_block(from, to, edit reader, points => {
+    places.find_tiles(points)
+    count_keys(places.keys[..places.size], edit by_key)
+    for (tile, _) in places.strays { add_count(edit by_tile, tile, 1, limits) }
+  }))
 
   for key, count in by_key[..frame.no_tile()] {
     if count > 0 { add_count(edit by_tile, frame.tile(u32(key)), count, limits) }
   }
 
-  Totals.add(by_tile)
-  Totals.add_summary(places.tallest, checksum, outside, has_low_point)
+  hand_over(by_tile)
+  Counts.add_height(places.tallest)
 }
 
 // In the order of a flight, a whole row of points is usually in one tile.
@@ -172,28 +151,19 @@ simd fn count_keys(keys: [Key], edit counts: [Int]) {
 
 inline fn add_count(edit counts: TileCounts, tile: Tile, count: Int, limits: Limits) {
   counts.add(tile, count)
-  if counts.tiles.size == limits.tiles_per_worker { Totals.add(replace(edit counts, TileCounts())) }
+  if counts.tiles.size == limits.tiles_per_worker { hand_over(replace(edit counts, TileCounts())) }
 }
 
-type Tally {
-  parts: Parts,
-  max_tiles: Int,
-  workers: Int,
-  counts: Map<Tile, Int> = Map(),
-  tallest: Height = 0,
-  checksum: u32 = 0,
-  outside: Int = 0,
-  has_low_point: Bool = false,
+// Once damage has been found, that's what is reported, even if there are too many tiles as well.
+fn hand_over(counts: TileCounts) {
+  if not Progress.is_damaged() { Counts.add(counts) }
 }
 
-locked port Totals = Tally { take_part, report, add, add_summary, finish }
+type Tally { max_tiles: Int, workers: Int, counts: Map<Tile, Int> = Map(), tallest: Height = 0 }
 
-fn Tally.take_part(edit self) -> Int? { @parts.take_next() }
-
-fn Tally.report(edit self, part: Int, damage: Damage) { @parts.report(part, damage) }
+locked port Counts = Tally { add, add_height, finish }
 
 fn Tally.add(edit self, part: TileCounts) fails TooManyTiles {
-  if @parts.is_damaged() { return }
   for position, tile in part.tiles {
     if @counts.size == @max_tiles and not @counts.has(tile) {
       fail TooManyTiles { limit: @max_tiles, workers: @workers }
@@ -203,14 +173,8 @@ fn Tally.add(edit self, part: TileCounts) fails TooManyTiles {
   }
 }
 
-fn Tally.add_summary(edit self, tallest: Height, checksum: u32, outside: Int, has_low_point: Bool) {
-  @tallest = max(@tallest, tallest)
-  @checksum +%= checksum
-  @outside += outside
-  @has_low_point = @has_low_point or has_low_point
-}
+fn Tally.add_height(edit self, height: Height) { @tallest = max(@tallest, height) }
 
-fn Tally.finish(edit self) -> Census fails Damage {
-  @parts.fail_if_damaged()
-  Census(replace(edit @counts, Map()), @tallest, @checksum, @outside, @has_low_point)
+fn Tally.finish(edit self, summary: Summary) -> Census {
+  Census(replace(edit @counts, Map()), @tallest, summary)
 }

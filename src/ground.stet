@@ -5,6 +5,7 @@ import ./echo { Echo, Echoes, Elevation }
 import ./grid { Point }
 import ./patches { Gauges, Patch, Patching, Spot, Width, page_side }
 import ./places { absent, block_points, depth_mm }
+import ./summary { Summary }
 import ./tile_counts { TileCounts }
 
 // Each page also has the patches that touch it, so that a cell only needs its own page.
@@ -27,11 +28,10 @@ pub type Ground {
   levels: List<i32>,
 
   // The points that it was worked out from. A later pass has to read the same ones.
-  pub readonly points: Int,
-  pub readonly checksum: u32,
+  pub readonly summary: Summary,
 }
 
-pub fn Ground.new(patching: Patching, stripes: [Gauges], points: Int, checksum: u32) -> Ground {
+pub fn Ground.new(patching: Patching, stripes: [Gauges], summary: Summary) -> Ground {
   is_classed = stripes.any(gauges => gauges.has_ground_points)
   var pages = TileCounts(), levels = List<i32>()
   for gauges in stripes {
@@ -49,7 +49,7 @@ pub fn Ground.new(patching: Patching, stripes: [Gauges], points: Int, checksum: 
     }
   }
 
-  Ground { patching, pages, levels, points, checksum }
+  Ground { patching, pages, levels, summary }
 }
 
 pub fn Ground.page_count(self) -> Size { @pages.tiles.size }

@@ -9,7 +9,7 @@ fn ground_of(echoes: [Echo], patching: Patching) -> Ground {
     _ = stripes[patch.stripe()].add([(patch, Gauge.of(found.elevation, found.is_ground))])
   }
 
-  Ground(patching, stripes, echoes.size, 0)
+  Ground(patching, stripes, Summary { gauged: echoes.size })
 }
 
 fn Ground.under_echo(self, found: Echo) -> Elevation? {

@@ -193,11 +193,11 @@ fn run_both_passes(
 
 fn warnings_for(input: Scan, tiles: Census, covered: Coverage) -> List<Warning> {
   var warnings = List<Warning>()
-  if input.ground is some(ground) and ground.points > tiles.whole_point_count() {
-    warnings.push(:groundless(ground.points - tiles.whole_point_count()))
+  if input.ground is some(ground) and ground.summary.gauged > tiles.whole_point_count() {
+    warnings.push(:groundless(ground.summary.gauged - tiles.whole_point_count()))
   }
 
-  if input.ground is none and tiles.whole_point_count() > 0 and not tiles.has_low_point {
+  if input.ground is none and tiles.whole_point_count() > 0 and not tiles.summary.has_low_point {
     warnings.push(:no_low_point)
   }
 

@@ -137,7 +137,7 @@ pub fn find_trees(
       Reread = Checksum {},
       Covered = CoverageSum {} {
     cores.each(shares.workers, worker => context.work(worker))
-    if Reread.total() != tiles.checksum { fail Damage { flaw: :changed } }
+    if Reread.total() != tiles.summary.checksum { fail Damage { flaw: :changed } }
     (Board.close(), Covered.total())
   }
 
@@ -207,11 +207,11 @@ fn Context.bin(self, number: Int, edit binner: Binner, edit outlet: Outlet) {
   from = @scan.start + number * @batch_bytes
   edit batch = binner.batch
   to = min(from + @batch_bytes, @scan.end)
-  summary = @scan.each_block(from, to, edit binner.reader, points => {
+  found = @scan.each_block(from, to, edit binner.reader, points => {
     batch.add(points, @directory, (group, packed) => @unload(group, packed, edit outlet))
   })
 
-  Reread.add(summary.checksum)
+  Reread.add(found.checksum)
 
   // In a shuffled scan, every sample waits until the end. If they can't all be held, then holding
   // some would fill the memory and save almost no time.

@@ -7,6 +7,7 @@ import ./echo { Echoes }
 import ./grid { Point }
 import ./ground { Ground }
 import ./las
+import ./summary { Summary }
 import ./xyz
 
 const probes = 15
@@ -130,11 +131,6 @@ pub type Reader {
 
 // It reads about `piece_bytes` at once, into blocks around `center`.
 pub fn Reader.new(center: Point, piece_bytes: Int) -> Reader { Reader { center, piece_bytes } }
-
-// The checksum is of the points as the file has them, and includes any that were left out. Those
-// that have no ground don't count as `outside` the bounds. A low point counts wherever it is, but
-// is only looked for in a scan of heights.
-pub data Summary { checksum: u32, outside: Int, has_low_point: Bool }
 
 // Visits the points that begin in the bytes `from..to`, a block at a time, once any ground has been
 // subtracted and they have been cropped to any bounds.

@@ -1,13 +1,13 @@
 // For a scan of elevations, a pass before the other two that works out the ground.
 import cores
-import ./damage { Damage }
 import ./echo { Echoes }
 import ./grid { Point }
 import ./ground { Ground }
-import ./parts { Parts }
+import ./parts { Parts, Progress }
 import ./patches { Gauge, Gauges, Patch, Patching, batch_gauges, stripe_count }
 import ./places { absent }
 import ./scan { Reader, Scan }
+import ./summary { Summary }
 
 pub data NoRoomForGround {}
 
@@ -23,36 +23,34 @@ pub data Limits { workers: Int, part_bytes: Int, buffer_bytes: Int, pages: Int }
 
 // `center` is a place that's near most of the points.
 pub fn find_ground(scan: Scan, center: Point, patching: Patching, limits: Limits) -> Ground {
-  parts = (scan.end - scan.start).ceil_div(limits.part_bytes)
+  unread = Parts(scan, limits.part_bytes)
+  workers = unread.workers(limits.workers)
   var stripes = List.filled_by(stripe_count, _ => Stripe { gauges: Gauges() })
-  (points, checksum) = with Stripes = edit stripes,
-      Progress = Tally { parts: Parts(parts), spare_pages: limits.pages } {
-    cores.each(parts.clamp(1, limits.workers), _ => gauge_parts(scan, center, patching, limits))
+  summary = with Progress = take unread,
+      Stripes = edit stripes,
+      Room = Spare { pages: limits.pages } {
+    cores.each(workers, _ => gauge_parts(scan, center, patching, limits))
     Progress.finish()
   }
 
   var gauges = List<Gauges>()
   for stripe in take stripes { gauges.push(take stripe.gauges) }
-  Ground(patching, gauges, points, checksum)
+  Ground(patching, gauges, summary)
 }
 
 fn gauge_parts(scan: Scan, center: Point, patching: Patching, limits: Limits) {
   var reader = Reader(center, limits.buffer_bytes), batches = List.filled(stripe_count, Batch())
-  var points = 0, checksum: u32 = 0
-  while Progress.take_part() is some(part) {
-    from = scan.start + part * limits.part_bytes
-    to = min(from + limits.part_bytes, scan.end)
-    checksum +%= scan.each_raw_block(from, to, edit reader, (echoes: Echoes) => {
-      points += echoes.count()
+  parts.read_each((from, to) => {
+    var gauged = 0
+    checksum = scan.each_raw_block(from, to, edit reader, (echoes: Echoes) => {
+      gauged += echoes.count()
       gauge(echoes, patching, edit batches)
-    }) catch Damage(damage) {
-      Progress.report(part, damage)
-      break
-    }
-  }
+    })
+
+    Summary { checksum, gauged }
+  })
 
   for stripe, edit batch in batches { hand_over(stripe, edit batch) }
-  Progress.add_summary(points, checksum)
 }
 
 // The gauges that a worker has for one stripe.
@@ -86,7 +84,7 @@ inline fn add_gauge(edit batches: [Batch], patch: Patch, found: Gauge) {
 
 fn hand_over(stripe: Int, edit batch: Batch) {
   pages = Stripes.add(stripe, batch)
-  if pages > 0 { Progress.count_pages(pages) }
+  if pages > 0 { Room.use_pages(pages) }
   batch.clear()
 }
 
@@ -101,25 +99,11 @@ Stripe is Stripes {
   fn add(edit self, _stripe: Int, batch: [(Patch, Gauge)]) -> Int { @gauges.add(batch) }
 }
 
-type Tally { parts: Parts, spare_pages: Int, points: Int = 0, checksum: u32 = 0 }
+type Spare { pages: Int }
 
-locked port Progress = Tally { take_part, report, count_pages, add_summary, finish }
+locked port Room = Spare { use_pages }
 
-fn Tally.take_part(edit self) -> Int? { @parts.take_next() }
-
-fn Tally.report(edit self, part: Int, damage: Damage) { @parts.report(part, damage) }
-
-fn Tally.count_pages(edit self, pages: Int) fails NoRoomForGround {
-  @spare_pages -= pages
-  if @spare_pages < 0 { fail NoRoomForGround {} }
-}
-
-fn Tally.add_summary(edit self, points: Int, checksum: u32) {
-  @points += points
-  @checksum +%= checksum
-}
-
-fn Tally.finish(self) -> (Int, u32) fails Damage {
-  @parts.fail_if_damaged()
-  (@points, @checksum)
+fn Spare.use_pages(edit self, pages: Int) fails NoRoomForGround {
+  @pages -= pages
+  if @pages < 0 { fail NoRoomForGround {} }
 }

@@ -1,6 +1,7 @@
 import io
 import system { FakeDisk }
 import ./block { Block }
+import ./damage { Damage }
 import ./echo { Echo }
 import ./fixtures { Terrain, origin, scatter_echoes }
 import ./model
@@ -23,7 +24,8 @@ fn expect_as_plain(echoes: [Echo], workers: Int) {
   var points = Block(origin)
   found.subtract(fixtures.echoes_of(echoes), edit points)
   expect points.points() == model.heights(echoes, narrow.cell_mm, narrow.width)
-  expect found.points == echoes.size and found.checksum == fixtures.echoes_of(echoes).checksum()
+  expect found.summary
+    == Summary { gauged: echoes.size, checksum: fixtures.echoes_of(echoes).checksum() }
 }
 
 test "each point is gauged once, in any order" (seed: u64, count: u8, terrain: Terrain) {
@@ -48,7 +50,7 @@ test "so it is when they hand over many batches for the same patches" {
 
 test "only pages with points count toward the limit, however far apart they are" {
   text = "0 0 1\n1e9 1e9 9000\n-1e9 0 -500\n7.9 7.9 1\n"
-  expect survey_of(text, 2, pages: 3).points == 4
+  expect survey_of(text, 2, pages: 3).summary.gauged == 4
   expect survey_of(text, 2, pages: 2) fails NoRoomForGround {}
 }
 
