@@ -12,6 +12,11 @@ const min_cells = 100
 // `cells` have points, and `joined` of those have a cell with points just to their east.
 pub data Coverage { cells: Int = 0, joined: Int = 0 }
 
+pub fn Coverage.add(edit self, part: Coverage) {
+  @cells += part.cells
+  @joined += part.joined
+}
+
 pub fn Coverage.is_sparse(self) -> Bool { @cells >= min_cells and 4 * (@cells - @joined) > @cells }
 
 // A tile's cells that count are in the rows `south..north` and the columns `west..east`.

@@ -13,7 +13,7 @@ import ./damage { Damage }
 import ./grid { Grid, Point }
 import ./locator { Frame }
 import ./patches { Patching }
-import ./pipeline { Method }
+import ./pipeline { Method, Outcome }
 import ./plantation
 import ./scan { Scan }
 import ./smoothing
@@ -180,14 +180,14 @@ fn run_both_passes(
   frame = Frame(method.layout, center, memory.frame_side(input.end - input.start))
   tiles = census.count_points(input, frame, memory.census_limits())
   shares = memory.shares(tiles.tile_count(), tiles.point_count(), tiles.tallest)
-  (trees, statistics, covered) =
+  Outcome { trees, statistics, coverage } =
     pipeline.find_trees(input, frame, tiles, method, options.area, shares, spill_folder)
   if options.stats {
     listed = count_listed(tiles, trees, method.layout, options.area)
     log_statistics(tiles, listed, shares.workers, statistics)
   }
 
-  warnings = warnings_for(input, tiles, covered)
+  warnings = warnings_for(input, tiles, coverage)
   Findings { tiles, trees, warnings }
 }
 

@@ -21,6 +21,7 @@ import ./sample_spill { SampleSpill }
 import ./scan { Reader, Scan }
 import ./schedule { TileId }
 import ./smoothing
+import ./summary { Summary }
 import ./tree_list { TreeList }
 
 const max_batch_bytes = Int(u32.max_value())
@@ -48,26 +49,17 @@ Collector is Trees {
   fn add(edit self, tile: TileId, tops: [Sample]) fails io.Error { @list.add(tile, tops) }
 }
 
-// The checksum of the points that this pass has read. A file can change and keep its size and time.
-type Checksum { sum: u32 = 0 }
+// Each worker sums up its own batches and tiles, and adds that to the total as it stops.
+type Sums { summary: Summary = Summary {}, coverage: Coverage = Coverage {} }
 
-locked port Reread = Checksum { add, total }
+locked port Totals = Sums { add, total }
 
-fn Checksum.add(edit self, part: u32) { @sum +%= part }
-
-fn Checksum.total(self) -> u32 { @sum }
-
-// Each worker counts its own tiles' cells, and adds them to this as it stops.
-type CoverageSum { sum: Coverage = Coverage {} }
-
-locked port Covered = CoverageSum { add, total }
-
-fn CoverageSum.add(edit self, part: Coverage) {
-  @sum.cells += part.cells
-  @sum.joined += part.joined
+fn Sums.add(edit self, part: Sums) {
+  @summary.add(part.summary)
+  @coverage.add(part.coverage)
 }
 
-fn CoverageSum.total(self) -> Coverage { @sum }
+fn Sums.total(self) -> Sums { self }
 
 // What every worker reads, and none of them changes.
 type Context {
@@ -90,8 +82,10 @@ type Binner { reader: Reader, batch: Batch }
 // Where a worker's bins are unloaded.
 type Outlet { worker: Int, spill: SampleSpill, skips_memory: Bool = false }
 
-// The coverage is that of the `wanted` area. The spill files have no names, so they vanish however
-// the program ends.
+// The coverage is that of the area, if there is one.
+pub data Outcome { trees: TreeList, statistics: Statistics, coverage: Coverage }
+
+// The spill files have no names, so they vanish however the program ends.
 pub fn find_trees(
   scan: Scan,
   frame: Frame,
@@ -100,7 +94,7 @@ pub fn find_trees(
   wanted: Area?,
   shares: Shares,
   spill_folder: Path,
-) -> (TreeList, Statistics, Coverage) {
+) -> Outcome {
   spill_files = List.filled_by(shares.workers, _ => file_changes.create_unnamed(spill_folder))
   raster_spill = file_changes.create_unnamed(spill_folder)
   tree_spill = file_changes.create_unnamed(spill_folder)
@@ -132,16 +126,14 @@ pub fn find_trees(
   )
 
   var collector = Collector { list: TreeList(tiles.tile_count(), shares.trees, tree_spill) }
-  (statistics, covered) = with Board = take state,
-      Trees = edit collector,
-      Reread = Checksum {},
-      Covered = CoverageSum {} {
+  (statistics, coverage) = with Board = take state, Trees = edit collector, Totals = Sums {} {
     cores.each(shares.workers, worker => context.work(worker))
-    if Reread.total() != tiles.summary.checksum { fail Damage { flaw: :changed } }
-    (Board.close(), Covered.total())
+    sums = Totals.total()
+    if sums.summary.checksum != tiles.summary.checksum { fail Damage { flaw: :changed } }
+    (Board.close(), sums.coverage)
   }
 
-  (take collector.list, statistics, covered)
+  Outcome { trees: take collector.list, statistics, coverage }
 }
 
 // They're all about the same size. A short last batch would miss some tiles of a shuffled scan, and
@@ -161,12 +153,12 @@ fn Context.work(self, worker: Int) {
   claim SampleSpill.new.calls.size == 1
 
   var outlet = Outlet { worker, spill: SampleSpill(@groups, @shares.buffer_bytes) }
-  var binner: Binner? = none, covered = Coverage {}
+  var binner: Binner? = none, sums = Sums {}
   while board.job_available.wait_for_item(() => Board.take_job()) is :ok(job) {
     match job {
       :bin(number) => {
         var kept = binner.take() else @new_binner()
-        @bin(number, edit kept, edit outlet)
+        sums.summary.add(@bin(number, edit kept, edit outlet))
         binner = kept
       }
       :grid(group) => {
@@ -175,10 +167,10 @@ fn Context.work(self, worker: Int) {
         if not Board.has_batches() { binner = none }
         @grid(group)
       }
-      :smooth(tile) => @smooth(tile, edit covered)
-      :search(tile) => @search(tile, edit covered)
+      :smooth(tile) => @smooth(tile, edit sums.coverage)
+      :search(tile) => @search(tile, edit sums.coverage)
       :stop => {
-        Covered.add(covered)
+        Totals.add(sums)
 
         // Freeing a large file takes a while, so the workers do it side by side.
         return @spill_files[worker].resize(0)
@@ -194,7 +186,7 @@ fn Context.new_binner(self) -> Binner {
   }
 }
 
-fn Context.bin(self, number: Int, edit binner: Binner, edit outlet: Outlet) {
+fn Context.bin(self, number: Int, edit binner: Binner, edit outlet: Outlet) -> Summary {
   // Points are only reported, and so can only seal a tile, once they've all been handed over.
   claim before Board.finish_binning(_, _, _, spill) {
     spill.is_flushed()
@@ -210,8 +202,6 @@ fn Context.bin(self, number: Int, edit binner: Binner, edit outlet: Outlet) {
   found = @scan.each_block(from, to, edit binner.reader, points => {
     batch.add(points, @directory, (group, packed) => @unload(group, packed, edit outlet))
   })
-
-  Reread.add(found.checksum)
 
   // In a shuffled scan, every sample waits until the end. If they can't all be held, then holding
   // some would fill the memory and save almost no time.
@@ -232,6 +222,8 @@ fn Context.bin(self, number: Int, edit binner: Binner, edit outlet: Outlet) {
     @directory,
     counts => Board.finish_binning(number, outlet.worker, counts, outlet.spill),
   )
+
+  found
 }
 
 fn Context.unload(self, group: Group, packed: [u8], edit outlet: Outlet) {

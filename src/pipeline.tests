@@ -42,6 +42,9 @@ const cramped = Shares {
 
 const usual = Rules { smoothing: 1, radius: 2, min_height_cm: 200 }
 
+// An Outcome whose trees have been read back, each as its row, its column and its height.
+data Found { trees: List<(Int, Int, Int)>, statistics: Statistics, coverage: Coverage }
+
 // Cells are a meter wide, and groups have as many of them as `shares.packing` has. The second pass
 // reads the `later` points, if there are any.
 fn run(
@@ -51,7 +54,7 @@ fn run(
   shares: Shares,
   later: [Point]? = none,
   wanted: Area? = none,
-) -> (List<(Int, Int, Int)>, Statistics, Coverage) {
+) -> Found {
   Fs.files["scan"] = fixtures.as_text(points).into_bytes()
   file = io.open("scan")
   run_passes(file, none, wanted, tile_side, rules, shares, () => {
@@ -71,7 +74,7 @@ fn run_passes(
   rules: Rules,
   shares: Shares,
   between: fn(),
-) -> (List<(Int, Int, Int)>, Statistics, Coverage) {
+) -> Found {
   layout = Grid { cell_mm: 1000, tile_side }
   method = Method {
     layout,
@@ -93,7 +96,7 @@ fn run_passes(
   tiles = census.count_points(open_scan(file, ground).within(bounds), frame, limits)
   between()
   packing = Packing(tile_side, tiles.tallest, 1 << shares.packing.place_bits)
-  (list, statistics, covered) = find_trees(
+  outcome = find_trees(
     open_scan(file, ground).within(bounds),
     frame,
     tiles,
@@ -103,8 +106,12 @@ fn run_passes(
     ".",
   )
   var trees = List<(Int, Int, Int)>()
-  list.each(tiles, tile_side, tree => trees.push((tree.row, tree.column, Int(tree.height))))
-  (trees, statistics, covered)
+  outcome.trees.each(
+    tiles,
+    tile_side,
+    tree => trees.push((tree.row, tree.column, Int(tree.height))),
+  )
+  Found { trees, statistics: outcome.statistics, coverage: outcome.coverage }
 }
 
 fn all_at_once(points: [Point], rules: Rules) -> List<(Int, Int, Int)> {
@@ -131,7 +138,7 @@ test "the list matches processing the whole estate at once" (
     points,
     (points + points).sorted_by(point => (point.x.floor_div(8000), point.y.floor_div(8000))),
   )
-  expect run(ordered, tiling.side, rules, each(roomy, cramped)).0 == all_at_once(points, rules)
+  expect run(ordered, tiling.side, rules, each(roomy, cramped)).trees == all_at_once(points, rules)
 }
 
 test "a flat-topped tree is listed once, wherever it stands among the borders" {
@@ -144,7 +151,7 @@ test "a flat-topped tree is listed once, wherever it stands among the borders" {
     Point { x: (column + east) * 1000, y: (row + north) * 1000, height: u16(2200 - 100 * drop) }
   })
 
-  expect run(crown, 4, usual, cramped).0 == [(row, column, 2000)]
+  expect run(crown, 4, usual, cramped).trees == [(row, column, 2000)]
 }
 
 test "a scan in the order it was flown is finished as it's read, with few tiles held" {
@@ -154,7 +161,7 @@ test "a scan in the order it was flown is finished as it's read, with few tiles 
     height: u16(cell * 37 % 900),
   })
 
-  (trees, statistics, _) =
+  Found { trees, statistics, .. } =
     run(strip, 2, usual, Shares { ..roomy, batch_points: 3, blocks: 3, raster_bytes: 720 })
   expect trees == all_at_once(strip, usual)
   expect statistics.searched_early >= 96
@@ -163,7 +170,7 @@ test "a scan in the order it was flown is finished as it's read, with few tiles 
 
 test "a shuffled scan is spilled, and gives the same list" {
   points = scatter(1, 600, 8, :rough)
-  (trees, statistics, _) = run(points, 4, usual, cramped)
+  Found { trees, statistics, .. } = run(points, 4, usual, cramped)
   expect trees == all_at_once(points, usual) and trees.size > cramped.trees
   expect statistics.spilled_sample_bytes > 0 and statistics.spilled_raster_bytes > 0
 }
@@ -172,7 +179,7 @@ test "a tile can have more trees than the list holds in memory" {
   count = roomy.trees + 34
   points =
     List.filled_by(count, tree => Point { x: tree % 40 * 2000, y: tree / 40 * 2000, height: 900 })
-  expect run(points, 128, Rules { ..usual, radius: 1 }, roomy).0.size == count
+  expect run(points, 128, Rules { ..usual, radius: 1 }, roomy).trees.size == count
 }
 
 // The whole run would take over a minute, so this stops at the size that its counters depend on.
@@ -183,7 +190,7 @@ test "4 GiB of blank lines are more than one batch can count" {
 test "the list is the same however the workers take turns" {
   points = scatter(2, 40, 3, :terraced)
   simulate(only: [], () => {
-    expect run(points, 2, usual, cramped).0 == all_at_once(points, usual)
+    expect run(points, 2, usual, cramped).trees == all_at_once(points, usual)
   })
 }
 
@@ -192,7 +199,7 @@ test "so it is when they merge their rasters of the same tiles" {
   simulate(only: [], () => {
     shares = Shares { ..cramped, batch_points: 40 }
     mixed = points + scatter(4, 40, 3, :rough)
-    expect run(mixed, 4, usual, shares).0 == all_at_once(mixed, usual)
+    expect run(mixed, 4, usual, shares).trees == all_at_once(mixed, usual)
   })
 }
 
@@ -200,7 +207,7 @@ test "whichever write to a spill file fails, there's an error and no list" {
   points = scatter(2, 40, 3, :terraced)
   rules = Rules { smoothing: 0, radius: 1, min_height_cm: 0 }
   Fs.failing_changes = [each(0..120)]
-  (trees, _, _) = run(points, 2, rules, cramped) catch io.Error(failure) {
+  Found { trees, .. } = run(points, 2, rules, cramped) catch io.Error(failure) {
     expect failure.reason == :other
     return
   }
@@ -215,7 +222,7 @@ test "so it is whichever call fails, including a read of the scan or of a spill 
   shares = Shares { ..cramped, raster_bytes: 40 }
   failing = each(0..=200)
   Fs.failing_calls = [failing]
-  (trees, _, _) = run(points, 2, rules, shares) catch io.Error(failure) {
+  Found { trees, .. } = run(points, 2, rules, shares) catch io.Error(failure) {
     // The run has fewer than 200 calls, so each of them gets its turn to fail.
     expect failure.reason == :other and failing < 200
     return
@@ -270,7 +277,7 @@ test "so is any exchange of numbers between two points" (first: u8, second: u8, 
   }
 
   if later.sorted_by(point => "{point}") == points.sorted_by(point => "{point}") {
-    expect run(points, 2, usual, cramped, later).0 == all_at_once(points, usual)
+    expect run(points, 2, usual, cramped, later).trees == all_at_once(points, usual)
   } else {
     expect run(points, 2, usual, cramped, later) fails Damage { flaw: :changed, .. }
   }
@@ -295,7 +302,7 @@ fn run_elevations(
   if change is :before_counting(later) { Fs.files["scan"] = fixtures.echoes_as_file(later) }
   run_passes(file, ground, wanted, 4, usual, shares, () => {
     if change is :before_binning(later) { Fs.files["scan"] = fixtures.echoes_as_file(later) }
-  }).0
+  }).trees
 }
 
 test "a scan of elevations gives the list of the plain version's heights" (
@@ -377,7 +384,7 @@ test "an area's surroundings give it the trees that the whole estate does" (
 ) {
   (points, wanted) = (scatter(seed, 2 * Int(count), 7, relief), area_of(corner, size))
   rules = Rules { smoothing: tiling.smoothing, radius: tiling.radius, min_height_cm: 300 }
-  (trees, _, _) = run(points, tiling.side, rules, each(roomy, cramped), wanted: wanted)
+  Found { trees, .. } = run(points, tiling.side, rules, each(roomy, cramped), wanted: wanted)
   expect model.in_area(trees, 1000, wanted)
     == model.in_area(all_at_once(points, rules), 1000, wanted)
 }
@@ -406,13 +413,13 @@ test "a crown at the very edge of the surroundings still decides a tree in the a
     height: u16(height),
   })
 
-  expect run(points[..2], 4, usual, roomy, wanted: cell_at_origin).0 == [(0, 0, 1000)]
-  expect not run(points, 4, usual, roomy, wanted: cell_at_origin).0.has((0, 0, 1000))
+  expect run(points[..2], 4, usual, roomy, wanted: cell_at_origin).trees == [(0, 0, 1000)]
+  expect not run(points, 4, usual, roomy, wanted: cell_at_origin).trees.has((0, 0, 1000))
 }
 
 test "points beyond the surroundings aren't spilled" {
   points = scatter(1, 600, 8, :rough).filter(point => max(point.x.abs(), point.y.abs()) >= 4000)
-  (trees, statistics, _) = run(points, 4, usual, cramped, wanted: cell_at_origin)
+  Found { trees, statistics, .. } = run(points, 4, usual, cramped, wanted: cell_at_origin)
   expect trees == [] and statistics.spilled_sample_bytes == 0 and statistics.most_rasters == 0
 }
 
@@ -422,7 +429,8 @@ test "an area's trees are the same however the workers take turns" {
   expected = model.in_area(all_at_once(points, usual), 1000, wanted)
   expect not expected.is_empty()
   simulate(only: [], () => {
-    expect model.in_area(run(points, 2, usual, cramped, wanted: wanted).0, 1000, wanted) == expected
+    expect model.in_area(run(points, 2, usual, cramped, wanted: wanted).trees, 1000, wanted)
+      == expected
   })
 }
 
@@ -453,15 +461,15 @@ test "the cells and the gaps beside them are counted as in the whole estate at o
   rules = Rules { smoothing: tiling.smoothing, radius: tiling.radius, min_height_cm: 300 }
   (shares, wanted) =
     each<(Shares, Area?)>((roomy, none), (cramped, none), (cramped, some(area_of(corner, size))))
-  expect_coverage(run(points, tiling.side, rules, shares, wanted: wanted).2, points, wanted)
+  expect_coverage(run(points, tiling.side, rules, shares, wanted: wanted).coverage, points, wanted)
 }
 
 test "so they are however the workers take turns" {
   points = scatter(2, 40, 3, :terraced)
-  simulate(only: [], () => expect_coverage(run(points, 2, usual, cramped).2, points, none))
+  simulate(only: [], () => expect_coverage(run(points, 2, usual, cramped).coverage, points, none))
 }
 
 test "so they are in the widest tiles" {
   points = List.filled_by(600, cell => Point { x: (cell - 300) * 1000, y: 0, height: 0 })
-  expect run(points, 256, usual, roomy).2 == Coverage { cells: 600, joined: 599 }
+  expect run(points, 256, usual, roomy).coverage == Coverage { cells: 600, joined: 599 }
 }

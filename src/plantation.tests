@@ -33,7 +33,7 @@ test "the trees that are found are the ones that were planted" {
   tiles = census.count_points(Scan(file), frame, memory.census_limits())
   shares = memory.shares(tiles.tile_count(), tiles.point_count(), tiles.tallest)
   var found = List<Point>()
-  pipeline.find_trees(Scan(file), frame, tiles, method, none, shares, ".").0
+  pipeline.find_trees(Scan(file), frame, tiles, method, none, shares, ".").trees
     .each(tiles, layout.tile_side, tree => {
       found.push(Point {
         x: layout.center_mm(tree.column),
