@@ -7,7 +7,7 @@ import ./locator { Frame, FrameSide }
 import ./model { Canopy }
 import ./places { Doubts }
 import ./raster { Level, Window }
-import ./las
+import ./las_writer
 
 // Heights are multiples of `step_cm`. With few of them, there are many ties.
 pub table Relief | steps: Int | step_cm: Int {
@@ -119,7 +119,7 @@ pub fn echoes_as_file(echoes: [Echo]) -> List<u8> {
       .into_bytes()
   }
 
-  var bytes = las.new_header(u32(echoes.size), origin, origin)
+  var bytes = las_writer.new_header(u32(echoes.size), origin, origin)
   for found in echoes {
     for mm in [found.x, found.y, found.elevation] { bytes.put_le32(u32.wrap(mm)) }
     bytes.extend([0, 0, 0, if found.is_ground { 2 } else { 5 }, 0, 0, 0, 0])

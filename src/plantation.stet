@@ -3,7 +3,7 @@
 // out from its position, so nothing has to be stored, and both orders have just the same points.
 import io
 import ./grid { Point }
-import ./las
+import ./las_writer
 
 // In meters. A wider estate would have more points than the LAS header can count.
 pub type Width = Int where 1 <= it <= 16_000
@@ -22,10 +22,10 @@ pub fn write_scan(width: Width, is_shuffled: Bool, add: fn([u8]) fails io.Error)
   var count = 0
   each_pulse_as_flown(side, (row, column) => { count += Int(not is_lake(side, row, column)) })
   far_corner = Point { x: corner.x + width * 1000, y: corner.y + width * 1000, height: tallest_cm }
-  add(las.new_header(u32(count), corner, far_corner))
+  add(las_writer.new_header(u32(count), corner, far_corner))
 
   each_pulse(side, is_shuffled, (row, column) => {
-    if not is_lake(side, row, column) { add(las.new_record(echo(row, column), corner)) }
+    if not is_lake(side, row, column) { add(las_writer.new_record(echo(row, column), corner)) }
   })
 }
 

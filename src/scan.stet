@@ -7,13 +7,14 @@ import ./echo { Echoes }
 import ./grid { Point }
 import ./ground { Ground }
 import ./las
+import ./las_header
 import ./summary { Summary }
 import ./xyz
 
 const probes = 15
 const probe_bytes = 256
 
-type Format = text | las(las.Header)
+type Format = text | las(las.Decoder)
 
 // The points are in the bytes `start..end`.
 pub type Scan {
@@ -41,21 +42,20 @@ pub fn Scan.new(file: read io.File) -> Scan {
 
   // One that has whole lines isn't refused here.
   claim every contents: List<u8> {
-    if io.holds(file.name, contents) and not contents.starts_with(las.signature) {
+    if io.holds(file.name, contents) and not contents.starts_with(las_header.signature) {
       if has_whole_lines(contents) { succeeds or fails io.Error }
     }
   }
 
   size = file.size()
-  front = file.read_exact(0, min(size, las.max_header_bytes)) else fail file.error(:changed)
-  if not front.starts_with(las.signature) {
+  front = file.read_exact(0, min(size, las_header.max_header_bytes)) else fail file.error(:changed)
+  if not front.starts_with(las_header.signature) {
     if size > 0 { check_last_line(file, size) }
     return Scan { file, format: :text, start: 0, end: size }
   }
 
-  header = las.Header.parse(front, size)
-  header.check_end(file, front, size)
-  Scan { file, format: :las(header), start: header.start, end: header.end }
+  decoder = las.Decoder(file, front, size)
+  Scan { file, format: :las(decoder), start: decoder.start, end: decoder.end }
 }
 
 // Text has no count of its points, so a missing line break is the only sign that it was cut.
@@ -72,7 +72,7 @@ pub fn Scan.within(take self, bounds: Area?) -> Scan { Scan { ..self, bounds } }
 pub fn Scan.min_point_bytes(self) -> Int {
   match @format {
     :text => xyz.min_line_bytes
-    :las(header) => header.record_bytes
+    :las(decoder) => decoder.record_bytes
   }
 }
 
@@ -203,8 +203,8 @@ inline fn Scan.each_in_format<B: Raw, E>(
 ) fails E | Damage | io.Error {
   piece_bytes = reader.piece_bytes
   match @format {
-    :las(header) =>
-      header.each_raw_block(@file, from, to, piece_bytes, edit reader.buffer, edit raw, visit)
+    :las(decoder) =>
+      decoder.each_raw_block(@file, from, to, piece_bytes, edit reader.buffer, edit raw, visit)
     :text => for start in from..to by piece_bytes {
       end = min(start + piece_bytes, to)
       reader.lines.each_raw_block(@file, start, end, edit reader.buffer, edit raw, visit)
