@@ -1,5 +1,5 @@
 // Checks a text scan's first line of names, such as "Easting (m), Northing (m), Height (m)".
-import ./shapes { blank, count_empty_fields }
+import ./fields { blank, count_empty_fields }
 
 const letter = ascii_set_where(c => c is 'a'..='z' | 'A'..='Z')
 

@@ -7,12 +7,12 @@ part proofs/shapes
 
 import masks
 import ./echo
+import ./fields { blank, count_empty_fields }
 import ./places { Doubts, Places, Row, block_points, depth_mm, lanes, square_mm }
 
 // How much of a line a shape can describe. The text has to go on for this long after any line.
 pub const shape_bytes = 64
 
-pub const blank = ascii_set(" \t")
 const digit = ascii_set("0123456789")
 
 // A line's digits are laid out as xxxxxxx.xxxxx, yyyyyyy.yyyyy and hhh.hhhhh, without the points.
@@ -48,30 +48,17 @@ data Shape {
   size: u32 = 0,
 }
 
-// Counts the empty fields in the beginning of a line that's split at blanks. A tab marks one if
-// only spaces come between it and the line's start or the tab before.
-pub fn count_empty_fields(front: [u8]) -> Int {
-  var count = 0, is_empty = true
-  for byte in front {
-    count += Int(is_empty and byte == '\t')
-    is_empty = byte == '\t' or (is_empty and byte == ' ')
-  }
-
-  count
-}
-
 // Returns none unless the line begins with three plain decimals, and xyz.stet would accept every
 // line that has the same shape and numbers in range.
 inline fn Shape.of(line: [u8]) -> Shape? {
   claim if result is some(found) { found.picks_digits() }
 
   var shape = Shape { flags: 0 }, at = line.skip(0, blank), has_commas = false
-  var sources = [-1; columns], column = 0
+  var sources = [-1; columns], column = 0, empty_count = count_empty_fields(line[..at])
   for index, width in whole_columns {
     invariant at >= 0 and (index == 0 or line.skip(0, digit) <= at)
     invariant every source in sources { source <= at }
 
-    if index == 2 and not has_commas and count_empty_fields(line[..at]) > 0 { return none }
     is_negative = line.get(at) == '-'
     var start = at + Int(is_negative)
     point = line.skip(start, digit)
@@ -103,12 +90,15 @@ inline fn Shape.of(line: [u8]) -> Shape? {
 
     if index < 2 {
       if not is_separated { return none }
+      empty_count += count_empty_fields(line[end..at], follows_field: true)
       at = line.skip(at + Int(has_commas), blank)
     } else {
       if next == '\r' { at += 1 }
       if not is_separated and line.get(at) != '\n' { return none }
     }
   }
+
+  if empty_count > 0 and not has_commas { return none }
 
   shape.size = u32(at + 1)
   shape.limits.fill(255)

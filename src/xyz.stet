@@ -5,9 +5,10 @@ import ./block { Block }
 import ./column_names
 import ./damage { Damage, Flaw }
 import ./echo { Echo, Echoes }
+import ./fields { Fields }
 import ./grid { Point, Reading }
 import ./places { Doubts, block_points }
-import ./shapes { Shapes, blank, count_empty_fields, shape_bytes }
+import ./shapes { Shapes, shape_bytes }
 
 // Without a limit, one line could need more memory than the user allows. It includes the line
 // break.
@@ -16,7 +17,6 @@ const max_line_bytes = 4096
 // That's "0 0 0" and its line break.
 pub const min_line_bytes = 6
 
-const separators = ascii_set(" \t,")
 const byte_order_mark: [u8; 3] = [0xef, 0xbb, 0xbf]
 
 // Line breaks are looked for in this many bytes at once.
@@ -183,30 +183,15 @@ inline fn point_text(line: [u8], is_first: Bool) -> [u8]? fails Flaw {
   indented
 }
 
-// A line has commas between all of its numbers or none of them, so that decimal commas, as in
-// "1,5 2,5 10,3", are refused and not misread. This also returns the third number's text.
+// This also returns the third number's text. Whatever comes after that is ignored.
 inline fn parse_numbers(text: [u8]) -> ([F64; 3], [u8]) fails Flaw {
-  var numbers = [0.0; 3], latest = text[..0], has_commas = false
-  var at = text.size - text.trim_start().size
+  var fields = Fields(text)
+  x = parse_number(fields.next())
+  y = parse_number(fields.next())
+  if fields.has_passed_empty() { fail :empty_field }
 
-  // A lone blank between two numbers can't mark an empty field, so most lines needn't be searched.
-  var is_padded = at > 0
-  for index in 0..3 {
-    if index == 2 and is_padded and not has_commas and count_empty_fields(text[..at]) > 0 {
-      fail :empty_field
-    }
-
-    end = at + text[at..].find_in_or_end(separators)
-    latest = text[at..end]
-    numbers[index] = latest.to_float() else fail :not_a_point
-    at = text.skip(end, blank)
-    is_padded = is_padded or at > end + 1
-    if at == text.size { continue }
-
-    is_comma = text[at] == ','
-    if index == 0 { has_commas = is_comma } else if is_comma != has_commas { fail :not_a_point }
-    if is_comma { at = text.skip(at + 1, blank) }
-  }
-
-  (numbers, latest)
+  third = fields.next()
+  ([x, y, parse_number(third)], third)
 }
+
+inline fn parse_number(field: [u8]) -> F64 fails Flaw { field.to_float() else fail :not_a_point }
