@@ -24,7 +24,7 @@ pub fn Census.new(
   Census { sorted, tallest, summary }
 }
 
-pub fn Census.tile_count(self) -> Size { @sorted.tiles.size }
+pub fn Census.tile_count(self) -> Size { @sorted.tiles().size }
 
 pub fn Census.point_count(self) -> Int { @sorted.counts.sum() }
 
@@ -34,26 +34,28 @@ pub fn Census.whole_point_count(self) -> Int { @point_count() + @summary.outside
 // Returns none for an empty tile.
 pub inline fn Census.id_of(self, tile: Tile) -> TileId? { @sorted.position(tile) }
 
-pub fn Census.tile(self, id: TileId) -> Tile { @sorted.tiles[id] }
+pub fn Census.tile(self, id: TileId) -> Tile { @sorted.tiles()[id] }
 
 pub fn Census.schedule(self) -> Schedule {
-  claim result.missing == @sorted.counts and result.neighbors.size == @sorted.tiles.size
+  claim result.missing == @sorted.counts and result.neighbors.size == @sorted.tiles().size
 
   // A tile waits for every tile with points that it touches, and for no other.
-  claim every id, tile in @sorted.tiles {
-    every other_id, other in @sorted.tiles {
+  claim every id, tile in @sorted.tiles() {
+    every other_id, other in @sorted.tiles() {
       is_among(result.neighbors[id], 9, other_id) == touches(tile, other)
     }
   }
 
   // Each of those is in its true direction.
-  claim every id, tile in @sorted.tiles { is_block_of(result.neighbors[id], tile, @sorted.tiles) }
+  claim every id, tile in @sorted.tiles() {
+    is_block_of(result.neighbors[id], tile, @sorted.tiles())
+  }
 
-  Schedule(@sorted.counts, @sorted.tiles.map(tile => @neighbors_of(tile)))
+  Schedule(@sorted.counts, @sorted.tiles().map(tile => @neighbors_of(tile)))
 }
 
 fn Census.neighbors_of(self, tile: Tile) -> Neighbors {
-  claim is_block_of(result, tile, @sorted.tiles)
+  claim is_block_of(result, tile, @sorted.tiles())
 
   var block: Neighbors = [none; 9]
   for direction in 0..9 { block[direction] = @id_of(tile.neighbor(direction)) }
@@ -151,7 +153,9 @@ simd fn count_keys(keys: [Key], edit counts: [Int]) {
 
 inline fn add_count(edit counts: TileCounts, tile: Tile, count: Int, limits: Limits) {
   counts.add(tile, count)
-  if counts.tiles.size == limits.tiles_per_worker { hand_over(replace(edit counts, TileCounts())) }
+  if counts.tiles().size == limits.tiles_per_worker {
+    hand_over(replace(edit counts, TileCounts()))
+  }
 }
 
 // Once damage has been found, that's what is reported, even if there are too many tiles as well.
@@ -164,7 +168,7 @@ type Tally { max_tiles: Int, workers: Int, counts: Map<Tile, Int> = Map(), talle
 locked port Counts = Tally { add, add_height, finish }
 
 fn Tally.add(edit self, part: TileCounts) fails TooManyTiles {
-  for position, tile in part.tiles {
+  for position, tile in part.tiles() {
     if @counts.size == @max_tiles and not @counts.has(tile) {
       fail TooManyTiles { limit: @max_tiles, workers: @workers }
     }

@@ -25,8 +25,8 @@ test "each point is counted once, in its own tile" (seed: u64, count: u8) {
   }
 
   found = count_text(fixtures.as_text(points), each(1, 3), 16)
-  expect found.sorted.tiles == expected.keys().sorted()
-  expect found.sorted.counts == found.sorted.tiles.map(tile => expected[tile])
+  expect found.sorted.tiles() == expected.keys().sorted()
+  expect found.sorted.counts == found.sorted.tiles().map(tile => expected[tile])
   expect found.tallest == (points.map(point => point.height).max() else 0)
 }
 

@@ -1,6 +1,7 @@
 // How the estate is divided into cells, and the cells into square tiles. Both are counted from the
 // map's origin, so a point's cell doesn't depend on what else is in the scan.
 import ./damage { Flaw }
+import ./square_set { Square }
 
 // A million kilometers, which leaves room for any map projection's false origin.
 pub const max_coordinate_mm = 1_000_000_000_000
@@ -63,6 +64,10 @@ pub data Grid { cell_mm: CellSize, tile_side: TileSide }
 pub data Tile { row: Int, column: Int }
 
 pub Tile is Ordered
+
+pub Tile is Square {
+  fn row_and_column(self) -> (Int, Int) { (@row, @column) }
+}
 
 // All that's kept of a point once its tile is known. A tile's cells are numbered row by row.
 pub data Sample { cell: u16, height: Height }

@@ -3,10 +3,10 @@ import ./block { Block }
 import ./damage { Damage }
 import ./echo { Echo, Echoes, Elevation }
 import ./grid { Point }
-import ./patches { Gauges, Patch, Patching, Spot, Width, page_side }
+import ./patches { Gauges, Page, Patch, Patching, Spot, Width, page_side }
 import ./places { absent, block_points, depth_mm }
+import ./square_set { SquareSet }
 import ./summary { Summary }
-import ./tile_counts { TileCounts }
 
 // Each page also has the patches that touch it, so that a cell only needs its own page.
 const stride = page_side + 2
@@ -24,7 +24,7 @@ const no_level = i32.min_value()
 
 pub type Ground {
   patching: Patching,
-  pages: TileCounts,
+  pages: SquareSet<Page>,
   levels: List<i32>,
 
   // The points that it was worked out from. A later pass has to read the same ones.
@@ -33,13 +33,13 @@ pub type Ground {
 
 pub fn Ground.new(patching: Patching, stripes: [Gauges], summary: Summary) -> Ground {
   is_classed = stripes.any(gauges => gauges.has_ground_points)
-  var pages = TileCounts(), levels = List<i32>()
+  var pages = SquareSet<Page>(), levels = List<i32>()
   for gauges in stripes {
-    for page in gauges.pages.tiles { pages.add(page, 0) }
+    for page in gauges.pages.squares { _ = pages.add(page) }
   }
 
-  levels.reserve_exact(pages.tiles.size * page_levels)
-  for page in pages.tiles {
+  levels.reserve_exact(pages.squares.size * page_levels)
+  for page in pages.squares {
     for row in -1..=page_side {
       for column in -1..=page_side {
         patch = Patch { row: page.row * page_side + row, column: page.column * page_side + column }
@@ -52,7 +52,7 @@ pub fn Ground.new(patching: Patching, stripes: [Gauges], summary: Summary) -> Gr
   Ground { patching, pages, levels, summary }
 }
 
-pub fn Ground.page_count(self) -> Size { @pages.tiles.size }
+pub fn Ground.page_count(self) -> Size { @pages.squares.size }
 
 // Fills the block with the echoes' heights, and leaves out those whose cells have no ground. They
 // have to be among those that were gauged.

@@ -3,9 +3,9 @@
 // Patches are kept in square pages, and there's only a page where there are points.
 import ./divisor { Divisor, a_divisor_is_exact }
 import ./echo { Elevation }
-import ./grid { CellSize, Coordinate, Tile }
+import ./grid { CellSize, Coordinate }
 import ./places { Edge, Places, block_points, square_mm }
-import ./tile_counts { TileCounts }
+import ./square_set { Square, SquareSet }
 
 pub const max_width = 256
 
@@ -117,8 +117,15 @@ inline fn Patching.locate_along(self, edge: Edge, distances: [u32; block_points]
   line
 }
 
-pub inline fn Patch.page(self) -> Tile {
-  Tile { row: @row >> page_bits, column: @column >> page_bits }
+// A square of patches. Rows and columns of pages are counted from the map's origin too.
+pub data Page { row: Int, column: Int }
+
+pub Page is Square {
+  fn row_and_column(self) -> (Int, Int) { (@row, @column) }
+}
+
+pub inline fn Patch.page(self) -> Page {
+  Page { row: @row >> page_bits, column: @column >> page_bits }
 }
 
 pub inline fn Patch.stripe(self) -> Int {
@@ -160,8 +167,7 @@ pub fn Gauge.level(self, is_classed: Bool) -> Elevation? {
 
 // The gauges of the patches in one stripe.
 pub type Gauges {
-  // Only the pages' positions are used, and not their counts.
-  pub readonly pages: TileCounts = TileCounts(),
+  pub readonly pages: SquareSet<Page> = SquareSet(),
   slabs: List<List<Gauge>> = [],
   pub readonly has_ground_points: Bool = false,
 }
@@ -173,7 +179,7 @@ pub simd fn Gauges.add(edit self, batch: [(Patch, Gauge)]) -> Int {
   require batch.size <= batch_gauges
 
   // A shuffled scan's gauges aren't in the cache, so they're all asked for before any is used.
-  pages_before = @pages.tiles.size
+  pages_before = @pages.squares.size
   var indexes: [Size; batch_gauges] = [0; batch_gauges]
   for k, (patch, _) in batch {
     at = index_of(patch, @pages.position(patch.page()) else @add_page(patch.page()))
@@ -187,14 +193,13 @@ pub simd fn Gauges.add(edit self, batch: [(Patch, Gauge)]) -> Int {
     @has_ground_points |= gauge.ground_points > 0
   }
 
-  @pages.tiles.size - pages_before
+  @pages.squares.size - pages_before
 }
 
-fn Gauges.add_page(edit self, page: Tile) -> u32 {
-  position = @pages.tiles.size
+fn Gauges.add_page(edit self, page: Page) -> u32 {
+  position = @pages.add(page)
   if position % slab_pages == 0 { @slabs.push(List.filled(slab_patches, Gauge {})) }
-  @pages.add(page, 0)
-  u32(position)
+  position
 }
 
 pub fn Gauges.get(self, patch: Patch) -> Gauge {

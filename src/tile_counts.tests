@@ -5,7 +5,7 @@ test "it agrees with a Map" (additions: List<(Tile, u8)>, other: Tile) {
     plain.get_or_insert(tile, 0) += count
   }
 
-  expect fast.tiles == plain.keys() and fast.counts == plain.values()
+  expect fast.tiles() == plain.keys() and fast.counts == plain.values()
   expect fast.position(other).map(position => Int(position)) == plain.position(other)
 }
 
