@@ -1,18 +1,26 @@
-// A rectangle on the map, whose trees are the only ones to be listed.
+// The rectangle whose trees are the only ones to be listed, and the wider one that decides them.
 import ./grid { Coordinate, Grid }
 
 type Meters = Decimal(3)
 
 const digits = ascii_set_where(byte => byte is '0'..='9')
 
-// In millimeters.
+// The rectangle that the user gave, in millimeters.
 pub data Area { west: Int, south: Int, east: Int, north: Int }
 
 // The west and south sides are in, and the east and north sides are out.
 pub inline fn Area.has(self, x: Int, y: Int) -> Bool { @west <= x < @east and @south <= y < @north }
 
+// The part of the map that the scan is cropped to, in millimeters. It's an area with its margin.
+pub data Bounds { west: Int, south: Int, east: Int, north: Int }
+
+// The same sides are in as an area's.
+pub inline fn Bounds.has(self, x: Int, y: Int) -> Bool {
+  @west <= x < @east and @south <= y < @north
+}
+
 // Returns the cells that are within `reach` of one whose middle is in this area.
-pub fn Area.surroundings(self, layout: Grid, reach: Int) -> Area {
+pub fn Area.surroundings(self, layout: Grid, reach: Int) -> Bounds {
   claim result.covers(self, layout, reach)
 
   // They reach no more than half a cell further than that.
@@ -20,7 +28,7 @@ pub fn Area.surroundings(self, layout: Grid, reach: Int) -> Area {
   claim @west - most <= result.west and result.east <= @east + most
   claim @south - most <= result.south and result.north <= @north + most
 
-  Area {
+  Bounds {
     west: (first_cell_from(@west, layout) - reach) * layout.cell_mm,
     south: (first_cell_from(@south, layout) - reach) * layout.cell_mm,
     east: (first_cell_from(@east, layout) + reach) * layout.cell_mm,
@@ -66,11 +74,11 @@ pub spec fn Area.has_cell(self, layout: Grid, row: Int, column: Int) -> Bool {
 
 spec fn middle_of(cell: Int, layout: Grid) -> Int { cell * layout.cell_mm + layout.cell_mm / 2 }
 
-// It has the whole of each cell that's within `reach` of one of the wanted area's.
-pub spec fn Area.covers(self, wanted: Area, layout: Grid, reach: Int) -> Bool {
+// It has the whole of each cell that's within `reach` of one of the area's.
+pub spec fn Bounds.covers(self, area: Area, layout: Grid, reach: Int) -> Bool {
   every row: Int {
     every column: Int {
-      if wanted.has_cell(layout, row, column) {
+      if area.has_cell(layout, row, column) {
         @west <= (column - reach) * layout.cell_mm
           and (column + reach + 1) * layout.cell_mm <= @east
           and @south <= (row - reach) * layout.cell_mm

@@ -28,13 +28,13 @@ test "an area is read back from its text" (
 test "its surroundings are the cells near those whose middles are in it" {
   (cell_mm, reach, side) = (each(1, 3, 4), each(0, 2), each(-6..6))
   layout = Grid { cell_mm, tile_side: 1 }
-  (wanted, cells) = (
+  (area, cells) = (
     Area { west: side, south: -side, east: side + 5, north: 9 },
     List.filled_by(41, cell => cell - 20),
   )
-  columns = cells.filter(cell => wanted.has(layout.center_mm(cell), 8))
-  rows = cells.filter(cell => wanted.has(side, layout.center_mm(cell)))
-  expect wanted.surroundings(layout, reach) == Area {
+  columns = cells.filter(cell => area.has(layout.center_mm(cell), 8))
+  rows = cells.filter(cell => area.has(side, layout.center_mm(cell)))
+  expect area.surroundings(layout, reach) == Bounds {
     west: (columns[0] - reach) * cell_mm,
     south: (rows[0] - reach) * cell_mm,
     east: (columns[0] + columns.size + reach) * cell_mm,

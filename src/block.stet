@@ -1,5 +1,5 @@
 // A few hundred of the scan's points, with their heights above the ground.
-import ./area { Area }
+import ./area { Bounds }
 import ./grid { Point }
 import ./places { Doubts, Places, absent, block_points, depth_mm, hash }
 
@@ -57,7 +57,7 @@ pub simd fn Block.has_low_point(self) -> Bool {
 }
 
 // Fills `kept` with the points that are within the bounds.
-pub fn Block.crop(self, bounds: Area, edit kept: Block) {
+pub fn Block.crop(self, bounds: Bounds, edit kept: Block) {
   claim kept.near.is_crop_of(@near, bounds)
   claim kept.far == @far.filter(
     point => bounds.west <= point.x < bounds.east and bounds.south <= point.y < bounds.north

@@ -2,7 +2,7 @@ import ./fixtures { block_of, origin }
 import ./places { BlockSize, lanes, square_mm }
 
 // What's kept goes into a block that's been used before.
-fn expect_cropped(points: Block, bounds: Area) {
+fn expect_cropped(points: Block, bounds: Bounds) {
   var kept = block_of(List.filled(block_points, some(origin)))
   kept.far.push(Point { ..origin, x: square_mm })
   points.crop(bounds, edit kept)
@@ -22,8 +22,8 @@ test "cropping keeps just the points within the bounds, with no gaps" (
   scattered = fixtures.scatter(seed, count, 2, :rough)
   points = block_of(scattered.map(point => if point.height % 40 == 0 { none } else { some(point) }))
   (west, south) = (Int(corner.0) % 9 * 250, Int(corner.1) % 9 * 250)
-  expect_cropped(points, Area { west, south, east: west + 1500, north: south + 2000 })
-  expect_cropped(points, Area { west: -2000, south: -2000, east: 2000, north: 2000 })
+  expect_cropped(points, Bounds { west, south, east: west + 1500, north: south + 2000 })
+  expect_cropped(points, Bounds { west: -2000, south: -2000, east: 2000, north: 2000 })
 }
 
 test "so it does at the sides of the block's square, and beyond them" {
@@ -41,6 +41,6 @@ test "so it does at the sides of the block's square, and beyond them" {
   ]
   points = block_of(marks.flat_map(x => marks.map(y => some(Point { x, y, height: 7 }))))
   (low, high) = (marks[each(0..marks.size)], marks[each(0..marks.size)])
-  expect_cropped(points, Area { west: low, south: -1 << 48, east: high, north: 1 << 48 })
-  expect_cropped(points, Area { west: -1 << 48, south: low, east: 1 << 48, north: high })
+  expect_cropped(points, Bounds { west: low, south: -1 << 48, east: high, north: 1 << 48 })
+  expect_cropped(points, Bounds { west: -1 << 48, south: low, east: 1 << 48, north: high })
 }

@@ -3,7 +3,7 @@
 //
 // A tile is counted in the same two steps as it's searched: by itself, and then against its
 // neighbor to the east.
-import ./area { Area }
+import ./area { Area, first_cell_from }
 import ./grid { Grid, Tile }
 import ./raster { Level, Window, empty }
 
@@ -23,12 +23,12 @@ pub fn Coverage.is_sparse(self) -> Bool { @cells >= min_cells and 4 * (@cells - 
 pub data Counted { west: Int, south: Int, east: Int, north: Int }
 
 // They're those whose middles are in the area, if there is one.
-pub fn Counted.new(layout: Grid, tile: Tile, wanted: Area?) -> Counted {
+pub fn Counted.new(layout: Grid, tile: Tile, optional_area: Area?) -> Counted {
   claim every row in 0..layout.tile_side {
     every column in 0..layout.tile_side {
       (result.south <= row < result.north and result.west <= column < result.east)
-        == if wanted is some(given) {
-          given.has_cell(
+        == if optional_area is some(area) {
+          area.has_cell(
             layout,
             tile.row * layout.tile_side + row,
             tile.column * layout.tile_side + column,
@@ -40,18 +40,18 @@ pub fn Counted.new(layout: Grid, tile: Tile, wanted: Area?) -> Counted {
   }
 
   side = layout.tile_side
-  sides = wanted else return Counted { west: 0, south: 0, east: side, north: side }
+  area = optional_area else return Counted { west: 0, south: 0, east: side, north: side }
   Counted {
-    west: first_in_tile(sides.west, layout, tile.column),
-    south: first_in_tile(sides.south, layout, tile.row),
-    east: first_in_tile(sides.east, layout, tile.column),
-    north: first_in_tile(sides.north, layout, tile.row),
+    west: first_in_tile(area.west, layout, tile.column),
+    south: first_in_tile(area.south, layout, tile.row),
+    east: first_in_tile(area.east, layout, tile.column),
+    north: first_in_tile(area.north, layout, tile.row),
   }
 }
 
 // Returns how many of a tile's rows or columns have their middles before the coordinate.
 fn first_in_tile(mm: Int, layout: Grid, tile: Int) -> Int {
-  (area.first_cell_from(mm, layout) - tile * layout.tile_side).clamp(0, layout.tile_side)
+  (first_cell_from(mm, layout) - tile * layout.tile_side).clamp(0, layout.tile_side)
 }
 
 // The margin of `smoothed` is empty, so this finds no cell joined across the tile's border.

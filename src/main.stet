@@ -118,8 +118,8 @@ fn Find.method(self) -> Method {
 fn find(path: Path, options: Find) {
   // No tree outside the area is ever listed.
   claim before Report.add(_, tree, _) {
-    if options.area is some(wanted) {
-      wanted.has_cell(options.method().layout, tree.row, tree.column)
+    if options.area is some(area) {
+      area.has_cell(options.method().layout, tree.row, tree.column)
     }
   }
 
@@ -156,7 +156,7 @@ fn read_scan(path: Path, options: Find) -> Findings {
   // Only the last pass spills, but a folder that can't be written mustn't waste the others.
   _ = file_changes.create_unnamed(spill_folder)
   file.fail_if_changed(() => {
-    input = Scan(file).within(options.area.map(wanted => options.method().bounds_for(wanted)))
+    input = Scan(file).within(options.area.map(area => options.method().bounds_for(area)))
     center = input.center(options.elevations)
     if not options.elevations {
       return run_both_passes(input, center, options, memory, spill_folder)
@@ -209,30 +209,30 @@ fn write_list(
   tiles: Census,
   trees: TreeList,
   layout: Grid,
-  wanted: Area?,
+  area: Area?,
   add: fn([u8]) fails io.Error,
 ) {
   var csv = Report(layout)
   trees.each(tiles, layout.tile_side, tree => {
-    if is_listed(tree, layout, wanted) { csv.add(tree, add) }
+    if is_listed(tree, layout, area) { csv.add(tree, add) }
   })
 
   csv.flush(add)
 }
 
-fn count_listed(tiles: Census, trees: TreeList, layout: Grid, wanted: Area?) -> Int {
-  if wanted is none { return trees.count() }
+fn count_listed(tiles: Census, trees: TreeList, layout: Grid, area: Area?) -> Int {
+  if area is none { return trees.count() }
   var count = 0
-  trees.each(tiles, layout.tile_side, tree => { count += Int(is_listed(tree, layout, wanted)) })
+  trees.each(tiles, layout.tile_side, tree => { count += Int(is_listed(tree, layout, area)) })
   count
 }
 
-inline fn is_listed(tree: Tree, layout: Grid, wanted: Area?) -> Bool {
+inline fn is_listed(tree: Tree, layout: Grid, optional_area: Area?) -> Bool {
   claim result
-    == if wanted is some(given) { given.has_cell(layout, tree.row, tree.column) } else { true }
+    == if optional_area is some(area) { area.has_cell(layout, tree.row, tree.column) } else { true }
 
-  sides = wanted else return true
-  sides.has(layout.center_mm(tree.column), layout.center_mm(tree.row))
+  area = optional_area else return true
+  area.has(layout.center_mm(tree.column), layout.center_mm(tree.row))
 }
 
 fn log_statistics(tiles: Census, trees: Int, workers: Int, statistics: Statistics) {

@@ -349,10 +349,10 @@ test "--stats counts only the listed trees" with scenarios {
 
 test "an --area that isn't a rectangle is refused by name" with scenarios {
   with_tool(() => {
-    for sides in [
+    for area in [
       "512500,6710500,512500,6710600", "512500,6710500,512600", "0,0,1,1.0001", "0,0,2e9,1", "",
     ] {
-      result = find_in(four_pines, "--area {sides}")
+      result = find_in(four_pines, "--area {area}")
       expect result.exit_code == 2 and result.stdout == "" and result.stderr.contains("--area")
     }
   })
@@ -377,8 +377,8 @@ test "the errors and the warning are the whole scan's, whatever the area" with s
     for count in [0, 3] {
       whole = find_in(fixtures.echoes_as_file(classed_patch + roof[..count]), "--elevations")
       expect whole.stderr.contains("left out 3 points") == (count > 0)
-      for sides in ["1,2,2,3", "15,-5,25,5", "-9,-9,99,99", "900,900,901,901"] {
-        result = run_command("find scan --elevations --area {sides}")
+      for area in ["1,2,2,3", "15,-5,25,5", "-9,-9,99,99", "900,900,901,901"] {
+        result = run_command("find scan --elevations --area {area}")
         expect result.exit_code == 0 and result.stderr == whole.stderr
       }
     }
@@ -507,9 +507,9 @@ test "any scan is called sparse just if the plain version says so, however the w
   (west, east) = (rng.between(-15, -10) * 250, rng.between(8, 24) * 250)
   with_tool(() => {
     write_file("scan", fixtures.as_text(points))
-    for wanted in [none, some(Area { west, south: 250, east, north: 6250 })] {
-      is_sparse = model.is_sparse(model.canopy_of(points, 500), 500, wanted)
-      within = if wanted is some(sides) { "--area {sides}" } else { "" }
+    for optional_area in [none, some(Area { west, south: 250, east, north: 6250 })] {
+      is_sparse = model.is_sparse(model.canopy_of(points, 500), 500, optional_area)
+      within = if optional_area is some(area) { "--area {area}" } else { "" }
       for options in divisions[..] + ["--elevations"] {
         result = run_command("find scan {within} {options}")
         expect result

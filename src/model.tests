@@ -99,23 +99,23 @@ pub fn trees(canopy: Canopy, rules: Rules) -> List<(Int, Int, Int)> {
 }
 
 // Keeps the trees whose listed positions are in the area.
-pub fn in_area(found: [(Int, Int, Int)], cell_mm: Int, wanted: Area) -> List<(Int, Int, Int)> {
+pub fn in_area(found: [(Int, Int, Int)], cell_mm: Int, area: Area) -> List<(Int, Int, Int)> {
   found.filter(((row, column, _)) => {
     (x, y) = (column * cell_mm + cell_mm / 2, row * cell_mm + cell_mm / 2)
-    x >= wanted.west and y >= wanted.south and x < wanted.east and y < wanted.north
+    x >= area.west and y >= area.south and x < area.east and y < area.north
   })
 }
 
 // Returns how many cells have points, and how many of those have an empty cell to their east. Only
 // those whose middles are in the area count.
-pub fn coverage(canopy: Canopy, cell_mm: Int, wanted: Area?) -> (Int, Int) {
+pub fn coverage(canopy: Canopy, cell_mm: Int, optional_area: Area?) -> (Int, Int) {
   all = canopy.map(((row, column), height) => (row, column, height))
-  cells = if wanted is some(sides) { in_area(all, cell_mm, sides) } else { all }
+  cells = if optional_area is some(area) { in_area(all, cell_mm, area) } else { all }
   (cells.size, cells.count(((row, column, _)) => not canopy.has((row, column + 1))))
 }
 
-pub fn is_sparse(canopy: Canopy, cell_mm: Int, wanted: Area?) -> Bool {
-  (cells, beside_gaps) = coverage(canopy, cell_mm, wanted)
+pub fn is_sparse(canopy: Canopy, cell_mm: Int, area: Area?) -> Bool {
+  (cells, beside_gaps) = coverage(canopy, cell_mm, area)
   cells >= 100 and F64(beside_gaps) > F64(cells) / 4.0
 }
 

@@ -3,7 +3,7 @@
 import cores
 import file_changes
 import io
-import ./area { Area }
+import ./area { Area, Bounds }
 import ./binning { Batch, Directory }
 import ./board { Board, Statistics }
 import ./budget { Shares }
@@ -32,10 +32,10 @@ pub data Method { layout: Grid, smoothing_radius: Margin, peak_radius: Margin, m
 // Returns the part of the map that decides which trees are in the area. A top is compared with the
 // cells in its circle, and each of those is smoothed from its own square. Trees that are found
 // outside the area may be false ones.
-pub fn Method.bounds_for(self, wanted: Area) -> Area {
-  claim result.covers(wanted, @layout, @peak_radius + @smoothing_radius)
+pub fn Method.bounds_for(self, area: Area) -> Bounds {
+  claim result.covers(area, @layout, @peak_radius + @smoothing_radius)
 
-  wanted.surroundings(@layout, @peak_radius + @smoothing_radius)
+  area.surroundings(@layout, @peak_radius + @smoothing_radius)
 }
 
 // The trees have a lock of their own, so that spilling them doesn't hold up the board.
@@ -67,7 +67,7 @@ type Context {
   tiles: read Census,
   directory: read Directory,
   method: Method,
-  wanted: Area?,
+  area: Area?,
   shares: Shares,
   groups: Size,
   batch_bytes: Int,
@@ -91,7 +91,7 @@ pub fn find_trees(
   frame: Frame,
   tiles: Census,
   method: Method,
-  wanted: Area?,
+  area: Area?,
   shares: Shares,
   spill_folder: Path,
 ) -> Outcome {
@@ -109,7 +109,7 @@ pub fn find_trees(
     tiles,
     directory,
     method,
-    wanted,
+    area,
     shares,
     groups,
     batch_bytes,
@@ -298,5 +298,5 @@ fn Context.search(self, tile: TileId, edit covered: Coverage) {
 }
 
 fn Context.counted_in(self, tile: TileId) -> Counted {
-  Counted(@method.layout, @tiles.tile(tile), @wanted)
+  Counted(@method.layout, @tiles.tile(tile), @area)
 }

@@ -53,11 +53,11 @@ fn run(
   rules: Rules,
   shares: Shares,
   later: [Point]? = none,
-  wanted: Area? = none,
+  area: Area? = none,
 ) -> Found {
   Fs.files["scan"] = fixtures.as_text(points).into_bytes()
   file = io.open("scan")
-  run_passes(file, none, wanted, tile_side, rules, shares, () => {
+  run_passes(file, none, area, tile_side, rules, shares, () => {
     if later is some(changed) { Fs.files["scan"] = fixtures.as_text(changed).into_bytes() }
   })
 }
@@ -69,7 +69,7 @@ fn open_scan(file: read io.File, ground: read Ground?) -> Scan {
 fn run_passes(
   file: io.File,
   ground: read Ground?,
-  wanted: Area?,
+  optional_area: Area?,
   tile_side: Int,
   rules: Rules,
   shares: Shares,
@@ -92,7 +92,7 @@ fn run_passes(
   }
 
   frame = fixtures.frame_of(layout)
-  bounds = wanted.map(sides => method.bounds_for(sides))
+  bounds = optional_area.map(area => method.bounds_for(area))
   tiles = census.count_points(open_scan(file, ground).within(bounds), frame, limits)
   between()
   packing = Packing(tile_side, tiles.tallest, 1 << shares.packing.place_bits)
@@ -101,7 +101,7 @@ fn run_passes(
     frame,
     tiles,
     method,
-    wanted,
+    optional_area,
     Shares { ..shares, packing },
     ".",
   )
@@ -291,7 +291,7 @@ fn run_elevations(
   width: Int,
   shares: Shares,
   change: Edit = :never_edited,
-  wanted: Area? = none,
+  area: Area? = none,
 ) -> List<(Int, Int, Int)> {
   Fs.files["scan"] = fixtures.echoes_as_file(echoes)
   file = io.open("scan")
@@ -300,7 +300,7 @@ fn run_elevations(
   ground =
     survey.find_ground(Scan(file), fixtures.origin, Patching { cell_mm: 1000, width }, limits)
   if change is :before_counting(later) { Fs.files["scan"] = fixtures.echoes_as_file(later) }
-  run_passes(file, ground, wanted, 4, usual, shares, () => {
+  run_passes(file, ground, area, 4, usual, shares, () => {
     if change is :before_binning(later) { Fs.files["scan"] = fixtures.echoes_as_file(later) }
   }).trees
 }
@@ -382,11 +382,10 @@ test "an area's surroundings give it the trees that the whole estate does" (
   corner: (u8, u8),
   size: (u8, u8),
 ) {
-  (points, wanted) = (scatter(seed, 2 * Int(count), 7, relief), area_of(corner, size))
+  (points, area) = (scatter(seed, 2 * Int(count), 7, relief), area_of(corner, size))
   rules = Rules { smoothing: tiling.smoothing, radius: tiling.radius, min_height_cm: 300 }
-  Found { trees, .. } = run(points, tiling.side, rules, each(roomy, cramped), wanted: wanted)
-  expect model.in_area(trees, 1000, wanted)
-    == model.in_area(all_at_once(points, rules), 1000, wanted)
+  Found { trees, .. } = run(points, tiling.side, rules, each(roomy, cramped), area: area)
+  expect model.in_area(trees, 1000, area) == model.in_area(all_at_once(points, rules), 1000, area)
 }
 
 test "so they do with elevations, whose ground comes from further away" (
@@ -396,9 +395,9 @@ test "so they do with elevations, whose ground comes from further away" (
   corner: (u8, u8),
   size: (u8, u8),
 ) {
-  (echoes, wanted) = (scatter_echoes(seed, count, 7, terrain), area_of(corner, size))
-  expect model.in_area(run_elevations(echoes, 8, cramped, wanted: wanted), 1000, wanted)
-    == model.in_area(all_at_once(model.heights(echoes, 1000, 8), usual), 1000, wanted)
+  (echoes, area) = (scatter_echoes(seed, count, 7, terrain), area_of(corner, size))
+  expect model.in_area(run_elevations(echoes, 8, cramped, area: area), 1000, area)
+    == model.in_area(all_at_once(model.heights(echoes, 1000, 8), usual), 1000, area)
 }
 
 const cell_at_origin = Area { west: 0, south: 0, east: 1000, north: 1000 }
@@ -413,24 +412,23 @@ test "a crown at the very edge of the surroundings still decides a tree in the a
     height: u16(height),
   })
 
-  expect run(points[..2], 4, usual, roomy, wanted: cell_at_origin).trees == [(0, 0, 1000)]
-  expect not run(points, 4, usual, roomy, wanted: cell_at_origin).trees.has((0, 0, 1000))
+  expect run(points[..2], 4, usual, roomy, area: cell_at_origin).trees == [(0, 0, 1000)]
+  expect not run(points, 4, usual, roomy, area: cell_at_origin).trees.has((0, 0, 1000))
 }
 
 test "points beyond the surroundings aren't spilled" {
   points = scatter(1, 600, 8, :rough).filter(point => max(point.x.abs(), point.y.abs()) >= 4000)
-  Found { trees, statistics, .. } = run(points, 4, usual, cramped, wanted: cell_at_origin)
+  Found { trees, statistics, .. } = run(points, 4, usual, cramped, area: cell_at_origin)
   expect trees == [] and statistics.spilled_sample_bytes == 0 and statistics.most_rasters == 0
 }
 
 test "an area's trees are the same however the workers take turns" {
-  (points, wanted) =
+  (points, area) =
     (scatter(2, 60, 5, :terraced), Area { west: -900, south: -5000, east: 5000, north: 1000 })
-  expected = model.in_area(all_at_once(points, usual), 1000, wanted)
+  expected = model.in_area(all_at_once(points, usual), 1000, area)
   expect not expected.is_empty()
   simulate(only: [], () => {
-    expect model.in_area(run(points, 2, usual, cramped, wanted: wanted).trees, 1000, wanted)
-      == expected
+    expect model.in_area(run(points, 2, usual, cramped, area: area).trees, 1000, area) == expected
   })
 }
 
@@ -445,9 +443,9 @@ test "a scan that changes far from the area is refused too" {
   }
 }
 
-fn expect_coverage(found: Coverage, points: [Point], wanted: Area?) {
+fn expect_coverage(found: Coverage, points: [Point], area: Area?) {
   expect (found.cells, found.cells - found.joined)
-    == model.coverage(model.canopy_of(points, 1000), 1000, wanted)
+    == model.coverage(model.canopy_of(points, 1000), 1000, area)
 }
 
 test "the cells and the gaps beside them are counted as in the whole estate at once" (
@@ -459,9 +457,9 @@ test "the cells and the gaps beside them are counted as in the whole estate at o
 ) {
   points = scatter(seed, 2 * Int(count), 7, :rough)
   rules = Rules { smoothing: tiling.smoothing, radius: tiling.radius, min_height_cm: 300 }
-  (shares, wanted) =
+  (shares, area) =
     each<(Shares, Area?)>((roomy, none), (cramped, none), (cramped, some(area_of(corner, size))))
-  expect_coverage(run(points, tiling.side, rules, shares, wanted: wanted).coverage, points, wanted)
+  expect_coverage(run(points, tiling.side, rules, shares, area: area).coverage, points, area)
 }
 
 test "so they are however the workers take turns" {

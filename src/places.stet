@@ -6,7 +6,7 @@
 part proofs/places
 
 import masks
-import ./area { Area }
+import ./area { Bounds }
 import ./grid { Coordinate, Point }
 
 pub const block_points = 512
@@ -77,7 +77,7 @@ pub simd fn Places.count(self) -> Int { @easts[..@size].count(east => east != ab
 
 // Fills `kept` with the points that are within the bounds. It leaves no places absent between them,
 // since those are slow to bin.
-pub simd fn Places.crop(self, bounds: Area, edit kept: Places) {
+pub simd fn Places.crop(self, bounds: Bounds, edit kept: Places) {
   spec count = @size.round_up(lanes)
   claim kept.is_crop_of(self, bounds)
 
@@ -174,7 +174,7 @@ pub spec fn Places.y_at(self, place: Int) -> Int {
 }
 
 // It has just the points of `whole` that are within the bounds, in order and with no gaps.
-pub spec fn Places.is_crop_of(self, whole: Places, bounds: Area) -> Bool {
+pub spec fn Places.is_crop_of(self, whole: Places, bounds: Bounds) -> Bool {
   count = whole.size.round_up(lanes)
   @west == whole.west
     and @south == whole.south
@@ -189,19 +189,19 @@ spec fn Places.is_in_square(self, count: Int) -> Bool {
   }
 }
 
-spec fn Places.is_within(self, bounds: Area, place: Int) -> Bool {
+spec fn Places.is_within(self, bounds: Bounds, place: Int) -> Bool {
   0 <= place < block_points
     and @easts[place] != absent
     and bounds.west <= @x_at(place) < bounds.east
     and bounds.south <= @y_at(place) < bounds.north
 }
 
-spec fn Places.places_within(self, bounds: Area, count: Int) -> [Int] {
+spec fn Places.places_within(self, bounds: Bounds, count: Int) -> [Int] {
   range_list(0, count).filter(place => @is_within(bounds, place))
 }
 
 // Its first `size` places have just the points within the bounds from the first `count` of `whole`.
-spec fn Places.has_first(self, size: Int, whole: Places, bounds: Area, count: Int) -> Bool {
+spec fn Places.has_first(self, size: Int, whole: Places, bounds: Bounds, count: Int) -> Bool {
   places = whole.places_within(bounds, count)
   size == places.size and size <= block_points and every i, place in places {
     0 <= place < block_points

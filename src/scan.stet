@@ -1,6 +1,6 @@
 // An open scan in either format, which several threads can read at once.
 import io
-import ./area { Area }
+import ./area { Bounds }
 import ./block { Block }
 import ./damage { Damage }
 import ./echo { Echoes }
@@ -27,7 +27,7 @@ pub type Scan {
   pub readonly ground: read Ground? = none,
 
   // If there are any, the points outside them are read and checked, and then left out.
-  bounds: Area? = none,
+  bounds: Bounds? = none,
 }
 
 pub fn Scan.new(file: read io.File) -> Scan {
@@ -66,7 +66,7 @@ fn check_last_line(file: io.File, size: Size) {
 
 pub fn Scan.above(take self, ground: read Ground) -> Scan { Scan { ..self, ground } }
 
-pub fn Scan.within(take self, bounds: Area?) -> Scan { Scan { ..self, bounds } }
+pub fn Scan.within(take self, bounds: Bounds?) -> Scan { Scan { ..self, bounds } }
 
 // A range of n times this many bytes has at most n points.
 pub fn Scan.min_point_bytes(self) -> Int {

@@ -1,6 +1,6 @@
 part of places
 
-proof fn a_run_is_skipped(points: Places, bounds: Area, from: Int, to: Int) {
+proof fn a_run_is_skipped(points: Places, bounds: Bounds, from: Int, to: Int) {
   require 0 <= from <= to
   decreases to - from
 
@@ -11,7 +11,7 @@ proof fn a_run_is_skipped(points: Places, bounds: Area, from: Int, to: Int) {
   if from < to { a_run_is_skipped(points, bounds, from, to - 1) }
 }
 
-proof fn a_run_is_kept(points: Places, bounds: Area, from: Int, to: Int) {
+proof fn a_run_is_kept(points: Places, bounds: Bounds, from: Int, to: Int) {
   require 0 <= from <= to
   decreases to - from
 
