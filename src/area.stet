@@ -1,7 +1,6 @@
 // The rectangle whose trees are the only ones to be listed, and the wider one that decides them.
 import ./grid { Coordinate, Grid }
-
-type Meters = Decimal(3)
+import ./meters { Meters }
 
 const digits = ascii_set_where(byte => byte is '0'..='9')
 

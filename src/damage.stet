@@ -1,4 +1,5 @@
 // What can be wrong with a scan's contents.
+import ./meters { Meters }
 
 pub table Flaw    | message: LogLine {
   not_a_point     | "expected three numbers: x, y and a height"
@@ -20,8 +21,6 @@ pub table Flaw    | message: LogLine {
 
 // Lines and points count from 1, and a position is in millimeters.
 pub type Place = whole_file | line(Int) | point(Int) | position(x: Int, y: Int)
-
-type Meters = Decimal(3)
 
 pub data Damage { place: Place = :whole_file, flaw: Flaw }
 

@@ -4,6 +4,7 @@ import ./block { Block }
 import ./echo { Echo, Echoes }
 import ./grid { Grid, Point, Reading }
 import ./locator { Frame, FrameSide }
+import ./meters { Meters }
 import ./model { Canopy }
 import ./places { Doubts }
 import ./raster { Level, Window }
@@ -127,8 +128,6 @@ pub fn echoes_as_file(echoes: [Echo]) -> List<u8> {
 
   bytes
 }
-
-type Meters = Decimal(3)
 
 // A place for which there's none is left absent.
 pub fn block_of(list: [Point?], center: Point = origin) -> Block {

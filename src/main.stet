@@ -12,6 +12,7 @@ import ./coverage { Coverage }
 import ./damage { Damage }
 import ./grid { Grid, Point }
 import ./locator { Frame }
+import ./meters { Meters }
 import ./patches { Patching }
 import ./pipeline { Method, Outcome }
 import ./plantation
@@ -74,8 +75,6 @@ data Plant {
 }
 
 Plant is cli.Cli { out as "-o --out FILE", width as "--width METERS" }
-
-type Meters = Decimal(3)
 
 type CellWidth = Meters
   where 0 < it.units <= grid.max_coordinate_mm, "has to be from 0.001 to 1000000000"

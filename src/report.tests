@@ -1,6 +1,6 @@
 import ./grid { CellSize, Point }
+import ./meters { Meters }
 
-type Meters = Decimal(3)
 type TreeHeight = Decimal(2)
 
 fn plain(layout: Grid, trees: [Tree]) -> Text {
