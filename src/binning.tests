@@ -56,7 +56,7 @@ test "long runs go straight into rasters, while there's room for them" {
   expect batch.take_canopy_points() == 2 * length and batch.take_canopy_points() == 0
 }
 
-test "a point in a tile that the first pass found empty, or above the tallest, is refused" {
+test "a point in a tile that the census found empty, or above the tallest, is refused" {
   tiles = row_of_tiles()
   directory = directory_of(tiles)
   var batch = Batch(directory, 2, 1)

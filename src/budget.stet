@@ -18,7 +18,7 @@ const runtime_bytes = 4 << 20
 const thread_bytes = 1 << 20
 const tile_bytes = 512
 
-// The second pass leaves this much unused, since a thread's allocator keeps some of what its
+// The last pass leaves this much unused, since a thread's allocator keeps some of what its
 // earlier jobs have freed.
 const worker_slack_bytes = 3 << 19
 const tile_slack_bytes = 128
@@ -26,7 +26,7 @@ const tile_slack_bytes = 128
 // The list's buffer can have spare capacity, and there's another for reading it back.
 const tree_bytes = 3 * tree_list.tree_bytes
 
-// A worker's scratch space is for its counts in the first pass. In the second, half is for its
+// A worker's scratch space is for its counts in the census. In the last pass, half is for its
 // bins, a quarter for rasters and the rest for its routes.
 const min_scratch_bytes = 384 << 10
 const max_scratch_bytes = 6 << 20
@@ -70,7 +70,7 @@ pub TooLittleMemory is Shown {
   fn text(self) -> LogLine { "--memory has to be at least {@needed.ceil_div(1 << 20)}M" }
 }
 
-// The part that's decided before the first pass.
+// The part that's decided before any pass.
 pub type Budget {
   limit: Size,
   pub readonly workers: Int,
@@ -167,7 +167,7 @@ fn Budget.bytes_per_tile(self) -> Int { tile_bytes + 4 * @workers }
 // The size of one read of the scan or one write of samples. The largest still stays in the cache.
 fn Budget.buffer_bytes(self) -> Int { min(@scratch_bytes / 16, 256 << 10) }
 
-// In the first pass, each worker has a count for every tile in the frame. A tiny scan is done
+// In the census, each worker has a count for every tile in the frame. A tiny scan is done
 // sooner with a small one.
 pub fn Budget.frame_side(self, scan_bytes: Size) -> FrameSide {
   min(min(@scratch_bytes / scratch_per_key, scan_bytes).isqrt(), locator.max_frame_side)
@@ -184,7 +184,7 @@ pub fn Budget.census_limits(self) -> census.Limits {
   }
 }
 
-// How much of each thing the second pass holds in memory.
+// How much of each thing the last pass holds in memory.
 pub data Shares {
   workers: Int,
   buffer_bytes: Int,
@@ -275,7 +275,7 @@ fn slack_bytes(workers: Int, tiles: Size) -> Int {
   workers * worker_slack_bytes + tiles * tile_slack_bytes
 }
 
-// If the slack doesn't fit in `spare_bytes`, some workers sit out the second pass to make room.
+// If the slack doesn't fit in `spare_bytes`, some workers sit out the last pass to make room.
 fn Budget.workers_with_slack(self, tiles: Size, spare_bytes: Int) -> Int {
   shortfall = max(slack_bytes(@workers, tiles) - spare_bytes, 0)
   saved_by_each = worker_bytes(@tile_side, @scratch_bytes) + worker_slack_bytes

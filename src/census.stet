@@ -1,4 +1,4 @@
-// What the first pass finds: the tiles that have points, and how many each of them has.
+// The census is the pass that finds which tiles have points, and how many each of them has.
 import cores
 import masks
 import ./damage { Damage }
@@ -103,7 +103,6 @@ pub data Limits {
   tiles: Int,
 }
 
-// The first pass.
 pub fn count_points(scan: Scan, frame: Frame, limits: Limits) -> Census {
   unread = Parts(scan, limits.part_bytes)
   workers = unread.workers(limits.workers)

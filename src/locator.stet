@@ -83,7 +83,7 @@ pub fn Locator.new(frame: Frame) -> Locator {
   Locator { frame, by_cell: Divisor(min(frame.layout.cell_mm, square_mm)) }
 }
 
-// Leaves `samples` as they were, since the first pass has no use for them.
+// Leaves `samples` as they were, since the census has no use for them.
 pub simd fn Locator.find_tiles(edit self, points: Block) {
   claim @has_located(points)
 

@@ -158,17 +158,18 @@ fn read_scan(path: Path, options: Find) -> Findings {
     input = Scan(file).within(options.area.map(area => options.method().bounds_for(area)))
     center = input.center(options.elevations)
     if not options.elevations {
-      return run_both_passes(input, center, options, memory, spill_folder)
+      return count_and_find(input, center, options, memory, spill_folder)
     }
 
     patching = Patching { cell_mm: options.cell.units, width: options.patch else default_patch }
     ground = survey.find_ground(input, center, patching, memory.survey_limits())
     rest = memory.beside_ground(ground.page_count())
-    run_both_passes(input.above(ground), center, options, rest, spill_folder)
+    count_and_find(input.above(ground), center, options, rest, spill_folder)
   })
 }
 
-fn run_both_passes(
+// Runs the census and the last pass. Any ground has already been found.
+fn count_and_find(
   input: Scan,
   center: Point,
   options: Find,

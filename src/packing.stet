@@ -1,4 +1,4 @@
-// How the second pass packs a point into 32 bits.
+// How the last pass packs a point into 32 bits.
 //
 // Binning a shuffled scan is only quick if all the bins fit in the processor's cache, so tiles with
 // consecutive ids share a bin as one group. A packed sample has its place among the group's cells

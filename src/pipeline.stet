@@ -1,5 +1,5 @@
-// The second pass. Every worker takes whichever job is ready: binning a batch of the scan, or
-// gridding, smoothing or searching a tile.
+// The last pass, which follows the census. Every worker takes whichever job is ready: binning a
+// batch of the scan, or gridding, smoothing or searching a tile.
 import cores
 import file_changes
 import io

@@ -45,7 +45,7 @@ const usual = Rules { smoothing: 1, radius: 2, min_height_cm: 200 }
 // An Outcome whose trees have been read back, each as its row, its column and its height.
 data Found { trees: List<(Int, Int, Int)>, statistics: Statistics, coverage: Coverage }
 
-// Cells are a meter wide, and groups have as many of them as `shares.packing` has. The second pass
+// Cells are a meter wide, and groups have as many of them as `shares.packing` has. The last pass
 // reads the `later` points, if there are any.
 fn run(
   points: [Point],
@@ -57,7 +57,7 @@ fn run(
 ) -> Found {
   Fs.files["scan"] = fixtures.as_text(points).into_bytes()
   file = io.open("scan")
-  run_passes(file, none, area, tile_side, rules, shares, () => {
+  count_and_find(file, none, area, tile_side, rules, shares, () => {
     if later is some(changed) { Fs.files["scan"] = fixtures.as_text(changed).into_bytes() }
   })
 }
@@ -66,7 +66,7 @@ fn open_scan(file: read io.File, ground: read Ground?) -> Scan {
   if ground is some(found) { Scan(file).above(found) } else { Scan(file) }
 }
 
-fn run_passes(
+fn count_and_find(
   file: io.File,
   ground: read Ground?,
   optional_area: Area?,
@@ -300,7 +300,7 @@ fn run_elevations(
   ground =
     survey.find_ground(Scan(file), fixtures.origin, Patching { cell_mm: 1000, width }, limits)
   if change is :before_counting(later) { Fs.files["scan"] = fixtures.echoes_as_file(later) }
-  run_passes(file, ground, area, 4, usual, shares, () => {
+  count_and_find(file, ground, area, 4, usual, shares, () => {
     if change is :before_binning(later) { Fs.files["scan"] = fixtures.echoes_as_file(later) }
   }).trees
 }

@@ -1,4 +1,5 @@
-// For a scan of elevations, a pass before the other two that works out the ground.
+// The survey is the pass that works out the ground. Only a scan of elevations has one, and it comes
+// before the census.
 import cores
 import ./echo { Echoes }
 import ./grid { Point }
