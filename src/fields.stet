@@ -8,6 +8,9 @@ const separators = ascii_set(" \t,")
 // come between it and the line's start or the tab before. `text` begins at the line's start, unless
 // it `follows_field`.
 pub inline fn count_empty_fields(text: [u8], follows_field: Bool = false) -> Int {
+  // This is the usual gap between two numbers, and even a tab there only ends the first.
+  if follows_field and text.size < 2 { return 0 }
+
   var count = 0, is_empty = not follows_field
   for byte in text {
     count += Int(is_empty and byte == '\t')
