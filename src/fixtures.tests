@@ -3,12 +3,12 @@ import random
 import ./block { Block }
 import ./echo { Echo, Echoes }
 import ./grid { Grid, Point, Reading }
+import ./las_files { LasFile, Record }
 import ./locator { Frame, FrameSide }
 import ./meters { Meters }
 import ./model { Canopy }
 import ./places { Doubts }
 import ./raster { Level, Window }
-import ./las_writer
 
 // Heights are multiples of `step_cm`. With few of them, there are many ties.
 pub table Relief | steps: Int | step_cm: Int {
@@ -120,13 +120,7 @@ pub fn echoes_as_file(echoes: [Echo]) -> List<u8> {
       .into_bytes()
   }
 
-  var bytes = las_writer.new_header(u32(echoes.size), origin, origin)
-  for found in echoes {
-    for mm in [found.x, found.y, found.elevation] { bytes.put_le32(u32.wrap(mm)) }
-    bytes.extend([0, 0, 0, if found.is_ground { 2 } else { 5 }, 0, 0, 0, 0])
-  }
-
-  bytes
+  LasFile { minor: 2, format: 0, records: echoes.map(Record.of_echo) }.bytes()
 }
 
 // A place for which there's none is left absent.
@@ -142,55 +136,4 @@ pub fn echoes_of(list: [Echo], center: Point = origin) -> Echoes {
   echoes.near.begin(list.size)
   echoes.settle(Doubts(), place => list[place])
   echoes
-}
-
-// The size of a point's record in each LAS format.
-pub const las_record_bytes = [20, 28, 26, 34, 57, 63, 30, 36, 38, 59, 67]
-
-// Lays out a LAS file of version 1.`minor` by hand. Each point comes with its class.
-pub fn as_las(
-  points: [(Point, u8)],
-  minor: u8 = 4,
-  format: u8 = 6,
-  extra_bytes: Size = 0,
-) -> List<u8> {
-  var bytes = List.filled([227, 227, 227, 235, 375][minor], u8(0))
-  record_bytes = las_record_bytes[format] + extra_bytes
-  bytes[..4].copy_from("LASF")
-  bytes[24..26].copy_from([1, minor])
-  bytes.store_le16(94, u16(bytes.size))
-  bytes.store_le32(96, u32(bytes.size))
-  bytes[104] = format
-  bytes.store_le16(105, u16(record_bytes))
-  bytes.store_le32(if minor == 4 { 247 } else { 107 }, u32(points.size))
-  for axis in 0..3 { bytes.store_le64(131 + 8 * axis, F64(0.001).bits()) }
-  for (point, class) in points {
-    for mm in [point.x, point.y, 10 * Int(point.height)] { bytes.put_le32(u32.wrap(mm)) }
-    bytes.extend(if format < 6 { [0, 0, 0, class, 0] } else { [0, 0, 0, 0, class] })
-    bytes.grow_by(record_bytes - 17, 0)
-  }
-
-  bytes
-}
-
-// Puts records at the end of a file of version 1.4. Its header says where, even if there are none.
-pub fn add_extended_records(edit bytes: List<u8>, contents: [List<u8>]) {
-  bytes.store_le64(235, u64(bytes.size))
-  bytes.store_le32(243, u32(contents.size))
-  for payload in contents { add_record(edit bytes, "LASF_Projection", payload) }
-}
-
-// The same, for the one record of waveforms that a file of version 1.3 or 1.4 can have.
-pub fn add_waveforms(edit bytes: List<u8>, payload: [u8]) {
-  bytes[6] |= 2
-  bytes.store_le64(227, u64(bytes.size))
-  add_record(edit bytes, "LASF_Spec", payload)
-}
-
-fn add_record(edit bytes: List<u8>, user: Str, payload: [u8]) {
-  var header = [u8(0); 60]
-  header[2..][..user.size].copy_from(user)
-  header.store_le64(20, u64(payload.size))
-  bytes.extend(header)
-  bytes.extend(payload)
 }

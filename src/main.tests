@@ -3,6 +3,7 @@ import random
 import server/scenarios { CommandResult, check_all_or_nothing, read_file, run_command, write_file }
 import ./echo { Echo }
 import ./fixtures
+import ./las_files { LasFile, Record }
 import ./model
 
 // Two pines and a shrub. The first pine has two equal returns, one on each side of a tile border.
@@ -411,21 +412,20 @@ type LasEnding = projection | waveforms | no_extended_records | points
 
 // It has one pine, this far east and north of the origin, and some ground.
 fn pine_as_las(mm: Int, ending: LasEnding) -> List<u8> {
-  points: [(Point, u8); 2] = [
-    (Point { x: mm, y: mm, height: 2000 }, 5),
-    (Point { x: mm, y: mm + 5000, height: 0 }, 2),
-  ]
-  var bytes = if ending == :waveforms {
-    fixtures.as_las(points, 3, 4)
-  } else {
-    fixtures.as_las(points)
+  var file = LasFile {
+    records: [
+      Record.of_point(Point { x: mm, y: mm, height: 2000 }),
+      Record.of_point(Point { x: mm, y: mm + 5000, height: 0 }, class: 2),
+    ],
   }
 
+  if ending == :waveforms { (file.minor, file.format) = (3, 4) }
+  var bytes = file.bytes()
   match ending {
     :points => {}
-    :projection => fixtures.add_extended_records(edit bytes, [concat(["PROJCS[]"])])
-    :waveforms => fixtures.add_waveforms(edit bytes, [9; 100])
-    :no_extended_records => fixtures.add_extended_records(edit bytes, [])
+    :projection => las_files.add_extended_records(edit bytes, [concat(["PROJCS[]"])])
+    :waveforms => las_files.add_waveforms(edit bytes, [9; 100])
+    :no_extended_records => las_files.add_extended_records(edit bytes, [])
   }
 
   bytes
@@ -566,12 +566,12 @@ test "any scan looks like elevations just if the plain version says so, whatever
   }
 
   rng.shuffle(edit points)
-  noise = (fixtures.origin, u8(7))
+  noise = Record.of_point(fixtures.origin, class: 7)
   expected = elevations_warning.repeat(Int(model.looks_like_elevations(points)))
   with_tool(() => {
     for contents in [
       concat(["# a note\n", fixtures.as_text(points)]),
-      fixtures.as_las(points.map(point => (point, u8(5))) + [noise]),
+      LasFile { records: points.map(point => Record.of_point(point)) + [noise] }.bytes(),
     ] {
       write_file("scan", contents)
       for options in divisions[..] + ["--area 1,1,3,3", "--area -99,-99,-90,-90"] {
@@ -596,15 +596,15 @@ test "a run can have two warnings, and one that fails has none" with scenarios {
 
 test "buildings and power lines aren't listed, and don't hide a pine" with scenarios {
   // A pine under a wire, a building, a pylon and the ground.
-  points = [
+  records = [
     (1250, 1250, 1200, 5),
     (2250, 1250, 2500, 14),
     (30_250, 1250, 800, 6),
     (60_250, 1250, 3100, 15),
     (5250, 5250, 0, 2),
-  ].map(((x, y, height, class)) => (Point { x, y, height: u16(height) }, u8(class)))
+  ].map(((x, y, height, class)) => Record.of_point(Point { x, y, height: u16(height) }, u8(class)))
   with_tool(() => {
-    expect find_in(fixtures.as_las(points), "") == listing("1.250,1.250,12.00\n")
+    expect find_in(LasFile { records }.bytes(), "") == listing("1.250,1.250,12.00\n")
     expect run_command("find scan --elevations --patch 16") == listing("1.250,1.250,12.00\n")
   })
 }

@@ -2,6 +2,7 @@ import random
 import system { FakeDisk }
 import ./echo { Echo }
 import ./fixtures
+import ./las_files { LasFile, Record }
 
 with Fs, Disk, FileInfo, FileControl = FakeDisk.new()
 
@@ -22,28 +23,21 @@ fn read_in_pieces(contents: [u8], piece: Int = 1000) -> List<Point> {
   points
 }
 
-// Lays out a LAS file by hand, with a gap after the header. Each of `marks` is bytes 15 and 16 of a
+// A LAS file with odd scales and a gap after its header. Each of `marks` is bytes 15 and 16 of a
 // record, and record number n is n meters east of the first.
-fn las_file(minor: u8, format: u8, record_bytes: u16, marks: [(u8, u8)]) -> List<u8> {
-  var bytes = List.filled(400, u8(0))
-  bytes[..4].copy_from("LASF")
-  bytes[24] = 1
-  bytes[25] = minor
-  bytes.store_le32(96, 400)
-  bytes[104] = format
-  bytes.store_le16(105, record_bytes)
-  bytes.store_le32(if minor == 4 { 247 } else { 107 }, u32(marks.size))
-  for index, number in [0.01, 0.001, 0.1, 500_000.0, 6_700_000.0, 1.0] {
-    bytes.store_le64(131 + 8 * index, number.bits())
+fn numbered(minor: u8, format: u8, record_bytes: Int, marks: [(u8, u8)]) -> LasFile {
+  LasFile {
+    minor,
+    format,
+    record_bytes,
+    points_start: 400,
+    scales: [0.01, 0.001, 0.1],
+    offsets: [500_000.0, 6_700_000.0, 1.0],
+    records: List.filled_by(marks.size, index => Record {
+      stored: [100 * index, -1500, 204],
+      mark: :bytes(marks[index].0, marks[index].1),
+    }),
   }
-
-  for index, (flags, class) in marks {
-    for stored in [100 * index, -1500, 204] { bytes.put_le32(u32.wrap(stored)) }
-    bytes.extend([0, 0, 0, flags, class])
-    bytes.grow_by(record_bytes - 17, 0)
-  }
-
-  bytes
 }
 
 fn point_number(index: Int) -> Point {
@@ -52,67 +46,67 @@ fn point_number(index: Int) -> Point {
 
 test "each record is read once, wherever the file is cut" {
   (minor, format, size) = each((0, 0, 20), (2, 3, 34), (3, 1, 31), (4, 6, 30))
-  bytes = las_file(u8(minor), u8(format), u16(size), [(0, 0), (0, 0), (0, 0)])
+  bytes = numbered(u8(minor), u8(format), size, [(0, 0), (0, 0), (0, 0)]).bytes()
   expect read_in_pieces(bytes, each(1, 19, 20, 21, 1000)) == [0, 1, 2].map(point_number)
 }
 
 test "noise and withheld points are left out" {
-  old_layout = las_file(2, 1, 28, [(7, 0), (5, 7), (0x85, 0), (0x40 + 18, 0), (0x24, 0)])
-  new_layout = las_file(4, 6, 30, [(0, 7), (0x80, 5), (0x04, 5), (0, 18), (0, 32 + 7)])
+  old_layout = numbered(2, 1, 28, [(7, 0), (5, 7), (0x85, 0), (0x40 + 18, 0), (0x24, 0)]).bytes()
+  new_layout = numbered(4, 6, 30, [(0, 7), (0x80, 5), (0x04, 5), (0, 18), (0, 32 + 7)]).bytes()
   expect read_in_pieces(each(old_layout, new_layout)) == [1, 4].map(point_number)
 }
 
 test "a section after the points isn't read as points" {
-  var bytes = las_file(4, 6, 30, [(0, 0)])
+  var bytes = numbered(4, 6, 30, [(0, 0)]).bytes()
   payload = List.filled(30, u8(1))
   if each(true, false) {
-    fixtures.add_waveforms(edit bytes, payload)
+    las_files.add_waveforms(edit bytes, payload)
   } else {
-    fixtures.add_extended_records(edit bytes, [payload])
+    las_files.add_extended_records(edit bytes, [payload])
   }
 
   expect read_in_pieces(bytes) == [point_number(0)]
 }
 
 test "waveforms count even if the header doesn't flag them" {
-  var bytes = las_file(3, 4, 57, [(0, 0)])
-  fixtures.add_waveforms(edit bytes, [1; 90])
+  var bytes = numbered(3, 4, 57, [(0, 0)]).bytes()
+  las_files.add_waveforms(edit bytes, [1; 90])
   bytes[6] = 0
   expect read_in_pieces(bytes) == [point_number(0)]
   expect_cut_or_joined(bytes[..bytes.size - 1])
 }
 
 test "extended records that can't be where the header says are refused" {
-  var bytes = las_file(4, 6, 30, [(0, 0)])
-  fixtures.add_extended_records(edit bytes, [[]])
+  var bytes = numbered(4, 6, 30, [(0, 0)]).bytes()
+  las_files.add_extended_records(edit bytes, [[]])
 
   // These are their start, their count and the first one's length.
   (at, value) = (each(235, 243, 450), each(u64(2), 1 << 31, u64.max_value()))
   bytes.store_le64(at, value)
   expect_cut_or_joined(bytes)
 
-  var unplaced = las_file(4, 6, 30, [(0, 0)])
+  var unplaced = numbered(4, 6, 30, [(0, 0)]).bytes()
   unplaced[243] = 1
   expect_cut_or_joined(unplaced)
 }
 
 test "a file that's shorter than a point's record passes for spare bytes, unless it has points" {
-  first = las_file(2, 0, 999, [(0, 0)])
+  first = numbered(2, 0, 999, [(0, 0)]).bytes()
   minor: u8 = each(2, 4)
-  expect read_in_pieces(first + las_file(minor, 0, 20, [])) == [point_number(0)]
-  expect_cut_or_joined(first + las_file(minor, 0, 20, [(0, 0)]))
+  expect read_in_pieces(first + numbered(minor, 0, 20, []).bytes()) == [point_number(0)]
+  expect_cut_or_joined(first + numbered(minor, 0, 20, [(0, 0)]).bytes())
 }
 
 test "a joined file never passes for waveforms that only have a start" {
   // They start where the second file's first point makes a header that ends with that file.
-  var first = las_file(3, 4, 999, [(0, 0)])
+  var first = numbered(3, 4, 999, [(0, 0)]).bytes()
   first.store_le64(227, u64(first.size + 392))
   expect read_in_pieces(first) == [point_number(0)]
-  expect_cut_or_joined(first + las_file(2, 0, 52, [(0, 0)]))
+  expect_cut_or_joined(first + numbered(2, 0, 52, [(0, 0)]).bytes())
 }
 
 test "a LAS file that's cut short anywhere is refused" {
-  bytes = las_file(each(2, 3, 4), 0, 20, [(0, 0), (0, 0)])
+  bytes = numbered(each(2, 3, 4), 0, 20, [(0, 0), (0, 0)]).bytes()
   for size in 1..bytes.size { expect read_in_pieces(bytes[..size]) fails Damage { .. } }
 }
 
@@ -124,10 +118,16 @@ fn any_las(edit rng: random.Rng, least_points: Int) -> Drawn {
   minor = u8([0, 1, 2, 3, 3, 4, 4, 4][rng.below(8)])
   format = u8(rng.below([2, 2, 4, 6, 11][minor]))
   extra_bytes = [0, 0, 3, 600][rng.below(4)]
-  record_bytes = fixtures.las_record_bytes[format] + extra_bytes
+  record_bytes = las_files.standard_record_bytes[format] + extra_bytes
   points =
     List.filled_by(rng.between(least_points, 3), point_number).map(point => Point { ..point, y: 0 })
-  var bytes = fixtures.as_las(points.map(point => (point, u8(5))), minor, format, extra_bytes)
+  var bytes = LasFile {
+    minor,
+    format,
+    record_bytes,
+    records: points.map(point => Record.of_point(point)),
+  }.bytes()
+
   bytes.grow_by([0, 0, rng.below(record_bytes)][rng.below(3)], 0)
 
   // A record can hold anything, even another LAS file.
@@ -135,17 +135,17 @@ fn any_las(edit rng: random.Rng, least_points: Int) -> Drawn {
     [
       [],
       List.filled(rng.below(90), u8(rng.below(256))),
-      fixtures.as_las([(fixtures.origin, 5)]),
+      LasFile { records: [Record.of_point(fixtures.origin)] }.bytes(),
     ][rng.below(3)]
   })
 
   (has_waveforms, has_extended) =
     (minor >= 3 and rng.below(2) == 0, minor == 4 and rng.below(4) > 0)
   (is_waveforms_first, extended) = (rng.below(2) == 0, payloads[..rng.below(3)])
-  if has_waveforms and is_waveforms_first { fixtures.add_waveforms(edit bytes, payloads[2]) }
-  if has_extended { fixtures.add_extended_records(edit bytes, extended) }
+  if has_waveforms and is_waveforms_first { las_files.add_waveforms(edit bytes, payloads[2]) }
+  if has_extended { las_files.add_extended_records(edit bytes, extended) }
   if has_waveforms and not is_waveforms_first {
-    fixtures.add_waveforms(edit bytes, payloads[2])
+    las_files.add_waveforms(edit bytes, payloads[2])
 
     // They may count as the last of the extended records.
     if has_extended and rng.below(2) == 0 { bytes.store_le32(243, u32(extended.size + 1)) }
@@ -226,7 +226,7 @@ test "a text scan that's cut anywhere is refused, or has just the lines before t
 }
 
 fn read_with_byte(at: Int, value: u8) -> List<Point> {
-  var bytes = las_file(2, 0, 20, [(0, 0), (0, 0)])
+  var bytes = numbered(2, 0, 20, [(0, 0), (0, 0)]).bytes()
   bytes[at] = value
   read_in_pieces(bytes)
 }
@@ -240,13 +240,13 @@ test "a header that can't be used says why" {
 }
 
 test "a point that's out of range is reported by its number" {
-  var bytes = las_file(2, 0, 20, [(0, 0), (0, 0)])
+  var bytes = numbered(2, 0, 20, [(0, 0), (0, 0)]).bytes()
   bytes.store_le32(428, 10_000)
   expect read_in_pieces(bytes, each(20, 40)) fails Damage { place: :point(2), flaw: :too_tall }
 }
 
 test "no damaged byte causes a panic or adds a point" {
-  bytes = las_file(each(2, 4), 0, 20, [(0, 0), (0, 0)])
+  bytes = numbered(each(2, 4), 0, 20, [(0, 0), (0, 0)]).bytes()
   value: u8 = each(0, 1, 0x7f, 0xff)
   for at in 0..bytes.size {
     var damaged = copy bytes
@@ -257,7 +257,7 @@ test "no damaged byte causes a panic or adds a point" {
 }
 
 test "a scan that's cut short after it was opened is refused" {
-  contents = each(las_file(2, 0, 20, [(0, 0), (0, 0)]), concat(["1 1 1\n2 2 22\n"]))
+  contents = each(numbered(2, 0, 20, [(0, 0), (0, 0)]).bytes(), concat(["1 1 1\n2 2 22\n"]))
   Fs.files["scan"] = contents
   file = io.open("scan")
   scan = Scan(file)
@@ -310,8 +310,9 @@ fn echo_number(index: Int, is_ground: Bool = false) -> Echo {
 }
 
 test "echoes of class 2 are ground, unless they're left out" {
-  old_layout = las_file(2, 1, 28, [(2, 0), (5, 2), (0x82, 0), (0x62, 0), (7, 0), (18, 0)])
-  new_layout = las_file(4, 6, 30, [(0, 2), (2, 32 + 2), (0x04, 2), (0x8b, 2), (0, 7), (0, 18)])
+  old_layout = numbered(2, 1, 28, [(2, 0), (5, 2), (0x82, 0), (0x62, 0), (7, 0), (18, 0)]).bytes()
+  new_layout =
+    numbered(4, 6, 30, [(0, 2), (2, 32 + 2), (0x04, 2), (0x8b, 2), (0, 7), (0, 18)]).bytes()
   expect read_echoes(each(old_layout, new_layout), each(1, 29, 1000))
     == [echo_number(0, true), echo_number(1), echo_number(3, true)]
 }
@@ -324,7 +325,8 @@ test "every class is read in every format, but for noise, buildings, wires, pylo
   (marks, classes) = if format < 6 { (128, 32) } else { (256, 256) }
   points = List.filled_by(marks, mark => (Point { x: mark, y: 0, height: 900 }, u8(mark)))
   kept = points.map(((point, _)) => point).filter(point => not left_out.has(u8(point.x % classes)))
-  bytes = fixtures.as_las(points, 4, format)
+  bytes =
+    LasFile { format, records: points.map(((point, mark)) => Record.of_point(point, mark)) }.bytes()
 
   // `read_in_pieces` reads too few records at once for vectors, so this has a reader of its own.
   expect read_in_pieces(bytes) == kept
@@ -361,11 +363,10 @@ test "each line of elevations is read once, and a bad one is reported by its num
 
 // Each of the file's records has this elevation.
 fn las_at(stored: Int, scale: F64, offset: F64) -> List<u8> {
-  var bytes = las_file(2, 0, 20, List.filled(17, (u8(0), u8(0))))
-  bytes.store_le64(147, scale.bits())
-  bytes.store_le64(171, offset.bits())
-  for at in 408..bytes.size by 20 { bytes.store_le32(at, u32.wrap(stored)) }
-  bytes
+  var file = numbered(2, 0, 20, List.filled(17, (u8(0), u8(0))))
+  (file.scales[2], file.offsets[2]) = (scale, offset)
+  for edit record in file.records { record.stored[2] = stored }
+  file.bytes()
 }
 
 test "half a millimeter in a LAS file goes up, whatever its offset" (
