@@ -2,6 +2,23 @@ import random
 import ./fixtures { origin }
 import ./las_header { min_record_bytes }
 
+const scales = [0.001, 0.01, 0.1, 0.00025, 0.0001, 0.0010000001, -0.01]
+
+fn decoder_of(format: u8, record_bytes: RecordBytes, across: Axis, up: Axis) -> Decoder {
+  Decoder { start: 0, end: 0, record_bytes, format, axes: [across, across, up] }
+}
+
+// Each record's other bytes are `filler`.
+fn Decoder.records(self, stored: [[Int; 3]], filler: fn() -> u8) -> List<u8> {
+  var bytes = List<u8>()
+  for numbers in stored {
+    for number in numbers { bytes.put_le32(u32.wrap(number)) }
+    bytes.append(List.filled_by(@record_bytes - 12, _ => filler()))
+  }
+
+  bytes
+}
+
 fn in_order(points: [Point]) -> List<Point> {
   points.sorted_by(point => (point.x, point.y, point.height))
 }
@@ -26,22 +43,25 @@ fn Decoder.fast(self, records: [u8], center: Point) -> (List<Point>, Damage?) {
   (in_order(points.points()), none)
 }
 
-fn decoder_of(format: u8, record_bytes: RecordBytes, across: Axis, up: Axis) -> Decoder {
-  Decoder { start: 0, end: 0, record_bytes, format, axes: [across, across, up] }
-}
+fn Decoder.plain_echoes(self, records: [u8]) -> (List<Echo>, Damage?) {
+  var echoes = List<Echo>()
+  for index in 0..records.size / @record_bytes {
+    found = @read_echo(records[index * @record_bytes..], index + 1) catch damage {
+      return ([], damage)
+    }
 
-// Each record's other bytes are `filler`.
-fn Decoder.records(self, stored: [[Int; 3]], filler: fn() -> u8) -> List<u8> {
-  var bytes = List<u8>()
-  for numbers in stored {
-    for number in numbers { bytes.put_le32(u32.wrap(number)) }
-    bytes.append(List.filled_by(@record_bytes - 12, _ => filler()))
+    if found is some(one) { echoes.push(one) }
   }
 
-  bytes
+  (echoes.sorted_by(found => "{found}"), none)
 }
 
-const scales = [0.001, 0.01, 0.1, 0.00025, 0.0001, 0.0010000001, -0.01]
+fn Decoder.fast_echoes(self, records: [u8]) -> (List<Echo>, Damage?) {
+  var echoes = Echoes(origin)
+  echoes.decode(self, records, 1, echoes.rulers(self)) catch damage { return ([], damage) }
+
+  (echoes.list().sorted_by(found => "{found}"), none)
+}
 
 test "vectors read records as the plain way does" (seed: u64, count: u8) {
   var rng = random.new(seed)
@@ -73,32 +93,6 @@ test "they agree at the ends of every range" {
   }
 }
 
-test "the usual scales take no floats" {
-  axis = Axis { scale: each(0.001, 0.01), offset: each(0.0, 512_000.123) }
-  expect Block(origin).rulers(decoder_of(0, 20, axis, Axis { ..axis, offset: 0.0 })).steps
-    is not none
-}
-
-fn Decoder.plain_echoes(self, records: [u8]) -> (List<Echo>, Damage?) {
-  var echoes = List<Echo>()
-  for index in 0..records.size / @record_bytes {
-    found = @read_echo(records[index * @record_bytes..], index + 1) catch damage {
-      return ([], damage)
-    }
-
-    if found is some(one) { echoes.push(one) }
-  }
-
-  (echoes.sorted_by(found => "{found}"), none)
-}
-
-fn Decoder.fast_echoes(self, records: [u8]) -> (List<Echo>, Damage?) {
-  var echoes = Echoes(origin)
-  echoes.decode(self, records, 1, echoes.rulers(self)) catch damage { return ([], damage) }
-
-  (echoes.list().sorted_by(found => "{found}"), none)
-}
-
 test "vectors read elevations and their classes as the plain way does" (seed: u64, count: u8) {
   var rng = random.new(seed)
   across = Axis { scale: each(0.001, 0.01, 0.00025), offset: 0.0 }
@@ -125,4 +119,10 @@ test "they agree at both ends of the elevations' range" {
   stored = List.filled_by(2 * lanes, place => [1, 1, if place == 21 { odd } else { 9 }])
   records = decoder.records(stored, () => 0)
   expect decoder.fast_echoes(records) == decoder.plain_echoes(records)
+}
+
+test "the usual scales take no floats" {
+  axis = Axis { scale: each(0.001, 0.01), offset: each(0.0, 512_000.123) }
+  expect Block(origin).rulers(decoder_of(0, 20, axis, Axis { ..axis, offset: 0.0 })).steps
+    is not none
 }

@@ -42,6 +42,16 @@ const cramped = Shares {
 
 const usual = Rules { smoothing: 1, radius: 2, min_height_cm: 200 }
 
+const cell_at_origin = Area { west: 0, south: 0, east: 1000, north: 1000 }
+
+table Tiling     | side: Int | smoothing: Int | radius: Int {
+  single_cells   | 1         | 1              | 1
+  widest_margins | 2         | 2              | 2
+  unsmoothed     | 4         | 0              | 1
+  ordinary       | 4         | 1              | 3
+  large          | 16        | 2              | 1
+}
+
 // An Outcome whose trees have been read back, each as its row, its column and its height.
 data Found { trees: List<(Int, Int, Int)>, statistics: Statistics, coverage: Coverage }
 
@@ -62,8 +72,26 @@ fn run(
   })
 }
 
-fn open_scan(file: read io.File, ground: read Ground?) -> Scan {
-  if ground is some(found) { Scan(file).above(found) } else { Scan(file) }
+// A scan that changes becomes `later` just before the pass that counts it, or the one that bins it.
+type Edit = never_edited | before_counting(List<Echo>) | before_binning(List<Echo>)
+
+fn run_elevations(
+  echoes: [Echo],
+  width: Int,
+  shares: Shares,
+  change: Edit = :never_edited,
+  area: Area? = none,
+) -> List<(Int, Int, Int)> {
+  Fs.files["scan"] = fixtures.echoes_as_file(echoes)
+  file = io.open("scan")
+  limits = survey.Limits { workers: shares.workers, part_bytes: 999, buffer_bytes: 999, pages: 999 }
+
+  ground =
+    survey.find_ground(Scan(file), fixtures.origin, Patching { cell_mm: 1000, width }, limits)
+  if change is :before_counting(later) { Fs.files["scan"] = fixtures.echoes_as_file(later) }
+  count_and_find(file, ground, area, 4, usual, shares, () => {
+    if change is :before_binning(later) { Fs.files["scan"] = fixtures.echoes_as_file(later) }
+  }).trees
 }
 
 fn count_and_find(
@@ -114,17 +142,31 @@ fn count_and_find(
   Found { trees, statistics: outcome.statistics, coverage: outcome.coverage }
 }
 
+fn open_scan(file: read io.File, ground: read Ground?) -> Scan {
+  if ground is some(found) { Scan(file).above(found) } else { Scan(file) }
+}
+
 fn all_at_once(points: [Point], rules: Rules) -> List<(Int, Int, Int)> {
   model.trees(model.canopy_of(points, 1000), rules)
 }
 
-table Tiling     | side: Int | smoothing: Int | radius: Int {
-  single_cells   | 1         | 1              | 1
-  widest_margins | 2         | 2              | 2
-  unsmoothed     | 4         | 0              | 1
-  ordinary       | 4         | 1              | 3
-  large          | 16        | 2              | 1
+// Its sides are a quarter of a meter apart, so they meet the cells' borders and their middles.
+fn area_of(corner: (u8, u8), size: (u8, u8)) -> Area {
+  (west, south) = (Int(corner.0) % 64 * 250 - 9000, Int(corner.1) % 64 * 250 - 9000)
+  Area {
+    west,
+    south,
+    east: west + 250 + Int(size.0) % 48 * 250,
+    north: south + 250 + Int(size.1) % 48 * 250,
+  }
 }
+
+fn expect_coverage(found: Coverage, points: [Point], area: Area?) {
+  expect (found.cells, found.cells - found.joined)
+    == model.coverage(model.canopy_of(points, 1000), 1000, area)
+}
+
+// The list.
 
 test "the list matches processing the whole estate at once" (
   seed: u64,
@@ -153,6 +195,49 @@ test "a flat-topped tree is listed once, wherever it stands among the borders" {
 
   expect run(crown, 4, usual, cramped).trees == [(row, column, 2000)]
 }
+
+test "the list is the same however the workers take turns" {
+  points = scatter(2, 40, 3, :terraced)
+  simulate(only: [], () => {
+    expect run(points, 2, usual, cramped).trees == all_at_once(points, usual)
+  })
+}
+
+test "so it is when they merge their rasters of the same tiles" {
+  points = scatter(3, 240, 2, :rough).sorted_by(point => (point.x >= 0, point.y >= 0))
+  simulate(only: [], () => {
+    shares = Shares { ..cramped, batch_points: 40 }
+    mixed = points + scatter(4, 40, 3, :rough)
+    expect run(mixed, 4, usual, shares).trees == all_at_once(mixed, usual)
+  })
+}
+
+test "a scan of elevations gives the list of the plain version's heights" (
+  seed: u64,
+  count: u8,
+  terrain: Terrain,
+) {
+  echoes = scatter_echoes(seed, count, 7, terrain)
+  (width, shares) = each((1, roomy), (3, cramped), (8, cramped))
+  expect run_elevations(echoes, width, shares)
+    == all_at_once(model.heights(echoes, 1000, width), usual)
+}
+
+test "raising or lowering it never changes the list" (
+  seed: u64,
+  count: u8,
+  terrain: Terrain,
+  to: echo.Elevation,
+) {
+  echoes = scatter_echoes(seed, count, 7, terrain)
+  elevations = echoes.map(found => found.elevation)
+  (lowest, highest) = (elevations.min() else return, elevations.max() else return)
+  rise = each(min(to - lowest, echo.highest_mm - highest), echo.lowest_mm - lowest, -lowest - 9001)
+  raised = echoes.map(found => Echo { ..found, elevation: found.elevation + rise })
+  expect run_elevations(raised, 3, roomy) == run_elevations(echoes, 3, roomy)
+}
+
+// Holding and spilling.
 
 test "a scan in the order it was flown is finished as it's read, with few tiles held" {
   strip = List.filled_by(400, cell => Point {
@@ -187,192 +272,7 @@ test "4 GiB of blank lines are more than one batch can count" {
   expect size_of_batches(1 << 32, 0, 256 << 10) <= u32.max_value()
 }
 
-test "the list is the same however the workers take turns" {
-  points = scatter(2, 40, 3, :terraced)
-  simulate(only: [], () => {
-    expect run(points, 2, usual, cramped).trees == all_at_once(points, usual)
-  })
-}
-
-test "so it is when they merge their rasters of the same tiles" {
-  points = scatter(3, 240, 2, :rough).sorted_by(point => (point.x >= 0, point.y >= 0))
-  simulate(only: [], () => {
-    shares = Shares { ..cramped, batch_points: 40 }
-    mixed = points + scatter(4, 40, 3, :rough)
-    expect run(mixed, 4, usual, shares).trees == all_at_once(mixed, usual)
-  })
-}
-
-test "whichever write to a spill file fails, there's an error and no list" {
-  points = scatter(2, 40, 3, :terraced)
-  rules = Rules { smoothing: 0, radius: 1, min_height_cm: 0 }
-  Fs.failing_changes = [each(0..120)]
-  Found { trees, .. } = run(points, 2, rules, cramped) catch io.Error(failure) {
-    expect failure.reason == :other
-    return
-  }
-
-  // The run ended before the failure was due.
-  expect trees == all_at_once(points, rules)
-}
-
-test "so it is whichever call fails, including a read of the scan or of a spill file" {
-  points = scatter(2, 24, 2, :terraced)
-  rules = Rules { smoothing: 0, radius: 1, min_height_cm: 0 }
-  shares = Shares { ..cramped, raster_bytes: 40 }
-  failing = each(0..=200)
-  Fs.failing_calls = [failing]
-  Found { trees, .. } = run(points, 2, rules, shares) catch io.Error(failure) {
-    // The run has fewer than 200 calls, so each of them gets its turn to fail.
-    expect failure.reason == :other and failing < 200
-    return
-  }
-
-  expect trees == all_at_once(points, rules)
-}
-
-type Change = gained | lost | moved | moved_to_an_empty_tile | grown
-
-test "a scan whose counts change between the passes is refused, whenever the workers meet it" (
-  change: Change,
-  place: u8,
-) {
-  points = scatter(2, 40, 3, :terraced)
-  at = Int(place) % points.size
-  point = points[at]
-  var later = copy points
-  match change {
-    :gained => later.insert(at, point)
-    :lost => later.remove(at)
-    :moved => later[at] = Point { ..point, x: -1 - point.x }
-    :moved_to_an_empty_tile => later[at] = Point { ..point, x: 9000 }
-    :grown => later[at] = Point { ..point, height: 451 }
-  }
-
-  simulate(only: [], () => {
-    expect run(points, 2, usual, cramped, later) fails Damage { flaw: :changed, .. }
-  })
-}
-
-test "so is one in which a tree has shrunk, though its counts stay the same" {
-  (pine, other) = (Point { x: 0, y: 0, height: 2000 }, Point { x: 9000, y: 0, height: 2100 })
-  later = [Point { ..pine, height: 0 }, other]
-  expect run([pine, other], 2, usual, roomy, later) fails Damage { flaw: :changed, .. }
-}
-
-type Field = x | y | height
-
-test "so is any exchange of numbers between two points" (first: u8, second: u8, field: Field) {
-  // Half of the points are too far from the others to have a place in a block.
-  near = scatter(5, 8, 1, :rough)
-  points = near + near.map(point => Point { ..point, x: point.x + 900_000_000 })
-  (i, j) = (Int(first) % points.size, Int(second) % points.size)
-  var later = copy points
-  for (to, from) in [(i, j), (j, i)] {
-    match field {
-      :x => later[to].x = points[from].x
-      :y => later[to].y = points[from].y
-      :height => later[to].height = points[from].height
-    }
-  }
-
-  if later.sorted_by(point => "{point}") == points.sorted_by(point => "{point}") {
-    expect run(points, 2, usual, cramped, later).trees == all_at_once(points, usual)
-  } else {
-    expect run(points, 2, usual, cramped, later) fails Damage { flaw: :changed, .. }
-  }
-}
-
-// A scan that changes becomes `later` just before the pass that counts it, or the one that bins it.
-type Edit = never_edited | before_counting(List<Echo>) | before_binning(List<Echo>)
-
-fn run_elevations(
-  echoes: [Echo],
-  width: Int,
-  shares: Shares,
-  change: Edit = :never_edited,
-  area: Area? = none,
-) -> List<(Int, Int, Int)> {
-  Fs.files["scan"] = fixtures.echoes_as_file(echoes)
-  file = io.open("scan")
-  limits = survey.Limits { workers: shares.workers, part_bytes: 999, buffer_bytes: 999, pages: 999 }
-
-  ground =
-    survey.find_ground(Scan(file), fixtures.origin, Patching { cell_mm: 1000, width }, limits)
-  if change is :before_counting(later) { Fs.files["scan"] = fixtures.echoes_as_file(later) }
-  count_and_find(file, ground, area, 4, usual, shares, () => {
-    if change is :before_binning(later) { Fs.files["scan"] = fixtures.echoes_as_file(later) }
-  }).trees
-}
-
-test "a scan of elevations gives the list of the plain version's heights" (
-  seed: u64,
-  count: u8,
-  terrain: Terrain,
-) {
-  echoes = scatter_echoes(seed, count, 7, terrain)
-  (width, shares) = each((1, roomy), (3, cramped), (8, cramped))
-  expect run_elevations(echoes, width, shares)
-    == all_at_once(model.heights(echoes, 1000, width), usual)
-}
-
-test "raising or lowering it never changes the list" (
-  seed: u64,
-  count: u8,
-  terrain: Terrain,
-  to: echo.Elevation,
-) {
-  echoes = scatter_echoes(seed, count, 7, terrain)
-  elevations = echoes.map(found => found.elevation)
-  (lowest, highest) = (elevations.min() else return, elevations.max() else return)
-  rise = each(min(to - lowest, echo.highest_mm - highest), echo.lowest_mm - lowest, -lowest - 9001)
-  raised = echoes.map(found => Echo { ..found, elevation: found.elevation + rise })
-  expect run_elevations(raised, 3, roomy) == run_elevations(echoes, 3, roomy)
-}
-
-type Alteration = raised | nudged | moved_away | reclassed
-
-test "one that changes after its ground was found is refused, even in a point that's left out" (
-  alteration: Alteration,
-  place: u8,
-) {
-  // The last point has no ground.
-  echoes = scatter_echoes(2, 9, 2, :basin) + [Echo { x: 20_000, y: 0, elevation: 0 }]
-  var later = copy echoes
-  edit altered = later[Int(place) % later.size]
-  match alteration {
-    :raised => altered.elevation += 1
-    :nudged => altered.x += 1
-    :moved_away => altered.y += 900_000
-    :reclassed => altered.is_ground = not altered.is_ground
-  }
-
-  change = each(Edit.before_counting(later), Edit.before_binning(later))
-  expect run_elevations(echoes, 3, cramped, change) fails Damage { flaw: :changed, .. }
-}
-
-test "whichever call fails in a scan of elevations, there's an error and no list" {
-  echoes = scatter_echoes(2, 60, 2, :shore)
-  failing = each(0..=150)
-  Fs.failing_calls = [failing]
-  trees = run_elevations(echoes, 3, cramped) catch io.Error(failure) {
-    expect failure.reason == :other and failing < 150
-    return
-  }
-
-  expect trees == all_at_once(model.heights(echoes, 1000, 3), usual)
-}
-
-// Its sides are a quarter of a meter apart, so they meet the cells' borders and their middles.
-fn area_of(corner: (u8, u8), size: (u8, u8)) -> Area {
-  (west, south) = (Int(corner.0) % 64 * 250 - 9000, Int(corner.1) % 64 * 250 - 9000)
-  Area {
-    west,
-    south,
-    east: west + 250 + Int(size.0) % 48 * 250,
-    north: south + 250 + Int(size.1) % 48 * 250,
-  }
-}
+// An area.
 
 test "an area's surroundings give it the trees that the whole estate does" (
   seed: u64,
@@ -399,8 +299,6 @@ test "so they do with elevations, whose ground comes from further away" (
   expect model.in_area(run_elevations(echoes, 8, cramped, area: area), 1000, area)
     == model.in_area(all_at_once(model.heights(echoes, 1000, 8), usual), 1000, area)
 }
-
-const cell_at_origin = Area { west: 0, south: 0, east: 1000, north: 1000 }
 
 test "a crown at the very edge of the surroundings still decides a tree in the area" {
   (east, north) = each((1, 0), (-1, 0), (0, 1), (0, -1))
@@ -432,21 +330,7 @@ test "an area's trees are the same however the workers take turns" {
   })
 }
 
-test "a scan that changes far from the area is refused too" {
-  // The first point is either in the area or far from it as well.
-  pine = Point { x: each(0, 50_000), y: 0, height: 2000 }
-  other = Point { x: 90_000, y: 0, height: 2100 }
-  later = [pine, Point { ..other, height: 0 }]
-  expect run([pine, other], 2, usual, roomy, later, cell_at_origin) fails Damage {
-    flaw: :changed,
-    ..,
-  }
-}
-
-fn expect_coverage(found: Coverage, points: [Point], area: Area?) {
-  expect (found.cells, found.cells - found.joined)
-    == model.coverage(model.canopy_of(points, 1000), 1000, area)
-}
+// The cells and gaps that decide whether a scan is sparse.
 
 test "the cells and the gaps beside them are counted as in the whole estate at once" (
   seed: u64,
@@ -470,4 +354,132 @@ test "so they are however the workers take turns" {
 test "so they are in the widest tiles" {
   points = List.filled_by(600, cell => Point { x: (cell - 300) * 1000, y: 0, height: 0 })
   expect run(points, 256, usual, roomy).coverage == Coverage { cells: 600, joined: 599 }
+}
+
+// A scan that changes.
+
+type Change = gained | lost | moved | moved_to_an_empty_tile | grown
+
+type Field = x | y | height
+
+type Alteration = raised | nudged | moved_away | reclassed
+
+test "a scan whose counts change between the passes is refused, whenever the workers meet it" (
+  change: Change,
+  place: u8,
+) {
+  points = scatter(2, 40, 3, :terraced)
+  at = Int(place) % points.size
+  point = points[at]
+  var later = copy points
+  match change {
+    :gained => later.insert(at, point)
+    :lost => later.remove(at)
+    :moved => later[at] = Point { ..point, x: -1 - point.x }
+    :moved_to_an_empty_tile => later[at] = Point { ..point, x: 9000 }
+    :grown => later[at] = Point { ..point, height: 451 }
+  }
+
+  simulate(only: [], () => {
+    expect run(points, 2, usual, cramped, later) fails Damage { flaw: :changed, .. }
+  })
+}
+
+test "so is one in which a tree has shrunk, though its counts stay the same" {
+  (pine, other) = (Point { x: 0, y: 0, height: 2000 }, Point { x: 9000, y: 0, height: 2100 })
+  later = [Point { ..pine, height: 0 }, other]
+  expect run([pine, other], 2, usual, roomy, later) fails Damage { flaw: :changed, .. }
+}
+
+test "so is any exchange of numbers between two points" (first: u8, second: u8, field: Field) {
+  // Half of the points are too far from the others to have a place in a block.
+  near = scatter(5, 8, 1, :rough)
+  points = near + near.map(point => Point { ..point, x: point.x + 900_000_000 })
+  (i, j) = (Int(first) % points.size, Int(second) % points.size)
+  var later = copy points
+  for (to, from) in [(i, j), (j, i)] {
+    match field {
+      :x => later[to].x = points[from].x
+      :y => later[to].y = points[from].y
+      :height => later[to].height = points[from].height
+    }
+  }
+
+  if later.sorted_by(point => "{point}") == points.sorted_by(point => "{point}") {
+    expect run(points, 2, usual, cramped, later).trees == all_at_once(points, usual)
+  } else {
+    expect run(points, 2, usual, cramped, later) fails Damage { flaw: :changed, .. }
+  }
+}
+
+test "one that changes after its ground was found is refused, even in a point that's left out" (
+  alteration: Alteration,
+  place: u8,
+) {
+  // The last point has no ground.
+  echoes = scatter_echoes(2, 9, 2, :basin) + [Echo { x: 20_000, y: 0, elevation: 0 }]
+  var later = copy echoes
+  edit altered = later[Int(place) % later.size]
+  match alteration {
+    :raised => altered.elevation += 1
+    :nudged => altered.x += 1
+    :moved_away => altered.y += 900_000
+    :reclassed => altered.is_ground = not altered.is_ground
+  }
+
+  change = each(Edit.before_counting(later), Edit.before_binning(later))
+  expect run_elevations(echoes, 3, cramped, change) fails Damage { flaw: :changed, .. }
+}
+
+test "a scan that changes far from the area is refused too" {
+  // The first point is either in the area or far from it as well.
+  pine = Point { x: each(0, 50_000), y: 0, height: 2000 }
+  other = Point { x: 90_000, y: 0, height: 2100 }
+  later = [pine, Point { ..other, height: 0 }]
+  expect run([pine, other], 2, usual, roomy, later, cell_at_origin) fails Damage {
+    flaw: :changed,
+    ..,
+  }
+}
+
+// A disk that fails.
+
+test "whichever write to a spill file fails, there's an error and no list" {
+  points = scatter(2, 40, 3, :terraced)
+  rules = Rules { smoothing: 0, radius: 1, min_height_cm: 0 }
+  Fs.failing_changes = [each(0..120)]
+  Found { trees, .. } = run(points, 2, rules, cramped) catch io.Error(failure) {
+    expect failure.reason == :other
+    return
+  }
+
+  // The run ended before the failure was due.
+  expect trees == all_at_once(points, rules)
+}
+
+test "so it is whichever call fails, including a read of the scan or of a spill file" {
+  points = scatter(2, 24, 2, :terraced)
+  rules = Rules { smoothing: 0, radius: 1, min_height_cm: 0 }
+  shares = Shares { ..cramped, raster_bytes: 40 }
+  failing = each(0..=200)
+  Fs.failing_calls = [failing]
+  Found { trees, .. } = run(points, 2, rules, shares) catch io.Error(failure) {
+    // The run has fewer than 200 calls, so each of them gets its turn to fail.
+    expect failure.reason == :other and failing < 200
+    return
+  }
+
+  expect trees == all_at_once(points, rules)
+}
+
+test "whichever call fails in a scan of elevations, there's an error and no list" {
+  echoes = scatter_echoes(2, 60, 2, :shore)
+  failing = each(0..=150)
+  Fs.failing_calls = [failing]
+  trees = run_elevations(echoes, 3, cramped) catch io.Error(failure) {
+    expect failure.reason == :other and failing < 150
+    return
+  }
+
+  expect trees == all_at_once(model.heights(echoes, 1000, 3), usual)
 }

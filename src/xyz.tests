@@ -24,6 +24,65 @@ fn read_in_pieces(text: [u8], piece: Int) -> List<Point> {
   points
 }
 
+fn echoes_in(text: [u8]) -> List<Echo> {
+  Fs.files["scan"] = copy text
+  file = io.open("scan")
+  var echoes = List<Echo>(), buffer = List<u8>(), lines = Lines(), found = Echoes(origin)
+  lines.each_raw_block(
+    file,
+    0,
+    text.size,
+    edit buffer,
+    edit found,
+    full => echoes.append(full.list()),
+  )
+  echoes.sorted_by(one => "{one}")
+}
+
+// Returns what the fast path makes of the line, or none if it declines it. The line comes in the
+// middle of a row of `others`.
+fn Shapes.quick_line(edit self, line: [u8], others: Str, center: Point) -> Point? {
+  text = concat(["{others}\n".repeat(9), line, "\n{others}".repeat(7), [0; stride + shape_bytes]])
+  var starts = [u32(0); block_points + stride + 1], points = Block(center)
+  count = find_starts(text, 0, edit starts)
+  doubts = @read_heights(text, starts[..count + 1], max_line_bytes, edit points.near)
+  if doubts.rows[0] & (1 << 9) == 0 { points.get(9) } else { none }
+}
+
+// What a column really holds, and some names for it.
+table Content | number: Str | names: Str {
+  east        | "10"        | "x X easting EASTING"
+  north       | "20"        | "y Y northing Northing"
+  up          | "21.4"      | "z Z height Height elevation eLeVaTiOn"
+  other       | "180"       | "id intensity xy zone heights east max_z"
+}
+
+fn any_name(edit rng: random.Rng, content: Content, has_commas: Bool) -> Text {
+  names = content.names.words().list()
+  name = names[rng.below(names.size)]
+  forms: List<Text> = ["{name}", "\"{name}\"", "//{name}", "{name} (m)", "{name}\t[z]", "{name}_x"]
+  if has_commas and rng.below(4) == 0 {
+    return if content == :other { "" } else { " ({name}) in meters" }
+  }
+
+  forms[rng.below(forms.size)]
+}
+
+fn any_number(edit rng: random.Rng, most: Int) -> Text {
+  sign = ["", "", "", "-", "-", "+"][rng.below(6)]
+  whole = [rng.below(most), rng.below(most) % 10, most - 1][rng.below(3)]
+  decimals =
+    List.filled_by(rng.below(9), _ => ["0", "0", "4", "5", "9", "{rng.below(10)}"][rng.below(6)])
+  "{sign}{whole}{if decimals.is_empty() { "" } else { "." }}{decimals.join("")}"
+}
+
+// Writes the fields as a spreadsheet would, but with some spaces around them.
+fn tabbed(edit rng: random.Rng, fields: [Text]) -> Text {
+  fields.map(field => "{" ".repeat(rng.below(3))}{field}{" ".repeat(rng.below(2))}").join("\t")
+}
+
+// One line, as plain code reads it.
+
 test "the ways to write a point" {
   line =
     each("1.5 -2 10.345", " 1.5\t-2  10.35 7 pine\r", "1.5,-2,10.354,", "15e-1 , -2.0004, +10.35")
@@ -43,9 +102,17 @@ test "the ends of the ranges" {
   expect parse_line(each("1000000000.01 0 1", "0 1e300 1")) fails :too_far
 }
 
+// Where lines begin and end.
+
 test "each line is read once, wherever the file is cut" {
   text = concat([byte_order_mark, "x,y,z\r\n1,1,1\r\n\n# a comment\n2,2,2\n3,3,3", each("", "\n")])
   expect read_in_pieces(text, each(1..45)).map(point => point.x) == [1000, 2000, 3000]
+}
+
+test "a piece can have more lines than a block, however short they are" {
+  text = List.filled_by(1100, x => "{x} 0 1\n{"\n".repeat(x % 500 / 499 * 700)}").join("")
+  expect read_in_pieces(text, each(3001, 99_999)).map(point => point.x)
+    == List.filled_by(1100, x => 1000 * x)
 }
 
 test "a bad line is reported by its number" {
@@ -100,24 +167,15 @@ test "a scan that has lost line breaks is refused, unless every point is still r
   expect found == intact
 }
 
-// What a column really holds, and some names for it.
-table Content | number: Str | names: Str {
-  east        | "10"        | "x X easting EASTING"
-  north       | "20"        | "y Y northing Northing"
-  up          | "21.4"      | "z Z height Height elevation eLeVaTiOn"
-  other       | "180"       | "id intensity xy zone heights east max_z"
-}
-
-fn any_name(edit rng: random.Rng, content: Content, has_commas: Bool) -> Text {
-  names = content.names.words().list()
-  name = names[rng.below(names.size)]
-  forms: List<Text> = ["{name}", "\"{name}\"", "//{name}", "{name} (m)", "{name}\t[z]", "{name}_x"]
-  if has_commas and rng.below(4) == 0 {
-    return if content == :other { "" } else { " ({name}) in meters" }
+test "so is a lost line break in a further column" {
+  others = "1 2 1840 7\n".repeat(20)
+  expect echoes_in("{others}1 2 1840 7\r3 4 1860 7\n{others}") fails Damage {
+    place: :line(21),
+    flaw: :lost_break,
   }
-
-  forms[rng.below(forms.size)]
 }
+
+// The columns' names, and the rule for tabs.
 
 test "a scan is read only if its names put x, y and height where they're read from" (seed: u64) {
   var rng = random.new(seed)
@@ -149,11 +207,6 @@ test "a scan is read only if its names put x, y and height where they're read fr
 
     expect read_in_pieces("{start}#{text[start.size..]}", piece) == unnamed
   }
-}
-
-// Writes the fields as a spreadsheet would, but with some spaces around them.
-fn tabbed(edit rng: random.Rng, fields: [Text]) -> Text {
-  fields.map(field => "{" ".repeat(rng.below(3))}{field}{" ".repeat(rng.below(2))}").join("\t")
 }
 
 test "a line with tabs is read just if its first three fields are there, and from those" (
@@ -203,21 +256,7 @@ test "where a line is split at commas, tabs are only blanks" {
   expect read_in_pieces(text, 9999) == List.filled(20, Point { x: 1000, y: 2000, height: 300 })
 }
 
-test "a piece can have more lines than a block, however short they are" {
-  text = List.filled_by(1100, x => "{x} 0 1\n{"\n".repeat(x % 500 / 499 * 700)}").join("")
-  expect read_in_pieces(text, each(3001, 99_999)).map(point => point.x)
-    == List.filled_by(1100, x => 1000 * x)
-}
-
-// Returns what the fast path makes of the line, or none if it declines it. The line comes in the
-// middle of a row of `others`.
-fn Shapes.quick_line(edit self, line: [u8], others: Str, center: Point) -> Point? {
-  text = concat(["{others}\n".repeat(9), line, "\n{others}".repeat(7), [0; stride + shape_bytes]])
-  var starts = [u32(0); block_points + stride + 1], points = Block(center)
-  count = find_starts(text, 0, edit starts)
-  doubts = @read_heights(text, starts[..count + 1], max_line_bytes, edit points.near)
-  if doubts.rows[0] & (1 << 9) == 0 { points.get(9) } else { none }
-}
+// The fast path, against plain code.
 
 test "the fast path reads plain decimals as the general parser does" (x: i32, y: u32, height: u16) {
   gap = each(" ", "\t", ",", " , ")
@@ -269,14 +308,6 @@ test "with any one byte changed, the fast path declines a line or agrees about i
   }
 }
 
-fn any_number(edit rng: random.Rng, most: Int) -> Text {
-  sign = ["", "", "", "-", "-", "+"][rng.below(6)]
-  whole = [rng.below(most), rng.below(most) % 10, most - 1][rng.below(3)]
-  decimals =
-    List.filled_by(rng.below(9), _ => ["0", "0", "4", "5", "9", "{rng.below(10)}"][rng.below(6)])
-  "{sign}{whole}{if decimals.is_empty() { "" } else { "." }}{decimals.join("")}"
-}
-
 test "a mixture of shapes is read as the general parser reads it" (seed: u64, count: u8) {
   var rng = random.new(seed)
   reach = [1000, 538_000, 20_000_000][rng.below(3)]
@@ -289,21 +320,6 @@ test "a mixture of shapes is read as the general parser reads it" (seed: u64, co
   expected = lines.filter_map(line => parse_line(line).map(rounded))
   found = read_in_pieces(lines.join("\n"), 2000)
   expect found.sorted_by(point => "{point}") == expected.sorted_by(point => "{point}")
-}
-
-fn echoes_in(text: [u8]) -> List<Echo> {
-  Fs.files["scan"] = copy text
-  file = io.open("scan")
-  var echoes = List<Echo>(), buffer = List<u8>(), lines = Lines(), found = Echoes(origin)
-  lines.each_raw_block(
-    file,
-    0,
-    text.size,
-    edit buffer,
-    edit found,
-    full => echoes.append(full.list()),
-  )
-  echoes.sorted_by(one => "{one}")
 }
 
 test "the fast path reads elevations of four digits, and only as elevations" {
@@ -346,13 +362,5 @@ test "an elevation that's out of range is refused among others of its shape" {
   expect echoes_in("{others}1 2 {odd}\n{others}") fails Damage {
     place: :line(21),
     flaw: :bad_elevation,
-  }
-}
-
-test "so is a lost line break in a further column" {
-  others = "1 2 1840 7\n".repeat(20)
-  expect echoes_in("{others}1 2 1840 7\r3 4 1860 7\n{others}") fails Damage {
-    place: :line(21),
-    flaw: :lost_break,
   }
 }
