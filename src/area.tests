@@ -4,7 +4,7 @@ expect Area.read("-0.001,-80.5,0,+.25") == Area { west: -1, south: -80_500, east
 expect Area.read("-1000000000,0,1e9,1.125e1")
   == Area { west: -1_000_000_000_000, south: 0, east: 1_000_000_000_000, north: 11_250 }
 
-test "anything but four numbers in range and in order is refused" {
+test "an area that isn't four numbers in range and in order is refused" {
   for text in [
     "", "1,2,3", "1,2,3,4,", "1,2,3,4,5", "1,,3,4", "1 2 3 4", "1, 2, 3, 4", "1,2,3,four",
     "1,2,3,nan", "1,2,3,inf", "1,2,3,4.0001", "1,2,3.0000,4", "1e-4,2,3,4", "1,2,1000000000.001,4",
@@ -25,7 +25,7 @@ test "an area is read back from its text" (
   expect Area.read("{drawn}") == if a < c and b < d { some(drawn) } else { none }
 }
 
-test "its surroundings are the cells near those whose middles are in it" {
+test "an area's surroundings are the cells near those whose middles are in it" {
   (cell_mm, reach, side) = (each(1, 3, 4), each(0, 2), each(-6..6))
   layout = Grid { cell_mm, tile_side: 1 }
   (area, cells) = (

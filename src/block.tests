@@ -26,7 +26,7 @@ test "cropping keeps just the points within the bounds, with no gaps" (
   expect_cropped(points, Bounds { west: -2000, south: -2000, east: 2000, north: 2000 })
 }
 
-test "so it does at the sides of the block's square, and beyond them" {
+test "cropping is exact at the sides of the block's square, and beyond them" {
   half = square_mm / 2
   marks = [
     -grid.max_coordinate_mm,

@@ -1,4 +1,4 @@
-test "the least memory that it asks for is enough, and a byte less isn't" {
+test "the least memory that the budget asks for is enough, and a byte less isn't" {
   side = each(1, 16, 256)
   needed = Budget(0, 4, side).workers catch TooLittleMemory(refusal) { refusal.needed }
   expect Budget(needed, 4, side).workers == 1

@@ -47,7 +47,7 @@ test "fewer threads are only suggested if there's more than one worker" {
   expect "{TooManyTiles { limit: 9, workers: each(2, 16) }}" == "{advice}, or lower --threads"
 }
 
-test "the first bad line is the one that's reported" {
+test "the census reports the first bad line, whichever worker meets it" {
   expect count_text("1 1 1\n1 1 1\nbad\nbad\nbad\nbad\nbad\nbad\n", each(1..5), 9) fails Damage {
     place: :line(3),
     ..,

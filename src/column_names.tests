@@ -1,4 +1,4 @@
-test "names that are in order, or that mean nothing" {
+test "names that are in order, or that mean nothing, are accepted" {
   lines = [
     "x,y,height,z",
     "a,b,c",
@@ -20,7 +20,7 @@ test "names that are in order, or that mean nothing" {
   expect are_in_order(each(lines))
 }
 
-test "names that are out of order" {
+test "names that are out of order are refused" {
   lines = [
     "id,x,y,z", ",x,y,z", "x,,y,z", "y,x,height", "NORTHING EASTING", "x y intensity z", "z",
     "x,y,class,Elevation", "x y,z", "(y),(x),(z)", "x,(m),y,z", "// x y z", "Y_m X_m", " \tx y z",

@@ -66,7 +66,7 @@ test "a point can be 600 m from its ground, either way, and no more" {
   }
 }
 
-test "so can one that has no place in the block" {
+test "a point with no place in the block can be 600 m from its ground, and no more" {
   (sign, ground) = (each(1, -1), at(900_000_000, 840_000, true))
   expect heights([ground, at(900_000_001, 840_000 + sign * 600_000)])[1].height
     == u16(max(sign, 0) * 60_000)

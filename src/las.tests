@@ -80,7 +80,7 @@ test "vectors read records as the plain way does" (seed: u64, count: u8) {
   expect decoder.fast(records, copy (expected.last() else origin)) == (expected, none)
 }
 
-test "they agree at the ends of every range" {
+test "vectors and the plain way agree at the ends of every range" {
   (scale, per_meter) = each((0.001, 1000), (0.01, 100), (0.0001, 10_000))
   (sign, step) = (each(1, -1), each(-1, 0, 1))
   center = Point { x: sign * grid.max_coordinate_mm, y: sign * grid.max_coordinate_mm, height: 0 }
@@ -112,7 +112,7 @@ test "vectors read elevations and their classes as the plain way does" (seed: u6
   expect decoder.fast_echoes(records) == (decoder.plain_echoes(records).0, none)
 }
 
-test "they agree at both ends of the elevations' range" {
+test "vectors and the plain way agree at both ends of the elevations' range" {
   (scale, per_meter) = each((0.001, 1000), (0.01, 100), (0.0001, 10_000))
   decoder = decoder_of(0, 20, Axis { scale, offset: 0.0 }, Axis { scale, offset: 0.0 })
   odd = each(-500, 9000) * per_meter + each(-1, 0, 1)

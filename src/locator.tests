@@ -79,7 +79,7 @@ test "the middle of a point's cell is within half a cell of it" (point: Point, c
   expect 2 * (x - point.x).abs() <= cell_mm and 2 * (y - point.y).abs() <= cell_mm
 }
 
-test "it agrees with the plain version on both sides of a cell's border" (
+test "the locator agrees with the plain version on both sides of a cell's border" (
   places: List<(Coordinate, i16)>,
   drawn_size: CellSize,
 ) {
@@ -95,7 +95,7 @@ test "it agrees with the plain version on both sides of a cell's border" (
   expect_as_plain(layout, readings)
 }
 
-test "it agrees with the plain version in the frame, beside it and beyond the block's square" {
+test "the locator agrees with the plain version in the frame, beside it and beyond the square" {
   layout = Grid { cell_mm: each(1, 7, 500, 9001, 1 << 21, 1 << 29), tile_side: each(1, 256) }
   tile_mm = layout.cell_mm * layout.tile_side
   var readings = List<Reading>()

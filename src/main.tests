@@ -4,7 +4,7 @@ import ./command { grove, refusal, with_tool }
 
 const listed = "x,y,height\n-20.250,-0.250,17.25\n127.750,10.250,21.40\n"
 
-test "it lists trees from south to north, however the work is divided" with scenarios {
+test "trees are listed from south to north, however the work is divided" with scenarios {
   with_tool(() => {
     for options in ["", "--tile 4 -j 3", "-m 12M -j 1", "--spill ."] {
       expect run_command("find grove {options}") == CommandResult { stdout: listed }
@@ -14,7 +14,7 @@ test "it lists trees from south to north, however the work is divided" with scen
   })
 }
 
-test "the options that say what a tree is" with scenarios {
+test "--min-height, --cell, --smooth and --radius change what counts as a tree" with scenarios {
   with_tool(() => {
     expect run_command("find grove --min-height 1.5").stdout.contains("\n3.250,4.250,1.50\n")
     expect run_command("find grove --min-height 1.51").stdout == listed
@@ -34,7 +34,7 @@ test "a made-up estate gives the same list in either order" with scenarios {
   })
 }
 
-test "it can save the list and report on the run" with scenarios {
+test "--out saves the list, and --stats reports on the run" with scenarios {
   with_tool(() => {
     result = run_command("find grove -o trees.csv --stats -j 2")
     expect result.stdout == "" and result.stderr.starts_with("points: 6\ntrees: 2\nworkers: 2\n")
@@ -46,7 +46,7 @@ test "whatever fails, a saved list is complete" with scenarios {
   with_tool(() => check_all_or_nothing("find grove -o trees.csv -j 2"))
 }
 
-test "so it is with --elevations" with scenarios {
+test "whatever fails with --elevations, a saved list is complete" with scenarios {
   with_tool(() => check_all_or_nothing("find grove -o trees.csv -j 2 --elevations"))
 }
 
@@ -72,7 +72,7 @@ test "an output that can't be written is reported before the scan is read" with 
   })
 }
 
-test "so is a spill folder that can't be written" with scenarios {
+test "a spill folder that can't be written is reported before the scan is read" with scenarios {
   with_tool(() => {
     write_file("prose", "1 2 30\nnot a point\n")
     for name in ["prose", "grove", "empty"] {

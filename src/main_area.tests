@@ -25,7 +25,7 @@ test "--area lists just the trees in a rectangle, with its west and south sides"
   })
 }
 
-test "it goes by a tree's listed position, and not by that of its points" with scenarios {
+test "--area goes by a tree's listed position, and not by that of its points" with scenarios {
   with_tool(() => {
     expect find_in("10.4 10.1 21\n", "--area 10.25,10.25,10.251,10.251")
       == warned_listing("10.250,10.250,21.00\n")

@@ -28,7 +28,7 @@ test "with --elevations, trees are measured from the lowest points" with scenari
   })
 }
 
-test "or from those that are classed as ground, with a warning for points that are near none"
+test "trees are measured from classed ground, with a warning for points that are near none"
     with scenarios {
   with_tool(() => {
     roof = List.filled_by(1200, index => Echo { x: 20_000 + index, y: 0, elevation: 130_000 })
@@ -59,7 +59,7 @@ test "a scan of elevations that's out of range or malformed gives no list" with 
   })
 }
 
-test "without --elevations, only the message for a height suggests it" with scenarios {
+test "only the message for a height that's out of range suggests --elevations" with scenarios {
   with_tool(() => {
     expect find_in("0.2 0.2 840\n1.2 1.2 861.4\n", "") == refusal(
       1,

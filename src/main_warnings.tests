@@ -40,7 +40,7 @@ test "a sparse scan gets a warning, with advice that works" with scenarios {
   })
 }
 
-test "it takes 100 cells, and gaps beside more than a quarter of them" with scenarios {
+test "a sparse scan has 100 cells, and gaps beside more than a quarter of them" with scenarios {
   fours = List.filled(24, 4)
   with_tool(() => {
     for (lengths, is_sparse) in [
@@ -92,7 +92,8 @@ test "a scan of low elevations gets a warning, with advice that works" with scen
   })
 }
 
-test "it goes by the rounded height, whether vectors or plain code read it" with scenarios {
+test "a low point goes by its rounded height, whether vectors or plain code read it"
+    with scenarios {
   (height, is_low) = each(
     ("2", false),
     ("1.995", false),

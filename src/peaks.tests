@@ -25,7 +25,7 @@ test "a tile has just its share of the whole estate's trees" (
     == model.trees(canopy, rules).filter(((row, column, _)) => 0 <= row < 4 and 0 <= column < 4)
 }
 
-test "so does a tile that's wider than a vector" {
+test "a tile that's wider than a vector has just its share of the trees" {
   rules = Rules { smoothing: 1, radius: each(1, 2), min_height_cm: 300 }
   strip = scatter(5, 1500, 66, :rough)
     .map(point => Point { ..point, x: point.x + 64_000, y: point.y / 22 })

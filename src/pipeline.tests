@@ -203,7 +203,7 @@ test "the list is the same however the workers take turns" {
   })
 }
 
-test "so it is when they merge their rasters of the same tiles" {
+test "the list is the same when workers merge their rasters of the same tiles" {
   points = scatter(3, 240, 2, :rough).sorted_by(point => (point.x >= 0, point.y >= 0))
   simulate(only: [], () => {
     shares = Shares { ..cramped, batch_points: 40 }
@@ -223,7 +223,7 @@ test "a scan of elevations gives the list of the plain version's heights" (
     == all_at_once(model.heights(echoes, 1000, width), usual)
 }
 
-test "raising or lowering it never changes the list" (
+test "raising or lowering a scan of elevations never changes the list" (
   seed: u64,
   count: u8,
   terrain: Terrain,
@@ -288,7 +288,7 @@ test "an area's surroundings give it the trees that the whole estate does" (
   expect model.in_area(trees, 1000, area) == model.in_area(all_at_once(points, rules), 1000, area)
 }
 
-test "so they do with elevations, whose ground comes from further away" (
+test "an area has the whole estate's trees with elevations, whose ground comes from further away" (
   seed: u64,
   count: u8,
   terrain: Terrain,
@@ -346,12 +346,12 @@ test "the cells and the gaps beside them are counted as in the whole estate at o
   expect_coverage(run(points, tiling.side, rules, shares, area: area).coverage, points, area)
 }
 
-test "so they are however the workers take turns" {
+test "the cells and gaps are counted the same however the workers take turns" {
   points = scatter(2, 40, 3, :terraced)
   simulate(only: [], () => expect_coverage(run(points, 2, usual, cramped).coverage, points, none))
 }
 
-test "so they are in the widest tiles" {
+test "the cells and gaps are counted exactly in the widest tiles" {
   points = List.filled_by(600, cell => Point { x: (cell - 300) * 1000, y: 0, height: 0 })
   expect run(points, 256, usual, roomy).coverage == Coverage { cells: 600, joined: 599 }
 }
@@ -385,13 +385,17 @@ test "a scan whose counts change between the passes is refused, whenever the wor
   })
 }
 
-test "so is one in which a tree has shrunk, though its counts stay the same" {
+test "a scan in which a tree shrinks between the passes is refused, though its counts stay" {
   (pine, other) = (Point { x: 0, y: 0, height: 2000 }, Point { x: 9000, y: 0, height: 2100 })
   later = [Point { ..pine, height: 0 }, other]
   expect run([pine, other], 2, usual, roomy, later) fails Damage { flaw: :changed, .. }
 }
 
-test "so is any exchange of numbers between two points" (first: u8, second: u8, field: Field) {
+test "a scan in which two points exchange numbers between the passes is refused" (
+  first: u8,
+  second: u8,
+  field: Field,
+) {
   // Half of the points are too far from the others to have a place in a block.
   near = scatter(5, 8, 1, :rough)
   points = near + near.map(point => Point { ..point, x: point.x + 900_000_000 })
@@ -412,7 +416,7 @@ test "so is any exchange of numbers between two points" (first: u8, second: u8, 
   }
 }
 
-test "one that changes after its ground was found is refused, even in a point that's left out" (
+test "a scan that changes after its ground was found is refused, even in a point that's left out" (
   alteration: Alteration,
   place: u8,
 ) {
@@ -431,7 +435,7 @@ test "one that changes after its ground was found is refused, even in a point th
   expect run_elevations(echoes, 3, cramped, change) fails Damage { flaw: :changed, .. }
 }
 
-test "a scan that changes far from the area is refused too" {
+test "a scan that changes far from the area is refused" {
   // The first point is either in the area or far from it as well.
   pine = Point { x: each(0, 50_000), y: 0, height: 2000 }
   other = Point { x: 90_000, y: 0, height: 2100 }
@@ -457,7 +461,7 @@ test "whichever write to a spill file fails, there's an error and no list" {
   expect trees == all_at_once(points, rules)
 }
 
-test "so it is whichever call fails, including a read of the scan or of a spill file" {
+test "whichever call fails, even a read of the scan or a spill file, there's an error and no list" {
   points = scatter(2, 24, 2, :terraced)
   rules = Rules { smoothing: 0, radius: 1, min_height_cm: 0 }
   shares = Shares { ..cramped, raster_bytes: 40 }

@@ -13,7 +13,7 @@ fn scan_bytes(width: Width, is_shuffled: Bool) -> List<u8> {
   bytes
 }
 
-test "both orders have each pulse once" {
+test "flown and shuffled estates both have each pulse once" {
   side = each(1, 4, 30)
   var pulses = List<Int>()
   each_pulse(side, each(false, true), (row, column) => pulses.push(row * side + column))

@@ -21,7 +21,10 @@ fn fast(layout: Grid, trees: [Tree]) -> Text {
   bytes.utf8_lossy()
 }
 
-test "it writes numbers as a Decimal does" (points: List<Point>, drawn_size: CellSize) {
+test "the list's numbers are written as a Decimal writes them" (
+  points: List<Point>,
+  drawn_size: CellSize,
+) {
   layout = Grid { cell_mm: each(drawn_size, 1, 500), tile_side: 1 }
   trees = points.map(point => Tree {
     row: point.y.floor_div(layout.cell_mm),
@@ -32,7 +35,7 @@ test "it writes numbers as a Decimal does" (points: List<Point>, drawn_size: Cel
   expect fast(layout, trees) == plain(layout, trees)
 }
 
-test "numbers of every length, in a list that takes several writes" {
+test "numbers of every length are written, in a list that takes several writes" {
   layout = Grid { cell_mm: 1, tile_side: 1 }
   trees = List.filled_by(15_000, index => {
     length = 10.pow(index % 13) - index / 13 % 2

@@ -325,7 +325,7 @@ test "joined LAS files are never read, if a later one has points" (seed: u64) {
 
 // Text.
 
-test "any other file is read as text" {
+test "a file that isn't LAS is read as text" {
   expect read_in_pieces("500000 6699998.5 21.4\n") == [point_number(0)]
   expect read_in_pieces("") == []
 }
@@ -398,7 +398,7 @@ test "a few wild points don't move the center away from the rest" {
   expect Scan(file).center() == Point { x: 500_000_000, y: 6_700_000_000, height: 0 }
 }
 
-test "the center of a scan of elevations is found too" {
+test "the center of a scan of elevations is found" {
   Fs.files["scan"] = concat(["500000 6700000 2840\n".repeat(99)])
   file = io.open("scan")
   expect Scan(file).center(has_elevations: true)

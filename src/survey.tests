@@ -38,7 +38,7 @@ test "the ground is the same however the workers take turns" {
   simulate(only: [], () => expect_as_plain(echoes, 3))
 }
 
-test "so it is when they hand over many batches for the same patches" {
+test "the ground is the same when workers hand over many batches for the same patches" {
   echoes = scatter_echoes(1, 500, 2, each(Terrain.shore, Terrain.basin))
     .map(found => Echo { ..found, x: found.x + 2000, y: found.y + 2000 })
   file = fixtures.echoes_as_file(echoes + echoes + echoes + echoes)
@@ -54,7 +54,7 @@ test "only pages with points count toward the limit, however far apart they are"
   expect survey_of(text, 2, pages: 2) fails NoRoomForGround {}
 }
 
-test "the first bad line is the one that's reported" {
+test "the survey reports the first bad line, whichever worker meets it" {
   text = "1 1 1\n1 1 1\n1 1 -501\nbad\nbad\nbad\nbad\nbad\n"
   expect survey_of(text, each(1..5)) fails Damage { place: :line(3), flaw: :bad_elevation }
 }

@@ -1,4 +1,4 @@
-test "it agrees with a Map" (additions: List<(Tile, u8)>, other: Tile) {
+test "TileCounts agrees with a Map" (additions: List<(Tile, u8)>, other: Tile) {
   var fast = TileCounts(), plain = Map<Tile, Int>()
   for (tile, count) in additions + additions {
     fast.add(tile, count)

@@ -27,11 +27,13 @@ fn list_by_tile(trees: [Tree], side: TileSide, capacity: Int) -> List<Tree> {
   listed
 }
 
-test "it lists trees as sorting would, however few of them fit in memory" (trees: List<Tree>) {
+test "a TreeList gives trees as sorting would, however few of them fit in memory" (
+  trees: List<Tree>,
+) {
   expect list_by_tile(trees, each(1, 256), each(1, 2, 5, 1000)) == in_order(trees)
 }
 
-test "bands of several tiles, whose trees take several reads" {
+test "trees stay in order in bands of several tiles that take several reads" {
   var rng = random.new(1)
   trees =
     List.filled_by(1000, _ => Tree { row: rng.between(-9, 9), column: rng.below(99), height: 5 })

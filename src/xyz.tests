@@ -83,7 +83,7 @@ fn tabbed(edit rng: random.Rng, fields: [Text]) -> Text {
 
 // One line, as plain code reads it.
 
-test "the ways to write a point" {
+test "a point can be written with blanks, commas, exponents and further columns" {
   line =
     each("1.5 -2 10.345", " 1.5\t-2  10.35 7 pine\r", "1.5,-2,10.354,", "15e-1 , -2.0004, +10.35")
   expect parse_line(line).map(rounded) == Point { x: 1500, y: -2000, height: 1035 }
@@ -94,7 +94,7 @@ test "a line that's almost a point is refused" {
   expect parse_line(line) fails :not_a_point
 }
 
-test "the ends of the ranges" {
+test "a line's numbers can reach the ends of their ranges, and no further" {
   expect parse_line("1e9 -1e9 600").map(rounded)
     == Point { x: 10.pow(12), y: -(10.pow(12)), height: 60_000 }
   expect parse_line("0 0 -0.4").map(rounded) == Point { x: 0, y: 0, height: 0 }
@@ -167,7 +167,7 @@ test "a scan that has lost line breaks is refused, unless every point is still r
   expect found == intact
 }
 
-test "so is a lost line break in a further column" {
+test "a lost line break in a further column of elevations is refused" {
   others = "1 2 1840 7\n".repeat(20)
   expect echoes_in("{others}1 2 1840 7\r3 4 1860 7\n{others}") fails Damage {
     place: :line(21),
