@@ -1,6 +1,7 @@
 // Runs the real main on a simulated machine, for main.tests and the other main_*.tests.
 import server/scenarios { CommandResult, run_command, write_file }
 import ./echo { Echo }
+import ./las_files { LasFile, Record }
 import ./main
 
 // Two pines and a shrub. The first pine has two equal returns, one on each side of a tile border.
@@ -26,6 +27,12 @@ pub const sparse_warning = "treetops: warning: the scan is sparse, so some of th
 
 pub const elevations_warning =
   "treetops: warning: no point is under 2 m. If the scan has elevations, add --elevations\n"
+
+// A LAS file that counts in 256ths of a meter. Each point comes with its class.
+pub fn las_in_256ths(points: [([Int; 3], u8)]) -> List<u8> {
+  records = points.map(((stored, class)) => Record { stored, mark: :class(class) })
+  LasFile { minor: 2, format: 0, points_start: 256, scales: [1.0 / 256.0; 3], records }.bytes()
+}
 
 pub fn with_tool(scene: fn()) {
   files: [(Str, [u8]); 3] = [("grove", grove), ("empty", ""), ("bad", "1 2 3\n4 5\n")]

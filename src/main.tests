@@ -1,6 +1,8 @@
 // The command's options and output. Each of the main_*.tests files has another of its topics.
-import server/scenarios { CommandResult, check_all_or_nothing, read_file, run_command, write_file }
-import ./command { grove, refusal, with_tool }
+import server/scenarios {
+  CommandResult, check_all_or_nothing, read_file, read_file_bytes, run_command, write_file,
+}
+import ./command { find_in, grove, listing, refusal, with_tool }
 
 const listed = "x,y,height\n-20.250,-0.250,17.25\n127.750,10.250,21.40\n"
 
@@ -11,6 +13,15 @@ test "trees are listed from south to north, however the work is divided" with sc
     }
 
     expect run_command("find empty") == CommandResult { stdout: "x,y,height\n" }
+  })
+}
+
+test "a tree whose top ties across the corner of four tiles is listed once" with scenarios {
+  with_tool(() => {
+    expect find_in(
+      "128.2 128.2 21.4\n127.8 128.2 21.4\n128.2 127.8 21.4\n127.8 127.8 21.4\n140 140 0\n",
+      "",
+    ) == listing("127.750,127.750,21.40\n")
   })
 }
 
@@ -31,6 +42,13 @@ test "a made-up estate gives the same list in either order" with scenarios {
     expect run_command("plant -o shuffled --width 12 --shuffled") == CommandResult {}
     result = run_command("find flown --tile 8")
     expect result.stdout.lines().size > 12 and run_command("find shuffled --tile 8") == result
+  })
+}
+
+test "plant replaces an existing file" with scenarios {
+  with_tool(() => {
+    expect run_command("plant -o grove --width 1") == CommandResult {}
+    expect read_file_bytes("grove") is some(bytes) and bytes.starts_with("LASF")
   })
 }
 
@@ -61,6 +79,14 @@ test "options that can't work are refused" with scenarios {
       expect result.exit_code == 2 and result.stdout == ""
     }
 
+    expect read_file("grove") == grove
+  })
+}
+
+test "--out can't name the scan, which is left as it was" with scenarios {
+  with_tool(() => {
+    result = run_command("find grove -o ./grove")
+    expect result.exit_code == 2 and result.stdout == "" and result.stderr.contains("overwrite")
     expect read_file("grove") == grove
   })
 }

@@ -69,6 +69,23 @@ test "--stats counts only the listed trees" with scenarios {
   })
 }
 
+test "if --area is given twice, only the last counts" with scenarios {
+  with_tool(() => {
+    result = find_in(
+      "0.2 0.2 0\n2.2 2.2 20\n11.2 11.2 21\n15.2 11.2 22\n",
+      "--area 0,0,5,5 --area 10,10,15,15 --stats",
+    )
+    expect result.exit_code == 0 and result.stdout == "x,y,height\n11.250,11.250,21.00\n"
+    expect result.stderr.starts_with("points: 4\ntrees: 1\n")
+  })
+}
+
+test "an area that misses the scan gets no warning" with scenarios {
+  with_tool(() => {
+    expect run_command("find grove --area 900,900,999,999") == listing("")
+  })
+}
+
 test "an --area that isn't a rectangle is refused by name" with scenarios {
   with_tool(() => {
     for area in [

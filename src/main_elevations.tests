@@ -1,6 +1,8 @@
 // The command with --elevations.
 import server/scenarios { CommandResult, run_command }
-import ./command { classed_patch, find_in, refusal, sparse_warning, with_tool }
+import ./command {
+  classed_patch, find_in, las_in_256ths, listing, refusal, sparse_warning, with_tool,
+}
 import ./echo { Echo }
 import ./fixtures
 
@@ -46,12 +48,52 @@ test "trees are measured from classed ground, with a warning for points that are
   })
 }
 
+test "classed ground is found in a LAS file that doesn't count in millimeters" with scenarios {
+  scan = las_in_256ths([
+    ([64, 64, 25_600], 2),
+    ([832, 64, 25_856], 2),
+    ([832, 832, 24_320], 1),
+    ([320, 576, 30_720], 5),
+    ([5184, 64, 32_000], 5),
+  ])
+  with_tool(() => {
+    expect find_in(scan, "--elevations") == CommandResult {
+      ..listing("1.250,2.250,19.50\n"),
+      stderr: "treetops: warning: left out 1 point with no ground nearby, so try a larger --patch\n",
+    }
+  })
+}
+
+test "one false low point spoils an unclassed scan's ground" with scenarios {
+  with_tool(() => {
+    expect find_in("0.2 0.2 100\n1.2 1.2 120\n2.2 2.2 0\n", "--elevations")
+      == listing("0.250,0.250,100.00\n1.250,1.250,120.00\n")
+  })
+}
+
+test "a classed rock face and an unclassed slope of 45 degrees give short trees" with scenarios {
+  is_rock_face = each(true, false)
+  bare = List.filled_by(24 * 8, cell => {
+    (x, y) = (cell % 24 * 500 + 250, cell / 24 * 500 + 250)
+    rise = if is_rock_face { 6000 * Int(x >= 6000) } else { x }
+    Echo { x, y, elevation: 100_000 + rise, is_ground: is_rock_face }
+  })
+
+  with_tool(() => {
+    result = find_in(fixtures.echoes_as_file(bare), "--elevations")
+    heights = result.stdout.lines()[1..].filter_map(line => line.split(',').last()?.to_float())
+    expect not heights.is_empty() and heights.all(height => height < 4.0) and result.stderr == ""
+  })
+}
+
 test "a scan of elevations that's out of range or malformed gives no list" with scenarios {
   with_tool(() => {
     expect find_in("0.2 0.2 840\n1.2 1.2 861.4\n50 50 -9999\n", "--elevations")
       == refusal(1, "line 3: an elevation is below -500 m or above 9,000 m")
     expect find_in("0.2 0.2 840\n1.2 1.2 1440.001\n", "--elevations")
       == refusal(1, "at x 1.200, y 1.200: a height is over 600 m from the ground")
+    expect find_in("0.2 0.2 840\n1,5 2,5 861,3\n", "--elevations")
+      == refusal(1, "line 2: expected three numbers: x, y and a height")
     expect find_in("y,x,elevation\n1,2,840\n", "--elevations")
       == refusal(1, "line 1: the first three columns have to be x, y and height")
     expect find_in("1 2 840\n1 2 86", "--elevations") == find_in("1 2 84\n1 2 8", "")

@@ -1,6 +1,6 @@
 // Which scans the command reads, and which it refuses.
 import server/scenarios { read_file, run_command, write_file }
-import ./command { find_in, listing, refusal, warned_listing, with_tool }
+import ./command { find_in, las_in_256ths, listing, refusal, warned_listing, with_tool }
 import ./grid { Point }
 import ./las_files { LasFile, Record }
 
@@ -35,6 +35,15 @@ fn pine_as_las(mm: Int, ending: LasEnding) -> List<u8> {
   }
 
   bytes
+}
+
+test "text can have a byte order mark, CR LF, exponents and heights at the limits" with scenarios {
+  with_tool(() => {
+    expect find_in(
+      "\u{feff}x,y,z\r\n32512000.2,6.71e6,1.995\r\n32512010.2,6710000,1.994\r\n-0.001,-0.5,600\r\n20,20,-600\r\n",
+      "",
+    ) == listing("-0.250,-0.250,600.00\n32512000.250,6710000.250,2.00\n")
+  })
 }
 
 test "a scan that can't be read gives no list" with scenarios {
@@ -116,6 +125,16 @@ test "LAS files that have been joined or cut give no list" with scenarios {
       expect result.exit_code == 1 and result.stdout == ""
       expect result.stderr.contains("may have been cut or joined")
     }
+  })
+}
+
+test "a LAS point that's too tall is reported by its number, unless it's noise" with scenarios {
+  scan = las_in_256ths([([64, 64, 0], 2), ([64, 64, 196_608], 7), ([320, 320, 196_608], 5)])
+  with_tool(() => {
+    expect find_in(scan, "") == refusal(
+      1,
+      "point 3: a height is over 600 m from the ground. If the scan has elevations, add --elevations",
+    )
   })
 }
 
