@@ -2,7 +2,6 @@
 // without compression.
 part proofs/las
 
-import arrays
 import io
 import masks
 import ./block { Block }
@@ -10,7 +9,7 @@ import ./damage { Damage }
 import ./echo { Echo, Echoes, nanometers_per_mm }
 import ./grid { Point, Reading }
 import ./las_ending
-import ./las_header { RecordBytes }
+import ./las_header { Header, RecordBytes }
 import ./places { Doubts, Places, Row, block_points, depth_mm, lanes, square_mm }
 
 const ground_class = 2
@@ -30,17 +29,18 @@ pub type Decoder {
 // `front` is the start of a file that has `file_size` bytes. There's only ever a Decoder for a file
 // whose header and end have both been checked.
 pub fn Decoder.new(file: io.File, front: [u8], file_size: Size) -> Decoder {
-  header = las_header.Header.parse(front)
+  header = Header.parse(front)
   Decoder {
     start: header.points_start,
     end: las_ending.check(file, header, file_size),
     record_bytes: header.record_bytes,
     format: header.format,
-    axes: arrays.map([0, 1, 2], axis => Axis {
-      scale: header.scales[axis],
-      offset: header.offsets[axis],
-    }),
+    axes: [Axis.of(header, 0), Axis.of(header, 1), Axis.of(header, 2)],
   }
+}
+
+fn Axis.of(header: Header, index: Int) -> Axis {
+  Axis { scale: header.scales[index], offset: header.offsets[index] }
 }
 
 inline fn Axis.meters(self, stored: u32) -> F64 { F64(i32.wrap(stored)) * @scale + @offset }

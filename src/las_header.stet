@@ -1,5 +1,4 @@
 // The header of a LAS file, in versions 1.0 to 1.4.
-import arrays
 import ./damage { Damage }
 
 pub const signature = "LASF"
@@ -88,7 +87,12 @@ pub fn Header.parse(bytes: [u8]) -> Header fails Damage {
 }
 
 fn load_axes(bytes: [u8], at: Int) -> [F64; 3] {
-  arrays.map([0, 8, 16], offset => F64.from_bits(bytes.load_le64(at + offset)))
+  var numbers = [0.0; 3]
+  for axis in 0..3 {
+    numbers[axis] = F64.from_bits(bytes.load_le64(at + 8 * axis))
+  }
+
+  numbers
 }
 
 // Whether the bytes begin with a header that counts some points, even if it's otherwise damaged.
